@@ -1,0 +1,81 @@
+// What a coordinator has heard from one calendar's replicas about one proposal.
+import ./booking { Answer }
+import ./quorum { GroupSize, fast_quorum, majority }
+import ./record { Entry }
+
+// Replies only count together if they come from the same view. Between views there's a merge, which
+// may have dropped what a few replicas said before it.
+pub type Tally {
+  pub readonly replicas: GroupSize,
+  pub readonly view: Int = 0,
+  pub readonly replies: List<Entry?>,  // Each replica's latest entry.
+}
+  claim @replies.size == @replicas
+
+pub fn Tally.new(replicas: GroupSize) -> Tally {
+  Tally { replicas, replies: List.filled(replicas, none) }
+}
+
+pub fn Tally.add(edit self, replica: Int, view: Int, entry: Entry) {
+  require 0 <= replica < @replicas
+  claim @view == max(old @view, view)
+  claim if view < old @view { @replies == old @replies }
+  claim every other in 0..@replicas {
+    if other != replica {
+      @replies[other] == if view > old @view { none } else { (old @replies)[other] }
+    }
+  }
+
+  claim if view > old @view { @replies[replica] == entry }
+  claim @replies[replica] == entry or @replies[replica] == (old @replies)[replica]
+
+  if view < @view { return }
+  if view > @view { self = Tally { ..Tally.new(@replicas), view } }
+  if @replies[replica] is some(known) and is_older(entry, known) { return }
+  @replies[replica] = entry
+}
+
+// A replica's replies can overtake each other. Within a view, its entry only moves forward.
+fn is_older(entry: Entry, other: Entry) -> Bool {
+  (other.is_settled and not entry.is_settled)
+    or (other.ending is not :open and entry.ending is :open)
+}
+
+pub fn Tally.heard(self) -> Int { @replies.count(reply => reply is not none) }
+
+pub fn Tally.votes_for(self, answer: Answer) -> Int {
+  @replies.count(reply => reply is some(entry) and entry.answer == answer)
+}
+
+pub fn Tally.confirmations_of(self, answer: Answer) -> Int {
+  @replies.count(reply => reply is some(entry) and entry.is_settled and entry.answer == answer)
+}
+
+// The answer that a fast quorum gave, which is final with no second round.
+pub fn Tally.fast_answer(self) -> Answer? {
+  claim every answer: Answer {
+    (result == answer) == (@votes_for(answer) >= fast_quorum(@replicas))
+  }
+
+  Answer.all.first_where(answer => @votes_for(answer) >= fast_quorum(@replicas))
+}
+
+// The answer that a majority has settled on, which is final too.
+pub fn Tally.confirmed_answer(self) -> Answer? {
+  claim every answer: Answer {
+    (result == answer) == (@confirmations_of(answer) >= majority(@replicas))
+  }
+
+  Answer.all.first_where(answer => @confirmations_of(answer) >= majority(@replicas))
+}
+
+// What to put to a second round, once a majority has voted.
+pub fn Tally.choice(self) -> Answer? {
+  claim (result is none) == (@heard() < majority(@replicas))
+  claim if result == :yes { @votes_for(:yes) >= majority(@replicas) }
+  claim if result == :no { @votes_for(:no) > 0 }
+
+  if @heard() < majority(@replicas) { return none }
+  if @votes_for(:no) > 0 { return :no }  // One replica that knows of a commit is enough.
+  if @votes_for(:yes) >= majority(@replicas) { :yes } else { :later }
+}
