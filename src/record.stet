@@ -35,6 +35,16 @@ pub type Record { pub readonly entries: Map<Proposal, Entry> = Map() }
     }
   }
 
+pub fn Record.new() -> Record { Record {} }
+
+// The record that a merge leaves, in which nothing is still a vote.
+pub fn Record.of_settled(take entries: Map<Proposal, Entry>) -> Record {
+  proved require every _, entry in entries { entry.is_settled }
+  claim identical(result.entries, old entries)
+
+  Record { entries }
+}
+
 // The conflict check: no if the time is booked, try later if it's only held, and otherwise yes.
 pub fn Record.check(self, proposal: Proposal) -> Answer {
   claim (result == :no)

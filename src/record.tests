@@ -4,7 +4,7 @@ test "a held time gets try later, until its holder's outcome is applied" {
   morning = proposal(0, 9, 12)
   lunch = proposal(1, 11, 14)
   outcome = each(Outcome.all)
-  var record = Record {}
+  var record = Record()
   record.vote(morning)
   expect record.entries[morning] == Entry { answer: :yes }
   expect record.check(lunch) == :later
@@ -20,7 +20,7 @@ test "a held time gets try later, until its holder's outcome is applied" {
 test "a repeated proposal gets the same vote, even if the time has come free" {
   morning = proposal(0, 9, 12)
   lunch = proposal(1, 11, 14)
-  var record = Record {}
+  var record = Record()
   record.vote(morning)
   record.vote(lunch)
   record.apply(morning, :abort)
@@ -30,7 +30,7 @@ test "a repeated proposal gets the same vote, even if the time has come free" {
 
 test "the calendar's answer replaces a vote, and then stays" {
   morning = proposal(0, 9, 12)
-  var record = Record {}
+  var record = Record()
   record.vote(morning)
   record.settle(morning, :later)
   record.settle(morning, :yes)

@@ -1,0 +1,183 @@
+// Merges a majority's records into the one that starts the next view.
+//
+// A client may have been told an answer that no surviving replica knows to be final, so the merge
+// keeps every answer that could have been. It doesn't depend on the order of records or proposals.
+part merge_proofs
+
+import ./booking { Answer, Outcome, Proposal }
+import ./quorum { GroupSize, fast_quorum, majority, witnesses }
+import ./record { Entry, Record }
+
+// A replica's record, and the last view in which it answered anyone.
+pub data Offer { replica: Int, view: Int, record: Record }
+
+pub fn merge(replicas: GroupSize, offers: [Offer]) -> Record {
+  require offers.size == majority(replicas)
+  spec latest = in_latest_view(offers)
+
+  // Every proposal is kept and settled, and none is made up.
+  claim every offer in latest {
+    every proposal, _ in offer.record.entries { result.entries.has(proposal) }
+  }
+
+  claim every proposal, entry in result.entries {
+    entry.is_settled and any offer in latest { offer.record.entries.has(proposal) }
+  }
+
+  // An answer that was settled stays, unless another record had settled on a different one.
+  claim every proposal, entry in result.entries {
+    if any offer in latest { offer.has_settled(proposal) } {
+      any offer in latest {
+        offer.has_settled(proposal) and offer.gave(proposal, entry.answer)
+      }
+    }
+  }
+
+  // An answer that could have had a fast quorum stays, except a yes whose time is another's.
+  claim every proposal, entry in result.entries {
+    keeps_witnessed(replicas, latest, proposal, entry)
+  }
+
+  // Outcomes are kept, and none is made up.
+  claim every proposal, entry in result.entries {
+    match entry.ending.outcome() {
+      some(outcome) => any offer in latest { offer.knows(proposal, outcome) }
+      none => every offer in latest {
+        not offer.knows(proposal, :commit) and not offer.knows(proposal, :abort)
+      }
+    }
+  }
+
+  // A merge never gives out the same time twice. It could only pass on a clash that was settled.
+  claim every first, a in result.entries {
+    every second, b in result.entries {
+      if first.clashes_with(second) and a.is_held() and b.is_held() {
+        is_settled_yes(latest, first) and is_settled_yes(latest, second)
+      }
+    }
+  }
+
+  current = in_latest_view(offers)
+  var entries = Map<Proposal, Entry>()
+  for offer in current {
+    invariant every known, entry in entries { is_merged(replicas, current, known, entry) }
+
+    for proposal, _ in offer.record.entries {
+      invariant every known, entry in entries { is_merged(replicas, current, known, entry) }
+
+      if not entries.has(proposal) {
+        entries[proposal] = merged_entry(replicas, current, proposal)
+      }
+    }
+  }
+
+  prove every first, a in entries {
+    every second, b in entries {
+      if first.clashes_with(second) and a.is_held() and b.is_held() {
+        is_settled_yes(current, first) and is_settled_yes(current, second)
+      }
+    }
+  } by {
+    only_settled_holds_clash(replicas, current, first, a, second, b)
+  }
+
+  Record.of_settled(entries)
+}
+
+spec fn keeps_witnessed(
+  replicas: GroupSize,
+  offers: [Offer],
+  proposal: Proposal,
+  entry: Entry,
+) -> Bool {
+  every answer: Answer {
+    if (every offer in offers { not offer.has_settled(proposal) })
+        and offers.count(offer => offer.gave(proposal, answer)) >= witnesses(replicas)
+        and not (answer == :yes and has_settled_rival(offers, proposal)) {
+      entry.answer == answer
+    }
+  }
+}
+
+// Older records are left out, since the latest view began with all that was final in theirs.
+fn in_latest_view(offers: [Offer]) -> List<Offer> {
+  offers.filter(offer => offers.all(other => other.view <= offer.view))
+}
+
+fn merged_entry(replicas: GroupSize, offers: [Offer], proposal: Proposal) -> Entry {
+  require offers.size <= majority(replicas)
+  claim keeps_witnessed(replicas, offers, proposal, result)
+
+  Entry {
+    answer: settled_answer(offers, proposal) else answer_from_votes(replicas, offers, proposal),
+    is_settled: true,
+    ending: if is_known(offers, proposal, :abort) {
+      :applied(:abort)
+    } else if is_known(offers, proposal, :commit) {
+      :applied(:commit)
+    } else {
+      :open
+    },
+  }
+}
+
+fn settled_answer(offers: [Offer], proposal: Proposal) -> Answer? {
+  Answer.all.first_where(answer => {
+    offers.any(offer => offer.has_settled(proposal) and offer.gave(proposal, answer))
+  })
+}
+
+// Votes that can't have been final become try later, which promises nothing.
+fn answer_from_votes(replicas: GroupSize, offers: [Offer], proposal: Proposal) -> Answer {
+  if is_witnessed(replicas, offers, proposal, :no) { return :no }
+  if is_witnessed(replicas, offers, proposal, :yes) and not has_settled_rival(offers, proposal) {
+    return :yes
+  }
+
+  :later
+}
+
+fn is_witnessed(replicas: GroupSize, offers: [Offer], proposal: Proposal, answer: Answer) -> Bool {
+  offers.count(offer => offer.gave(proposal, answer)) >= witnesses(replicas)
+}
+
+// Whether a clashing proposal has a settled yes, and neither of the two has aborted. A majority
+// voted for that rival, which left too few replicas to give this one a fast quorum.
+fn has_settled_rival(offers: [Offer], proposal: Proposal) -> Bool {
+  claim if result {
+    any rival: Proposal {
+      is_settled_yes(offers, rival) and proposal.clashes_with(rival) and every offer in offers {
+        not offer.knows(proposal, :abort) and not offer.knows(rival, :abort)
+      }
+    }
+  }
+
+  not is_known(offers, proposal, :abort) and offers.any(offer => {
+    offer.record.entries.any((rival, entry) => {
+      entry.is_settled
+        and entry.answer == :yes
+        and proposal.clashes_with(rival)
+        and not is_known(offers, rival, :abort)
+    })
+  })
+}
+
+fn is_known(offers: [Offer], proposal: Proposal, outcome: Outcome) -> Bool {
+  offers.any(offer => offer.knows(proposal, outcome))
+}
+
+spec fn is_settled_yes(offers: [Offer], proposal: Proposal) -> Bool {
+  any offer in offers { offer.has_settled(proposal) and offer.gave(proposal, :yes) }
+}
+
+fn Offer.gave(self, proposal: Proposal, answer: Answer) -> Bool {
+  @record.entries.get(proposal) is some(entry) and entry.answer == answer
+}
+
+fn Offer.has_settled(self, proposal: Proposal) -> Bool {
+  @record.entries.get(proposal) is some(entry) and entry.is_settled
+}
+
+fn Offer.knows(self, proposal: Proposal, outcome: Outcome) -> Bool {
+  @record.entries.get(proposal) is some(entry) and entry.ending.outcome() == outcome
+}
