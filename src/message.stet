@@ -1,0 +1,30 @@
+// What goes into a node and what comes out. A node has no clock and no network of its own: it's
+// given a message or a timer, and adds what it wants done to an outbox.
+import ./booking { Answer, Calendar, Outcome, Proposal }
+import ./merge { Offer }
+import ./record { Entry, Record }
+
+// Clients are numbered from 0, and so are each calendar's replicas.
+pub type Address = client(Int) | replica(Calendar, Int)
+
+// What a coordinator asks of a replica. Each one is also a proposal, for a replica that missed it.
+pub type Step = propose | settle(Answer) | note(Outcome) | apply(Outcome)
+
+// Each message begins with the latest view of the calendar that its sender knows.
+pub type Message =
+  | request(view: Int, Proposal, Step)
+  | reply(view: Int, Proposal, Entry)
+  | join(view: Int, Frozen<Offer>?)   // Only the view's leader is sent the record.
+  | start(view: Int, Frozen<Record>)  // The merged record that the view starts from.
+
+pub type Timer = merge_overdue(view: Int, waits: Int)
+
+// What a node tells whoever is watching. No node learns anything from these.
+pub type Event = merged(view: Int, heard: List<Int>, Frozen<Record>)
+
+pub type Action =
+  | send(to: Address, Message)
+  | wake(round_trips: Int, Timer)  // A crash cancels the node's timers.
+  | report(Event)
+
+pub type Outbox = List<Action>

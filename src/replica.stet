@@ -1,0 +1,146 @@
+// The rules that a replica follows. It answers proposals by itself, and talks to the calendar's
+// other replicas only to merge records, which starts a new view.
+import ./booking { Calendar, Proposal }
+import ./merge { Offer, merge }
+import ./message { Address, Message, Outbox, Step, Timer }
+import ./quorum { GroupSize, majority }
+import ./record { Record }
+
+// How many round trips a view's leader gets before the next replica has a turn.
+const leader_patience = 4
+
+// What a crash wipes out.
+pub data Memory {
+  view: Int,
+  start: Frozen<Record>,  // What the view began with, kept for replicas that join it late.
+  record: Record,
+}
+
+pub type Replica {
+  replicas: GroupSize,
+  calendar: Calendar,
+  index: Int,
+  pub readonly view: Int,        // This alone is on disk.
+  pub readonly memory: Memory?,  // After a crash, there's none until a merge supplies it.
+  offers: List<Offer> = [],      // The records that the leader of a new view has so far.
+}
+  // A replica never goes back to a view whose record it may have handed in.
+  claim every method { @view >= old @view }
+
+pub fn Replica.new(replicas: GroupSize, calendar: Calendar, index: Int) -> Replica {
+  memory = Memory { view: 0, start: Frozen.of(Record()), record: Record() }
+  Replica { replicas, calendar, index, view: 0, memory }
+}
+
+// Starts again after a crash. Having forgotten its votes, it mustn't vote again in the same view.
+pub fn Replica.restart(edit self, edit out: Outbox) {
+  claim @view > old @view and @memory is none
+
+  self = Replica { ..Replica(@replicas, @calendar, @index), view: @view, memory: none }
+  @join(@view + 1, edit out)
+}
+
+pub fn Replica.is_serving(self) -> Bool { @memory is some(memory) and memory.view == @view }
+
+pub fn Replica.receive(edit self, from: Address, message: Message, edit out: Outbox) {
+  match message {
+    :request(view, proposal, step) => {
+      if view > @view { @join(view, edit out) }
+      @serve(from, view, proposal, step, edit out)
+    }
+    :reply(_, _, _) => {}
+    :join(view, offer) => {
+      if view > @view { @join(view, edit out) }
+      if @memory is some(memory) and memory.view == @view {
+        out.push(:send(from, :start(@view, memory.start)))
+      } else if view == @view and offer is some(offered) {
+        @collect(offered.value, edit out)
+      }
+    }
+    :start(view, record) => if view > @view or (view == @view and not @is_serving()) {
+      @start(view, record)
+    }
+  }
+}
+
+pub fn Replica.wake(edit self, timer: Timer, edit out: Outbox) {
+  match timer {
+    :merge_overdue(view, waits) => if view == @view and not @is_serving() {
+      if waits < leader_patience { @announce(waits, edit out) } else { @join(view + 1, edit out) }
+    }
+  }
+}
+
+fn Replica.serve(
+  edit self,
+  from: Address,
+  view: Int,
+  proposal: Proposal,
+  step: Step,
+  edit out: Outbox,
+) {
+  // Its record stays as it was handed in, and it says nothing, until the merge is done.
+  claim if not (old self).is_serving() { identical(self, old self) and out.size == old out.size }
+
+  if not @is_serving() { return }
+  edit memory = @memory else panic("a serving replica has a record")
+  memory.record.vote(proposal)
+
+  // An answer or a majority from an earlier view says nothing about this one.
+  match step {
+    :propose => {}
+    :settle(answer) => if view == @view { memory.record.settle(proposal, answer) }
+    :note(outcome) => memory.record.note(proposal, outcome)
+    :apply(outcome) => if view == @view { memory.record.apply(proposal, outcome) }
+  }
+
+  if step is not :apply(_) {
+    out.push(:send(from, :reply(@view, proposal, memory.record.entries[proposal])))
+  }
+}
+
+// Stops serving, and moves on to a later view.
+fn Replica.join(edit self, view: Int, edit out: Outbox) {
+  require view > @view
+
+  @view = view
+  @offers = []
+  @announce(0, edit out)
+}
+
+// Calls the other replicas to the new view, and hands this one's record to its leader.
+fn Replica.announce(self, waits: Int, edit out: Outbox) {
+  offer = @memory.map(memory => {
+    Frozen.of(Offer { replica: @index, view: memory.view, record: memory.record })
+  })
+
+  for peer in 0..@replicas {
+    enclosed = if peer == @view % @replicas { offer } else { none }
+    out.push(:send(:replica(@calendar, peer), :join(@view, enclosed)))
+  }
+
+  out.push(:wake(1, :merge_overdue(@view, waits + 1)))
+}
+
+fn Replica.collect(edit self, offer: Offer, edit out: Outbox) {
+  if @offers.any(known => known.replica == offer.replica) { return }
+  @offers.push(offer)
+  if @offers.size < majority(@replicas) { return }
+
+  record = Frozen.of(merge(@replicas, @offers))
+  out.push(:report(:merged(@view, @offers.map(known => known.replica).sorted(), record)))
+  @start(@view, record)
+  for peer in 0..@replicas {
+    if peer != @index {
+      out.push(:send(:replica(@calendar, peer), :start(@view, record)))
+    }
+  }
+}
+
+fn Replica.start(edit self, view: Int, record: Frozen<Record>) {
+  require view >= @view
+
+  @view = view
+  @memory = Memory { view, start: record, record: record.value }
+  @offers = []
+}

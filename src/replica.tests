@@ -1,0 +1,81 @@
+import ./record { Entry }
+import ./samples { proposal }
+
+fn morning() -> Proposal { proposal(0, 9, 12) }
+
+// The entry that a replica replies with, if it does.
+fn Replica.ask(edit self, view: Int, step: Step) -> Entry? {
+  var out = Outbox()
+  @receive(:client(0), :request(view, morning(), step), edit out)
+  out
+    .filter_map(action => if action is :send(_, :reply(_, _, entry)) { entry } else { none })
+    .first()
+}
+
+// Delivers what a replica sent, and all that follows from it, among the replicas that are listed.
+fn exchange(edit group: List<Replica>, among: [Int], sender: Int, sent: Outbox) {
+  for action in sent {
+    if action is :send(:replica(_, to), message) and among.has(to) {
+      var out = Outbox()
+      group[to].receive(:replica(0, sender), message, edit out)
+      exchange(edit group, among, to, out)
+    }
+  }
+}
+
+fn three_that_voted() -> List<Replica> {
+  var group = List.filled_by(3, index => Replica(3, 0, index))
+  for edit replica in group { expect replica.ask(0, :propose) == Entry { answer: :yes } }
+  group
+}
+
+test "a restarted replica is silent until a merge gives it a record" {
+  var group = three_that_voted(), out = Outbox()
+  lost = each(0..3)
+  group[lost].restart(edit out)
+  expect group[lost].ask(0, :propose) is none
+
+  exchange(edit group, [0, 1, 2], lost, out)
+  for edit replica in group {
+    expect replica.view == 1
+    expect replica.ask(0, :propose) == Entry { answer: :yes, is_settled: true }
+  }
+}
+
+test "a replica that lost its record doesn't count toward a merge" {
+  var group = three_that_voted(), out = Outbox()
+  group[0].restart(edit out)
+  exchange(edit group, [0, 1], 0, out)
+  expect not group[0].is_serving() and not group[1].is_serving()
+}
+
+test "a silent leader is passed over, and catches up later" {
+  var group = List.filled_by(5, index => Replica(5, 0, index)), out = Outbox()
+  group[0].restart(edit out)
+  group[0].wake(:merge_overdue(1, leader_patience), edit out)
+  exchange(edit group, [0, 2, 3, 4], 0, out)
+  expect group.map(replica => replica.view) == [2, 0, 2, 2, 2]
+  expect group.all(replica => replica.is_serving())
+
+  out.clear()
+  group[1].receive(:client(0), :request(2, morning(), :propose), edit out)
+  exchange(edit group, [0, 1, 2, 3, 4], 1, out)
+  expect group.all(replica => replica.view == 2 and replica.is_serving())
+}
+
+test "an answer or an outcome from an earlier view has no effect" {
+  var replica = Replica(3, 0, 0), out = Outbox()
+  replica.receive(:replica(0, 1), :start(1, Frozen.of(Record())), edit out)
+  _ = replica.ask(0, :apply(:abort))
+  expect replica.ask(0, :settle(:later)) == Entry { answer: :yes }
+  expect replica.ask(1, :settle(:later)) == Entry { answer: :later, is_settled: true }
+}
+
+test "a repeated start doesn't wipe out the view's votes" {
+  var replica = Replica(3, 0, 0), out = Outbox()
+  start: Message = :start(1, Frozen.of(Record()))
+  replica.receive(:replica(0, 1), start, edit out)
+  _ = replica.ask(1, :settle(:later))
+  replica.receive(:replica(0, 1), start, edit out)
+  expect replica.ask(1, :propose) == Entry { answer: :later, is_settled: true }
+}
