@@ -17,10 +17,18 @@ pub type Message =
   | join(view: Int, Frozen<Offer>?)   // Only the view's leader is sent the record.
   | start(view: Int, Frozen<Record>)  // The merged record that the view starts from.
 
-pub type Timer = merge_overdue(view: Int, waits: Int)
+pub type Timer = merge_overdue(view: Int, waits: Int) | replies_overdue(Proposal) | retry(Proposal)
+
+// How a calendar's answer became final, with the votes that led to it.
+pub type Route = fast(votes: List<Answer?>) | second_round(votes: List<Answer?>) | already_settled
 
 // What a node tells whoever is watching. No node learns anything from these.
-pub type Event = merged(view: Int, heard: List<Int>, Frozen<Record>)
+pub type Event =
+  | proposed(Proposal)
+  | answered(Proposal, Calendar, view: Int, Answer, Route)  // The answer is final.
+  | decided(Proposal, Outcome)
+  | refused(Proposal)  // It aborted, and there will be no further attempt.
+  | merged(view: Int, heard: List<Int>, Frozen<Record>)
 
 pub type Action =
   | send(to: Address, Message)

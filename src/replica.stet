@@ -68,6 +68,7 @@ pub fn Replica.wake(edit self, timer: Timer, edit out: Outbox) {
     :merge_overdue(view, waits) => if view == @view and not @is_serving() {
       if waits < leader_patience { @announce(waits, edit out) } else { @join(view + 1, edit out) }
     }
+    :replies_overdue(_) | :retry(_) => panic("only a client sets this timer")
   }
 }
 

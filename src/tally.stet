@@ -51,6 +51,18 @@ pub fn Tally.confirmations_of(self, answer: Answer) -> Int {
   @replies.count(reply => reply is some(entry) and entry.is_settled and entry.answer == answer)
 }
 
+pub fn Tally.votes(self) -> List<Answer?> { @replies.map(reply => reply?.answer) }
+
+// Whether a majority knows the outcome, so that no merge can lose it.
+pub fn Tally.is_outcome_safe(self) -> Bool {
+  @replies.count(reply => reply is some(entry) and entry.ending is not :open) >= majority(@replicas)
+}
+
+// The answer that any replica has settled on. A view has only one, from its merge or the client.
+pub fn Tally.settled_answer(self) -> Answer? {
+  Answer.all.first_where(answer => @confirmations_of(answer) > 0)
+}
+
 // The answer that a fast quorum gave, which is final with no second round.
 pub fn Tally.fast_answer(self) -> Answer? {
   claim every answer: Answer {

@@ -1,0 +1,84 @@
+import ./booking { Answer }
+import ./message { Event, Step }
+import ./record { Entry }
+import ./samples { proposal }
+
+fn shared_care() -> Proposal { proposal(0, 9, 12, [0, 1]) }
+
+fn waiting_client(replicas: GroupSize) -> Client {
+  var client = Client(replicas, 1), out = Outbox()
+  client.book(shared_care().booking, edit out)
+  client
+}
+
+// What the client does when these replicas all reply with the same entry.
+fn Client.hear(edit self, calendar: Int, replicas: [Int], entry: Entry, view: Int = 0) -> Outbox {
+  var out = Outbox()
+  for replica in replicas {
+    @receive(:replica(calendar, replica), :reply(view, shared_care(), entry), edit out)
+  }
+
+  out
+}
+
+fn events(out: Outbox) -> List<Event> {
+  out.filter_map(action => if action is :report(event) { event } else { none })
+}
+
+fn asks(out: Outbox, calendar: Int, step: Step) -> Bool {
+  out.any(action => {
+    action is :send(:replica(to, _), :request(_, _, asked)) and to == calendar and asked == step
+  })
+}
+
+fn vote(answer: Answer) -> Entry { Entry { answer } }
+fn settled(answer: Answer) -> Entry { Entry { answer, is_settled: true } }
+
+test "a booking commits when the last calendar says yes, and is applied once a majority knows" {
+  var client = waiting_client(3)
+  expect events(client.hear(0, [0, 1, 2], vote(:yes)))
+    == [:answered(shared_care(), 0, 0, :yes, :fast([:yes, :yes, :yes]))]
+  out = client.hear(1, [0, 1, 2], vote(:yes))
+  expect events(out).has(:decided(shared_care(), :commit))
+  expect asks(out, 0, :note(:commit)) and asks(out, 1, :note(:commit))
+
+  noted = Entry { answer: :yes, ending: :noted(:commit) }
+  expect client.hear(0, [0], noted).is_empty()
+  expect asks(client.hear(0, [1], noted), 0, :apply(:commit))
+}
+
+test "mixed votes are final only after a second round" {
+  var client = waiting_client(3)
+  _ = client.hear(0, [0, 2], vote(:yes))
+  out = client.hear(0, [1], vote(:later))
+  expect events(out).is_empty() and asks(out, 0, :settle(:yes))
+  expect events(client.hear(0, [0, 1], settled(:yes)))
+    == [:answered(shared_care(), 0, 0, :yes, :second_round([:yes, :later, :yes]))]
+}
+
+test "late votes don't overrule a second round that has begun" {
+  var client = waiting_client(5), out = Outbox()
+  _ = client.hear(0, [0, 1], vote(:yes))
+  _ = client.hear(0, [2], vote(:later))
+  client.wake(:replies_overdue(shared_care()), edit out)
+  expect asks(out, 0, :settle(:later))
+  expect client.hear(0, [3, 4], vote(:yes)).is_empty()
+}
+
+test "a merge's answer replaces a second round that it interrupted" {
+  var client = waiting_client(3)
+  _ = client.hear(0, [0, 1], vote(:yes))
+  _ = client.hear(0, [2], vote(:later))
+  expect events(client.hear(0, [1, 2], settled(:later), view: 1))
+    == [:answered(shared_care(), 0, 1, :later, :already_settled), :decided(shared_care(), :abort)]
+}
+
+test "try later leads to another attempt, and no doesn't" {
+  var client = waiting_client(3)
+  answer = each(Answer.no, :later)
+  out = client.hear(1, [0, 1, 2], vote(answer))
+  expect asks(out, 0, :note(:abort))
+  expect events(out).has(:refused(shared_care())) == (answer is :no)
+  expect out.any(action => action is :wake(_, :retry(next)) and next.attempt == 2)
+    == (answer is :later)
+}

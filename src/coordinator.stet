@@ -1,0 +1,134 @@
+// Takes one proposal to its outcome: gets a final answer from each calendar, and then has every
+// calendar note the outcome and apply it.
+import ./booking { Answer, Calendar, Outcome, Proposal, outcome_of }
+import ./message { Outbox, Route, Step }
+import ./quorum { GroupSize, fast_quorum, majority }
+import ./record { Entry }
+import ./tally { Tally }
+
+// How far one calendar has got.
+type Progress {
+  calendar: Calendar,
+  tally: Tally,
+  settling: (Answer, Route)? = none,  // What's being settled in the tally's view.
+  final: Answer? = none,
+  is_applied: Bool = false,
+}
+
+pub type Coordinator {
+  proposal: Proposal,
+  calendars: List<Progress>,
+  pub readonly outcome: Outcome? = none,
+}
+  // An outcome is never taken back.
+  claim every method { old @outcome is none or @outcome == old @outcome }
+
+pub fn Coordinator.start(replicas: GroupSize, proposal: Proposal, edit out: Outbox) -> Coordinator {
+  calendars =
+    proposal.booking.calendars.map(calendar => Progress { calendar, tally: Tally(replicas) })
+  for progress in calendars { progress.send(proposal, :propose, edit out) }
+  out.push(:wake(1, :replies_overdue(proposal)))
+  Coordinator { proposal, calendars }
+}
+
+pub fn Coordinator.is_done(self) -> Bool { @calendars.all(progress => progress.is_applied) }
+
+// Whether a calendar said that the time is booked, so that trying again would be pointless.
+pub fn Coordinator.was_told_no(self) -> Bool { @calendars.any(progress => progress.final == :no) }
+
+pub fn Coordinator.receive(
+  edit self,
+  calendar: Calendar,
+  replica: Int,
+  view: Int,
+  entry: Entry,
+  edit out: Outbox,
+) {
+  edit progress = @calendars.first_where(other => other.calendar == calendar)
+    else panic("only the booking's calendars were asked")
+  if view > progress.tally.view { progress.settling = none }
+  progress.tally.add(replica, view, entry)
+
+  if @outcome is some(outcome) {
+    if not progress.is_applied and progress.tally.is_outcome_safe() {
+      progress.is_applied = true
+      progress.send(@proposal, :apply(outcome), edit out)
+    }
+
+    return
+  }
+
+  progress.advance(@proposal, edit out)
+  if outcome_of(@calendars.map(other => other.final)) is some(outcome) {
+    @outcome = outcome
+    out.push(:report(:decided(@proposal, outcome)))
+    for other in @calendars { other.send(@proposal, :note(outcome), edit out) }
+  }
+}
+
+// A round trip has gone by. Stops waiting for a fast quorum, and repeats what may have been lost.
+pub fn Coordinator.wake(edit self, edit out: Outbox) {
+  for edit progress in @calendars {
+    if @outcome is some(outcome) {
+      if not progress.is_applied { progress.send(@proposal, :note(outcome), edit out) }
+    } else if progress.final is none {
+      progress.repeat(@proposal, edit out)
+    }
+  }
+
+  out.push(:wake(1, :replies_overdue(@proposal)))
+}
+
+// Acts on a new reply, if it's the one that was needed.
+fn Progress.advance(edit self, proposal: Proposal, edit out: Outbox) {
+  // An answer is final only with a fast quorum of votes or a majority of confirmations, and a vote
+  // that arrives after a second round has begun can't overrule that round.
+  claim if old @final is not none { @final == old @final }
+  claim if old @final is none and @final is some(answer) {
+    @tally.confirmations_of(answer) >= majority(@tally.replicas)
+      or (old @settling is none and @tally.votes_for(answer) >= fast_quorum(@tally.replicas))
+  }
+
+  if @final is not none { return }
+  if @settling is none and @tally.settled_answer() is some(answer) {
+    @settling = (answer, :already_settled)
+  }
+
+  if @settling is some((answer, route)) {
+    if @tally.confirmed_answer() == answer { @finish(proposal, answer, route, edit out) }
+  } else if @tally.fast_answer() is some(answer) {
+    @finish(proposal, answer, :fast(@tally.votes()), edit out)
+    @send(proposal, :settle(answer), edit out)
+  } else if @tally.heard() == @tally.replicas and @tally.choice() is some(answer) {
+    @begin_second_round(proposal, answer, edit out)
+  }
+}
+
+fn Progress.repeat(edit self, proposal: Proposal, edit out: Outbox) {
+  if @settling is some((answer, _)) {
+    @send(proposal, :settle(answer), edit out)
+  } else if @tally.choice() is some(answer) {
+    @begin_second_round(proposal, answer, edit out)
+  } else {
+    @send(proposal, :propose, edit out)
+  }
+}
+
+fn Progress.begin_second_round(edit self, proposal: Proposal, answer: Answer, edit out: Outbox) {
+  // Only one answer is put forward in each view.
+  proved require @settling is none
+
+  @settling = (answer, :second_round(@tally.votes()))
+  @send(proposal, :settle(answer), edit out)
+}
+
+fn Progress.finish(edit self, proposal: Proposal, answer: Answer, route: Route, edit out: Outbox) {
+  @final = answer
+  out.push(:report(:answered(proposal, @calendar, @tally.view, answer, route)))
+}
+
+fn Progress.send(self, proposal: Proposal, step: Step, edit out: Outbox) {
+  for replica in 0..@tally.replicas {
+    out.push(:send(:replica(@calendar, replica), :request(@tally.view, proposal, step)))
+  }
+}
