@@ -51,11 +51,11 @@ pub fn Client.wake(edit self, timer: Timer, edit out: Outbox) {
       coordinator.wake(edit out)
     }
     :retry(proposal) => @propose(proposal, edit out)
-    :merge_overdue(_, _) => panic("only a replica sets this timer")
+    :merge_overdue(_, _) | :outcome_overdue(_) => panic("only a replica sets this timer")
   }
 }
 
 fn Client.propose(edit self, proposal: Proposal, edit out: Outbox) {
   out.push(:report(:proposed(proposal)))
-  @under_way[proposal] = Coordinator.start(@replicas, proposal, edit out)
+  @under_way[proposal] = Coordinator.start(:client, @replicas, proposal, edit out)
 }

@@ -6,6 +6,11 @@ import ./quorum { GroupSize, fast_quorum, majority }
 import ./record { Entry }
 import ./tally { Tally }
 
+// A backup is a replica that takes over when a proposal's client seems to have crashed. The client
+// may only be slow, and could read the same votes differently, so a backup never judges votes. It
+// accepts what's settled, and asks for a merge to settle the rest. Any number can then run at once.
+pub type Role = client | backup
+
 // How far one calendar has got.
 type Progress {
   calendar: Calendar,
@@ -16,6 +21,7 @@ type Progress {
 }
 
 pub type Coordinator {
+  role: Role,
   proposal: Proposal,
   calendars: List<Progress>,
   pub readonly outcome: Outcome? = none,
@@ -23,12 +29,17 @@ pub type Coordinator {
   // An outcome is never taken back.
   claim every method { old @outcome is none or @outcome == old @outcome }
 
-pub fn Coordinator.start(replicas: GroupSize, proposal: Proposal, edit out: Outbox) -> Coordinator {
+pub fn Coordinator.start(
+  role: Role,
+  replicas: GroupSize,
+  proposal: Proposal,
+  edit out: Outbox,
+) -> Coordinator {
   calendars =
     proposal.booking.calendars.map(calendar => Progress { calendar, tally: Tally(replicas) })
   for progress in calendars { progress.send(proposal, :propose, edit out) }
   out.push(:wake(1, :replies_overdue(proposal)))
-  Coordinator { proposal, calendars }
+  Coordinator { role, proposal, calendars }
 }
 
 pub fn Coordinator.is_done(self) -> Bool { @calendars.all(progress => progress.is_applied) }
@@ -58,8 +69,11 @@ pub fn Coordinator.receive(
     return
   }
 
-  progress.advance(@proposal, edit out)
-  if outcome_of(@calendars.map(other => other.final)) is some(outcome) {
+  progress.advance(@role, @proposal, edit out)
+
+  // The replica may have the outcome from another coordinator.
+  if (outcome_of(@calendars.map(other => other.final)) else entry.ending.outcome())
+      is some(outcome) {
     @outcome = outcome
     out.push(:report(:decided(@proposal, outcome)))
     for other in @calendars { other.send(@proposal, :note(outcome), edit out) }
@@ -72,7 +86,7 @@ pub fn Coordinator.wake(edit self, edit out: Outbox) {
     if @outcome is some(outcome) {
       if not progress.is_applied { progress.send(@proposal, :note(outcome), edit out) }
     } else if progress.final is none {
-      progress.repeat(@proposal, edit out)
+      progress.repeat(@role, @proposal, edit out)
     }
   }
 
@@ -80,13 +94,15 @@ pub fn Coordinator.wake(edit self, edit out: Outbox) {
 }
 
 // Acts on a new reply, if it's the one that was needed.
-fn Progress.advance(edit self, proposal: Proposal, edit out: Outbox) {
+fn Progress.advance(edit self, role: Role, proposal: Proposal, edit out: Outbox) {
   // An answer is final only with a fast quorum of votes or a majority of confirmations, and a vote
   // that arrives after a second round has begun can't overrule that round.
   claim if old @final is not none { @final == old @final }
   claim if old @final is none and @final is some(answer) {
     @tally.confirmations_of(answer) >= majority(@tally.replicas)
-      or (old @settling is none and @tally.votes_for(answer) >= fast_quorum(@tally.replicas))
+      or (role is :client
+        and old @settling is none
+        and @tally.votes_for(answer) >= fast_quorum(@tally.replicas))
   }
 
   if @final is not none { return }
@@ -96,6 +112,8 @@ fn Progress.advance(edit self, proposal: Proposal, edit out: Outbox) {
 
   if @settling is some((answer, route)) {
     if @tally.confirmed_answer() == answer { @finish(proposal, answer, route, edit out) }
+  } else if role is :backup {
+    return
   } else if @tally.fast_answer() is some(answer) {
     @finish(proposal, answer, :fast(@tally.votes()), edit out)
     @send(proposal, :settle(answer), edit out)
@@ -104,11 +122,14 @@ fn Progress.advance(edit self, proposal: Proposal, edit out: Outbox) {
   }
 }
 
-fn Progress.repeat(edit self, proposal: Proposal, edit out: Outbox) {
+fn Progress.repeat(edit self, role: Role, proposal: Proposal, edit out: Outbox) {
   if @settling is some((answer, _)) {
     @send(proposal, :settle(answer), edit out)
   } else if @tally.choice() is some(answer) {
-    @begin_second_round(proposal, answer, edit out)
+    match role {
+      :client => @begin_second_round(proposal, answer, edit out)
+      :backup => @send(proposal, :merge, edit out)
+    }
   } else {
     @send(proposal, :propose, edit out)
   }

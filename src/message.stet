@@ -8,7 +8,7 @@ import ./record { Entry, Record }
 pub type Address = client(Int) | replica(Calendar, Int)
 
 // What a coordinator asks of a replica. Each one is also a proposal, for a replica that missed it.
-pub type Step = propose | settle(Answer) | note(Outcome) | apply(Outcome)
+pub type Step = propose | settle(Answer) | note(Outcome) | apply(Outcome) | merge
 
 // Each message begins with the latest view of the calendar that its sender knows.
 pub type Message =
@@ -17,7 +17,11 @@ pub type Message =
   | join(view: Int, Frozen<Offer>?)   // Only the view's leader is sent the record.
   | start(view: Int, Frozen<Record>)  // The merged record that the view starts from.
 
-pub type Timer = merge_overdue(view: Int, waits: Int) | replies_overdue(Proposal) | retry(Proposal)
+pub type Timer =
+  | merge_overdue(view: Int, waits: Int)
+  | replies_overdue(Proposal)
+  | outcome_overdue(Proposal)
+  | retry(Proposal)
 
 // How a calendar's answer became final, with the votes that led to it.
 pub type Route = fast(votes: List<Answer?>) | second_round(votes: List<Answer?>) | already_settled
@@ -25,6 +29,7 @@ pub type Route = fast(votes: List<Answer?>) | second_round(votes: List<Answer?>)
 // What a node tells whoever is watching. No node learns anything from these.
 pub type Event =
   | proposed(Proposal)
+  | took_over(Proposal)
   | answered(Proposal, Calendar, view: Int, Answer, Route)  // The answer is final.
   | decided(Proposal, Outcome)
   | refused(Proposal)  // It aborted, and there will be no further attempt.

@@ -1,13 +1,19 @@
 // The rules that a replica follows. It answers proposals by itself, and talks to the calendar's
 // other replicas only to merge records, which starts a new view.
 import ./booking { Calendar, Proposal }
+import ./coordinator { Coordinator }
 import ./merge { Offer, merge }
 import ./message { Address, Message, Outbox, Step, Timer }
 import ./quorum { GroupSize, majority }
-import ./record { Record }
+import ./record { Entry, Record }
 
 // How many round trips a view's leader gets before the next replica has a turn.
 const leader_patience = 4
+
+// How many round trips the first replica waits for an outcome before it takes over from the client,
+// and how many more each other replica waits. Safety doesn't depend on any of these times.
+const client_patience = 6
+const backup_patience = 4
 
 // What a crash wipes out.
 pub data Memory {
@@ -20,9 +26,11 @@ pub type Replica {
   replicas: GroupSize,
   calendar: Calendar,
   index: Int,
-  pub readonly view: Int,        // This alone is on disk.
-  pub readonly memory: Memory?,  // After a crash, there's none until a merge supplies it.
-  offers: List<Offer> = [],      // The records that the leader of a new view has so far.
+  pub readonly view: Int,          // This alone is on disk.
+  pub readonly memory: Memory?,    // After a crash, there's none until a merge supplies it.
+  offers: List<Offer> = [],        // The records that the leader of a new view has so far.
+  watched: Set<Proposal> = Set(),  // Those that have a timer waiting for their outcome.
+  backups: Map<Proposal, Coordinator> = Map(),
 }
   // A replica never goes back to a view whose record it may have handed in.
   claim every method { @view >= old @view }
@@ -47,8 +55,10 @@ pub fn Replica.receive(edit self, from: Address, message: Message, edit out: Out
     :request(view, proposal, step) => {
       if view > @view { @join(view, edit out) }
       @serve(from, view, proposal, step, edit out)
+      @watch(proposal, edit out)
+      if step is :merge and view == @view and @is_serving() { @join(view + 1, edit out) }
     }
-    :reply(_, _, _) => {}
+    :reply(view, proposal, entry) => @hear_as_backup(from, view, proposal, entry, edit out)
     :join(view, offer) => {
       if view > @view { @join(view, edit out) }
       if @memory is some(memory) and memory.view == @view {
@@ -58,7 +68,7 @@ pub fn Replica.receive(edit self, from: Address, message: Message, edit out: Out
       }
     }
     :start(view, record) => if view > @view or (view == @view and not @is_serving()) {
-      @start(view, record)
+      @start(view, record, edit out)
     }
   }
 }
@@ -68,7 +78,19 @@ pub fn Replica.wake(edit self, timer: Timer, edit out: Outbox) {
     :merge_overdue(view, waits) => if view == @view and not @is_serving() {
       if waits < leader_patience { @announce(waits, edit out) } else { @join(view + 1, edit out) }
     }
-    :replies_overdue(_) | :retry(_) => panic("only a client sets this timer")
+    :outcome_overdue(proposal) => {
+      @watched.swap_remove(proposal)
+      if @is_unfinished(proposal) and not @backups.has(proposal) {
+        out.push(:report(:took_over(proposal)))
+        @backups[proposal] = Coordinator.start(:backup, @replicas, proposal, edit out)
+      }
+
+      @watch(proposal, edit out)
+    }
+    :replies_overdue(proposal) => if edit @backups.get(proposal) is some(backup) {
+      backup.wake(edit out)
+    }
+    :retry(_) => panic("only a client sets this timer")
   }
 }
 
@@ -89,7 +111,7 @@ fn Replica.serve(
 
   // An answer or a majority from an earlier view says nothing about this one.
   match step {
-    :propose => {}
+    :propose | :merge => {}
     :settle(answer) => if view == @view { memory.record.settle(proposal, answer) }
     :note(outcome) => memory.record.note(proposal, outcome)
     :apply(outcome) => if view == @view { memory.record.apply(proposal, outcome) }
@@ -130,7 +152,7 @@ fn Replica.collect(edit self, offer: Offer, edit out: Outbox) {
 
   record = Frozen.of(merge(@replicas, @offers))
   out.push(:report(:merged(@view, @offers.map(known => known.replica).sorted(), record)))
-  @start(@view, record)
+  @start(@view, record, edit out)
   for peer in 0..@replicas {
     if peer != @index {
       out.push(:send(:replica(@calendar, peer), :start(@view, record)))
@@ -138,10 +160,40 @@ fn Replica.collect(edit self, offer: Offer, edit out: Outbox) {
   }
 }
 
-fn Replica.start(edit self, view: Int, record: Frozen<Record>) {
+fn Replica.start(edit self, view: Int, record: Frozen<Record>, edit out: Outbox) {
   require view >= @view
 
   @view = view
   @memory = Memory { view, start: record, record: record.value }
   @offers = []
+  for proposal, entry in record.entries {
+    if entry.ending is :open { @watch(proposal, edit out) }
+  }
+}
+
+fn Replica.is_unfinished(self, proposal: Proposal) -> Bool {
+  @memory is some(memory)
+    and memory.record.entries.get(proposal) is some(entry)
+    and entry.ending is not :applied(_)
+}
+
+// Sets a timer for a proposal that has yet to end, in case nobody finishes it.
+fn Replica.watch(edit self, proposal: Proposal, edit out: Outbox) {
+  if @watched.has(proposal) or not @is_unfinished(proposal) { return }
+  @watched.add(proposal)
+  out.push(:wake(client_patience + @index * backup_patience, :outcome_overdue(proposal)))
+}
+
+fn Replica.hear_as_backup(
+  edit self,
+  from: Address,
+  view: Int,
+  proposal: Proposal,
+  entry: Entry,
+  edit out: Outbox,
+) {
+  :replica(calendar, replica) = from else panic("only replicas reply")
+  edit backup = @backups.get(proposal) else return
+  backup.receive(calendar, replica, view, entry, edit out)
+  if backup.is_done() { @backups.swap_remove(proposal) }
 }

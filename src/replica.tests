@@ -79,3 +79,42 @@ test "a repeated start doesn't wipe out the view's votes" {
   replica.receive(:replica(0, 1), start, edit out)
   expect replica.ask(1, :propose) == Entry { answer: :later, is_settled: true }
 }
+
+test "a replica finishes an abandoned proposal, by a merge and not by counting votes" {
+  var group = three_that_voted(), out = Outbox()
+  group[0].wake(:outcome_overdue(morning()), edit out)
+  exchange(edit group, [0, 1, 2], 0, out)
+  expect group[1].ask(0, :propose) == Entry { answer: :yes }
+
+  for _ in 0..2 {
+    out.clear()
+    group[0].wake(:replies_overdue(morning()), edit out)
+    exchange(edit group, [0, 1, 2], 0, out)
+  }
+
+  for edit replica in group {
+    expect replica.view == 1
+    expect replica.ask(1, :propose)
+      == Entry { answer: :yes, is_settled: true, ending: :applied(:commit) }
+  }
+
+  expect group[0].backups.is_empty()
+}
+
+test "a replica that takes over passes on an outcome that another has, with no merge" {
+  var group = three_that_voted(), out = Outbox()
+  _ = group[2].ask(0, :note(:abort))
+  group[0].wake(:outcome_overdue(morning()), edit out)
+  exchange(edit group, [0, 1, 2], 0, out)
+  for edit replica in group {
+    expect replica.view == 0
+    expect replica.ask(0, :propose) == Entry { answer: :yes, ending: :applied(:abort) }
+  }
+}
+
+test "a replica leaves a finished proposal alone" {
+  var group = three_that_voted(), out = Outbox()
+  _ = group[0].ask(0, :apply(:commit))
+  group[0].wake(:outcome_overdue(morning()), edit out)
+  expect out.is_empty()
+}
