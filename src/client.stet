@@ -17,9 +17,11 @@ pub type Client {
   under_way: Map<Proposal, Coordinator> = Map(),
 }
 
-pub fn Client.new(replicas: GroupSize, seed: u64) -> Client {
-  Client { replicas, jitter: random.new(seed) }
-}
+pub fn Client.new(replicas: GroupSize, jitter: random.Rng) -> Client { Client { replicas, jitter } }
+
+// Starts again after a crash. It doesn't resume a proposal, since it can't know which answers it
+// had put to a second round.
+pub fn Client.restart(edit self) { @under_way.clear() }
 
 pub fn Client.book(edit self, booking: Booking, edit out: Outbox) {
   @propose(Proposal { booking, attempt: 1 }, edit out)

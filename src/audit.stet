@@ -1,0 +1,133 @@
+// Watches a whole run for a broken rule. It sees every node, and uses none of their reasoning.
+import ./booking { Answer, Calendar, Outcome, Proposal }
+import ./cluster { Cluster }
+import ./message { Address, Event }
+import ./record { Record }
+
+pub table Rule | text: Str {
+  no_overlap   | "No nanny has two committed bookings that overlap"
+  all_or_none  | "A booking commits in every calendar or in none, and only once"
+  final_stays  | "No answer that was final is reversed"
+  fair_refusal | "A booking is refused only if its time is taken"
+}
+
+pub data Violation { rule: Rule, proposal: Proposal }
+
+data Final { view: Int, answer: Answer }
+data Merged { view: Int, record: Frozen<Record> }
+
+// What has been said of one calendar.
+data History {
+  finals: Map<Proposal, Final> = Map(),
+  committed: List<Proposal> = [],
+  latest_merge: Merged? = none,
+}
+
+pub type Audit {
+  calendars: List<History>,
+  outcomes: Map<Proposal, Outcome> = Map(),
+  ended: Set<Int> = Set(),  // The bookings that were committed or refused.
+  pub readonly violations: List<Violation> = [],
+}
+
+pub fn Audit.new(calendars: Size) -> Audit {
+  Audit { calendars: List.filled(calendars, History {}) }
+}
+
+pub fn Audit.observe(edit self, node: Address, event: Event) {
+  match event {
+    :proposed(_) | :took_over(_) => {}
+    :answered(proposal, calendar, view, answer, _) => {
+      @check_final(proposal, calendar, Final { view, answer })
+    }
+    :decided(proposal, outcome) => @check_outcome(proposal, outcome)
+    :refused(proposal) => {
+      is_taken = proposal.booking.calendars.any(calendar => @is_taken(calendar, proposal))
+      @confirm(:fair_refusal, proposal, is_taken)
+      @confirm(:all_or_none, proposal, @ended.add(proposal.booking.number))
+    }
+    :merged(view, _, record) => {
+      :replica(calendar, _) = node else panic("only replicas merge")
+      @check_merge(calendar, Merged { view, record })
+    }
+  }
+}
+
+// Compares the replicas' records with what was decided. Once a run is quiet, with no message or
+// timer left, every record must also have applied every outcome.
+pub fn Audit.inspect(edit self, cluster: Cluster, is_quiet: Bool) {
+  for calendar in 0..@calendars.size {
+    var reserved = Set<Proposal>()
+    for index in 0..cluster.replicas {
+      record = cluster.record_of(calendar, index) else continue
+      for proposal, entry in record.entries {
+        @confirm(:all_or_none, proposal, match entry.ending {
+          :open => not is_quiet
+          :noted(outcome) => not is_quiet and @outcomes.get(proposal) == outcome
+          :applied(outcome) => @outcomes.get(proposal) == outcome
+        })
+
+        if entry.answer == :yes { reserved.add(proposal) }
+      }
+    }
+
+    // With half of its records gone, a calendar may have forgotten, but it never answers again.
+    if 2 * cluster.records_left(calendar) > cluster.replicas {
+      for proposal in copy @calendars[calendar].committed {
+        @confirm(:all_or_none, proposal, reserved.has(proposal))
+      }
+    }
+  }
+}
+
+fn Audit.check_final(edit self, proposal: Proposal, calendar: Calendar, final: Final) {
+  edit history = @calendars[calendar]
+  edit first = history.finals.get_or_insert(proposal, final)
+  first.view = min(first.view, final.view)
+
+  // Late replies can make an answer final after the merge that had to keep it.
+  is_kept = first.answer == final.answer
+    and (history.latest_merge is not some(merged) or merged.keeps(proposal, final))
+  @confirm(:final_stays, proposal, is_kept)
+}
+
+fn Audit.check_merge(edit self, calendar: Calendar, merged: Merged) {
+  edit history = @calendars[calendar]
+  if history.latest_merge is not some(latest) or latest.view < merged.view {
+    history.latest_merge = merged
+  }
+
+  reversed = history.finals.filter((proposal, final) => not merged.keeps(proposal, final))
+  for proposal, _ in reversed { @confirm(:final_stays, proposal, false) }
+}
+
+fn Merged.keeps(self, proposal: Proposal, final: Final) -> Bool {
+  @view <= final.view or @record.entries.get(proposal)?.answer == final.answer
+}
+
+fn Audit.check_outcome(edit self, proposal: Proposal, outcome: Outcome) {
+  if @outcomes.get(proposal) is some(earlier) {
+    @confirm(:all_or_none, proposal, earlier == outcome)
+    return
+  }
+
+  @outcomes[proposal] = outcome
+  if outcome is :abort { return }
+  @confirm(:all_or_none, proposal, @ended.add(proposal.booking.number))
+  for calendar in proposal.booking.calendars {
+    @confirm(:all_or_none, proposal, @calendars[calendar].finals.get(proposal)?.answer == :yes)
+    @confirm(:no_overlap, proposal, not @is_taken(calendar, proposal))
+    @calendars[calendar].committed.push(proposal)
+  }
+}
+
+fn Audit.is_taken(self, calendar: Calendar, proposal: Proposal) -> Bool {
+  wanted = proposal.booking.span
+  @calendars[calendar].committed.any(other => {
+    not (other.booking.span.end <= wanted.start or wanted.end <= other.booking.span.start)
+  })
+}
+
+fn Audit.confirm(edit self, rule: Rule, proposal: Proposal, holds: Bool) {
+  if not holds { @violations.push_unique(Violation { rule, proposal }) }
+}

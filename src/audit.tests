@@ -1,0 +1,64 @@
+// Each test makes up a run that breaks a rule, to show that the audit would notice.
+import ./samples { proposal }
+
+fn morning() -> Proposal { proposal(0, 9, 12, [0, 1]) }
+
+fn said(answer: Answer, to: Proposal, calendar: Calendar) -> Event {
+  :answered(to, calendar, 0, answer, :already_settled)
+}
+
+fn commits(committed: Proposal) -> List<Event> {
+  var events = committed.booking.calendars.map(calendar => said(:yes, committed, calendar))
+  events.push(:decided(committed, :commit))
+  events
+}
+
+fn audit_of(events: [Event]) -> Audit {
+  var audit = Audit(2)
+  for event in events { audit.observe(:replica(0, 0), event) }
+  audit
+}
+
+fn Audit.broken(self) -> List<Rule> { @violations.map(violation => violation.rule) }
+
+test "overlapping commits are noticed, in a calendar that they share" {
+  expect audit_of(commits(morning()) + commits(proposal(1, 11, 14, [1]))).broken() == [:no_overlap]
+  expect audit_of(commits(morning()) + commits(proposal(1, 12, 14, [1]))).broken() == []
+  expect audit_of(commits(proposal(0, 9, 12, [0])) + commits(proposal(1, 9, 12, [1]))).broken()
+    == []
+}
+
+test "a commit that lacks a yes, is also aborted or is made twice is noticed" {
+  expect audit_of([said(:yes, morning(), 0), :decided(morning(), :commit)]).broken()
+    == [:all_or_none]
+  expect audit_of(commits(morning()) + [:decided(morning(), :abort)]).broken() == [:all_or_none]
+  again = Proposal { ..morning(), attempt: 2 }
+  expect audit_of(commits(morning()) + commits(again)).broken().has(:all_or_none)
+}
+
+test "a commit that a calendar doesn't have is noticed" {
+  var audit = audit_of(commits(morning()))
+  audit.inspect(Cluster(3, 2, 1, 0), false)
+  expect audit.broken() == [:all_or_none]
+}
+
+test "a hold that's left when all is quiet is noticed" {
+  var audit = Audit(2), cluster = Cluster(3, 2, 1, 0)
+  _ = cluster.step(:replica(0, 0), :receive(:client(0), :request(0, morning(), :propose)))
+  audit.inspect(cluster, false)
+  expect audit.broken() == []
+  audit.inspect(cluster, true)
+  expect audit.broken() == [:all_or_none]
+}
+
+test "a final answer that changes, or that a merge loses, is noticed" {
+  yes = said(:yes, morning(), 0)
+  empty_merge: Event = :merged(1, [0, 1], Frozen.of(Record()))
+  expect audit_of([yes, said(:later, morning(), 0)]).broken() == [:final_stays]
+  expect audit_of([yes, empty_merge]).broken() == [:final_stays]
+  expect audit_of([empty_merge, yes]).broken() == [:final_stays]
+}
+
+test "a refusal of free time is noticed" {
+  expect audit_of([:refused(morning())]).broken() == [:fair_refusal]
+}
