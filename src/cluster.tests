@@ -1,0 +1,257 @@
+// Runs the nodes with no notion of time: any message may arrive at any point, twice or never, and
+// any timer may go off early.
+import ./audit { Audit }
+import ./booking { Answer, Outcome, Proposal }
+import ./message { Event, Step }
+import ./samples { proposal }
+
+data Pending { node: Address, input: Input }
+
+type World {
+  cluster: Cluster,
+  audit: Audit,
+  messages: List<Pending> = [],
+  timers: List<(Int, Pending)> = [],  // Each with the round in which it's due.
+  round: Int = 0,
+  events: List<Event> = [],
+}
+
+fn World.new(replicas: GroupSize) -> World {
+  World { cluster: Cluster(replicas, 2, 2, 0), audit: Audit(2) }
+}
+
+fn World.perform(edit self, node: Address, out: Outbox) {
+  for action in out {
+    match action {
+      :send(to, message) => @messages.push(Pending { node: to, input: :receive(node, message) })
+      :wake(wait, timer) => @timers.push((@round + wait, Pending { node, input: :wake(timer) }))
+      :report(event) => {
+        @audit.observe(node, event)
+        @events.push(event)
+      }
+    }
+  }
+}
+
+fn World.give(edit self, take next: Pending) {
+  if not @cluster.is_up(next.node) { return }
+  out = @cluster.step(next.node, next.input)
+  @perform(next.node, out)
+}
+
+fn World.book(edit self, client: Int, wanted: Proposal) {
+  @give(Pending { node: :client(client), input: :book(wanted.booking) })
+}
+
+fn World.crash(edit self, node: Address) {
+  @cluster.crash(node)
+  @timers.retain(((_, timer)) => timer.node != node)
+}
+
+fn World.restart(edit self, node: Address) {
+  if @cluster.is_up(node) { return }
+  out = @cluster.restart(node)
+  @perform(node, out)
+}
+
+// Delivers the messages that pass the test, and those that they lead to, until none is left.
+fn World.deliver(edit self, passes: fn(Address, Address, Message) -> Bool) {
+  while @messages.find_where(next => {
+    next.input is :receive(from, message) and passes(from, next.node, message)
+  }) is some(at) {
+    @give(@messages.remove(at))
+  }
+}
+
+// Lets the network behave until there's nothing left to do, and checks every rule.
+fn World.finish(edit self) {
+  loop {
+    @deliver((_, _, _) => true)
+    at = @timers.find_min_by(((due, _)) => due) else break
+    (due, timer) = @timers.remove(at)
+    @round = max(@round, due)
+    expect @round < 2000
+    @give(timer)
+  }
+
+  @audit.inspect(@cluster, true)
+  expect @audit.violations == []
+}
+
+fn World.has_ended(self, number: Int) -> Bool {
+  @events.any(event => {
+    event is :decided(ended, :commit) | :refused(ended) and ended.booking.number == number
+  })
+}
+
+fn any_node(edit rng: random.Rng, replicas: GroupSize) -> Address {
+  if rng.below(5) == 0 {
+    :client(rng.below(2))
+  } else {
+    :replica(rng.below(2), rng.below(replicas))
+  }
+}
+
+// Every booking wants two of the hours from 0 to 5, so most of them clash.
+fn any_proposal(edit rng: random.Rng, number: Int) -> Proposal {
+  start = rng.below(4)
+  proposal(number, start, start + 2, if rng.below(2) == 0 { [0, 1] } else { [rng.below(2)] })
+}
+
+fn run_disorderly(replicas: GroupSize, seed: u64) {
+  var world = World(replicas), rng = random.new(seed)
+  var owed: List<List<Int>> = [[], []]  // What each client has taken since it last crashed.
+  var taken = 0
+
+  // Runs differ in which faults are common, since a run with all of them gets little done.
+  loss = rng.below(15)
+  crashes = rng.below(3)
+  haste = 1 + rng.below(8)
+  for _ in 0..150 * replicas {
+    if taken < 6 and rng.below(10 * replicas) == 0 {
+      client = rng.below(2)
+      if world.cluster.is_up(:client(client)) { owed[client].push(taken) }
+      world.book(client, any_proposal(edit rng, taken))
+      taken += 1
+    }
+
+    if rng.below(100) < crashes {
+      node = any_node(edit rng, replicas)
+      if world.cluster.can_spare(node) { world.crash(node) }
+      if node is :client(client) { owed[client].clear() }
+    }
+
+    if rng.below(5) == 0 { world.restart(any_node(edit rng, replicas)) }
+    if world.timers.size > 0 and (world.messages.is_empty() or rng.below(100) < haste) {
+      world.give(world.timers.remove(rng.below(world.timers.size)).1)
+    }
+
+    if world.messages.size > 0 {
+      next = world.messages.remove(rng.below(world.messages.size))
+      if rng.below(20) == 0 { world.messages.push(next) }
+      if rng.below(100) >= loss { world.give(next) }
+    }
+  }
+
+  world.audit.inspect(world.cluster, false)
+  for calendar in 0..2 {
+    for index in 0..replicas { world.restart(:replica(calendar, index)) }
+  }
+
+  world.finish()
+  expect owed.all(numbers => numbers.all(number => world.has_ended(number)))
+}
+
+test "the rules hold in any order of events, and every booking ends once faults stop" (seed: u64) {
+  set_time_limit(120s)
+  for replicas in 1..=5 { run_disorderly(replicas, seed) }
+}
+
+// The schedules below are too rare to leave to chance. Each has five replicas of one calendar, with
+// client 0 booking the morning and client 1 booking lunch.
+fn morning() -> Proposal { proposal(0, 9, 12, [0, 1]) }
+fn lunch() -> Proposal { proposal(1, 11, 14) }
+
+// Delivers a client's requests for one step to some of a calendar's replicas, and their replies.
+fn World.exchange(edit self, client: Int, step: Step, among: [Int], calendar: Calendar = 0) {
+  @deliver((from, to, message) => match (from, to, message) {
+    (:client(sender), :replica(of, index), :request(_, _, asked)) => {
+      sender == client and of == calendar and among.has(index) and asked == step
+    }
+    (_, :client(receiver), _) => receiver == client
+    else => false
+  })
+}
+
+// Has only these replicas merge their records and start view 1.
+fn World.merge_among(edit self, among: [Int]) {
+  @give(Pending {
+    node: :replica(0, among[0]),
+    input: :receive(:replica(0, among[0]), :join(1, none)),
+  })
+
+  @deliver((from, to, _) => {
+    from is :replica(0, sender)
+      and to is :replica(0, receiver)
+      and among.has(sender)
+      and among.has(receiver)
+  })
+
+  expect among.all(index => @cluster.calendars[0][index].is_serving())
+}
+
+fn World.time_out(edit self, client: Int, overdue: Proposal) {
+  @give(Pending { node: :client(client), input: :wake(:replies_overdue(overdue)) })
+}
+
+fn World.final_answer(self, to: Proposal) -> Answer? {
+  @events
+    .filter_map(event => {
+      if event is :answered(asked, 0, _, answer, _) and asked == to { answer } else { none }
+    })
+    .first()
+}
+
+// The morning has yes from replicas 0, 1 and 2, settled at 1 alone, and lunch has yes from 3 and 4.
+// The morning's other calendar is going to say try later.
+fn split_votes() -> World {
+  var world = World(5)
+  world.book(1, proposal(2, 9, 12, [1]))
+  world.exchange(1, :propose, [0, 1, 2, 3], calendar: 1)
+  world.book(0, morning())
+  world.exchange(0, :propose, [0, 1, 2])
+  world.time_out(0, morning())
+  world.exchange(0, :settle(:yes), [1])
+  world.book(1, lunch())
+  world.exchange(1, :propose, [3, 4])
+  world
+}
+
+test "an abort that a merge could miss doesn't free the time for a fast quorum" {
+  var world = split_votes()
+  world.exchange(0, :propose, [0, 1, 2, 3], calendar: 1)
+  expect world.events.has(:decided(morning(), :abort))
+  world.exchange(0, :note(:abort), [0, 2])
+  world.exchange(0, :apply(:abort), [0, 2])
+  world.exchange(1, :propose, [0, 2])
+  expect world.final_answer(lunch()) is none
+  world.merge_among([1, 3, 4])
+  world.finish()
+}
+
+test "a fast answer survives a merge that still has the aborted holder's settled yes" {
+  var world = split_votes()
+  world.exchange(0, :propose, [0, 1, 2, 3], calendar: 1)
+  world.exchange(0, :note(:abort), [0, 2, 3])
+  world.exchange(0, :apply(:abort), [0, 2])
+  world.exchange(1, :propose, [0, 2])
+  expect world.final_answer(lunch()) == :yes
+  world.merge_among([1, 3, 4])
+  world.finish()
+  expect world.events.has(:decided(lunch(), :commit))
+}
+
+test "an abort in a new view doesn't free the time in an old one" {
+  var world = split_votes()
+  world.merge_among([1, 3, 4])
+  world.exchange(0, :propose, [0, 1, 2, 3], calendar: 1)
+  world.exchange(0, :note(:abort), [1, 3, 4])
+  world.exchange(0, :apply(:abort), [0, 2])
+  world.exchange(1, :propose, [0, 2])
+  expect world.final_answer(lunch()) is none
+  world.finish()
+}
+
+test "a slow client and a replica that takes over agree, though they saw different votes" {
+  var world = World(5)
+  world.book(0, morning())
+  world.exchange(0, :propose, [4])
+  world.book(1, lunch())
+  world.exchange(1, :propose, [0, 1, 4])
+  world.time_out(1, lunch())  // The client puts try later to a second round.
+  world.give(Pending { node: :replica(0, 0), input: :wake(:outcome_overdue(lunch())) })
+  world.deliver((from, to, _) => from is :replica(_, _) and to is :replica(_, _))  // Four say yes.
+  world.exchange(1, :settle(:later), [0, 1, 2])
+  expect world.final_answer(lunch()) == :later
+  world.finish()
+}
