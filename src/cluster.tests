@@ -92,9 +92,9 @@ fn any_node(edit rng: random.Rng, replicas: GroupSize) -> Address {
   }
 }
 
-// Every booking wants two of the hours from 0 to 5, so most of them clash.
+// Every booking wants two of the hours from 0 to 9, so many of them clash.
 fn any_proposal(edit rng: random.Rng, number: Int) -> Proposal {
-  start = rng.below(4)
+  start = rng.below(8)
   proposal(number, start, start + 2, if rng.below(2) == 0 { [0, 1] } else { [rng.below(2)] })
 }
 
@@ -104,33 +104,50 @@ fn run_disorderly(replicas: GroupSize, seed: u64) {
   var taken = 0
 
   // Runs differ in which faults are common, since a run with all of them gets little done.
-  loss = rng.below(15)
-  crashes = rng.below(3)
-  haste = 1 + rng.below(8)
-  for _ in 0..150 * replicas {
-    if taken < 6 and rng.below(10 * replicas) == 0 {
+  loss = rng.below(3) * 10
+  crashes = rng.below(4) * 8
+  haste = 1 + rng.below(30)
+
+  // In each spell, messages move only within a random part of the cluster. The rest go stale.
+  for _ in 0..60 {
+    var awake = Set<Address>()
+    for _ in 0..rng.between(2 * replicas, 6 * replicas + 4) {
+      awake.add(any_node(edit rng, replicas))
+    }
+
+    for node in awake { world.restart(node) }
+    if taken < 12 and rng.below(4) == 0 {
       client = rng.below(2)
       if world.cluster.is_up(:client(client)) { owed[client].push(taken) }
       world.book(client, any_proposal(edit rng, taken))
       taken += 1
     }
 
-    if rng.below(100) < crashes {
-      node = any_node(edit rng, replicas)
-      if world.cluster.can_spare(node) { world.crash(node) }
-      if node is :client(client) { owed[client].clear() }
+    var stale = List<Pending>()
+    for _ in 0..rng.below(12 * replicas) {
+      if rng.below(1000) < crashes {
+        node = any_node(edit rng, replicas)
+        if world.cluster.can_spare(node) { world.crash(node) }
+        if node is :client(client) { owed[client].clear() }
+      }
+
+      if world.timers.size > 0
+          and rng.below(if world.messages.is_empty() { 60 } else { 1000 }) < haste {
+        world.give(world.timers.remove(rng.below(world.timers.size)).1)
+      }
+
+      while world.messages.size > 0 {
+        next = world.messages.swap_remove(rng.below(world.messages.size))
+        is_awake = awake.has(next.node) and next.input is :receive(from, _) and awake.has(from)
+        if not is_awake or rng.below(20) == 0 { stale.push(next) }
+        if is_awake and rng.below(100) >= loss {
+          world.give(next)
+          break
+        }
+      }
     }
 
-    if rng.below(5) == 0 { world.restart(any_node(edit rng, replicas)) }
-    if world.timers.size > 0 and (world.messages.is_empty() or rng.below(100) < haste) {
-      world.give(world.timers.remove(rng.below(world.timers.size)).1)
-    }
-
-    if world.messages.size > 0 {
-      next = world.messages.remove(rng.below(world.messages.size))
-      if rng.below(20) == 0 { world.messages.push(next) }
-      if rng.below(100) >= loss { world.give(next) }
-    }
+    world.messages.append(stale)
   }
 
   world.audit.inspect(world.cluster, false)
