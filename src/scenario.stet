@@ -1,0 +1,196 @@
+// Reads a scenario: the nodes, how the network behaves, and what happens when. README.md gives the
+// format.
+import time
+import ./booking { Booking, Calendar, Span }
+import ./message { Address }
+import ./quorum { GroupSize }
+
+// Simulated time, up to a year.
+pub type Millis = Int where 0 <= it <= 365 * 24 * 3600 * 1000
+
+pub type Percent = Int where 0 <= it <= 100
+
+pub data Network {
+  min_delay: Millis = 1,
+  max_delay: Millis = 10,
+  lost: Percent = 0,
+  repeated: Percent = 0,
+  late: Percent = 0,
+} where min_delay <= max_delay
+
+pub type Incident =
+  | book(client: Int, Booking)
+  | crash(Address, only_if_spare: Bool)
+  | restart(Address)
+  | cut(Address, Address)
+  | heal(Address, Address)
+
+// A name's position in its Names is the number that the nodes know it by.
+pub type Names { numbers: Map<Text, Int> = Map() }
+
+pub fn Names.count(self) -> Size { @numbers.size }
+pub fn Names.name(self, number: Int) -> Str { @numbers.key_at(number) }
+
+pub data Scenario {
+  replicas: GroupSize = 3,
+  seed: u64 = 1,
+  network: Network = Network {},
+  stop: Millis? = none,
+  calendars: Names = Names {},
+  clients: Names = Names {},
+  bookings: Names = Names {},
+  script: List<(Millis, Incident)> = [],
+}
+
+pub fn Scenario.name_of(self, node: Address) -> Text {
+  match node {
+    :client(index) => @clients.name(index)
+    :replica(calendar, index) => "{@calendars.name(calendar)}/{index + 1}"
+  }
+}
+
+pub data BadLine { number: Int, problem: Text }
+data Problem { text: Text }
+
+pub fn parse(text: Str) -> Scenario {
+  var scenario = Scenario {}
+  for index, line in text.lines() {
+    words = line.cut('#').0.words().list()
+    if words.is_empty() { continue }
+    scenario.add_line(words) catch e { fail BadLine { number: index + 1, problem: e.text } }
+  }
+
+  scenario
+}
+
+fn Scenario.add_line(edit self, words: [Str]) {
+  if words is ["at", when, ..] {
+    at = parse_time(when)
+    incident = @parse_incident(words[2..])
+    @script.push((at, incident))
+    return
+  }
+
+  match words {
+    ["calendars", _, ..] => for name in words[1..] { _ = @calendars.add(name) }
+    ["clients", _, ..] => for name in words[1..] { _ = @clients.add(name) }
+    ["replicas", count] => {
+      if @script.size > 0 {
+        fail Problem { text: "replicas has to come before the first `at` line" }
+      }
+
+      @replicas = parse_group_size(count)
+    }
+    ["seed", seed] => @seed = seed.to_u64() else fail expected("a whole number for the seed", seed)
+    ["stop", when] => @stop = parse_time(when)
+    ["delay", low, high] => {
+      min_delay = parse_time(low)
+      max_delay = parse_time(high)
+      if min_delay > max_delay { fail Problem { text: "the shorter delay has to come first" } }
+      @network = Network { ..@network, min_delay, max_delay }
+    }
+    ["lost", share] => @network.lost = parse_percent(share)
+    ["repeated", share] => @network.repeated = parse_percent(share)
+    ["late", share] => @network.late = parse_percent(share)
+    else => fail expected("a setting or an `at` line", words.join(" "))
+  }
+}
+
+fn Scenario.parse_incident(edit self, words: [Str]) -> Incident {
+  match words {
+    ["book", name, "by", client, "from", start, "to", end, "with", _, ..] => {
+      span = parse_span(start, end)
+      calendars = words[9..].map(calendar => @calendars.find("calendar", calendar))
+      if Set.of(calendars).size < calendars.size {
+        fail Problem { text: "a calendar is named twice" }
+      }
+
+      :book(@clients.find("client", client), Booking {
+        number: @bookings.add(name),
+        span,
+        calendars,
+      })
+    }
+    ["book", ..] =>
+      fail expected("book NAME by CLIENT from START to END with CALENDAR...", words.join(" "))
+    ["crash", node] => :crash(@parse_node(node), false)
+    ["crash", node, "if", "spare"] => :crash(@parse_node(node), true)
+    ["restart", node] => :restart(@parse_node(node))
+    ["cut" | "heal", a, b] => {
+      first = @parse_node(a)
+      second = @parse_node(b)
+      if first == second { fail Problem { text: "a link needs two different nodes" } }
+      if words[0] == "cut" { :cut(first, second) } else { :heal(first, second) }
+    }
+    else => fail expected(
+      "book, crash NODE, restart NODE, cut NODE NODE or heal NODE NODE",
+      words.join(" "),
+    )
+  }
+}
+
+fn Scenario.parse_node(self, word: Str) -> Address {
+  (name, some(digits)) = word.cut('/') else return :client(@clients.find("client", word))
+  calendar: Calendar = @calendars.find("calendar", name)
+  if digits.to_int() is some(n) and 1 <= n <= @replicas { return :replica(calendar, n - 1) }
+  fail expected("a replica from {name}/1 to {name}/{@replicas}", word)
+}
+
+fn Names.add(edit self, name: Str) -> Int {
+  if name.chars.any(c => c == '/' or c.is_unsafe_to_print()) {
+    fail expected("a name with no slash or control character", name)
+  }
+
+  if @numbers.has(name) { fail Problem { text: "the name {name} is already in use" } }
+  number = @numbers.size
+  @numbers[name] = number
+  number
+}
+
+fn Names.find(self, kind: Str, name: Str) -> Int {
+  @numbers.get(name) else fail Problem { text: "no {kind} named {name} has been declared" }
+}
+
+fn parse_time(word: Str) -> Millis {
+  if time.parse_duration(word) is some(length)
+      and length.micros() % 1000 == 0
+      and Millis.of(length.ms()) is some(ms) {
+    return ms
+  }
+
+  fail expected("whole milliseconds up to a year, such as 20ms or 1.5s", word)
+}
+
+fn parse_group_size(word: Str) -> GroupSize {
+  if word.to_int() is some(n) and GroupSize.of(n) is some(size) { return size }
+  fail expected("1 to 255 replicas", word)
+}
+
+fn parse_percent(word: Str) -> Percent {
+  if word.strip_suffix("%")?.to_int() is some(n) and Percent.of(n) is some(percent) {
+    return percent
+  }
+
+  fail expected("0% to 100%", word)
+}
+
+fn parse_span(first: Str, last: Str) -> Span {
+  start = parse_moment(first)
+  end = parse_moment(last)
+  if end <= start {
+    fail Problem { text: "a booking has to end after it starts" }
+  }
+
+  Span { start, end }
+}
+
+fn parse_moment(word: Str) -> Moment {
+  time.parse("{word}:00Z") else fail expected("a time such as 2027-01-11T09:00", word)
+}
+
+// The form that `parse_moment` reads.
+pub fn format_moment(moment: Moment) -> Text { time.format(moment).first_bytes(16) }
+
+fn expected(wanted: Str, found: Str) -> Problem {
+  Problem { text: "expected {wanted}, but found `{found}`" }
+}
