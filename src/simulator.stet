@@ -1,0 +1,179 @@
+// Plays a scenario on a simulated network and clock. A scenario always gives the same run.
+import random
+import ./audit { Audit, Violation }
+import ./cluster { Cluster, Input }
+import ./message { Address, Event, Message, Outbox, Timer }
+import ./scenario { Incident, Network, Scenario }
+
+// A late message takes up to this many round trips more, so it can turn up after a merge.
+const max_lateness = 20
+
+// With no `stop` line, how many round trips after its last incident a run that's still busy ends.
+const default_patience = 2000
+
+pub type Happening =
+  | incident(Incident)
+  | skipped(Incident)  // It couldn't happen, as with a booking for a client that's down.
+  | event(Address, Event)
+  | delivered(from: Address, to: Address, Message)
+  | dropped(from: Address, to: Address, Message)
+
+pub data Run {
+  cluster: Cluster,
+  ended_at: Int,
+  is_quiet: Bool,  // Whether the nodes ran out of things to do before the time was up.
+  violations: List<Violation>,
+}
+
+type Job =
+  | scripted(Incident)
+  | arrival(from: Address, to: Address, Message)
+  | alarm(Address, life: Int, Timer)
+
+data Due { at: Int, order: Int, job: Job }
+
+fn is_sooner(a: Due, b: Due) -> Bool { (a.at, a.order) < (b.at, b.order) }
+
+type Simulator {
+  network: Network,
+  rng: random.Rng,
+  cluster: Cluster,
+  audit: Audit,
+  now: Int = 0,
+  queue: Heap<Due> = Heap(),
+  scheduled: Int = 0,
+  crashes: Map<Address, Int> = Map(),  // A timer only goes off in the life that set it.
+  cuts: Set<(Address, Address)> = Set(),
+}
+
+// Calls `watch` with each thing that happens, and its time in milliseconds.
+pub fn play(scenario: Scenario, watch: fn(Int, Happening)) -> Run {
+  calendars = scenario.calendars.count()
+  var simulator = Simulator {
+    network: scenario.network,
+    rng: random.new(scenario.seed),
+    cluster: Cluster(scenario.replicas, calendars, scenario.clients.count(), scenario.seed),
+    audit: Audit(calendars),
+  }
+
+  var last_incident = 0
+  for (at, incident) in scenario.script {
+    simulator.schedule(at, :scripted(incident))
+    last_incident = max(last_incident, at)
+  }
+
+  stop = scenario.stop else (last_incident + default_patience * simulator.round_trip())
+  while simulator.queue.peek() is some(next) and next.at <= stop {
+    due = simulator.queue.pop(is_sooner) else panic("the queue isn't empty")
+    simulator.now = due.at
+    simulator.do_job(take due.job, happening => watch(due.at, happening))
+  }
+
+  is_quiet = simulator.queue.is_empty()
+  simulator.audit.inspect(simulator.cluster, is_quiet)
+  Run {
+    cluster: simulator.cluster,
+    ended_at: if is_quiet { simulator.now } else { stop },
+    is_quiet,
+    violations: simulator.audit.violations,
+  }
+}
+
+// Just longer than a request and its reply can take, unless one is late.
+fn Simulator.round_trip(self) -> Int { 2 * @network.max_delay + 1 }
+
+fn Simulator.life_of(self, node: Address) -> Int { @crashes.get(node) else 0 }
+
+fn Simulator.schedule(edit self, delay: Int, take job: Job) {
+  @queue.push(Due { at: @now + delay, order: @scheduled, job }, is_sooner)
+  @scheduled += 1
+}
+
+fn Simulator.do_job(edit self, take job: Job, watch: fn(Happening)) {
+  match take job {
+    :scripted(incident) => if @is_possible(incident) {
+      watch(:incident(incident))
+      @stage(incident, watch)
+    } else {
+      watch(:skipped(incident))
+    }
+    :arrival(from, to, message) => if @cluster.is_up(to) {
+      watch(:delivered(from, to, message))
+      @give(to, :receive(from, message), watch)
+    } else {
+      watch(:dropped(from, to, message))
+    }
+    :alarm(node, life, timer) => if life == @life_of(node) { @give(node, :wake(timer), watch) }
+  }
+}
+
+fn Simulator.is_possible(self, incident: Incident) -> Bool {
+  match incident {
+    :book(client, _) => @cluster.is_up(:client(client))
+    :crash(node, only_if_spare) =>
+      @cluster.is_up(node) and (not only_if_spare or @cluster.can_spare(node))
+    :restart(node) => not @cluster.is_up(node)
+    :cut(a, b) => not @cuts.has((a, b))
+    :heal(a, b) => @cuts.has((a, b))
+  }
+}
+
+fn Simulator.stage(edit self, incident: Incident, watch: fn(Happening)) {
+  match incident {
+    :book(client, booking) => @give(:client(client), :book(booking), watch)
+    :crash(node, _) => {
+      @cluster.crash(node)
+      @crashes.increment(node)
+    }
+    :restart(node) => {
+      out = @cluster.restart(node)
+      @perform(node, out, watch)
+    }
+    :cut(a, b) => @cuts.extend([(a, b), (b, a)])
+    :heal(a, b) => for link in [(a, b), (b, a)] { @cuts.swap_remove(link) }
+  }
+}
+
+fn Simulator.give(edit self, node: Address, input: Input, watch: fn(Happening)) {
+  out = @cluster.step(node, input)
+  @perform(node, out, watch)
+}
+
+fn Simulator.perform(edit self, node: Address, take out: Outbox, watch: fn(Happening)) {
+  for action in take out {
+    match take action {
+      :send(to, message) => @transmit(node, to, message, watch)
+      :wake(wait, timer) => @schedule(wait * @round_trip(), :alarm(node, @life_of(node), timer))
+      :report(event) => {
+        @audit.observe(node, event)
+        watch(:event(node, event))
+      }
+    }
+  }
+}
+
+fn Simulator.transmit(
+  edit self,
+  from: Address,
+  to: Address,
+  take message: Message,
+  watch: fn(Happening),
+) {
+  if from == to {
+    @schedule(0, :arrival(from, to, message))
+  } else if @cuts.has((from, to)) or @rng.below(100) < @network.lost {
+    watch(:dropped(from, to, message))
+  } else {
+    if @rng.below(100) < @network.repeated { @schedule(@draw_delay(), :arrival(from, to, message)) }
+    @schedule(@draw_delay(), :arrival(from, to, message))
+  }
+}
+
+fn Simulator.draw_delay(edit self) -> Int {
+  delay = @rng.between(@network.min_delay, @network.max_delay)
+  if @rng.below(100) < @network.late {
+    delay + @rng.between(1, max_lateness * @round_trip())
+  } else {
+    delay
+  }
+}
