@@ -18,6 +18,8 @@ type Progress {
   settling: (Answer, Route)? = none,  // What's being settled in the tally's view.
   final: Answer? = none,
   is_applied: Bool = false,
+  // A step began since the last timeout, so its replies aren't overdue yet.
+  is_fresh: Bool = false,
 }
 
 pub type Coordinator {
@@ -76,14 +78,19 @@ pub fn Coordinator.receive(
       is some(outcome) {
     @outcome = outcome
     out.push(:report(:decided(@proposal, outcome)))
-    for other in @calendars { other.send(@proposal, :note(outcome), edit out) }
+    for edit other in @calendars {
+      other.send(@proposal, :note(outcome), edit out)
+      other.is_fresh = true
+    }
   }
 }
 
 // A round trip has gone by. Stops waiting for a fast quorum, and repeats what may have been lost.
 pub fn Coordinator.wake(edit self, edit out: Outbox) {
   for edit progress in @calendars {
-    if @outcome is some(outcome) {
+    if progress.is_fresh {
+      progress.is_fresh = false
+    } else if @outcome is some(outcome) {
       if not progress.is_applied { progress.send(@proposal, :note(outcome), edit out) }
     } else if progress.final is none {
       progress.repeat(@role, @proposal, edit out)
@@ -119,6 +126,7 @@ fn Progress.advance(edit self, role: Role, proposal: Proposal, edit out: Outbox)
     @send(proposal, :settle(answer), edit out)
   } else if @tally.heard() == @tally.replicas and @tally.choice() is some(answer) {
     @begin_second_round(proposal, answer, edit out)
+    @is_fresh = true
   }
 }
 

@@ -35,6 +35,14 @@ pub type Event =
   | refused(Proposal)  // It aborted, and there will be no further attempt.
   | merged(view: Int, heard: List<Int>, Frozen<Record>)
 
+pub fn Event.proposal(self) -> read Proposal? {
+  match self {
+    :proposed(proposal) | :took_over(proposal) | :refused(proposal) => proposal
+    :answered(proposal, _, _, _, _) | :decided(proposal, _) => proposal
+    :merged(_, _, _) => none
+  }
+}
+
 pub type Action =
   | send(to: Address, Message)
   | wake(round_trips: Int, Timer)  // A crash cancels the node's timers.
