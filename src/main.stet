@@ -2,6 +2,8 @@
 import cli
 import io
 import system
+import ./generate { Count, Shape }
+import ./quorum { GroupSize }
 import ./report
 import ./scenario { Scenario }
 import ./simulator { Run }
@@ -11,8 +13,22 @@ import ./wording
 type Command =
   | run(file: cli.FileOrDash)    // play a scenario, and report each booking's path
   | trace(file: cli.FileOrDash)  // play a scenario, and print every message
+  | generate(Options)            // print a random scenario
+
+data Options {
+  seed: u64 = 1,
+  replicas: GroupSize = 3,  // for each calendar
+  calendars: Count = 3,
+  clients: Count = 3,
+  bookings: Count = 12,
+}
 
 Command is cli.Cli
+Options is cli.Cli
+
+fn Options.shape(self) -> Shape {
+  Shape { replicas: @replicas, calendars: @calendars, clients: @clients, bookings: @bookings }
+}
 
 data BadInput { message: Text }
 
@@ -51,6 +67,10 @@ fn main() -> u8 {
   match command {
     :run(file) => print_report(read_scenario(file))
     :trace(file) => print_trace(read_scenario(file))
+    :generate(options) => {
+      print_lines(generate.scenario_text(options.shape(), options.seed))
+      0
+    }
   } catch e {
     io.report(2, "nannies: {system.unquoted_line(e.message)}")
   }

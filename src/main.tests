@@ -73,3 +73,14 @@ test "the sample scenarios give the reports that are beside them" with scenarios
     expect run_command("run crashes") == CommandResult { stdout: crashes_report.utf8_lossy() }
   })
 }
+
+test "a generated scenario can be run, and gives the same report each time" with scenarios {
+  with_tool(() => {
+    generated = run_command("generate --seed 5 --replicas 5").stdout
+    expect generated.starts_with("seed 5\nreplicas 5\n")
+    first = run_command("run -", input: generated)
+    expect first.exit_code == 0 and first.stdout.ends_with(clean_audit)
+    expect run_command("run -", input: generated) == first
+    expect run_command("generate --calendars 0").exit_code == 2
+  })
+}
