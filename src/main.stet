@@ -6,6 +6,7 @@ import ./generate { Count, Shape }
 import ./quorum { GroupSize }
 import ./report
 import ./scenario { Scenario }
+import ./search
 import ./simulator { Run }
 import ./wording
 
@@ -14,6 +15,9 @@ type Command =
   | run(file: cli.FileOrDash)    // play a scenario, and report each booking's path
   | trace(file: cli.FileOrDash)  // play a scenario, and print every message
   | generate(Options)            // print a random scenario
+  | search(runs: Runs, Options)  // play random scenarios with consecutive seeds, and audit them
+
+type Runs = u32 where it >= 1
 
 data Options {
   seed: u64 = 1,
@@ -62,11 +66,18 @@ fn print_trace(played: Scenario) -> u8 {
   exit_code(run)
 }
 
+fn print_search(runs: Runs, options: Options) -> u8 {
+  findings = search.search(options.shape(), options.seed, runs)
+  print_lines(findings.text(runs))
+  if findings.failures.is_empty() { 0 } else { 1 }
+}
+
 fn main() -> u8 {
   command = cli.read<Command>("nannies") catch e { return cli.report(e) }
   match command {
     :run(file) => print_report(read_scenario(file))
     :trace(file) => print_trace(read_scenario(file))
+    :search(runs, options) => print_search(runs, options)
     :generate(options) => {
       print_lines(generate.scenario_text(options.shape(), options.seed))
       0

@@ -84,3 +84,11 @@ test "a generated scenario can be run, and gives the same report each time" with
     expect run_command("generate --calendars 0").exit_code == 2
   })
 }
+
+test "a search says how many runs went wrong" with scenarios {
+  with_tool(() => {
+    result = run_command("search 2 --bookings 4")
+    expect result.exit_code == 0 and result.stdout.ends_with("0 of 2 runs went wrong\n")
+    expect run_command("search 0").exit_code == 2
+  })
+}

@@ -1,0 +1,30 @@
+import ./audit { Violation }
+import ./samples { proposal }
+
+fn shape() -> Shape {
+  Shape { replicas: 3, calendars: 3, clients: 3, bookings: 12 }
+}
+
+test "a search takes every path, and finds nothing wrong" {
+  found = search(shape(), 1, 20)
+  expect found.failures == []
+  expect found.commits > 0
+    and found.refusals > 0
+    and found.fast_answers > 0
+    and found.second_rounds > 0
+  expect found.crashes > 0 and found.merges > 0 and found.takeovers > 0
+}
+
+test "seeds go on past the largest" {
+  expect search(shape(), u64.max_value(), 2).commits
+    == search(shape(), u64.max_value(), 1).commits + search(shape(), 0, 1).commits
+}
+
+test "a run goes wrong by breaking a rule or by staying busy" {
+  run = play(scenario.parse(""), (_, _) => {})
+  expect failure_of(run) is none
+  expect failure_of(Run { ..run, is_quiet: false }) == "still busy at 0ms"
+  violation = Violation { rule: :final_stays, proposal: proposal(0, 9, 12) }
+  expect failure_of(Run { ..run, violations: [violation] })
+    == "BROKEN: No answer that was final is reversed"
+}
