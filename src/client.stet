@@ -9,7 +9,8 @@ import ./quorum { GroupSize }
 // Long enough for an abort to be noted and applied, so that an attempt doesn't meet the last one.
 const shortest_backoff = 2
 
-const max_backoff_doublings = 6
+// The wait stops growing at about 4,000 round trips, which spreads out a few thousand rivals.
+const max_backoff_doublings = 11
 
 pub type Client {
   replicas: GroupSize,

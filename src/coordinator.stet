@@ -11,6 +11,10 @@ import ./tally { Tally }
 // accepts what's settled, and asks for a merge to settle the rest. Any number can then run at once.
 pub type Role = client | backup
 
+// After this many timeouts, a coordinator waits a round trip longer between them. Otherwise a
+// calendar that has stopped would be flooded by all who are waiting for it.
+const timeouts_per_slowdown = 4
+
 // How far one calendar has got.
 type Progress {
   calendar: Calendar,
@@ -26,6 +30,7 @@ pub type Coordinator {
   role: Role,
   proposal: Proposal,
   calendars: List<Progress>,
+  timeouts: Int = 0,
   pub readonly outcome: Outcome? = none,
 }
   // An outcome is never taken back.
@@ -85,7 +90,7 @@ pub fn Coordinator.receive(
   }
 }
 
-// A round trip has gone by. Stops waiting for a fast quorum, and repeats what may have been lost.
+// Time is up. Stops waiting for a fast quorum, and repeats what may have been lost.
 pub fn Coordinator.wake(edit self, edit out: Outbox) {
   for edit progress in @calendars {
     if progress.is_fresh {
@@ -97,7 +102,8 @@ pub fn Coordinator.wake(edit self, edit out: Outbox) {
     }
   }
 
-  out.push(:wake(1, :replies_overdue(@proposal)))
+  @timeouts += 1
+  out.push(:wake(1 + @timeouts / timeouts_per_slowdown, :replies_overdue(@proposal)))
 }
 
 // Acts on a new reply, if it's the one that was needed.

@@ -9,7 +9,7 @@ import ./scenario { Incident, Network, Scenario }
 const max_lateness = 20
 
 // With no `stop` line, how many round trips after its last incident a run that's still busy ends.
-const default_patience = 2000
+const default_patience = 10_000
 
 pub type Happening =
   | incident(Incident)
