@@ -54,3 +54,32 @@ test "a broken rule is reported with the proposal that broke it" {
   expect report.text(scenario, broken)
     .contains("  BROKEN  No answer that was final is reversed: twins#2\n")
 }
+
+type Hour = Int where 10 <= it <= 15
+type Length = Int where 1 <= it <= 3
+type Nannies = ana | ben | both
+data Wish { start: Hour, length: Length, nannies: Nannies }
+type Wishes = List<Wish> where it.size <= 12
+
+test "bookings made one at a time get what a paper calendar would give them" (
+  wishes: Wishes,
+  seed: u64,
+) {
+  var source = "seed {seed}\nlost 10%\nrepeated 10%\ncalendars ana ben\nclients desk\n"
+  var taken = Set<(Str, Int)>(), expected = List<Status>()
+  for number, wish in wishes {
+    names: List<Str> = if wish.nannies is :both { ["ana", "ben"] } else { [wish.nannies.name] }
+    source += "at {number}m book care{number} by desk from 2027-01-11T{wish.start}:00"
+    source += " to 2027-01-11T{wish.start + wish.length}:00 with {names.join(" ")}\n"
+    source += "at {number * 60 + 1}s crash ana/{number % 3 + 1}\n"
+    source += "at {number * 60 + 2}s restart ana/{number % 3 + 1}\n"
+
+    slots = names.flat_map(name => List.filled_by(wish.length, hour => (name, wish.start + hour)))
+    is_free = slots.all(slot => not taken.has(slot))
+    if is_free { taken.extend(slots) }
+    expected.push(if is_free { :committed } else { :refused })
+  }
+
+  (report, run) = follow(parse(source))
+  expect report.statuses(run) == expected
+}
