@@ -92,3 +92,19 @@ test "a search says how many runs went wrong" with scenarios {
     expect run_command("search 0").exit_code == 2
   })
 }
+
+test "a trace shows lost messages, merges and takeovers" with scenarios {
+  with_tool(() => {
+    write_file("crashes", crashes)
+    trace = run_command("trace crashes").stdout
+    for line in [
+      "10ms  lost: desk -> ana/1, view 0, twins#1: settle on yes",
+      "25ms  ana/3 -> ana/2, join view 1",
+      "30ms  ana/1 -> ana/2, join view 1, with a record from view 0",
+      "35ms  ana/2 -> ana/3, start view 1",
+      "282ms  ana/1 -> ana/1, view 1, sleepover#1: merge to settle it",
+    ] {
+      expect trace.contains(" {line}\n")
+    }
+  })
+}
