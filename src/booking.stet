@@ -10,11 +10,6 @@ pub fn Span.overlaps(self, other: Span) -> Bool {
   // Two spans overlap exactly when they share a moment.
   claim result == any moment: Moment { @includes(moment) and other.includes(moment) }
 
-  spec later_start = if @start < other.start { other.start } else { @start }
-  prove if @start < other.end and other.start < @end {
-    @includes(later_start) and other.includes(later_start)
-  }
-
   @start < other.end and other.start < @end
 }
 

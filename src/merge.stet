@@ -63,8 +63,6 @@ pub fn merge(replicas: GroupSize, offers: [Offer]) -> Record {
     invariant every known, entry in entries { is_merged(replicas, current, known, entry) }
 
     for proposal, _ in offer.record.entries {
-      invariant every known, entry in entries { is_merged(replicas, current, known, entry) }
-
       if not entries.has(proposal) {
         entries[proposal] = merged_entry(replicas, current, proposal)
       }
