@@ -137,6 +137,10 @@ fn Progress.advance(edit self, role: Role, proposal: Proposal, edit out: Outbox)
 }
 
 fn Progress.repeat(edit self, role: Role, proposal: Proposal, edit out: Outbox) {
+  // A timeout never makes an answer final, and a backup never picks one.
+  claim @final == old @final
+  claim if role is :backup { @settling == old @settling }
+
   if @settling is some((answer, _)) {
     @send(proposal, :settle(answer), edit out)
   } else if @tally.choice() is some(answer) {

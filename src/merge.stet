@@ -99,6 +99,10 @@ spec fn keeps_witnessed(
 
 // Older records are left out, since the latest view began with all that was final in theirs.
 fn in_latest_view(offers: [Offer]) -> List<Offer> {
+  claim every offer in offers {
+    result.has(offer) == not any other in offers { other.view > offer.view }
+  }
+
   offers.filter(offer => offers.all(other => other.view <= offer.view))
 }
 
