@@ -15,3 +15,17 @@
 5. Once the faults stop, every booking that a running client has taken is committed or refused, and
    no nanny's time stays held for a client that crashed, as long as each calendar still has a
    majority of its records.
+
+## Other rules
+- A booking has one span of time for all of its calendars. It may begin as another ends. Times have
+  no zone.
+- A client tries again for as long as it's told try later, with a random wait that doubles up to
+  about 4,000 round trips. So rivals aren't served in the order that they came.
+- A restarted client takes new bookings, but has forgotten its earlier ones.
+- A message that's on its way still arrives if its sender crashes or its link is cut. One that
+  reaches a node that's down is lost.
+- A round trip, the unit of every timeout, is twice the longest `delay` and a millisecond.
+- Incidents at the same time happen in the order written, before any message due then. One that
+  can't happen, such as restarting a node that's up, is reported as skipped.
+- A scenario's times are whole milliseconds up to a year. If a setting is given twice, the last counts.
+- Records are never trimmed, so a vote or a merge takes time in proportion to its calendar's history.
