@@ -67,12 +67,19 @@ fn print_trace(played: Scenario) -> u8 {
 }
 
 fn print_search(runs: Runs, options: Options) -> u8 {
+  claim last search.search returned found and result == u8(not found.failures.is_empty())
+
   findings = search.search(options.shape(), options.seed, runs)
   print_lines(findings.text(runs))
   if findings.failures.is_empty() { 0 } else { 1 }
 }
 
 fn main() -> u8 {
+  // A command's verdict is the exit code.
+  claim every print_report returned code { result == code }
+  claim every print_trace returned code { result == code }
+  claim every print_search returned code { result == code }
+
   command = cli.read<Command>("nannies") catch e { return cli.report(e) }
   match command {
     :run(file) => print_report(read_scenario(file))

@@ -1,5 +1,6 @@
 // These tests run the real main on a simulated machine.
 import server/scenarios { CommandResult, run_command, write_file }
+import ./samples { broken_scenario }
 
 const one_booking = """
   replicas 1
@@ -106,5 +107,13 @@ test "a trace shows lost messages, merges and takeovers" with scenarios {
     ] {
       expect trace.contains(" {line}\n")
     }
+  })
+}
+
+test "a run or a trace that breaks a rule says so, and exits with 1" {
+  broken = broken_scenario()
+  expect (if each(true, false) { print_report(broken) } else { print_trace(broken) }) == 1
+  expect Console.print.calls.any(call => {
+    call.args.t.contains("BROKEN  A booking commits in every calendar or in none")
   })
 }

@@ -1,6 +1,6 @@
 // Plays many random scenarios, looking for one that breaks a rule or never goes quiet.
 import ./generate { Shape, scenario_text }
-import ./scenario
+import ./scenario { Scenario }
 import ./simulator { Happening, Run, play }
 
 // What the runs went through, which shows whether a search that found nothing tried much.
@@ -23,20 +23,24 @@ pub fn search(shape: Shape, first_seed: u64, runs: u32) -> Findings {
       panic("a generated scenario is wrong at line {e.number}")
     }
 
-    var committed = Set<Int>()
-    run = play(generated, (_, happening) => {
-      if happening is :event(_, :decided(proposal, :commit)) {
-        committed.add(proposal.booking.number)
-      }
-
-      findings.count(happening)
-    })
-
-    findings.commits += committed.size
-    if failure_of(run) is some(failure) { findings.failures.push((seed, failure)) }
+    findings.add_run(seed, generated)
   }
 
   findings
+}
+
+fn Findings.add_run(edit self, seed: u64, played: Scenario) {
+  var committed = Set<Int>()
+  run = play(played, (_, happening) => {
+    if happening is :event(_, :decided(proposal, :commit)) {
+      committed.add(proposal.booking.number)
+    }
+
+    @count(happening)
+  })
+
+  @commits += committed.size
+  if failure_of(run) is some(failure) { @failures.push((seed, failure)) }
 }
 
 fn failure_of(run: Run) -> Text? {

@@ -1,5 +1,5 @@
-import ./audit { Violation }
-import ./samples { proposal }
+import ./audit { Rule, Violation }
+import ./samples { broken_scenario, proposal }
 
 fn shape() -> Shape {
   Shape { replicas: 3, calendars: 3, clients: 3, bookings: 12 }
@@ -27,4 +27,13 @@ test "a run goes wrong by breaking a rule or by staying busy" {
   violation = Violation { rule: :final_stays, proposal: proposal(0, 9, 12) }
   expect failure_of(Run { ..run, violations: [violation] })
     == "BROKEN: No answer that was final is reversed"
+}
+
+test "a run that goes wrong is listed by its seed" {
+  var findings = Findings {}
+  findings.add_run(7, broken_scenario())
+  findings.add_run(8, scenario.parse(""))
+  expect findings.failures == [(7, "BROKEN: {Rule.all_or_none.text}")]
+  expect findings.text(2).starts_with("seed 7: BROKEN: ")
+  expect findings.text(2).ends_with("1 of 2 runs went wrong\n")
 }

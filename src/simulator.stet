@@ -48,34 +48,40 @@ type Simulator {
 
 // Calls `watch` with each thing that happens, and its time in milliseconds.
 pub fn play(scenario: Scenario, watch: fn(Int, Happening)) -> Run {
+  Simulator(scenario).play(scenario, watch)
+}
+
+fn Simulator.new(scenario: Scenario) -> Simulator {
   calendars = scenario.calendars.count()
-  var simulator = Simulator {
+  Simulator {
     network: scenario.network,
     rng: random.new(scenario.seed),
     cluster: Cluster(scenario.replicas, calendars, scenario.clients.count(), scenario.seed),
     audit: Audit(calendars),
   }
+}
 
+fn Simulator.play(take self, scenario: Scenario, watch: fn(Int, Happening)) -> Run {
   var last_incident = 0
   for (at, incident) in scenario.script {
-    simulator.schedule(at, :scripted(incident))
+    @schedule(at, :scripted(incident))
     last_incident = max(last_incident, at)
   }
 
-  stop = scenario.stop else (last_incident + default_patience * simulator.round_trip())
-  while simulator.queue.peek() is some(next) and next.at <= stop {
-    due = simulator.queue.pop(is_sooner) else panic("the queue isn't empty")
-    simulator.now = due.at
-    simulator.do_job(take due.job, happening => watch(due.at, happening))
+  stop = scenario.stop else (last_incident + default_patience * @round_trip())
+  while @queue.peek() is some(next) and next.at <= stop {
+    due = @queue.pop(is_sooner) else panic("the queue isn't empty")
+    @now = due.at
+    @do_job(take due.job, happening => watch(due.at, happening))
   }
 
-  is_quiet = simulator.queue.is_empty()
-  simulator.audit.inspect(simulator.cluster, is_quiet)
+  is_quiet = @queue.is_empty()
+  @audit.inspect(@cluster, is_quiet)
   Run {
-    cluster: simulator.cluster,
-    ended_at: if is_quiet { simulator.now } else { stop },
+    cluster: @cluster,
+    ended_at: if is_quiet { @now } else { stop },
     is_quiet,
-    violations: simulator.audit.violations,
+    violations: @audit.violations,
   }
 }
 

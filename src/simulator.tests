@@ -1,4 +1,5 @@
 import ./booking { Outcome }
+import ./samples { broken_scenario, proposal }
 import ./scenario { parse }
 
 // One booking of two nannies, on a network where every message takes 5 ms.
@@ -60,4 +61,29 @@ test "incidents that can't happen are skipped" {
   expect summary_with("at 0ms crash desk").skipped == 1
   expect summary_with("at 0ms restart ana/1\nat 0ms heal desk ana/1").skipped == 2
   expect summary_with("at 0ms crash ana/1 if spare\nat 0ms crash ana/2 if spare").skipped == 1
+}
+
+test "the audit hears what the nodes report" {
+  expect play(broken_scenario(), (_, _) => {}).violations
+    == [Violation { rule: :all_or_none, proposal: proposal(0, 9, 12) }]
+}
+
+test "the audit reads the records at the end, even of a run that's stopped early" {
+  is_stopped = each(false, true)
+  scenario = parse(if is_stopped { "{setting}\nstop 5ms" } else { setting })
+  forged = proposal(1, 9, 12)
+  var simulator = Simulator(scenario)
+  simulator.schedule(0, :arrival(:client(0), :replica(0, 0), :request(0, forged, :apply(:commit))))
+  run = simulator.play(scenario, (_, _) => {})
+  expect run.is_quiet == not is_stopped
+  expect run.violations == [Violation { rule: :all_or_none, proposal: forged }]
+}
+
+test "the audit is told when a run is quiet, so that it expects no holds" {
+  scenario = parse("calendars ana\nclients desk")
+  held = proposal(0, 9, 12)
+  var simulator = Simulator(scenario)
+  _ = simulator.cluster.step(:replica(0, 0), :receive(:client(0), :request(0, held, :propose)))
+  expect simulator.play(scenario, (_, _) => {}).violations
+    == [Violation { rule: :all_or_none, proposal: held }]
 }
