@@ -87,3 +87,108 @@ test "the audit is told when a run is quiet, so that it expects no holds" {
   expect simulator.play(scenario, (_, _) => {}).violations
     == [Violation { rule: :all_or_none, proposal: held }]
 }
+
+fn simulator_with(lines: Str) -> Simulator { Simulator(parse("{setting}\n{lines}")) }
+
+const messages_sent = 2000
+
+// Sends many messages at once, and gives the delay of each copy that's going to arrive.
+fn Simulator.delays(
+  take self,
+  from: Address = :client(0),
+  to: Address = :replica(0, 0),
+) -> List<Int> {
+  for _ in 0..messages_sent {
+    @transmit(from, to, :join(1, none), _ => {})
+  }
+
+  @queue.unordered().map(due => due.at)
+}
+
+// Exact for 0% and 100%, and otherwise within 4% of all that were sent.
+fn is_share(count: Int, percent: Int) -> Bool {
+  (100 * count - percent * messages_sent).abs()
+    <= if percent is 0 | 100 { 0 } else { 4 * messages_sent }
+}
+
+test "a message takes any time from the least delay to the most" {
+  expect Set.of(simulator_with("delay 3ms 7ms").delays()) == Set.of([3, 4, 5, 6, 7])
+}
+
+test "the share of messages that's lost is the one that was asked for" {
+  percent = each(0, 25, 100)
+  expect is_share(messages_sent - simulator_with("lost {percent}%").delays().size, percent)
+}
+
+test "so is the share that's repeated" {
+  percent = each(0, 25, 100)
+  expect is_share(simulator_with("repeated {percent}%").delays().size - messages_sent, percent)
+}
+
+test "so is the share that's late, by up to 20 round trips" {
+  percent = each(0, 25, 100)
+  late = simulator_with("late {percent}%").delays().filter(delay => delay != 5)
+  expect is_share(late.size, percent)
+  if percent == 100 { expect late.min() == 5 + 1 and late.max() == 5 + 20 * 11 }
+}
+
+test "a repeated message has a delay of its own" {
+  var simulator = simulator_with("repeated 100%\ndelay 1ms 1000s")
+  simulator.transmit(:client(0), :replica(0, 0), :join(1, none), _ => {})
+  expect Set.of(simulator.queue.unordered().map(due => due.at)).size == 2
+}
+
+test "a cut loses messages both ways, on that link alone, until it's healed" {
+  var simulator = simulator_with("")
+  simulator.stage(:cut(:client(0), :replica(0, 0)), _ => {})
+  expect simulator.delays(:client(0), :replica(0, 0)) == []
+  expect simulator.delays(:replica(0, 0), :client(0)) == []
+  expect simulator.delays(:client(0), :replica(0, 1)).size == messages_sent
+
+  simulator.stage(:heal(:client(0), :replica(0, 0)), _ => {})
+  expect simulator.delays(:client(0), :replica(0, 0)).size == messages_sent
+  expect simulator.delays(:replica(0, 0), :client(0)).size == messages_sent
+}
+
+// The times at which something happens that passes the test.
+fn times_with(lines: Str, passes: fn(Happening) -> Bool) -> List<Int> {
+  var times = List<Int>()
+  _ = play(parse("{setting}\n{lines}"), (at, happening) => if passes(happening) { times.push(at) })
+  times
+}
+
+test "the nodes get both copies of a repeated message" {
+  expect times_with("repeated 100%", happening => {
+    happening is :delivered(_, :replica(0, 0), :request(_, _, :propose))
+  }) == [15, 15]
+}
+
+test "a crash cancels a client's timers, even if it restarts before they're due" {
+  rival =
+    "clients app\nat 9ms book picnic by app from 2027-01-11T11:00 to 2027-01-11T14:00 with ana"
+  fault = each("", "at 21ms crash desk", "at 21ms crash desk\nat 22ms restart desk")
+  attempts =
+    times_with("{rival}\n{fault}", happening => happening is :event(:client(0), :proposed(_)))
+  expect attempts.size == if fault == "" { 2 } else { 1 }
+}
+
+test "a timer goes off only in the life that set it" {
+  restarts = each(0..3)
+  later_restarts = each(0..3)
+  var simulator = simulator_with(""), woke = false
+  for life in 0..=restarts + later_restarts {
+    if life > 0 {
+      for incident in [Incident.crash(:client(0), false), :restart(:client(0))] {
+        simulator.stage(incident, _ => {})
+      }
+    }
+
+    if life == restarts {
+      simulator.perform(:client(0), [:wake(1, :retry(proposal(0, 9, 12)))], _ => {})
+    }
+  }
+
+  due = simulator.queue.pop(is_sooner) else panic("the timer was set")
+  simulator.do_job(due.job, _ => woke = true)
+  expect woke == (later_restarts == 0)
+}
