@@ -164,8 +164,59 @@ test "the rules hold in any order of events, and every booking ends once faults 
   for replicas in 1..=5 { run_disorderly(replicas, seed) }
 }
 
-// The schedules below are too rare to leave to chance. Each has five replicas of one calendar, with
-// client 0 booking the morning and client 1 booking lunch.
+// Has a replica move on to a later view, as it does when it gives up on each leader before that.
+fn World.call_to_view(edit self, index: Int, view: Int) {
+  @give(Pending {
+    node: :replica(0, index),
+    input: :receive(:replica(0, index), :join(view, none)),
+  })
+}
+
+// In each spell, a random part of one calendar changes view and takes a booking. What it doesn't
+// finish is left for later spells, so each change of view overlaps those before it.
+fn run_restless(replicas: GroupSize, seed: u64) {
+  var world = World(replicas), rng = random.new(seed)
+  for number in 0..12 {
+    var awake: Set<Address> = Set.of([:client(0)])
+    var latest = 0, index = 0
+    for _ in 0..rng.between(1, replicas + 1) {
+      index = rng.below(replicas)
+      awake.add(:replica(0, index))
+      latest = max(latest, world.cluster.calendars[0][index].view)
+    }
+
+    world.call_to_view(index, latest + rng.between(1, replicas))
+    start = rng.below(8)
+    wanted = proposal(number, start, start + 2)
+    for round in 0..3 {
+      if round == 1 { world.book(0, wanted) }
+      if round == 2 {
+        for _ in 0..2 { world.time_out(0, wanted) }
+      }
+
+      var stale = List<Pending>()
+      while world.messages.size > 0 {
+        next = world.messages.swap_remove(rng.below(world.messages.size))
+        is_awake = awake.has(next.node) and next.input is :receive(from, _) and awake.has(from)
+        if not is_awake or rng.below(4) == 0 { stale.push(next) }
+        if is_awake { world.give(next) }
+      }
+
+      world.messages = stale
+    }
+  }
+
+  world.finish()
+  for number in 0..12 { expect world.has_ended(number) }
+}
+
+test "the rules hold when changes of view overlap" (seed: u64) {
+  set_time_limit(120s)
+  for replicas in 2..=5 { run_restless(replicas, seed) }
+}
+
+// The schedules below are too rare to leave to chance. Most have five replicas of one calendar,
+// with client 0 booking the morning and client 1 booking lunch.
 fn morning() -> Proposal { proposal(0, 9, 12, [0, 1]) }
 fn lunch() -> Proposal { proposal(1, 11, 14) }
 
@@ -180,20 +231,17 @@ fn World.exchange(edit self, client: Int, step: Step, among: [Int], calendar: Ca
   })
 }
 
+// Delivers the messages between replicas that pass the test, which is given their indexes.
+fn World.confer(edit self, passes: fn(Int, Int) -> Bool) {
+  @deliver((from, to, _) => {
+    from is :replica(0, sender) and to is :replica(0, receiver) and passes(sender, receiver)
+  })
+}
+
 // Has only these replicas merge their records and start view 1.
 fn World.merge_among(edit self, among: [Int]) {
-  @give(Pending {
-    node: :replica(0, among[0]),
-    input: :receive(:replica(0, among[0]), :join(1, none)),
-  })
-
-  @deliver((from, to, _) => {
-    from is :replica(0, sender)
-      and to is :replica(0, receiver)
-      and among.has(sender)
-      and among.has(receiver)
-  })
-
+  @call_to_view(among[0], 1)
+  @confer((sender, receiver) => among.has(sender) and among.has(receiver))
   expect among.all(index => @cluster.calendars[0][index].is_serving())
 }
 
@@ -270,5 +318,32 @@ test "a slow client and a replica that takes over agree, though they saw differe
   world.deliver((from, to, _) => from is :replica(_, _) and to is :replica(_, _))  // Four say yes.
   world.exchange(1, :settle(:later), [0, 1, 2])
   expect world.final_answer(lunch()) == :later
+  world.finish()
+}
+
+// Of three replicas, 1 leads both view 1 and view 4. Replica 0 hands in its empty record for view
+// 1, and then gives lunch a final yes in view 2, with replica 2. Replica 1 hears nothing of that.
+test "a record that was handed in for an earlier view isn't merged, as it lacks later answers" {
+  var world = World(3)
+  world.call_to_view(0, 1)
+  offer = world.messages.first_where(next => next.node == :replica(0, 1))
+    else panic("the leader is sent the record")
+  arrives_early = each(true, false)
+  if arrives_early { world.give(offer) }
+
+  world.messages.clear()
+  world.call_to_view(0, 2)
+  world.confer((sender, receiver) => sender != 1 and receiver != 1)
+  world.book(1, lunch())
+  world.exchange(1, :propose, [0, 2])
+  world.time_out(1, lunch())
+  world.exchange(1, :settle(:yes), [0, 2])
+  expect world.final_answer(lunch()) == :yes
+
+  world.messages.clear()
+  world.call_to_view(1, 4)
+  if not arrives_early { world.give(offer) }
+  world.confer((sender, receiver) => sender == 1 and receiver == 1)
+  expect not world.cluster.calendars[0][1].is_serving()
   world.finish()
 }

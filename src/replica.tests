@@ -118,3 +118,10 @@ test "a replica leaves a finished proposal alone" {
   group[0].wake(:outcome_overdue(morning()), edit out)
   expect out.is_empty()
 }
+
+test "a record that arrives twice counts once toward a merge" {
+  var leader = Replica(3, 0, 1), out = Outbox()
+  offer = Frozen.of(Offer { replica: 0, view: 0, record: Record() })
+  for _ in 0..2 { leader.receive(:replica(0, 0), :join(1, offer), edit out) }
+  expect not leader.is_serving()
+}
