@@ -13,6 +13,7 @@ pub data Offer { replica: Int, view: Int, record: Record }
 
 pub fn merge(replicas: GroupSize, offers: [Offer]) -> Record {
   require offers.size == majority(replicas)
+  proved require are_from_different_replicas(offers)
   spec latest = in_latest_view(offers)
 
   // Every proposal is kept and settled, and none is made up.
@@ -38,6 +39,9 @@ pub fn merge(replicas: GroupSize, offers: [Offer]) -> Record {
     keeps_witnessed(replicas, latest, proposal, entry)
   }
 
+  // A yes or a no is never made up. It was settled, or could have had a fast quorum.
+  claim every proposal, entry in result.entries { is_grounded(replicas, latest, proposal, entry) }
+
   // Outcomes are kept, and none is made up.
   claim every proposal, entry in result.entries {
     match entry.ending.outcome() {
@@ -47,6 +51,9 @@ pub fn merge(replicas: GroupSize, offers: [Offer]) -> Record {
       }
     }
   }
+
+  // Every replica of the new view starts with those outcomes, so they can all take effect.
+  claim every _, entry in result.entries { entry.ending is not :noted(_) }
 
   // A merge never gives out the same time twice. It could only pass on a clash that was settled.
   claim every first, a in result.entries {
@@ -82,6 +89,12 @@ pub fn merge(replicas: GroupSize, offers: [Offer]) -> Record {
   Record.of_settled(entries)
 }
 
+pub spec fn are_from_different_replicas(offers: [Offer]) -> Bool {
+  every i in 0..offers.size {
+    every j in 0..i { offers[i].replica != offers[j].replica }
+  }
+}
+
 spec fn keeps_witnessed(
   replicas: GroupSize,
   offers: [Offer],
@@ -97,6 +110,19 @@ spec fn keeps_witnessed(
   }
 }
 
+spec fn is_grounded(
+  replicas: GroupSize,
+  offers: [Offer],
+  proposal: Proposal,
+  entry: Entry,
+) -> Bool {
+  entry.answer == :later
+    or offers.count(offer => offer.gave(proposal, entry.answer)) >= witnesses(replicas)
+    or any offer in offers {
+      offer.has_settled(proposal) and offer.gave(proposal, entry.answer)
+    }
+}
+
 // Older records are left out, since the latest view began with all that was final in theirs.
 fn in_latest_view(offers: [Offer]) -> List<Offer> {
   claim every offer in offers {
@@ -109,6 +135,7 @@ fn in_latest_view(offers: [Offer]) -> List<Offer> {
 fn merged_entry(replicas: GroupSize, offers: [Offer], proposal: Proposal) -> Entry {
   require offers.size <= majority(replicas)
   claim keeps_witnessed(replicas, offers, proposal, result)
+  claim is_grounded(replicas, offers, proposal, result)
 
   Entry {
     answer: settled_answer(offers, proposal) else answer_from_votes(replicas, offers, proposal),

@@ -2,7 +2,7 @@
 // other replicas only to merge records, which starts a new view.
 import ./booking { Calendar, Proposal }
 import ./coordinator { Coordinator }
-import ./merge { Offer, merge }
+import ./merge { Offer, are_from_different_replicas, merge }
 import ./message { Address, Message, Outbox, Step, Timer }
 import ./quorum { GroupSize, majority }
 import ./record { Entry, Record }
@@ -34,6 +34,9 @@ pub type Replica {
 }
   // A replica never goes back to a view whose record it may have handed in.
   claim every method { @view >= old @view }
+
+  // No replica counts twice toward a merge.
+  claim are_from_different_replicas(@offers)
 
 pub fn Replica.new(replicas: GroupSize, calendar: Calendar, index: Int) -> Replica {
   memory = Memory { view: 0, start: Frozen.of(Record()), record: Record() }
