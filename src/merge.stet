@@ -89,6 +89,13 @@ pub fn merge(replicas: GroupSize, offers: [Offer]) -> Record {
   Record.of_settled(entries)
 }
 
+pub spec fn is_merge(replicas: GroupSize, offers: [Offer], record: Record) -> Bool {
+  offers.size == majority(replicas)
+    and are_from_different_replicas(offers)
+    and merge(replicas, offers) returns _
+    and identical(merge(replicas, offers), record)
+}
+
 pub spec fn are_from_different_replicas(offers: [Offer]) -> Bool {
   every i in 0..offers.size {
     every j in 0..i { offers[i].replica != offers[j].replica }

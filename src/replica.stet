@@ -1,8 +1,10 @@
 // The rules that a replica follows. It answers proposals by itself, and talks to the calendar's
 // other replicas only to merge records, which starts a new view.
+part replica_claims
+
 import ./booking { Calendar, Proposal }
 import ./coordinator { Coordinator }
-import ./merge { Offer, are_from_different_replicas, merge }
+import ./merge { Offer, are_from_different_replicas, is_merge, merge }
 import ./message { Address, Message, Outbox, Step, Timer }
 import ./quorum { GroupSize, majority }
 import ./record { Entry, Record }
@@ -35,6 +37,8 @@ pub type Replica {
   // A replica never goes back to a view whose record it may have handed in.
   claim every method { @view >= old @view }
 
+  claim @memory is not some(memory) or memory.view <= @view
+
   // No replica counts twice toward a merge.
   claim are_from_different_replicas(@offers)
 
@@ -45,7 +49,7 @@ pub fn Replica.new(replicas: GroupSize, calendar: Calendar, index: Int) -> Repli
 
 // Starts again after a crash. Having forgotten its votes, it mustn't vote again in the same view.
 pub fn Replica.restart(edit self, edit out: Outbox) {
-  claim @view > old @view and @memory is none
+  claim @view > old @view and @memory is none and @offers.is_empty()
 
   self = Replica { ..Replica(@replicas, @calendar, @index), view: @view, memory: none }
   @join(@view + 1, edit out)
@@ -54,6 +58,9 @@ pub fn Replica.restart(edit self, edit out: Outbox) {
 pub fn Replica.is_serving(self) -> Bool { @memory is some(memory) and memory.view == @view }
 
 pub fn Replica.receive(edit self, from: Address, message: Message, edit out: Outbox) {
+  claim @keeps_record_rules(old self, message)
+  claim @keeps_offer_rules(old self, message)
+
   match message {
     :request(view, proposal, step) => {
       if view > @view { @join(view, edit out) }
@@ -77,6 +84,8 @@ pub fn Replica.receive(edit self, from: Address, message: Message, edit out: Out
 }
 
 pub fn Replica.wake(edit self, timer: Timer, edit out: Outbox) {
+  claim identical(@memory, old @memory) and identical(@offers, @offers_kept(old self))
+
   match timer {
     :merge_overdue(view, waits) => if view == @view and not @is_serving() {
       if waits < leader_patience { @announce(waits, edit out) } else { @join(view + 1, edit out) }
