@@ -1,7 +1,9 @@
 // Takes one proposal to its outcome: gets a final answer from each calendar, and then has every
 // calendar note the outcome and apply it.
+part coordinator_claims
+
 import ./booking { Answer, Calendar, Outcome, Proposal, outcome_of }
-import ./message { Outbox, Route, Step }
+import ./message { Action, Outbox, Route, Step, adds_only }
 import ./quorum { GroupSize, fast_quorum, majority }
 import ./record { Entry }
 import ./tally { Tally }
@@ -36,12 +38,21 @@ pub type Coordinator {
   // An outcome is never taken back.
   claim every method { old @outcome is none or @outcome == old @outcome }
 
+  // No calendar of the booking is left out.
+  claim @calendars.size == @proposal.booking.calendars.size
+  claim every i, progress in @calendars { progress.calendar == @proposal.booking.calendars[i] }
+
+  claim @outcome is not none or every progress in @calendars { progress.has_missed_nothing() }
+
 pub fn Coordinator.start(
   role: Role,
   replicas: GroupSize,
   proposal: Proposal,
   edit out: Outbox,
 ) -> Coordinator {
+  claim result.is_new(role, replicas, proposal)
+  claim adds_only(old out, out, action => result.may_do(action))
+
   calendars =
     proposal.booking.calendars.map(calendar => Progress { calendar, tally: Tally(replicas) })
   for progress in calendars { progress.send(proposal, :propose, edit out) }
@@ -62,6 +73,9 @@ pub fn Coordinator.receive(
   entry: Entry,
   edit out: Outbox,
 ) {
+  claim @follows(old self, Heard { calendar, replica, view, entry })
+  claim adds_only(old out, out, action => @may_do(action))
+
   edit progress = @calendars.first_where(other => other.calendar == calendar)
     else panic("only the booking's calendars were asked")
   if view > progress.tally.view { progress.settling = none }
@@ -92,6 +106,9 @@ pub fn Coordinator.receive(
 
 // Time is up. Stops waiting for a fast quorum, and repeats what may have been lost.
 pub fn Coordinator.wake(edit self, edit out: Outbox) {
+  claim @follows(old self, none)
+  claim adds_only(old out, out, action => @may_do(action))
+
   for edit progress in @calendars {
     if progress.is_fresh {
       progress.is_fresh = false
@@ -118,6 +135,10 @@ fn Progress.advance(edit self, role: Role, proposal: Proposal, edit out: Outbox)
         and @tally.votes_for(answer) >= fast_quorum(@tally.replicas))
   }
 
+  claim @calendar == old @calendar and @tally == old @tally
+  claim @follows(old self, role) and @has_missed_nothing()
+  claim adds_only(old out, out, action => @may_do(action, proposal, none))
+
   if @final is not none { return }
   if @settling is none and @tally.settled_answer() is some(answer) {
     @settling = (answer, :already_settled)
@@ -128,7 +149,9 @@ fn Progress.advance(edit self, role: Role, proposal: Proposal, edit out: Outbox)
   } else if role is :backup {
     return
   } else if @tally.fast_answer() is some(answer) {
-    @finish(proposal, answer, :fast(@tally.votes()), edit out)
+    route: Route = :fast(@tally.votes())
+    @settling = (answer, route)
+    @finish(proposal, answer, route, edit out)
     @send(proposal, :settle(answer), edit out)
   } else if @tally.heard() == @tally.replicas and @tally.choice() is some(answer) {
     @begin_second_round(proposal, answer, edit out)
@@ -140,6 +163,11 @@ fn Progress.repeat(edit self, role: Role, proposal: Proposal, edit out: Outbox) 
   // A timeout never makes an answer final, and a backup never picks one.
   claim @final == old @final
   claim if role is :backup { @settling == old @settling }
+
+  proved require @final is none and @has_missed_nothing()
+  claim @calendar == old @calendar and @tally == old @tally
+  claim @follows(old self, role) and @has_missed_nothing()
+  claim adds_only(old out, out, action => @may_do(action, proposal, none))
 
   if @settling is some((answer, _)) {
     @send(proposal, :settle(answer), edit out)
@@ -167,6 +195,11 @@ fn Progress.finish(edit self, proposal: Proposal, answer: Answer, route: Route, 
 }
 
 fn Progress.send(self, proposal: Proposal, step: Step, edit out: Outbox) {
+  claim adds_only(old out, out, action => {
+    action is :send(:replica(calendar, _), :request(view, asked, sent))
+      and (calendar, view, asked, sent) == (@calendar, @tally.view, proposal, step)
+  })
+
   for replica in 0..@tally.replicas {
     out.push(:send(:replica(@calendar, replica), :request(@tally.view, proposal, step)))
   }

@@ -49,3 +49,10 @@ pub type Action =
   | report(Event)
 
 pub type Outbox = List<Action>
+
+// Whether a step left the outbox's actions alone, and added only those that pass the test.
+pub spec fn adds_only(before: Outbox, after: Outbox, passes: fn(Action) -> Bool) -> Bool {
+  before.size <= after.size and every i, action in after {
+    if i < before.size { identical(action, before[i]) } else { passes(action) }
+  }
+}

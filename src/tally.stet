@@ -55,11 +55,20 @@ pub fn Tally.votes(self) -> List<Answer?> { @replies.map(reply => reply?.answer)
 
 // Whether a majority knows the outcome, so that no merge can lose it.
 pub fn Tally.is_outcome_safe(self) -> Bool {
+  claim result == (@outcomes_known() >= majority(@replicas))
+
   @replies.count(reply => reply is some(entry) and entry.ending is not :open) >= majority(@replicas)
+}
+
+pub spec fn Tally.outcomes_known(self) -> Int {
+  @replies.count(reply => reply is some(entry) and entry.ending.outcome() is not none)
 }
 
 // The answer that any replica has settled on. A view has only one, from its merge or the client.
 pub fn Tally.settled_answer(self) -> Answer? {
+  claim (result is none) == @has_only_votes()
+  claim if result is some(answer) { @confirmations_of(answer) > 0 }
+
   Answer.all.first_where(answer => @confirmations_of(answer) > 0)
 }
 
@@ -90,4 +99,17 @@ pub fn Tally.choice(self) -> Answer? {
   if @heard() < majority(@replicas) { return none }
   if @votes_for(:no) > 0 { return :no }  // One replica that knows of a commit is enough.
   if @votes_for(:yes) >= majority(@replicas) { :yes } else { :later }
+}
+
+pub spec fn Tally.has_only_votes(self) -> Bool {
+  every reply in @replies { reply is not some(entry) or not entry.is_settled }
+}
+
+// Whether a client may put an answer forward. A yes needs a majority's votes, and a no needs one.
+pub spec fn Tally.supports(self, answer: Answer) -> Bool {
+  @has_only_votes() and match answer {
+    :yes => @votes_for(:yes) >= majority(@replicas)
+    :no => @votes_for(:no) > 0
+    :later => @heard() > 0
+  }
 }
