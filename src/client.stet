@@ -2,8 +2,8 @@
 // try later. It keeps nothing on disk.
 import random
 import ./booking { Booking, Proposal }
-import ./coordinator { Coordinator }
-import ./message { Address, Message, Outbox, Timer }
+import ./coordinator { Coordinator, Heard, changes_only }
+import ./message { Action, Address, Message, Outbox, Timer, adds_only }
 import ./quorum { GroupSize }
 
 // Long enough for an abort to be noted and applied, so that an attempt doesn't meet the last one.
@@ -17,6 +17,8 @@ pub type Client {
   jitter: random.Rng,
   under_way: Map<Proposal, Coordinator> = Map(),
 }
+  claim every method { @replicas == old @replicas }
+  claim every proposal, coordinator in @under_way { coordinator.proposal == proposal }
 
 pub fn Client.new(replicas: GroupSize, jitter: random.Rng) -> Client { Client { replicas, jitter } }
 
@@ -25,10 +27,15 @@ pub fn Client.new(replicas: GroupSize, jitter: random.Rng) -> Client { Client { 
 pub fn Client.restart(edit self) { @under_way.clear() }
 
 pub fn Client.book(edit self, booking: Booking, edit out: Outbox) {
+  claim @proposes(old self, Proposal { booking, attempt: 1 }, old out, out)
+
   @propose(Proposal { booking, attempt: 1 }, edit out)
 }
 
 pub fn Client.receive(edit self, from: Address, message: Message, edit out: Outbox) {
+  claim (from, message) is (:replica(calendar, replica), :reply(view, proposal, entry))
+    and @carries_on(old self, proposal, Heard { calendar, replica, view, entry }, old out, out)
+
   (:replica(calendar, replica), :reply(view, proposal, entry)) =
     (from, message) else panic("a client only gets replicas' replies")
   edit coordinator = @under_way.get(proposal) else return
@@ -49,6 +56,12 @@ pub fn Client.receive(edit self, from: Address, message: Message, edit out: Outb
 }
 
 pub fn Client.wake(edit self, timer: Timer, edit out: Outbox) {
+  claim match timer {
+    :replies_overdue(proposal) => @carries_on(old self, proposal, none, old out, out)
+    :retry(proposal) => @proposes(old self, proposal, old out, out)
+    else => false
+  }
+
   match timer {
     :replies_overdue(proposal) => if edit @under_way.get(proposal) is some(coordinator) {
       coordinator.wake(edit out)
@@ -61,4 +74,51 @@ pub fn Client.wake(edit self, timer: Timer, edit out: Outbox) {
 fn Client.propose(edit self, proposal: Proposal, edit out: Outbox) {
   out.push(:report(:proposed(proposal)))
   @under_way[proposal] = Coordinator.start(:client, @replicas, proposal, edit out)
+}
+
+// Whether a step started a coordinator for the proposal, and did nothing else.
+pub spec fn Client.proposes(
+  self,
+  before: Client,
+  proposal: Proposal,
+  was: Outbox,
+  out: Outbox,
+) -> Bool {
+  @under_way.get(proposal) is some(next)
+    and next.is_new(:client, @replicas, proposal)
+    and changes_only(before.under_way, @under_way, next)
+    and adds_only(was, out, action => next.may_do(action) or action is :report(:proposed(_)))
+}
+
+// Whether a step gave a reply or a timeout to the proposal's coordinator, if it has one.
+pub spec fn Client.carries_on(
+  self,
+  before: Client,
+  proposal: Proposal,
+  heard: Heard?,
+  was: Outbox,
+  out: Outbox,
+) -> Bool {
+  coordinator =
+    before.under_way.get(proposal) else return identical(self, before) and identical(out, was)
+  any next: Coordinator {
+    next.follows(coordinator, heard)
+      and changes_only(before.under_way, @under_way, next)
+      and adds_only(
+        was,
+        out,
+        action => next.may_do(action) or may_end_attempt(coordinator, next, action),
+      )
+  }
+}
+
+// A client acts on an abort once, as it learns of it. It refuses only after a final no.
+pub spec fn may_end_attempt(before: Coordinator, after: Coordinator, action: Action) -> Bool {
+  before.outcome is none and after.outcome == :abort and match action {
+    :report(:refused(proposal)) => proposal == after.proposal and after.was_told_no()
+    :wake(_, :retry(next)) => next.booking == after.proposal.booking
+      and next.attempt == after.proposal.attempt + 1
+      and not after.was_told_no()
+    else => false
+  }
 }

@@ -29,8 +29,8 @@ type Progress {
 }
 
 pub type Coordinator {
-  role: Role,
-  proposal: Proposal,
+  pub readonly role: Role,
+  pub readonly proposal: Proposal,
   calendars: List<Progress>,
   timeouts: Int = 0,
   pub readonly outcome: Outcome? = none,

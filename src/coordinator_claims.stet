@@ -100,3 +100,19 @@ spec fn Progress.may_do(self, action: Action, proposal: Proposal, outcome: Outco
     else => false
   }
 }
+
+// Whether a node's coordinators are as they were, but for one that has become `next`. A node may
+// drop that one, as it does once it's done.
+pub spec fn changes_only(
+  before: Map<Proposal, Coordinator>,
+  after: Map<Proposal, Coordinator>,
+  next: Coordinator,
+) -> Bool {
+  every proposal, coordinator in after {
+    if proposal == next.proposal {
+      identical(coordinator, next)
+    } else {
+      before.get(proposal) is some(was) and identical(coordinator, was)
+    }
+  }
+}

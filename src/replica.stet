@@ -3,9 +3,9 @@
 part replica_claims
 
 import ./booking { Calendar, Proposal }
-import ./coordinator { Coordinator }
+import ./coordinator { Coordinator, Heard, changes_only }
 import ./merge { Offer, are_from_different_replicas, is_merge, merge }
-import ./message { Address, Message, Outbox, Step, Timer }
+import ./message { Action, Address, Message, Outbox, Step, Timer, adds_only }
 import ./quorum { GroupSize, majority }
 import ./record { Entry, Record }
 
@@ -37,6 +37,10 @@ pub type Replica {
   // A replica never goes back to a view whose record it may have handed in.
   claim every method { @view >= old @view }
 
+  claim every method {
+    (@replicas, @calendar, @index) == old (@replicas, @calendar, @index)
+  }
+  claim every proposal, backup in @backups { backup.proposal == proposal }
   claim @memory is not some(memory) or memory.view <= @view
 
   // No replica counts twice toward a merge.
@@ -50,6 +54,7 @@ pub fn Replica.new(replicas: GroupSize, calendar: Calendar, index: Int) -> Repli
 // Starts again after a crash. Having forgotten its votes, it mustn't vote again in the same view.
 pub fn Replica.restart(edit self, edit out: Outbox) {
   claim @view > old @view and @memory is none and @offers.is_empty()
+  claim @backups.is_empty() and adds_only(old out, out, action => @may_do(old self, none, action))
 
   self = Replica { ..Replica(@replicas, @calendar, @index), view: @view, memory: none }
   @join(@view + 1, edit out)
@@ -60,6 +65,12 @@ pub fn Replica.is_serving(self) -> Bool { @memory is some(memory) and memory.vie
 pub fn Replica.receive(edit self, from: Address, message: Message, edit out: Outbox) {
   claim @keeps_record_rules(old self, message)
   claim @keeps_offer_rules(old self, message)
+  claim if (from, message) is (:replica(calendar, replica), :reply(view, proposal, entry))
+      and (old @backups).has(proposal) {
+    @acts_as_backup(old self, Heard { calendar, replica, view, entry }, proposal, old out, out)
+  } else {
+    @acts_alone(old self, if message is :join(_, _) { from } else { none }, old out, out)
+  }
 
   match message {
     :request(view, proposal, step) => {
@@ -85,6 +96,9 @@ pub fn Replica.receive(edit self, from: Address, message: Message, edit out: Out
 
 pub fn Replica.wake(edit self, timer: Timer, edit out: Outbox) {
   claim identical(@memory, old @memory) and identical(@offers, @offers_kept(old self))
+  claim @acts_alone(old self, none, old out, out)
+    or (timer is :outcome_overdue(proposal) | :replies_overdue(proposal)
+      and @acts_as_backup(old self, none, proposal, old out, out))
 
   match timer {
     :merge_overdue(view, waits) => if view == @view and not @is_serving() {
@@ -145,6 +159,11 @@ fn Replica.join(edit self, view: Int, edit out: Outbox) {
 
 // Calls the other replicas to the new view, and hands this one's record to its leader.
 fn Replica.announce(self, waits: Int, edit out: Outbox) {
+  proved require not @is_serving()
+  claim adds_only(old out, out, action => {
+    (action is :send(_, :join(_, _)) | :wake(_, _)) and @may_do(self, none, action)
+  })
+
   offer = @memory.map(memory => {
     Frozen.of(Offer { replica: @index, view: memory.view, record: memory.record })
   })
@@ -158,6 +177,8 @@ fn Replica.announce(self, waits: Int, edit out: Outbox) {
 }
 
 fn Replica.collect(edit self, offer: Offer, edit out: Outbox) {
+  claim @acts_alone(old self, none, old out, out)
+
   if @offers.any(known => known.replica == offer.replica) { return }
   @offers.push(offer)
   if @offers.size < majority(@replicas) { return }
@@ -174,6 +195,7 @@ fn Replica.collect(edit self, offer: Offer, edit out: Outbox) {
 
 fn Replica.start(edit self, view: Int, record: Frozen<Record>, edit out: Outbox) {
   require view >= @view
+  claim adds_only(old out, out, action => action is :wake(_, _))
 
   @view = view
   @memory = Memory { view, start: record, record: record.value }

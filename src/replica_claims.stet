@@ -81,3 +81,67 @@ pub spec fn Replica.keeps_offer_rules(self, before: Replica, message: Message) -
 pub spec fn Replica.offers_kept(self, before: Replica) -> List<Offer> {
   if @view == before.view { before.offers } else { [] }
 }
+
+// Whether it has grounds for an action of its own, which isn't a backup's.
+pub spec fn Replica.may_do(self, before: Replica, asker: Address?, action: Action) -> Bool {
+  match action {
+    :send(_, :reply(view, proposal, entry)) => @memory is some(memory)
+      and memory.view == view
+      and memory.record.entries.get(proposal) == entry
+
+    // A record goes only to the view's leader, once the replica has stopped changing it.
+    :send(:replica(calendar, peer), :join(view, offer)) => calendar == @calendar
+      and (offer is not some(offered)
+        or (view == @view and peer == view % @replicas and @may_offer(before, offered.value)))
+    :send(to, :start(view, record)) => @began_with(view, record.value)
+      and (to == asker or (to is :replica(calendar, _) and calendar == @calendar))
+    :report(:merged(view, _, record)) => @began_with(view, record.value)
+    :report(:took_over(_)) | :wake(_, _) => true
+    else => false
+  }
+}
+
+// A leader with no need of other records may start the view in the step in which it joins.
+pub spec fn Replica.may_offer(self, before: Replica, offer: Offer) -> Bool {
+  offer.replica == @index
+    and offer.view < @view
+    and (if @is_serving() { before.memory } else { @memory }) is some(memory)
+    and offer.view == memory.view
+    and identical(offer.record, memory.record)
+}
+
+pub spec fn Replica.began_with(self, view: Int, record: Record) -> Bool {
+  @memory is some(memory) and memory.view == view and identical(memory.start.value, record)
+}
+
+// Whether a step left its backups alone, and did only what the replica itself has grounds for.
+pub spec fn Replica.acts_alone(
+  self,
+  before: Replica,
+  asker: Address?,
+  was: Outbox,
+  out: Outbox,
+) -> Bool {
+  identical(@backups, before.backups)
+    and adds_only(was, out, action => @may_do(before, asker, action))
+}
+
+// Whether a step started a backup, or gave one a reply or a timeout. A replica never has the role
+// of a client.
+pub spec fn Replica.acts_as_backup(
+  self,
+  before: Replica,
+  heard: Heard?,
+  proposal: Proposal,
+  was: Outbox,
+  out: Outbox,
+) -> Bool {
+  any next: Coordinator {
+    match before.backups.get(proposal) {
+      some(backup) => next.follows(backup, heard)
+      none => next.is_new(:backup, @replicas, proposal)
+    }
+      and changes_only(before.backups, @backups, next)
+      and adds_only(was, out, action => next.may_do(action) or @may_do(before, none, action))
+  }
+}
