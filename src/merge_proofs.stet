@@ -42,3 +42,83 @@ pub proof fn fast_quorum_is_witnessed(
 
   claim in_latest_view(offers).count(offer => offer.gave(proposal, answer)) >= witnesses(replicas)
 }
+
+// The lemmas below put a merge's claims in terms of one proposal, given the latest view.
+pub spec fn Offer.entry_in(self, view: Int, proposal: Proposal) -> Entry? {
+  if @view == view { @record.entries.get(proposal) } else { none }
+}
+
+pub spec fn is_latest(offers: [Offer], view: Int) -> Bool {
+  (every offer in offers { offer.view <= view }) and any offer in offers { offer.view == view }
+}
+
+proof fn latest_is(offers: [Offer], view: Int) {
+  require offers.size <= 255, is_latest(offers, view)
+  claim every offer in offers {
+    if offer.view == view {
+      any same in in_latest_view(offers) { identical(same, offer) }
+    }
+  }
+
+  claim every offer in in_latest_view(offers) {
+    offer.view == view and any same in offers { identical(same, offer) }
+  }
+}
+
+pub spec fn is_live_rival(offers: [Offer], view: Int, proposal: Proposal, rival: Proposal) -> Bool {
+  proposal.clashes_with(rival)
+    and (any offer in offers {
+      offer.entry_in(view, rival) is some(entry) and entry.is_settled and entry.answer == :yes
+    })
+    and every offer in offers {
+      offer.entry_in(view, proposal)?.ending.outcome() != :abort
+        and offer.entry_in(view, rival)?.ending.outcome() != :abort
+    }
+}
+
+pub proof fn merge_keeps_answer(
+  replicas: GroupSize,
+  offers: [Offer],
+  record: Record,
+  view: Int,
+  proposal: Proposal,
+  answer: Answer,
+) {
+  require is_merge(replicas, offers, record), is_latest(offers, view)
+  claim if any offer in offers { offer.entry_in(view, proposal)?.is_settled == true } {
+    any offer in offers {
+      offer.entry_in(view, proposal) is some(entry)
+        and entry.is_settled
+        and record.entries.get(proposal)?.answer == entry.answer
+    }
+  } else if offers.count(offer => offer.entry_in(view, proposal)?.answer == answer)
+      >= witnesses(replicas) {
+    record.entries.get(proposal)?.answer == answer
+      or (answer == :yes and any rival: Proposal { is_live_rival(offers, view, proposal, rival) })
+  }
+
+  prove in_latest_view(offers).count(offer => offer.gave(proposal, answer))
+    == offers.count(offer => offer.entry_in(view, proposal)?.answer == answer)
+
+  latest = in_latest_view(offers)
+  latest_is(offers, view)
+  if any offer in offers { offer.entry_in(view, proposal)?.is_settled == true } {
+    prove any offer in latest { offer.has_settled(proposal) }
+    prove record.entries.has(proposal)
+    prove any offer in latest {
+      offer.has_settled(proposal) and offer.gave(proposal, record.entries[proposal].answer)
+    }
+  } else if latest.count(offer => offer.gave(proposal, answer)) >= witnesses(replicas) {
+    prove any offer in latest { offer.gave(proposal, answer) }
+    prove record.entries.has(proposal)
+    prove every offer in latest { not offer.has_settled(proposal) }
+    prove keeps_witnessed(replicas, latest, proposal, record.entries[proposal])
+    prove every rival: Proposal {
+      if is_settled_yes(latest, rival) and proposal.clashes_with(rival) and every offer in latest {
+        not offer.knows(proposal, :abort) and not offer.knows(rival, :abort)
+      } {
+        is_live_rival(offers, view, proposal, rival)
+      }
+    }
+  }
+}

@@ -1,0 +1,287 @@
+// What follows from a calendar's laws: a final answer lasts, and no time is given out twice.
+part of history
+
+// Two clashing proposals have a view's yes only if one of them has safely aborted.
+proof fn one_has_aborted(history: History, view: Number, first: Proposal, second: Proposal) {
+  require history.is_lawful(), first.clashes_with(second)
+  require history.ruling(view, first) == :yes, history.ruling(view, second) == :yes
+  claim history.has_aborted(view, first) or history.has_aborted(view, second)
+
+  if history.inherited(view, first) is some(a) and history.inherited(view, second) is some(b) {
+    prove history.explains(view, first, a) and history.explains(view, second, b)
+  } else {
+    yes_has_majority(history, view, first)
+    yes_has_majority(history, view, second)
+    counts_overlap(
+      range_list(0, history.replicas),
+      replica => history.stands_for(replica, view, first),
+      replica => history.stands_for(replica, view, second),
+    )
+
+    if range_list(0, history.replicas).first_where(replica => {
+      history.stands_for(replica, view, first) and history.stands_for(replica, view, second)
+    }) is some(replica) {
+      if history.inherited(view, first) is none {
+        promise_was_let_go(history, replica, view, first, second)
+      } else {
+        promise_was_let_go(history, replica, view, second, first)
+      }
+    }
+  }
+}
+
+spec fn History.stands_for(self, replica: Number, view: Number, proposal: Proposal) -> Bool {
+  @inherited(view, proposal) is not none or @promises.has((replica, view, proposal))
+}
+
+proof fn yes_has_majority(history: History, view: Number, proposal: Proposal) {
+  require history.picks_are_supported(), history.ruling(view, proposal) == :yes
+  claim range_list(0, history.replicas)
+      .count(replica => history.stands_for(replica, view, proposal))
+    >= majority(history.replicas)
+
+  if history.inherited(view, proposal) is none { prove history.supports(view, proposal, :yes) }
+}
+
+proof fn promise_was_let_go(
+  history: History,
+  replica: Number,
+  view: Number,
+  first: Proposal,
+  second: Proposal,
+) {
+  require history.is_lawful(), first.clashes_with(second)
+  require history.ruling(view, first) == :yes, history.ruling(view, second) == :yes
+  require history.promises.has((replica, view, first)), history.stands_for(replica, view, second)
+  claim history.has_aborted(view, first) or history.has_aborted(view, second)
+
+  prove history.entry(replica, view, first) is not none
+  prove history.entry(replica, view, second) is not none
+
+  if history.entry(replica, view, first) is some(a)
+      and history.entry(replica, view, second) is some(b) {
+    prove history.explains(view, first, a) and history.explains(view, second, b)
+    prove a.answer == :yes and b.answer == :yes
+    prove a.ending == :applied(:abort) or b.ending == :applied(:abort)
+  }
+}
+
+spec fn History.has_aborted(self, view: Number, proposal: Proposal) -> Bool {
+  @outcomes.get(proposal) == :abort and @is_outcome_safe(view, proposal)
+}
+
+// Different replicas that pass a test are no more than all who do.
+proof fn count_offers(offers: [Offer], below: Size, passes: fn(Number) -> Bool) {
+  require are_from_different_replicas(offers)
+  claim offers.count(offer => 0 <= offer.replica < below and passes(offer.replica))
+    <= range_list(0, below).count(replica => passes(replica))
+  decreases below
+
+  if below > 0 {
+    count_offers(offers, below - 1, passes)
+    is_heard_once(offers, below - 1)
+    prove offers.count(offer => 0 <= offer.replica < below and passes(offer.replica))
+      <= offers.count(offer => 0 <= offer.replica < below - 1 and passes(offer.replica))
+        + offers.count(offer => offer.replica == below - 1 and passes(below - 1))
+    prove offers.count(offer => offer.replica == below - 1 and passes(below - 1))
+      <= Int(passes(below - 1))
+    prove range_list(0, below) == range_list(0, below - 1) + [below - 1]
+  }
+}
+
+proof fn is_heard_once(offers: [Offer], replica: Int) {
+  require are_from_different_replicas(offers)
+  claim offers.count(offer => offer.replica == replica) <= 1
+}
+
+// A merge hears all but a minority of the replicas that pass a test.
+proof fn merge_hears(
+  history: History,
+  view: Number,
+  offers: [Offer],
+  start: Record,
+  passes: fn(Number) -> Bool,
+) {
+  require history.may_merge(view, offers, start)
+  claim offers.count(offer => passes(offer.replica))
+    >= history.count(passes) + majority(history.replicas) - history.replicas
+
+  count_offers(offers, history.replicas, replica => not passes(replica))
+}
+
+// The latest view that any of the records is from.
+spec fn latest_view(offers: [Offer]) -> Number {
+  claim every offer in offers { offer.view <= result }
+  claim offers.is_empty() or any offer in offers { offer.view == result }
+
+  offers.map(offer => offer.view).max() else 0
+}
+
+// A merge hears of an outcome that was safe in the latest view among its records.
+proof fn safe_outcome_is_heard(
+  history: History,
+  view: Number,
+  offers: [Offer],
+  start: Record,
+  proposal: Proposal,
+) {
+  spec latest = latest_view(offers)
+
+  require history.is_lawful(), history.may_merge(view, offers, start)
+  require history.has_aborted(latest, proposal)
+
+  claim any offer in offers { offer.entry_in(latest, proposal)?.ending.outcome() == :abort }
+
+  merge_hears(
+    history,
+    view,
+    offers,
+    start,
+    replica => has_outcome(history.entry(replica, latest, proposal)),
+  )
+  offers_are_records(history, view, offers, start)
+}
+
+// Each replica that's heard hands in all that it had in the latest view.
+proof fn offers_are_records(history: History, view: Number, offers: [Offer], start: Record) {
+  spec latest = latest_view(offers)
+
+  require history.may_merge(view, offers, start)
+
+  claim latest < view
+  claim every offer in offers {
+    every proposal: Proposal {
+      offer.entry_in(latest, proposal) == history.entry(offer.replica, latest, proposal)
+    }
+  }
+}
+
+// A merge keeps the answers that were final in the latest view among its records.
+proof fn merge_keeps_final(
+  history: History,
+  view: Number,
+  offers: [Offer],
+  start: Record,
+  proposal: Proposal,
+  answer: Answer,
+) {
+  spec latest = latest_view(offers)
+
+  require history.is_lawful(), history.may_merge(view, offers, start)
+  require history.is_final(latest, proposal, answer)
+    or history.inherited(latest, proposal)?.answer == answer
+
+  claim start.entries.get(proposal)?.answer == answer
+
+  offers_are_records(history, view, offers, start)
+  merge_keeps_answer(history.replicas, offers, start, latest, proposal, answer)
+  if any offer in offers { offer.entry_in(latest, proposal)?.is_settled == true } {
+    prove start.entries.get(proposal)?.answer == answer
+  } else {
+    prove history.inherited(latest, proposal) is none
+    merge_hears(
+      history,
+      view,
+      offers,
+      start,
+      replica => history.entry(replica, latest, proposal)?.is_settled == true,
+    )
+    merge_hears(
+      history,
+      view,
+      offers,
+      start,
+      replica => history.entry(replica, latest, proposal)?.answer == answer,
+    )
+    prove every offer in offers {
+      history.entry(offer.replica, latest, proposal)?.is_settled != true
+    }
+
+    prove history.count(replica => history.entry(replica, latest, proposal)?.is_settled == true)
+      < majority(history.replicas)
+    count_same(
+      offers,
+      offer => offer.entry_in(latest, proposal)?.answer == answer,
+      offer => history.entry(offer.replica, latest, proposal)?.answer == answer,
+    )
+    prove offers.count(offer => offer.entry_in(latest, proposal)?.answer == answer)
+      >= witnesses(history.replicas)
+    prove every rival: Proposal {
+      not (answer == :yes and is_live_rival(offers, latest, proposal, rival))
+    } by {
+      if answer == :yes and is_live_rival(offers, latest, proposal, rival) {
+        one_has_aborted(history, latest, proposal, rival)
+        if history.has_aborted(latest, proposal) {
+          safe_outcome_is_heard(history, view, offers, start, proposal)
+        } else {
+          safe_outcome_is_heard(history, view, offers, start, rival)
+        }
+      }
+    }
+  }
+}
+
+// Every later view begins with an answer that was final.
+pub proof fn final_is_inherited(
+  history: History,
+  view: Number,
+  proposal: Proposal,
+  answer: Answer,
+  later: Number,
+) {
+  require history.is_lawful(), history.is_final(view, proposal, answer)
+  require later > view, history.starts.has(later)
+  claim history.inherited(later, proposal)?.answer == answer
+  decreases later - view
+
+  prove view >= 0
+
+  if history.sources.get(later) is some(offers) and history.starts.get(later) is some(start) {
+    latest = latest_view(offers)
+    prove history.may_merge(later, offers, start)
+    merge_hears(history, later, offers, start, replica => history.records.has((replica, view)))
+    prove history.count(replica => history.records.has((replica, view)))
+      >= majority(history.replicas)
+    prove view <= latest < later
+    if view < latest { final_is_inherited(history, view, proposal, answer, latest) }
+    merge_keeps_final(history, later, offers, start, proposal, answer)
+  }
+}
+
+pub proof fn finals_agree(
+  history: History,
+  proposal: Proposal,
+  view: Number,
+  answer: Answer,
+  other_view: Number,
+  other: Answer,
+) {
+  require history.is_lawful()
+  require history.is_final(view, proposal, answer), history.is_final(other_view, proposal, other)
+  claim answer == other
+
+  if view < other_view {
+    final_is_inherited(history, view, proposal, answer, other_view)
+  }
+
+  if other_view < view {
+    final_is_inherited(history, other_view, proposal, other, view)
+  }
+}
+
+// Of two clashing proposals that each have a final yes, one has aborted.
+pub proof fn clash_is_aborted(
+  history: History,
+  first: Proposal,
+  view: Number,
+  second: Proposal,
+  other_view: Number,
+) {
+  require history.is_lawful(), first.clashes_with(second)
+  require history.is_final(view, first, :yes), history.is_final(other_view, second, :yes)
+  claim history.outcomes.get(first) == :abort or history.outcomes.get(second) == :abort
+
+  if view < other_view { final_is_inherited(history, view, first, :yes, other_view) }
+  if other_view < view { final_is_inherited(history, other_view, second, :yes, view) }
+  one_has_aborted(history, max(view, other_view), first, second)
+}
