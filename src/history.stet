@@ -1,9 +1,12 @@
 // All that one calendar's replicas have ever held, and the laws that it obeys. This is only for
 // proofs, and nothing in it runs. No node has this picture, and a crash takes nothing from it.
-part history_theorems
+part history_steps, history_theorems
 
 import ./booking { Answer, Outcome, Proposal }
-import ./merge { Offer, are_from_different_replicas, is_live_rival, is_merge, merge_keeps_answer }
+import ./merge {
+  Offer, are_from_different_replicas, held_clash_was_live, is_live_rival, merged_entry_has_sources,
+  is_merge, merge_keeps_answer,
+}
 import ./quorum { GroupSize, fast_quorum, majority, witnesses }
 import ./record { Entry, Record }
 
@@ -77,6 +80,18 @@ pub spec fn History.was_handed_in(self, view: Number, offer: Offer) -> Bool {
     and every between: Number {
       if offer.view < between < view { not @records.has((offer.replica, between)) }
     }
+}
+
+// Whether the replica's entry has been this, as far as anyone could tell.
+pub spec fn History.could_reply(
+  self,
+  replica: Number,
+  view: Number,
+  proposal: Proposal,
+  entry: Entry,
+) -> Bool {
+  grew_from(@entry(replica, view, proposal), entry)
+    and (entry.is_settled or @inherited(view, proposal) is none)
 }
 
 pub spec fn History.is_lawful(self) -> Bool {

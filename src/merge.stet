@@ -55,6 +55,13 @@ pub fn merge(replicas: GroupSize, offers: [Offer]) -> Record {
   // Every replica of the new view starts with those outcomes, so they can all take effect.
   claim every _, entry in result.entries { entry.ending is not :noted(_) }
 
+  // It holds no time for a proposal that any of the records knows to have aborted.
+  claim every proposal, entry in result.entries {
+    if entry.is_held() {
+      every offer in latest { not offer.knows(proposal, :abort) }
+    }
+  }
+
   // A merge never gives out the same time twice. It could only pass on a clash that was settled.
   claim every first, a in result.entries {
     every second, b in result.entries {

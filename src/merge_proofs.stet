@@ -122,3 +122,49 @@ pub proof fn merge_keeps_answer(
     }
   }
 }
+
+pub proof fn merged_entry_has_sources(
+  replicas: GroupSize,
+  offers: [Offer],
+  record: Record,
+  view: Int,
+  proposal: Proposal,
+  entry: Entry,
+) {
+  require is_merge(replicas, offers, record),
+    is_latest(offers, view),
+    record.entries.get(proposal) == entry
+  claim entry.is_settled and entry.ending is not :noted(_)
+  claim entry.answer == :later
+    or any offer in offers { offer.entry_in(view, proposal)?.answer == entry.answer }
+  claim entry.ending is :open or any offer in offers {
+    offer.entry_in(view, proposal)?.ending.outcome() == entry.ending.outcome()
+  }
+
+  latest_is(offers, view)
+  prove is_grounded(replicas, in_latest_view(offers), proposal, entry)
+  prove entry.answer == :later
+    or any offer in in_latest_view(offers) { offer.gave(proposal, entry.answer) }
+}
+
+pub proof fn held_clash_was_live(
+  replicas: GroupSize,
+  offers: [Offer],
+  record: Record,
+  view: Int,
+  first: Proposal,
+  a: Entry,
+  second: Proposal,
+  b: Entry,
+) {
+  require is_merge(replicas, offers, record), is_latest(offers, view), first.clashes_with(second)
+  require record.entries.get(first) == a, record.entries.get(second) == b, a.is_held(), b.is_held()
+  claim is_live_rival(offers, view, first, second) and is_live_rival(offers, view, second, first)
+
+  latest = in_latest_view(offers)
+  latest_is(offers, view)
+  prove is_settled_yes(latest, first) and is_settled_yes(latest, second)
+  prove every offer in latest {
+    not offer.knows(first, :abort) and not offer.knows(second, :abort)
+  }
+}

@@ -1,0 +1,226 @@
+// The histories of all the calendars, and the messages and reports that they justify. Like
+// history.stet, this is only for proofs.
+import ./booking { Answer, Outcome, Proposal }
+import ./history {
+  History, Number, final_lasts, finals_agree, clash_is_aborted, reply_lasts, offers_last,
+  safe_outcomes_last,
+}
+import ./message { Action, Address, Event, Message }
+import ./quorum { GroupSize }
+
+pub spec data Past { replicas: GroupSize, calendars: SpecMap<Int, History> }
+
+pub spec fn Past.of(self, calendar: Number) -> History {
+  @calendars.get(calendar) else History.new(@replicas)
+}
+
+pub spec fn Past.with_history(self, calendar: Number, history: History) -> Past {
+  claim result.replicas == @replicas
+  claim every other: Number {
+    identical(result.of(other), if other == calendar { history } else { @of(other) })
+  }
+
+  Past { ..self, calendars: @calendars.with_entry(calendar, history) }
+}
+
+pub spec fn Past.has_final(self, calendar: Number, proposal: Proposal, answer: Answer) -> Bool {
+  any view: Number { @of(calendar).is_final(view, proposal, answer) }
+}
+
+pub spec fn Past.has_outcome(self, proposal: Proposal, outcome: Outcome) -> Bool {
+  match outcome {
+    :commit => every calendar in proposal.booking.calendars { @has_final(calendar, proposal, :yes) }
+    :abort => any calendar in proposal.booking.calendars {
+      @has_final(calendar, proposal, :no) or @has_final(calendar, proposal, :later)
+    }
+  }
+}
+
+pub spec fn Past.may_tell(self, calendar: Number, proposal: Proposal, outcome: Outcome) -> Bool {
+  proposal.booking.calendars.has(calendar) and @has_outcome(proposal, outcome)
+}
+
+pub spec fn Past.is_lawful(self) -> Bool {
+  every calendar: Number {
+    history = @of(calendar)
+    history.replicas == @replicas and history.is_lawful() and every proposal: Proposal {
+      history.outcomes.get(proposal) is not some(outcome) or @may_tell(calendar, proposal, outcome)
+    }
+  }
+}
+
+pub spec fn Past.extends(self, earlier: Past) -> Bool {
+  @replicas == earlier.replicas and every calendar: Number {
+    @of(calendar).extends(earlier.of(calendar)) and @of(calendar).is_lawful()
+  }
+}
+
+pub spec fn Past.allows(self, node: Address, action: Action) -> Bool {
+  match action {
+    :send(to, message) => @allows_message(node, to, message)
+    :report(event) => @allows_event(node, event)
+    :wake(_, _) => true
+  }
+}
+
+pub spec fn Past.allows_message(self, from: Address, to: Address, message: Message) -> Bool {
+  match (to, message) {
+    (_, :reply(view, proposal, entry)) => from is :replica(calendar, replica)
+      and @of(calendar).could_reply(replica, view, proposal, entry)
+    (:client(_), _) => true
+    (:replica(calendar, _), :request(view, proposal, step)) => match step {
+      :propose | :merge => true
+      :settle(answer) => @of(calendar).ruling(view, proposal) == answer
+      :note(outcome) => @may_tell(calendar, proposal, outcome)
+      :apply(outcome) =>
+        @may_tell(calendar, proposal, outcome) and @of(calendar).is_outcome_safe(view, proposal)
+    }
+    (:replica(calendar, index), :join(view, offer)) => from is :replica(home, _)
+      and home == calendar
+      and (offer is not some(offered)
+        or (index == view % @replicas and @of(calendar).was_handed_in(view, offered.value)))
+    (:replica(calendar, _), :start(view, record)) => @of(calendar).began_with(view, record.value)
+  }
+}
+
+pub spec fn Past.allows_event(self, node: Address, event: Event) -> Bool {
+  match event {
+    :proposed(_) | :took_over(_) => true
+    :answered(proposal, calendar, view, answer, _) => @of(calendar).is_final(view, proposal, answer)
+    :decided(proposal, outcome) => @has_outcome(proposal, outcome)
+    :refused(proposal) => any calendar in proposal.booking.calendars {
+      @has_final(calendar, proposal, :no)
+    }
+    :merged(view, _, record) =>
+      node is :replica(calendar, _) and @of(calendar).began_with(view, record.value)
+  }
+}
+
+pub proof fn finals_last(past: Past, now: Past) {
+  require now.extends(past)
+  claim every calendar: Number {
+    every proposal: Proposal {
+      every answer: Answer {
+        if past.has_final(calendar, proposal, answer) { now.has_final(calendar, proposal, answer) }
+      }
+    }
+  }
+
+  claim every proposal: Proposal {
+    every outcome: Outcome {
+      if past.has_outcome(proposal, outcome) { now.has_outcome(proposal, outcome) }
+    }
+  }
+
+  prove every calendar: Number {
+    every view: Number {
+      every proposal: Proposal {
+        every answer: Answer {
+          if past.of(calendar).is_final(view, proposal, answer) {
+            now.of(calendar).is_final(view, proposal, answer)
+          }
+        }
+      }
+    }
+  } by {
+    final_lasts(past.of(calendar), now.of(calendar), view, proposal, answer)
+  }
+}
+
+pub proof fn action_stays_allowed(past: Past, now: Past, node: Address, action: Action) {
+  require past.is_lawful(), now.extends(past), past.allows(node, action)
+  claim now.allows(node, action)
+
+  finals_last(past, now)
+  match action {
+    :send(_, :reply(view, proposal, entry)) => if node is :replica(calendar, replica) {
+      reply_lasts(past.of(calendar), now.of(calendar), replica, view, proposal, entry)
+    }
+    :send(:replica(calendar, _), _) => {
+      safe_outcomes_last(past.of(calendar), now.of(calendar))
+      offers_last(past.of(calendar), now.of(calendar))
+    }
+    :report(:answered(proposal, calendar, view, answer, _)) =>
+      final_lasts(past.of(calendar), now.of(calendar), view, proposal, answer)
+    else => {}
+  }
+}
+
+pub proof fn has_one_final(
+  past: Past,
+  calendar: Number,
+  proposal: Proposal,
+  answer: Answer,
+  other: Answer,
+) {
+  require past.is_lawful()
+  claim if past.has_final(calendar, proposal, answer)
+      and past.has_final(calendar, proposal, other) {
+    answer == other
+  }
+
+  history = past.of(calendar)
+  prove every view: Number {
+    every other_view: Number {
+      if history.is_final(view, proposal, answer)
+          and history.is_final(other_view, proposal, other) {
+        answer == other
+      }
+    }
+  } by {
+    finals_agree(history, proposal, view, answer, other_view, other)
+  }
+}
+
+pub proof fn has_one_outcome(past: Past, proposal: Proposal) {
+  require past.is_lawful()
+  claim not (past.has_outcome(proposal, :commit) and past.has_outcome(proposal, :abort))
+
+  prove every calendar in proposal.booking.calendars {
+    not (past.has_final(calendar, proposal, :yes)
+      and (past.has_final(calendar, proposal, :no) or past.has_final(calendar, proposal, :later)))
+  } by {
+    has_one_final(past, calendar, proposal, :yes, :no)
+    has_one_final(past, calendar, proposal, :yes, :later)
+  }
+}
+
+pub proof fn commits_never_clash(past: Past, calendar: Number, first: Proposal, second: Proposal) {
+  require past.is_lawful(),
+    past.may_tell(calendar, first, :commit),
+    past.may_tell(calendar, second, :commit)
+  claim not first.clashes_with(second)
+
+  has_one_outcome(past, first)
+  has_one_outcome(past, second)
+  prove past.has_final(calendar, first, :yes) and past.has_final(calendar, second, :yes)
+  prove every view: Number {
+    every other_view: Number {
+      not (first.clashes_with(second)
+        and past.of(calendar).is_final(view, first, :yes)
+        and past.of(calendar).is_final(other_view, second, :yes))
+    }
+  } by {
+    if first.clashes_with(second)
+        and past.of(calendar).is_final(view, first, :yes)
+        and past.of(calendar).is_final(other_view, second, :yes) {
+      clash_is_aborted(past.of(calendar), first, view, second, other_view)
+    }
+  }
+}
+
+// The past stays lawful if each history does, and has heard of no outcome without grounds.
+pub proof fn stays_lawful(past: Past, now: Past) {
+  require past.is_lawful(), now.extends(past)
+  require every calendar: Number {
+    every proposal: Proposal {
+      now.of(calendar).outcomes.get(proposal) is not some(outcome)
+        or past.of(calendar).outcomes.get(proposal) == outcome
+        or past.may_tell(calendar, proposal, outcome)
+    }
+  }
+
+  claim now.is_lawful()
+
+  finals_last(past, now)
+}
