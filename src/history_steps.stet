@@ -65,6 +65,8 @@ pub spec fn History.extends(self, past: History) -> Bool {
     }
 }
 
+pub proof fn extends_itself(history: History) { claim history.extends(history) }
+
 pub proof fn extends_twice(a: History, b: History, c: History) {
   require b.extends(a), c.extends(b)
   claim c.extends(a)
@@ -186,6 +188,15 @@ pub proof fn joining_is_lawful(past: History, replica: Number, view: Number) {
 
 pub spec fn History.picked(self, view: Number, proposal: Proposal, answer: Answer) -> History {
   History { ..self, picks: @picks.with_entry((view, proposal), answer) }
+}
+
+// Whether all that's new is answers that were picked for the proposal.
+pub spec fn History.only_picked(self, past: History, proposal: Proposal) -> Bool {
+  identical(self, History { ..past, picks: @picks }) and every view: Number {
+    every other: Proposal {
+      other == proposal or @picks.has((view, other)) == past.picks.has((view, other))
+    }
+  }
 }
 
 pub proof fn picking_is_lawful(past: History, view: Number, proposal: Proposal, answer: Answer) {

@@ -285,3 +285,14 @@ pub proof fn clash_is_aborted(
   if other_view < view { final_is_inherited(history, other_view, second, :yes, view) }
   one_has_aborted(history, max(view, other_view), first, second)
 }
+
+pub proof fn reply_is_explained(
+  history: History,
+  replica: Number,
+  view: Number,
+  proposal: Proposal,
+  entry: Entry,
+) {
+  require history.is_lawful(), history.could_reply(replica, view, proposal, entry)
+  claim entry.ending is :open or history.outcomes.get(proposal) == entry.ending.outcome()
+}

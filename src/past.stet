@@ -55,6 +55,10 @@ pub spec fn Past.extends(self, earlier: Past) -> Bool {
   }
 }
 
+pub spec fn Past.only_picked(self, earlier: Past, proposal: Proposal) -> Bool {
+  every calendar: Number { @of(calendar).only_picked(earlier.of(calendar), proposal) }
+}
+
 pub spec fn Past.allows(self, node: Address, action: Action) -> Bool {
   match action {
     :send(to, message) => @allows_message(node, to, message)
