@@ -36,6 +36,10 @@ pub spec fn History.inherited(self, view: Number, proposal: Proposal) -> Entry? 
   start.entries.get(proposal)
 }
 
+pub spec fn History.had(self, replica: Number, view: Number, record: Record) -> Bool {
+  @records.get((replica, view)) is some(known) and identical(known, record)
+}
+
 // A view has one answer for a proposal. It's the merge's, or else the client's.
 pub spec fn History.ruling(self, view: Number, proposal: Proposal) -> Answer? {
   @inherited(view, proposal)?.answer else @picks.get((view, proposal))
@@ -75,8 +79,7 @@ pub spec fn History.is_taken(self, proposal: Proposal) -> Bool {
 pub spec fn History.was_handed_in(self, view: Number, offer: Offer) -> Bool {
   0 <= offer.replica < @replicas
     and offer.view < view <= @view_of(offer.replica)
-    and @records.get((offer.replica, offer.view)) is some(record)
-    and identical(record, offer.record)
+    and @had(offer.replica, offer.view, offer.record)
     and every between: Number {
       if offer.view < between < view { not @records.has((offer.replica, between)) }
     }

@@ -285,7 +285,7 @@ pub proof fn serving_is_lawful(
   spec first = was.entries.get(proposal) else Entry { answer: was.check(proposal) }
 
   require past.is_lawful(), view == past.view_of(replica)
-  require past.records.get((replica, view)) is some(known) and identical(known, was)
+  require past.had(replica, view, was)
   require record.only_changed(was, proposal), record.entries.get(proposal) == entry
   require grew_from(entry, first)
   require entry.is_settled == first.is_settled or past.ruling(view, proposal) == entry.answer
@@ -329,7 +329,7 @@ proof fn vote_is_explained(
   record: Record,
 ) {
   require history.is_lawful()
-  require history.records.get((replica, view)) is some(known) and identical(known, record)
+  require history.had(replica, view, record)
   claim history.explains(view, proposal, record.entries.get(proposal)
     else Entry { answer: record.check(proposal) })
 

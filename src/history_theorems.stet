@@ -221,6 +221,11 @@ proof fn merge_keeps_final(
   }
 }
 
+proof fn final_has_majority(history: History, view: Number, proposal: Proposal, answer: Answer) {
+  require history.is_final(view, proposal, answer)
+  claim history.count(replica => history.records.has((replica, view))) >= majority(history.replicas)
+}
+
 // Every later view begins with an answer that was final.
 pub proof fn final_is_inherited(
   history: History,
@@ -240,8 +245,7 @@ pub proof fn final_is_inherited(
     latest = latest_view(offers)
     prove history.may_merge(later, offers, start)
     merge_hears(history, later, offers, start, replica => history.records.has((replica, view)))
-    prove history.count(replica => history.records.has((replica, view)))
-      >= majority(history.replicas)
+    final_has_majority(history, view, proposal, answer)
     prove view <= latest < later
     if view < latest { final_is_inherited(history, view, proposal, answer, latest) }
     merge_keeps_final(history, later, offers, start, proposal, answer)
@@ -295,4 +299,21 @@ pub proof fn reply_is_explained(
 ) {
   require history.is_lawful(), history.could_reply(replica, view, proposal, entry)
   claim entry.ending is :open or history.outcomes.get(proposal) == entry.ending.outcome()
+}
+
+pub proof fn own_entry_is_real(
+  history: History,
+  replica: Number,
+  view: Number,
+  record: Record,
+  proposal: Proposal,
+  entry: Entry,
+) {
+  require history.is_lawful(),
+    history.had(replica, view, record),
+    record.entries.get(proposal) == entry
+  claim history.could_reply(replica, view, proposal, entry)
+  claim entry.ending is :open or history.outcomes.get(proposal) == entry.ending.outcome()
+
+  prove history.entry(replica, view, proposal) == entry
 }

@@ -17,6 +17,10 @@ pub type Message =
   | join(view: Int, Frozen<Offer>?)   // Only the view's leader is sent the record.
   | start(view: Int, Frozen<Record>)  // The merged record that the view starts from.
 
+pub spec fn Message.tells(self, proposal: Proposal, outcome: Outcome) -> Bool {
+  self is :request(_, asked, :note(told) | :apply(told)) and (asked, told) == (proposal, outcome)
+}
+
 pub type Timer =
   | merge_overdue(view: Int, waits: Int)
   | replies_overdue(Proposal)

@@ -114,7 +114,25 @@ pub spec fn Replica.began_with(self, view: Int, record: Record) -> Bool {
   @memory is some(memory) and memory.view == view and identical(memory.start.value, record)
 }
 
-// Whether a step left its backups alone, and did only what the replica itself has grounds for.
+// A reply goes to the proposal's backup, if there is one. The replica handles the rest itself.
+pub spec fn Replica.acts_on(
+  self,
+  before: Replica,
+  from: Address,
+  message: Message,
+  was: Outbox,
+  out: Outbox,
+) -> Bool {
+  if (from, message) is (:replica(calendar, replica), :reply(view, proposal, entry))
+      and before.backups.has(proposal) {
+    @acts_as_backup(before, Heard { calendar, replica, view, entry }, proposal, was, out)
+  } else {
+    @acts_alone(before, if message is :join(_, _) { from } else { none }, was, out)
+  }
+}
+
+// Whether a step left its backups alone, and did only what the replica itself has grounds
+// for.
 pub spec fn Replica.acts_alone(
   self,
   before: Replica,
@@ -136,12 +154,24 @@ pub spec fn Replica.acts_as_backup(
   was: Outbox,
   out: Outbox,
 ) -> Bool {
-  any next: Coordinator {
-    match before.backups.get(proposal) {
-      some(backup) => next.follows(backup, heard)
-      none => next.is_new(:backup, @replicas, proposal)
-    }
-      and changes_only(before.backups, @backups, next)
-      and adds_only(was, out, action => next.may_do(action) or @may_do(before, none, action))
+  any next: Coordinator { @made_backup(before, heard, proposal, was, out, next) }
+}
+
+spec fn Replica.made_backup(
+  self,
+  before: Replica,
+  heard: Heard?,
+  proposal: Proposal,
+  was: Outbox,
+  out: Outbox,
+  next: Coordinator,
+) -> Bool {
+  is_next = match before.backups.get(proposal) {
+    some(backup) => next.follows(backup, heard)
+    none => next.is_new(:backup, @replicas, proposal)
   }
+
+  is_next
+    and changes_only(before.backups, @backups, next)
+    and adds_only(was, out, action => next.may_do(action) or @may_do(before, none, action))
 }
