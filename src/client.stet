@@ -1,9 +1,16 @@
 // The rules that a client follows: it coordinates each of its bookings, and tries again after a
 // try later. It keeps nothing on disk.
+part client_proofs
+
 import random
 import ./booking { Booking, Proposal }
-import ./coordinator { Coordinator, Heard, changes_only }
+import ./coordinator {
+  Coordinator, Heard, changes_only, client_step_fits, coordinator_action_is_allowed,
+  coordinator_still_fits, is_real, names_each_calendar_once, new_coordinator_fits,
+}
+import ./history { Number }
 import ./message { Action, Address, Message, Outbox, Timer, adds_only }
+import ./past { Past }
 import ./quorum { GroupSize }
 
 // Long enough for an abort to be noted and applied, so that an attempt doesn't meet the last one.
@@ -102,14 +109,26 @@ pub spec fn Client.carries_on(
   coordinator =
     before.under_way.get(proposal) else return identical(self, before) and identical(out, was)
   any next: Coordinator {
-    next.follows(coordinator, heard)
-      and changes_only(before.under_way, @under_way, next)
-      and adds_only(
-        was,
-        out,
-        action => next.may_do(action) or may_end_attempt(coordinator, next, action),
-      )
+    @made_coordinator(before, coordinator, heard, was, out, next)
   }
+}
+
+spec fn Client.made_coordinator(
+  self,
+  before: Client,
+  coordinator: Coordinator,
+  heard: Heard?,
+  was: Outbox,
+  out: Outbox,
+  next: Coordinator,
+) -> Bool {
+  next.follows(coordinator, heard)
+    and changes_only(before.under_way, @under_way, next)
+    and adds_only(
+      was,
+      out,
+      action => next.may_do(action) or may_end_attempt(coordinator, next, action),
+    )
 }
 
 // A client acts on an abort once, as it learns of it. It refuses only after a final no.

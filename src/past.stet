@@ -59,6 +59,20 @@ pub spec fn Past.only_picked(self, earlier: Past, proposal: Proposal) -> Bool {
   every calendar: Number { @of(calendar).only_picked(earlier.of(calendar), proposal) }
 }
 
+pub spec fn Past.has_picks(self, proposal: Proposal) -> Bool {
+  any calendar: Number {
+    any view: Number { @of(calendar).picks.has((view, proposal)) }
+  }
+}
+
+pub spec fn Past.has_same_picks(self, earlier: Past, proposal: Proposal) -> Bool {
+  every calendar: Number {
+    every view: Number {
+      @of(calendar).picks.has((view, proposal)) == earlier.of(calendar).picks.has((view, proposal))
+    }
+  }
+}
+
 pub spec fn Past.allows(self, node: Address, action: Action) -> Bool {
   match action {
     :send(to, message) => @allows_message(node, to, message)

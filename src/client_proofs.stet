@@ -1,0 +1,128 @@
+// Each of a client's steps is one that the past allows.
+part of client
+
+// Which client started each proposal.
+pub type Owners = SpecMap<Proposal, Int>
+
+pub spec fn Client.fits(self, past: Past, owners: Owners, index: Number) -> Bool {
+  @replicas == past.replicas and every proposal, coordinator in @under_way {
+    owners.get(proposal) == index
+      and coordinator.role is :client
+      and coordinator.fits(past)
+      and coordinator.knows_picks(past)
+  }
+}
+
+pub proof fn proposing_fits(
+  before: Client,
+  after: Client,
+  proposal: Proposal,
+  out: Outbox,
+  past: Past,
+  owners: Owners,
+  index: Number,
+) {
+  require past.is_lawful(), before.fits(past, owners, index), after.replicas == before.replicas
+  require after.proposes(before, proposal, [], out)
+  require names_each_calendar_once(proposal), not past.has_picks(proposal)
+  claim after.fits(past, owners.with_entry(proposal, index), index)
+  claim every action in out { past.allows(:client(index), action) }
+
+  if after.under_way.get(proposal) is some(next) {
+    new_coordinator_fits(next, :client, past, proposal)
+    prove next.knows_picks(past)
+    prove every action in out { past.allows(:client(index), action) } by {
+      if next.may_do(action) {
+        coordinator_action_is_allowed(next, past, :client(index), action)
+      }
+    }
+  }
+}
+
+// Whether `now` is the past with what this client has just picked, and bears out all that it did.
+pub spec fn Client.has_moved(
+  self,
+  proposal: Proposal,
+  out: Outbox,
+  past: Past,
+  now: Past,
+  owners: Owners,
+  index: Number,
+) -> Bool {
+  now.extends(past)
+    and now.is_lawful()
+    and now.only_picked(past, proposal)
+    and @fits(now, owners, index)
+    and every action in out { now.allows(:client(index), action) }
+}
+
+pub proof fn carrying_on_fits(
+  before: Client,
+  after: Client,
+  proposal: Proposal,
+  heard: Heard?,
+  out: Outbox,
+  past: Past,
+  owners: Owners,
+  index: Number,
+) {
+  require past.is_lawful(), before.fits(past, owners, index), after.replicas == before.replicas
+  require after.carries_on(before, proposal, heard, [], out), is_real(heard, past, proposal)
+  claim if owners.get(proposal) == index and before.under_way.has(proposal) {
+    any now: Past { after.has_moved(proposal, out, past, now, owners, index) }
+  } else {
+    identical(after, before) and out.is_empty()
+  }
+
+  if before.under_way.get(proposal) is some(coordinator) {
+    prove every next: Coordinator {
+      if after.made_coordinator(before, coordinator, heard, [], out, next) {
+        after.has_moved(
+          proposal,
+          out,
+          past,
+          next.add_picks(past, proposal.booking.calendars.size),
+          owners,
+          index,
+        )
+      }
+    } by {
+      now = next.add_picks(past, proposal.booking.calendars.size)
+      client_step_fits(coordinator, next, heard, past)
+      prove every other, kept in before.under_way {
+        other == proposal or (kept.fits(now) and kept.knows_picks(now))
+      } by {
+        coordinator_still_fits(kept, past, now)
+      }
+
+      prove after.fits(now, owners, index)
+      prove every action in out { now.allows(:client(index), action) } by {
+        if next.may_do(action) {
+          coordinator_action_is_allowed(next, now, :client(index), action)
+        }
+      }
+    }
+  }
+}
+
+// A client isn't disturbed by what a replica does, or by what's picked for another's proposal.
+pub proof fn client_still_fits(
+  client: Client,
+  past: Past,
+  now: Past,
+  owners: Owners,
+  index: Number,
+) {
+  require past.is_lawful(), now.extends(past), client.fits(past, owners, index)
+  require every proposal: Proposal {
+    if owners.get(proposal) == index { now.has_same_picks(past, proposal) }
+  }
+
+  claim client.fits(now, owners, index)
+
+  prove every _, coordinator in client.under_way {
+    coordinator.fits(now) and coordinator.knows_picks(now)
+  } by {
+    coordinator_still_fits(coordinator, past, now)
+  }
+}
