@@ -20,7 +20,7 @@ const shortest_backoff = 2
 const max_backoff_doublings = 11
 
 pub type Client {
-  replicas: GroupSize,
+  pub readonly replicas: GroupSize,
   jitter: random.Rng,
   under_way: Map<Proposal, Coordinator> = Map(),
 }
@@ -81,6 +81,10 @@ pub fn Client.wake(edit self, timer: Timer, edit out: Outbox) {
 fn Client.propose(edit self, proposal: Proposal, edit out: Outbox) {
   out.push(:report(:proposed(proposal)))
   @under_way[proposal] = Coordinator.start(:client, @replicas, proposal, edit out)
+}
+
+pub spec fn Client.is_new(self, replicas: GroupSize) -> Bool {
+  @replicas == replicas and @under_way.is_empty()
 }
 
 // Whether a step started a coordinator for the proposal, and did nothing else.

@@ -1,11 +1,17 @@
 // All of the nodes, and which of them are down. Whoever drives it decides what arrives when.
+part cluster_proofs
+
 import random
-import ./booking { Booking, Calendar }
-import ./client { Client }
+import ./booking { Booking, Calendar, Outcome, Proposal }
+import ./client { Client, Owners, carrying_on_fits, client_still_fits, proposing_fits }
+import ./coordinator { Heard, is_real }
+import ./diary { Diary, started_by }
+import ./history { History, Number, beginning_is_lawful }
 import ./message { Address, Message, Outbox, Timer }
+import ./past { Past, action_stays_allowed, past_extends_itself }
 import ./quorum { GroupSize, majority }
 import ./record { Record }
-import ./replica { Replica }
+import ./replica { Replica, replica_step_fits, replica_still_fits }
 
 pub type Input = receive(from: Address, Message) | wake(Timer) | book(Booking)
 
@@ -14,22 +20,27 @@ pub type Cluster {
   pub readonly calendars: List<List<Replica>>,
   clients: List<Client>,
   down: Set<Address> = Set(),
+  pub readonly diary: ProofOnly<Diary> = proof_only(Diary.new()),
 }
+  claim is_explained(@replicas, @calendars, @clients, @diary)
 
 pub fn Cluster.new(replicas: GroupSize, calendars: Size, clients: Size, seed: u64) -> Cluster {
-  Cluster {
-    replicas,
-    calendars: List.filled_by(calendars, calendar => {
-      List.filled_by(replicas, index => Replica(replicas, calendar, index))
-    }),
-    clients: List.filled_by(clients, index => Client(replicas, random.stream(seed, index))),
-  }
+  claim result.diary.is_genuine
+
+  groups = List.filled_by(calendars, calendar => {
+    List.filled_by(replicas, index => Replica(replicas, calendar, index))
+  })
+
+  agents = List.filled_by(clients, index => Client(replicas, random.stream(seed, index)))
+  proof beginning_is_explained(replicas, groups, agents)
+  Cluster { replicas, calendars: groups, clients: agents }
 }
 
 pub fn Cluster.is_up(self, node: Address) -> Bool { not @down.has(node) }
 
 pub fn Cluster.step(edit self, node: Address, input: Input) -> Outbox {
   require @is_up(node)
+  claim identical(@diary, (old @diary).given(node, input).with_deeds(node, result))
 
   var out = Outbox()
   match node {
@@ -45,6 +56,8 @@ pub fn Cluster.step(edit self, node: Address, input: Input) -> Outbox {
     }
   }
 
+  proof turn_is_explained(old self, @calendars, @clients, node, input, out)
+  @diary = proof_only(@diary.given(node, input).with_deeds(node, out))
   out
 }
 
@@ -53,6 +66,7 @@ pub fn Cluster.crash(edit self, node: Address) { @down.add(node) }
 
 pub fn Cluster.restart(edit self, node: Address) -> Outbox {
   require not @is_up(node)
+  claim identical(@diary, (old @diary).with_deeds(node, result))
 
   @down.swap_remove(node)
   var out = Outbox()
@@ -61,6 +75,8 @@ pub fn Cluster.restart(edit self, node: Address) -> Outbox {
     :replica(calendar, index) => @calendars[calendar][index].restart(edit out)
   }
 
+  proof turn_is_explained(old self, @calendars, @clients, node, none, out)
+  @diary = proof_only(@diary.with_deeds(node, out))
   out
 }
 

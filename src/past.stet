@@ -114,6 +114,11 @@ pub spec fn Past.allows_event(self, node: Address, event: Event) -> Bool {
   }
 }
 
+pub proof fn past_extends_itself(past: Past) {
+  require past.is_lawful()
+  claim past.extends(past)
+}
+
 pub proof fn finals_last(past: Past, now: Past) {
   require now.extends(past)
   claim every calendar: Number {

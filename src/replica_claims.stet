@@ -1,6 +1,15 @@
 // What a replica's claims say: how a message may change what it holds.
 part of replica
 
+pub spec fn Replica.is_new(self, replicas: GroupSize, calendar: Calendar, index: Int) -> Bool {
+  (@replicas, @calendar, @index, @view) == (replicas, calendar, index, 0)
+    and @began_with(0, Record())
+    and @memory is some(memory)
+    and identical(memory.record, Record())
+    and @offers.is_empty()
+    and @backups.is_empty()
+}
+
 // A request is the only message that changes a record within a view. A record is replaced only to
 // start a view that the replica has yet to serve.
 pub spec fn Replica.keeps_record_rules(self, before: Replica, message: Message) -> Bool {

@@ -1,0 +1,397 @@
+// Every step of every node leaves a lawful past that explains all of the nodes and their diary.
+part of cluster
+
+type Calendars = List<List<Replica>>
+
+spec fn is_explained(
+  replicas: GroupSize,
+  calendars: Calendars,
+  clients: List<Client>,
+  diary: Diary,
+) -> Bool {
+  opaque
+  not diary.is_genuine or any past: Past { explains(past, replicas, calendars, clients, diary) }
+}
+
+spec fn explains(
+  past: Past,
+  replicas: GroupSize,
+  calendars: Calendars,
+  clients: List<Client>,
+  diary: Diary,
+) -> Bool {
+  past.replicas == replicas
+    and past.is_lawful()
+    and replicas_fit(calendars, past)
+    and clients_fit(clients, past, diary.owners)
+    and deeds_fit(diary, past)
+    and picks_have_owners(diary.owners, past)
+    and outcomes_were_told(diary, past)
+}
+
+spec fn replicas_fit(calendars: Calendars, past: Past) -> Bool {
+  every calendar, group in calendars {
+    group.size == past.replicas and every index, replica in group {
+      replica.address() == :replica(calendar, index) and replica.fits(past)
+    }
+  }
+}
+
+spec fn clients_fit(clients: List<Client>, past: Past, owners: Owners) -> Bool {
+  every index, client in clients { client.fits(past, owners, index) }
+}
+
+spec fn deeds_fit(diary: Diary, past: Past) -> Bool {
+  every deed in diary.deeds { past.allows(deed.node, deed.action) }
+}
+
+spec fn picks_have_owners(owners: Owners, past: Past) -> Bool {
+  every proposal: Proposal { owners.has(proposal) or not past.has_picks(proposal) }
+}
+
+spec fn outcomes_were_told(diary: Diary, past: Past) -> Bool {
+  every calendar: Number {
+    every proposal: Proposal {
+      past.of(calendar).outcomes.get(proposal) is not some(outcome)
+        or diary.has_outcome(proposal, outcome)
+    }
+  }
+}
+
+proof fn beginning_is_explained(replicas: GroupSize, calendars: Calendars, clients: List<Client>) {
+  require every calendar, group in calendars {
+    group.size == replicas
+      and every index, replica in group { replica.is_new(replicas, calendar, index) }
+  }
+
+  require every client in clients { client.is_new(replicas) }
+  claim is_explained(replicas, calendars, clients, Diary.new())
+
+  past = Past { replicas, calendars: SpecMap<Int, History>() }
+  beginning_is_lawful(replicas)
+  prove replicas_fit(calendars, past)
+  prove explains(past, replicas, calendars, clients, Diary.new())
+}
+
+// What a node has just done is borne out, as is all that was done before.
+proof fn deeds_still_fit(
+  diary: Diary,
+  next: Diary,
+  node: Address,
+  out: Outbox,
+  past: Past,
+  now: Past,
+) {
+  require past.is_lawful(), now.extends(past), deeds_fit(diary, past)
+  require every action in out { now.allows(node, action) }
+  require identical(next.deeds, diary.with_deeds(node, out).deeds)
+  claim deeds_fit(next, now)
+  claim every proposal: Proposal {
+    every outcome: Outcome {
+      if diary.has_outcome(proposal, outcome) { next.has_outcome(proposal, outcome) }
+    }
+  }
+
+  prove every deed in diary.deeds { now.allows(deed.node, deed.action) } by {
+    action_stays_allowed(past, now, deed.node, deed.action)
+  }
+}
+
+// One node has had an input, or else a restart, and met its claims.
+proof fn turn_is_explained(
+  was: Cluster,
+  calendars: Calendars,
+  clients: List<Client>,
+  node: Address,
+  input: Input?,
+  out: Outbox,
+) {
+  require match node {
+    :client(index) => identical(calendars, was.calendars)
+      and 0 <= index < was.clients.size
+      and clients.size == was.clients.size
+      and identical(clients, was.clients.with_item_at(index, clients[index]))
+      and client_has_stepped(was.clients[index], clients[index], input, out)
+    :replica(calendar, index) => identical(clients, was.clients)
+      and differ_only_at(was.calendars, calendars, calendar, index)
+      and calendars[calendar][index].has_stepped(
+        was.calendars[calendar][index],
+        delivery_of(input),
+        out,
+      )
+  }
+
+  claim is_explained(was.replicas, calendars, clients, after_turn(was.diary, node, input, out))
+
+  match node {
+    :client(index) => client_turn_is_explained(
+      was.replicas,
+      calendars,
+      was.clients,
+      clients[index],
+      was.diary,
+      index,
+      input,
+      out,
+    )
+    :replica(calendar, index) => replica_turn_is_explained(
+      was.replicas, was.calendars, calendars, clients, was.diary, calendar, index, input, out,
+    )
+  }
+}
+
+spec fn after_turn(diary: Diary, node: Address, input: Input?, out: Outbox) -> Diary {
+  (if input is some(given) { diary.given(node, given) } else { diary }).with_deeds(node, out)
+}
+
+spec fn delivery_of(input: Input?) -> (Address, Message)? {
+  if input is some(:receive(from, message)) { (from, message) } else { none }
+}
+
+spec fn differ_only_at(
+  calendars: Calendars,
+  changed: Calendars,
+  calendar: Int,
+  index: Int,
+) -> Bool {
+  0 <= calendar < calendars.size
+    and 0 <= index < calendars[calendar].size
+    and changed.size == calendars.size
+    and every home, group in changed {
+      group.size == calendars[home].size and every peer, replica in group {
+        (home, peer) == (calendar, index) or identical(replica, calendars[home][peer])
+      }
+    }
+}
+
+proof fn replica_turn_is_explained(
+  replicas: GroupSize,
+  calendars: Calendars,
+  changed: Calendars,
+  clients: List<Client>,
+  diary: Diary,
+  calendar: Size,
+  index: Size,
+  input: Input?,
+  out: Outbox,
+) {
+  spec node = Address.replica(calendar, index)
+  spec next = after_turn(diary, node, input, out)
+  spec delivery = delivery_of(input)
+
+  require differ_only_at(calendars, changed, calendar, index)
+  require changed[calendar][index].has_stepped(calendars[calendar][index], delivery, out)
+  require is_explained(replicas, calendars, clients, diary)
+
+  claim is_explained(replicas, changed, clients, next)
+
+  before = calendars[calendar][index]
+  after = changed[calendar][index]
+  message: Message? = if delivery is some((_, delivered)) { delivered } else { none }
+  prove every past: Past {
+    if next.is_genuine and explains(past, replicas, calendars, clients, diary) {
+      explains(after.past_after(before, message, past), replicas, changed, clients, next)
+    }
+  } by {
+    now = after.past_after(before, message, past)
+    prove before.address() == node and before.fits(past)
+    prove delivery is not some((from, delivered)) or past.allows_message(from, node, delivered)
+    replica_step_fits(before, after, delivery, out, past)
+    others_still_fit(calendars, changed, calendar, index, past, now)
+    prove every other: Number { identical(now.of(other).picks, past.of(other).picks) }
+    prove every client_index, client in clients {
+      client.fits(now, diary.owners, client_index)
+    } by {
+      client_still_fits(client, past, now, diary.owners, client_index)
+    }
+
+    deeds_still_fit(diary, next, node, out, past, now)
+    prove picks_have_owners(next.owners, now)
+    prove every proposal: Proposal {
+      every outcome: Outcome {
+        if message is some(told) and told.tells(proposal, outcome) {
+          diary.has_outcome(proposal, outcome)
+        }
+      }
+    }
+
+    prove outcomes_were_told(next, now)
+  }
+}
+
+proof fn others_still_fit(
+  calendars: Calendars,
+  changed: Calendars,
+  calendar: Size,
+  index: Size,
+  past: Past,
+  now: Past,
+) {
+  require differ_only_at(calendars, changed, calendar, index)
+  require past.is_lawful(),
+    now.extends(past),
+    replicas_fit(calendars, past),
+    calendars[calendar][index].did_all(past, now)
+  require changed[calendar][index].address() == :replica(calendar, index),
+    changed[calendar][index].fits(now)
+  claim replicas_fit(changed, now)
+
+  prove every home, group in calendars {
+    every peer, replica in group { (home, peer) == (calendar, index) or replica.fits(now) }
+  } by {
+    if (home, peer) != (calendar, index) {
+      prove replica.is_left_alone(past, now)
+      replica_still_fits(replica, past, now)
+    }
+  }
+}
+
+spec fn client_has_stepped(before: Client, after: Client, input: Input?, out: Outbox) -> Bool {
+  after.replicas == before.replicas and match input {
+    some(:receive(from, message)) => (from, message)
+        is (:replica(calendar, replica), :reply(view, proposal, entry))
+      and after.carries_on(before, proposal, Heard { calendar, replica, view, entry }, [], out)
+    some(:wake(:replies_overdue(proposal))) => after.carries_on(before, proposal, none, [], out)
+    some(given) => started_by(given) is some(proposal) and after.proposes(before, proposal, [], out)
+    none => after.is_new(before.replicas) and out.is_empty()
+  }
+}
+
+proof fn client_turn_is_explained(
+  replicas: GroupSize,
+  calendars: Calendars,
+  clients: List<Client>,
+  after: Client,
+  diary: Diary,
+  index: Size,
+  input: Input?,
+  out: Outbox,
+) {
+  spec node = Address.client(index)
+  spec next = after_turn(diary, node, input, out)
+  spec changed = clients.with_item_at(index, after)
+
+  require index < clients.size, client_has_stepped(clients[index], after, input, out)
+  require is_explained(replicas, calendars, clients, diary)
+
+  claim is_explained(replicas, calendars, changed, next)
+
+  before = clients[index]
+  prove every past: Past {
+    if next.is_genuine and explains(past, replicas, calendars, clients, diary) {
+      is_explained(replicas, calendars, changed, next)
+    }
+  } by {
+    prove before.fits(past, diary.owners, index)
+    match input {
+      some(:receive(from, message)) => if (from, message)
+          is (:replica(calendar, replica), :reply(view, proposal, entry)) {
+        prove past.allows_message(from, node, message)
+        carrying_on_is_explained(
+          replicas,
+          calendars,
+          clients,
+          after,
+          diary,
+          next,
+          index,
+          proposal,
+          Heard { calendar, replica, view, entry },
+          out,
+          past,
+        )
+      }
+      some(:wake(:replies_overdue(proposal))) => carrying_on_is_explained(
+        replicas, calendars, clients, after, diary, next, index, proposal, none, out, past,
+      )
+      some(given) => if started_by(given) is some(proposal) {
+        proposing_fits(before, after, proposal, out, past, diary.owners, index)
+        same_past_explains(replicas, calendars, clients, after, diary, next, index, out, past)
+      }
+      none => same_past_explains(replicas, calendars, clients, after, diary, next, index, out, past)
+    }
+  }
+}
+
+// A client's step that picks nothing.
+proof fn same_past_explains(
+  replicas: GroupSize,
+  calendars: Calendars,
+  clients: List<Client>,
+  after: Client,
+  diary: Diary,
+  next: Diary,
+  index: Size,
+  out: Outbox,
+  past: Past,
+) {
+  require index < clients.size, explains(past, replicas, calendars, clients, diary)
+  require identical(next.deeds, diary.with_deeds(:client(index), out).deeds)
+  require every proposal: Proposal {
+    not diary.owners.has(proposal) or next.owners.get(proposal) == diary.owners.get(proposal)
+  }
+
+  require after.fits(past, next.owners, index),
+    every action in out { past.allows(:client(index), action) }
+  claim is_explained(replicas, calendars, clients.with_item_at(index, after), next)
+
+  prove past.extends(past) by { past_extends_itself(past) }
+
+  deeds_still_fit(diary, next, :client(index), out, past, past)
+  prove clients_fit(clients.with_item_at(index, after), past, next.owners)
+  prove explains(past, replicas, calendars, clients.with_item_at(index, after), next)
+}
+
+proof fn carrying_on_is_explained(
+  replicas: GroupSize,
+  calendars: Calendars,
+  clients: List<Client>,
+  after: Client,
+  diary: Diary,
+  next: Diary,
+  index: Size,
+  proposal: Proposal,
+  heard: Heard?,
+  out: Outbox,
+  past: Past,
+) {
+  spec changed = clients.with_item_at(index, after)
+
+  require index < clients.size, explains(past, replicas, calendars, clients, diary)
+  require identical(next.deeds, diary.with_deeds(:client(index), out).deeds),
+    identical(next.owners, diary.owners)
+  require after.replicas == clients[index].replicas,
+    after.carries_on(clients[index], proposal, heard, [], out),
+    is_real(heard, past, proposal)
+
+  claim is_explained(replicas, calendars, changed, next)
+
+  carrying_on_fits(clients[index], after, proposal, heard, out, past, diary.owners, index)
+  if identical(after, clients[index]) and out.is_empty() {
+    same_past_explains(replicas, calendars, clients, after, diary, next, index, out, past)
+  } else {
+    prove every now: Past {
+      if after.has_moved(proposal, out, past, now, diary.owners, index) {
+        explains(now, replicas, calendars, changed, next)
+      }
+    } by {
+      prove every other: Proposal { other == proposal or now.has_same_picks(past, other) }
+      prove every group in calendars {
+        every replica in group { replica.fits(now) }
+      } by {
+        prove replica.is_left_alone(past, now)
+        replica_still_fits(replica, past, now)
+      }
+
+      prove every peer, client in clients {
+        peer == index or client.fits(now, diary.owners, peer)
+      } by {
+        if peer != index { client_still_fits(client, past, now, diary.owners, peer) }
+      }
+
+      deeds_still_fit(diary, next, :client(index), out, past, now)
+      prove picks_have_owners(next.owners, now)
+      prove outcomes_were_told(next, now)
+    }
+  }
+}

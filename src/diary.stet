@@ -1,0 +1,68 @@
+// What the nodes have been given and have done, for claims about a whole run. It's never worked
+// out.
+import ./booking { Outcome, Proposal }
+import ./client { Owners }
+import ./cluster { Input }
+import ./coordinator { names_each_calendar_once }
+import ./message { Action, Address, Outbox }
+
+pub data Deed { node: Address, action: Action }
+
+pub spec data Diary {
+  deeds: List<Deed>,
+  owners: Owners,
+  is_genuine: Bool,  // Whether every input so far passed `may_give`.
+}
+
+pub spec fn Diary.new() -> Diary { Diary { deeds: [], owners: Owners(), is_genuine: true } }
+
+// All that the proofs assume of whoever drives the nodes. A message was sent before it arrives, and
+// no attempt is started twice. Messages may be lost, repeated or reordered, any other timer may go
+// off at any time, and any number of nodes may crash.
+pub spec fn Diary.may_give(self, node: Address, input: Input) -> Bool {
+  if started_by(input) is some(proposal) {
+    not @owners.has(proposal) and names_each_calendar_once(proposal)
+  } else {
+    input is not :receive(from, message) or any deed in @deeds {
+      deed.node == from
+        and deed.action is :send(to, sent)
+        and to == node
+        and identical(sent, message)
+    }
+  }
+}
+
+pub spec fn started_by(input: Input) -> Proposal? {
+  match input {
+    :book(booking) => Proposal { booking, attempt: 1 }
+    :wake(:retry(proposal)) => proposal
+    :wake(_) | :receive(_, _) => none
+  }
+}
+
+pub spec fn Diary.given(self, node: Address, input: Input) -> Diary {
+  Diary {
+    deeds: @deeds,
+    owners: if node is :client(index) and started_by(input) is some(proposal) {
+      @owners.with_entry(proposal, index)
+    } else {
+      @owners
+    },
+    is_genuine: @is_genuine and @may_give(node, input),
+  }
+}
+
+pub spec fn Diary.with_deeds(self, node: Address, out: Outbox) -> Diary {
+  Diary { ..self, deeds: @deeds + out.map(action => Deed { node, action }) }
+}
+
+// Whether any node has reported the outcome, or has told a replica of it.
+pub spec fn Diary.has_outcome(self, proposal: Proposal, outcome: Outcome) -> Bool {
+  any deed in @deeds {
+    match deed.action {
+      :report(:decided(ended, decided)) => (ended, decided) == (proposal, outcome)
+      :send(:replica(_, _), message) => message.tells(proposal, outcome)
+      else => false
+    }
+  }
+}
