@@ -29,6 +29,10 @@ spec fn explains(
     and outcomes_were_told(diary, past)
 }
 
+pub spec fn Cluster.has_past(self, past: Past) -> Bool {
+  explains(past, @replicas, @calendars, @clients, @diary)
+}
+
 spec fn replicas_fit(calendars: Calendars, past: Past) -> Bool {
   every calendar, group in calendars {
     group.size == past.replicas and every index, replica in group {

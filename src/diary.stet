@@ -1,6 +1,6 @@
 // What the nodes have been given and have done, for claims about a whole run. It's never worked
 // out.
-import ./booking { Outcome, Proposal }
+import ./booking { Booking, Outcome, Proposal }
 import ./client { Owners }
 import ./cluster { Input }
 import ./coordinator { names_each_calendar_once }
@@ -64,5 +64,16 @@ pub spec fn Diary.has_outcome(self, proposal: Proposal, outcome: Outcome) -> Boo
       :send(:replica(_, _), message) => message.tells(proposal, outcome)
       else => false
     }
+  }
+}
+
+// The assumption rules out no real run: a new booking may be given, and so may all that's been
+// sent.
+pub proof fn real_inputs_are_genuine(diary: Diary, node: Address, out: Outbox, booking: Booking) {
+  spec first = Proposal { booking, attempt: 1 }
+  claim if names_each_calendar_once(first) { Diary.new().may_give(node, :book(booking)) }
+  claim every action in out {
+    action is not :send(to, message)
+      or diary.with_deeds(node, out).may_give(to, :receive(node, message))
   }
 }

@@ -221,9 +221,25 @@ proof fn merge_keeps_final(
   }
 }
 
-proof fn final_has_majority(history: History, view: Number, proposal: Proposal, answer: Answer) {
-  require history.is_final(view, proposal, answer)
+pub proof fn final_has_majority(
+  history: History,
+  view: Number,
+  proposal: Proposal,
+  answer: Answer,
+) {
+  require history.is_lawful(), history.is_final(view, proposal, answer)
+  claim history.count(replica => history.entry(replica, view, proposal)?.answer == answer)
+    >= majority(history.replicas)
   claim history.count(replica => history.records.has((replica, view))) >= majority(history.replicas)
+
+  prove every replica: Number {
+    if history.entry(replica, view, proposal)?.is_settled == true {
+      history.entry(replica, view, proposal)?.answer == answer
+    }
+  }
+
+  prove history.count(replica => history.entry(replica, view, proposal)?.answer == answer)
+    >= history.count(replica => history.entry(replica, view, proposal)?.is_settled == true)
 }
 
 // Every later view begins with an answer that was final.

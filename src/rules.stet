@@ -1,0 +1,256 @@
+// The agency's rules, for all of the nodes together and at every point of every run. They assume
+// only `Diary.may_give`, and speak only of what nodes have reported, sent or have in their records.
+import ./booking { Answer, Calendar, Outcome, Proposal }
+import ./cluster { Cluster }
+import ./history {
+  Number, final_has_majority, final_is_inherited, own_entry_is_real, ruling_is_explained,
+}
+import ./past { Past, commits_never_clash, has_one_final, has_one_outcome }
+import ./quorum { majority }
+import ./record { Record }
+import ./replica { Replica }
+
+pub proof fn no_nanny_is_double_booked(
+  cluster: Cluster,
+  nanny: Number,
+  first: Proposal,
+  second: Proposal,
+) {
+  require cluster.diary.is_genuine
+  require has_ended(cluster, first, :commit), has_ended(cluster, second, :commit)
+  require first.booking.calendars.has(nanny), second.booking.calendars.has(nanny)
+
+  // Two attempts at one booking overlap too, so no booking commits twice.
+  claim first == second or not first.booking.span.overlaps(second.booking.span)
+
+  prove every past: Past {
+    if cluster.has_past(past) { not first.clashes_with(second) }
+  } by {
+    ending_is_real(cluster, past, first, :commit)
+    ending_is_real(cluster, past, second, :commit)
+    commits_never_clash(past, nanny, first, second)
+  }
+}
+
+pub proof fn no_commit_is_also_an_abort(cluster: Cluster, proposal: Proposal) {
+  require cluster.diary.is_genuine, has_ended(cluster, proposal, :commit)
+  claim not has_ended(cluster, proposal, :abort)
+
+  prove every past: Past {
+    if cluster.has_past(past) { not has_ended(cluster, proposal, :abort) }
+  } by {
+    ending_is_real(cluster, past, proposal, :commit)
+    if has_ended(cluster, proposal, :abort) { ending_is_real(cluster, past, proposal, :abort) }
+    has_one_outcome(past, proposal)
+  }
+}
+
+pub proof fn every_calendar_keeps_a_commit(cluster: Cluster, nanny: Size, proposal: Proposal) {
+  require cluster.diary.is_genuine, has_ended(cluster, proposal, :commit)
+  require proposal.booking.calendars.has(nanny), nanny < cluster.calendars.size
+  claim is_remembered(cluster, nanny, proposal, :yes)
+
+  prove every past: Past {
+    if cluster.has_past(past) { is_remembered(cluster, nanny, proposal, :yes) }
+  } by {
+    ending_is_real(cluster, past, proposal, :commit)
+    final_is_remembered(cluster, past, nanny, proposal, :yes)
+  }
+}
+
+pub proof fn no_merge_reverses_a_final_answer(
+  cluster: Cluster,
+  nanny: Number,
+  proposal: Proposal,
+  answer: Answer,
+  view: Number,
+  later: Number,
+  record: Record,
+) {
+  require cluster.diary.is_genuine, was_told(cluster, nanny, view, proposal, answer)
+  require was_merged(cluster, nanny, later, record), later > view
+  claim record.entries.get(proposal)?.answer == answer
+
+  prove every past: Past {
+    if cluster.has_past(past) { record.entries.get(proposal)?.answer == answer }
+  } by {
+    prove past.of(nanny).began_with(later, record)
+    final_is_inherited(past.of(nanny), view, proposal, answer, later)
+  }
+}
+
+pub proof fn a_final_answer_stays(
+  cluster: Cluster,
+  nanny: Size,
+  proposal: Proposal,
+  view: Number,
+  answer: Answer,
+  other_view: Number,
+  other: Answer,
+) {
+  require cluster.diary.is_genuine, nanny < cluster.calendars.size
+  require was_told(cluster, nanny, view, proposal, answer),
+    was_told(cluster, nanny, other_view, proposal, other)
+  claim other == answer and is_remembered(cluster, nanny, proposal, answer)
+
+  prove every past: Past {
+    if cluster.has_past(past) {
+      other == answer and is_remembered(cluster, nanny, proposal, answer)
+    }
+  } by {
+    prove past.of(nanny).is_final(view, proposal, answer)
+      and past.of(nanny).is_final(other_view, proposal, other)
+    has_one_final(past, nanny, proposal, answer, other)
+    final_is_remembered(cluster, past, nanny, proposal, answer)
+  }
+}
+
+pub proof fn only_taken_time_is_refused(cluster: Cluster, proposal: Proposal) {
+  require cluster.diary.is_genuine, was_refused(cluster, proposal)
+  claim is_taken(cluster, proposal)
+
+  prove every past: Past {
+    if cluster.has_past(past) { is_taken(cluster, proposal) }
+  } by {
+    prove any nanny in proposal.booking.calendars { past.has_final(nanny, proposal, :no) }
+    prove every nanny in proposal.booking.calendars {
+      if past.has_final(nanny, proposal, :no) { is_taken(cluster, proposal) }
+    } by {
+      prove every view: Number {
+        if past.of(nanny).ruling(view, proposal) == :no { past.of(nanny).is_taken(proposal) }
+      } by {
+        ruling_is_explained(past.of(nanny), view, proposal)
+      }
+
+      prove past.of(nanny).is_taken(proposal)
+      prove every rival: Proposal {
+        if past.of(nanny).outcomes.get(rival) == :commit {
+          has_ended(cluster, rival, :commit) and rival.booking.calendars.has(nanny)
+        }
+      }
+    }
+  }
+}
+
+// Whether any node has ever reported or sent the outcome, or any replica has it now.
+pub spec fn has_ended(cluster: Cluster, proposal: Proposal, outcome: Outcome) -> Bool {
+  cluster.diary.has_outcome(proposal, outcome) or any group in cluster.calendars {
+    any replica in group {
+      replica.memory is some(memory)
+        and memory.record.entries.get(proposal)?.ending.outcome() == outcome
+    }
+  }
+}
+
+// Whether a client, or a replica that took over, has taken the calendar's answer as final.
+pub spec fn was_told(
+  cluster: Cluster,
+  nanny: Calendar,
+  view: Int,
+  proposal: Proposal,
+  answer: Answer,
+) -> Bool {
+  any deed in cluster.diary.deeds {
+    deed.action is :report(:answered(asked, calendar, at, told, _))
+      and asked == proposal
+      and calendar == nanny
+      and at == view
+      and told == answer
+  }
+}
+
+pub spec fn was_merged(cluster: Cluster, nanny: Calendar, view: Int, record: Record) -> Bool {
+  any deed in cluster.diary.deeds {
+    (deed.node, deed.action) is (:replica(calendar, _), :report(:merged(at, _, merged)))
+      and calendar == nanny
+      and at == view
+      and identical(merged.value, record)
+  }
+}
+
+pub spec fn was_refused(cluster: Cluster, proposal: Proposal) -> Bool {
+  any deed in cluster.diary.deeds {
+    deed.action is :report(:refused(refused)) and refused == proposal
+  }
+}
+
+// Whether a majority of the calendar's replicas have the answer, or else have no record at all. So
+// any majority of records includes it.
+pub spec fn is_remembered(
+  cluster: Cluster,
+  nanny: Int,
+  proposal: Proposal,
+  answer: Answer,
+) -> Bool {
+  cluster.calendars.get(nanny) is some(group)
+    and group.count(replica => remembers(replica, proposal, answer)) >= majority(cluster.replicas)
+}
+
+pub spec fn remembers(replica: Replica, proposal: Proposal, answer: Answer) -> Bool {
+  replica.memory is not some(memory) or memory.record.entries.get(proposal)?.answer == answer
+}
+
+pub spec fn is_taken(cluster: Cluster, proposal: Proposal) -> Bool {
+  any rival: Proposal {
+    has_ended(cluster, rival, :commit)
+      and rival != proposal
+      and rival.booking.span.overlaps(proposal.booking.span)
+      and any nanny in proposal.booking.calendars { rival.booking.calendars.has(nanny) }
+  }
+}
+
+proof fn ending_is_real(cluster: Cluster, past: Past, proposal: Proposal, outcome: Outcome) {
+  require cluster.has_past(past), has_ended(cluster, proposal, outcome)
+  claim past.has_outcome(proposal, outcome)
+
+  prove every calendar, group in cluster.calendars {
+    every index, replica in group {
+      if replica.memory is some(memory)
+          and memory.record.entries.get(proposal)?.ending.outcome() == outcome {
+        past.has_outcome(proposal, outcome)
+      }
+    }
+  } by {
+    if replica.memory is some(memory) and memory.record.entries.get(proposal) is some(entry) {
+      own_entry_is_real(past.of(calendar), index, memory.view, memory.record, proposal, entry)
+    }
+  }
+}
+
+proof fn final_is_remembered(
+  cluster: Cluster,
+  past: Past,
+  nanny: Size,
+  proposal: Proposal,
+  answer: Answer,
+) {
+  require cluster.has_past(past),
+    nanny < cluster.calendars.size,
+    past.has_final(nanny, proposal, answer)
+  claim is_remembered(cluster, nanny, proposal, answer)
+
+  history = past.of(nanny)
+  group = cluster.calendars[nanny]
+  prove every view: Number {
+    if history.is_final(view, proposal, answer) { is_remembered(cluster, nanny, proposal, answer) }
+  } by {
+    final_has_majority(history, view, proposal, answer)
+    prove every index, replica in group {
+      if history.entry(index, view, proposal)?.answer == answer {
+        remembers(replica, proposal, answer)
+      }
+    } by {
+      if replica.memory is some(memory) {
+        prove history.had(index, memory.view, memory.record) and view <= memory.view
+        if view < memory.view {
+          final_is_inherited(history, view, proposal, answer, memory.view)
+        }
+
+        prove history.entry(index, memory.view, proposal)?.answer == answer
+      }
+    }
+
+    prove group.count(replica => remembers(replica, proposal, answer))
+      >= history.count(index => history.entry(index, view, proposal)?.answer == answer)
+  }
+}
