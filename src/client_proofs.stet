@@ -27,16 +27,6 @@ pub proof fn proposing_fits(
   require names_each_calendar_once(proposal), not past.has_picks(proposal)
   claim after.fits(past, owners.with_entry(proposal, index), index)
   claim every action in out { past.allows(:client(index), action) }
-
-  if after.under_way.get(proposal) is some(next) {
-    new_coordinator_fits(next, :client, past, proposal)
-    prove next.knows_picks(past)
-    prove every action in out { past.allows(:client(index), action) } by {
-      if next.may_do(action) {
-        coordinator_action_is_allowed(next, past, :client(index), action)
-      }
-    }
-  }
 }
 
 // Whether `now` is the past with what this client has just picked, and bears out all that it did.

@@ -74,7 +74,6 @@ proof fn beginning_is_explained(replicas: GroupSize, calendars: Calendars, clien
   past = Past { replicas, calendars: SpecMap<Int, History>() }
   beginning_is_lawful(replicas)
   prove replicas_fit(calendars, past)
-  prove explains(past, replicas, calendars, clients, Diary.new())
 }
 
 // What a node has just done is borne out, as is all that was done before.
@@ -199,7 +198,6 @@ proof fn replica_turn_is_explained(
   } by {
     now = after.past_after(before, message, past)
     prove before.address() == node and before.fits(past)
-    prove delivery is not some((from, delivered)) or past.allows_message(from, node, delivered)
     replica_step_fits(before, after, delivery, out, past)
     others_still_fit(calendars, changed, calendar, index, past, now)
     prove every other: Number { identical(now.of(other).picks, past.of(other).picks) }
@@ -211,13 +209,6 @@ proof fn replica_turn_is_explained(
 
     deeds_still_fit(diary, next, node, out, past, now)
     prove picks_have_owners(next.owners, now)
-    prove every proposal: Proposal {
-      every outcome: Outcome {
-        if message is some(told) and told.tells(proposal, outcome) {
-          diary.has_outcome(proposal, outcome)
-        }
-      }
-    }
 
     prove outcomes_were_told(next, now)
   }
@@ -243,10 +234,7 @@ proof fn others_still_fit(
   prove every home, group in calendars {
     every peer, replica in group { (home, peer) == (calendar, index) or replica.fits(now) }
   } by {
-    if (home, peer) != (calendar, index) {
-      prove replica.is_left_alone(past, now)
-      replica_still_fits(replica, past, now)
-    }
+    if (home, peer) != (calendar, index) { replica_still_fits(replica, past, now) }
   }
 }
 
@@ -286,7 +274,6 @@ proof fn client_turn_is_explained(
       is_explained(replicas, calendars, changed, next)
     }
   } by {
-    prove before.fits(past, diary.owners, index)
     match input {
       some(:receive(from, message)) => if (from, message)
           is (:replica(calendar, replica), :reply(view, proposal, entry)) {
@@ -339,11 +326,8 @@ proof fn same_past_explains(
     every action in out { past.allows(:client(index), action) }
   claim is_explained(replicas, calendars, clients.with_item_at(index, after), next)
 
-  prove past.extends(past) by { past_extends_itself(past) }
-
   deeds_still_fit(diary, next, :client(index), out, past, past)
   prove clients_fit(clients.with_item_at(index, after), past, next.owners)
-  prove explains(past, replicas, calendars, clients.with_item_at(index, after), next)
 }
 
 proof fn carrying_on_is_explained(
@@ -379,11 +363,9 @@ proof fn carrying_on_is_explained(
         explains(now, replicas, calendars, changed, next)
       }
     } by {
-      prove every other: Proposal { other == proposal or now.has_same_picks(past, other) }
       prove every group in calendars {
         every replica in group { replica.fits(now) }
       } by {
-        prove replica.is_left_alone(past, now)
         replica_still_fits(replica, past, now)
       }
 

@@ -42,14 +42,6 @@ pub proof fn coordinator_still_fits(coordinator: Coordinator, past: Past, now: P
 proof fn replies_stay_real(progress: Progress, past: History, now: History, proposal: Proposal) {
   require past.is_lawful(), now.extends(past), progress.has_real_replies(past, proposal)
   claim progress.has_real_replies(now, proposal)
-
-  prove every replica, reply in progress.tally.replies {
-    reply is not some(entry) or now.could_reply(replica, progress.tally.view, proposal, entry)
-  } by {
-    if reply is some(entry) {
-      reply_lasts(past, now, replica, progress.tally.view, proposal, entry)
-    }
-  }
 }
 
 // What holds of each reply that's counted holds of as many replicas.
@@ -103,7 +95,6 @@ proof fn step_fits(before: Coordinator, after: Coordinator, heard: Heard?, past:
   claim after.fits(past)
 
   prove every i, progress in after.calendars { progress.fits(past, after.proposal) } by {
-    prove progress.has_real_replies(past.of(progress.calendar), after.proposal)
     if progress.final is some(answer) and progress.final != before.calendars[i].final {
       quorum_is_final(progress, past.of(progress.calendar), after.proposal, answer)
     }
@@ -142,7 +133,6 @@ pub proof fn backup_step_fits(before: Coordinator, after: Coordinator, heard: He
     progress.backed() is not some(answer)
       or past.of(progress.calendar).ruling(progress.tally.view, after.proposal) == answer
   } by {
-    prove progress.has_real_replies(past.of(progress.calendar), after.proposal)
     if progress.backed() is some(answer) {
       confirmed_is_ruling(progress, past.of(progress.calendar), after.proposal, answer)
     }
@@ -235,12 +225,10 @@ proof fn pick_is_lawful(before: Progress, after: Progress, past: History, propos
   claim after.backed() is not some(answer) or now.ruling(after.tally.view, proposal) == answer
 
   view = after.tally.view
-  extends_itself(past)
   if after.backed() is some(answer)
       and not (view == before.tally.view and before.backed() == answer) {
     confirmed_is_ruling(after, past, proposal, answer)
     if after.tally.confirmations_of(answer) == 0 {
-      prove not past.picks.has((view, proposal))
       votes_support(after, past, proposal, answer)
       picking_is_lawful(past, view, proposal, answer)
     }

@@ -167,7 +167,6 @@ proof fn old_laws_last(past: History, now: History) {
   claim if identical(now.records, past.records) { now.entries_are_lawful() }
 
   reasons_last(past, now)
-  offers_last(past, now)
 }
 
 pub spec fn History.joined(self, replica: Number, view: Number) -> History {
@@ -182,7 +181,6 @@ pub proof fn joining_is_lawful(past: History, replica: Number, view: Number) {
   claim now.extends(past)
   claim now.is_lawful()
 
-  prove now.extends(past)
   old_laws_last(past, now)
 }
 
@@ -209,9 +207,7 @@ pub proof fn picking_is_lawful(past: History, view: Number, proposal: Proposal, 
   claim now.extends(past)
   claim now.is_lawful()
 
-  prove now.extends(past)
   old_laws_last(past, now)
-  reasons_last(past, now)
 }
 
 pub spec fn History.learned(self, proposal: Proposal, outcome: Outcome) -> History {
@@ -226,7 +222,6 @@ pub proof fn learning_is_lawful(past: History, proposal: Proposal, outcome: Outc
   claim now.extends(past)
   claim now.is_lawful()
 
-  prove now.extends(past)
   old_laws_last(past, now)
 }
 
@@ -243,7 +238,6 @@ pub proof fn starting_is_lawful(past: History, replica: Number, view: Number, st
   claim now.extends(past)
   claim now.is_lawful()
 
-  prove now.extends(past)
   old_laws_last(past, now)
   reasons_last(past, now)
   prove now.records_have_starts()
@@ -309,11 +303,9 @@ pub proof fn serving_is_lawful(
     }
   }
 
-  prove now.extends(past)
   old_laws_last(past, now)
   reasons_last(past, now)
   vote_is_explained(past, replica, view, proposal, was)
-  ruling_is_explained(past, view, proposal)
   prove past.explains(view, proposal, entry)
   prove now.records_have_starts()
   prove now.entries_are_lawful()
@@ -359,15 +351,12 @@ pub proof fn merging_is_lawful(past: History, view: Number, offers: List<Offer>,
   claim now.extends(past)
   claim now.is_lawful()
 
-  prove now.extends(past)
   old_laws_last(past, now)
   reasons_last(past, now)
   offers_last(past, now)
-  prove now.records_have_starts()
   prove now.starts_are_inherited()
   prove now.promises_are_kept()
   prove view > 0
-  prove now.starts_are_merges()
   prove every proposal, entry in start.entries {
     entry.is_settled and entry.ending is not :noted(_) and now.explains(view, proposal, entry)
   } by {
@@ -426,7 +415,6 @@ proof fn merge_holds_no_clash(
   if a.is_held() and b.is_held() {
     offers_are_records(history, view, offers, start)
     held_clash_was_live(history.replicas, offers, start, latest, first, a, second, b)
-    prove history.ruling(latest, first) == :yes and history.ruling(latest, second) == :yes
     one_has_aborted(history, latest, first, second)
     safe_outcome_is_heard(
       history,

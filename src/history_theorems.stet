@@ -21,6 +21,7 @@ proof fn one_has_aborted(history: History, view: Number, first: Proposal, second
     if range_list(0, history.replicas).first_where(replica => {
       history.stands_for(replica, view, first) and history.stands_for(replica, view, second)
     }) is some(replica) {
+      // This replica stood for both, and voted on at least one.
       if history.inherited(view, first) is none {
         promise_was_let_go(history, replica, view, first, second)
       } else {
@@ -39,8 +40,6 @@ proof fn yes_has_majority(history: History, view: Number, proposal: Proposal) {
   claim range_list(0, history.replicas)
       .count(replica => history.stands_for(replica, view, proposal))
     >= majority(history.replicas)
-
-  if history.inherited(view, proposal) is none { prove history.supports(view, proposal, :yes) }
 }
 
 proof fn promise_was_let_go(
@@ -54,9 +53,6 @@ proof fn promise_was_let_go(
   require history.ruling(view, first) == :yes, history.ruling(view, second) == :yes
   require history.promises.has((replica, view, first)), history.stands_for(replica, view, second)
   claim history.has_aborted(view, first) or history.has_aborted(view, second)
-
-  prove history.entry(replica, view, first) is not none
-  prove history.entry(replica, view, second) is not none
 
   if history.entry(replica, view, first) is some(a)
       and history.entry(replica, view, second) is some(b) {
@@ -175,9 +171,9 @@ proof fn merge_keeps_final(
 
   offers_are_records(history, view, offers, start)
   merge_keeps_answer(history.replicas, offers, start, latest, proposal, answer)
-  if any offer in offers { offer.entry_in(latest, proposal)?.is_settled == true } {
-    prove start.entries.get(proposal)?.answer == answer
-  } else {
+
+  // A settled answer is the view's ruling. If the merge hears none, there was a fast quorum.
+  if not any offer in offers { offer.entry_in(latest, proposal)?.is_settled == true } {
     prove history.inherited(latest, proposal) is none
     merge_hears(
       history,
@@ -237,9 +233,6 @@ pub proof fn final_has_majority(
       history.entry(replica, view, proposal)?.answer == answer
     }
   }
-
-  prove history.count(replica => history.entry(replica, view, proposal)?.answer == answer)
-    >= history.count(replica => history.entry(replica, view, proposal)?.is_settled == true)
 }
 
 // Every later view begins with an answer that was final.
@@ -301,6 +294,7 @@ pub proof fn clash_is_aborted(
   require history.is_final(view, first, :yes), history.is_final(other_view, second, :yes)
   claim history.outcomes.get(first) == :abort or history.outcomes.get(second) == :abort
 
+  // Whichever view is later has both answers.
   if view < other_view { final_is_inherited(history, view, first, :yes, other_view) }
   if other_view < view { final_is_inherited(history, other_view, second, :yes, view) }
   one_has_aborted(history, max(view, other_view), first, second)
@@ -330,6 +324,4 @@ pub proof fn own_entry_is_real(
     record.entries.get(proposal) == entry
   claim history.could_reply(replica, view, proposal, entry)
   claim entry.ending is :open or history.outcomes.get(proposal) == entry.ending.outcome()
-
-  prove history.entry(replica, view, proposal) == entry
 }

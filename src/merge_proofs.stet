@@ -142,7 +142,6 @@ pub proof fn merged_entry_has_sources(
   }
 
   latest_is(offers, view)
-  prove is_grounded(replicas, in_latest_view(offers), proposal, entry)
   prove entry.answer == :later
     or any offer in in_latest_view(offers) { offer.gave(proposal, entry.answer) }
 }
@@ -164,7 +163,4 @@ pub proof fn held_clash_was_live(
   latest = in_latest_view(offers)
   latest_is(offers, view)
   prove is_settled_yes(latest, first) and is_settled_yes(latest, second)
-  prove every offer in latest {
-    not offer.knows(first, :abort) and not offer.knows(second, :abort)
-  }
 }

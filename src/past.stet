@@ -159,10 +159,7 @@ pub proof fn action_stays_allowed(past: Past, now: Past, node: Address, action: 
     :send(_, :reply(view, proposal, entry)) => if node is :replica(calendar, replica) {
       reply_lasts(past.of(calendar), now.of(calendar), replica, view, proposal, entry)
     }
-    :send(:replica(calendar, _), _) => {
-      safe_outcomes_last(past.of(calendar), now.of(calendar))
-      offers_last(past.of(calendar), now.of(calendar))
-    }
+    :send(:replica(calendar, _), _) => safe_outcomes_last(past.of(calendar), now.of(calendar))
     :report(:answered(proposal, calendar, view, answer, _)) =>
       final_lasts(past.of(calendar), now.of(calendar), view, proposal, answer)
     else => {}
@@ -204,7 +201,7 @@ pub proof fn has_one_outcome(past: Past, proposal: Proposal) {
       and (past.has_final(calendar, proposal, :no) or past.has_final(calendar, proposal, :later)))
   } by {
     has_one_final(past, calendar, proposal, :yes, :no)
-    has_one_final(past, calendar, proposal, :yes, :later)
+    has_one_final(past, calendar, proposal, :yes, :later)  // Either would abort it.
   }
 }
 
@@ -216,7 +213,6 @@ pub proof fn commits_never_clash(past: Past, calendar: Number, first: Proposal, 
 
   has_one_outcome(past, first)
   has_one_outcome(past, second)
-  prove past.has_final(calendar, first, :yes) and past.has_final(calendar, second, :yes)
   prove every view: Number {
     every other_view: Number {
       not (first.clashes_with(second)

@@ -81,8 +81,6 @@ proof fn waiting_is_lawful(before: Replica, after: Replica, past: History) {
   claim after.has_moved(before, past, now)
 
   joining_is_lawful(past, after.index, after.view)
-  offers_last(past, now)
-  prove after.fits_history(now)
 }
 
 spec fn Replica.after_serving(self, past: History, proposal: Proposal, step: Step) -> History {
@@ -126,7 +124,6 @@ proof fn serving_fits(
     past
   }
 
-  extends_itself(past)
   if step is :note(outcome) | :apply(outcome) { learning_is_lawful(past, proposal, outcome) }
   safe_outcomes_last(past, told)
   if before.memory is some(was) and after.memory is some(memory) {
@@ -138,10 +135,7 @@ proof fn serving_fits(
 
     serving_is_lawful(told, after.index, memory.view, proposal, was.record, memory.record, entry)
     joining_is_lawful(served, after.index, after.view)
-    extends_twice(past, told, served)
-    extends_twice(past, served, now)
     offers_last(past, now)
-    prove is_own_work(now, past, after.index)
     prove after.fits_history(now)
   }
 }
@@ -173,11 +167,7 @@ proof fn starting_fits(
 
   joining_is_lawful(known, after.index, after.view)
   starting_is_lawful(joined, after.index, after.view, start)
-  extends_twice(past, known, joined)
-  extends_twice(past, joined, now)
   offers_last(past, now)
-  prove is_own_work(now, past, after.index)
-  prove after.fits_history(now)
 }
 
 // The calendar's history, once the replica has had a message, or else a timeout or a restart.
@@ -224,10 +214,6 @@ proof fn message_fits(
       or message.tells(proposal, outcome)
   }
 
-  prove every offer in after.offers {
-    after.leads(after.view) and history.was_handed_in(after.view, offer)
-  }
-
   if identical(after.memory, before.memory) {
     waiting_is_lawful(before, after, history)
   } else {
@@ -247,10 +233,7 @@ proof fn message_fits(
           memory.record,
         )
       }
-      :start(_, record) => {
-        extends_itself(history)
-        starting_fits(before, after, history, history, record.value)
-      }
+      :start(_, record) => { extends_itself(history) }
       :reply(_, _, _) => {}
     }
   }
@@ -313,9 +296,7 @@ pub proof fn replica_step_fits(
   }
 
   prove after.has_moved(before, history, now.of(before.calendar))
-  prove every calendar: Number { now.of(calendar).extends(past.of(calendar)) } by {
-    extends_itself(past.of(calendar))
-  }
+  prove every calendar: Number { now.of(calendar).extends(past.of(calendar)) }
 
   stays_lawful(past, now)
   backups_still_fit(before, past, now)
@@ -447,7 +428,6 @@ pub proof fn replica_still_fits(replica: Replica, past: Past, now: Past) {
   claim replica.fits(now)
 
   backups_still_fit(replica, past, now)
-  offers_last(past.of(replica.calendar), now.of(replica.calendar))
 }
 
 pub spec fn Replica.is_left_alone(self, past: Past, now: Past) -> Bool {

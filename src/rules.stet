@@ -27,7 +27,7 @@ pub proof fn no_nanny_is_double_booked(
     if cluster.has_past(past) { not first.clashes_with(second) }
   } by {
     ending_is_real(cluster, past, first, :commit)
-    ending_is_real(cluster, past, second, :commit)
+    ending_is_real(cluster, past, second, :commit)  // Each has a final yes from the nanny.
     commits_never_clash(past, nanny, first, second)
   }
 }
@@ -74,7 +74,6 @@ pub proof fn no_merge_reverses_a_final_answer(
   prove every past: Past {
     if cluster.has_past(past) { record.entries.get(proposal)?.answer == answer }
   } by {
-    prove past.of(nanny).began_with(later, record)
     final_is_inherited(past.of(nanny), view, proposal, answer, later)
   }
 }
@@ -98,8 +97,6 @@ pub proof fn a_final_answer_stays(
       other == answer and is_remembered(cluster, nanny, proposal, answer)
     }
   } by {
-    prove past.of(nanny).is_final(view, proposal, answer)
-      and past.of(nanny).is_final(other_view, proposal, other)
     has_one_final(past, nanny, proposal, answer, other)
     final_is_remembered(cluster, past, nanny, proposal, answer)
   }
@@ -112,7 +109,6 @@ pub proof fn only_taken_time_is_refused(cluster: Cluster, proposal: Proposal) {
   prove every past: Past {
     if cluster.has_past(past) { is_taken(cluster, proposal) }
   } by {
-    prove any nanny in proposal.booking.calendars { past.has_final(nanny, proposal, :no) }
     prove every nanny in proposal.booking.calendars {
       if past.has_final(nanny, proposal, :no) { is_taken(cluster, proposal) }
     } by {
@@ -122,7 +118,6 @@ pub proof fn only_taken_time_is_refused(cluster: Cluster, proposal: Proposal) {
         ruling_is_explained(past.of(nanny), view, proposal)
       }
 
-      prove past.of(nanny).is_taken(proposal)
       prove every rival: Proposal {
         if past.of(nanny).outcomes.get(rival) == :commit {
           has_ended(cluster, rival, :commit) and rival.booking.calendars.has(nanny)
