@@ -1,16 +1,11 @@
 // The rules that a client follows: it coordinates each of its bookings, and tries again after a
 // try later. It keeps nothing on disk.
-part client_proofs
+part safety/client_proofs
 
 import random
 import ./booking { Booking, Proposal }
-import ./coordinator {
-  Coordinator, Heard, changes_only, client_step_fits, coordinator_action_is_allowed,
-  coordinator_still_fits, is_real, names_each_calendar_once, new_coordinator_fits,
-}
-import ./history { Number }
+import ./coordinator { Coordinator, Heard, changes_only }
 import ./message { Action, Address, Message, Outbox, Timer, adds_only }
-import ./past { Past }
 import ./quorum { GroupSize }
 
 // Long enough for an abort to be noted and applied, so that an attempt doesn't meet the last one.

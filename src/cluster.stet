@@ -1,17 +1,14 @@
 // All of the nodes, and which of them are down. Whoever drives it decides what arrives when.
-part cluster_proofs
+part safety/cluster_proofs
 
 import random
-import ./booking { Booking, Calendar, Outcome, Proposal }
-import ./client { Client, Owners, carrying_on_fits, client_still_fits, proposing_fits }
-import ./coordinator { Heard, is_real }
-import ./diary { Diary, started_by }
-import ./history { History, Number, beginning_is_lawful }
+import ./booking { Booking, Calendar }
+import ./client { Client }
+import ./safety/diary { Diary }
 import ./message { Address, Message, Outbox, Timer }
-import ./past { Past, action_stays_allowed, past_extends_itself }
 import ./quorum { GroupSize, majority }
 import ./record { Record }
-import ./replica { Replica, replica_step_fits, replica_still_fits }
+import ./replica { Replica }
 
 pub type Input = receive(from: Address, Message) | wake(Timer) | book(Booking)
 
@@ -22,6 +19,7 @@ pub type Cluster {
   down: Set<Address> = Set(),
   pub readonly diary: ProofOnly<Diary> = proof_only(Diary.new()),
 }
+  // The rules in rules.stet follow from this.
   claim is_explained(@replicas, @calendars, @clients, @diary)
 
 pub fn Cluster.new(replicas: GroupSize, calendars: Size, clients: Size, seed: u64) -> Cluster {

@@ -1,13 +1,9 @@
 // Takes one proposal to its outcome: gets a final answer from each calendar, and then has every
 // calendar note the outcome and apply it.
-part coordinator_claims, coordinator_proofs
+part coordinator_claims, safety/coordinator_proofs
 
 import ./booking { Answer, Calendar, Outcome, Proposal, outcome_of }
-import ./history {
-  History, Number, extends_itself, has_outcome, picking_is_lawful, reply_is_explained, reply_lasts,
-}
-import ./message { Action, Address, Outbox, Route, Step, adds_only }
-import ./past { Past, finals_last, stays_lawful }
+import ./message { Action, Outbox, Route, Step, adds_only }
 import ./quorum { GroupSize, fast_quorum, majority }
 import ./record { Entry }
 import ./tally { Tally }

@@ -2,7 +2,7 @@
 //
 // A client may have been told an answer that no surviving replica knows to be final, so the merge
 // keeps every answer that could have been. It doesn't depend on the order of records or proposals.
-part merge_proofs
+part safety/merge_proofs
 
 import ./booking { Answer, Outcome, Proposal }
 import ./quorum { GroupSize, fast_quorum, majority, witnesses }

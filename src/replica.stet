@@ -1,20 +1,11 @@
 // The rules that a replica follows. It answers proposals by itself, and talks to the calendar's
 // other replicas only to merge records, which starts a new view.
-part replica_claims, replica_proofs
+part replica_claims, safety/replica_proofs
 
 import ./booking { Calendar, Proposal }
-import ./coordinator {
-  Coordinator, Heard, backup_step_fits, changes_only, coordinator_action_is_allowed,
-  coordinator_still_fits, is_real, new_coordinator_fits,
-}
-import ./history {
-  History, Number, extends_itself, extends_twice, joining_is_lawful, learning_is_lawful,
-  merging_is_lawful, offers_last, own_entry_is_real, safe_outcomes_last, serving_is_lawful,
-  starting_is_lawful,
-}
+import ./coordinator { Coordinator, Heard, changes_only }
 import ./merge { Offer, are_from_different_replicas, is_merge, merge }
 import ./message { Action, Address, Message, Outbox, Step, Timer, adds_only }
-import ./past { Past, action_stays_allowed, has_one_outcome, stays_lawful }
 import ./quorum { GroupSize, majority }
 import ./record { Entry, Record }
 

@@ -1,11 +1,14 @@
 // The agency's rules, for all of the nodes together and at every point of every run. They assume
 // only `Diary.may_give`, and speak only of what nodes have reported, sent or have in their records.
+//
+// The proof is in safety/. history.stet has laws for one calendar's records, past.stet joins the
+// calendars, and each kind of node has a file that shows its steps keep those laws.
 import ./booking { Answer, Calendar, Outcome, Proposal }
 import ./cluster { Cluster }
-import ./history {
+import ./safety/history {
   Number, final_has_majority, final_is_inherited, own_entry_is_real, ruling_is_explained,
 }
-import ./past { Past, commits_never_clash, has_one_final, has_one_outcome }
+import ./safety/past { Past, commits_never_clash, has_one_final, has_one_outcome }
 import ./quorum { majority }
 import ./record { Record }
 import ./replica { Replica }

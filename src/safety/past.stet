@@ -1,12 +1,12 @@
 // The histories of all the calendars, and the messages and reports that they justify. Like
 // history.stet, this is only for proofs.
-import ./booking { Answer, Outcome, Proposal }
+import ../booking { Answer, Outcome, Proposal }
 import ./history {
   History, Number, final_lasts, finals_agree, clash_is_aborted, reply_lasts, offers_last,
   safe_outcomes_last,
 }
-import ./message { Action, Address, Event, Message }
-import ./quorum { GroupSize }
+import ../message { Action, Address, Event, Message }
+import ../quorum { GroupSize }
 
 pub spec data Past { replicas: GroupSize, calendars: SpecMap<Int, History> }
 
@@ -27,6 +27,7 @@ pub spec fn Past.has_final(self, calendar: Number, proposal: Proposal, answer: A
   any view: Number { @of(calendar).is_final(view, proposal, answer) }
 }
 
+// Whether the calendars' final answers give the outcome, whether or not anyone knows it yet.
 pub spec fn Past.has_outcome(self, proposal: Proposal, outcome: Outcome) -> Bool {
   match outcome {
     :commit => every calendar in proposal.booking.calendars { @has_final(calendar, proposal, :yes) }
@@ -73,6 +74,7 @@ pub spec fn Past.has_same_picks(self, earlier: Past, proposal: Proposal) -> Bool
   }
 }
 
+// Whether the action tells the truth. If it does, it always will, so a message can be any age.
 pub spec fn Past.allows(self, node: Address, action: Action) -> Bool {
   match action {
     :send(to, message) => @allows_message(node, to, message)

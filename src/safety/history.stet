@@ -2,13 +2,13 @@
 // proofs, and nothing in it runs. No node has this picture, and a crash takes nothing from it.
 part history_steps, history_theorems
 
-import ./booking { Answer, Outcome, Proposal }
-import ./merge {
+import ../booking { Answer, Outcome, Proposal }
+import ../merge {
   Offer, are_from_different_replicas, held_clash_was_live, is_live_rival, merged_entry_has_sources,
   is_merge, merge_keeps_answer,
 }
-import ./quorum { GroupSize, fast_quorum, majority, witnesses }
-import ./record { Entry, Record }
+import ../quorum { GroupSize, fast_quorum, majority, witnesses }
+import ../record { Entry, Record }
 
 // An Int that code could hold. A proof's own have no limit.
 pub type Number = Int where -9223372036854775808 <= it <= 9223372036854775807
@@ -31,6 +31,7 @@ pub spec fn History.entry(self, replica: Number, view: Number, proposal: Proposa
   record.entries.get(proposal)
 }
 
+// The entry that the view began with.
 pub spec fn History.inherited(self, view: Number, proposal: Proposal) -> Entry? {
   start = try @starts.get(view)
   start.entries.get(proposal)
@@ -49,6 +50,7 @@ pub spec fn History.count(self, passes: fn(Number) -> Bool) -> Int {
   range_list(0, @replicas).count(replica => passes(replica))
 }
 
+// A view's ruling is final once it has a quorum, whether or not anyone has counted it yet.
 pub spec fn History.is_final(self, view: Number, proposal: Proposal, answer: Answer) -> Bool {
   @ruling(view, proposal) == answer
     and (@count(replica => @entry(replica, view, proposal)?.is_settled == true)
@@ -130,6 +132,7 @@ spec fn History.entries_are_lawful(self) -> Bool {
   }
 }
 
+// A settled answer is the view's, a no has a cause, and an outcome is applied only once it's safe.
 spec fn History.explains(self, view: Number, proposal: Proposal, entry: Entry) -> Bool {
   (not entry.is_settled or @ruling(view, proposal) == entry.answer)
     and (entry.answer != :no or @is_taken(proposal))
@@ -190,6 +193,7 @@ spec fn History.picks_are_supported(self) -> Bool {
   }
 }
 
+// Whether a client may pick the answer. It never picks one for a proposal that was merged.
 pub spec fn History.supports(self, view: Number, proposal: Proposal, answer: Answer) -> Bool {
   @starts.has(view) and @inherited(view, proposal) is none and match answer {
     :yes => @count(replica => @promises.has((replica, view, proposal))) >= majority(@replicas)
@@ -198,6 +202,7 @@ pub spec fn History.supports(self, view: Number, proposal: Proposal, answer: Ans
   }
 }
 
+// A view begins with no votes, and with no time held twice.
 spec fn History.starts_are_settled(self) -> Bool {
   every view: Number {
     every proposal: Proposal {

@@ -1,6 +1,12 @@
 // A coordinator that hears only real replies concludes only what the past bears out.
 part of coordinator
 
+import ../message { Address }
+import ./history {
+  History, Number, extends_itself, has_outcome, picking_is_lawful, reply_is_explained, reply_lasts,
+}
+import ./past { Past, finals_last, stays_lawful }
+
 pub spec fn Coordinator.fits(self, past: Past) -> Bool {
   (every progress in @calendars { progress.fits(past, @proposal) })
     and (@outcome is not some(outcome) or past.has_outcome(@proposal, outcome))

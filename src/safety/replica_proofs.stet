@@ -1,6 +1,18 @@
 // Each of a replica's steps is one that its calendar's history allows.
 part of replica
 
+import ../coordinator {
+  backup_step_fits, coordinator_action_is_allowed, coordinator_still_fits, is_real,
+  new_coordinator_fits,
+}
+import ./history {
+  History, Number, extends_itself, extends_twice, joining_is_lawful, learning_is_lawful,
+  merging_is_lawful, offers_last, own_entry_is_real, safe_outcomes_last, serving_is_lawful,
+  starting_is_lawful,
+}
+import ./past { Past, action_stays_allowed, has_one_outcome, stays_lawful }
+
+// Whether the past agrees with all that the replica holds.
 pub spec fn Replica.fits(self, past: Past) -> Bool {
   @fits_history(past.of(@calendar)) and @backups_fit(past)
 }
@@ -52,6 +64,7 @@ pub spec fn is_own_work(now: History, past: History, index: Number) -> Bool {
     }
 }
 
+// Whether `now` is the history with this replica's step added.
 spec fn Replica.has_moved(self, before: Replica, past: History, now: History) -> Bool {
   now.extends(past)
     and now.is_lawful()
@@ -339,6 +352,7 @@ pub spec fn Replica.did_all(self, past: Past, now: Past) -> Bool {
   }
 }
 
+// Whether `now` has the replica's own step, so that only its backups and its actions are left.
 spec fn Replica.is_ready(self, before: Replica, now: Past) -> Bool {
   now.is_lawful()
     and @fits_history(now.of(@calendar))

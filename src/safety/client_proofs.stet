@@ -1,6 +1,13 @@
 // Each of a client's steps is one that the past allows.
 part of client
 
+import ../coordinator {
+  client_step_fits, coordinator_action_is_allowed, coordinator_still_fits, is_real,
+  names_each_calendar_once, new_coordinator_fits,
+}
+import ./history { Number }
+import ./past { Past }
+
 // Which client started each proposal.
 pub type Owners = SpecMap<Proposal, Int>
 

@@ -1,6 +1,14 @@
 // Every step of every node leaves a lawful past that explains all of the nodes and their diary.
 part of cluster
 
+import ../booking { Outcome, Proposal }
+import ../client { Owners, carrying_on_fits, client_still_fits, proposing_fits }
+import ../coordinator { Heard, is_real }
+import ../replica { replica_step_fits, replica_still_fits }
+import ./diary { started_by }
+import ./history { History, Number, beginning_is_lawful }
+import ./past { Past, action_stays_allowed, past_extends_itself }
+
 type Calendars = List<List<Replica>>
 
 spec fn is_explained(

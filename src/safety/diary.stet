@@ -1,10 +1,10 @@
 // What the nodes have been given and have done, for claims about a whole run. It's never worked
 // out.
-import ./booking { Booking, Outcome, Proposal }
-import ./client { Owners }
-import ./cluster { Input }
-import ./coordinator { names_each_calendar_once }
-import ./message { Action, Address, Outbox }
+import ../booking { Booking, Outcome, Proposal }
+import ../client { Owners }
+import ../cluster { Input }
+import ../coordinator { names_each_calendar_once }
+import ../message { Action, Address, Outbox }
 
 pub data Deed { node: Address, action: Action }
 

@@ -31,6 +31,7 @@ spec fn empty_records(count: Size) -> SpecMap<(Int, Int), Record> {
 
 pub proof fn beginning_is_lawful(replicas: GroupSize) { claim History.new(replicas).is_lawful() }
 
+// Whether it keeps all of `past`. A replica's records for the views that it has left never change.
 pub spec fn History.extends(self, past: History) -> Bool {
   @replicas == past.replicas
     and (every replica: Number { @view_of(replica) >= past.view_of(replica) })
@@ -169,6 +170,7 @@ proof fn old_laws_last(past: History, now: History) {
   reasons_last(past, now)
 }
 
+// A replica moves on to a view, and stops serving.
 pub spec fn History.joined(self, replica: Number, view: Number) -> History {
   History { ..self, views: @views.with_entry(replica, view) }
 }
@@ -184,6 +186,7 @@ pub proof fn joining_is_lawful(past: History, replica: Number, view: Number) {
   old_laws_last(past, now)
 }
 
+// A client puts an answer forward.
 pub spec fn History.picked(self, view: Number, proposal: Proposal, answer: Answer) -> History {
   History { ..self, picks: @picks.with_entry((view, proposal), answer) }
 }
@@ -210,6 +213,7 @@ pub proof fn picking_is_lawful(past: History, view: Number, proposal: Proposal, 
   old_laws_last(past, now)
 }
 
+// An outcome reaches the calendar.
 pub spec fn History.learned(self, proposal: Proposal, outcome: Outcome) -> History {
   History { ..self, outcomes: @outcomes.with_entry(proposal, outcome) }
 }
@@ -225,6 +229,7 @@ pub proof fn learning_is_lawful(past: History, proposal: Proposal, outcome: Outc
   old_laws_last(past, now)
 }
 
+// A replica starts to serve a view.
 pub spec fn History.started(self, replica: Number, view: Number, start: Record) -> History {
   History { ..self, records: @records.with_entry((replica, view), start) }
 }
@@ -250,6 +255,7 @@ pub spec fn History.began_with(self, view: Number, record: Record) -> Bool {
   @starts.get(view) is some(start) and identical(start, record)
 }
 
+// A replica's entry for one proposal is added, or moves forward.
 pub spec fn History.served(
   self,
   replica: Number,
@@ -335,6 +341,7 @@ pub proof fn ruling_is_explained(history: History, view: Number, proposal: Propo
   claim if history.ruling(view, proposal) == :no { history.is_taken(proposal) }
 }
 
+// A view's leader merges records.
 pub spec fn History.merged(self, view: Number, offers: List<Offer>, start: Record) -> History {
   History {
     ..self,
