@@ -1,4 +1,5 @@
 // Each test makes up a run that breaks a rule, to show that the audit would notice.
+import ./message { Step }
 import ./samples { proposal }
 
 fn morning() -> Proposal { proposal(0, 9, 12, [0, 1]) }
@@ -61,4 +62,47 @@ test "a final answer that changes, or that a merge loses, is noticed" {
 
 test "a refusal of free time is noticed" {
   expect audit_of([:refused(morning())]).broken() == [:fair_refusal]
+}
+
+test "a booking that's both committed and refused is noticed" {
+  again = Proposal { ..morning(), attempt: 2 }
+  expect audit_of(commits(morning()) + [:refused(again)]).broken() == [:all_or_none]
+}
+
+fn merge_with(view: Int, answer: Answer) -> Event {
+  var record = Record()
+  record.vote(morning())
+  record.settle(morning(), answer)
+  :merged(view, [0, 1], Frozen.of(record))
+}
+
+test "a merge that changes a final answer is noticed, if it's for a later view" {
+  yes_in_0 = said(:yes, morning(), 0)
+  yes_in_2: Event = :answered(morning(), 0, 2, :yes, :already_settled)
+  expect audit_of([yes_in_0, merge_with(1, :yes)]).broken() == []
+  expect audit_of([yes_in_0, merge_with(1, :later)]).broken() == [:final_stays]
+  expect audit_of([yes_in_2, merge_with(1, :later)]).broken() == []
+  expect audit_of([yes_in_0, yes_in_2, merge_with(1, :later)]).broken() == [:final_stays]
+  expect audit_of([merge_with(1, :yes), merge_with(2, :later), yes_in_0]).broken() == [:final_stays]
+}
+
+// What the audit makes of a lone replica that took these steps for a booking that committed.
+fn broken_by(steps: List<Step>, is_quiet: Bool) -> List<Rule> {
+  committed = proposal(0, 9, 12)
+  var audit = audit_of(commits(committed)), cluster = Cluster(1, 2, 1, 0)
+  for step in steps {
+    _ = cluster.step(:replica(0, 0), :receive(:client(0), :request(0, committed, step)))
+  }
+
+  audit.inspect(cluster, is_quiet)
+  audit.broken()
+}
+
+test broken_by {
+  [:apply(:commit)], true  => []
+  [:apply(:abort)], true   => [:all_or_none]
+  [:note(:commit)], false  => []
+  [:note(:commit)], true   => [:all_or_none]
+  [:note(:abort)], false   => [:all_or_none]
+  [:settle(:later)], false => [:all_or_none]
 }
