@@ -82,3 +82,17 @@ test "try later leads to another attempt, and no doesn't" {
   expect out.any(action => action is :wake(_, :retry(next)) and next.attempt == 2)
     == (answer is :later)
 }
+
+test "the wait before another attempt doubles, up to about 4,000 round trips" {
+  (attempt, longest) = each((1, 5), (2, 9), (11, 4097), (100, 4097))
+  tried = Proposal { ..shared_care(), attempt }
+  var client = Client(1, random.new(1)), out = Outbox()
+  for _ in 0..100 {
+    client.wake(:retry(tried), edit out)
+    client.receive(:replica(0, 0), :reply(0, tried, vote(:later)), edit out)
+  }
+
+  waits = out.filter_map(action => if action is :wake(wait, :retry(_)) { wait } else { none })
+  expect waits.size == 100 and waits.all(wait => 2 <= wait <= longest)
+  expect waits.any(wait => wait > longest * 3 / 4)
+}

@@ -125,3 +125,12 @@ test "a record that arrives twice counts once toward a merge" {
   for _ in 0..2 { leader.receive(:replica(0, 0), :join(1, offer), edit out) }
   expect not leader.is_serving()
 }
+
+test "a replica goes on watching a proposal that it took over, in case its own apply is lost" {
+  var group = three_that_voted()
+  for _ in 0..2 {
+    var out = Outbox()
+    group[0].wake(:outcome_overdue(morning()), edit out)
+    expect out.any(action => action is :wake(_, :outcome_overdue(_)))
+  }
+}

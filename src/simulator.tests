@@ -1,4 +1,5 @@
 import ./booking { Outcome }
+import ./generate
 import ./samples { broken_scenario, proposal }
 import ./scenario { parse }
 
@@ -191,4 +192,39 @@ test "a timer goes off only in the life that set it" {
   due = simulator.queue.pop(is_sooner) else panic("the timer was set")
   simulator.do_job(due.job, _ => woke = true)
   expect woke == (later_restarts == 0)
+}
+
+test "a run stops after what's due at its stop, or else after 10,000 round trips" {
+  expect summary_with("stop 19ms").decision is none and summary_with("stop 20ms").decision?.0 == 20
+  expect play(parse("{setting}\nlost 100%"), (_, _) => {}).ended_at == 10 + 10_000 * 11
+}
+
+// This test and the next are of what the proofs in rules.stet assume.
+test "a message arrives as it was sent, from its sender, and at no other node" {
+  var simulator = simulator_with("repeated 50%\nlate 50%\nlost 20%")
+  message: Message = :request(3, proposal(0, 9, 12), :settle(:later))
+  for _ in 0..20 {
+    simulator.perform(:client(0), [:send(:replica(1, 2), message)], _ => {})
+  }
+
+  expect not simulator.queue.is_empty()
+  for due in simulator.queue.unordered() {
+    expect due.job == :arrival(:client(0), :replica(1, 2), message)
+  }
+}
+
+test "no attempt is started twice, and none before the last has aborted" (seed: u64) {
+  set_time_limit(120s)
+  shape = generate.Shape { replicas: 3, calendars: 2, clients: 2, bookings: 12 }
+  var attempts = Map<Int, Int>(), aborted = Set<(Int, Int)>()
+  _ = play(parse(generate.scenario_text(shape, seed)), (_, happening) => match happening {
+    :event(_, :proposed(started)) => {
+      number = started.booking.number
+      attempts.increment(number)
+      expect started.attempt == attempts[number]
+      expect started.attempt == 1 or aborted.has((number, started.attempt - 1))
+    }
+    :event(_, :decided(ended, :abort)) => _ = aborted.add((ended.booking.number, ended.attempt))
+    else => {}
+  })
 }
