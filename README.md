@@ -68,24 +68,45 @@ Each calendar has its own replicas. The numbers in brackets are for three of the
 
 The nodes' rules are in src/replica.stet and src/client.stet and what they import, and use no clock
 or network. src/simulator.stet supplies those, and src/audit.stet watches every run.
+src/rules.stet states the agency's rules, and src/safety/ has their proof, none of which runs.
 
 ## What's proved and what's tested
 
-Proved, for any number of replicas up to 255:
-- A replica votes yes exactly when no overlapping proposal is held or booked in its record, and no
-  exactly when one is booked. Its own votes never hold the same time twice.
-- A coordinator takes an answer as final only with a fast quorum of votes or a majority of
-  confirmations, counted within one view. It never takes back an outcome.
-- The rule for outcomes gives commit exactly when every calendar's answer is yes, and more answers
-  never change what it gave.
-- A merge keeps every proposal from the latest view among its records, and each outcome and settled
-  answer on which those records don't differ. Whichever majority it hears, it sees enough of a fast
-  quorum from that view to keep its answer. The exceptions are a proposal with another answer
-  settled, and a yes that clashes with a settled yes when neither has aborted.
-- A merge holds a time for two proposals only if both already had a settled yes.
+**Proved, for all of the nodes together** (src/rules.stet), at every point of every run, with any
+number of calendars and clients and up to 255 replicas each:
+- No nanny has two committed bookings that overlap, and no booking commits twice.
+- An attempt that has committed anywhere has aborted nowhere. In each of its calendars, a majority
+  of the replicas have its yes, or have lost their record in a crash and are yet to get another.
+- A calendar never gives an attempt two different final answers, and every merge for a later view
+  keeps a final answer.
+- A booking is refused only if a committed attempt overlaps it for one of its nannies.
 
-Those are each about one node's step. That the steps add up to the rules in NOTES.md, and so that
-those exceptions never touch a final answer, is **only tested**: by random orders of messages,
-timers and crashes, by hand-written rare schedules, and against a plain calendar. The audit also
-checks the first four rules on every run of the program. Reading scenarios, the simulated network
-and the reports are only tested too.
+These hold however messages are lost, repeated, delayed or reordered, whenever timeouts go off, and
+however many nodes crash. They're about the nodes' real code, and not a model of it. They assume
+that a message arrives only as it was sent, that a booking names each calendar once, and that no
+attempt is started twice, as it would be if a booking were taken twice or a retry timer went off
+twice. They say nothing of a step that panics.
+
+**Proved, for one node's step:**
+- A replica votes yes exactly when no overlapping proposal is held or booked in its record, and no
+  exactly when one is booked. It takes a settle or an apply from another view as only a proposal.
+- A coordinator takes an answer as final only with a fast quorum of votes or a majority of
+  confirmations, counted within one view. Its outcome comes from its calendars' final answers or
+  from a replica's record, and it never takes one back. It has a calendar apply the outcome only
+  once a majority there has noted it.
+- A leader merges only records that were handed in for its view, from a majority of different
+  replicas. A merge never makes up a proposal, a yes, a no or an outcome.
+- `search` exits with 1 exactly when it has listed a run as having gone wrong.
+
+**Only tested:**
+- That anything gets done. Nodes that never answered would meet the rules above. So it's tests that
+  show a free time is booked, every booking ends once faults stop, and every replica applies its
+  outcome. They use random orders of messages, timers and crashes, changes of view that overlap,
+  hand-written rare schedules, and a plain calendar.
+- That the simulator meets the proofs' assumptions, and loses, repeats and delays messages and
+  cancels timers as a scenario asks.
+- That a client makes no further attempt at a booking that it has committed or refused.
+- Reading and generating scenarios, the reports, the audit, and the other commands' exit codes.
+
+**Checked as it runs:** the audit checks the first four rules in NOTES.md on every run of the
+program, without relying on the proofs.
