@@ -228,3 +228,20 @@ test "no attempt is started twice, and none before the last has aborted" (seed: 
     else => {}
   })
 }
+
+// How many messages, timers and incidents a run has needed by a time.
+fn Simulator.jobs_until(take self, scenario: Scenario, stop: Int) -> Int {
+  for (at, incident) in scenario.script { @schedule(at, :scripted(incident)) }
+  while @queue.pop(is_sooner) is some(due) and due.at <= stop {
+    @now = due.at
+    @do_job(due.job, _ => {})
+  }
+
+  @scheduled
+}
+
+test "an hour of waiting on a calendar that has stopped takes few jobs" {
+  restarts = each("", "at 1ms restart ana/1\nat 1ms restart ana/2")
+  scenario = parse("{setting}\nat 0ms crash ana/1\nat 0ms crash ana/2\n{restarts}")
+  expect Simulator(scenario).jobs_until(scenario, 1h.ms()) < 100_000
+}
