@@ -245,3 +245,42 @@ test "an hour of waiting on a calendar that has stopped takes few jobs" {
   scenario = parse("{setting}\nat 0ms crash ana/1\nat 0ms crash ana/2\n{restarts}")
   expect Simulator(scenario).jobs_until(scenario, 1h.ms()) < 100_000
 }
+
+// Cuts a random part of the nodes off from the rest, and crashes some replicas, a few of which
+// restart. The booking is under way as this happens.
+fn outage(replicas: Int, seed: u64) -> Text {
+  var rng = random.new(seed), nodes: List<Text> = ["desk"], lines = ""
+  for name in ["ana", "ben"] {
+    for number in 1..=replicas { nodes.push("{name}/{number}") }
+  }
+
+  apart = nodes.filter(_ => rng.below(3) == 0)
+  for node in nodes {
+    start = rng.below(30)
+    if apart.has(node) {
+      for other in nodes.filter(it => not apart.has(it)) {
+        lines += "at {start}ms cut {node} {other}\n"
+      }
+    }
+
+    if node != "desk" and rng.below(3) == 0 {
+      lines += "at {start}ms crash {node}\n"
+      if rng.below(2) == 0 { lines += "at 30ms restart {node}\n" }
+    }
+  }
+
+  "replicas {replicas}\n{setting}\n{lines}"
+}
+
+type FewReplicas = Int where 1 <= it <= 5
+
+// Whatever is stuck, its waits have to keep growing. Steady waits would take 100 times the jobs.
+test "a run that's stuck for 100 times as long takes at most 20 times the jobs" (
+  replicas: FewReplicas,
+  seed: u64,
+) {
+  set_time_limit(120s)
+  scenario = parse(outage(replicas, seed))
+  expect Simulator(scenario).jobs_until(scenario, 1000s.ms())
+    <= 20 * Simulator(scenario).jobs_until(scenario, 10s.ms())
+}
