@@ -21,6 +21,8 @@
   no zone.
 - A client tries again for as long as it's told try later, with a random wait that doubles up to
   about 4,000 round trips. So rivals aren't served in the order that they came.
+- A node that's getting no answer asks less and less often, with no limit. So recovery takes longer
+  after a longer outage: with the default delays, tries are half a minute apart after a day.
 - A restarted client takes new bookings, but has forgotten its earlier ones.
 - A message that's on its way still arrives if its sender crashes or its link is cut. One that
   reaches a node that's down is lost.

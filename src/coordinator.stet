@@ -62,6 +62,9 @@ pub fn Coordinator.start(
 
 pub fn Coordinator.is_done(self) -> Bool { @calendars.all(progress => progress.is_applied) }
 
+// How many round trips it now leaves between timeouts.
+pub fn Coordinator.wait(self) -> Int { 1 + @timeouts / timeouts_per_slowdown }
+
 // Whether a calendar said that the time is booked, so that trying again would be pointless.
 pub fn Coordinator.was_told_no(self) -> Bool { @calendars.any(progress => progress.final == :no) }
 
@@ -120,7 +123,7 @@ pub fn Coordinator.wake(edit self, edit out: Outbox) {
   }
 
   @timeouts += 1
-  out.push(:wake(1 + @timeouts / timeouts_per_slowdown, :replies_overdue(@proposal)))
+  out.push(:wake(@wait(), :replies_overdue(@proposal)))
 }
 
 // Acts on a new reply, if it's the one that was needed.

@@ -9,7 +9,7 @@ import ./message { Action, Address, Message, Outbox, Step, Timer, adds_only }
 import ./quorum { GroupSize, majority }
 import ./record { Entry, Record }
 
-// How many round trips a view's leader gets before the next replica has a turn.
+// How many timeouts a view's leader gets before the next replica has a turn.
 const leader_patience = 4
 
 // How many round trips the first replica waits for an outcome before it takes over from the client,
@@ -31,6 +31,7 @@ pub type Replica {
   pub readonly view: Int,          // This alone is on disk.
   pub readonly memory: Memory?,    // After a crash, there's none until a merge supplies it.
   offers: List<Offer> = [],        // The records that the leader of a new view has so far.
+  merge_timeouts: Int = 0,         // How many there have been since it last served.
   watched: Set<Proposal> = Set(),  // Those that have a timer waiting for their outcome.
   backups: Map<Proposal, Coordinator> = Map(),
 }
@@ -97,6 +98,7 @@ pub fn Replica.wake(edit self, timer: Timer, edit out: Outbox) {
 
   match timer {
     :merge_overdue(view, waits) => if view == @view and not @is_serving() {
+      @merge_timeouts += 1
       if waits < leader_patience { @announce(waits, edit out) } else { @join(view + 1, edit out) }
     }
     :outcome_overdue(proposal) => {
@@ -168,7 +170,9 @@ fn Replica.announce(self, waits: Int, edit out: Outbox) {
     out.push(:send(:replica(@calendar, peer), :join(@view, enclosed)))
   }
 
-  out.push(:wake(1, :merge_overdue(@view, waits + 1)))
+  // Each time that every leader has had a turn in vain, it waits a round trip longer between calls.
+  wait = 1 + @merge_timeouts / (leader_patience * @replicas)
+  out.push(:wake(wait, :merge_overdue(@view, waits + 1)))
 }
 
 fn Replica.collect(edit self, offer: Offer, edit out: Outbox) {
@@ -195,6 +199,7 @@ fn Replica.start(edit self, view: Int, record: Frozen<Record>, edit out: Outbox)
   @view = view
   @memory = Memory { view, start: record, record: record.value }
   @offers = []
+  @merge_timeouts = 0
   for proposal, entry in record.entries {
     if entry.ending is :open { @watch(proposal, edit out) }
   }
@@ -210,7 +215,11 @@ fn Replica.is_unfinished(self, proposal: Proposal) -> Bool {
 fn Replica.watch(edit self, proposal: Proposal, edit out: Outbox) {
   if @watched.has(proposal) or not @is_unfinished(proposal) { return }
   @watched.add(proposal)
-  out.push(:wake(client_patience + @index * backup_patience, :outcome_overdue(proposal)))
+  patience = client_patience + @index * backup_patience
+
+  // Once it has taken over, it looks no more often than its backup asks.
+  wait = max(patience, @backups.get(proposal)?.wait() else 0)
+  out.push(:wake(wait, :outcome_overdue(proposal)))
 }
 
 fn Replica.hear_as_backup(

@@ -134,3 +134,24 @@ test "a replica goes on watching a proposal that it took over, in case its own a
     expect out.any(action => action is :wake(_, :outcome_overdue(_)))
   }
 }
+
+// How long it waits, once it has been called to a view and has then timed out this often.
+fn Replica.wait_after(edit self, view: Int, timeouts: Int) -> Int {
+  var out = Outbox()
+  @receive(:replica(0, 1), :join(view, none), edit out)
+  for _ in 0..timeouts {
+    some(:wake(_, timer)) = out.pop() else panic("a call ends with a timer")
+    @wake(timer, edit out)
+  }
+
+  some(:wake(wait, _)) = out.pop() else panic("a call ends with a timer")
+  wait
+}
+
+test "calls to merge slow down once every leader has had a turn, until the replica serves again" {
+  (timeouts, wait) = each((0, 1), (11, 1), (12, 2), (120, 11))
+  var replica = Replica(3, 0, 0), out = Outbox()
+  expect replica.wait_after(1, timeouts) == wait
+  replica.receive(:replica(0, 1), :start(100, Frozen.of(Record())), edit out)
+  expect replica.wait_after(101, 0) == 1
+}
