@@ -284,3 +284,10 @@ test "a run that's stuck for 100 times as long takes at most 20 times the jobs" 
   expect Simulator(scenario).jobs_until(scenario, 1000s.ms())
     <= 20 * Simulator(scenario).jobs_until(scenario, 10s.ms())
 }
+
+test "a booking commits when an outage of 90 days ends" {
+  replicas = ["ana/1", "ana/2", "ana/3", "ben/1", "ben/2", "ben/3"]
+  summary =
+    summary_with(replicas.map(node => "at 0ms cut desk {node}\nat 90d heal desk {node}").join("\n"))
+  expect summary.is_quiet and summary.decision is some((_, :client(0), :commit))
+}
