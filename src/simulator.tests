@@ -247,8 +247,9 @@ test "an hour of waiting on a calendar that has stopped takes few jobs" {
 }
 
 // Cuts a random part of the nodes off from the rest, and crashes some replicas, a few of which
-// restart. The booking is under way as this happens.
-fn outage(replicas: Int, seed: u64) -> Text {
+// restart. The booking is under way as this happens. If the outage has an end, its crashes spare a
+// majority, and every fault is mended then.
+fn outage(replicas: Int, seed: u64, end: Int? = none) -> Text {
   var rng = random.new(seed), nodes: List<Text> = ["desk"], lines = ""
   for name in ["ana", "ben"] {
     for number in 1..=replicas { nodes.push("{name}/{number}") }
@@ -260,12 +261,14 @@ fn outage(replicas: Int, seed: u64) -> Text {
     if apart.has(node) {
       for other in nodes.filter(it => not apart.has(it)) {
         lines += "at {start}ms cut {node} {other}\n"
+        if end is some(at) { lines += "at {at}ms heal {node} {other}\n" }
       }
     }
 
     if node != "desk" and rng.below(3) == 0 {
-      lines += "at {start}ms crash {node}\n"
+      lines += "at {start}ms crash {node}{if end is none { "" } else { " if spare" }}\n"
       if rng.below(2) == 0 { lines += "at 30ms restart {node}\n" }
+      if end is some(at) { lines += "at {at}ms restart {node}\n" }
     }
   }
 
@@ -290,4 +293,18 @@ test "a booking commits when an outage of 90 days ends" {
   summary =
     summary_with(replicas.map(node => "at 0ms cut desk {node}\nat 90d heal desk {node}").join("\n"))
   expect summary.is_quiet and summary.decision is some((_, :client(0), :commit))
+}
+
+test "however long an outage lasts, the booking commits before the default stop" (
+  replicas: FewReplicas,
+  seed: u64,
+) {
+  set_time_limit(120s)
+  length = each(100ms, 1m, 24h, 24h * 365).ms()
+  var has_committed = false
+  run = play(parse(outage(replicas, seed, length)), (_, happening) => {
+    if happening is :event(:client(0), :decided(_, :commit)) { has_committed = true }
+  })
+
+  expect has_committed and run.is_quiet and run.violations == []
 }
