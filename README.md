@@ -35,7 +35,8 @@ audit saw a rule broken or a searched run never went quiet, and 2 for bad input.
     repeated 0%
     late 0%            # by up to 20 round trips
     seed 1             # these six lines show the defaults
-    stop 60s           # by default, when all is quiet, or 10,000 round trips after the last `at`
+    stop 60s           # by default, when all is quiet, or else 10,000 round trips after the
+                       # last `at`, or a tenth of that line's time after it if that's longer
 
     calendars ana ben  # declare a name before you use it
     clients desk

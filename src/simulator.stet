@@ -8,7 +8,8 @@ import ./scenario { Incident, Network, Scenario }
 // A late message takes up to this many round trips more, so it can turn up after a merge.
 const max_lateness = 20
 
-// With no `stop` line, how many round trips after its last incident a run that's still busy ends.
+// With no `stop` line, a run that's still busy gets at least this many round trips after its last
+// incident.
 const default_patience = 10_000
 
 pub type Happening =
@@ -68,7 +69,7 @@ fn Simulator.play(take self, scenario: Scenario, watch: fn(Int, Happening)) -> R
     last_incident = max(last_incident, at)
   }
 
-  stop = scenario.stop else (last_incident + default_patience * @round_trip())
+  stop = scenario.stop else @default_stop(last_incident)
   while @queue.peek() is some(next) and next.at <= stop {
     due = @queue.pop(is_sooner) else panic("the queue isn't empty")
     @now = due.at
@@ -83,6 +84,12 @@ fn Simulator.play(take self, scenario: Scenario, watch: fn(Int, Happening)) -> R
     is_quiet,
     violations: @audit.violations,
   }
+}
+
+// Nodes that are stuck try less and less often, so a longer script needs longer to recover from.
+// Their waits grow as the square root of the outage, so a tenth of it leaves room for many tries.
+fn Simulator.default_stop(self, last_incident: Int) -> Int {
+  last_incident + max(default_patience * @round_trip(), last_incident / 10)
 }
 
 // Just longer than a request and its reply can take, unless one is late.

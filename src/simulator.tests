@@ -199,6 +199,10 @@ test "a run stops after what's due at its stop, or else after 10,000 round trips
   expect play(parse("{setting}\nlost 100%"), (_, _) => {}).ended_at == 10 + 10_000 * 11
 }
 
+test "a long script gets a tenth as long again" {
+  expect play(parse("{setting}\nlost 100%\nat 10h crash ana/1"), (_, _) => {}).ended_at == 11h.ms()
+}
+
 // This test and the next are of what the proofs in rules.stet assume.
 test "a message arrives as it was sent, from its sender, and at no other node" {
   var simulator = simulator_with("repeated 50%\nlate 50%\nlost 20%")
@@ -295,16 +299,25 @@ test "a booking commits when an outage of 90 days ends" {
   expect summary.is_quiet and summary.decision is some((_, :client(0), :commit))
 }
 
-test "however long an outage lasts, the booking commits before the default stop" (
-  replicas: FewReplicas,
-  seed: u64,
-) {
-  set_time_limit(120s)
-  length = each(100ms, 1m, 24h, 24h * 365).ms()
+fn expect_commit_after(length: Duration, replicas: Int, seed: u64) {
   var has_committed = false
-  run = play(parse(outage(replicas, seed, length)), (_, happening) => {
+  run = play(parse(outage(replicas, seed, length.ms())), (_, happening) => {
     if happening is :event(:client(0), :decided(_, :commit)) { has_committed = true }
   })
 
   expect has_committed and run.is_quiet and run.violations == []
+}
+
+test "after any outage, the booking commits before the default stop" (
+  replicas: FewReplicas,
+  seed: u64,
+) {
+  set_time_limit(120s)
+  expect_commit_after(each(100ms, 1m, 1h), replicas, seed)
+}
+
+// These take up to a few seconds each, so there are only a few seeds.
+test "so it does after the longest that a scenario allows" {
+  set_time_limit(120s)
+  expect_commit_after(each(24h, 24h * 365), each(1..=5), u64(each(0..3)))
 }
