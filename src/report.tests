@@ -17,15 +17,16 @@ fn first_status(lines: Str) -> Status {
 }
 
 test first_status {
-  ""                                       => :committed
-  "at 11ms crash desk"                     => :committed
-  rival                                    => :refused
-  "{rival}\nat 11ms crash desk"            => :abandoned
-  "{rival}\nat 21ms crash desk\nstop 22ms" => :abandoned
-  "lost 100%\nat 11ms crash desk"          => :abandoned
-  "at 0ms crash desk"                      => :not_taken
-  "stop 5ms"                               => :undecided
-  "at 11ms crash desk\nstop 20ms"          => :undecided
+  ""                                         => :committed
+  "at 11ms crash desk"                       => :committed
+  rival                                      => :refused
+  "{rival}\nat 11ms crash desk"              => :abandoned
+  "{rival}\nat 21ms crash desk\nstop 22ms"   => :abandoned
+  "lost 100%\nat 11ms crash desk"            => :abandoned
+  "lost 100%\nat 11ms crash desk\nstop 15ms" => :abandoned
+  "at 0ms crash desk"                        => :not_taken
+  "stop 5ms"                                 => :undecided
+  "at 11ms crash desk\nstop 20ms"            => :undecided
 }
 
 fn text_of(source: Str) -> Text {
