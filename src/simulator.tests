@@ -321,3 +321,24 @@ test "so it does after the longest that a scenario allows" {
   set_time_limit(120s)
   expect_commit_after(each(24h, 24h * 365), each(1..=5), u64(each(0..3)))
 }
+
+test "once every node is down and no message is on its way, a run is quiet" (seed: u64) {
+  set_time_limit(120s)
+  var rng = random.new(seed)
+  shape = generate.Shape { replicas: 3, calendars: 2, clients: 2, bookings: 6 }
+  var scenario = parse(generate.scenario_text(shape, seed))
+  end = rng.below(400)
+  scenario.script.retain(((at, _)) => at <= end)
+  for index in 0..2 {
+    scenario.script.push((end, :crash(:client(index), false)))
+    for replica in 0..3 {
+      scenario.script.push((end, :crash(:replica(index, replica), false)))
+    }
+  }
+
+  var last_happening = 0
+  run = play(scenario, (at, _) => last_happening = at)
+  expect run.is_quiet and run.ended_at == last_happening
+  scenario.stop = last_happening
+  expect play(scenario, (_, _) => {}).is_quiet
+}
