@@ -26,6 +26,9 @@
 - A restarted client takes new bookings, but has forgotten its earlier ones.
 - A message that's on its way still arrives if its sender crashes or its link is cut. One that
   reaches a node that's down is lost.
+- A run is quiet once no message, incident or timer is left. A crash cancels its node's timers, but
+  any other counts even if it will find nothing to do, as one does for 14 round trips after a
+  booking with three replicas. A `stop` before then says that there's work left.
 - A round trip, the unit of every timeout, is twice the longest `delay` and a millisecond.
 - Incidents at the same time happen in the order written, before any message due then. One that
   can't happen, such as restarting a node that's up, is reported as skipped.

@@ -70,8 +70,7 @@ fn Simulator.play(take self, scenario: Scenario, watch: fn(Int, Happening)) -> R
   }
 
   stop = scenario.stop else @default_stop(last_incident)
-  while @queue.peek() is some(next) and next.at <= stop {
-    due = @queue.pop(is_sooner) else panic("the queue isn't empty")
+  while @next_due(stop) is some(due) {
     @now = due.at
     @do_job(take due.job, happening => watch(due.at, happening))
   }
@@ -102,6 +101,21 @@ fn Simulator.schedule(edit self, delay: Int, take job: Job) {
   @scheduled += 1
 }
 
+// Takes the next job, if it's due by the stop. Timers that a crash canceled are thrown away, even
+// those after the stop, so that they don't count as work left.
+fn Simulator.next_due(edit self, stop: Int) -> Due? {
+  while @queue.peek() is some(next) {
+    is_canceled = next.job is :alarm(node, life, _) and life != @life_of(node)
+    if not is_canceled {
+      return if next.at <= stop { @queue.pop(is_sooner) } else { none }
+    }
+
+    _ = @queue.pop(is_sooner)
+  }
+
+  none
+}
+
 fn Simulator.do_job(edit self, take job: Job, watch: fn(Happening)) {
   match take job {
     :scripted(incident) => if @is_possible(incident) {
@@ -116,7 +130,7 @@ fn Simulator.do_job(edit self, take job: Job, watch: fn(Happening)) {
     } else {
       watch(:dropped(from, to, message))
     }
-    :alarm(node, life, timer) => if life == @life_of(node) { @give(node, :wake(timer), watch) }
+    :alarm(node, _, timer) => @give(node, :wake(timer), watch)
   }
 }
 

@@ -189,8 +189,8 @@ test "a timer goes off only in the life that set it" {
     }
   }
 
-  due = simulator.queue.pop(is_sooner) else panic("the timer was set")
-  simulator.do_job(due.job, _ => woke = true)
+  expect simulator.queue.unordered().size == 1
+  if simulator.next_due(1000) is some(due) { simulator.do_job(due.job, _ => woke = true) }
   expect woke == (later_restarts == 0)
 }
 
@@ -236,7 +236,7 @@ test "no attempt is started twice, and none before the last has aborted" (seed: 
 // How many messages, timers and incidents a run has needed by a time.
 fn Simulator.jobs_until(take self, scenario: Scenario, stop: Int) -> Int {
   for (at, incident) in scenario.script { @schedule(at, :scripted(incident)) }
-  while @queue.pop(is_sooner) is some(due) and due.at <= stop {
+  while @next_due(stop) is some(due) {
     @now = due.at
     @do_job(due.job, _ => {})
   }
