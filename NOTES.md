@@ -3,9 +3,19 @@
 ## Open questions about the spec
 - **Does a crashed replica keep its record?** Taken as no, as in TAPIR: only its view number
   survives. A calendar that loses the records of half of its replicas at once therefore stops for
-  good, since going on could reverse a final answer.
+  good, since going on could reverse a final answer. Its committed bookings may then be missing from
+  it, while other calendars still list them. And a booking that's shared with it may hold the other
+  nannies' time for good, so that their rivals try for ever. The alternative is to keep records on
+  disk.
 - **What becomes of a booking whose client crashes?** Replicas finish the attempt that was under
   way, so the booking may commit though its client never hears so. Nobody starts another attempt.
+- **How long a history must it handle?** Records are never trimmed, so a vote or a merge takes time
+  in proportion to its calendar's attempts so far. With three calendars, 10,000 generated bookings
+  take a few seconds and 30,000 take half a minute, though `--bookings` allows a million. The
+  alternative is to drop attempts that have ended, which changes the protocol and its proof.
+- **Should a client learn why a replica aborted its attempt?** Taken as no. If it hears of the abort
+  before it has a final no of its own, it tries again, so a path can show a final no and then another
+  attempt. On a very bad network, that can put off a refusal until after the stop.
 
 ## What must always hold
 1. No nanny has two committed bookings that overlap.
@@ -33,4 +43,3 @@
 - Incidents at the same time happen in the order written, before any message due then. One that
   can't happen, such as restarting a node that's up, is reported as skipped.
 - A scenario's times are whole milliseconds up to a year. If a setting is given twice, the last counts.
-- Records are never trimmed, so a vote or a merge takes time in proportion to its calendar's history.

@@ -86,7 +86,8 @@ These hold however messages are lost, repeated, delayed or reordered, whenever t
 however many nodes crash. They're about the nodes' real code, and not a model of it. They assume
 that a message arrives only as it was sent, that a booking names each calendar once, and that no
 attempt is started twice, as it would be if a booking were taken twice or a retry timer went off
-twice. They say nothing of a step that panics.
+twice. They say nothing of a step that panics. Nor do they keep a booking in a calendar that has
+lost half of its records or more, which may forget it while the other calendars still have it.
 
 **Proved, for one node's step:**
 - A replica votes yes exactly when no overlapping proposal is held or booked in its record, and no
@@ -101,13 +102,15 @@ twice. They say nothing of a step that panics.
 
 **Only tested:**
 - That anything gets done. Nodes that never answered would meet the rules above. So it's tests that
-  show a free time is booked, every booking ends once faults stop, and every replica applies its
-  outcome. They use random orders of messages, timers and crashes, changes of view that overlap,
-  hand-written rare schedules, and a plain calendar.
+  show a free time is booked, every booking ends once faults stop, and every replica that has heard
+  of an attempt applies its outcome. They use random orders of messages, timers and crashes, changes
+  of view that overlap, outages of up to a year, hand-written rare schedules, and a plain calendar.
 - That the simulator meets the proofs' assumptions, and loses, repeats and delays messages and
   cancels timers as a scenario asks.
 - That a client makes no further attempt at a booking that it has committed or refused.
 - Reading and generating scenarios, the reports, the audit, and the other commands' exit codes.
 
 **Checked as it runs:** the audit checks the first four rules in NOTES.md on every run of the
-program, without relying on the proofs.
+program, without relying on the proofs. It doesn't ask that a calendar which has lost half of its
+records or more still has its bookings, so it says `ok` then. The report marks such a calendar, as
+in `ana (only 1 of 3 records left)`.
