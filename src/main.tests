@@ -23,7 +23,7 @@ fn with_tool(scene: fn()) {
   scenarios.run(main, autostart: false, files: [("one", one_booking)], scene)
 }
 
-test "a trace shows every message, from a file or standard input" with scenarios {
+fn one_booking_trace() -> Text {
   lines = [
     "      0ms  desk takes twins",
     "      0ms  twins#1: desk proposes attempt 1",
@@ -37,8 +37,12 @@ test "a trace shows every message, from a file or standard input" with scenarios
     "     20ms  ana/1 -> desk, view 0, twins#1: settled on yes, commit noted",
     "     25ms  desk -> ana/1, view 0, twins#1: apply commit",
   ]
+  lines.join("\n") + "\n"
+}
+
+test "a trace shows every message, from a file or standard input" with scenarios {
   with_tool(() => {
-    expected = CommandResult { stdout: "{lines.join("\n")}\n\n{clean_audit}" }
+    expected = CommandResult { stdout: "{one_booking_trace()}\n{clean_audit}" }
     expect run_command("trace one") == expected
     expect run_command("trace -", input: one_booking) == expected
   })
@@ -115,5 +119,45 @@ test "a run or a trace that breaks a rule says so, and exits with 1" {
   expect (if each(true, false) { print_report(broken) } else { print_trace(broken) }) == 1
   expect Console.print.calls.any(call => {
     call.args.t.contains("BROKEN  A booking commits in every calendar or in none")
+  })
+}
+
+const sample_files = embed "../scenarios/"
+
+fn sample(name: Str) -> Text {
+  (_, bytes) = sample_files.first_where(file => file.0 == name) else panic("no such sample")
+  bytes.utf8_lossy()
+}
+
+test "a run that lost a committed booking names each loss, and exits with 1" with scenarios {
+  name = each("power_cut", "one_record_behind", "three_losses")
+  with_tool(() => {
+    expect run_command("run -", input: sample("{name}.txt"))
+      == CommandResult { exit_code: 1, stdout: sample("{name}.out") }
+  })
+}
+
+test "so does a trace" with scenarios {
+  audit = """
+    Audit
+      ok      No nanny has two committed bookings that overlap
+      LOST    A booking commits in every calendar or in none, and only once: twins from ana
+      ok      No answer that was final is reversed
+      ok      A booking is refused only if its time is taken
+
+    """
+
+  with_tool(() => {
+    expect run_command("trace -", input: "{one_booking}\nat 1s crash ana/1") == CommandResult {
+      exit_code: 1,
+      stdout: "{one_booking_trace()}   1000ms  ana/1 crashes\n\n{audit}",
+    }
+  })
+}
+
+test "a calendar that's short of records but lists its bookings has lost nothing" with scenarios {
+  with_tool(() => {
+    expect run_command("run -", input: sample("one_record_left.txt"))
+      == CommandResult { stdout: sample("one_record_left.out") }
   })
 }

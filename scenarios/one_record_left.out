@@ -1,0 +1,23 @@
+twins (ana, ben; 2027-01-11T09:00 to 2027-01-11T12:00): committed
+      0ms  desk proposes attempt 1
+     10ms  desk has a final yes from ana: fast quorum (yes, yes, yes)
+     10ms  desk has a final yes from ben: fast quorum (yes, yes, yes)
+     10ms  desk commits attempt 1
+
+Faults and merges
+   1000ms  ana/1 crashes
+   1000ms  ana/2 crashes
+
+Calendars
+  ana (only 1 of 3 records left)
+    2027-01-11T09:00 to 2027-01-11T12:00  twins
+  ben
+    2027-01-11T09:00 to 2027-01-11T12:00  twins
+
+All quiet at 1000ms: 1 committed
+
+Audit
+  ok      No nanny has two committed bookings that overlap
+  ok      A booking commits in every calendar or in none, and only once
+  ok      No answer that was final is reversed
+  ok      A booking is refused only if its time is taken
