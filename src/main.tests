@@ -1,4 +1,5 @@
 // These tests run the real main on a simulated machine.
+import random
 import server/scenarios { CommandResult, run_command, write_file }
 import ./samples { broken_scenario }
 
@@ -159,5 +160,67 @@ test "a calendar that's short of records but lists its bookings has lost nothing
   with_tool(() => {
     expect run_command("run -", input: sample("one_record_left.txt"))
       == CommandResult { stdout: sample("one_record_left.out") }
+  })
+}
+
+// A generated scenario with crashes that spare nothing, which may stop with work under way.
+fn reckless_scenario(replicas: GroupSize, seed: u64) -> Text {
+  var rng = random.new(seed)
+  var text = generate.scenario_text(Shape { replicas, calendars: 2, clients: 2, bookings: 6 }, seed)
+  for name in ["ana", "ben"] {
+    for number in 1..=replicas {
+      at = rng.below(400)
+      if rng.below(2) == 0 { text += "at {at}ms crash {name}/{number}\n" }
+      if rng.below(2) == 0 {
+        text += "at {at + rng.below(100)}ms restart {name}/{number}\n"
+      }
+    }
+  }
+
+  text + "stop {rng.between(100, 1000)}ms\n"
+}
+
+// What a reader of a report would find missing, going by its headings and its Calendars section.
+fn missing_in(printed: Str) -> List<Text> {
+  (paths, some(rest)) = printed.cut_text("\nCalendars\n") else panic("a report has calendars")
+  var listed = Set<(Str, Str)>(), calendar: Str = ""
+  for line in rest.cut_text("\n\n").0.lines() {
+    words = line.words().list()
+    if line.starts_with("    ") { listed.add((words[3], calendar)) } else { calendar = words[0] }
+  }
+
+  var missing = List<Text>()
+  for heading in paths.lines().filter(line => line.contains("): committed")) {
+    words = heading.cut(';').0.words().list()
+    for name in words[1..].map(word => word.trim_chars(ascii_set("(,"))) {
+      if not listed.has((words[0], name)) { missing.push("{words[0]} from {name}") }
+    }
+  }
+
+  missing
+}
+
+type FewReplicas = Int where 1 <= it <= 5
+
+test "the audit and the exit code say just what the calendars lack, whatever crashed" (
+  replicas: FewReplicas,
+  seed: u64,
+) with scenarios {
+  set_time_limit(120s)
+  input = reckless_scenario(replicas, seed)
+  with_tool(() => {
+    reported = run_command("run -", input: input)
+    missing = missing_in(reported.stdout)
+    rule = "A booking commits in every calendar or in none, and only once"
+    audit = if missing.is_empty() {
+      clean_audit
+    } else {
+      clean_audit.replace("ok      {rule}", "LOST    {rule}: {missing.join(", ")}")
+    }
+
+    for result in [reported, run_command("trace -", input: input)] {
+      expect result.stdout.cut_text("\n\nAudit\n").1 == audit.strip_prefix("Audit\n")
+      expect result.exit_code == u8(not missing.is_empty())
+    }
   })
 }
