@@ -25,6 +25,9 @@
 5. Once the faults stop, every booking that a running client has taken is committed or refused, and
    no nanny's time stays held for a client that crashed, as long as each calendar still has a
    majority of its records.
+6. The audit never says `ok` to "every calendar or none" while a committed booking is missing from
+   one of its calendars.
+7. A run in which every calendar ends with a majority of its records never says `LOST`.
 
 ## Other rules
 - A booking has one span of time for all of its calendars. It may begin as another ends. Times have
@@ -33,6 +36,9 @@
   about 4,000 round trips. So rivals aren't served in the order that they came.
 - A node that's getting no answer asks less and less often, with no limit. So recovery takes longer
   after a longer outage: with the default delays, tries are half a minute apart after a day.
+- Losses are named in the report's order of bookings, and a booking's calendars in the order that it
+  names them. A commit that its client never heard of counts. A hold for any attempt at a booking
+  lists it, so it isn't lost. If that rule is also `BROKEN`, its line says only that.
 - A restarted client takes new bookings, but has forgotten its earlier ones.
 - A message that's on its way still arrives if its sender crashes or its link is cut. One that
   reaches a node that's down is lost.

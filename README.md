@@ -25,7 +25,13 @@ One of the paths from the first of those:
 
 A booking is `committed`, `refused`, `abandoned` (its client crashed and it didn't commit),
 `not taken` (its client was down) or `undecided` (the run stopped first). The exit code is 1 if the
-audit saw a rule broken or a searched run never went quiet, and 2 for bad input.
+audit says `BROKEN` or `LOST` or a searched run never went quiet, and 2 for bad input.
+
+A crashed replica loses its record, so bookings don't survive a power cut. A committed booking is
+*lost from* a calendar that ends the run with no majority of its records and doesn't list it, even
+as only held. The audit names each loss, as it does for scenarios/power_cut.txt:
+
+    LOST    A booking commits in every calendar or in none, and only once: twins from ana
 
 ## Scenarios
 
@@ -111,6 +117,6 @@ lost half of its records or more, which may forget it while the other calendars 
 - Reading and generating scenarios, the reports, the audit, and the other commands' exit codes.
 
 **Checked as it runs:** the audit checks the first four rules in NOTES.md on every run of the
-program, without relying on the proofs. It doesn't ask that a calendar which has lost half of its
-records or more still has its bookings, so it says `ok` then. The report marks such a calendar, as
-in `ana (only 1 of 3 records left)`.
+program, without relying on the proofs. A committed booking that's missing from a calendar is
+`BROKEN` if the calendar has a majority of its records, and `LOST` if it hasn't. The report marks
+such a calendar, as in `ana (only 1 of 3 records left)`.

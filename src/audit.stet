@@ -1,6 +1,7 @@
 // Watches a whole run for a broken rule. It sees every node, and uses none of their reasoning.
-import ./booking { Answer, Calendar, Outcome, Proposal }
+import ./booking { Answer, Booking, Calendar, Outcome, Proposal }
 import ./cluster { Cluster }
+import ./listing { Listing }
 import ./message { Address, Event }
 import ./record { Record }
 
@@ -12,6 +13,10 @@ pub table Rule | text: Str {
 }
 
 pub data Violation { rule: Rule, proposal: Proposal }
+
+// A committed booking that went with a calendar's records. No node did anything wrong, but the
+// booking is no longer in all of its calendars.
+pub data Loss { booking: Booking, calendar: Calendar }
 
 data Final { view: Int, answer: Answer }
 data Merged { view: Int, record: Frozen<Record> }
@@ -71,13 +76,38 @@ pub fn Audit.inspect(edit self, cluster: Cluster, is_quiet: Bool) {
       }
     }
 
-    // With half of its records gone, a calendar may have forgotten, but it never answers again.
-    if 2 * cluster.records_left(calendar) > cluster.replicas {
+    // What any other calendar has forgotten is among the `losses`.
+    if has_majority(cluster, calendar) {
       for proposal in copy @calendars[calendar].committed {
         @confirm(:all_or_none, proposal, reserved.has(proposal))
       }
     }
   }
+}
+
+// The committed bookings that calendars with no majority of their records don't list. They come in
+// the scenario's order, and a booking's calendars in the order that it names them.
+pub fn Audit.losses(self, cluster: Cluster) -> List<Loss> {
+  var losses = List<Loss>()
+  for calendar, history in @calendars {
+    if has_majority(cluster, calendar) { continue }
+    listing = Listing(cluster, calendar)
+    for proposal in history.committed {
+      if not listing.has(proposal.booking) {
+        losses.push(Loss { booking: proposal.booking, calendar })
+      }
+    }
+  }
+
+  losses.sorted_by(loss => (loss.booking.number, loss.position()))
+}
+
+fn Loss.position(self) -> Int {
+  @booking.calendars.find(@calendar) else panic("a booking commits only in its own calendars")
+}
+
+fn has_majority(cluster: Cluster, calendar: Calendar) -> Bool {
+  2 * cluster.records_left(calendar) > cluster.replicas
 }
 
 fn Audit.check_final(edit self, proposal: Proposal, calendar: Calendar, final: Final) {

@@ -41,6 +41,7 @@ test "a commit that a calendar doesn't have is noticed" {
   var audit = audit_of(commits(morning()))
   audit.inspect(Cluster(3, 2, 1, 0), false)
   expect audit.broken() == [:all_or_none]
+  expect audit.losses(Cluster(3, 2, 1, 0)) == []
 }
 
 test "a hold that's left when all is quiet is noticed" {
@@ -105,4 +106,28 @@ test broken_by {
   [:note(:commit)], true   => [:all_or_none]
   [:note(:abort)], false   => [:all_or_none]
   [:settle(:later)], false => [:all_or_none]
+}
+
+// Whether a booking whose second attempt committed is lost, when just one replica of two is left,
+// and it took these steps for one of the attempts.
+fn is_lost_after(attempt: Int, steps: List<Step>) -> Bool {
+  committed = Proposal { ..proposal(0, 9, 12), attempt: 2 }
+  var cluster = Cluster(2, 2, 1, 0)
+  cluster.crash(:replica(0, 1))
+  for step in steps {
+    asked = Proposal { ..committed, attempt }
+    _ = cluster.step(:replica(0, 0), :receive(:client(0), :request(0, asked, step)))
+  }
+
+  audit_of(commits(committed)).losses(cluster) == [Loss { booking: committed.booking, calendar: 0 }]
+}
+
+test is_lost_after {
+  2, []                                 => true
+  2, [:propose]                         => false
+  2, [:settle(:later)]                  => true
+  2, [:settle(:later), :note(:commit)]  => true
+  2, [:settle(:later), :apply(:commit)] => false
+  1, [:propose]                         => false
+  1, [:apply(:abort)]                   => true
 }

@@ -14,7 +14,7 @@ test "a generated scenario goes quiet with every rule kept and no booking undeci
   set_time_limit(120s)
   (paths, run) =
     report.follow(parse(scenario_text(Shape { replicas, calendars, clients, bookings }, seed)))
-  expect run.is_quiet and run.violations == []
+  expect run.is_quiet and run.violations == [] and run.losses == []
   expect paths.statuses(run).size == bookings and not paths.statuses(run).has(:undecided)
 }
 

@@ -45,7 +45,7 @@ fn read_scenario(file: cli.FileOrDash) -> Scenario {
 }
 
 fn exit_code(run: Run) -> u8 {
-  if run.violations.is_empty() { 0 } else { 1 }
+  if run.violations.is_empty() and run.losses.is_empty() { 0 } else { 1 }
 }
 
 // Prints text that ends with a newline.
@@ -62,7 +62,7 @@ fn print_trace(played: Scenario) -> u8 {
     print_lines(wording.timed_line(at, wording.of_happening(played, happening)))
   })
 
-  print_lines("\nAudit\n{wording.of_audit(played, run.violations)}")
+  print_lines("\nAudit\n{wording.of_audit(played, run)}")
   exit_code(run)
 }
 

@@ -1,6 +1,7 @@
 // Tells a run as each booking's path to its outcome, and what the calendars hold at the end.
 import ./booking { Booking, Calendar }
 import ./cluster { Cluster }
+import ./listing { Listing }
 import ./message { Address, Event }
 import ./quorum { majority }
 import ./record { Record }
@@ -136,7 +137,7 @@ pub fn Report.text(self, scenario: Scenario, run: Run) -> Text {
 
   ending = if run.is_quiet { "All quiet" } else { "Stopped with work left" }
   text += "\n{ending} at {run.ended_at}ms: {totals(@statuses(run))}\n"
-  text + "\nAudit\n{wording.of_audit(scenario, run.violations)}"
+  text + "\nAudit\n{wording.of_audit(scenario, run)}"
 }
 
 pub fn totals(statuses: [Status]) -> Text {
@@ -158,20 +159,8 @@ fn times(booking: Booking) -> Text {
   "{format_moment(booking.span.start)} to {format_moment(booking.span.end)}"
 }
 
-// A calendar as its replicas' records have it, and not as the clients believe it to be.
 fn schedule(scenario: Scenario, cluster: Cluster, calendar: Calendar) -> Text {
-  var booked = Set<Booking>(), held = Set<Booking>()
-  for index in 0..cluster.replicas {
-    record = cluster.record_of(calendar, index) else continue
-    for proposal, entry in record.entries {
-      if entry.is_booked() {
-        booked.add(proposal.booking)
-      } else if entry.is_held() {
-        held.add(proposal.booking)
-      }
-    }
-  }
-
+  Listing { booked, held } = Listing(cluster, calendar)
   left = cluster.records_left(calendar)
   var text = "  {scenario.calendars.name(calendar)}"
   if left < majority(cluster.replicas) {

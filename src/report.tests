@@ -1,4 +1,4 @@
-import ./audit { Violation }
+import ./audit { Rule, Violation }
 import ./booking { Proposal }
 import ./scenario { parse }
 
@@ -54,6 +54,23 @@ test "a broken rule is reported with the proposal that broke it" {
   broken = Run { ..run, violations: [Violation { rule: :final_stays, proposal }] }
   expect report.text(scenario, broken)
     .contains("  BROKEN  No answer that was final is reversed: twins#2\n")
+}
+
+test "a commit that its client never heard of can be lost" {
+  crashes = "at 11ms crash desk\nat 1s crash ana/1\nat 1s crash ana/2\nat 1s crash ana/3"
+  text = text_of("{setting}\n{crashes}")
+  expect text.contains("): committed, but its client never heard\n")
+  expect text.contains("  LOST    {Rule.all_or_none.text}: twins from ana\n")
+}
+
+test "BROKEN takes the place of LOST, but only on its own line" {
+  scenario = parse("replicas 1\n{setting}\nat 1s crash ana/1")
+  (report, run) = follow(scenario)
+  rule = each(Rule.all)
+  proposal = Proposal { booking: report.stories[0].booking, attempt: 1 }
+  text = report.text(scenario, Run { ..run, violations: [Violation { rule, proposal }] })
+  expect text.contains("  BROKEN  {rule.text}: twins#1\n")
+  expect text.contains("  LOST    ") == (rule != :all_or_none)
 }
 
 type Hour = Int where 10 <= it <= 15

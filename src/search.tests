@@ -1,4 +1,4 @@
-import ./audit { Rule, Violation }
+import ./audit { Loss, Violation }
 import ./samples { broken_scenario, proposal }
 
 fn shape() -> Shape {
@@ -20,13 +20,15 @@ test "seeds go on past the largest" {
     == search(shape(), u64.max_value(), 1).commits + search(shape(), 0, 1).commits
 }
 
-test "a run goes wrong by breaking a rule or by staying busy" {
+test "a run goes wrong by breaking a rule, by losing a booking or by staying busy" {
   run = play(scenario.parse(""), (_, _) => {})
   expect failure_of(run) is none
   expect failure_of(Run { ..run, is_quiet: false }) == "still busy at 0ms"
   violation = Violation { rule: :final_stays, proposal: proposal(0, 9, 12) }
   expect failure_of(Run { ..run, violations: [violation] })
     == "BROKEN: No answer that was final is reversed"
+  loss = Loss { booking: violation.proposal.booking, calendar: 0 }
+  expect failure_of(Run { ..run, losses: [loss] }) == "LOST: {Rule.all_or_none.text}"
 }
 
 test "a run that goes wrong is listed by its seed" {

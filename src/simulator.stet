@@ -1,6 +1,6 @@
 // Plays a scenario on a simulated network and clock. A scenario always gives the same run.
 import random
-import ./audit { Audit, Violation }
+import ./audit { Audit, Loss, Violation }
 import ./cluster { Cluster, Input }
 import ./message { Address, Event, Message, Outbox, Timer }
 import ./scenario { Incident, Network, Scenario }
@@ -24,6 +24,7 @@ pub data Run {
   ended_at: Int,
   is_quiet: Bool,  // Whether the nodes ran out of things to do before the time was up.
   violations: List<Violation>,
+  losses: List<Loss>,
 }
 
 type Job =
@@ -77,11 +78,13 @@ fn Simulator.play(take self, scenario: Scenario, watch: fn(Int, Happening)) -> R
 
   is_quiet = @queue.is_empty()
   @audit.inspect(@cluster, is_quiet)
+  losses = @audit.losses(@cluster)
   Run {
     cluster: @cluster,
     ended_at: if is_quiet { @now } else { stop },
     is_quiet,
     violations: @audit.violations,
+    losses,
   }
 }
 

@@ -1,10 +1,10 @@
 // Puts what happens in a run into words.
-import ./audit { Rule, Violation }
+import ./audit { Loss, Rule }
 import ./booking { Answer, Proposal }
 import ./message { Address, Event, Message, Route, Step }
 import ./record { Entry }
 import ./scenario { Incident, Scenario }
-import ./simulator { Happening }
+import ./simulator { Happening, Run }
 
 pub fn timed_line(at: Int, text: Str) -> Text { "{"{at}ms".pad_start(9)}  {text}\n" }
 
@@ -98,19 +98,26 @@ fn of_entry(entry: Entry) -> Text {
   }
 }
 
-// A line for each rule, which says whether the audit saw it broken, and by what.
-pub fn of_audit(scenario: Scenario, violations: [Violation]) -> Text {
+// A line for each rule, which says whether the audit saw it broken, and by what, or else what
+// was lost.
+pub fn of_audit(scenario: Scenario, run: Run) -> Text {
   var text = ""
   for rule in Rule.all {
-    culprits = violations
+    culprits = run.violations
       .filter(found => found.rule == rule)
       .map(found => of_proposal(scenario, found.proposal))
-    text += if culprits.is_empty() {
-      "  ok      {rule.text}\n"
-    } else {
+    text += if not culprits.is_empty() {
       "  BROKEN  {rule.text}: {culprits.join(", ")}\n"
+    } else if rule is :all_or_none and not run.losses.is_empty() {
+      "  LOST    {rule.text}: {run.losses.map(loss => of_loss(scenario, loss)).join(", ")}\n"
+    } else {
+      "  ok      {rule.text}\n"
     }
   }
 
   text
+}
+
+fn of_loss(scenario: Scenario, loss: Loss) -> Text {
+  "{scenario.bookings.name(loss.booking.number)} from {scenario.calendars.name(loss.calendar)}"
 }
