@@ -224,3 +224,47 @@ test "the audit and the exit code say just what the calendars lack, whatever cra
     }
   })
 }
+
+test "a time that isn't whole milliseconds is refused, however small the rest" with scenarios {
+  word = each("1.001ms", "1.0001ms", "1000001ns", "0.0020000001s")
+  line = each("at {word} crash desk", "delay {word} 5ms", "delay 1ms {word}", "stop {word}")
+  wanted = "whole milliseconds up to a year, such as 20ms or 1.5s"
+  with_tool(() => {
+    expect run_command("run -", input: "calendars ana\nclients desk\n{line}\n") == CommandResult {
+      exit_code: 2,
+      stderr: "nannies: -:3: expected {wanted}, but found `{word}`\n",
+    }
+  })
+}
+
+test "a whole time is accepted however it's written" with scenarios {
+  input = """
+    calendars ana
+    clients desk
+    at 1.0000000ms crash desk
+    at 0.002s restart desk
+    at 3000000ns crash desk
+    at 0.00001h restart desk
+    at 1m0.5s crash desk
+    """
+
+  expected = """
+    Faults and merges
+          1ms  desk crashes
+          2ms  desk restarts
+          3ms  desk crashes
+         36ms  desk restarts
+      60500ms  desk crashes
+
+    Calendars
+      ana
+
+    All quiet at 60500ms: no bookings
+
+    {clean_audit}
+    """
+
+  with_tool(() => {
+    expect run_command("run -", input: input) == CommandResult { stdout: expected }
+  })
+}
