@@ -81,3 +81,70 @@ test "a damaged scenario is read or refused, and never panics" (position: u16, b
     return
   }
 }
+
+// A time in this unit is `factor * 10^zeros` nanoseconds.
+table Unit | before: Str | after: Str | factor: Int | zeros: Int {
+  ns       | ""          | "ns"       | 1           | 0
+  us       | ""          | "us"       | 1           | 3
+  micro    | ""          | "µs"       | 1           | 3
+  ms       | ""          | "ms"       | 1           | 6
+  s        | ""          | "s"        | 1           | 9
+  m        | ""          | "m"        | 6           | 10
+  minutes  | "+"         | "minutes"  | 6           | 10
+  h        | ""          | "h"        | 36          | 11
+  d        | ""          | "d"        | 864         | 11
+  w        | ""          | "w"        | 6048        | 11
+  y        | ""          | "y"        | 31536       | 12
+  iso_s    | "PT"        | "S"        | 1           | 9
+  iso_m    | "PT"        | "M"        | 6           | 10
+  iso_h    | "P0DT"      | "H"        | 36          | 11
+  iso_d    | "P"         | "DT0S"     | 864         | 11
+  iso_w    | "P"         | "W"        | 6048        | 11
+}
+
+fn ms_in(word: Str) -> Int? {
+  parse("stop {word}").stop catch _ { none }
+}
+
+// Writes a count of 10^-places, with a point.
+fn with_places(count: Int, places: Int) -> Text {
+  digits = count.zero_pad(places + 1)
+  "{digits[..digits.size - places]}.{digits[digits.size - places..]}"
+}
+
+type Digits = Int where 0 <= it <= 99_999
+type Padding = Int where 0 <= it <= 40
+
+test "a time is taken exactly as written or refused, in any unit" (
+  count: Digits,
+  padding: Padding,
+) {
+  for unit in Unit.all {
+    for places in 0..=12 {
+      // The time is exactly `top / bottom` milliseconds.
+      top = i128(count) * unit.factor * 10.pow(unit.zeros)
+      bottom = i128(10.pow(places + 6))
+      is_good = top % bottom == 0 and top / bottom <= (24h * 365).ms()
+      word = "{unit.before}{with_places(count, places)}{"0".repeat(padding)}"
+      expect ms_in("{word}{unit.after}") == if is_good { Int(top / bottom) } else { none }
+
+      // No unit is large enough to make this last digit a whole nanosecond.
+      expect ms_in("{word}{"0".repeat(20)}1{unit.after}") is none
+    }
+  }
+}
+
+test "the parts of a time are added up exactly, and only their sum has to be whole" (
+  ms: Digits,
+  part: Digits,
+) {
+  places = each(0..=12)
+  error = each(0, 1)
+
+  // The second part makes up what the first lacks.
+  first = with_places((ms + 1) * 10.pow(places) - part % 10.pow(places), places)
+  for (unit, zeros) in [("us", 3), ("ns", 6)] {
+    second = with_places(part % 10.pow(places) * 10.pow(zeros) + error, places)
+    expect ms_in("{first}ms{second}{unit}") == if error == 0 { ms + 1 } else { none }
+  }
+}
