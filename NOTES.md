@@ -28,6 +28,7 @@
 6. The audit never says `ok` to "every calendar or none" while a committed booking is missing from
    one of its calendars.
 7. A run in which every calendar ends with a majority of its records never says `LOST`.
+8. A scenario's time is taken exactly as written, or refused.
 
 ## Other rules
 - A booking has one span of time for all of its calendars. It may begin as another ends. Times have
@@ -48,4 +49,6 @@
 - A round trip, the unit of every timeout, is twice the longest `delay` and a millisecond.
 - Incidents at the same time happen in the order written, before any message due then. One that
   can't happen, such as restarting a node that's up, is reported as skipped.
-- A scenario's times are whole milliseconds up to a year. If a setting is given twice, the last counts.
+- A scenario's times are whole milliseconds up to a year, in any unit and with any number of digits.
+  Only the sum of a time's parts has to be whole, as in `0.5ms500us`.
+- If a setting is given twice, the last counts.

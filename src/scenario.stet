@@ -3,10 +3,8 @@
 import time
 import ./booking { Booking, Calendar, Span }
 import ./message { Address }
+import ./millis { Millis }
 import ./quorum { GroupSize }
-
-// Simulated time, up to a year.
-pub type Millis = Int where 0 <= it <= 365 * 24 * 3600 * 1000
 
 pub type Percent = Int where 0 <= it <= 100
 
@@ -152,13 +150,8 @@ fn Names.find(self, kind: Str, name: Str) -> Int {
 }
 
 fn parse_time(word: Str) -> Millis {
-  if time.parse_duration(word) is some(length)
-      and length.micros() % 1000 == 0
-      and Millis.of(length.ms()) is some(ms) {
-    return ms
-  }
-
-  fail expected("whole milliseconds up to a year, such as 20ms or 1.5s", word)
+  millis.parse(word)
+    else fail expected("whole milliseconds up to a year, such as 20ms or 1.5s", word)
 }
 
 fn parse_group_size(word: Str) -> GroupSize {

@@ -148,3 +148,20 @@ test "the parts of a time are added up exactly, and only their sum has to be who
     expect ms_in("{first}ms{second}{unit}") == if error == 0 { ms + 1 } else { none }
   }
 }
+
+test ms_in {
+  "0"                                     => 0
+  "-0s"                                   => 0
+  "-0.1ns"                                => none
+  ".5s"                                   => 500
+  "P1DT"                                  => 86_400_000
+  "P1W1DT1H1M1.001S"                      => 694_861_001
+  "0.9999995ms0.5ns"                      => 1
+  "0.0166666666666666666666666666666667m" => none
+  "0000000000000000000000000000000001s"   => 1000
+  "31536000000000000ns"                   => 31_536_000_000
+  "1y0.1ns"                               => none
+  "1y1ms"                                 => none
+  "30000y"                                => none
+  "-30000y"                               => none
+}
