@@ -104,6 +104,10 @@ lost half of its records or more, which may forget it while the other calendars 
   once a majority there has noted it.
 - A leader merges only records that were handed in for its view, from a majority of different
   replicas. A merge never makes up a proposal, a yes, a no or an outcome.
+
+**Proved, of the commands:**
+- The audit's losses are exactly the commits that it was told of, in each calendar that has no
+  majority of its records and no record that books or holds time for them.
 - `search` exits with 1 exactly when it has listed a run as having gone wrong.
 
 **Only tested:**
@@ -114,7 +118,11 @@ lost half of its records or more, which may forget it while the other calendars 
 - That the simulator meets the proofs' assumptions, and loses, repeats and delays messages and
   cancels timers as a scenario asks.
 - That a client makes no further attempt at a booking that it has committed or refused.
-- Reading and generating scenarios, the reports, the audit, and the other commands' exit codes.
+- That the audit is told of every commit, counts a calendar's records rightly and prints each loss.
+  Random runs with any number of crashes compare its line and the exit code with the printed report.
+- That a time is taken exactly as written or refused, which is compared with exact arithmetic.
+- The rest of the audit, of reading and generating scenarios and of the reports, and the other
+  commands' exit codes.
 
 **Checked as it runs:** the audit checks the first four rules in NOTES.md on every run of the
 program, without relying on the proofs. A committed booking that's missing from a calendar is

@@ -1,7 +1,7 @@
 // Watches a whole run for a broken rule. It sees every node, and uses none of their reasoning.
 import ./booking { Answer, Booking, Calendar, Outcome, Proposal }
 import ./cluster { Cluster }
-import ./listing { Listing }
+import ./listing { Listing, is_listed }
 import ./message { Address, Event }
 import ./record { Record }
 
@@ -88,11 +88,24 @@ pub fn Audit.inspect(edit self, cluster: Cluster, is_quiet: Bool) {
 // The committed bookings that calendars with no majority of their records don't list. They come in
 // the scenario's order, and a booking's calendars in the order that it names them.
 pub fn Audit.losses(self, cluster: Cluster) -> List<Loss> {
+  // A calendar with a majority of its records loses nothing, and nor does a booking that it lists.
+  claim every loss in result { @is_lost(cluster, loss) }
+
+  // No loss is left out.
+  claim every calendar in 0..@calendars.size { @lists_losses(cluster, calendar, result) }
+
   var losses = List<Loss>()
   for calendar, history in @calendars {
+    invariant every done in 0..calendar { @lists_losses(cluster, done, losses) }
+
     if has_majority(cluster, calendar) { continue }
     listing = Listing(cluster, calendar)
-    for proposal in history.committed {
+    for at, proposal in history.committed {
+      invariant every done in 0..calendar { @lists_losses(cluster, done, losses) }
+      invariant every done in history.committed[..at] {
+        listing.has(done.booking) or losses.has(Loss { booking: done.booking, calendar })
+      }
+
       if not listing.has(proposal.booking) {
         losses.push(Loss { booking: proposal.booking, calendar })
       }
@@ -100,6 +113,20 @@ pub fn Audit.losses(self, cluster: Cluster) -> List<Loss> {
   }
 
   losses.sorted_by(loss => (loss.booking.number, loss.position()))
+}
+
+spec fn Audit.is_lost(self, cluster: Cluster, loss: Loss) -> Bool {
+  @calendars.get(loss.calendar) is some(history)
+    and (any proposal in history.committed { proposal.booking == loss.booking })
+    and not has_majority(cluster, loss.calendar)
+    and not is_listed(cluster, loss.calendar, loss.booking)
+}
+
+spec fn Audit.lists_losses(self, cluster: Cluster, calendar: Calendar, losses: [Loss]) -> Bool {
+  has_majority(cluster, calendar) or every proposal in @calendars[calendar].committed {
+    is_listed(cluster, calendar, proposal.booking)
+      or losses.has(Loss { booking: proposal.booking, calendar })
+  }
 }
 
 fn Loss.position(self) -> Int {

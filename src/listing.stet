@@ -6,10 +6,21 @@ import ./cluster { Cluster }
 pub data Listing { booked: Set<Booking> = Set(), held: Set<Booking> = Set() }
 
 pub fn Listing.new(cluster: Cluster, calendar: Calendar) -> Listing {
+  claim every booking: Booking { result.has(booking) == is_listed(cluster, calendar, booking) }
+
   var listing = Listing {}
   for index in 0..cluster.replicas {
+    invariant listing.covers(cluster, calendar, index)
+
     record = cluster.record_of(calendar, index) else continue
     for proposal, entry in record.entries {
+      invariant listing.covers(cluster, calendar, index)
+      invariant every done, known in record.entries {
+        if not _rest.has(done) and (known.is_booked() or known.is_held()) {
+          listing.has(done.booking)
+        }
+      }
+
       if entry.is_booked() {
         listing.booked.add(proposal.booking)
       } else if entry.is_held() {
@@ -22,3 +33,22 @@ pub fn Listing.new(cluster: Cluster, calendar: Calendar) -> Listing {
 }
 
 pub fn Listing.has(self, booking: Booking) -> Bool { @booked.has(booking) or @held.has(booking) }
+
+// Whether a record that the calendar still has keeps time for any attempt at the booking.
+pub spec fn is_listed(cluster: Cluster, calendar: Calendar, booking: Booking) -> Bool {
+  any index in 0..cluster.replicas {
+    cluster.record_of(calendar, index) is some(record) and any proposal, entry in record.entries {
+      proposal.booking == booking and (entry.is_booked() or entry.is_held())
+    }
+  }
+}
+
+// Whether it has all that the first few replicas' records keep time for.
+spec fn Listing.covers(self, cluster: Cluster, calendar: Calendar, replicas: Int) -> Bool {
+  every index in 0..replicas {
+    cluster.record_of(calendar, index) is not some(record)
+      or every proposal, entry in record.entries {
+        if entry.is_booked() or entry.is_held() { @has(proposal.booking) }
+      }
+  }
+}
