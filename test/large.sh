@@ -25,4 +25,13 @@ awk '/^Calendars/ { listing = 1; next }
 [ "$(wc -l < listed)" -gt 10000 ]
 sort listed | diff promised -
 
+# After a power cut in every calendar, the audit has to name all that was promised.
+awk '{ print } $1 == "calendars" {
+  for (i = 2; i <= NF; i++) for (n = 1; n <= 5; n++) print "at 1h crash " $i "/" n
+}' scenario > power_cut
+code=0
+"$PROGRAM" run power_cut > report || code=$?
+[ "$code" = 1 ]
+grep '^  LOST' report | cut -d: -f2 | tr , '\n' | awk '{ print $3, $1 }' | sort | diff promised -
+
 "$PROGRAM" search 2000 --replicas 5
