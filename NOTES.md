@@ -1,21 +1,7 @@
 # Notes
 
 ## Open questions about the spec
-- **Does a crashed replica keep its record?** Taken as no, as in TAPIR: only its view number
-  survives. A calendar that loses the records of half of its replicas at once therefore stops for
-  good, since going on could reverse a final answer. Its committed bookings may then be missing from
-  it, while other calendars still list them. And a booking that's shared with it may hold the other
-  nannies' time for good, so that their rivals try for ever. The alternative is to keep records on
-  disk.
-- **What becomes of a booking whose client crashes?** Replicas finish the attempt that was under
-  way, so the booking may commit though its client never hears so. Nobody starts another attempt.
-- **How long a history must it handle?** Records are never trimmed, so a vote or a merge takes time
-  in proportion to its calendar's attempts so far. With three calendars, 10,000 generated bookings
-  take a few seconds and 30,000 take half a minute, though `--bookings` allows a million. The
-  alternative is to drop attempts that have ended, which changes the protocol and its proof.
-- **Should a client learn why a replica aborted its attempt?** Taken as no. If it hears of the abort
-  before it has a final no of its own, it tries again, so a path can show a final no and then another
-  attempt. On a very bad network, that can put off a refusal until after the stop.
+None.
 
 ## What must always hold
 1. No nanny has two committed bookings that overlap.
@@ -24,13 +10,22 @@
 4. A booking is refused only if its time really is taken by a committed booking.
 5. Once the faults stop, every booking that a running client has taken is committed or refused, and
    no nanny's time stays held for a client that crashed, as long as each calendar still has a
-   majority of its records.
+   majority of its records. A network on which nearly every message is late for ever is a fault that
+   hasn't stopped.
 6. The audit never says `ok` to "every calendar or none" while a committed booking is missing from
    one of its calendars.
 7. A run in which every calendar ends with a majority of its records never says `LOST`.
 8. A scenario's time is taken exactly as written, or refused.
 
 ## Other rules
+- A crashed replica loses its record, and only its view number survives. A calendar that loses half
+  of its records or more stops, and doesn't guess, since that could reverse a final answer. A booking
+  that's shared with it may then hold the other nannies' time for good.
+- Replicas finish the attempt of a client that crashed, so the booking may commit though its client
+  never hears so. Nobody starts another attempt.
+- Records aren't trimmed. README.md says what size of run is practical.
+- A client needn't learn why a replica aborted its attempt. If it hears of the abort before it has a
+  final no of its own, it tries again, so a path can show a final no and then another attempt.
 - A booking has one span of time for all of its calendars. It may begin as another ends. Times have
   no zone.
 - A client tries again for as long as it's told try later, with a random wait that doubles up to

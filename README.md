@@ -55,6 +55,20 @@ as only held. The audit names each loss, as it does for scenarios/power_cut.txt:
     at 50ms restart ana/2
     at 60ms heal desk ben/1
 
+## How large a run can be
+
+Records are never trimmed, so a run's time grows with the square of each calendar's attempts, or
+faster. About 10,000 bookings on three calendars is practical, or 1,000 that want the same time at
+once, though `--bookings` allows a million. With three replicas each:
+
+| Bookings | Calendars | Time | Memory |
+|-|-|-|-|
+| 10,000 generated | 3 | 2 s | 35 MB |
+| 30,000 generated | 3 | 35 s | 100 MB |
+| 100,000 generated | 100 | 20 s | 300 MB |
+| 1,000 rivals at once | 3 | 1 s | 20 MB |
+| 5,000 rivals at once | 3 | 25 s | 130 MB |
+
 ## The protocol
 
 Each calendar has its own replicas. The numbers in brackets are for three of them, and for five.
