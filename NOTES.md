@@ -4,18 +4,27 @@
 None.
 
 ## What must always hold
-1. No nanny has two committed bookings that overlap.
+A *change* is a cancel or a move. A booking *stands* from its commit until a change to it commits.
+1. No nanny has two standing bookings that overlap.
 2. A booking commits in every calendar involved or in none, and never twice.
 3. Merging records after a failure never reverses an answer that a client was told was final.
-4. A booking is refused only if its time really is taken by a committed booking.
-5. Once the faults stop, every booking that a running client has taken is committed or refused, and
-   no nanny's time stays held for a client that crashed, as long as each calendar still has a
+4. A booking is refused only if a standing one had its time, at some moment between its `at` and the
+   refusal. So is a move, unless its booking didn't stand at some such moment, which is the only
+   reason to refuse a cancel. A move's own booking is never in its way.
+5. Once the faults stop, every booking or change that a running client has taken is committed or
+   refused, and nothing stays held for a client that crashed, as long as each calendar still has a
    majority of its records. A network on which nearly every message is late for ever is a fault that
    hasn't stopped.
-6. The audit never says `ok` to "every calendar or none" while a committed booking is missing from
-   one of its calendars.
+6. The audit never says `ok` to "every calendar or none" while a standing booking is missing from
+   one of its calendars, or a calendar with no majority of its records lists one that has ended.
 7. A run in which every calendar ends with a majority of its records never says `LOST`.
 8. A scenario's time is taken exactly as written, or refused.
+9. A change takes effect in all of its calendars or in none. A move never leaves a family with both
+   bookings, or neither.
+10. A change commits only while its booking stands, so at most one change to a booking commits.
+11. A booking that has ended never stands again, whatever is merged, repeated or late.
+12. In a quiet run, a calendar with a majority of its records lists just its standing bookings.
+13. Clients learn nothing of a booking's fate except by messages.
 
 ## Other rules
 - A crashed replica loses its record, and only its view number survives. A calendar that loses half
@@ -32,10 +41,15 @@ None.
   about 4,000 round trips. So rivals aren't served in the order that they came.
 - A node that's getting no answer asks less and less often, with no limit. So recovery takes longer
   after a longer outage: with the default delays, tries are half a minute apart after a day.
+- A change that meets an attempt at its booking waits for that attempt to end. One that comes before
+  the booking, or between two attempts at it, may be refused even if the booking commits later.
+- Time that a change would free is neither given out nor refused while that change is undecided.
+- A calendar lists a booking until one of its records has applied a change to it. So a run that's
+  stopped early can list both a move, as only held, and the booking that it replaces.
 - Losses are named in the report's order of bookings, and a booking's calendars in the order that it
   names them. A commit that its client never heard of counts. A hold for any attempt at a booking
   lists it, so it isn't lost. If that rule is also `BROKEN`, its line says only that.
-- A restarted client takes new bookings, but has forgotten its earlier ones.
+- A restarted client takes new bookings and changes, but has forgotten its earlier ones.
 - A message that's on its way still arrives if its sender crashes or its link is cut. One that
   reaches a node that's down is lost.
 - A run is quiet once no message, incident or timer is left. A crash cancels its node's timers, but
