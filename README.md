@@ -7,6 +7,7 @@ clients and replicas, and reports each booking's path to its outcome.
     stet release -o out/nannies
 
     out/nannies run scenarios/race.txt        # each booking's path, and the calendars at the end
+    out/nannies summary scenarios/race.txt    # the same, without the paths and the faults
     out/nannies trace scenarios/crashes.txt   # every message
     out/nannies generate --seed 7 --replicas 5 | out/nannies run -
     out/nannies search 1000                   # audits the scenarios that seeds 1 to 1000 generate

@@ -12,10 +12,11 @@ import ./wording
 
 // Simulates a nanny agency's bookings over replicas that keep no common order.
 type Command =
-  | run(file: cli.FileOrDash)    // play a scenario, and report each booking's path
-  | trace(file: cli.FileOrDash)  // play a scenario, and print every message
-  | generate(Options)            // print a random scenario
-  | search(runs: Runs, Options)  // play random scenarios with consecutive seeds, and audit them
+  | run(file: cli.FileOrDash)      // play a scenario, and report each booking's path
+  | summary(file: cli.FileOrDash)  // play a scenario, and report only the outcomes
+  | trace(file: cli.FileOrDash)    // play a scenario, and print every message
+  | generate(Options)              // print a random scenario
+  | search(runs: Runs, Options)    // play random scenarios with consecutive seeds, and audit them
 
 type Runs = u32 where it >= 1
 
@@ -57,6 +58,12 @@ fn print_report(played: Scenario) -> u8 {
   exit_code(run)
 }
 
+fn print_summary(played: Scenario) -> u8 {
+  (paths, run) = report.follow(played)
+  print_lines(paths.summary(played, run))
+  exit_code(run)
+}
+
 fn print_trace(played: Scenario) -> u8 {
   run = simulator.play(played, (at, happening) => {
     print_lines(wording.timed_line(at, wording.of_happening(played, happening)))
@@ -77,12 +84,14 @@ fn print_search(runs: Runs, options: Options) -> u8 {
 fn main() -> u8 {
   // A command's verdict is the exit code.
   claim every print_report returned code { result == code }
+  claim every print_summary returned code { result == code }
   claim every print_trace returned code { result == code }
   claim every print_search returned code { result == code }
 
   command = cli.read<Command>("nannies") catch e { return cli.report(e) }
   match command {
     :run(file) => print_report(read_scenario(file))
+    :summary(file) => print_summary(read_scenario(file))
     :trace(file) => print_trace(read_scenario(file))
     :search(runs, options) => print_search(runs, options)
     :generate(options) => {

@@ -49,6 +49,27 @@ test "a trace shows every message, from a file or standard input" with scenarios
   })
 }
 
+test "a summary leaves out the paths, the faults and the time of the end" with scenarios {
+  heading = "twins (ana; 2027-01-11T09:00 to 2027-01-11T12:00)"
+  calendars = "Calendars\n  ana\n    2027-01-11T09:00 to 2027-01-11T12:00  twins"
+  (input, expected) = each(
+    ("", "Calendars\n\nAll quiet: no bookings"),
+    (
+      "{one_booking}\nat 1s crash desk",
+      "{heading}: committed\n\n{calendars}\n\nAll quiet: 1 committed",
+    ),
+    (
+      "{one_booking}\nstop 6ms",
+      "{heading}: undecided\n\n{calendars} (only held)\n\nStopped with work left: 1 undecided",
+    ),
+  )
+
+  with_tool(() => {
+    expect run_command("summary -", input: input)
+      == CommandResult { stdout: "{expected}\n\n{clean_audit}" }
+  })
+}
+
 test "input that can't be used exits with 2" with scenarios {
   with_tool(() => {
     expect run_command("trace x")
@@ -218,7 +239,8 @@ test "the audit and the exit code say just what the calendars lack, whatever cra
       clean_audit.replace("ok      {rule}", "LOST    {rule}: {missing.join(", ")}")
     }
 
-    for result in [reported, run_command("trace -", input: input)] {
+    for command in ["run", "summary", "trace"] {
+      result = run_command("{command} -", input: input)
       expect result.stdout.cut_text("\n\nAudit\n").1 == audit.strip_prefix("Audit\n")
       expect result.exit_code == u8(not missing.is_empty())
     }

@@ -130,13 +130,25 @@ pub fn Report.text(self, scenario: Scenario, run: Run) -> Text {
 
   if not @incidents.is_empty() { text += "Faults and merges\n{@incidents}\n" }
 
-  text += "Calendars\n"
+  text + @conclusion(scenario, run, " at {run.ended_at}ms")
+}
+
+// The report without its paths, its faults or the time at which the run ended.
+pub fn Report.summary(self, scenario: Scenario, run: Run) -> Text {
+  var text = ""
+  for story in @stories { text += "{story.heading(scenario, run.is_quiet)}\n" }
+  if not text.is_empty() { text += "\n" }
+  text + @conclusion(scenario, run, "")
+}
+
+fn Report.conclusion(self, scenario: Scenario, run: Run, when: Str) -> Text {
+  var text = "Calendars\n"
   for calendar in 0..scenario.calendars.count() {
     text += schedule(scenario, run.cluster, calendar)
   }
 
   ending = if run.is_quiet { "All quiet" } else { "Stopped with work left" }
-  text += "\n{ending} at {run.ended_at}ms: {totals(@statuses(run))}\n"
+  text += "\n{ending}{when}: {totals(@statuses(run))}\n"
   text + "\nAudit\n{wording.of_audit(scenario, run)}"
 }
 
