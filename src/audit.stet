@@ -25,13 +25,14 @@ data Merged { view: Int, record: Frozen<Record> }
 data History {
   finals: Map<Proposal, Final> = Map(),
   committed: List<Proposal> = [],
+  standing: List<Booking> = [],
   latest_merge: Merged? = none,
 }
 
 pub type Audit {
   calendars: List<History>,
   outcomes: Map<Proposal, Outcome> = Map(),
-  ended: Set<Int> = Set(),  // The bookings that were committed or refused.
+  ended: Set<Int> = Set(),  // The plans that were committed or refused.
   pub readonly violations: List<Violation> = [],
 }
 
@@ -47,9 +48,9 @@ pub fn Audit.observe(edit self, node: Address, event: Event) {
     }
     :decided(proposal, outcome) => @check_outcome(proposal, outcome)
     :refused(proposal) => {
-      is_taken = proposal.booking.calendars.any(calendar => @is_taken(calendar, proposal))
+      is_taken = proposal.plan.calendars.any(calendar => @is_taken(calendar, proposal))
       @confirm(:fair_refusal, proposal, is_taken)
-      @confirm(:all_or_none, proposal, @ended.add(proposal.booking.number))
+      @confirm(:all_or_none, proposal, @ended.add(proposal.plan.number))
     }
     :merged(view, _, record) => {
       :replica(calendar, _) = node else panic("only replicas merge")
@@ -100,15 +101,13 @@ pub fn Audit.losses(self, cluster: Cluster) -> List<Loss> {
 
     if has_majority(cluster, calendar) { continue }
     listing = Listing(cluster, calendar)
-    for at, proposal in history.committed {
+    for at, booking in history.standing {
       invariant every done in 0..calendar { @lists_losses(cluster, done, losses) }
-      invariant every done in history.committed[..at] {
-        listing.has(done.booking) or losses.has(Loss { booking: done.booking, calendar })
+      invariant every done in history.standing[..at] {
+        listing.has(done) or losses.has(Loss { booking: done, calendar })
       }
 
-      if not listing.has(proposal.booking) {
-        losses.push(Loss { booking: proposal.booking, calendar })
-      }
+      if not listing.has(booking) { losses.push(Loss { booking, calendar }) }
     }
   }
 
@@ -117,15 +116,14 @@ pub fn Audit.losses(self, cluster: Cluster) -> List<Loss> {
 
 spec fn Audit.is_lost(self, cluster: Cluster, loss: Loss) -> Bool {
   @calendars.get(loss.calendar) is some(history)
-    and (any proposal in history.committed { proposal.booking == loss.booking })
+    and history.standing.has(loss.booking)
     and not has_majority(cluster, loss.calendar)
     and not is_listed(cluster, loss.calendar, loss.booking)
 }
 
 spec fn Audit.lists_losses(self, cluster: Cluster, calendar: Calendar, losses: [Loss]) -> Bool {
-  has_majority(cluster, calendar) or every proposal in @calendars[calendar].committed {
-    is_listed(cluster, calendar, proposal.booking)
-      or losses.has(Loss { booking: proposal.booking, calendar })
+  has_majority(cluster, calendar) or every booking in @calendars[calendar].standing {
+    is_listed(cluster, calendar, booking) or losses.has(Loss { booking, calendar })
   }
 }
 
@@ -170,18 +168,20 @@ fn Audit.check_outcome(edit self, proposal: Proposal, outcome: Outcome) {
 
   @outcomes[proposal] = outcome
   if outcome is :abort { return }
-  @confirm(:all_or_none, proposal, @ended.add(proposal.booking.number))
-  for calendar in proposal.booking.calendars {
+  @confirm(:all_or_none, proposal, @ended.add(proposal.plan.number))
+  for calendar in proposal.plan.calendars {
     @confirm(:all_or_none, proposal, @calendars[calendar].finals.get(proposal)?.answer == :yes)
     @confirm(:no_overlap, proposal, not @is_taken(calendar, proposal))
-    @calendars[calendar].committed.push(proposal)
+    edit history = @calendars[calendar]
+    history.committed.push(proposal)
+    if proposal.plan.makes_in(calendar) is some(made) { history.standing.push(made) }
   }
 }
 
 fn Audit.is_taken(self, calendar: Calendar, proposal: Proposal) -> Bool {
-  wanted = proposal.booking.span
-  @calendars[calendar].committed.any(other => {
-    not (other.booking.span.end <= wanted.start or wanted.end <= other.booking.span.start)
+  wanted = proposal.plan.makes_in(calendar) else return false
+  @calendars[calendar].standing.any(other => {
+    not (other.span.end <= wanted.span.start or wanted.span.end <= other.span.start)
   })
 }
 

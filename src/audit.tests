@@ -1,6 +1,6 @@
 // Each test makes up a run that breaks a rule, to show that the audit would notice.
 import ./message { Step }
-import ./samples { proposal }
+import ./samples { booked, proposal }
 
 fn morning() -> Proposal { proposal(0, 9, 12, [0, 1]) }
 
@@ -9,7 +9,7 @@ fn said(answer: Answer, to: Proposal, calendar: Calendar) -> Event {
 }
 
 fn commits(committed: Proposal) -> List<Event> {
-  var events = committed.booking.calendars.map(calendar => said(:yes, committed, calendar))
+  var events = committed.plan.calendars.map(calendar => said(:yes, committed, calendar))
   events.push(:decided(committed, :commit))
   events
 }
@@ -119,7 +119,7 @@ fn is_lost_after(attempt: Int, steps: List<Step>) -> Bool {
     _ = cluster.step(:replica(0, 0), :receive(:client(0), :request(0, asked, step)))
   }
 
-  audit_of(commits(committed)).losses(cluster) == [Loss { booking: committed.booking, calendar: 0 }]
+  audit_of(commits(committed)).losses(cluster) == [Loss { booking: booked(0, 9, 12), calendar: 0 }]
 }
 
 test is_lost_after {

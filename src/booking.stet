@@ -1,4 +1,4 @@
-// What the nodes talk about: bookings, the attempts to place them, and how those attempts end.
+// What the nodes talk about: bookings, plans for them, attempts at those plans, and how they end.
 
 // Calendars are numbered from 0.
 pub type Calendar = Int
@@ -17,13 +17,48 @@ spec fn Span.includes(self, moment: Moment) -> Bool { @start <= moment < @end }
 
 pub data Booking { number: Int, span: Span, calendars: List<Calendar> }
 
-// One attempt to place a booking. Each attempt is a transaction of its own, and a client makes the
-// next one only when it knows that the last has aborted.
-pub data Proposal { booking: Booking, attempt: Int }
+// What a client is asked to do: make a booking, cancel one, or move one, which ends it and makes
+// another. Plans are numbered from 0, apart from bookings.
+pub type Plan {
+  pub readonly number: Int,
+  pub readonly ends: Booking?,
+  pub readonly makes: Booking?,
+  pub readonly calendars: List<Calendar>,
+}
+  // A plan is one transaction over all the calendars of both bookings.
+  claim @ends is not some(ended) or every calendar in ended.calendars { @calendars.has(calendar) }
+  claim @makes is not some(made) or every calendar in made.calendars { @calendars.has(calendar) }
+
+pub fn Plan.book(number: Int, booking: Booking) -> Plan {
+  Plan { number, ends: none, makes: booking, calendars: booking.calendars }
+}
+
+pub fn Plan.cancel(number: Int, booking: Booking) -> Plan {
+  Plan { number, ends: booking, makes: none, calendars: booking.calendars }
+}
+
+pub fn Plan.move(number: Int, from: Booking, to: Booking) -> Plan {
+  left = from.calendars.filter(calendar => not to.calendars.has(calendar))
+  Plan { number, ends: from, makes: to, calendars: to.calendars + left }
+}
+
+// The booking that it makes, unless that's only in other calendars.
+pub fn Plan.makes_in(self, calendar: Calendar) -> read Booking? {
+  if @makes is some(made) and made.calendars.has(calendar) { made } else { none }
+}
+
+// One attempt at a plan. Each attempt is a transaction of its own, and a client makes the next one
+// only when it knows that the last has aborted. Every message and record has one, so they share the
+// plan.
+pub data Proposal { plan: Frozen<Plan>, attempt: Int }
+
+pub fn Proposal.first(plan: Plan) -> Proposal { Proposal { plan: Frozen.of(plan), attempt: 1 } }
 
 // Whether the two can't both have the same nanny.
 pub fn Proposal.clashes_with(self, other: Proposal) -> Bool {
-  self != other and @booking.span.overlaps(other.booking.span)
+  self != other
+    and (@plan.makes, other.plan.makes) is (some(ours), some(theirs))
+    and ours.span.overlaps(theirs.span)
 }
 
 pub table Answer | text: Str {

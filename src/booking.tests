@@ -1,4 +1,4 @@
-import ./samples { hours, proposal }
+import ./samples { booked, hours, proposal }
 
 test "spans that only touch don't overlap" {
   expect not hours(9, 12).overlaps(hours(12, 15))
@@ -10,6 +10,10 @@ test "a proposal clashes with another attempt at its booking, but not with itsel
   first = proposal(0, 9, 12)
   expect not first.clashes_with(first)
   expect first.clashes_with(Proposal { ..first, attempt: 2 })
+}
+
+test "a move involves each calendar of either booking, once" {
+  expect Plan.move(1, booked(0, 9, 12, [0, 1]), booked(1, 10, 13, [2, 0])).calendars == [2, 0, 1]
 }
 
 test "one calendar can abort a proposal, but it takes all of them to commit it" {

@@ -1,9 +1,9 @@
-// The rules that a client follows: it coordinates each of its bookings, and tries again after a
+// The rules that a client follows: it coordinates each of its plans, and tries again after a
 // try later. It keeps nothing on disk.
 part safety/client_proofs
 
 import random
-import ./booking { Booking, Proposal }
+import ./booking { Plan, Proposal }
 import ./coordinator { Coordinator, Heard, changes_only }
 import ./message { Action, Address, Message, Outbox, Timer, adds_only }
 import ./quorum { GroupSize }
@@ -28,10 +28,10 @@ pub fn Client.new(replicas: GroupSize, jitter: random.Rng) -> Client { Client { 
 // had put to a second round.
 pub fn Client.restart(edit self) { @under_way.clear() }
 
-pub fn Client.book(edit self, booking: Booking, edit out: Outbox) {
-  claim @proposes(old self, Proposal { booking, attempt: 1 }, old out, out)
+pub fn Client.submit(edit self, plan: Plan, edit out: Outbox) {
+  claim @proposes(old self, Proposal.first(plan), old out, out)
 
-  @propose(Proposal { booking, attempt: 1 }, edit out)
+  @propose(Proposal.first(plan), edit out)
 }
 
 pub fn Client.receive(edit self, from: Address, message: Message, edit out: Outbox) {
@@ -134,7 +134,7 @@ spec fn Client.made_coordinator(
 pub spec fn may_end_attempt(before: Coordinator, after: Coordinator, action: Action) -> Bool {
   before.outcome is none and after.outcome == :abort and match action {
     :report(:refused(proposal)) => proposal == after.proposal and after.was_told_no()
-    :wake(_, :retry(next)) => next.booking == after.proposal.booking
+    :wake(_, :retry(next)) => next.plan == after.proposal.plan
       and next.attempt == after.proposal.attempt + 1
       and not after.was_told_no()
     else => false

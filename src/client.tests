@@ -7,7 +7,7 @@ fn shared_care() -> Proposal { proposal(0, 9, 12, [0, 1]) }
 
 fn waiting_client(replicas: GroupSize) -> Client {
   var client = Client(replicas, random.new(1)), out = Outbox()
-  client.book(shared_care().booking, edit out)
+  client.submit(shared_care().plan, edit out)
   client
 }
 

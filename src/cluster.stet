@@ -2,7 +2,7 @@
 part safety/cluster_proofs
 
 import random
-import ./booking { Booking, Calendar }
+import ./booking { Calendar, Plan }
 import ./client { Client }
 import ./safety/diary { Diary }
 import ./message { Address, Message, Outbox, Timer }
@@ -10,7 +10,7 @@ import ./quorum { GroupSize, majority }
 import ./record { Record }
 import ./replica { Replica }
 
-pub type Input = receive(from: Address, Message) | wake(Timer) | book(Booking)
+pub type Input = receive(from: Address, Message) | wake(Timer) | submit(Plan)
 
 pub type Cluster {
   pub readonly replicas: GroupSize,
@@ -45,12 +45,12 @@ pub fn Cluster.step(edit self, node: Address, input: Input) -> Outbox {
     :client(index) => match input {
       :receive(from, message) => @clients[index].receive(from, message, edit out)
       :wake(timer) => @clients[index].wake(timer, edit out)
-      :book(booking) => @clients[index].book(booking, edit out)
+      :submit(plan) => @clients[index].submit(plan, edit out)
     }
     :replica(calendar, index) => match input {
       :receive(from, message) => @calendars[calendar][index].receive(from, message, edit out)
       :wake(timer) => @calendars[calendar][index].wake(timer, edit out)
-      :book(_) => panic("only clients take bookings")
+      :submit(_) => panic("only clients take plans")
     }
   }
 

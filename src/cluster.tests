@@ -40,7 +40,7 @@ fn World.give(edit self, take next: Pending) {
 }
 
 fn World.book(edit self, client: Int, wanted: Proposal) {
-  @give(Pending { node: :client(client), input: :book(wanted.booking) })
+  @give(Pending { node: :client(client), input: :submit(wanted.plan) })
 }
 
 fn World.crash(edit self, node: Address) {
@@ -80,7 +80,7 @@ fn World.finish(edit self) {
 
 fn World.has_ended(self, number: Int) -> Bool {
   @events.any(event => {
-    event is :decided(ended, :commit) | :refused(ended) and ended.booking.number == number
+    event is :decided(ended, :commit) | :refused(ended) and ended.plan.number == number
   })
 }
 

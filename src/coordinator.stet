@@ -38,9 +38,9 @@ pub type Coordinator {
   // An outcome is never taken back.
   claim every method { old @outcome is none or @outcome == old @outcome }
 
-  // No calendar of the booking is left out.
-  claim @calendars.size == @proposal.booking.calendars.size
-  claim every i, progress in @calendars { progress.calendar == @proposal.booking.calendars[i] }
+  // No calendar of the plan is left out.
+  claim @calendars.size == @proposal.plan.calendars.size
+  claim every i, progress in @calendars { progress.calendar == @proposal.plan.calendars[i] }
 
   claim @outcome is not none or every progress in @calendars { progress.has_missed_nothing() }
 
@@ -53,8 +53,7 @@ pub fn Coordinator.start(
   claim result.is_new(role, replicas, proposal)
   claim adds_only(old out, out, action => result.may_do(action))
 
-  calendars =
-    proposal.booking.calendars.map(calendar => Progress { calendar, tally: Tally(replicas) })
+  calendars = proposal.plan.calendars.map(calendar => Progress { calendar, tally: Tally(replicas) })
   for progress in calendars { progress.send(proposal, :propose, edit out) }
   out.push(:wake(1, :replies_overdue(proposal)))
   Coordinator { role, proposal, calendars }
@@ -80,7 +79,7 @@ pub fn Coordinator.receive(
   claim adds_only(old out, out, action => @may_do(action))
 
   edit progress = @calendars.first_where(other => other.calendar == calendar)
-    else panic("only the booking's calendars were asked")
+    else panic("only the plan's calendars were asked")
   if view > progress.tally.view { progress.settling = none }
   progress.tally.add(replica, view, entry)
 

@@ -17,14 +17,15 @@ pub fn Listing.new(cluster: Cluster, calendar: Calendar) -> Listing {
       invariant listing.covers(cluster, calendar, index)
       invariant every done, known in record.entries {
         if not _rest.has(done) and (known.is_booked() or known.is_held()) {
-          listing.has(done.booking)
+          done.plan.makes_in(calendar) is not some(made) or listing.has(made)
         }
       }
 
+      booking = proposal.plan.makes_in(calendar) else continue
       if entry.is_booked() {
-        listing.booked.add(proposal.booking)
+        listing.booked.add(booking)
       } else if entry.is_held() {
-        listing.held.add(proposal.booking)
+        listing.held.add(booking)
       }
     }
   }
@@ -38,7 +39,7 @@ pub fn Listing.has(self, booking: Booking) -> Bool { @booked.has(booking) or @he
 pub spec fn is_listed(cluster: Cluster, calendar: Calendar, booking: Booking) -> Bool {
   any index in 0..cluster.replicas {
     cluster.record_of(calendar, index) is some(record) and any proposal, entry in record.entries {
-      proposal.booking == booking and (entry.is_booked() or entry.is_held())
+      proposal.plan.makes_in(calendar) == booking and (entry.is_booked() or entry.is_held())
     }
   }
 }
@@ -48,7 +49,9 @@ spec fn Listing.covers(self, cluster: Cluster, calendar: Calendar, replicas: Int
   every index in 0..replicas {
     cluster.record_of(calendar, index) is not some(record)
       or every proposal, entry in record.entries {
-        if entry.is_booked() or entry.is_held() { @has(proposal.booking) }
+        if entry.is_booked() or entry.is_held() {
+          proposal.plan.makes_in(calendar) is not some(made) or @has(made)
+        }
       }
   }
 }

@@ -1,5 +1,5 @@
 // Tells a run as each booking's path to its outcome, and what the calendars hold at the end.
-import ./booking { Booking, Calendar }
+import ./booking { Booking, Calendar, Plan }
 import ./cluster { Cluster }
 import ./listing { Listing }
 import ./message { Address, Event }
@@ -17,10 +17,10 @@ pub table Status | text: Str {
   undecided      | "undecided"
 }
 
-// One booking's path so far.
+// One plan's path so far.
 data Story {
-  booking: Booking,
-  is_orphan: Bool = false,  // Its client crashed before it knew how the booking ended.
+  plan: Plan,
+  is_orphan: Bool = false,  // Its client crashed before it knew how the plan ended.
   ending: Status? = none,
   attempts: Int = 0,
   last_aborted: Int = 0,
@@ -33,13 +33,13 @@ type Milestone = took_over(attempt: Int) | answered(attempt: Int, Calendar) | de
 
 pub type Report {
   stories: List<Story>,
-  awaited: List<Set<Int>>,  // For each client, the bookings whose end it has yet to learn.
+  awaited: List<Set<Int>>,  // For each client, the plans whose end it has yet to learn.
   incidents: Text = "",
 }
 
 fn Report.new(scenario: Scenario) -> Report {
   stories = scenario.script.filter_map(((_, incident)) => {
-    if incident is :book(_, booking) { Story { booking } } else { none }
+    if incident is :submit(_, plan) { Story { plan } } else { none }
   })
 
   Report { stories, awaited: List.filled(scenario.clients.count(), Set<Int>()) }
@@ -48,9 +48,9 @@ fn Report.new(scenario: Scenario) -> Report {
 fn Report.add(edit self, scenario: Scenario, at: Int, happening: Happening) {
   match happening {
     :delivered(_, _, _) | :dropped(_, _, _) => {}
-    :incident(:book(client, booking)) => _ = @awaited[client].add(booking.number)
-    :skipped(:book(client, booking)) => {
-      edit story = @stories[booking.number]
+    :incident(:submit(client, plan)) => _ = @awaited[client].add(plan.number)
+    :skipped(:submit(client, plan)) => {
+      edit story = @stories[plan.number]
       story.ending = :not_taken
       story.lines += timed_line(at, "{scenario.clients.name(client)} is down")
     }
@@ -76,7 +76,7 @@ fn Report.add_client_crash(edit self, client: Int, line: Str) {
 fn Report.add_merge(edit self, at: Int, calendar: Str, view: Int, record: Record) {
   for proposal, entry in record.entries {
     if entry.ending is not :open { continue }
-    @stories[proposal.booking.number].lines += timed_line(
+    @stories[proposal.plan.number].lines += timed_line(
       at,
       "{calendar}'s merge for view {view} settles attempt {proposal.attempt} on {entry.answer.text}",
     )
@@ -85,7 +85,7 @@ fn Report.add_merge(edit self, at: Int, calendar: Str, view: Int, record: Record
 
 fn Report.add_event(edit self, scenario: Scenario, at: Int, node: Address, event: Event) {
   proposal = event.proposal() else panic("only a merge has no proposal")
-  edit story = @stories[proposal.booking.number]
+  edit story = @stories[proposal.plan.number]
   if node is :client(_) or story.is_news(event) {
     story.lines += timed_line(at, wording.of_event(scenario, node, event))
   }
@@ -99,7 +99,7 @@ fn Report.add_event(edit self, scenario: Scenario, at: Int, node: Address, event
   }
 
   if node is :client(client) and event is :decided(_, :commit) | :refused(_) {
-    @awaited[client].swap_remove(proposal.booking.number)
+    @awaited[client].swap_remove(proposal.plan.number)
   }
 }
 
@@ -163,8 +163,14 @@ pub fn totals(statuses: [Status]) -> Text {
 fn Story.heading(self, scenario: Scenario, is_quiet: Bool) -> Text {
   status = @status(is_quiet)
   unheard = if status is :committed and @is_orphan { ", but its client never heard" } else { "" }
-  names = @booking.calendars.map(calendar => scenario.calendars.name(calendar)).join(", ")
-  "{scenario.bookings.name(@booking.number)} ({names}; {times(@booking)}): {status.text}{unheard}"
+  "{title(scenario, @plan)}: {status.text}{unheard}"
+}
+
+fn title(scenario: Scenario, plan: Plan) -> Text {
+  name = wording.of_plan(scenario, plan)
+  made = plan.makes else return name
+  nannies = made.calendars.map(calendar => scenario.calendars.name(calendar)).join(", ")
+  "{name} ({nannies}; {times(made)})"
 }
 
 fn times(booking: Booking) -> Text {

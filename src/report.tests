@@ -50,7 +50,7 @@ test "an empty scenario has an empty report" {
 test "a broken rule is reported with the proposal that broke it" {
   scenario = parse(setting)
   (report, run) = follow(scenario)
-  proposal = Proposal { booking: report.stories[0].booking, attempt: 2 }
+  proposal = Proposal { plan: Frozen.of(report.stories[0].plan), attempt: 2 }
   broken = Run { ..run, violations: [Violation { rule: :final_stays, proposal }] }
   expect report.text(scenario, broken)
     .contains("  BROKEN  No answer that was final is reversed: twins#2\n")
@@ -67,7 +67,7 @@ test "BROKEN takes the place of LOST, but only on its own line" {
   scenario = parse("replicas 1\n{setting}\nat 1s crash ana/1")
   (report, run) = follow(scenario)
   rule = each(Rule.all)
-  proposal = Proposal { booking: report.stories[0].booking, attempt: 1 }
+  proposal = Proposal { plan: Frozen.of(report.stories[0].plan), attempt: 1 }
   text = report.text(scenario, Run { ..run, violations: [Violation { rule, proposal }] })
   expect text.contains("  BROKEN  {rule.text}: twins#1\n")
   expect text.contains("  LOST    ") == (rule != :all_or_none)

@@ -21,10 +21,10 @@ pub proof fn no_nanny_is_double_booked(
 ) {
   require cluster.diary.is_genuine
   require has_ended(cluster, first, :commit), has_ended(cluster, second, :commit)
-  require first.booking.calendars.has(nanny), second.booking.calendars.has(nanny)
+  require first.plan.calendars.has(nanny), second.plan.calendars.has(nanny)
 
   // Two attempts at one booking overlap too, so no booking commits twice.
-  claim first == second or not first.booking.span.overlaps(second.booking.span)
+  claim not first.clashes_with(second)
 
   prove every past: Past {
     if cluster.has_past(past) { not first.clashes_with(second) }
@@ -50,7 +50,7 @@ pub proof fn no_commit_is_also_an_abort(cluster: Cluster, proposal: Proposal) {
 
 pub proof fn every_calendar_keeps_a_commit(cluster: Cluster, nanny: Size, proposal: Proposal) {
   require cluster.diary.is_genuine, has_ended(cluster, proposal, :commit)
-  require proposal.booking.calendars.has(nanny), nanny < cluster.calendars.size
+  require proposal.plan.calendars.has(nanny), nanny < cluster.calendars.size
   claim is_remembered(cluster, nanny, proposal, :yes)
 
   prove every past: Past {
@@ -112,7 +112,7 @@ pub proof fn only_taken_time_is_refused(cluster: Cluster, proposal: Proposal) {
   prove every past: Past {
     if cluster.has_past(past) { is_taken(cluster, proposal) }
   } by {
-    prove every nanny in proposal.booking.calendars {
+    prove every nanny in proposal.plan.calendars {
       if past.has_final(nanny, proposal, :no) { is_taken(cluster, proposal) }
     } by {
       prove every view: Number {
@@ -123,7 +123,7 @@ pub proof fn only_taken_time_is_refused(cluster: Cluster, proposal: Proposal) {
 
       prove every rival: Proposal {
         if past.of(nanny).outcomes.get(rival) == :commit {
-          has_ended(cluster, rival, :commit) and rival.booking.calendars.has(nanny)
+          has_ended(cluster, rival, :commit) and rival.plan.calendars.has(nanny)
         }
       }
     }
@@ -191,9 +191,8 @@ pub spec fn remembers(replica: Replica, proposal: Proposal, answer: Answer) -> B
 pub spec fn is_taken(cluster: Cluster, proposal: Proposal) -> Bool {
   any rival: Proposal {
     has_ended(cluster, rival, :commit)
-      and rival != proposal
-      and rival.booking.span.overlaps(proposal.booking.span)
-      and any nanny in proposal.booking.calendars { rival.booking.calendars.has(nanny) }
+      and rival.clashes_with(proposal)
+      and any nanny in proposal.plan.calendars { rival.plan.calendars.has(nanny) }
   }
 }
 

@@ -1,14 +1,18 @@
 // Sample values that several modules' tests share.
-import ./booking { Booking, Calendar, Proposal, Span }
+import ./booking { Booking, Calendar, Plan, Proposal, Span }
 import ./scenario { Scenario }
 
 pub fn hours(start: Int, end: Int) -> Span {
   Span { start: Moment.epoch() + 1h * start, end: Moment.epoch() + 1h * end }
 }
 
+pub fn booked(number: Int, start: Int, end: Int, calendars: List<Calendar> = [0]) -> Booking {
+  Booking { number, span: hours(start, end), calendars }
+}
+
 // The first attempt at a booking from one hour to another.
 pub fn proposal(number: Int, start: Int, end: Int, calendars: List<Calendar> = [0]) -> Proposal {
-  Proposal { booking: Booking { number, span: hours(start, end), calendars }, attempt: 1 }
+  Proposal.first(Plan.book(number, booked(number, start, end, calendars)))
 }
 
 // No scenario that can be read breaks a rule. This one does, by giving two bookings one number, so
@@ -20,6 +24,6 @@ pub fn broken_scenario() -> Scenario {
     at 0s book twins by desk from 2027-01-11T09:00 to 2027-01-11T12:00 with ana
     """)
 
-  broken.script.push((1000, :book(0, proposal(0, 9, 12).booking)))
+  broken.script.push((1000, :submit(0, proposal(0, 9, 12).plan)))
   broken
 }

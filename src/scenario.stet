@@ -1,7 +1,7 @@
 // Reads a scenario: the nodes, how the network behaves, and what happens when. README.md gives the
 // format.
 import time
-import ./booking { Booking, Calendar, Span }
+import ./booking { Booking, Calendar, Plan, Span }
 import ./message { Address }
 import ./millis { Millis }
 import ./quorum { GroupSize }
@@ -17,7 +17,7 @@ pub data Network {
 } where min_delay <= max_delay
 
 pub type Incident =
-  | book(client: Int, Booking)
+  | submit(client: Int, Plan)
   | crash(Address, only_if_spare: Bool)
   | restart(Address)
   | cut(Address, Address)
@@ -103,11 +103,9 @@ fn Scenario.parse_incident(edit self, words: [Str]) -> Incident {
         fail Problem { text: "a calendar is named twice" }
       }
 
-      :book(@clients.find("client", client), Booking {
-        number: @bookings.add(name),
-        span,
-        calendars,
-      })
+      taker = @clients.find("client", client)
+      booking = Booking { number: @bookings.add(name), span, calendars }
+      :submit(taker, Plan.book(booking.number, booking))
     }
     ["book", ..] =>
       fail expected("book NAME by CLIENT from START to END with CALENDAR...", words.join(" "))

@@ -1,4 +1,4 @@
-import ./samples { hours }
+import ./samples { booked }
 
 const every_line = """
   replicas 5  # A comment.
@@ -25,7 +25,7 @@ test "reads every kind of line" {
   expect scenario.network == Network { min_delay: 2, max_delay: 4, lost: 1, repeated: 2, late: 3 }
   expect scenario.name_of(:replica(1, 4)) == "ben/5"
   expect scenario.script == [
-    (5, :book(0, Booking { number: 0, span: hours(22, 30), calendars: [1, 0] })),
+    (5, :submit(0, Plan.book(0, booked(0, 22, 30, [1, 0])))),
     (0, :crash(:replica(1, 4), true)),
     (1500, :crash(:client(0), false)),
     (2000, :restart(:client(0))),

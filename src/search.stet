@@ -33,9 +33,7 @@ pub fn search(shape: Shape, first_seed: u64, runs: u32) -> Findings {
 fn Findings.add_run(edit self, seed: u64, played: Scenario) {
   var committed = Set<Int>()
   run = play(played, (_, happening) => {
-    if happening is :event(_, :decided(proposal, :commit)) {
-      committed.add(proposal.booking.number)
-    }
+    if happening is :event(_, :decided(proposal, :commit)) { committed.add(proposal.plan.number) }
 
     @count(happening)
   })

@@ -1,5 +1,5 @@
 import ./audit { Loss, Violation }
-import ./samples { broken_scenario, proposal }
+import ./samples { booked, broken_scenario, proposal }
 
 fn shape() -> Shape {
   Shape { replicas: 3, calendars: 3, clients: 3, bookings: 12 }
@@ -27,7 +27,7 @@ test "a run goes wrong by breaking a rule, by losing a booking or by staying bus
   violation = Violation { rule: :final_stays, proposal: proposal(0, 9, 12) }
   expect failure_of(Run { ..run, violations: [violation] })
     == "BROKEN: No answer that was final is reversed"
-  loss = Loss { booking: violation.proposal.booking, calendar: 0 }
+  loss = Loss { booking: booked(0, 9, 12), calendar: 0 }
   expect failure_of(Run { ..run, losses: [loss] }) == "LOST: {Rule.all_or_none.text}"
 }
 

@@ -139,7 +139,7 @@ fn Simulator.do_job(edit self, take job: Job, watch: fn(Happening)) {
 
 fn Simulator.is_possible(self, incident: Incident) -> Bool {
   match incident {
-    :book(client, _) => @cluster.is_up(:client(client))
+    :submit(client, _) => @cluster.is_up(:client(client))
     :crash(node, only_if_spare) =>
       @cluster.is_up(node) and (not only_if_spare or @cluster.can_spare(node))
     :restart(node) => not @cluster.is_up(node)
@@ -150,7 +150,7 @@ fn Simulator.is_possible(self, incident: Incident) -> Bool {
 
 fn Simulator.stage(edit self, incident: Incident, watch: fn(Happening)) {
   match incident {
-    :book(client, booking) => @give(:client(client), :book(booking), watch)
+    :submit(client, plan) => @give(:client(client), :submit(plan), watch)
     :crash(node, _) => {
       @cluster.crash(node)
       @crashes.increment(node)

@@ -223,12 +223,12 @@ test "no attempt is started twice, and none before the last has aborted" (seed: 
   var attempts = Map<Int, Int>(), aborted = Set<(Int, Int)>()
   _ = play(parse(generate.scenario_text(shape, seed)), (_, happening) => match happening {
     :event(_, :proposed(started)) => {
-      number = started.booking.number
+      number = started.plan.number
       attempts.increment(number)
       expect started.attempt == attempts[number]
       expect started.attempt == 1 or aborted.has((number, started.attempt - 1))
     }
-    :event(_, :decided(ended, :abort)) => _ = aborted.add((ended.booking.number, ended.attempt))
+    :event(_, :decided(ended, :abort)) => _ = aborted.add((ended.plan.number, ended.attempt))
     else => {}
   })
 }

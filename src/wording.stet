@@ -1,6 +1,6 @@
 // Puts what happens in a run into words.
 import ./audit { Loss, Rule }
-import ./booking { Answer, Proposal }
+import ./booking { Answer, Plan, Proposal }
 import ./message { Address, Event, Message, Route, Step }
 import ./record { Entry }
 import ./scenario { Incident, Scenario }
@@ -24,8 +24,7 @@ pub fn of_happening(scenario: Scenario, happening: Happening) -> Text {
 
 fn of_incident(scenario: Scenario, incident: Incident) -> Text {
   match incident {
-    :book(client, booking) =>
-      "{scenario.clients.name(client)} takes {scenario.bookings.name(booking.number)}"
+    :submit(client, plan) => "{scenario.clients.name(client)} takes {of_plan(scenario, plan)}"
     :crash(node, _) => "{scenario.name_of(node)} crashes"
     :restart(node) => "{scenario.name_of(node)} restarts"
     :cut(a, b) => "{scenario.name_of(a)} is cut off from {scenario.name_of(b)}"
@@ -61,8 +60,15 @@ fn of_route(route: Route, view: Int) -> Text {
 
 fn of_votes(votes: [Answer?]) -> Text { votes.map(vote => vote?.text else "-").join(", ") }
 
+// A plan goes by the name of the booking that it makes, if there is one.
+pub fn of_plan(scenario: Scenario, plan: Plan) -> Text {
+  if plan.makes is some(made) { return scenario.bookings.name(made.number) }
+  ended = plan.ends else panic("a plan makes a booking or ends one")
+  "cancel {scenario.bookings.name(ended.number)}"
+}
+
 fn of_proposal(scenario: Scenario, proposal: Proposal) -> Text {
-  "{scenario.bookings.name(proposal.booking.number)}#{proposal.attempt}"
+  "{of_plan(scenario, proposal.plan)}#{proposal.attempt}"
 }
 
 fn of_message(scenario: Scenario, from: Address, to: Address, message: Message) -> Text {

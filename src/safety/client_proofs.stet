@@ -78,13 +78,13 @@ pub proof fn carrying_on_fits(
           proposal,
           out,
           past,
-          next.add_picks(past, proposal.booking.calendars.size),
+          next.add_picks(past, proposal.plan.calendars.size),
           owners,
           index,
         )
       }
     } by {
-      now = next.add_picks(past, proposal.booking.calendars.size)
+      now = next.add_picks(past, proposal.plan.calendars.size)
       client_step_fits(coordinator, next, heard, past)
       prove every other, kept in before.under_way {
         other == proposal or (kept.fits(now) and kept.knows_picks(now))

@@ -163,7 +163,7 @@ pub proof fn coordinator_action_is_allowed(
     progress => progress.may_do(action, proposal, coordinator.outcome)
   ) is some(progress) {
     history = past.of(progress.calendar)
-    prove progress.fits(past, proposal) and proposal.booking.calendars.has(progress.calendar)
+    prove progress.fits(past, proposal) and proposal.plan.calendars.has(progress.calendar)
     if action is :report(:answered(_, _, _, answer, _)) {
       quorum_is_final(progress, history, proposal, answer)
     } else {
@@ -195,7 +195,7 @@ pub spec fn Coordinator.knows_picks(self, past: Past) -> Bool {
 }
 
 pub spec fn names_each_calendar_once(proposal: Proposal) -> Bool {
-  calendars = proposal.booking.calendars
+  calendars = proposal.plan.calendars
   every i in 0..calendars.size {
     every j in 0..i { calendars[i] != calendars[j] }
   }
@@ -300,7 +300,7 @@ proof fn picks_are_apart(coordinator: Coordinator, past: Past, count: Int) {
 
 pub proof fn client_step_fits(before: Coordinator, after: Coordinator, heard: Heard?, past: Past) {
   spec proposal = before.proposal
-  spec now = after.add_picks(past, proposal.booking.calendars.size)
+  spec now = after.add_picks(past, proposal.plan.calendars.size)
 
   require past.is_lawful(),
     before.fits(past),

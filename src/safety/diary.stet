@@ -1,6 +1,6 @@
 // What the nodes have been given and have done, for claims about a whole run. It's never worked
 // out.
-import ../booking { Booking, Outcome, Proposal }
+import ../booking { Outcome, Plan, Proposal }
 import ../client { Owners }
 import ../cluster { Input }
 import ../coordinator { names_each_calendar_once }
@@ -34,7 +34,7 @@ pub spec fn Diary.may_give(self, node: Address, input: Input) -> Bool {
 
 pub spec fn started_by(input: Input) -> Proposal? {
   match input {
-    :book(booking) => Proposal { booking, attempt: 1 }
+    :submit(plan) => Proposal.first(plan)
     :wake(:retry(proposal)) => proposal
     :wake(_) | :receive(_, _) => none
   }
@@ -67,11 +67,11 @@ pub spec fn Diary.has_outcome(self, proposal: Proposal, outcome: Outcome) -> Boo
   }
 }
 
-// The assumption rules out no real run: a new booking may be given, and so may all that's been
+// The assumption rules out no real run: a new plan may be given, and so may all that's been
 // sent.
-pub proof fn real_inputs_are_genuine(diary: Diary, node: Address, out: Outbox, booking: Booking) {
-  spec first = Proposal { booking, attempt: 1 }
-  claim if names_each_calendar_once(first) { Diary.new().may_give(node, :book(booking)) }
+pub proof fn real_inputs_are_genuine(diary: Diary, node: Address, out: Outbox, plan: Plan) {
+  spec first = Proposal.first(plan)
+  claim if names_each_calendar_once(first) { Diary.new().may_give(node, :submit(plan)) }
   claim every action in out {
     action is not :send(to, message)
       or diary.with_deeds(node, out).may_give(to, :receive(node, message))

@@ -30,15 +30,15 @@ pub spec fn Past.has_final(self, calendar: Number, proposal: Proposal, answer: A
 // Whether the calendars' final answers give the outcome, whether or not anyone knows it yet.
 pub spec fn Past.has_outcome(self, proposal: Proposal, outcome: Outcome) -> Bool {
   match outcome {
-    :commit => every calendar in proposal.booking.calendars { @has_final(calendar, proposal, :yes) }
-    :abort => any calendar in proposal.booking.calendars {
+    :commit => every calendar in proposal.plan.calendars { @has_final(calendar, proposal, :yes) }
+    :abort => any calendar in proposal.plan.calendars {
       @has_final(calendar, proposal, :no) or @has_final(calendar, proposal, :later)
     }
   }
 }
 
 pub spec fn Past.may_tell(self, calendar: Number, proposal: Proposal, outcome: Outcome) -> Bool {
-  proposal.booking.calendars.has(calendar) and @has_outcome(proposal, outcome)
+  proposal.plan.calendars.has(calendar) and @has_outcome(proposal, outcome)
 }
 
 pub spec fn Past.is_lawful(self) -> Bool {
@@ -108,7 +108,7 @@ pub spec fn Past.allows_event(self, node: Address, event: Event) -> Bool {
     :proposed(_) | :took_over(_) => true
     :answered(proposal, calendar, view, answer, _) => @of(calendar).is_final(view, proposal, answer)
     :decided(proposal, outcome) => @has_outcome(proposal, outcome)
-    :refused(proposal) => any calendar in proposal.booking.calendars {
+    :refused(proposal) => any calendar in proposal.plan.calendars {
       @has_final(calendar, proposal, :no)
     }
     :merged(view, _, record) =>
@@ -198,7 +198,7 @@ pub proof fn has_one_outcome(past: Past, proposal: Proposal) {
   require past.is_lawful()
   claim not (past.has_outcome(proposal, :commit) and past.has_outcome(proposal, :abort))
 
-  prove every calendar in proposal.booking.calendars {
+  prove every calendar in proposal.plan.calendars {
     not (past.has_final(calendar, proposal, :yes)
       and (past.has_final(calendar, proposal, :no) or past.has_final(calendar, proposal, :later)))
   } by {
