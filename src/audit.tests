@@ -55,7 +55,7 @@ test "a hold that's left when all is quiet is noticed" {
 
 test "a final answer that changes, or that a merge loses, is noticed" {
   yes = said(:yes, morning(), 0)
-  empty_merge: Event = :merged(1, [0, 1], Frozen.of(Record()))
+  empty_merge: Event = :merged(1, [0, 1], Frozen.of(Record(0)))
   expect audit_of([yes, said(:later, morning(), 0)]).broken() == [:final_stays]
   expect audit_of([yes, empty_merge]).broken() == [:final_stays]
   expect audit_of([empty_merge, yes]).broken() == [:final_stays]
@@ -71,7 +71,7 @@ test "a booking that's both committed and refused is noticed" {
 }
 
 fn merge_with(view: Int, answer: Answer) -> Event {
-  var record = Record()
+  var record = Record(0)
   record.vote(morning())
   record.settle(morning(), answer)
   :merged(view, [0, 1], Frozen.of(record))

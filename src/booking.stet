@@ -47,6 +47,11 @@ pub fn Plan.makes_in(self, calendar: Calendar) -> read Booking? {
   if @makes is some(made) and made.calendars.has(calendar) { made } else { none }
 }
 
+// The booking that it ends, unless that's only in other calendars.
+pub fn Plan.ends_in(self, calendar: Calendar) -> read Booking? {
+  if @ends is some(ended) and ended.calendars.has(calendar) { ended } else { none }
+}
+
 // One attempt at a plan. Each attempt is a transaction of its own, and a client makes the next one
 // only when it knows that the last has aborted. Every message and record has one, so they share the
 // plan.
@@ -54,11 +59,50 @@ pub data Proposal { plan: Frozen<Plan>, attempt: Int }
 
 pub fn Proposal.first(plan: Plan) -> Proposal { Proposal { plan: Frozen.of(plan), attempt: 1 } }
 
-// Whether the two can't both have the same nanny.
-pub fn Proposal.clashes_with(self, other: Proposal) -> Bool {
-  self != other
-    and (@plan.makes, other.plan.makes) is (some(ours), some(theirs))
-    and ours.span.overlaps(theirs.span)
+// Whether only one of the two may ever commit, as they make the same booking or end the same one.
+pub fn Plan.excludes(self, other: Plan) -> Bool {
+  (@makes is not none and @makes == other.makes) or (@ends is not none and @ends == other.ends)
+}
+
+// Whether the calendar can't say yes to both, unless a change lifts the clash. A move may overlap
+// the booking that it replaces.
+pub fn Proposal.clashes_with(self, other: Proposal, calendar: Calendar) -> Bool {
+  overlaps = @plan.wants_time_of(other.plan.makes, calendar)
+    and @plan.ends != other.plan.makes
+    and other.plan.ends != @plan.makes
+  (overlaps or @plan.excludes(other.plan)) and self != other
+}
+
+// Whether this plan's commit does away with a clash, by ending one of the two bookings.
+pub spec fn Plan.lifts(self, first: Plan, second: Plan) -> Bool {
+  @ends is not none
+    and (@ends == first.makes or @ends == second.makes)
+    and not first.excludes(second)
+}
+
+// Whether the two may both have a yes, given the bookings that are known to have ended.
+pub fn is_lifted(first: Plan, second: Plan, ended: Set<Booking>) -> Bool {
+  not first.excludes(second)
+    and ((first.makes is some(a) and ended.has(a)) or (second.makes is some(b) and ended.has(b)))
+}
+
+// Whether the other's fate can matter to the calendar's answer to this plan. It does if it makes
+// or ends a booking that's in this one's way, or the booking that this one ends.
+pub fn Plan.depends_on(self, other: Plan, calendar: Calendar) -> Bool {
+  @is_concerned_with(other.makes, calendar) or @is_concerned_with(other.ends, calendar)
+}
+
+fn Plan.is_concerned_with(self, booking: Booking?, calendar: Calendar) -> Bool {
+  booking is not none
+    and (@wants_time_of(booking, calendar) or booking == @ends or booking == @makes)
+}
+
+pub fn Plan.wants_time_of(self, booking: Booking?, calendar: Calendar) -> Bool {
+  @makes is some(made)
+    and booking is some(other)
+    and made.span.overlaps(other.span)
+    and made.calendars.has(calendar)
+    and other.calendars.has(calendar)
 }
 
 pub table Answer | text: Str {

@@ -4,17 +4,19 @@
 // keeps every answer that could have been. It doesn't depend on the order of records or proposals.
 part safety/merge_proofs
 
-import ./booking { Answer, Outcome, Proposal }
+import ./booking { Answer, Booking, Calendar, Outcome, Proposal, is_lifted }
 import ./quorum { GroupSize, fast_quorum, majority, witnesses }
 import ./record { Entry, Record }
 
 // A replica's record, and the last view in which it answered anyone.
 pub data Offer { replica: Int, view: Int, record: Record }
 
-pub fn merge(replicas: GroupSize, offers: [Offer]) -> Record {
-  require offers.size == majority(replicas)
+pub fn merge(replicas: GroupSize, calendar: Calendar, offers: [Offer]) -> Record {
+  require offers.size == majority(replicas), are_for(calendar, offers)
   proved require are_from_different_replicas(offers)
   spec latest = in_latest_view(offers)
+
+  claim result.calendar == calendar
 
   // Every proposal is kept and settled, and none is made up.
   claim every offer in latest {
@@ -36,7 +38,7 @@ pub fn merge(replicas: GroupSize, offers: [Offer]) -> Record {
 
   // An answer that could have had a fast quorum stays, except a yes whose time is another's.
   claim every proposal, entry in result.entries {
-    keeps_witnessed(replicas, latest, proposal, entry)
+    keeps_witnessed(replicas, calendar, latest, proposal, entry)
   }
 
   // A yes or a no is never made up. It was settled, or could have had a fast quorum.
@@ -62,10 +64,11 @@ pub fn merge(replicas: GroupSize, offers: [Offer]) -> Record {
     }
   }
 
-  // A merge never gives out the same time twice. It could only pass on a clash that was settled.
+  // A merge never gives out the same time twice, unless a change freed it. It could only pass on a
+  // clash that was settled.
   claim every first, a in result.entries {
     every second, b in result.entries {
-      if first.clashes_with(second) and a.is_held() and b.is_held() {
+      if is_live_clash(calendar, latest, first, second) and a.is_held() and b.is_held() {
         is_settled_yes(latest, first) and is_settled_yes(latest, second)
       }
     }
@@ -74,33 +77,43 @@ pub fn merge(replicas: GroupSize, offers: [Offer]) -> Record {
   current = in_latest_view(offers)
   var entries = Map<Proposal, Entry>()
   for offer in current {
-    invariant every known, entry in entries { is_merged(replicas, current, known, entry) }
+    invariant every known, entry in entries { is_merged(replicas, calendar, current, known, entry) }
 
     for proposal, _ in offer.record.entries {
       if not entries.has(proposal) {
-        entries[proposal] = merged_entry(replicas, current, proposal)
+        entries[proposal] = merged_entry(replicas, calendar, current, proposal)
       }
     }
   }
 
   prove every first, a in entries {
     every second, b in entries {
-      if first.clashes_with(second) and a.is_held() and b.is_held() {
+      if is_live_clash(calendar, current, first, second) and a.is_held() and b.is_held() {
         is_settled_yes(current, first) and is_settled_yes(current, second)
       }
     }
   } by {
-    only_settled_holds_clash(replicas, current, first, a, second, b)
+    only_settled_holds_clash(replicas, calendar, current, first, a, second, b)
   }
 
-  Record.of_settled(entries)
+  Record.of_settled(calendar, entries)
 }
 
-pub spec fn is_merge(replicas: GroupSize, offers: [Offer], record: Record) -> Bool {
+pub spec fn is_merge(
+  replicas: GroupSize,
+  calendar: Calendar,
+  offers: [Offer],
+  record: Record,
+) -> Bool {
   offers.size == majority(replicas)
     and are_from_different_replicas(offers)
-    and merge(replicas, offers) returns _
-    and identical(merge(replicas, offers), record)
+    and are_for(calendar, offers)
+    and merge(replicas, calendar, offers) returns _
+    and identical(merge(replicas, calendar, offers), record)
+}
+
+fn are_for(calendar: Calendar, offers: [Offer]) -> Bool {
+  offers.all(offer => offer.record.calendar == calendar)
 }
 
 pub spec fn are_from_different_replicas(offers: [Offer]) -> Bool {
@@ -111,6 +124,7 @@ pub spec fn are_from_different_replicas(offers: [Offer]) -> Bool {
 
 spec fn keeps_witnessed(
   replicas: GroupSize,
+  calendar: Calendar,
   offers: [Offer],
   proposal: Proposal,
   entry: Entry,
@@ -118,7 +132,7 @@ spec fn keeps_witnessed(
   every answer: Answer {
     if (every offer in offers { not offer.has_settled(proposal) })
         and offers.count(offer => offer.gave(proposal, answer)) >= witnesses(replicas)
-        and not (answer == :yes and has_settled_rival(offers, proposal)) {
+        and not (answer == :yes and has_settled_rival(calendar, offers, proposal)) {
       entry.answer == answer
     }
   }
@@ -146,13 +160,19 @@ fn in_latest_view(offers: [Offer]) -> List<Offer> {
   offers.filter(offer => offers.all(other => other.view <= offer.view))
 }
 
-fn merged_entry(replicas: GroupSize, offers: [Offer], proposal: Proposal) -> Entry {
+fn merged_entry(
+  replicas: GroupSize,
+  calendar: Calendar,
+  offers: [Offer],
+  proposal: Proposal,
+) -> Entry {
   require offers.size <= majority(replicas)
-  claim keeps_witnessed(replicas, offers, proposal, result)
+  claim keeps_witnessed(replicas, calendar, offers, proposal, result)
   claim is_grounded(replicas, offers, proposal, result)
 
   Entry {
-    answer: settled_answer(offers, proposal) else answer_from_votes(replicas, offers, proposal),
+    answer: settled_answer(offers, proposal)
+      else answer_from_votes(replicas, calendar, offers, proposal),
     is_settled: true,
     ending: if is_known(offers, proposal, :abort) {
       :applied(:abort)
@@ -171,9 +191,15 @@ fn settled_answer(offers: [Offer], proposal: Proposal) -> Answer? {
 }
 
 // Votes that can't have been final become try later, which promises nothing.
-fn answer_from_votes(replicas: GroupSize, offers: [Offer], proposal: Proposal) -> Answer {
+fn answer_from_votes(
+  replicas: GroupSize,
+  calendar: Calendar,
+  offers: [Offer],
+  proposal: Proposal,
+) -> Answer {
   if is_witnessed(replicas, offers, proposal, :no) { return :no }
-  if is_witnessed(replicas, offers, proposal, :yes) and not has_settled_rival(offers, proposal) {
+  if is_witnessed(replicas, offers, proposal, :yes)
+      and not has_settled_rival(calendar, offers, proposal) {
     return :yes
   }
 
@@ -184,25 +210,58 @@ fn is_witnessed(replicas: GroupSize, offers: [Offer], proposal: Proposal, answer
   offers.count(offer => offer.gave(proposal, answer)) >= witnesses(replicas)
 }
 
-// Whether a clashing proposal has a settled yes, and neither of the two has aborted. A majority
+// Whether a clashing proposal has a settled yes, and nothing has freed the time since. A majority
 // voted for that rival, which left too few replicas to give this one a fast quorum.
-fn has_settled_rival(offers: [Offer], proposal: Proposal) -> Bool {
-  claim if result {
-    any rival: Proposal {
-      is_settled_yes(offers, rival) and proposal.clashes_with(rival) and every offer in offers {
-        not offer.knows(proposal, :abort) and not offer.knows(rival, :abort)
+fn has_settled_rival(calendar: Calendar, offers: [Offer], proposal: Proposal) -> Bool {
+  claim result == any rival: Proposal {
+    is_settled_yes(offers, rival) and is_live_clash(calendar, offers, proposal, rival)
+  }
+
+  if is_known(offers, proposal, :abort) { return false }
+  ended = known_to_have_ended(offers)
+  offers.any(offer => {
+    offer.record.entries.any((rival, entry) => {
+      entry.is_settled
+        and entry.answer == :yes
+        and proposal.clashes_with(rival, calendar)
+        and not is_known(offers, rival, :abort)
+        and not is_lifted(proposal.plan, rival.plan, ended)
+    })
+  })
+}
+
+// Whether the two clash, and no record knows of an abort or a change that would end that.
+spec fn is_live_clash(
+  calendar: Calendar,
+  offers: [Offer],
+  first: Proposal,
+  second: Proposal,
+) -> Bool {
+  first.clashes_with(second, calendar) and every offer in offers {
+    not offer.knows(first, :abort) and not offer.knows(second, :abort) and every change: Proposal {
+      not (offer.knows(change, :commit) and change.plan.lifts(first.plan, second.plan))
+    }
+  }
+}
+
+// A change counts even if it's only noted. A replica that applied it may not be among those heard.
+fn known_to_have_ended(offers: [Offer]) -> Set<Booking> {
+  claim every booking: Booking {
+    result.has(booking) == any offer in offers {
+      any change: Proposal { offer.knows(change, :commit) and change.plan.ends == booking }
+    }
+  }
+
+  var ended = Set<Booking>()
+  for offer in offers {
+    for change, entry in offer.record.entries {
+      if entry.ending.outcome() == :commit and change.plan.ends is some(booking) {
+        ended.add(booking)
       }
     }
   }
 
-  not is_known(offers, proposal, :abort) and offers.any(offer => {
-    offer.record.entries.any((rival, entry) => {
-      entry.is_settled
-        and entry.answer == :yes
-        and proposal.clashes_with(rival)
-        and not is_known(offers, rival, :abort)
-    })
-  })
+  ended
 }
 
 fn is_known(offers: [Offer], proposal: Proposal, outcome: Outcome) -> Bool {

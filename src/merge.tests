@@ -1,11 +1,11 @@
-import ./samples { proposal }
+import ./samples { cancel_of, proposal }
 
 fn morning() -> Proposal { proposal(0, 9, 12) }
 fn lunch() -> Proposal { proposal(1, 11, 14) }
 
 // The record of a replica that got these proposals in this order.
 fn voted_on(proposals: [Proposal]) -> Record {
-  var record = Record()
+  var record = Record(0)
   for next in proposals { record.vote(next) }
   record
 }
@@ -20,8 +20,8 @@ fn settled_on(settled: Proposal, answer: Answer) -> Record {
 fn merged(replicas: GroupSize, records: [Record]) -> Map<Proposal, Entry> {
   var offers = List<Offer>()
   for replica, record in records { offers.push(Offer { replica, view: 0, record }) }
-  result = merge(replicas, offers)
-  expect result.entries == merge(replicas, offers.reversed()).entries
+  result = merge(replicas, 0, offers)
+  expect result.entries == merge(replicas, 0, offers.reversed()).entries
   result.entries
 }
 
@@ -56,6 +56,15 @@ test "votes give way to a settled rival, unless it has aborted" {
   expect after_abort[lunch()].answer == :yes
 }
 
+test "votes give way to a settled booking, unless a record knows that it was canceled" {
+  canceled = cancel_of(2, morning())
+  outcome = each(Outcome.all)
+  var votes = voted_on([lunch(), canceled])
+  votes.note(canceled, outcome)
+  entries = merged(5, [settled_on(morning(), :yes), votes, voted_on([lunch()])])
+  expect entries[lunch()].answer == if outcome is :commit { :yes } else { :later }
+}
+
 test "a proposal that aborted keeps its yes, though its time went to another" {
   var votes = voted_on([lunch()])
   votes.note(lunch(), :abort)
@@ -65,5 +74,5 @@ test "a proposal that aborted keeps its yes, though its time went to another" {
 test "a record from an earlier view is left out" {
   stale = Offer { replica: 0, view: 0, record: settled_on(morning(), :yes) }
   latest = Offer { replica: 1, view: 1, record: settled_on(lunch(), :yes) }
-  expect merge(3, [stale, latest]).entries.keys() == [lunch()]
+  expect merge(3, 0, [stale, latest]).entries.keys() == [lunch()]
 }

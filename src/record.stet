@@ -1,6 +1,6 @@
 // What one replica knows about one calendar. A record is a set and not a log: replicas get
 // proposals in different orders, so their votes differ until a client or a merge settles them.
-import ./booking { Answer, Outcome, Proposal }
+import ./booking { Answer, Booking, Calendar, Outcome, Plan, Proposal, is_lifted }
 
 // An outcome is first noted, and takes effect only once a majority has noted it. If an abort freed
 // the nanny's time any sooner, a merge could see that time given out twice, with no sign of which
@@ -23,44 +23,110 @@ pub data Entry {
 // Whether the nanny's time is being kept for the proposal.
 pub fn Entry.is_held(self) -> Bool { @answer == :yes and @ending != :applied(:abort) }
 
+// Whether the plan has taken effect here, even if it's only a cancel.
 pub fn Entry.is_booked(self) -> Bool { @ending == :applied(:commit) }
 
-pub type Record { pub readonly entries: Map<Proposal, Entry> = Map() }
-  // A replica's own votes never promise the same time twice.
+pub type Entries = Map<Proposal, Entry>
+
+pub type Record { pub readonly calendar: Calendar, pub readonly entries: Entries = Map() }
+  // A replica's own votes never promise the same time twice, unless it came free in between.
   claim every first, a in @entries {
     every second, b in @entries {
-      if first.clashes_with(second) and not a.is_settled and not b.is_settled {
-        not (a.is_held() and b.is_held())
+      if first.clashes_with(second, @calendar) and not a.is_settled and not b.is_settled {
+        not (a.is_held() and b.is_held()) or has_lifted(@entries, first.plan, second.plan)
       }
     }
   }
 
-pub fn Record.new() -> Record { Record {} }
+pub fn Record.new(calendar: Calendar) -> Record { Record { calendar } }
 
 // The record that a merge leaves, in which nothing is still a vote.
-pub fn Record.of_settled(take entries: Map<Proposal, Entry>) -> Record {
+pub fn Record.of_settled(calendar: Calendar, take entries: Entries) -> Record {
   proved require every _, entry in entries { entry.is_settled }
-  claim identical(result.entries, old entries)
+  claim result.calendar == calendar and identical(result.entries, old entries)
 
-  Record { entries }
+  Record { calendar, entries }
 }
 
-// The conflict check: no if the time is booked, try later if it's only held, and otherwise yes.
+// The conflict check. It's no if the time is booked, or if the booking that's to be changed doesn't
+// stand. It's try later if either hangs on a proposal that's only held, and otherwise yes.
 pub fn Record.check(self, proposal: Proposal) -> Answer {
   claim (result == :no)
-    == any other, entry in @entries { entry.is_booked() and proposal.clashes_with(other) }
+    == (@is_blocked(proposal, entry => entry.is_booked())
+      or not @has_basis(proposal, entry => entry.is_booked() or entry.is_held()))
 
-  claim (result == :yes) == every other, entry in @entries {
-    not (proposal.clashes_with(other) and (entry.is_booked() or entry.is_held()))
+  claim (result == :yes)
+    == (not @is_blocked(proposal, entry => entry.is_booked() or entry.is_held())
+      and @has_basis(proposal, entry => entry.is_booked()))
+
+  evidence = @evidence(proposal.plan)
+  ended = ended_in(evidence)
+  rivals = evidence.filter((other, _) => {
+    proposal.clashes_with(other, @calendar) and not is_lifted(proposal.plan, other.plan, ended)
+  })
+
+  if rivals.any((_, entry) => entry.is_booked()) { return :no }
+  if proposal.plan.ends_in(@calendar) is some(booking) {
+    attempts = evidence.filter((other, _) => other.plan.makes == booking)
+    if attempts.is_empty() { return :no }
+    if not attempts.any((_, entry) => entry.is_booked()) { return :later }
   }
 
-  if @entries.any((other, entry) => entry.is_booked() and proposal.clashes_with(other)) {
-    :no
-  } else if @entries.any((other, entry) => entry.is_held() and proposal.clashes_with(other)) {
-    :later
-  } else {
-    :yes
+  if rivals.is_empty() { :yes } else { :later }
+}
+
+// Whether a clashing proposal has an entry that counts, and no change has lifted that clash.
+pub spec fn Record.is_blocked(self, proposal: Proposal, counts: fn(Entry) -> Bool) -> Bool {
+  any other, entry in @entries {
+    counts(entry)
+      and proposal.clashes_with(other, @calendar)
+      and not has_lifted(@entries, proposal.plan, other.plan)
   }
+}
+
+// Whether the booking that it ends has an entry that counts, if it ends one in this calendar.
+pub spec fn Record.has_basis(self, proposal: Proposal, counts: fn(Entry) -> Bool) -> Bool {
+  proposal.plan.ends_in(@calendar) is not some(booking)
+    or any other, entry in @entries { counts(entry) and other.plan.makes == booking }
+}
+
+// Like an abort, a change frees time only once it's applied.
+pub spec fn has_lifted(entries: Entries, first: Plan, second: Plan) -> Bool {
+  any change, entry in entries { entry.is_booked() and change.plan.lifts(first, second) }
+}
+
+// The entries that an answer to the plan rests on: those that it depends on, if they're held or
+// booked.
+pub fn Record.evidence(self, plan: Plan) -> Entries {
+  claim every other: Proposal {
+    result.get(other)
+      == if @entries.get(other) is some(entry)
+          and (entry.is_booked() or entry.is_held())
+          and plan.depends_on(other.plan, @calendar) {
+            entry
+          } else {
+            none
+          }
+  }
+
+  @entries.filter((other, entry) => {
+    (entry.is_booked() or entry.is_held()) and plan.depends_on(other.plan, @calendar)
+  })
+}
+
+// The bookings that the entries show to have ended.
+pub fn ended_in(entries: Entries) -> Set<Booking> {
+  claim every booking: Booking {
+    result.has(booking)
+      == any change, entry in entries { entry.is_booked() and change.plan.ends == booking }
+  }
+
+  var ended = Set<Booking>()
+  for change, entry in entries {
+    if entry.is_booked() and change.plan.ends is some(booking) { ended.add(booking) }
+  }
+
+  ended
 }
 
 // Votes on a proposal, unless the record has it already.
@@ -113,7 +179,7 @@ pub fn Record.apply(edit self, proposal: Proposal, outcome: Outcome) {
 }
 
 pub spec fn Record.only_changed(self, before: Record, proposal: Proposal) -> Bool {
-  every other: Proposal {
+  @calendar == before.calendar and every other: Proposal {
     other == proposal or @entries.get(other) == before.entries.get(other)
   }
 }

@@ -48,7 +48,7 @@ pub type Replica {
   claim are_from_different_replicas(@offers)
 
 pub fn Replica.new(replicas: GroupSize, calendar: Calendar, index: Int) -> Replica {
-  memory = Memory { view: 0, start: Frozen.of(Record()), record: Record() }
+  memory = Memory { view: 0, start: Frozen.of(Record(calendar)), record: Record(calendar) }
   Replica { replicas, calendar, index, view: 0, memory }
 }
 
@@ -182,7 +182,7 @@ fn Replica.collect(edit self, offer: Offer, edit out: Outbox) {
   @offers.push(offer)
   if @offers.size < majority(@replicas) { return }
 
-  record = Frozen.of(merge(@replicas, @offers))
+  record = Frozen.of(merge(@replicas, @calendar, @offers))
   out.push(:report(:merged(@view, @offers.map(known => known.replica).sorted(), record)))
   @start(@view, record, edit out)
   for peer in 0..@replicas {

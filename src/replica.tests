@@ -65,7 +65,7 @@ test "a silent leader is passed over, and catches up later" {
 
 test "an answer or an outcome from an earlier view has no effect" {
   var replica = Replica(3, 0, 0), out = Outbox()
-  replica.receive(:replica(0, 1), :start(1, Frozen.of(Record())), edit out)
+  replica.receive(:replica(0, 1), :start(1, Frozen.of(Record(0))), edit out)
   _ = replica.ask(0, :apply(:abort))
   expect replica.ask(0, :settle(:later)) == Entry { answer: :yes }
   expect replica.ask(1, :settle(:later)) == Entry { answer: :later, is_settled: true }
@@ -73,7 +73,7 @@ test "an answer or an outcome from an earlier view has no effect" {
 
 test "a repeated start doesn't wipe out the view's votes" {
   var replica = Replica(3, 0, 0), out = Outbox()
-  start: Message = :start(1, Frozen.of(Record()))
+  start: Message = :start(1, Frozen.of(Record(0)))
   replica.receive(:replica(0, 1), start, edit out)
   _ = replica.ask(1, :settle(:later))
   replica.receive(:replica(0, 1), start, edit out)
@@ -121,7 +121,7 @@ test "a replica leaves a finished proposal alone" {
 
 test "a record that arrives twice counts once toward a merge" {
   var leader = Replica(3, 0, 1), out = Outbox()
-  offer = Frozen.of(Offer { replica: 0, view: 0, record: Record() })
+  offer = Frozen.of(Offer { replica: 0, view: 0, record: Record(0) })
   for _ in 0..2 { leader.receive(:replica(0, 0), :join(1, offer), edit out) }
   expect not leader.is_serving()
 }
@@ -152,6 +152,6 @@ test "calls to merge slow down once every leader has had a turn, until the repli
   (timeouts, wait) = each((0, 1), (11, 1), (12, 2), (120, 11))
   var replica = Replica(3, 0, 0), out = Outbox()
   expect replica.wait_after(1, timeouts) == wait
-  replica.receive(:replica(0, 1), :start(100, Frozen.of(Record())), edit out)
+  replica.receive(:replica(0, 1), :start(100, Frozen.of(Record(0))), edit out)
   expect replica.wait_after(101, 0) == 1
 }

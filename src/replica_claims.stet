@@ -3,9 +3,9 @@ part of replica
 
 pub spec fn Replica.is_new(self, replicas: GroupSize, calendar: Calendar, index: Int) -> Bool {
   (@replicas, @calendar, @index, @view) == (replicas, calendar, index, 0)
-    and @began_with(0, Record())
+    and @began_with(0, Record(calendar))
     and @memory is some(memory)
-    and identical(memory.record, Record())
+    and identical(memory.record, Record(calendar))
     and @offers.is_empty()
     and @backups.is_empty()
 }
@@ -23,7 +23,7 @@ pub spec fn Replica.keeps_record_rules(self, before: Replica, message: Message) 
     :join(view, some(offer)) => identical(@memory, before.memory)
       or (@memory is some(memory)
         and @has_started(before, view, memory.record)
-        and is_merge(@replicas, @offers_kept(before) + [offer.value], memory.record))
+        and is_merge(@replicas, @calendar, @offers_kept(before) + [offer.value], memory.record))
     :start(view, record) =>
       identical(@memory, before.memory) or @has_started(before, view, record.value)
   }

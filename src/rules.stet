@@ -24,10 +24,10 @@ pub proof fn no_nanny_is_double_booked(
   require first.plan.calendars.has(nanny), second.plan.calendars.has(nanny)
 
   // Two attempts at one booking overlap too, so no booking commits twice.
-  claim not first.clashes_with(second)
+  claim not first.clashes_with(second, nanny)
 
   prove every past: Past {
-    if cluster.has_past(past) { not first.clashes_with(second) }
+    if cluster.has_past(past) { not first.clashes_with(second, nanny) }
   } by {
     ending_is_real(cluster, past, first, :commit)
     ending_is_real(cluster, past, second, :commit)  // Each has a final yes from the nanny.
@@ -191,8 +191,7 @@ pub spec fn remembers(replica: Replica, proposal: Proposal, answer: Answer) -> B
 pub spec fn is_taken(cluster: Cluster, proposal: Proposal) -> Bool {
   any rival: Proposal {
     has_ended(cluster, rival, :commit)
-      and rival.clashes_with(proposal)
-      and any nanny in proposal.plan.calendars { rival.plan.calendars.has(nanny) }
+      and any nanny in proposal.plan.calendars { rival.clashes_with(proposal, nanny) }
   }
 }
 

@@ -15,6 +15,16 @@ pub fn proposal(number: Int, start: Int, end: Int, calendars: List<Calendar> = [
   Proposal.first(Plan.book(number, booked(number, start, end, calendars)))
 }
 
+fn made_by(proposal: Proposal) -> Booking { proposal.plan.makes else panic("it's a cancel") }
+
+pub fn cancel_of(number: Int, target: Proposal) -> Proposal {
+  Proposal.first(Plan.cancel(number, made_by(target)))
+}
+
+pub fn move_of(target: Proposal, to: Booking) -> Proposal {
+  Proposal.first(Plan.move(to.number, made_by(target), to))
+}
+
 // No scenario that can be read breaks a rule. This one does, by giving two bookings one number, so
 // that the audit sees a booking commit twice.
 pub fn broken_scenario() -> Scenario {

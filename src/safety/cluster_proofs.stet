@@ -80,7 +80,12 @@ proof fn beginning_is_explained(replicas: GroupSize, calendars: Calendars, clien
   claim is_explained(replicas, calendars, clients, Diary.new())
 
   past = Past { replicas, calendars: SpecMap<Int, History>() }
-  beginning_is_lawful(replicas)
+  prove past.is_lawful() by {
+    prove every calendar: Number { History.new(replicas, calendar).is_lawful() } by {
+      beginning_is_lawful(replicas, calendar)
+    }
+  }
+
   prove replicas_fit(calendars, past)
 }
 

@@ -15,6 +15,7 @@ pub type Number = Int where -9223372036854775808 <= it <= 9223372036854775807
 
 pub spec data History {
   replicas: GroupSize,
+  calendar: Number,
   views: SpecMap<Int, Int>,                 // The view that each replica has reached.
   records: SpecMap<(Int, Int), Record>,     // The last that each replica had, in each view.
   starts: SpecMap<Int, Record>,             // What each view began with.
@@ -73,7 +74,7 @@ spec fn is_held(known: Entry?) -> Bool { known is some(entry) and entry.is_held(
 
 pub spec fn History.is_taken(self, proposal: Proposal) -> Bool {
   any other: Proposal {
-    @outcomes.get(other) == :commit and proposal.clashes_with(other)
+    @outcomes.get(other) == :commit and proposal.clashes_with(other, @calendar)
   }
 }
 
@@ -173,7 +174,7 @@ spec fn History.promises_are_kept(self) -> Bool {
           @entry(replica, view, proposal) is some(entry)
             and (entry.is_settled or entry.answer == :yes)
             and every rival: Proposal {
-              if proposal.clashes_with(rival)
+              if proposal.clashes_with(rival, @calendar)
                   and (@promises.has((replica, view, rival))
                     or @inherited(view, rival) is not none) {
                 not (entry.is_held() and is_held(@entry(replica, view, rival)))
@@ -211,7 +212,7 @@ spec fn History.starts_are_settled(self) -> Bool {
           and entry.ending is not :noted(_)
           and @explains(view, proposal, entry)
           and every rival: Proposal {
-            not (proposal.clashes_with(rival)
+            not (proposal.clashes_with(rival, @calendar)
               and entry.is_held()
               and is_held(@inherited(view, rival)))
           }
@@ -229,5 +230,6 @@ spec fn History.starts_are_merges(self) -> Bool {
 }
 
 pub spec fn History.may_merge(self, view: Number, offers: [Offer], start: Record) -> Bool {
-  is_merge(@replicas, offers, start) and every offer in offers { @was_handed_in(view, offer) }
+  is_merge(@replicas, @calendar, offers, start)
+    and every offer in offers { @was_handed_in(view, offer) }
 }

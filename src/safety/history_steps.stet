@@ -2,12 +2,13 @@
 part of history
 
 // Every replica begins in view 0, with an empty record.
-pub spec fn History.new(replicas: GroupSize) -> History {
+pub spec fn History.new(replicas: GroupSize, calendar: Number) -> History {
   History {
     replicas,
+    calendar,
     views: SpecMap<Int, Int>(),
-    records: empty_records(replicas),
-    starts: SpecMap<Int, Record>().with_entry(0, Record()),
+    records: empty_records(replicas, calendar),
+    starts: SpecMap<Int, Record>().with_entry(0, Record(calendar)),
     sources: SpecMap<Int, List<Offer>>(),
     promises: SpecSet<(Int, Int, Proposal)>(),
     picks: SpecMap<(Int, Proposal), Answer>(),
@@ -15,25 +16,28 @@ pub spec fn History.new(replicas: GroupSize) -> History {
   }
 }
 
-spec fn empty_records(count: Size) -> SpecMap<(Int, Int), Record> {
+spec fn empty_records(count: Size, calendar: Number) -> SpecMap<(Int, Int), Record> {
   claim every replica: Number {
     every view: Number {
       match result.get((replica, view)) {
-        some(record) => view == 0 and identical(record, Record())
+        some(record) => view == 0 and identical(record, Record(calendar))
         none => not (view == 0 and 0 <= replica < count)
       }
     }
   }
 
   if count == 0 { return SpecMap<(Int, Int), Record>() }
-  empty_records(count - 1).with_entry((count - 1, 0), Record())
+  empty_records(count - 1, calendar).with_entry((count - 1, 0), Record(calendar))
 }
 
-pub proof fn beginning_is_lawful(replicas: GroupSize) { claim History.new(replicas).is_lawful() }
+pub proof fn beginning_is_lawful(replicas: GroupSize, calendar: Number) {
+  claim History.new(replicas, calendar).is_lawful()
+}
 
 // Whether it keeps all of `past`. A replica's records for the views that it has left never change.
 pub spec fn History.extends(self, past: History) -> Bool {
   @replicas == past.replicas
+    and @calendar == past.calendar
     and (every replica: Number { @view_of(replica) >= past.view_of(replica) })
     and (every replica: Number {
       every view: Number {
@@ -372,10 +376,10 @@ pub proof fn merging_is_lawful(past: History, view: Number, offers: List<Offer>,
 
   prove every first, a in start.entries {
     every second, b in start.entries {
-      not (first.clashes_with(second) and a.is_held() and b.is_held())
+      not (first.clashes_with(second, start.calendar) and a.is_held() and b.is_held())
     }
   } by {
-    if first.clashes_with(second) {
+    if first.clashes_with(second, start.calendar) {
       merge_holds_no_clash(past, view, offers, start, first, a, second, b)
     }
   }
@@ -399,7 +403,15 @@ proof fn merged_entry_is_explained(
   claim entry.ending is :open or history.outcomes.get(proposal) == entry.ending.outcome()
 
   offers_are_records(history, view, offers, start)
-  merged_entry_has_sources(history.replicas, offers, start, latest_view(offers), proposal, entry)
+  merged_entry_has_sources(
+    history.replicas,
+    history.calendar,
+    offers,
+    start,
+    latest_view(offers),
+    proposal,
+    entry,
+  )
 }
 
 proof fn merge_holds_no_clash(
@@ -414,14 +426,18 @@ proof fn merge_holds_no_clash(
 ) {
   spec latest = latest_view(offers)
 
-  require history.is_lawful(), history.may_merge(view, offers, start), first.clashes_with(second)
+  require history.is_lawful(),
+    history.may_merge(view, offers, start),
+    first.clashes_with(second, start.calendar)
   require start.entries.get(first) == a, start.entries.get(second) == b
 
   claim not (a.is_held() and b.is_held())
 
   if a.is_held() and b.is_held() {
     offers_are_records(history, view, offers, start)
-    held_clash_was_live(history.replicas, offers, start, latest, first, a, second, b)
+    held_clash_was_live(
+      history.replicas, history.calendar, offers, start, latest, first, a, second, b,
+    )
     one_has_aborted(history, latest, first, second)
     safe_outcome_is_heard(
       history,

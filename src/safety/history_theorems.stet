@@ -3,7 +3,7 @@ part of history
 
 // Two clashing proposals have a view's yes only if one of them has safely aborted.
 proof fn one_has_aborted(history: History, view: Number, first: Proposal, second: Proposal) {
-  require history.is_lawful(), first.clashes_with(second)
+  require history.is_lawful(), first.clashes_with(second, history.calendar)
   require history.ruling(view, first) == :yes, history.ruling(view, second) == :yes
   claim history.has_aborted(view, first) or history.has_aborted(view, second)
 
@@ -49,7 +49,7 @@ proof fn promise_was_let_go(
   first: Proposal,
   second: Proposal,
 ) {
-  require history.is_lawful(), first.clashes_with(second)
+  require history.is_lawful(), first.clashes_with(second, history.calendar)
   require history.ruling(view, first) == :yes, history.ruling(view, second) == :yes
   require history.promises.has((replica, view, first)), history.stands_for(replica, view, second)
   claim history.has_aborted(view, first) or history.has_aborted(view, second)
@@ -170,7 +170,7 @@ proof fn merge_keeps_final(
   claim start.entries.get(proposal)?.answer == answer
 
   offers_are_records(history, view, offers, start)
-  merge_keeps_answer(history.replicas, offers, start, latest, proposal, answer)
+  merge_keeps_answer(history.replicas, history.calendar, offers, start, latest, proposal, answer)
 
   // A settled answer is the view's ruling. If the merge hears none, there was a fast quorum.
   if not any offer in offers { offer.entry_in(latest, proposal)?.is_settled == true } {
@@ -203,9 +203,9 @@ proof fn merge_keeps_final(
     prove offers.count(offer => offer.entry_in(latest, proposal)?.answer == answer)
       >= witnesses(history.replicas)
     prove every rival: Proposal {
-      not (answer == :yes and is_live_rival(offers, latest, proposal, rival))
+      not (answer == :yes and is_live_rival(history.calendar, offers, latest, proposal, rival))
     } by {
-      if answer == :yes and is_live_rival(offers, latest, proposal, rival) {
+      if answer == :yes and is_live_rival(history.calendar, offers, latest, proposal, rival) {
         one_has_aborted(history, latest, proposal, rival)
         if history.has_aborted(latest, proposal) {
           safe_outcome_is_heard(history, view, offers, start, proposal)
@@ -290,7 +290,7 @@ pub proof fn clash_is_aborted(
   second: Proposal,
   other_view: Number,
 ) {
-  require history.is_lawful(), first.clashes_with(second)
+  require history.is_lawful(), first.clashes_with(second, history.calendar)
   require history.is_final(view, first, :yes), history.is_final(other_view, second, :yes)
   claim history.outcomes.get(first) == :abort or history.outcomes.get(second) == :abort
 

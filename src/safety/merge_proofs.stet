@@ -1,14 +1,21 @@
 // The counting arguments behind the merge.
 part of merge
 
-spec fn is_merged(replicas: GroupSize, offers: [Offer], proposal: Proposal, entry: Entry) -> Bool {
-  entry == merged_entry(replicas, offers, proposal)
+spec fn is_merged(
+  replicas: GroupSize,
+  calendar: Calendar,
+  offers: [Offer],
+  proposal: Proposal,
+  entry: Entry,
+) -> Bool {
+  entry == merged_entry(replicas, calendar, offers, proposal)
 }
 
 // If two clashing proposals both had enough witnesses, one replica would have voted for both, which
 // a Record rules out.
 proof fn only_settled_holds_clash(
   replicas: GroupSize,
+  calendar: Calendar,
   offers: [Offer],
   first: Proposal,
   a: Entry,
@@ -16,8 +23,9 @@ proof fn only_settled_holds_clash(
   b: Entry,
 ) {
   require offers.size <= majority(replicas)
-  require is_merged(replicas, offers, first, a), is_merged(replicas, offers, second, b)
-  claim if first.clashes_with(second) and a.is_held() and b.is_held() {
+  require is_merged(replicas, calendar, offers, first, a),
+    is_merged(replicas, calendar, offers, second, b)
+  claim if first.clashes_with(second, calendar) and a.is_held() and b.is_held() {
     is_settled_yes(offers, first) and is_settled_yes(offers, second)
   }
 
@@ -65,8 +73,14 @@ proof fn latest_is(offers: [Offer], view: Int) {
   }
 }
 
-pub spec fn is_live_rival(offers: [Offer], view: Int, proposal: Proposal, rival: Proposal) -> Bool {
-  proposal.clashes_with(rival)
+pub spec fn is_live_rival(
+  calendar: Calendar,
+  offers: [Offer],
+  view: Int,
+  proposal: Proposal,
+  rival: Proposal,
+) -> Bool {
+  proposal.clashes_with(rival, calendar)
     and (any offer in offers {
       offer.entry_in(view, rival) is some(entry) and entry.is_settled and entry.answer == :yes
     })
@@ -78,13 +92,14 @@ pub spec fn is_live_rival(offers: [Offer], view: Int, proposal: Proposal, rival:
 
 pub proof fn merge_keeps_answer(
   replicas: GroupSize,
+  calendar: Calendar,
   offers: [Offer],
   record: Record,
   view: Int,
   proposal: Proposal,
   answer: Answer,
 ) {
-  require is_merge(replicas, offers, record), is_latest(offers, view)
+  require is_merge(replicas, calendar, offers, record), is_latest(offers, view)
   claim if any offer in offers { offer.entry_in(view, proposal)?.is_settled == true } {
     any offer in offers {
       offer.entry_in(view, proposal) is some(entry)
@@ -94,7 +109,8 @@ pub proof fn merge_keeps_answer(
   } else if offers.count(offer => offer.entry_in(view, proposal)?.answer == answer)
       >= witnesses(replicas) {
     record.entries.get(proposal)?.answer == answer
-      or (answer == :yes and any rival: Proposal { is_live_rival(offers, view, proposal, rival) })
+      or (answer == :yes
+        and any rival: Proposal { is_live_rival(calendar, offers, view, proposal, rival) })
   }
 
   prove in_latest_view(offers).count(offer => offer.gave(proposal, answer))
@@ -112,12 +128,14 @@ pub proof fn merge_keeps_answer(
     prove any offer in latest { offer.gave(proposal, answer) }
     prove record.entries.has(proposal)
     prove every offer in latest { not offer.has_settled(proposal) }
-    prove keeps_witnessed(replicas, latest, proposal, record.entries[proposal])
+    prove keeps_witnessed(replicas, calendar, latest, proposal, record.entries[proposal])
     prove every rival: Proposal {
-      if is_settled_yes(latest, rival) and proposal.clashes_with(rival) and every offer in latest {
-        not offer.knows(proposal, :abort) and not offer.knows(rival, :abort)
-      } {
-        is_live_rival(offers, view, proposal, rival)
+      if is_settled_yes(latest, rival)
+          and proposal.clashes_with(rival, calendar)
+          and every offer in latest {
+            not offer.knows(proposal, :abort) and not offer.knows(rival, :abort)
+          } {
+        is_live_rival(calendar, offers, view, proposal, rival)
       }
     }
   }
@@ -125,13 +143,14 @@ pub proof fn merge_keeps_answer(
 
 pub proof fn merged_entry_has_sources(
   replicas: GroupSize,
+  calendar: Calendar,
   offers: [Offer],
   record: Record,
   view: Int,
   proposal: Proposal,
   entry: Entry,
 ) {
-  require is_merge(replicas, offers, record),
+  require is_merge(replicas, calendar, offers, record),
     is_latest(offers, view),
     record.entries.get(proposal) == entry
   claim entry.is_settled and entry.ending is not :noted(_)
@@ -148,6 +167,7 @@ pub proof fn merged_entry_has_sources(
 
 pub proof fn held_clash_was_live(
   replicas: GroupSize,
+  calendar: Calendar,
   offers: [Offer],
   record: Record,
   view: Int,
@@ -156,9 +176,12 @@ pub proof fn held_clash_was_live(
   second: Proposal,
   b: Entry,
 ) {
-  require is_merge(replicas, offers, record), is_latest(offers, view), first.clashes_with(second)
+  require is_merge(replicas, calendar, offers, record),
+    is_latest(offers, view),
+    first.clashes_with(second, calendar)
   require record.entries.get(first) == a, record.entries.get(second) == b, a.is_held(), b.is_held()
-  claim is_live_rival(offers, view, first, second) and is_live_rival(offers, view, second, first)
+  claim is_live_rival(calendar, offers, view, first, second)
+    and is_live_rival(calendar, offers, view, second, first)
 
   latest = in_latest_view(offers)
   latest_is(offers, view)

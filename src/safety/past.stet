@@ -11,7 +11,7 @@ import ../quorum { GroupSize }
 pub spec data Past { replicas: GroupSize, calendars: SpecMap<Int, History> }
 
 pub spec fn Past.of(self, calendar: Number) -> History {
-  @calendars.get(calendar) else History.new(@replicas)
+  @calendars.get(calendar) else History.new(@replicas, calendar)
 }
 
 pub spec fn Past.with_history(self, calendar: Number, history: History) -> Past {
@@ -44,9 +44,13 @@ pub spec fn Past.may_tell(self, calendar: Number, proposal: Proposal, outcome: O
 pub spec fn Past.is_lawful(self) -> Bool {
   every calendar: Number {
     history = @of(calendar)
-    history.replicas == @replicas and history.is_lawful() and every proposal: Proposal {
-      history.outcomes.get(proposal) is not some(outcome) or @may_tell(calendar, proposal, outcome)
-    }
+    history.replicas == @replicas
+      and history.calendar == calendar
+      and history.is_lawful()
+      and every proposal: Proposal {
+        history.outcomes.get(proposal) is not some(outcome)
+          or @may_tell(calendar, proposal, outcome)
+      }
   }
 }
 
@@ -211,18 +215,18 @@ pub proof fn commits_never_clash(past: Past, calendar: Number, first: Proposal, 
   require past.is_lawful(),
     past.may_tell(calendar, first, :commit),
     past.may_tell(calendar, second, :commit)
-  claim not first.clashes_with(second)
+  claim not first.clashes_with(second, calendar)
 
   has_one_outcome(past, first)
   has_one_outcome(past, second)
   prove every view: Number {
     every other_view: Number {
-      not (first.clashes_with(second)
+      not (first.clashes_with(second, calendar)
         and past.of(calendar).is_final(view, first, :yes)
         and past.of(calendar).is_final(other_view, second, :yes))
     }
   } by {
-    if first.clashes_with(second)
+    if first.clashes_with(second, calendar)
         and past.of(calendar).is_final(view, first, :yes)
         and past.of(calendar).is_final(other_view, second, :yes) {
       clash_is_aborted(past.of(calendar), first, view, second, other_view)
