@@ -42,12 +42,12 @@ pub fn Audit.new(calendars: Size) -> Audit {
 
 pub fn Audit.observe(edit self, node: Address, event: Event) {
   match event {
-    :proposed(_) | :took_over(_) => {}
+    :proposed(_) | :took_over(_) | :doubted(_) => {}
     :answered(proposal, calendar, view, answer, _) => {
       @check_final(proposal, calendar, Final { view, answer })
     }
     :decided(proposal, outcome) => @check_outcome(proposal, outcome)
-    :refused(proposal) => {
+    :refused(proposal, _) => {
       is_taken = proposal.plan.calendars.any(calendar => @is_taken(calendar, proposal))
       @confirm(:fair_refusal, proposal, is_taken)
       @confirm(:all_or_none, proposal, @ended.add(proposal.plan.number))

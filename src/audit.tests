@@ -62,12 +62,12 @@ test "a final answer that changes, or that a merge loses, is noticed" {
 }
 
 test "a refusal of free time is noticed" {
-  expect audit_of([:refused(morning())]).broken() == [:fair_refusal]
+  expect audit_of([:refused(morning(), :time_taken)]).broken() == [:fair_refusal]
 }
 
 test "a booking that's both committed and refused is noticed" {
   again = Proposal { ..morning(), attempt: 2 }
-  expect audit_of(commits(morning()) + [:refused(again)]).broken() == [:all_or_none]
+  expect audit_of(commits(morning()) + [:refused(again, :time_taken)]).broken() == [:all_or_none]
 }
 
 fn merge_with(view: Int, answer: Answer) -> Event {

@@ -1,11 +1,12 @@
 // The rules that a client follows: it coordinates each of its plans, and tries again after a
-// try later. It keeps nothing on disk.
+// try later, or a no that may be out of date. It keeps nothing on disk.
 part safety/client_proofs
 
 import random
 import ./booking { Plan, Proposal }
 import ./coordinator { Coordinator, Heard, changes_only }
 import ./message { Action, Address, Message, Outbox, Timer, adds_only }
+import ./objection { Objection, catch_up, reason_to_refuse }
 import ./quorum { GroupSize }
 
 // Long enough for an abort to be noted and applied, so that an attempt doesn't meet the last one.
@@ -18,6 +19,7 @@ pub type Client {
   pub readonly replicas: GroupSize,
   jitter: random.Rng,
   under_way: Map<Proposal, Coordinator> = Map(),
+  objections: Map<Proposal, List<Objection>> = Map(),  // To the proposals that are under way.
 }
   claim every method { @replicas == old @replicas }
   claim every proposal, coordinator in @under_way { coordinator.proposal == proposal }
@@ -26,7 +28,10 @@ pub fn Client.new(replicas: GroupSize, jitter: random.Rng) -> Client { Client { 
 
 // Starts again after a crash. It doesn't resume a proposal, since it can't know which answers it
 // had put to a second round.
-pub fn Client.restart(edit self) { @under_way.clear() }
+pub fn Client.restart(edit self) {
+  @under_way.clear()
+  @objections.clear()
+}
 
 pub fn Client.submit(edit self, plan: Plan, edit out: Outbox) {
   claim @proposes(old self, Proposal.first(plan), old out, out)
@@ -35,26 +40,36 @@ pub fn Client.submit(edit self, plan: Plan, edit out: Outbox) {
 }
 
 pub fn Client.receive(edit self, from: Address, message: Message, edit out: Outbox) {
-  claim (from, message) is (:replica(calendar, replica), :reply(view, proposal, entry))
+  claim (from, message) is (:replica(calendar, replica), :reply(view, proposal, entry, _))
     and @carries_on(old self, proposal, Heard { calendar, replica, view, entry }, old out, out)
 
-  (:replica(calendar, replica), :reply(view, proposal, entry)) =
+  (:replica(calendar, replica), :reply(view, proposal, entry, shown)) =
     (from, message) else panic("a client only gets replicas' replies")
   edit coordinator = @under_way.get(proposal) else return
+  if shown is some(evidence) {
+    @objections.get_or_insert(proposal, []).push(Objection { calendar, replica, view, evidence })
+  }
 
   was_open = coordinator.outcome is none
   coordinator.receive(calendar, replica, view, entry, edit out)
   if was_open and coordinator.outcome == :abort {
-    if coordinator.was_told_no() {
-      out.push(:report(:refused(proposal)))
+    if coordinator.was_told_no()
+        and @objections.get(proposal) is some(heard)
+        and reason_to_refuse(@replicas, proposal, heard) is some(reason) {
+      out.push(:report(:refused(proposal, reason)))
     } else {
+      if coordinator.was_told_no() { out.push(:report(:doubted(proposal))) }
+
       // A random wait keeps bookings that blocked each other from doing so again.
       wait = shortest_backoff + @jitter.below(2 << min(proposal.attempt, max_backoff_doublings))
       out.push(:wake(wait, :retry(Proposal { ..proposal, attempt: proposal.attempt + 1 })))
     }
   }
 
-  if coordinator.is_done() { @under_way.swap_remove(proposal) }
+  if coordinator.is_done() {
+    @under_way.swap_remove(proposal)
+    if @objections.swap_remove(proposal) is some(heard) { catch_up(proposal.plan, heard, edit out) }
+  }
 }
 
 pub fn Client.wake(edit self, timer: Timer, edit out: Outbox) {
@@ -133,7 +148,7 @@ spec fn Client.made_coordinator(
 // A client acts on an abort once, as it learns of it. It refuses only after a final no.
 pub spec fn may_end_attempt(before: Coordinator, after: Coordinator, action: Action) -> Bool {
   before.outcome is none and after.outcome == :abort and match action {
-    :report(:refused(proposal)) => proposal == after.proposal and after.was_told_no()
+    :report(:refused(proposal, _)) => proposal == after.proposal and after.was_told_no()
     :wake(_, :retry(next)) => next.plan == after.proposal.plan
       and next.attempt == after.proposal.attempt + 1
       and not after.was_told_no()

@@ -1,9 +1,11 @@
 import ./booking { Answer }
 import ./message { Event, Step }
-import ./record { Entry }
-import ./samples { proposal }
+import ./record { Entries, Entry }
+import ./samples { cancel_of, proposal }
 
 fn shared_care() -> Proposal { proposal(0, 9, 12, [0, 1]) }
+
+fn lunch() -> Proposal { proposal(1, 11, 14, [1]) }
 
 fn waiting_client(replicas: GroupSize) -> Client {
   var client = Client(replicas, random.new(1)), out = Outbox()
@@ -12,10 +14,20 @@ fn waiting_client(replicas: GroupSize) -> Client {
 }
 
 // What the client does when these replicas all reply with the same entry.
-fn Client.hear(edit self, calendar: Int, replicas: [Int], entry: Entry, view: Int = 0) -> Outbox {
+fn Client.hear(
+  edit self,
+  calendar: Int,
+  replicas: [Int],
+  entry: Entry,
+  view: Int = 0,
+  commits: [Proposal] = [],
+) -> Outbox {
   var out = Outbox()
+  known: Entries =
+    Map.of(commits, other => (other, Entry { answer: :yes, ending: :applied(:commit) }))
+  evidence = if commits.is_empty() { none } else { Frozen.of(known) }
   for replica in replicas {
-    @receive(:replica(calendar, replica), :reply(view, shared_care(), entry), edit out)
+    @receive(:replica(calendar, replica), :reply(view, shared_care(), entry, evidence), edit out)
   }
 
   out
@@ -76,11 +88,27 @@ test "a merge's answer replaces a second round that it interrupted" {
 test "try later leads to another attempt, and no doesn't" {
   var client = waiting_client(3)
   answer = each(Answer.no, :later)
-  out = client.hear(1, [0, 1, 2], vote(answer))
+  out = client.hear(1, [0, 1, 2], vote(answer), commits: [lunch()])
   expect asks(out, 0, :note(:abort))
-  expect events(out).has(:refused(shared_care())) == (answer is :no)
+  expect events(out).has(:refused(shared_care(), :time_taken)) == (answer is :no)
   expect out.any(action => action is :wake(_, :retry(next)) and next.attempt == 2)
     == (answer is :later)
+}
+
+test "a no that's out of date leads to another attempt, and its replica is told what it missed" {
+  var client = waiting_client(3)
+  canceled = cancel_of(2, lunch())
+  _ = client.hear(1, [0], vote(:no), commits: [lunch()])
+  _ = client.hear(1, [1, 2], vote(:yes))
+  out = client.hear(1, [1, 2], settled(:no), commits: [lunch(), canceled])
+  expect events(out).last() == :doubted(shared_care())
+  expect out.any(action => action is :wake(_, :retry(_)))
+
+  noted = Entry { ..settled(:no), ending: :noted(:abort) }
+  _ = client.hear(0, [0, 1], noted)
+  expect client.hear(1, [0, 1], noted).last()
+    == :send(:replica(1, 0), :request(0, canceled, :apply(:commit)))
+  expect client.objections.is_empty()
 }
 
 test "the wait before another attempt doubles, up to about 4,000 round trips" {
@@ -89,7 +117,7 @@ test "the wait before another attempt doubles, up to about 4,000 round trips" {
   var client = Client(1, random.new(1)), out = Outbox()
   for _ in 0..100 {
     client.wake(:retry(tried), edit out)
-    client.receive(:replica(0, 0), :reply(0, tried, vote(:later)), edit out)
+    client.receive(:replica(0, 0), :reply(0, tried, vote(:later), none), edit out)
   }
 
   waits = out.filter_map(action => if action is :wake(wait, :retry(_)) { wait } else { none })

@@ -80,7 +80,7 @@ fn World.finish(edit self) {
 
 fn World.has_ended(self, number: Int) -> Bool {
   @events.any(event => {
-    event is :decided(ended, :commit) | :refused(ended) and ended.plan.number == number
+    event is :decided(ended, :commit) | :refused(ended, _) and ended.plan.number == number
   })
 }
 

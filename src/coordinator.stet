@@ -64,7 +64,7 @@ pub fn Coordinator.is_done(self) -> Bool { @calendars.all(progress => progress.i
 // How many round trips it now leaves between timeouts.
 pub fn Coordinator.wait(self) -> Int { 1 + @timeouts / timeouts_per_slowdown }
 
-// Whether a calendar said that the time is booked, so that trying again would be pointless.
+// Whether a calendar's final answer is no. The client has to check that it isn't out of date.
 pub fn Coordinator.was_told_no(self) -> Bool { @calendars.any(progress => progress.final == :no) }
 
 pub fn Coordinator.receive(

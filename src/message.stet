@@ -2,7 +2,7 @@
 // given a message or a timer, and adds what it wants done to an outbox.
 import ./booking { Answer, Calendar, Outcome, Proposal }
 import ./merge { Offer }
-import ./record { Entry, Record }
+import ./record { Entries, Entry, Record }
 
 // Clients are numbered from 0, and so are each calendar's replicas.
 pub type Address = client(Int) | replica(Calendar, Int)
@@ -13,8 +13,8 @@ pub type Step = propose | settle(Answer) | note(Outcome) | apply(Outcome) | merg
 // Each message begins with the latest view of the calendar that its sender knows.
 pub type Message =
   | request(view: Int, Proposal, Step)
-  | reply(view: Int, Proposal, Entry)
-  | join(view: Int, Frozen<Offer>?)   // Only the view's leader is sent the record.
+  | reply(view: Int, Proposal, Entry, evidence: Frozen<Entries>?)  // A no comes with evidence.
+  | join(view: Int, Frozen<Offer>?)  // Only the view's leader is sent the record.
   | start(view: Int, Frozen<Record>)  // The merged record that the view starts from.
 
 pub spec fn Message.tells(self, proposal: Proposal, outcome: Outcome) -> Bool {
@@ -30,18 +30,24 @@ pub type Timer =
 // How a calendar's answer became final, with the votes that led to it.
 pub type Route = fast(votes: List<Answer?>) | second_round(votes: List<Answer?>) | already_settled
 
+// Why a plan is refused: another booking has the time, or the booking that it would end doesn't
+// stand.
+pub type Reason = time_taken | not_standing
+
 // What a node tells whoever is watching. No node learns anything from these.
 pub type Event =
   | proposed(Proposal)
   | took_over(Proposal)
   | answered(Proposal, Calendar, view: Int, Answer, Route)  // The answer is final.
   | decided(Proposal, Outcome)
-  | refused(Proposal)  // It aborted, and there will be no further attempt.
+  | doubted(Proposal)          // It aborted on a no that may be out of date.
+  | refused(Proposal, Reason)  // It aborted, and there will be no further attempt.
   | merged(view: Int, heard: List<Int>, Frozen<Record>)
 
 pub fn Event.proposal(self) -> read Proposal? {
   match self {
-    :proposed(proposal) | :took_over(proposal) | :refused(proposal) => proposal
+    :proposed(proposal) | :took_over(proposal) | :doubted(proposal) => proposal
+    :refused(proposal, _) => proposal
     :answered(proposal, _, _, _, _) | :decided(proposal, _) => proposal
     :merged(_, _, _) => none
   }

@@ -98,20 +98,20 @@ pub spec fn has_lifted(entries: Entries, first: Plan, second: Plan) -> Bool {
 // The entries that an answer to the plan rests on: those that it depends on, if they're held or
 // booked.
 pub fn Record.evidence(self, plan: Plan) -> Entries {
-  claim every other: Proposal {
-    result.get(other)
-      == if @entries.get(other) is some(entry)
-          and (entry.is_booked() or entry.is_held())
-          and plan.depends_on(other.plan, @calendar) {
-            entry
-          } else {
-            none
-          }
-  }
+  claim @has_evidence(plan, result)
 
   @entries.filter((other, entry) => {
     (entry.is_booked() or entry.is_held()) and plan.depends_on(other.plan, @calendar)
   })
+}
+
+pub spec fn Record.has_evidence(self, plan: Plan, evidence: Entries) -> Bool {
+  every other: Proposal {
+    matters = @entries.get(other) is some(entry)
+      and (entry.is_booked() or entry.is_held())
+      and plan.depends_on(other.plan, @calendar)
+    evidence.get(other) == if matters { @entries.get(other) } else { none }
+  }
 }
 
 // The bookings that the entries show to have ended.

@@ -75,7 +75,7 @@ pub fn Replica.receive(edit self, from: Address, message: Message, edit out: Out
       @watch(proposal, edit out)
       if step is :merge and view == @view and @is_serving() { @join(view + 1, edit out) }
     }
-    :reply(view, proposal, entry) => @hear_as_backup(from, view, proposal, entry, edit out)
+    :reply(view, proposal, entry, _) => @hear_as_backup(from, view, proposal, entry, edit out)
     :join(view, offer) => {
       if view > @view { @join(view, edit out) }
       if @memory is some(memory) and memory.view == @view {
@@ -140,9 +140,18 @@ fn Replica.serve(
     :apply(outcome) => if view == @view { memory.record.apply(proposal, outcome) }
   }
 
-  if step is not :apply(_) {
-    out.push(:send(from, :reply(@view, proposal, memory.record.entries[proposal])))
+  if step is :apply(_) { return }
+  entry = memory.record.entries[proposal]
+
+  // A client weighs a no before it has an outcome, so by a note it has no use for evidence.
+  is_objection = entry.answer == :no and from is :client(_) and step is not :note(_)
+  evidence = if is_objection {
+    Frozen.of(memory.record.evidence(proposal.plan.value))
+  } else {
+    none
   }
+
+  out.push(:send(from, :reply(@view, proposal, entry, evidence)))
 }
 
 // Stops serving, and moves on to a later view.

@@ -1,5 +1,5 @@
 import ./record { Entry }
-import ./samples { proposal }
+import ./samples { cancel_of, proposal }
 
 fn morning() -> Proposal { proposal(0, 9, 12) }
 
@@ -8,7 +8,7 @@ fn Replica.ask(edit self, view: Int, step: Step) -> Entry? {
   var out = Outbox()
   @receive(:client(0), :request(view, morning(), step), edit out)
   out
-    .filter_map(action => if action is :send(_, :reply(_, _, entry)) { entry } else { none })
+    .filter_map(action => if action is :send(_, :reply(_, _, entry, _)) { entry } else { none })
     .first()
 }
 
@@ -117,6 +117,22 @@ test "a replica leaves a finished proposal alone" {
   _ = group[0].ask(0, :apply(:commit))
   group[0].wake(:outcome_overdue(morning()), edit out)
   expect out.is_empty()
+}
+
+test "a no comes with what the replica knows of the time, which may have changed since its vote" {
+  var replica = Replica(3, 0, 0), out = Outbox()
+  canceled = cancel_of(1, morning())
+  for committed in [morning(), proposal(2, 15, 16)] {
+    replica.receive(:client(0), :request(0, committed, :apply(:commit)), edit out)
+  }
+
+  for asked in [proposal(3, 11, 14), canceled, proposal(3, 11, 14)] {
+    replica.receive(:client(0), :request(0, asked, :propose), edit out)
+  }
+
+  expect out.filter_map(action => {
+    if action is :send(_, :reply(_, _, _, some(evidence))) { evidence.value.keys() } else { none }
+  }) == [[morning()], [morning(), canceled]]
 }
 
 test "a record that arrives twice counts once toward a merge" {

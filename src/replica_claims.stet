@@ -19,7 +19,7 @@ pub spec fn Replica.keeps_record_rules(self, before: Replica, message: Message) 
     } else {
       identical(@memory, before.memory)
     }
-    :reply(_, _, _) | :join(_, none) => identical(@memory, before.memory)
+    :reply(_, _, _, _) | :join(_, none) => identical(@memory, before.memory)
     :join(view, some(offer)) => identical(@memory, before.memory)
       or (@memory is some(memory)
         and @has_started(before, view, memory.record)
@@ -94,9 +94,11 @@ pub spec fn Replica.offers_kept(self, before: Replica) -> List<Offer> {
 // Whether it has grounds for an action of its own, which isn't a backup's.
 pub spec fn Replica.may_do(self, before: Replica, asker: Address?, action: Action) -> Bool {
   match action {
-    :send(_, :reply(view, proposal, entry)) => @memory is some(memory)
+    :send(_, :reply(view, proposal, entry, evidence)) => @memory is some(memory)
       and memory.view == view
       and memory.record.entries.get(proposal) == entry
+      and (evidence is not some(shown)
+        or memory.record.has_evidence(proposal.plan.value, shown.value))
 
     // A record goes only to the view's leader, once the replica has stopped changing it.
     :send(:replica(calendar, peer), :join(view, offer)) => calendar == @calendar
@@ -132,7 +134,7 @@ pub spec fn Replica.acts_on(
   was: Outbox,
   out: Outbox,
 ) -> Bool {
-  if (from, message) is (:replica(calendar, replica), :reply(view, proposal, entry))
+  if (from, message) is (:replica(calendar, replica), :reply(view, proposal, entry, _))
       and before.backups.has(proposal) {
     @acts_as_backup(before, Heard { calendar, replica, view, entry }, proposal, was, out)
   } else {

@@ -94,11 +94,11 @@ fn Report.add_event(edit self, scenario: Scenario, at: Int, node: Address, event
     :proposed(_) => story.attempts = proposal.attempt
     :decided(_, :abort) => story.last_aborted = max(story.last_aborted, proposal.attempt)
     :decided(_, :commit) => story.ending = :committed
-    :refused(_) => story.ending = :refused
-    :took_over(_) | :answered(_, _, _, _, _) | :merged(_, _, _) => {}
+    :refused(_, _) => story.ending = :refused
+    :took_over(_) | :answered(_, _, _, _, _) | :doubted(_) | :merged(_, _, _) => {}
   }
 
-  if node is :client(client) and event is :decided(_, :commit) | :refused(_) {
+  if node is :client(client) and event is :decided(_, :commit) | :refused(_, _) {
     @awaited[client].swap_remove(proposal.plan.number)
   }
 }
@@ -108,7 +108,7 @@ fn Story.is_news(edit self, event: Event) -> Bool {
     :took_over(proposal) => @told.add(:took_over(proposal.attempt))
     :answered(proposal, calendar, _, _, _) => @told.add(:answered(proposal.attempt, calendar))
     :decided(proposal, _) => @told.add(:decided(proposal.attempt))
-    :proposed(_) | :refused(_) | :merged(_, _, _) => true
+    :proposed(_) | :doubted(_) | :refused(_, _) | :merged(_, _, _) => true
   }
 }
 

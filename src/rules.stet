@@ -168,7 +168,7 @@ pub spec fn was_merged(cluster: Cluster, nanny: Calendar, view: Int, record: Rec
 
 pub spec fn was_refused(cluster: Cluster, proposal: Proposal) -> Bool {
   any deed in cluster.diary.deeds {
-    deed.action is :report(:refused(refused)) and refused == proposal
+    deed.action is :report(:refused(refused, _)) and refused == proposal
   }
 }
 

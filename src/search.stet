@@ -53,7 +53,7 @@ fn Findings.count(edit self, happening: Happening) {
     :incident(:crash(_, _)) => @crashes += 1
     :event(_, :answered(_, _, _, _, :fast(_))) => @fast_answers += 1
     :event(_, :answered(_, _, _, _, :second_round(_))) => @second_rounds += 1
-    :event(_, :refused(_)) => @refusals += 1
+    :event(_, :refused(_, _)) => @refusals += 1
     :event(_, :merged(_, _, _)) => @merges += 1
     :event(_, :took_over(_)) => @takeovers += 1
     else => {}

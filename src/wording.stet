@@ -1,7 +1,7 @@
 // Puts what happens in a run into words.
 import ./audit { Loss, Rule }
 import ./booking { Answer, Plan, Proposal }
-import ./message { Address, Event, Message, Route, Step }
+import ./message { Address, Event, Message, Reason, Route, Step }
 import ./record { Entry }
 import ./scenario { Incident, Scenario }
 import ./simulator { Happening, Run }
@@ -41,12 +41,22 @@ pub fn of_event(scenario: Scenario, node: Address, event: Event) -> Text {
       "{who} has a final {answer.text} from {scenario.calendars.name(calendar)}: {of_route(route, view)}"
     }
     :decided(proposal, outcome) => "{who} {outcome.name}s attempt {proposal.attempt}"
-    :refused(_) => "{who} refuses the booking, as its time is taken"
+    :doubted(_) => "{who} finds that the no may be out of date, and will try again"
+    :refused(proposal, reason) => "{who} refuses {of_refusal(scenario, proposal.plan, reason)}"
     :merged(view, heard, record) => {
       :replica(calendar, _) = node else panic("only replicas merge")
       sources = heard.map(index => scenario.name_of(:replica(calendar, index))).join(", ")
       "{who} starts view {view} by merging {sources} ({record.entries.size.with_noun("proposal", "proposals")})"
     }
+  }
+}
+
+fn of_refusal(scenario: Scenario, plan: Plan, reason: Reason) -> Text {
+  ended = plan.ends else return "the booking, as its time is taken"
+  change = if plan.makes is none { "the cancel" } else { "the move" }
+  match reason {
+    :time_taken => "{change}, as its time is taken"
+    :not_standing => "{change}, as {scenario.bookings.name(ended.number)} doesn't stand"
   }
 }
 
@@ -75,7 +85,7 @@ fn of_message(scenario: Scenario, from: Address, to: Address, message: Message) 
   content = match message {
     :request(view, proposal, step) =>
       "view {view}, {of_proposal(scenario, proposal)}: {of_step(step)}"
-    :reply(view, proposal, entry) =>
+    :reply(view, proposal, entry, _) =>
       "view {view}, {of_proposal(scenario, proposal)}: {of_entry(entry)}"
     :join(view, none) => "join view {view}"
     :join(view, some(offer)) => "join view {view}, with a record from view {offer.view}"

@@ -254,7 +254,7 @@ proof fn others_still_fit(
 spec fn client_has_stepped(before: Client, after: Client, input: Input?, out: Outbox) -> Bool {
   after.replicas == before.replicas and match input {
     some(:receive(from, message)) => (from, message)
-        is (:replica(calendar, replica), :reply(view, proposal, entry))
+        is (:replica(calendar, replica), :reply(view, proposal, entry, _))
       and after.carries_on(before, proposal, Heard { calendar, replica, view, entry }, [], out)
     some(:wake(:replies_overdue(proposal))) => after.carries_on(before, proposal, none, [], out)
     some(given) => started_by(given) is some(proposal) and after.proposes(before, proposal, [], out)
@@ -289,7 +289,7 @@ proof fn client_turn_is_explained(
   } by {
     match input {
       some(:receive(from, message)) => if (from, message)
-          is (:replica(calendar, replica), :reply(view, proposal, entry)) {
+          is (:replica(calendar, replica), :reply(view, proposal, entry, _)) {
         prove past.allows_message(from, node, message)
         carrying_on_is_explained(
           replicas,

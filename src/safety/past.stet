@@ -89,7 +89,7 @@ pub spec fn Past.allows(self, node: Address, action: Action) -> Bool {
 
 pub spec fn Past.allows_message(self, from: Address, to: Address, message: Message) -> Bool {
   match (to, message) {
-    (_, :reply(view, proposal, entry)) => from is :replica(calendar, replica)
+    (_, :reply(view, proposal, entry, _)) => from is :replica(calendar, replica)
       and @of(calendar).could_reply(replica, view, proposal, entry)
     (:client(_), _) => true
     (:replica(calendar, _), :request(view, proposal, step)) => match step {
@@ -109,10 +109,10 @@ pub spec fn Past.allows_message(self, from: Address, to: Address, message: Messa
 
 pub spec fn Past.allows_event(self, node: Address, event: Event) -> Bool {
   match event {
-    :proposed(_) | :took_over(_) => true
+    :proposed(_) | :took_over(_) | :doubted(_) => true
     :answered(proposal, calendar, view, answer, _) => @of(calendar).is_final(view, proposal, answer)
     :decided(proposal, outcome) => @has_outcome(proposal, outcome)
-    :refused(proposal) => any calendar in proposal.plan.calendars {
+    :refused(proposal, _) => any calendar in proposal.plan.calendars {
       @has_final(calendar, proposal, :no)
     }
     :merged(view, _, record) =>
@@ -162,7 +162,7 @@ pub proof fn action_stays_allowed(past: Past, now: Past, node: Address, action: 
 
   finals_last(past, now)
   match action {
-    :send(_, :reply(view, proposal, entry)) => if node is :replica(calendar, replica) {
+    :send(_, :reply(view, proposal, entry, _)) => if node is :replica(calendar, replica) {
       reply_lasts(past.of(calendar), now.of(calendar), replica, view, proposal, entry)
     }
     :send(:replica(calendar, _), _) => safe_outcomes_last(past.of(calendar), now.of(calendar))

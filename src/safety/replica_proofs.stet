@@ -247,7 +247,7 @@ proof fn message_fits(
         )
       }
       :start(_, record) => { extends_itself(history) }
-      :reply(_, _, _) => {}
+      :reply(_, _, _, _) => {}
     }
   }
 }
@@ -316,7 +316,7 @@ pub proof fn replica_step_fits(
   match delivery {
     some((from, delivered)) => {
       action_stays_allowed(past, now, from, :send(node, delivered))
-      if (from, delivered) is (:replica(calendar, replica), :reply(view, proposal, entry))
+      if (from, delivered) is (:replica(calendar, replica), :reply(view, proposal, entry, _))
           and before.backups.has(proposal) {
         backing_up_fits(before, after, Heard { calendar, replica, view, entry }, proposal, out, now)
       } else {
@@ -373,7 +373,7 @@ proof fn own_action_is_allowed(
   require asker is not some(peer) or (peer is :replica(calendar, _) and calendar == after.calendar)
   claim now.allows(after.address(), action)
 
-  if action is :send(_, :reply(view, proposal, entry)) and after.memory is some(memory) {
+  if action is :send(_, :reply(view, proposal, entry, _)) and after.memory is some(memory) {
     own_entry_is_real(now.of(after.calendar), after.index, view, memory.record, proposal, entry)
   }
 }

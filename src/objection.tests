@@ -1,0 +1,63 @@
+import ./record { Entry }
+import ./samples { booked, cancel_of, move_of, proposal }
+
+fn morning() -> Proposal { proposal(0, 9, 12) }
+fn lunch() -> Proposal { proposal(1, 11, 14) }
+fn canceled() -> Proposal { cancel_of(2, morning()) }
+
+// A no from a replica of the first calendar, which has applied some commits and holds others.
+fn no_from(replica: Int, commits: [Proposal], holds: [Proposal] = []) -> Objection {
+  var evidence = Entries()
+  for known in commits {
+    evidence[known] = Entry { answer: :yes, ending: :applied(:commit) }
+  }
+
+  for known in holds { evidence[known] = Entry { answer: :yes } }
+  Objection { calendar: 0, replica, view: 0, evidence: Frozen.of(evidence) }
+}
+
+test "time is taken if one replica has it booked and a majority knows of no change" {
+  first = no_from(0, [morning()])
+  expect reason_to_refuse(3, lunch(), [first, no_from(1, [])]) == :time_taken
+  expect reason_to_refuse(3, lunch(), [first, first]) is none
+  expect reason_to_refuse(3, lunch(), [first, Objection { ..no_from(1, []), calendar: 1 }]) is none
+  expect reason_to_refuse(3, lunch(), [no_from(0, [], [morning()]), no_from(1, [])]) is none
+}
+
+test "a change that's applied, or only held, puts a no in doubt" {
+  second = each(no_from(1, [morning(), canceled()]), no_from(1, [morning()], [canceled()]))
+  expect reason_to_refuse(3, lunch(), [no_from(0, [morning()]), second]) is none
+}
+
+test "a canceled booking doesn't hide one that stands" {
+  commits = [morning(), canceled(), proposal(3, 13, 15)]
+  expect reason_to_refuse(3, lunch(), [no_from(0, [morning()]), no_from(1, commits)]) == :time_taken
+}
+
+test "a change is refused if its booking has ended, or a majority has never heard of it" {
+  change = each(cancel_of(3, morning()), move_of(morning(), booked(3, 10, 13)))
+  expect reason_to_refuse(3, change, [no_from(0, [canceled()])]) == :not_standing
+  expect reason_to_refuse(3, change, [no_from(0, []), no_from(1, [])]) == :not_standing
+  expect reason_to_refuse(3, change, [no_from(0, []), no_from(1, [], [morning()])]) is none
+  expect reason_to_refuse(3, change, [no_from(0, [morning()]), no_from(1, [morning()])]) is none
+  expect reason_to_refuse(1, change, [no_from(0, [morning()], [canceled()])]) is none
+}
+
+fn told_after(asked: Proposal, heard: [Objection]) -> List<(Int, Proposal)> {
+  var out = Outbox()
+  catch_up(asked.plan.value, heard, edit out)
+  out.map(action => {
+    :send(:replica(0, replica), :request(0, news, :apply(:commit))) =
+      action else panic("only commits are passed on")
+    (replica, news)
+  })
+}
+
+test "a replica is told once of a change that it missed, or of the booking that's to be changed" {
+  behind = no_from(0, [morning()])
+  ahead = no_from(1, [morning(), canceled()])
+  expect told_after(lunch(), [behind, ahead, behind, ahead]) == [(0, canceled())]
+  expect told_after(canceled(), [behind, no_from(1, [])]) == [(1, morning())]
+  expect told_after(lunch(), [behind, no_from(1, [])]) == []
+  expect told_after(lunch(), [behind, no_from(1, [morning()], [canceled()])]) == []
+}
