@@ -40,3 +40,4 @@ Audit
   ok      A booking commits in every calendar or in none, and only once
   ok      No answer that was final is reversed
   ok      A booking is refused only if its time is taken
+  ok      A booking is canceled or moved in every calendar or in none, and only once

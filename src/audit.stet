@@ -1,8 +1,8 @@
 // Watches a whole run for a broken rule. It sees every node, and uses none of their reasoning.
-import ./booking { Answer, Booking, Calendar, Outcome, Proposal }
+import ./booking { Answer, Booking, Calendar, Outcome, Plan, Proposal }
 import ./cluster { Cluster }
 import ./listing { Listing, is_listed }
-import ./message { Address, Event }
+import ./message { Address, Event, Reason }
 import ./record { Record }
 
 pub table Rule | text: Str {
@@ -10,13 +10,18 @@ pub table Rule | text: Str {
   all_or_none  | "A booking commits in every calendar or in none, and only once"
   final_stays  | "No answer that was final is reversed"
   fair_refusal | "A booking is refused only if its time is taken"
+  one_change   | "A booking is canceled or moved in every calendar or in none, and only once"
 }
 
 pub data Violation { rule: Rule, proposal: Proposal }
 
-// A committed booking that went with a calendar's records. No node did anything wrong, but the
-// booking is no longer in all of its calendars.
-pub data Loss { booking: Booking, calendar: Calendar }
+// A commit that went with a calendar's records. No node did anything wrong, but the calendar lacks
+// a standing booking, or still lists one that has ended.
+pub data Loss { booking: Booking, calendar: Calendar, has_ended: Bool = false }
+
+pub fn Loss.rule(self) -> Rule {
+  if @has_ended { :one_change } else { :all_or_none }
+}
 
 data Final { view: Int, answer: Answer }
 data Merged { view: Int, record: Frozen<Record> }
@@ -25,14 +30,21 @@ data Merged { view: Int, record: Frozen<Record> }
 data History {
   finals: Map<Proposal, Final> = Map(),
   committed: List<Proposal> = [],
-  standing: List<Booking> = [],
+  bookings: List<Booking> = [],  // Those that have ever stood in it.
   latest_merge: Merged? = none,
 }
 
 pub type Audit {
   calendars: List<History>,
   outcomes: Map<Proposal, Outcome> = Map(),
-  ended: Set<Int> = Set(),  // The plans that were committed or refused.
+  finished: Set<Int> = Set(),  // The plans that were committed or refused.
+
+  // The audit tells the time by the count of commits, since nothing else starts or ends a booking.
+  commits: Int = 0,
+  taken_at: Map<Int, Int> = Map(),  // By the plan's number.
+  made_at: Map<Int, Int> = Map(),   // By the booking's number.
+  ended_at: Map<Int, Int> = Map(),  // Likewise.
+
   pub readonly violations: List<Violation> = [],
 }
 
@@ -42,15 +54,15 @@ pub fn Audit.new(calendars: Size) -> Audit {
 
 pub fn Audit.observe(edit self, node: Address, event: Event) {
   match event {
-    :proposed(_) | :took_over(_) | :doubted(_) => {}
+    :proposed(proposal) => _ = @taken_at.get_or_insert(proposal.plan.number, @commits)
+    :took_over(_) | :doubted(_) => {}
     :answered(proposal, calendar, view, answer, _) => {
       @check_final(proposal, calendar, Final { view, answer })
     }
     :decided(proposal, outcome) => @check_outcome(proposal, outcome)
-    :refused(proposal, _) => {
-      is_taken = proposal.plan.calendars.any(calendar => @is_taken(calendar, proposal))
-      @confirm(:fair_refusal, proposal, is_taken)
-      @confirm(:all_or_none, proposal, @ended.add(proposal.plan.number))
+    :refused(proposal, reason) => {
+      @confirm(:fair_refusal, proposal, @is_fair(proposal.plan, reason))
+      @confirm_whole(proposal, @finished.add(proposal.plan.number))
     }
     :merged(view, _, record) => {
       :replica(calendar, _) = node else panic("only replicas merge")
@@ -67,7 +79,7 @@ pub fn Audit.inspect(edit self, cluster: Cluster, is_quiet: Bool) {
     for index in 0..cluster.replicas {
       record = cluster.record_of(calendar, index) else continue
       for proposal, entry in record.entries {
-        @confirm(:all_or_none, proposal, match entry.ending {
+        @confirm_whole(proposal, match entry.ending {
           :open => not is_quiet
           :noted(outcome) => not is_quiet and @outcomes.get(proposal) == outcome
           :applied(outcome) => @outcomes.get(proposal) == outcome
@@ -80,16 +92,17 @@ pub fn Audit.inspect(edit self, cluster: Cluster, is_quiet: Bool) {
     // What any other calendar has forgotten is among the `losses`.
     if has_majority(cluster, calendar) {
       for proposal in copy @calendars[calendar].committed {
-        @confirm(:all_or_none, proposal, reserved.has(proposal))
+        @confirm_whole(proposal, reserved.has(proposal))
       }
     }
   }
 }
 
-// The committed bookings that calendars with no majority of their records don't list. They come in
-// the scenario's order, and a booking's calendars in the order that it names them.
+// What calendars with no majority of their records have wrong. It comes in the scenario's order of
+// bookings, and a booking's calendars in the order that it names them.
 pub fn Audit.losses(self, cluster: Cluster) -> List<Loss> {
-  // A calendar with a majority of its records loses nothing, and nor does a booking that it lists.
+  // A calendar with a majority of its records loses nothing, and nor does one that lists a standing
+  // booking, or leaves out one that has ended.
   claim every loss in result { @is_lost(cluster, loss) }
 
   // No loss is left out.
@@ -101,13 +114,15 @@ pub fn Audit.losses(self, cluster: Cluster) -> List<Loss> {
 
     if has_majority(cluster, calendar) { continue }
     listing = Listing(cluster, calendar)
-    for at, booking in history.standing {
+    for at, booking in history.bookings {
       invariant every done in 0..calendar { @lists_losses(cluster, done, losses) }
-      invariant every done in history.standing[..at] {
-        listing.has(done) or losses.has(Loss { booking: done, calendar })
+      invariant every done in history.bookings[..at] {
+        listing.has(done) != @has_ended(done)
+          or losses.has(Loss { booking: done, calendar, has_ended: @has_ended(done) })
       }
 
-      if not listing.has(booking) { losses.push(Loss { booking, calendar }) }
+      has_ended = @has_ended(booking)
+      if listing.has(booking) == has_ended { losses.push(Loss { booking, calendar, has_ended }) }
     }
   }
 
@@ -116,14 +131,16 @@ pub fn Audit.losses(self, cluster: Cluster) -> List<Loss> {
 
 spec fn Audit.is_lost(self, cluster: Cluster, loss: Loss) -> Bool {
   @calendars.get(loss.calendar) is some(history)
-    and history.standing.has(loss.booking)
+    and history.bookings.has(loss.booking)
     and not has_majority(cluster, loss.calendar)
-    and not is_listed(cluster, loss.calendar, loss.booking)
+    and loss.has_ended == @has_ended(loss.booking)
+    and loss.has_ended == is_listed(cluster, loss.calendar, loss.booking)
 }
 
 spec fn Audit.lists_losses(self, cluster: Cluster, calendar: Calendar, losses: [Loss]) -> Bool {
-  has_majority(cluster, calendar) or every booking in @calendars[calendar].standing {
-    is_listed(cluster, calendar, booking) or losses.has(Loss { booking, calendar })
+  has_majority(cluster, calendar) or every booking in @calendars[calendar].bookings {
+    is_listed(cluster, calendar, booking) != @has_ended(booking)
+      or losses.has(Loss { booking, calendar, has_ended: @has_ended(booking) })
   }
 }
 
@@ -162,27 +179,61 @@ fn Merged.keeps(self, proposal: Proposal, final: Final) -> Bool {
 
 fn Audit.check_outcome(edit self, proposal: Proposal, outcome: Outcome) {
   if @outcomes.get(proposal) is some(earlier) {
-    @confirm(:all_or_none, proposal, earlier == outcome)
+    @confirm_whole(proposal, earlier == outcome)
     return
   }
 
   @outcomes[proposal] = outcome
   if outcome is :abort { return }
-  @confirm(:all_or_none, proposal, @ended.add(proposal.plan.number))
-  for calendar in proposal.plan.calendars {
-    @confirm(:all_or_none, proposal, @calendars[calendar].finals.get(proposal)?.answer == :yes)
-    @confirm(:no_overlap, proposal, not @is_taken(calendar, proposal))
+  plan = proposal.plan.value
+  @confirm_whole(proposal, @finished.add(plan.number))
+  for calendar in plan.calendars {
+    @confirm_whole(proposal, @calendars[calendar].finals.get(proposal)?.answer == :yes)
+    @confirm(:no_overlap, proposal, not @was_taken(calendar, plan, @commits))
     edit history = @calendars[calendar]
     history.committed.push(proposal)
-    if proposal.plan.makes_in(calendar) is some(made) { history.standing.push(made) }
+    if plan.makes_in(calendar) is some(made) { history.bookings.push(made) }
+  }
+
+  if plan.ends is some(ended) {
+    @confirm(:one_change, proposal, @has_stood(ended, @commits))
+    @ended_at[ended.number] = @commits
+  }
+
+  if plan.makes is some(made) { @made_at[made.number] = @commits }
+  @commits += 1
+}
+
+// Whether the reason has been true at any moment since the plan was taken.
+fn Audit.is_fair(self, plan: Plan, reason: Reason) -> Bool {
+  since = @taken_at.get(plan.number) else @commits
+  match reason {
+    :time_taken => plan.calendars.any(calendar => @was_taken(calendar, plan, since))
+    :not_standing => plan.ends is some(booking) and not @has_stood(booking, since)
   }
 }
 
-fn Audit.is_taken(self, calendar: Calendar, proposal: Proposal) -> Bool {
-  wanted = proposal.plan.makes_in(calendar) else return false
-  @calendars[calendar].standing.any(other => {
+// Whether a standing booking has had the time that the plan wants, other than one that it replaces.
+fn Audit.was_taken(self, calendar: Calendar, plan: Plan, since: Int) -> Bool {
+  wanted = plan.makes_in(calendar) else return false
+  @calendars[calendar].bookings.any(other => {
     not (other.span.end <= wanted.span.start or wanted.span.end <= other.span.start)
+      and plan.ends != other
+      and (@ended_at.get(other.number) is not some(end) or end >= since)
   })
+}
+
+// Whether the booking has stood all the while.
+fn Audit.has_stood(self, booking: Booking, since: Int) -> Bool {
+  @made_at.get(booking.number) is some(start) and start < since and not @has_ended(booking)
+}
+
+fn Audit.has_ended(self, booking: Booking) -> Bool { @ended_at.has(booking.number) }
+
+// Confirms something that it takes for a plan to commit everywhere or nowhere, and only once.
+fn Audit.confirm_whole(edit self, proposal: Proposal, holds: Bool) {
+  if proposal.plan.makes is not none { @confirm(:all_or_none, proposal, holds) }
+  if proposal.plan.ends is not none { @confirm(:one_change, proposal, holds) }
 }
 
 fn Audit.confirm(edit self, rule: Rule, proposal: Proposal, holds: Bool) {

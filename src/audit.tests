@@ -1,6 +1,6 @@
 // Each test makes up a run that breaks a rule, to show that the audit would notice.
 import ./message { Step }
-import ./samples { booked, proposal }
+import ./samples { booked, cancel_of, move_of, proposal }
 
 fn morning() -> Proposal { proposal(0, 9, 12, [0, 1]) }
 
@@ -130,4 +130,60 @@ test is_lost_after {
   2, [:settle(:later), :apply(:commit)] => false
   1, [:propose]                         => false
   1, [:apply(:abort)]                   => true
+}
+
+fn canceled() -> Proposal { cancel_of(1, morning()) }
+fn lunch() -> Proposal { proposal(2, 11, 14, [1]) }
+
+test "only standing bookings can overlap" {
+  expect audit_of(commits(morning()) + commits(canceled()) + commits(lunch())).broken() == []
+  moved = commits(morning()) + commits(move_of(morning(), booked(1, 10, 13, [1])))
+  expect audit_of(moved).broken() == []
+  expect audit_of(moved + commits(lunch())).broken() == [:no_overlap]
+}
+
+test "a change that commits when its booking doesn't stand, or lacks a yes, is noticed" {
+  expect audit_of(
+    each(
+      commits(canceled()),
+      commits(morning()) + commits(canceled()) + commits(move_of(morning(), booked(2, 9, 12))),
+      commits(morning()) + [said(:yes, canceled(), 0), :decided(canceled(), :commit)],
+      commits(morning()) + commits(canceled()) + [:decided(canceled(), :abort)],
+    )
+  ).broken() == [:one_change]
+}
+
+// What the audit makes of a refusal, given what committed before the plan was taken and after.
+fn is_fair_after(before: [Proposal], after: [Proposal], refused: Proposal, reason: Reason) -> Bool {
+  retry = Proposal { ..refused, attempt: 2 }
+  events = before.flat_map(commits) + [:proposed(refused)] + after.flat_map(commits)
+  audit_of(events + [:proposed(retry), :refused(retry, reason)]).broken() != [:fair_refusal]
+}
+
+test "a refusal needs a reason that was true at some moment since the plan was taken" {
+  expect is_fair_after([morning()], [canceled()], lunch(), :time_taken)
+  expect not is_fair_after([morning(), canceled()], [], lunch(), :time_taken)
+
+  moved = move_of(morning(), booked(3, 10, 13, [1]))
+  expect is_fair_after([], [morning()], moved, :not_standing)
+  expect is_fair_after([morning()], [canceled()], moved, :not_standing)
+  expect not is_fair_after([morning()], [], moved, each(Reason.all))
+  expect is_fair_after([morning(), proposal(2, 12, 14, [1])], [], moved, :time_taken)
+}
+
+// The losses after a cancel, when one replica of two is left and it has applied these commits.
+fn losses_with(applied: [Proposal]) -> List<Loss> {
+  var cluster = Cluster(2, 2, 1, 0)
+  cluster.crash(:replica(0, 1))
+  for known in applied {
+    _ = cluster.step(:replica(0, 0), :receive(:client(0), :request(0, known, :apply(:commit))))
+  }
+
+  audit_of(commits(morning()) + commits(canceled())).losses(cluster)
+}
+
+test "a booking that has ended can't be lost, but its end can" {
+  expect losses_with([]) == [] and losses_with([morning(), canceled()]) == []
+  expect losses_with([morning()])
+    == [Loss { booking: booked(0, 9, 12, [0, 1]), calendar: 0, has_ended: true }]
 }

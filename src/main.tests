@@ -17,6 +17,7 @@ const clean_audit = """
     ok      A booking commits in every calendar or in none, and only once
     ok      No answer that was final is reversed
     ok      A booking is refused only if its time is taken
+    ok      A booking is canceled or moved in every calendar or in none, and only once
 
   """
 
@@ -166,6 +167,7 @@ test "so does a trace" with scenarios {
       LOST    A booking commits in every calendar or in none, and only once: twins from ana
       ok      No answer that was final is reversed
       ok      A booking is refused only if its time is taken
+      ok      A booking is canceled or moved in every calendar or in none, and only once
 
     """
 

@@ -178,7 +178,7 @@ fn times(booking: Booking) -> Text {
 }
 
 fn schedule(scenario: Scenario, cluster: Cluster, calendar: Calendar) -> Text {
-  Listing { booked, held } = Listing(cluster, calendar)
+  listing = Listing(cluster, calendar)
   left = cluster.records_left(calendar)
   var text = "  {scenario.calendars.name(calendar)}"
   if left < majority(cluster.replicas) {
@@ -186,8 +186,8 @@ fn schedule(scenario: Scenario, cluster: Cluster, calendar: Calendar) -> Text {
   }
 
   text += "\n"
-  for booking in booked.union(held).keys().sorted_by(listed => (listed.span.start, listed.number)) {
-    mark = if booked.has(booking) { "" } else { " (only held)" }
+  for booking in listing.bookings().sorted_by(listed => (listed.span.start, listed.number)) {
+    mark = if listing.booked.has(booking) { "" } else { " (only held)" }
     text += "    {times(booking)}  {scenario.bookings.name(booking.number)}{mark}\n"
   }
 

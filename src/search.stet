@@ -1,5 +1,4 @@
 // Plays many random scenarios, looking for one that breaks a rule or never goes quiet.
-import ./audit { Rule }
 import ./generate { Shape, scenario_text }
 import ./scenario { Scenario }
 import ./simulator { Happening, Run, play }
@@ -44,7 +43,7 @@ fn Findings.add_run(edit self, seed: u64, played: Scenario) {
 
 fn failure_of(run: Run) -> Text? {
   if run.violations.first() is some(violation) { return "BROKEN: {violation.rule.text}" }
-  if not run.losses.is_empty() { return "LOST: {Rule.all_or_none.text}" }
+  if run.losses.first() is some(loss) { return "LOST: {loss.rule().text}" }
   if run.is_quiet { none } else { "still busy at {run.ended_at}ms" }
 }
 

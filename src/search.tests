@@ -1,4 +1,4 @@
-import ./audit { Loss, Violation }
+import ./audit { Loss, Rule, Violation }
 import ./samples { booked, broken_scenario, proposal }
 
 fn shape() -> Shape {
@@ -29,6 +29,8 @@ test "a run goes wrong by breaking a rule, by losing a booking or by staying bus
     == "BROKEN: No answer that was final is reversed"
   loss = Loss { booking: booked(0, 9, 12), calendar: 0 }
   expect failure_of(Run { ..run, losses: [loss] }) == "LOST: {Rule.all_or_none.text}"
+  expect failure_of(Run { ..run, losses: [Loss { ..loss, has_ended: true }] })
+    == "LOST: {Rule.one_change.text}"
 }
 
 test "a run that goes wrong is listed by its seed" {

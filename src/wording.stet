@@ -122,10 +122,11 @@ pub fn of_audit(scenario: Scenario, run: Run) -> Text {
     culprits = run.violations
       .filter(found => found.rule == rule)
       .map(found => of_proposal(scenario, found.proposal))
+    losses = run.losses.filter(loss => loss.rule() == rule).map(loss => of_loss(scenario, loss))
     text += if not culprits.is_empty() {
       "  BROKEN  {rule.text}: {culprits.join(", ")}\n"
-    } else if rule is :all_or_none and not run.losses.is_empty() {
-      "  LOST    {rule.text}: {run.losses.map(loss => of_loss(scenario, loss)).join(", ")}\n"
+    } else if not losses.is_empty() {
+      "  LOST    {rule.text}: {losses.join(", ")}\n"
     } else {
       "  ok      {rule.text}\n"
     }
@@ -135,5 +136,6 @@ pub fn of_audit(scenario: Scenario, run: Run) -> Text {
 }
 
 fn of_loss(scenario: Scenario, loss: Loss) -> Text {
-  "{scenario.bookings.name(loss.booking.number)} from {scenario.calendars.name(loss.calendar)}"
+  link = if loss.has_ended { "in" } else { "from" }
+  "{scenario.bookings.name(loss.booking.number)} {link} {scenario.calendars.name(loss.calendar)}"
 }
