@@ -55,6 +55,8 @@ as only held. The audit names each loss, as it does for scenarios/power_cut.txt:
     at 8ms crash desk
     at 50ms restart ana/2
     at 60ms heal desk ben/1
+    at 1s move twins as zoo by desk from 2027-01-11T10:00 to 2027-01-11T13:00 with ana
+    at 2s cancel zoo by desk       # any client may change a booking from an earlier line
 
 ## How large a run can be
 

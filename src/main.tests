@@ -186,6 +186,52 @@ test "a calendar that's short of records but lists its bookings has lost nothing
   })
 }
 
+test "the samples with changes give the summaries that are beside them" with scenarios {
+  name =
+    each("cancels", "moves", "failed_changes", "missed_cancels", "move_and_merge", "lost_cancel")
+  with_tool(() => {
+    expect run_command("summary -", input: sample("{name}.txt"))
+      == CommandResult { exit_code: u8(name == "lost_cancel"), stdout: sample("{name}.summary") }
+  })
+}
+
+test "a change needs a name from an earlier line, and a move needs a new one too" with scenarios {
+  care = "by desk from 2027-01-11T09:00 to 2027-01-11T12:00 with ana"
+  (lines, problem) = each(
+    (
+      "at 1s cancel twins by desk\nat 0ms book twins {care}",
+      "3: no booking named twins has been declared",
+    ),
+    ("at 1s move twins as twins {care}", "3: no booking named twins has been declared"),
+    (
+      "at 0ms book twins {care}\nat 1s move twins as twins {care}",
+      "4: the name twins is already in use",
+    ),
+  )
+
+  command = each("run", "summary")
+  with_tool(() => {
+    expect run_command("{command} -", input: "calendars ana\nclients desk\n{lines}\n")
+      == CommandResult { exit_code: 2, stderr: "nannies: -:{problem}\n" }
+  })
+}
+
+test "a path and a trace tell of changes, and why each was refused" with scenarios {
+  (command, name, line) = each(
+    ("run", "cancels", "desk refuses the cancel, as twins doesn't stand"),
+    ("run", "failed_changes", "desk refuses the move, as its time is taken"),
+    ("run", "failed_changes", "app refuses the move, as tea doesn't stand"),
+    ("run", "missed_cancels", "app finds that the no may be out of date, and will try again"),
+    ("trace", "cancels", "app takes cancel twins"),
+    ("trace", "cancels", "app -> ben/1, view 0, cancel twins#1: propose"),
+    ("trace", "moves", "app takes brunch, in place of twins"),
+  )
+
+  with_tool(() => {
+    expect run_command("{command} -", input: sample("{name}.txt")).stdout.contains("ms  {line}\n")
+  })
+}
+
 // A generated scenario with crashes that spare nothing, which may stop with work under way.
 fn reckless_scenario(replicas: GroupSize, seed: u64) -> Text {
   var rng = random.new(seed)

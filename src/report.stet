@@ -1,4 +1,4 @@
-// Tells a run as each booking's path to its outcome, and what the calendars hold at the end.
+// Tells a run as each plan's path to its outcome, and what the calendars hold at the end.
 import ./booking { Booking, Calendar, Plan }
 import ./cluster { Cluster }
 import ./listing { Listing }
@@ -33,7 +33,8 @@ type Milestone = took_over(attempt: Int) | answered(attempt: Int, Calendar) | de
 
 pub type Report {
   stories: List<Story>,
-  awaited: List<Set<Int>>,  // For each client, the plans whose end it has yet to learn.
+  awaited: List<Set<Int>>,          // For each client, the plans whose end it has yet to learn.
+  changes: Map<Int, Plan> = Map(),  // The change that ended each booking, by the booking's number.
   incidents: Text = "",
 }
 
@@ -93,7 +94,10 @@ fn Report.add_event(edit self, scenario: Scenario, at: Int, node: Address, event
   match event {
     :proposed(_) => story.attempts = proposal.attempt
     :decided(_, :abort) => story.last_aborted = max(story.last_aborted, proposal.attempt)
-    :decided(_, :commit) => story.ending = :committed
+    :decided(_, :commit) => {
+      story.ending = :committed
+      if story.plan.ends is some(ended) { @changes[ended.number] = story.plan }
+    }
     :refused(_, _) => story.ending = :refused
     :took_over(_) | :answered(_, _, _, _, _) | :doubted(_) | :merged(_, _, _) => {}
   }
@@ -125,7 +129,7 @@ pub fn Report.statuses(self, run: Run) -> List<Status> {
 pub fn Report.text(self, scenario: Scenario, run: Run) -> Text {
   var text = ""
   for story in @stories {
-    text += "{story.heading(scenario, run.is_quiet)}\n{story.lines}\n"
+    text += "{@heading(scenario, story, run.is_quiet)}\n{story.lines}\n"
   }
 
   if not @incidents.is_empty() { text += "Faults and merges\n{@incidents}\n" }
@@ -136,7 +140,7 @@ pub fn Report.text(self, scenario: Scenario, run: Run) -> Text {
 // The report without its paths, its faults or the time at which the run ended.
 pub fn Report.summary(self, scenario: Scenario, run: Run) -> Text {
   var text = ""
-  for story in @stories { text += "{story.heading(scenario, run.is_quiet)}\n" }
+  for story in @stories { text += "{@heading(scenario, story, run.is_quiet)}\n" }
   if not text.is_empty() { text += "\n" }
   text + @conclusion(scenario, run, "")
 }
@@ -160,17 +164,26 @@ pub fn totals(statuses: [Status]) -> Text {
   if counts.is_empty() { "no bookings" } else { counts.join(", ") }
 }
 
-fn Story.heading(self, scenario: Scenario, is_quiet: Bool) -> Text {
-  status = @status(is_quiet)
-  unheard = if status is :committed and @is_orphan { ", but its client never heard" } else { "" }
-  "{title(scenario, @plan)}: {status.text}{unheard}"
+fn Report.heading(self, scenario: Scenario, story: Story, is_quiet: Bool) -> Text {
+  status = story.status(is_quiet)
+  var text = "{title(scenario, story.plan)}: {status.text}"
+  if status is :committed and story.is_orphan { text += ", but its client never heard" }
+  if story.plan.makes is some(made) and @changes.get(made.number) is some(change) {
+    text += match change.makes {
+      some(next) => ", then moved to {scenario.bookings.name(next.number)}"
+      none => ", then canceled"
+    }
+  }
+
+  text
 }
 
 fn title(scenario: Scenario, plan: Plan) -> Text {
   name = wording.of_plan(scenario, plan)
   made = plan.makes else return name
   nannies = made.calendars.map(calendar => scenario.calendars.name(calendar)).join(", ")
-  "{name} ({nannies}; {times(made)})"
+  replaced = plan.ends.map(ended => "; in place of {scenario.bookings.name(ended.number)}") else ""
+  "{name} ({nannies}; {times(made)}{replaced})"
 }
 
 fn times(booking: Booking) -> Text {
@@ -194,7 +207,7 @@ fn schedule(scenario: Scenario, cluster: Cluster, calendar: Calendar) -> Text {
   text
 }
 
-// Plays a scenario, and follows its bookings.
+// Plays a scenario, and follows its plans.
 pub fn follow(scenario: Scenario) -> (Report, Run) {
   var report = Report(scenario)
   run = simulator.play(scenario, (at, happening) => report.add(scenario, at, happening))

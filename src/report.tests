@@ -63,6 +63,13 @@ test "a commit that its client never heard of can be lost" {
   expect text.contains("  LOST    {Rule.all_or_none.text}: twins from ana\n")
 }
 
+test "a heading says what became of a booking after it says that its client never heard" {
+  text = text_of("{setting}\nat 11ms crash desk\nat 1s cancel twins by app\nat 1001ms crash app")
+  expect text.contains("): committed, but its client never heard, then canceled\n")
+  expect text.contains("\ncancel twins: committed, but its client never heard\n")
+  expect text.contains("\nCalendars\n  ana\n\nAll quiet")
+}
+
 test "BROKEN takes the place of LOST, but only on its own line" {
   scenario = parse("replicas 1\n{setting}\nat 1s crash ana/1")
   (report, run) = follow(scenario)

@@ -37,6 +37,8 @@ pub data Scenario {
   calendars: Names = Names {},
   clients: Names = Names {},
   bookings: Names = Names {},
+  declared: List<Booking> = [],  // What each of those names stands for.
+  plans: Int = 0,                // How many lines book, cancel or move.
   script: List<(Millis, Incident)> = [],
 }
 
@@ -97,18 +99,25 @@ fn Scenario.add_line(edit self, words: [Str]) {
 fn Scenario.parse_incident(edit self, words: [Str]) -> Incident {
   match words {
     ["book", name, "by", client, "from", start, "to", end, "with", _, ..] => {
-      span = parse_span(start, end)
-      calendars = words[9..].map(calendar => @calendars.find("calendar", calendar))
-      if Set.of(calendars).size < calendars.size {
-        fail Problem { text: "a calendar is named twice" }
-      }
-
-      taker = @clients.find("client", client)
-      booking = Booking { number: @bookings.add(name), span, calendars }
-      :submit(taker, Plan.book(booking.number, booking))
+      (taker, booking) = @declare(name, client, parse_span(start, end), words[9..])
+      :submit(taker, Plan.book(@next_plan(), booking))
     }
     ["book", ..] =>
       fail expected("book NAME by CLIENT from START to END with CALENDAR...", words.join(" "))
+    ["cancel", name, "by", client] => {
+      ended = @find_booking(name)
+      :submit(@clients.find("client", client), Plan.cancel(@next_plan(), ended))
+    }
+    ["cancel", ..] => fail expected("cancel NAME by CLIENT", words.join(" "))
+    ["move", name, "as", new_name, "by", client, "from", start, "to", end, "with", _, ..] => {
+      replaced = @find_booking(name)
+      (taker, booking) = @declare(new_name, client, parse_span(start, end), words[11..])
+      :submit(taker, Plan.move(@next_plan(), replaced, booking))
+    }
+    ["move", ..] => fail expected(
+      "move NAME as NEW_NAME by CLIENT from START to END with CALENDAR...",
+      words.join(" "),
+    )
     ["crash", node] => :crash(@parse_node(node), false)
     ["crash", node, "if", "spare"] => :crash(@parse_node(node), true)
     ["restart", node] => :restart(@parse_node(node))
@@ -119,10 +128,33 @@ fn Scenario.parse_incident(edit self, words: [Str]) -> Incident {
       if words[0] == "cut" { :cut(first, second) } else { :heal(first, second) }
     }
     else => fail expected(
-      "book, crash NODE, restart NODE, cut NODE NODE or heal NODE NODE",
+      "book, cancel, move, crash NODE, restart NODE, cut NODE NODE or heal NODE NODE",
       words.join(" "),
     )
   }
+}
+
+// Adds a booking, and gives it with the client that takes it.
+fn Scenario.declare(
+  edit self,
+  name: Str,
+  client: Str,
+  span: Span,
+  nannies: [Str],
+) -> (Int, Booking) {
+  calendars = nannies.map(nanny => @calendars.find("calendar", nanny))
+  if Set.of(calendars).size < calendars.size { fail Problem { text: "a calendar is named twice" } }
+  taker = @clients.find("client", client)
+  booking = Booking { number: @bookings.add(name), span, calendars }
+  @declared.push(booking)
+  (taker, booking)
+}
+
+fn Scenario.find_booking(self, name: Str) -> Booking { @declared[@bookings.find("booking", name)] }
+
+fn Scenario.next_plan(edit self) -> Int {
+  @plans += 1
+  @plans - 1
 }
 
 fn Scenario.parse_node(self, word: Str) -> Address {

@@ -17,20 +17,25 @@ const every_line = """
   at 2s restart desk
   at 3s cut desk ana/1
   at 4s heal ana/1 desk
+  at 5s cancel twins by desk
+  at 0s move twins as zoo by desk from 1970-01-01T09:00 to 1970-01-01T12:00 with ana
   """
 
 test "reads every kind of line" {
   scenario = parse(every_line)
+  twins = booked(0, 22, 30, [1, 0])
   expect (scenario.replicas, scenario.seed, scenario.stop) == (5, 7, 2000)
   expect scenario.network == Network { min_delay: 2, max_delay: 4, lost: 1, repeated: 2, late: 3 }
   expect scenario.name_of(:replica(1, 4)) == "ben/5"
   expect scenario.script == [
-    (5, :submit(0, Plan.book(0, booked(0, 22, 30, [1, 0])))),
+    (5, :submit(0, Plan.book(0, twins))),
     (0, :crash(:replica(1, 4), true)),
     (1500, :crash(:client(0), false)),
     (2000, :restart(:client(0))),
     (3000, :cut(:client(0), :replica(0, 0))),
     (4000, :heal(:replica(0, 0), :client(0))),
+    (5000, :submit(0, Plan.cancel(1, twins))),
+    (0, :submit(0, Plan.move(2, twins, booked(1, 9, 12)))),
   ]
 }
 
@@ -50,6 +55,7 @@ test problem_with {
   "hello"                         => "3: expected a setting or an `at` line, but found `hello`"
   "at 0ms crash ana"              => "3: no client named ana has been declared"
   "at 0ms crash ana/4"            => "3: expected a replica from ana/1 to ana/3, but found `ana/4`"
+  "at 0ms cancel x"               => "3: expected cancel NAME by CLIENT, but found `cancel x`"
   "at 0ms cut desk desk"          => "3: a link needs two different nodes"
 }
 

@@ -24,7 +24,11 @@ pub fn of_happening(scenario: Scenario, happening: Happening) -> Text {
 
 fn of_incident(scenario: Scenario, incident: Incident) -> Text {
   match incident {
-    :submit(client, plan) => "{scenario.clients.name(client)} takes {of_plan(scenario, plan)}"
+    :submit(client, plan) => {
+      taken = "{scenario.clients.name(client)} takes {of_plan(scenario, plan)}"
+      (some(replaced), some(_)) = (plan.ends, plan.makes) else return taken
+      "{taken}, in place of {scenario.bookings.name(replaced.number)}"
+    }
     :crash(node, _) => "{scenario.name_of(node)} crashes"
     :restart(node) => "{scenario.name_of(node)} restarts"
     :cut(a, b) => "{scenario.name_of(a)} is cut off from {scenario.name_of(b)}"
