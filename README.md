@@ -10,6 +10,7 @@ clients and replicas, and reports each booking's path to its outcome.
     out/nannies summary scenarios/race.txt    # the same, without the paths and the faults
     out/nannies trace scenarios/crashes.txt   # every message
     out/nannies generate --seed 7 --replicas 5 | out/nannies run -
+    out/nannies generate --changes 10         # adds random cancels and moves
     out/nannies search 1000                   # audits the scenarios that seeds 1 to 1000 generate
 
 One of the paths from the first of those:

@@ -2,7 +2,7 @@
 import cli
 import io
 import system
-import ./generate { Count, Shape }
+import ./generate { Changes, Count, Shape }
 import ./quorum { GroupSize }
 import ./report
 import ./scenario { Scenario }
@@ -26,13 +26,20 @@ data Options {
   calendars: Count = 3,
   clients: Count = 3,
   bookings: Count = 12,
+  changes: Changes = 0,  // cancels and moves
 }
 
 Command is cli.Cli
 Options is cli.Cli
 
 fn Options.shape(self) -> Shape {
-  Shape { replicas: @replicas, calendars: @calendars, clients: @clients, bookings: @bookings }
+  Shape {
+    replicas: @replicas,
+    calendars: @calendars,
+    clients: @clients,
+    bookings: @bookings,
+    changes: @changes,
+  }
 }
 
 data BadInput { message: Text }

@@ -109,6 +109,8 @@ test "a generated scenario can be run, and gives the same report each time" with
     first = run_command("run -", input: generated)
     expect first.exit_code == 0 and first.stdout.ends_with(clean_audit)
     expect run_command("run -", input: generated) == first
+    expect run_command("generate --seed 5 --replicas 5 --changes 0").stdout == generated
+    expect run_command("generate --changes -1").exit_code == 2
     expect run_command("generate --calendars 0").exit_code == 2
   })
 }
@@ -117,6 +119,9 @@ test "a search says how many runs went wrong" with scenarios {
   with_tool(() => {
     result = run_command("search 2 --bookings 4")
     expect result.exit_code == 0 and result.stdout.ends_with("0 of 2 runs went wrong\n")
+    changing = run_command("search 2 --bookings 4 --changes 6")
+    expect changing.exit_code == 0 and changing.stdout.ends_with("0 of 2 runs went wrong\n")
+    expect changing.stdout != result.stdout
     expect run_command("search 0").exit_code == 2
   })
 }
