@@ -3,7 +3,7 @@
 import ./audit { Audit }
 import ./booking { Answer, Outcome, Proposal }
 import ./message { Event, Step }
-import ./samples { proposal }
+import ./samples { booked, cancel_of, move_of, proposal }
 
 data Pending { node: Address, input: Input }
 
@@ -98,10 +98,22 @@ fn any_proposal(edit rng: random.Rng, number: Int) -> Proposal {
   proposal(number, start, start + 2, if rng.below(2) == 0 { [0, 1] } else { [rng.below(2)] })
 }
 
-fn run_disorderly(replicas: GroupSize, seed: u64) {
+// Gives a new booking, or else a cancel or a move of one of those that were made up before.
+fn any_plan(edit rng: random.Rng, fresh: Proposal, edit targets: List<Proposal>) -> Proposal {
+  var next = fresh
+  if rng.below(3) > 0 and rng.choice(targets.last_items(3)) is some(target) {
+    if rng.below(2) == 0 { return cancel_of(fresh.plan.number, target) }
+    next = move_of(target, fresh.plan.makes else panic("it's a booking"))
+  }
+
+  targets.push(next)
+  next
+}
+
+fn run_disorderly(replicas: GroupSize, seed: u64, has_changes: Bool = false) {
   var world = World(replicas), rng = random.new(seed)
   var owed: List<List<Int>> = [[], []]  // What each client has taken since it last crashed.
-  var taken = 0
+  var taken = 0, targets = List<Proposal>()
 
   // Runs differ in which faults are common, since a run with all of them gets little done.
   loss = rng.below(3) * 10
@@ -119,7 +131,8 @@ fn run_disorderly(replicas: GroupSize, seed: u64) {
     if taken < 12 and rng.below(4) == 0 {
       client = rng.below(2)
       if world.cluster.is_up(:client(client)) { owed[client].push(taken) }
-      world.book(client, any_proposal(edit rng, taken))
+      fresh = any_proposal(edit rng, taken)
+      world.book(client, if has_changes { any_plan(edit rng, fresh, edit targets) } else { fresh })
       taken += 1
     }
 
@@ -164,6 +177,11 @@ test "the rules hold in any order of events, and every booking ends once faults 
   for replicas in 1..=5 { run_disorderly(replicas, seed) }
 }
 
+test "so they do with cancels and moves" (seed: u64) {
+  set_time_limit(120s)
+  for replicas in 1..=5 { run_disorderly(replicas, seed, has_changes: true) }
+}
+
 // Has a replica move on to a later view, as it does when it gives up on each leader before that.
 fn World.call_to_view(edit self, index: Int, view: Int) {
   @give(Pending {
@@ -174,8 +192,8 @@ fn World.call_to_view(edit self, index: Int, view: Int) {
 
 // In each spell, a random part of one calendar changes view and takes a booking. What it doesn't
 // finish is left for later spells, so each change of view overlaps those before it.
-fn run_restless(replicas: GroupSize, seed: u64) {
-  var world = World(replicas), rng = random.new(seed)
+fn run_restless(replicas: GroupSize, seed: u64, has_changes: Bool = false) {
+  var world = World(replicas), rng = random.new(seed), targets = List<Proposal>()
   for number in 0..12 {
     var awake: Set<Address> = Set.of([:client(0)])
     var latest = 0, index = 0
@@ -187,7 +205,8 @@ fn run_restless(replicas: GroupSize, seed: u64) {
 
     world.call_to_view(index, latest + rng.between(1, replicas))
     start = rng.below(8)
-    wanted = proposal(number, start, start + 2)
+    fresh = proposal(number, start, start + 2)
+    wanted = if has_changes { any_plan(edit rng, fresh, edit targets) } else { fresh }
     for round in 0..3 {
       if round == 1 { world.book(0, wanted) }
       if round == 2 {
@@ -213,6 +232,11 @@ fn run_restless(replicas: GroupSize, seed: u64) {
 test "the rules hold when changes of view overlap" (seed: u64) {
   set_time_limit(120s)
   for replicas in 2..=5 { run_restless(replicas, seed) }
+}
+
+test "so they do when cancels and moves are caught up in those" (seed: u64) {
+  set_time_limit(120s)
+  for replicas in 2..=5 { run_restless(replicas, seed, has_changes: true) }
 }
 
 // The schedules below are too rare to leave to chance. Most have five replicas of one calendar,
@@ -346,4 +370,54 @@ test "a record that was handed in for an earlier view isn't merged, as it lacks 
   world.confer((sender, receiver) => sender == 1 and receiver == 1)
   expect not world.cluster.calendars[0][1].is_serving()
   world.finish()
+}
+
+// Of five replicas, all have booked the morning. Client 0 has committed a cancel of it, but none
+// of them knows that yet.
+fn just_canceled() -> World {
+  var world = World(5)
+  world.book(0, proposal(0, 9, 12))
+  world.deliver((_, _, _) => true)
+  world.book(0, cancel_of(2, proposal(0, 9, 12)))
+  world.exchange(0, :propose, [0, 1, 2, 3])
+  expect world.events.has(:decided(cancel_of(2, proposal(0, 9, 12)), :commit))
+  world
+}
+
+test "time isn't refused when only a client that has crashed knew that it was free" {
+  var world = just_canceled()
+  world.crash(:client(0))
+  world.messages.clear()
+  world.book(1, lunch())
+  world.finish()
+  expect world.events.has(:doubted(lunch()))
+  expect world.events.any(event => event is :decided(ended, :commit) and ended.plan == lunch().plan)
+}
+
+test "a fast answer for freed time survives a merge with a record that missed the cancel" {
+  var world = just_canceled()
+  world.exchange(0, :note(:commit), [0, 1, 2, 3])
+  world.exchange(0, :apply(:commit), [0, 1, 2, 3])
+  world.book(1, lunch())
+  world.exchange(1, :propose, [0, 1, 2, 3])
+  expect world.final_answer(lunch()) == :yes
+  world.merge_among([1, 3, 4])
+  world.finish()
+  expect world.events.has(:decided(lunch(), :commit))
+}
+
+test "a crashed client's move that one calendar turned down leaves its booking free to change" {
+  var world = World(3)
+  first = proposal(0, 9, 12)
+  for wanted in [first, proposal(1, 14, 16, [1])] { world.book(0, wanted) }
+  world.finish()
+  moved = move_of(first, booked(2, 13, 15, [0, 1]))
+  world.book(0, moved)
+  world.exchange(0, :propose, [0, 1, 2])
+  world.crash(:client(0))
+  world.messages.clear()
+  world.book(1, cancel_of(3, first))
+  world.finish()
+  expect world.events.has(:decided(moved, :abort))
+  expect world.events.any(event => event is :decided(ended, :commit) and ended.plan.number == 3)
 }

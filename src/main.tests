@@ -238,9 +238,10 @@ test "a path and a trace tell of changes, and why each was refused" with scenari
 }
 
 // A generated scenario with crashes that spare nothing, which may stop with work under way.
-fn reckless_scenario(replicas: GroupSize, seed: u64) -> Text {
+fn reckless_scenario(replicas: GroupSize, changes: Changes, seed: u64) -> Text {
   var rng = random.new(seed)
-  var text = generate.scenario_text(Shape { replicas, calendars: 2, clients: 2, bookings: 6 }, seed)
+  var text =
+    generate.scenario_text(Shape { replicas, calendars: 2, clients: 2, bookings: 6, changes }, seed)
   for name in ["ana", "ben"] {
     for number in 1..=replicas {
       at = rng.below(400)
@@ -254,8 +255,9 @@ fn reckless_scenario(replicas: GroupSize, seed: u64) -> Text {
   text + "stop {rng.between(100, 1000)}ms\n"
 }
 
-// What a reader of a report would find missing, going by its headings and its Calendars section.
-fn missing_in(printed: Str) -> List<Text> {
+// What a reader of a report would find missing, and what should have gone, going by its headings
+// and its Calendars section.
+fn losses_in(printed: Str) -> (List<Text>, List<Text>) {
   (paths, some(rest)) = printed.cut_text("\nCalendars\n") else panic("a report has calendars")
   var listed = Set<(Str, Str)>(), calendar: Str = ""
   for line in rest.cut_text("\n\n").0.lines() {
@@ -263,15 +265,19 @@ fn missing_in(printed: Str) -> List<Text> {
     if line.starts_with("    ") { listed.add((words[3], calendar)) } else { calendar = words[0] }
   }
 
-  var missing = List<Text>()
+  var missing = List<Text>(), lingering = List<Text>()
   for heading in paths.lines().filter(line => line.contains("): committed")) {
     words = heading.cut(';').0.words().list()
     for name in words[1..].map(word => word.trim_chars(ascii_set("(,"))) {
-      if not listed.has((words[0], name)) { missing.push("{words[0]} from {name}") }
+      if not heading.contains(", then ") {
+        if not listed.has((words[0], name)) { missing.push("{words[0]} from {name}") }
+      } else if listed.has((words[0], name)) and rest.contains("  {name} (only ") {
+        lingering.push("{words[0]} in {name}")
+      }
     }
   }
 
-  missing
+  (missing, lingering)
 }
 
 type FewReplicas = Int where 1 <= it <= 5
@@ -281,21 +287,22 @@ test "the audit and the exit code say just what the calendars lack, whatever cra
   seed: u64,
 ) with scenarios {
   set_time_limit(120s)
-  input = reckless_scenario(replicas, seed)
+  input = reckless_scenario(replicas, each(0, 8), seed)
   with_tool(() => {
     reported = run_command("run -", input: input)
-    missing = missing_in(reported.stdout)
-    rule = "A booking commits in every calendar or in none, and only once"
-    audit = if missing.is_empty() {
-      clean_audit
-    } else {
-      clean_audit.replace("ok      {rule}", "LOST    {rule}: {missing.join(", ")}")
+    (missing, lingering) = losses_in(reported.stdout)
+    var audit: Text = clean_audit
+    for (verb, losses) in [("commits", missing), ("is canceled or moved", lingering)] {
+      rule = "A booking {verb} in every calendar or in none, and only once"
+      if not losses.is_empty() {
+        audit = audit.replace("ok      {rule}", "LOST    {rule}: {losses.join(", ")}")
+      }
     }
 
     for command in ["run", "summary", "trace"] {
       result = run_command("{command} -", input: input)
       expect result.stdout.cut_text("\n\nAudit\n").1 == audit.strip_prefix("Audit\n")
-      expect result.exit_code == u8(not missing.is_empty())
+      expect result.exit_code == u8(audit != clean_audit)
     }
   })
 }

@@ -108,3 +108,53 @@ test "bookings made one at a time get what a paper calendar would give them" (
   (report, run) = follow(parse(source))
   expect report.statuses(run) == expected
 }
+
+type Errand = book(Wish) | cancel(target: u8) | move(target: u8, Wish)
+type Errands = List<Errand> where it.size <= 12
+
+// Each errand's client is cut off from a replica of each calendar, so replicas keep missing things.
+test "so do changes, and the calendars end up as it does" (errands: Errands, seed: u64) {
+  var source = "seed {seed}\nlost 10%\nrepeated 10%\ncalendars ana ben\nclients desk\n"
+  var names = List<Text>(), standing = Map<Text, List<(Str, Int)>>(), expected = List<Status>()
+  for number, errand in errands {
+    (target, wanted): (u8?, Wish?) = match errand {
+      :book(wish) => (none, wish)
+      :cancel(at) => (at, none)
+      :move(at, wish) => (at, wish)
+    }
+
+    if target is not none and names.is_empty() { continue }
+    ends = target.map(at => copy names[Int(at) % names.size])
+    for nanny in ["ana", "ben"] {
+      source += "at {number}m cut desk {nanny}/{number % 3 + 1}\n"
+      source += "at {number * 60 + 50}s heal desk {nanny}/{number % 3 + 1}\n"
+    }
+
+    var paper = copy standing
+    var is_granted = ends is not some(name) or paper.swap_remove(name) is not none
+    if wanted is some(wish) {
+      nannies: List<Str> = if wish.nannies is :both { ["ana", "ben"] } else { [wish.nannies.name] }
+      verb = ends.map(name => "move {name} as") else "book"
+      source += "at {number}m {verb} care{number} by desk from 2027-01-11T{wish.start}:00"
+      source += " to 2027-01-11T{wish.start + wish.length}:00 with {nannies.join(" ")}\n"
+      slots = nannies.flat_map(name => List.filled_by(wish.length, at => (name, wish.start + at)))
+      if paper.any((_, taken) => slots.any(slot => taken.has(slot))) { is_granted = false }
+      paper["care{number}"] = slots
+      names.push("care{number}")
+    } else if ends is some(name) {
+      source += "at {number}m cancel {name} by desk\n"
+    }
+
+    if is_granted { standing = paper }
+    expected.push(if is_granted { :committed } else { :refused })
+  }
+
+  scenario = parse(source)
+  (report, run) = follow(scenario)
+  expect report.statuses(run) == expected and run.is_quiet and run.violations == []
+  for calendar, nanny in ["ana", "ben"] {
+    listed = Listing(run.cluster, calendar).bookings()
+    expect Set.of(listed.map(booking => "{scenario.bookings.name(booking.number)}"))
+      == Set.of(standing.filter((_, slots) => slots.any(slot => slot.0 == nanny)).keys())
+  }
+}
