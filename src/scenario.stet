@@ -17,7 +17,8 @@ pub data Network {
 } where min_delay <= max_delay
 
 pub type Incident =
-  | submit(client: Int, Plan)
+  // Inline, a plan would slow the simulator's queue by a fifth.
+  | submit(client: Int, Frozen<Plan>)
   | crash(Address, only_if_spare: Bool)
   | restart(Address)
   | cut(Address, Address)
@@ -100,19 +101,19 @@ fn Scenario.parse_incident(edit self, words: [Str]) -> Incident {
   match words {
     ["book", name, "by", client, "from", start, "to", end, "with", _, ..] => {
       (taker, booking) = @declare(name, client, parse_span(start, end), words[9..])
-      :submit(taker, Plan.book(@next_plan(), booking))
+      :submit(taker, Frozen.of(Plan.book(@next_plan(), booking)))
     }
     ["book", ..] =>
       fail expected("book NAME by CLIENT from START to END with CALENDAR...", words.join(" "))
     ["cancel", name, "by", client] => {
       ended = @find_booking(name)
-      :submit(@clients.find("client", client), Plan.cancel(@next_plan(), ended))
+      :submit(@clients.find("client", client), Frozen.of(Plan.cancel(@next_plan(), ended)))
     }
     ["cancel", ..] => fail expected("cancel NAME by CLIENT", words.join(" "))
     ["move", name, "as", new_name, "by", client, "from", start, "to", end, "with", _, ..] => {
       replaced = @find_booking(name)
       (taker, booking) = @declare(new_name, client, parse_span(start, end), words[11..])
-      :submit(taker, Plan.move(@next_plan(), replaced, booking))
+      :submit(taker, Frozen.of(Plan.move(@next_plan(), replaced, booking)))
     }
     ["move", ..] => fail expected(
       "move NAME as NEW_NAME by CLIENT from START to END with CALENDAR...",

@@ -28,14 +28,14 @@ test "reads every kind of line" {
   expect scenario.network == Network { min_delay: 2, max_delay: 4, lost: 1, repeated: 2, late: 3 }
   expect scenario.name_of(:replica(1, 4)) == "ben/5"
   expect scenario.script == [
-    (5, :submit(0, Plan.book(0, twins))),
+    (5, :submit(0, Frozen.of(Plan.book(0, twins)))),
     (0, :crash(:replica(1, 4), true)),
     (1500, :crash(:client(0), false)),
     (2000, :restart(:client(0))),
     (3000, :cut(:client(0), :replica(0, 0))),
     (4000, :heal(:replica(0, 0), :client(0))),
-    (5000, :submit(0, Plan.cancel(1, twins))),
-    (0, :submit(0, Plan.move(2, twins, booked(1, 9, 12)))),
+    (5000, :submit(0, Frozen.of(Plan.cancel(1, twins)))),
+    (0, :submit(0, Frozen.of(Plan.move(2, twins, booked(1, 9, 12))))),
   ]
 }
 
