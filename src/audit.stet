@@ -110,11 +110,13 @@ pub fn Audit.losses(self, cluster: Cluster) -> List<Loss> {
 
   var losses = List<Loss>()
   for calendar, history in @calendars {
+    invariant every loss in losses { @is_lost(cluster, loss) }
     invariant every done in 0..calendar { @lists_losses(cluster, done, losses) }
 
     if has_majority(cluster, calendar) { continue }
     listing = Listing(cluster, calendar)
     for at, booking in history.bookings {
+      invariant every loss in losses { @is_lost(cluster, loss) }
       invariant every done in 0..calendar { @lists_losses(cluster, done, losses) }
       invariant every done in history.bookings[..at] {
         listing.has(done) != @has_ended(done)

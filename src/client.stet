@@ -6,7 +6,7 @@ import random
 import ./booking { Plan, Proposal }
 import ./coordinator { Coordinator, Heard, changes_only }
 import ./message { Action, Address, Message, Outbox, Timer, adds_only }
-import ./objection { Objection, catch_up, reason_to_refuse }
+import ./objection { Objection, catch_up, objection_in, passes_on, reason_to_refuse }
 import ./quorum { GroupSize }
 
 // Long enough for an abort to be noted and applied, so that an attempt doesn't meet the last one.
@@ -41,13 +41,20 @@ pub fn Client.submit(edit self, plan: Plan, edit out: Outbox) {
 
 pub fn Client.receive(edit self, from: Address, message: Message, edit out: Outbox) {
   claim (from, message) is (:replica(calendar, replica), :reply(view, proposal, entry, _))
-    and @carries_on(old self, proposal, Heard { calendar, replica, view, entry }, old out, out)
+    and @carries_on(
+      old self,
+      proposal,
+      Heard { calendar, replica, view, entry },
+      objection_in(from, message),
+      old out,
+      out,
+    )
 
-  (:replica(calendar, replica), :reply(view, proposal, entry, shown)) =
+  (:replica(calendar, replica), :reply(view, proposal, entry, _)) =
     (from, message) else panic("a client only gets replicas' replies")
   edit coordinator = @under_way.get(proposal) else return
-  if shown is some(evidence) {
-    @objections.get_or_insert(proposal, []).push(Objection { calendar, replica, view, evidence })
+  if objection_in(from, message) is some(objection) {
+    @objections.get_or_insert(proposal, []).push(objection)
   }
 
   was_open = coordinator.outcome is none
@@ -74,7 +81,7 @@ pub fn Client.receive(edit self, from: Address, message: Message, edit out: Outb
 
 pub fn Client.wake(edit self, timer: Timer, edit out: Outbox) {
   claim match timer {
-    :replies_overdue(proposal) => @carries_on(old self, proposal, none, old out, out)
+    :replies_overdue(proposal) => @carries_on(old self, proposal, none, none, old out, out)
     :retry(proposal) => @proposes(old self, proposal, old out, out)
     else => false
   }
@@ -94,7 +101,7 @@ fn Client.propose(edit self, proposal: Proposal, edit out: Outbox) {
 }
 
 pub spec fn Client.is_new(self, replicas: GroupSize) -> Bool {
-  @replicas == replicas and @under_way.is_empty()
+  @replicas == replicas and @under_way.is_empty() and @objections.is_empty()
 }
 
 // Whether a step started a coordinator for the proposal, and did nothing else.
@@ -108,6 +115,7 @@ pub spec fn Client.proposes(
   @under_way.get(proposal) is some(next)
     and next.is_new(:client, @replicas, proposal)
     and changes_only(before.under_way, @under_way, next)
+    and identical(@objections, before.objections)
     and adds_only(was, out, action => next.may_do(action) or action is :report(:proposed(_)))
 }
 
@@ -117,13 +125,30 @@ pub spec fn Client.carries_on(
   before: Client,
   proposal: Proposal,
   heard: Heard?,
+  objection: Objection?,
   was: Outbox,
   out: Outbox,
 ) -> Bool {
   coordinator =
     before.under_way.get(proposal) else return identical(self, before) and identical(out, was)
-  any next: Coordinator {
-    @made_coordinator(before, coordinator, heard, was, out, next)
+  known = before.objections_with(proposal, objection)
+  @only_knows(before, proposal, known) and any next: Coordinator {
+    @made_coordinator(before, coordinator, heard, known, was, out, next)
+  }
+}
+
+spec fn Client.objections_with(self, proposal: Proposal, objection: Objection?) -> List<Objection> {
+  earlier = @objections.get(proposal) else []
+  if objection is some(new) { earlier + [new] } else { earlier }
+}
+
+spec fn Client.only_knows(self, before: Client, proposal: Proposal, known: [Objection]) -> Bool {
+  every other, kept in @objections {
+    if other == proposal {
+      identical(kept, known)
+    } else {
+      before.objections.get(other) is some(earlier) and identical(kept, earlier)
+    }
   }
 }
 
@@ -132,26 +157,25 @@ spec fn Client.made_coordinator(
   before: Client,
   coordinator: Coordinator,
   heard: Heard?,
+  known: [Objection],
   was: Outbox,
   out: Outbox,
   next: Coordinator,
 ) -> Bool {
   next.follows(coordinator, heard)
     and changes_only(before.under_way, @under_way, next)
-    and adds_only(
-      was,
-      out,
-      action => next.may_do(action) or may_end_attempt(coordinator, next, action),
-    )
+    and adds_only(was, out, action => {
+      next.may_do(action) or may_end_attempt(coordinator, next, action) or passes_on(known, action)
+    })
 }
 
 // A client acts on an abort once, as it learns of it. It refuses only after a final no.
 pub spec fn may_end_attempt(before: Coordinator, after: Coordinator, action: Action) -> Bool {
   before.outcome is none and after.outcome == :abort and match action {
-    :report(:refused(proposal, _)) => proposal == after.proposal and after.was_told_no()
-    :wake(_, :retry(next)) => next.plan == after.proposal.plan
-      and next.attempt == after.proposal.attempt + 1
-      and not after.was_told_no()
+    :report(:refused(proposal, _) | :doubted(proposal)) =>
+      proposal == after.proposal and after.was_told_no()
+    :wake(_, :retry(next)) =>
+      next.plan == after.proposal.plan and next.attempt == after.proposal.attempt + 1
     else => false
   }
 }

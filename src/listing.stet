@@ -15,11 +15,11 @@ pub fn Listing.new(cluster: Cluster, calendar: Calendar) -> Listing {
 
   var listing = Listing {}
   for index in 0..cluster.replicas {
-    invariant listing.covers(cluster, calendar, index)
+    invariant listing.covers(cluster, calendar, index) and listing.is_sound(cluster, calendar)
 
     record = cluster.record_of(calendar, index) else continue
     for proposal, entry in record.entries {
-      invariant listing.covers(cluster, calendar, index)
+      invariant listing.covers(cluster, calendar, index) and listing.is_sound(cluster, calendar)
       invariant every done, known in record.entries {
         _rest.has(done) or listing.reflects(calendar, done, known)
       }
@@ -64,6 +64,13 @@ spec fn is_ended(cluster: Cluster, calendar: Calendar, booking: Booking) -> Bool
     cluster.record_of(calendar, index) is some(record) and any proposal, entry in record.entries {
       proposal.plan.ends == booking and entry.is_booked()
     }
+  }
+}
+
+spec fn Listing.is_sound(self, cluster: Cluster, calendar: Calendar) -> Bool {
+  every booking: Booking {
+    (not (@booked.has(booking) or @held.has(booking)) or is_kept(cluster, calendar, booking))
+      and (not @ended.has(booking) or is_ended(cluster, calendar, booking))
   }
 }
 

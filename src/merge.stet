@@ -247,14 +247,28 @@ spec fn is_live_clash(
 // A change counts even if it's only noted. A replica that applied it may not be among those heard.
 fn known_to_have_ended(offers: [Offer]) -> Set<Booking> {
   claim every booking: Booking {
-    result.has(booking) == any offer in offers {
-      any change: Proposal { offer.knows(change, :commit) and change.plan.ends == booking }
-    }
+    result.has(booking) == any offer in offers { offer.knows_end_of(booking) }
   }
 
   var ended = Set<Booking>()
-  for offer in offers {
+  for at, offer in offers {
+    invariant every done in offers[..at] { done.adds_nothing_to(ended) }
+    invariant every booking in ended {
+      any known in offers { known.knows_end_of(booking) }
+    }
+
     for change, entry in offer.record.entries {
+      invariant every done in offers[..at] { done.adds_nothing_to(ended) }
+      invariant every booking in ended {
+        any known in offers { known.knows_end_of(booking) }
+      }
+
+      invariant every done, _ in offer.record.entries {
+        if not _rest.has(done) and offer.knows(done, :commit) and done.plan.ends is some(booking) {
+          ended.has(booking)
+        }
+      }
+
       if entry.ending.outcome() == :commit and change.plan.ends is some(booking) {
         ended.add(booking)
       }
@@ -262,6 +276,14 @@ fn known_to_have_ended(offers: [Offer]) -> Set<Booking> {
   }
 
   ended
+}
+
+spec fn Offer.knows_end_of(self, booking: Booking) -> Bool {
+  any change: Proposal { @knows(change, :commit) and change.plan.ends == booking }
+}
+
+spec fn Offer.adds_nothing_to(self, ended: Set<Booking>) -> Bool {
+  every booking: Booking { ended.has(booking) or not @knows_end_of(booking) }
 }
 
 fn is_known(offers: [Offer], proposal: Proposal, outcome: Outcome) -> Bool {

@@ -2,12 +2,18 @@
 // changed, so even a no from every replica can be out of date. Each no comes with its evidence, and
 // the client refuses a plan only if that shows a reason.
 import ./booking { Booking, Calendar, Plan, Proposal }
-import ./message { Action, Outbox, Reason, adds_only }
+import ./message { Action, Address, Message, Outbox, Reason, adds_only }
 import ./quorum { GroupSize, majority }
 import ./record { Entries, ended_in }
 
 // What a replica knew as it said no.
 pub data Objection { calendar: Calendar, replica: Int, view: Int, evidence: Frozen<Entries> }
+
+pub fn objection_in(from: Address, message: Message) -> Objection? {
+  (:replica(calendar, replica), :reply(view, _, _, some(evidence))) =
+    (from, message) else return none
+  Objection { calendar, replica, view, evidence }
+}
 
 pub fn Objection.has_booked(self, proposal: Proposal) -> Bool {
   @evidence.value.get(proposal) is some(entry) and entry.is_booked()

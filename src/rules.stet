@@ -3,12 +3,12 @@
 //
 // The proof is in safety/. history.stet has laws for one calendar's records, past.stet joins the
 // calendars, and each kind of node has a file that shows its steps keep those laws.
-import ./booking { Answer, Calendar, Outcome, Proposal }
+import ./booking { Answer, Booking, Calendar, Outcome, Proposal }
 import ./cluster { Cluster }
 import ./safety/history {
   Number, final_has_majority, final_is_inherited, own_entry_is_real, ruling_is_explained,
 }
-import ./safety/past { Past, commits_never_clash, has_one_final, has_one_outcome }
+import ./safety/past { Past, clash_was_lifted, has_one_final, has_one_outcome }
 import ./quorum { majority }
 import ./record { Record }
 import ./replica { Replica }
@@ -16,22 +16,73 @@ import ./replica { Replica }
 pub proof fn no_nanny_is_double_booked(
   cluster: Cluster,
   nanny: Number,
+  first: Booking,
+  second: Booking,
+) {
+  require cluster.diary.is_genuine, stands(cluster, first), stands(cluster, second)
+  require first.calendars.has(nanny), second.calendars.has(nanny)
+  claim first == second or not first.span.overlaps(second.span)
+
+  prove every a: Proposal {
+    every b: Proposal {
+      if has_ended(cluster, a, :commit)
+          and has_ended(cluster, b, :commit)
+          and a.plan.makes == first
+          and b.plan.makes == second {
+        first == second or not first.span.overlaps(second.span)
+      }
+    }
+  } by {
+    commits_clash_only_if_lifted(cluster, nanny, a, b)
+  }
+}
+
+// So a booking that has ended can't be made again.
+pub proof fn no_booking_commits_twice(
+  cluster: Cluster,
+  nanny: Number,
+  booking: Booking,
   first: Proposal,
   second: Proposal,
 ) {
-  require cluster.diary.is_genuine
+  require cluster.diary.is_genuine, booking.calendars.has(nanny)
   require has_ended(cluster, first, :commit), has_ended(cluster, second, :commit)
-  require first.plan.calendars.has(nanny), second.plan.calendars.has(nanny)
+  require first.plan.makes == booking, second.plan.makes == booking
+  claim first == second
 
-  // Two attempts at one booking overlap too, so no booking commits twice.
-  claim not first.clashes_with(second, nanny)
+  commits_clash_only_if_lifted(cluster, nanny, first, second)
+}
+
+// This holds from the moment of the change's commit, so its booking stood until then.
+pub proof fn a_change_commits_only_while_its_booking_stands(
+  cluster: Cluster,
+  nanny: Number,
+  booking: Booking,
+  change: Proposal,
+  rival: Proposal,
+) {
+  require cluster.diary.is_genuine, booking.calendars.has(nanny)
+  require has_ended(cluster, change, :commit), change.plan.ends == booking
+  claim was_made(cluster, booking)
+  claim if has_ended(cluster, rival, :commit) and rival.plan.ends == booking { rival == change }
+
+  if has_ended(cluster, rival, :commit) and rival.plan.ends == booking {
+    commits_clash_only_if_lifted(cluster, nanny, change, rival)
+  }
 
   prove every past: Past {
-    if cluster.has_past(past) { not first.clashes_with(second, nanny) }
+    if cluster.has_past(past) { was_made(cluster, booking) }
   } by {
-    ending_is_real(cluster, past, first, :commit)
-    ending_is_real(cluster, past, second, :commit)  // Each has a final yes from the nanny.
-    commits_never_clash(past, nanny, first, second)
+    ending_is_real(cluster, past, change, :commit)
+    prove past.has_final(nanny, change, :yes)
+    prove every view: Number {
+      if past.of(nanny).ruling(view, change) == :yes { past.of(nanny).has_basis(change) }
+    } by {
+      ruling_is_explained(past.of(nanny), view, change)
+    }
+
+    prove past.of(nanny).has_basis(change)
+    commits_were_told(cluster, past, nanny)
   }
 }
 
@@ -108,25 +159,18 @@ pub proof fn a_final_answer_stays(
 pub proof fn only_taken_time_is_refused(cluster: Cluster, proposal: Proposal) {
   require cluster.diary.is_genuine, was_refused(cluster, proposal)
   claim is_taken(cluster, proposal)
+}
 
-  prove every past: Past {
-    if cluster.has_past(past) { is_taken(cluster, proposal) }
-  } by {
-    prove every nanny in proposal.plan.calendars {
-      if past.has_final(nanny, proposal, :no) { is_taken(cluster, proposal) }
-    } by {
-      prove every view: Number {
-        if past.of(nanny).ruling(view, proposal) == :no { past.of(nanny).is_taken(proposal) }
-      } by {
-        ruling_is_explained(past.of(nanny), view, proposal)
-      }
+// A booking stands from its commit until a change to it commits.
+pub spec fn stands(cluster: Cluster, booking: Booking) -> Bool {
+  was_made(cluster, booking) and not any change: Proposal {
+    has_ended(cluster, change, :commit) and change.plan.ends == booking
+  }
+}
 
-      prove every rival: Proposal {
-        if past.of(nanny).outcomes.get(rival) == :commit {
-          has_ended(cluster, rival, :commit) and rival.plan.calendars.has(nanny)
-        }
-      }
-    }
+pub spec fn was_made(cluster: Cluster, booking: Booking) -> Bool {
+  any proposal: Proposal {
+    has_ended(cluster, proposal, :commit) and proposal.plan.makes == booking
   }
 }
 
@@ -192,6 +236,42 @@ pub spec fn is_taken(cluster: Cluster, proposal: Proposal) -> Bool {
   any rival: Proposal {
     has_ended(cluster, rival, :commit)
       and any nanny in proposal.plan.calendars { rival.clashes_with(proposal, nanny) }
+  }
+}
+
+proof fn commits_clash_only_if_lifted(
+  cluster: Cluster,
+  nanny: Number,
+  first: Proposal,
+  second: Proposal,
+) {
+  require cluster.diary.is_genuine
+  require has_ended(cluster, first, :commit), has_ended(cluster, second, :commit)
+  require first.plan.calendars.has(nanny), second.plan.calendars.has(nanny)
+  claim not first.clashes_with(second, nanny) or was_lifted(cluster, first, second)
+
+  prove every past: Past {
+    if cluster.has_past(past) and first.clashes_with(second, nanny) {
+      was_lifted(cluster, first, second)
+    }
+  } by {
+    ending_is_real(cluster, past, first, :commit)
+    ending_is_real(cluster, past, second, :commit)  // Each has a final yes from the nanny.
+    clash_was_lifted(past, nanny, first, second)
+    commits_were_told(cluster, past, nanny)
+  }
+}
+
+spec fn was_lifted(cluster: Cluster, first: Proposal, second: Proposal) -> Bool {
+  any change: Proposal {
+    has_ended(cluster, change, :commit) and change.plan.lifts(first.plan, second.plan)
+  }
+}
+
+proof fn commits_were_told(cluster: Cluster, past: Past, nanny: Number) {
+  require cluster.has_past(past)
+  claim every proposal: Proposal {
+    if past.of(nanny).outcomes.get(proposal) == :commit { has_ended(cluster, proposal, :commit) }
   }
 }
 

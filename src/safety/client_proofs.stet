@@ -6,18 +6,42 @@ import ../coordinator {
   names_each_calendar_once, new_coordinator_fits,
 }
 import ./history { Number }
-import ./past { Past }
+import ./past { Past, objections_last }
 
 // Which client started each proposal.
 pub type Owners = SpecMap<Proposal, Int>
 
 pub spec fn Client.fits(self, past: Past, owners: Owners, index: Number) -> Bool {
-  @replicas == past.replicas and every proposal, coordinator in @under_way {
-    owners.get(proposal) == index
-      and coordinator.role is :client
-      and coordinator.fits(past)
-      and coordinator.knows_picks(past)
+  @replicas == past.replicas
+    and @has_real_objections(past)
+    and every proposal, coordinator in @under_way {
+      owners.get(proposal) == index
+        and coordinator.role is :client
+        and coordinator.fits(past)
+        and coordinator.knows_picks(past)
+    }
+}
+
+spec fn Client.has_real_objections(self, past: Past) -> Bool {
+  every _, heard in @objections { are_real(heard, past) }
+}
+
+spec fn are_real(heard: [Objection], past: Past) -> Bool {
+  every objection in heard { past.bears_out(objection) }
+}
+
+proof fn objections_stay_real(heard: [Objection], past: Past, now: Past) {
+  require now.extends(past), are_real(heard, past)
+  claim are_real(heard, now)
+
+  prove every objection in heard { now.bears_out(objection) } by {
+    objections_last(past, now, objection)
   }
+}
+
+proof fn passing_on_is_allowed(heard: [Objection], past: Past, index: Number, action: Action) {
+  require past.is_lawful(), are_real(heard, past), passes_on(heard, action)
+  claim past.allows(:client(index), action)
 }
 
 pub proof fn proposing_fits(
@@ -58,13 +82,16 @@ pub proof fn carrying_on_fits(
   after: Client,
   proposal: Proposal,
   heard: Heard?,
+  objection: Objection?,
   out: Outbox,
   past: Past,
   owners: Owners,
   index: Number,
 ) {
   require past.is_lawful(), before.fits(past, owners, index), after.replicas == before.replicas
-  require after.carries_on(before, proposal, heard, [], out), is_real(heard, past, proposal)
+  require after.carries_on(before, proposal, heard, objection, [], out),
+    is_real(heard, past, proposal)
+  require objection is not some(new) or past.bears_out(new)
   claim if owners.get(proposal) == index and before.under_way.has(proposal) {
     any now: Past { after.has_moved(proposal, out, past, now, owners, index) }
   } else {
@@ -72,8 +99,11 @@ pub proof fn carrying_on_fits(
   }
 
   if before.under_way.get(proposal) is some(coordinator) {
+    known = before.objections_with(proposal, objection)
+    prove are_real(known, past)
+    prove after.has_real_objections(past)
     prove every next: Coordinator {
-      if after.made_coordinator(before, coordinator, heard, [], out, next) {
+      if after.made_coordinator(before, coordinator, heard, known, [], out, next) {
         after.has_moved(
           proposal,
           out,
@@ -92,10 +122,17 @@ pub proof fn carrying_on_fits(
         coordinator_still_fits(kept, past, now)
       }
 
+      objections_stay_real(known, past, now)
+      prove every _, kept in after.objections { are_real(kept, now) } by {
+        objections_stay_real(kept, past, now)
+      }
+
       prove after.fits(now, owners, index)
       prove every action in out { now.allows(:client(index), action) } by {
         if next.may_do(action) {
           coordinator_action_is_allowed(next, now, :client(index), action)
+        } else if passes_on(known, action) {
+          passing_on_is_allowed(known, now, index, action)
         }
       }
     }
@@ -116,6 +153,10 @@ pub proof fn client_still_fits(
   }
 
   claim client.fits(now, owners, index)
+
+  prove every _, heard in client.objections { are_real(heard, now) } by {
+    objections_stay_real(heard, past, now)
+  }
 
   prove every _, coordinator in client.under_way {
     coordinator.fits(now) and coordinator.knows_picks(now)

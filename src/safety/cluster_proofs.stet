@@ -4,6 +4,7 @@ part of cluster
 import ../booking { Outcome, Proposal }
 import ../client { Owners, carrying_on_fits, client_still_fits, proposing_fits }
 import ../coordinator { Heard, is_real }
+import ../objection { Objection, objection_in }
 import ../replica { replica_step_fits, replica_still_fits }
 import ./diary { started_by }
 import ./history { History, Number, beginning_is_lawful }
@@ -80,10 +81,8 @@ proof fn beginning_is_explained(replicas: GroupSize, calendars: Calendars, clien
   claim is_explained(replicas, calendars, clients, Diary.new())
 
   past = Past { replicas, calendars: SpecMap<Int, History>() }
-  prove past.is_lawful() by {
-    prove every calendar: Number { History.new(replicas, calendar).is_lawful() } by {
-      beginning_is_lawful(replicas, calendar)
-    }
+  prove every calendar: Number { History.new(replicas, calendar).is_lawful() } by {
+    beginning_is_lawful(replicas, calendar)
   }
 
   prove replicas_fit(calendars, past)
@@ -255,8 +254,16 @@ spec fn client_has_stepped(before: Client, after: Client, input: Input?, out: Ou
   after.replicas == before.replicas and match input {
     some(:receive(from, message)) => (from, message)
         is (:replica(calendar, replica), :reply(view, proposal, entry, _))
-      and after.carries_on(before, proposal, Heard { calendar, replica, view, entry }, [], out)
-    some(:wake(:replies_overdue(proposal))) => after.carries_on(before, proposal, none, [], out)
+      and after.carries_on(
+        before,
+        proposal,
+        Heard { calendar, replica, view, entry },
+        objection_in(from, message),
+        [],
+        out,
+      )
+    some(:wake(:replies_overdue(proposal))) =>
+      after.carries_on(before, proposal, none, none, [], out)
     some(given) => started_by(given) is some(proposal) and after.proposes(before, proposal, [], out)
     none => after.is_new(before.replicas) and out.is_empty()
   }
@@ -301,12 +308,13 @@ proof fn client_turn_is_explained(
           index,
           proposal,
           Heard { calendar, replica, view, entry },
+          objection_in(from, message),
           out,
           past,
         )
       }
       some(:wake(:replies_overdue(proposal))) => carrying_on_is_explained(
-        replicas, calendars, clients, after, diary, next, index, proposal, none, out, past,
+        replicas, calendars, clients, after, diary, next, index, proposal, none, none, out, past,
       )
       some(given) => if started_by(given) is some(proposal) {
         proposing_fits(before, after, proposal, out, past, diary.owners, index)
@@ -353,6 +361,7 @@ proof fn carrying_on_is_explained(
   index: Size,
   proposal: Proposal,
   heard: Heard?,
+  objection: Objection?,
   out: Outbox,
   past: Past,
 ) {
@@ -362,12 +371,23 @@ proof fn carrying_on_is_explained(
   require identical(next.deeds, diary.with_deeds(:client(index), out).deeds),
     identical(next.owners, diary.owners)
   require after.replicas == clients[index].replicas,
-    after.carries_on(clients[index], proposal, heard, [], out),
+    after.carries_on(clients[index], proposal, heard, objection, [], out),
     is_real(heard, past, proposal)
+  require objection is not some(new) or past.bears_out(new)
 
   claim is_explained(replicas, calendars, changed, next)
 
-  carrying_on_fits(clients[index], after, proposal, heard, out, past, diary.owners, index)
+  carrying_on_fits(
+    clients[index],
+    after,
+    proposal,
+    heard,
+    objection,
+    out,
+    past,
+    diary.owners,
+    index,
+  )
   if identical(after, clients[index]) and out.is_empty() {
     same_past_explains(replicas, calendars, clients, after, diary, next, index, out, past)
   } else {

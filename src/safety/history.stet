@@ -5,7 +5,7 @@ part history_steps, history_theorems
 import ../booking { Answer, Outcome, Proposal }
 import ../merge {
   Offer, are_from_different_replicas, held_clash_was_live, is_live_rival, merged_entry_has_sources,
-  is_merge, merge_keeps_answer,
+  is_merge, knows_lifted, merge_keeps_answer, merge_keeps_outcomes,
 }
 import ../quorum { GroupSize, fast_quorum, majority, witnesses }
 import ../record { Entry, Record }
@@ -72,9 +72,22 @@ pub spec fn has_outcome(known: Entry?) -> Bool {
 
 spec fn is_held(known: Entry?) -> Bool { known is some(entry) and entry.is_held() }
 
-pub spec fn History.is_taken(self, proposal: Proposal) -> Bool {
-  any other: Proposal {
-    @outcomes.get(other) == :commit and proposal.clashes_with(other, @calendar)
+// Whether the proposal's commit may take effect in the view.
+pub spec fn History.has_committed(self, view: Number, proposal: Proposal) -> Bool {
+  @outcomes.get(proposal) == :commit and @is_outcome_safe(view, proposal)
+}
+
+// Whether a change has ended one of the two's bookings, in a way that no merge can miss.
+spec fn History.is_lifted(self, view: Number, first: Proposal, second: Proposal) -> Bool {
+  any change: Proposal {
+    @has_committed(view, change) and change.plan.lifts(first.plan, second.plan)
+  }
+}
+
+// Whether the booking that the proposal ends has committed, if it ends one in this calendar.
+pub spec fn History.has_basis(self, proposal: Proposal) -> Bool {
+  proposal.plan.ends_in(@calendar) is not some(booking) or any other: Proposal {
+    @outcomes.get(other) == :commit and other.plan.makes == booking
   }
 }
 
@@ -108,6 +121,7 @@ pub spec fn History.is_lawful(self) -> Bool {
     and @picks_are_supported()
     and @starts_are_settled()
     and @starts_are_merges()
+    and @starts_are_its_own()
 }
 
 spec fn History.records_have_starts(self) -> Bool {
@@ -133,10 +147,10 @@ spec fn History.entries_are_lawful(self) -> Bool {
   }
 }
 
-// A settled answer is the view's, a no has a cause, and an outcome is applied only once it's safe.
+// A settled answer is the view's, a yes has a basis, and an outcome is applied only once it's safe.
 spec fn History.explains(self, view: Number, proposal: Proposal, entry: Entry) -> Bool {
   (not entry.is_settled or @ruling(view, proposal) == entry.answer)
-    and (entry.answer != :no or @is_taken(proposal))
+    and (entry.answer != :yes or @has_basis(proposal))
     and (entry.ending is :open or @outcomes.get(proposal) == entry.ending.outcome())
     and (entry.ending is not :applied(_) or @is_outcome_safe(view, proposal))
 }
@@ -178,6 +192,7 @@ spec fn History.promises_are_kept(self) -> Bool {
                   and (@promises.has((replica, view, rival))
                     or @inherited(view, rival) is not none) {
                 not (entry.is_held() and is_held(@entry(replica, view, rival)))
+                  or @is_lifted(view, proposal, rival)
               }
             }
         }
@@ -198,8 +213,8 @@ spec fn History.picks_are_supported(self) -> Bool {
 pub spec fn History.supports(self, view: Number, proposal: Proposal, answer: Answer) -> Bool {
   @starts.has(view) and @inherited(view, proposal) is none and match answer {
     :yes => @count(replica => @promises.has((replica, view, proposal))) >= majority(@replicas)
-    :no => @is_taken(proposal)
-    :later => true
+      and @has_basis(proposal)
+    :no | :later => true
   }
 }
 
@@ -213,11 +228,18 @@ spec fn History.starts_are_settled(self) -> Bool {
           and @explains(view, proposal, entry)
           and every rival: Proposal {
             not (proposal.clashes_with(rival, @calendar)
-              and entry.is_held()
-              and is_held(@inherited(view, rival)))
+                and entry.is_held()
+                and is_held(@inherited(view, rival)))
+              or @is_lifted(view, proposal, rival)
           }
       }
     }
+  }
+}
+
+spec fn History.starts_are_its_own(self) -> Bool {
+  every view: Number {
+    @starts.get(view) is not some(start) or start.calendar == @calendar
   }
 }
 

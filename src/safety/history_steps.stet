@@ -110,7 +110,15 @@ pub proof fn reply_lasts(
 proof fn reasons_last(past: History, now: History) {
   require now.extends(past)
   claim every proposal: Proposal {
-    if past.is_taken(proposal) { now.is_taken(proposal) }
+    if past.has_basis(proposal) { now.has_basis(proposal) }
+  }
+
+  claim every view: Number {
+    every first: Proposal {
+      every second: Proposal {
+        if past.is_lifted(view, first, second) { now.is_lifted(view, first, second) }
+      }
+    }
   }
 
   claim every view: Number {
@@ -289,7 +297,7 @@ pub proof fn serving_is_lawful(
   spec first = was.entries.get(proposal) else Entry { answer: was.check(proposal) }
 
   require past.is_lawful(), view == past.view_of(replica)
-  require past.had(replica, view, was)
+  require past.had(replica, view, was), was.calendar == past.calendar
   require record.only_changed(was, proposal), record.entries.get(proposal) == entry
   require grew_from(entry, first)
   require entry.is_settled == first.is_settled or past.ruling(view, proposal) == entry.answer
@@ -331,9 +339,16 @@ proof fn vote_is_explained(
   record: Record,
 ) {
   require history.is_lawful()
-  require history.had(replica, view, record)
+  require history.had(replica, view, record), record.calendar == history.calendar
   claim history.explains(view, proposal, record.entries.get(proposal)
     else Entry { answer: record.check(proposal) })
+  claim every rival: Proposal {
+    if record.check(proposal) == :yes
+        and proposal.clashes_with(rival, history.calendar)
+        and is_held(history.entry(replica, view, rival)) {
+      history.is_lifted(view, proposal, rival) and history.is_lifted(view, rival, proposal)
+    }
+  }
 
   prove every other, entry in record.entries {
     history.entry(replica, view, other) == entry and history.explains(view, other, entry)
@@ -342,7 +357,7 @@ proof fn vote_is_explained(
 
 pub proof fn ruling_is_explained(history: History, view: Number, proposal: Proposal) {
   require history.is_lawful()
-  claim if history.ruling(view, proposal) == :no { history.is_taken(proposal) }
+  claim if history.ruling(view, proposal) == :yes { history.has_basis(proposal) }
 }
 
 // A view's leader merges records.
@@ -376,12 +391,12 @@ pub proof fn merging_is_lawful(past: History, view: Number, offers: List<Offer>,
 
   prove every first, a in start.entries {
     every second, b in start.entries {
-      not (first.clashes_with(second, start.calendar) and a.is_held() and b.is_held())
+      if first.clashes_with(second, past.calendar) and a.is_held() and b.is_held() {
+        now.is_lifted(view, first, second)
+      }
     }
   } by {
-    if first.clashes_with(second, start.calendar) {
-      merge_holds_no_clash(past, view, offers, start, first, a, second, b)
-    }
+    merge_holds_no_clash(past, view, offers, start, first, a, second, b)
   }
 
   prove now.starts_are_settled()
@@ -399,7 +414,7 @@ proof fn merged_entry_is_explained(
     history.may_merge(view, offers, start),
     start.entries.get(proposal) == entry
   claim entry.is_settled and entry.ending is not :noted(_)
-  claim entry.answer != :no or history.is_taken(proposal)
+  claim entry.answer != :yes or history.has_basis(proposal)
   claim entry.ending is :open or history.outcomes.get(proposal) == entry.ending.outcome()
 
   offers_are_records(history, view, offers, start)
@@ -428,23 +443,22 @@ proof fn merge_holds_no_clash(
 
   require history.is_lawful(),
     history.may_merge(view, offers, start),
-    first.clashes_with(second, start.calendar)
-  require start.entries.get(first) == a, start.entries.get(second) == b
+    first.clashes_with(second, history.calendar)
+  require start.entries.get(first) == a, start.entries.get(second) == b, a.is_held(), b.is_held()
 
-  claim not (a.is_held() and b.is_held())
+  claim any change: Proposal {
+    history.outcomes.get(change) == :commit
+      and has_outcome(start.entries.get(change))
+      and change.plan.lifts(first.plan, second.plan)
+  }
 
-  if a.is_held() and b.is_held() {
-    offers_are_records(history, view, offers, start)
+  offers_are_records(history, view, offers, start)
+  if not knows_lifted(offers, latest, first, second) {
     held_clash_was_live(
       history.replicas, history.calendar, offers, start, latest, first, a, second, b,
     )
-    one_has_aborted(history, latest, first, second)
-    safe_outcome_is_heard(
-      history,
-      view,
-      offers,
-      start,
-      if history.has_aborted(latest, first) { first } else { second },
-    )
+    rival_is_not_live(history, view, offers, start, first, second)
   }
+
+  merge_keeps_outcomes(history.replicas, history.calendar, offers, start, latest)
 }

@@ -1,11 +1,11 @@
 // What follows from a calendar's laws: a final answer lasts, and no time is given out twice.
 part of history
 
-// Two clashing proposals have a view's yes only if one of them has safely aborted.
-proof fn one_has_aborted(history: History, view: Number, first: Proposal, second: Proposal) {
+// Two clashing proposals have a view's yes only if one of them has safely aborted or ended.
+proof fn one_gave_way(history: History, view: Number, first: Proposal, second: Proposal) {
   require history.is_lawful(), first.clashes_with(second, history.calendar)
   require history.ruling(view, first) == :yes, history.ruling(view, second) == :yes
-  claim history.has_aborted(view, first) or history.has_aborted(view, second)
+  claim history.is_resolved(view, first, second)
 
   if history.inherited(view, first) is some(a) and history.inherited(view, second) is some(b) {
     prove history.explains(view, first, a) and history.explains(view, second, b)
@@ -52,14 +52,20 @@ proof fn promise_was_let_go(
   require history.is_lawful(), first.clashes_with(second, history.calendar)
   require history.ruling(view, first) == :yes, history.ruling(view, second) == :yes
   require history.promises.has((replica, view, first)), history.stands_for(replica, view, second)
-  claim history.has_aborted(view, first) or history.has_aborted(view, second)
+  claim history.is_resolved(view, first, second)
 
   if history.entry(replica, view, first) is some(a)
       and history.entry(replica, view, second) is some(b) {
     prove history.explains(view, first, a) and history.explains(view, second, b)
     prove a.answer == :yes and b.answer == :yes
-    prove a.ending == :applied(:abort) or b.ending == :applied(:abort)
+    prove a.ending == :applied(:abort)
+      or b.ending == :applied(:abort)
+      or history.is_lifted(view, first, second)
   }
+}
+
+spec fn History.is_resolved(self, view: Number, first: Proposal, second: Proposal) -> Bool {
+  @has_aborted(view, first) or @has_aborted(view, second) or @is_lifted(view, first, second)
 }
 
 spec fn History.has_aborted(self, view: Number, proposal: Proposal) -> Bool {
@@ -120,13 +126,16 @@ proof fn safe_outcome_is_heard(
   offers: [Offer],
   start: Record,
   proposal: Proposal,
+  outcome: Outcome,
 ) {
   spec latest = latest_view(offers)
 
   require history.is_lawful(), history.may_merge(view, offers, start)
-  require history.has_aborted(latest, proposal)
+  require history.outcomes.get(proposal) == outcome, history.is_outcome_safe(latest, proposal)
 
-  claim any offer in offers { offer.entry_in(latest, proposal)?.ending.outcome() == :abort }
+  claim any offer in offers {
+    offer.entry_in(latest, proposal)?.ending.outcome() == outcome
+  }
 
   merge_hears(
     history,
@@ -136,6 +145,41 @@ proof fn safe_outcome_is_heard(
     replica => has_outcome(history.entry(replica, latest, proposal)),
   )
   offers_are_records(history, view, offers, start)
+}
+
+// So if two clashing proposals both had that view's yes, the merge hears why.
+proof fn rival_is_not_live(
+  history: History,
+  view: Number,
+  offers: [Offer],
+  start: Record,
+  proposal: Proposal,
+  rival: Proposal,
+) {
+  spec latest = latest_view(offers)
+
+  require history.is_lawful(), history.may_merge(view, offers, start)
+  require history.ruling(latest, proposal) == :yes
+
+  claim not is_live_rival(history.calendar, offers, latest, proposal, rival)
+
+  offers_are_records(history, view, offers, start)
+  if is_live_rival(history.calendar, offers, latest, proposal, rival) {
+    one_gave_way(history, latest, proposal, rival)
+    if history.has_aborted(latest, proposal) {
+      safe_outcome_is_heard(history, view, offers, start, proposal, :abort)
+    } else if history.has_aborted(latest, rival) {
+      safe_outcome_is_heard(history, view, offers, start, rival, :abort)
+    } else {
+      prove every change: Proposal {
+        if history.has_committed(latest, change) and change.plan.lifts(proposal.plan, rival.plan) {
+          knows_lifted(offers, latest, proposal, rival)
+        }
+      } by {
+        safe_outcome_is_heard(history, view, offers, start, change, :commit)
+      }
+    }
+  }
 }
 
 // Each replica that's heard hands in all that it had in the latest view.
@@ -205,13 +249,8 @@ proof fn merge_keeps_final(
     prove every rival: Proposal {
       not (answer == :yes and is_live_rival(history.calendar, offers, latest, proposal, rival))
     } by {
-      if answer == :yes and is_live_rival(history.calendar, offers, latest, proposal, rival) {
-        one_has_aborted(history, latest, proposal, rival)
-        if history.has_aborted(latest, proposal) {
-          safe_outcome_is_heard(history, view, offers, start, proposal)
-        } else {
-          safe_outcome_is_heard(history, view, offers, start, rival)
-        }
+      if answer == :yes {
+        rival_is_not_live(history, view, offers, start, proposal, rival)
       }
     }
   }
@@ -282,8 +321,8 @@ pub proof fn finals_agree(
   }
 }
 
-// Of two clashing proposals that each have a final yes, one has aborted.
-pub proof fn clash_is_aborted(
+// Of two clashing proposals that each have a final yes, one has aborted or its booking has ended.
+pub proof fn clash_is_resolved(
   history: History,
   first: Proposal,
   view: Number,
@@ -292,12 +331,20 @@ pub proof fn clash_is_aborted(
 ) {
   require history.is_lawful(), first.clashes_with(second, history.calendar)
   require history.is_final(view, first, :yes), history.is_final(other_view, second, :yes)
-  claim history.outcomes.get(first) == :abort or history.outcomes.get(second) == :abort
+  claim history.outcomes.get(first) == :abort
+    or history.outcomes.get(second) == :abort
+    or history.has_heard_lifted(first, second)
 
   // Whichever view is later has both answers.
   if view < other_view { final_is_inherited(history, view, first, :yes, other_view) }
   if other_view < view { final_is_inherited(history, other_view, second, :yes, view) }
-  one_has_aborted(history, max(view, other_view), first, second)
+  one_gave_way(history, max(view, other_view), first, second)
+}
+
+pub spec fn History.has_heard_lifted(self, first: Proposal, second: Proposal) -> Bool {
+  any change: Proposal {
+    @outcomes.get(change) == :commit and change.plan.lifts(first.plan, second.plan)
+  }
 }
 
 pub proof fn reply_is_explained(
@@ -309,6 +356,15 @@ pub proof fn reply_is_explained(
 ) {
   require history.is_lawful(), history.could_reply(replica, view, proposal, entry)
   claim entry.ending is :open or history.outcomes.get(proposal) == entry.ending.outcome()
+}
+
+pub proof fn own_commits_are_real(history: History, replica: Number, view: Number, record: Record) {
+  require history.is_lawful(), history.had(replica, view, record)
+  claim every proposal, entry in record.entries {
+    if entry.is_booked() { history.has_committed(view, proposal) }
+  }
+
+  prove every proposal, entry in record.entries { history.entry(replica, view, proposal) == entry }
 }
 
 pub proof fn own_entry_is_real(

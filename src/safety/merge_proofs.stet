@@ -1,6 +1,8 @@
 // The counting arguments behind the merge.
 part of merge
 
+import ../record { has_lifted }
+
 spec fn is_merged(
   replicas: GroupSize,
   calendar: Calendar,
@@ -8,11 +10,12 @@ spec fn is_merged(
   proposal: Proposal,
   entry: Entry,
 ) -> Bool {
-  entry == merged_entry(replicas, calendar, offers, proposal)
+  merged_entry(replicas, calendar, offers, proposal) returns _
+    and entry == merged_entry(replicas, calendar, offers, proposal)
 }
 
 // If two clashing proposals both had enough witnesses, one replica would have voted for both, which
-// a Record rules out.
+// a Record rules out unless it knows why the time came free.
 proof fn only_settled_holds_clash(
   replicas: GroupSize,
   calendar: Calendar,
@@ -25,11 +28,23 @@ proof fn only_settled_holds_clash(
   require offers.size <= majority(replicas)
   require is_merged(replicas, calendar, offers, first, a),
     is_merged(replicas, calendar, offers, second, b)
-  claim if first.clashes_with(second, calendar) and a.is_held() and b.is_held() {
+  require are_for(calendar, offers)
+  claim if is_live_clash(calendar, offers, first, second) and a.is_held() and b.is_held() {
     is_settled_yes(offers, first) and is_settled_yes(offers, second)
   }
 
-  counts_overlap(offers, offer => offer.gave(first, :yes), offer => offer.gave(second, :yes))
+  if is_live_clash(calendar, offers, first, second) and a.is_held() and b.is_held() {
+    prove is_live_clash(calendar, offers, second, first)
+    prove is_settled_yes(offers, first) == is_settled_yes(offers, second)
+    if not is_settled_yes(offers, first) {
+      counts_overlap(offers, offer => offer.gave(first, :yes), offer => offer.gave(second, :yes))
+      prove every offer in offers {
+        not has_lifted(offer.record.entries, first.plan, second.plan)
+      }
+
+      prove every offer in offers { not (offer.gave(first, :yes) and offer.gave(second, :yes)) }
+    }
+  }
 }
 
 // A fast quorum's answer has enough witnesses in a merge of its view, whichever majority is heard.
@@ -88,6 +103,16 @@ pub spec fn is_live_rival(
       offer.entry_in(view, proposal)?.ending.outcome() != :abort
         and offer.entry_in(view, rival)?.ending.outcome() != :abort
     }
+    and not knows_lifted(offers, view, proposal, rival)
+}
+
+pub spec fn knows_lifted(offers: [Offer], view: Int, first: Proposal, second: Proposal) -> Bool {
+  any offer in offers {
+    any change: Proposal {
+      offer.entry_in(view, change)?.ending.outcome() == :commit
+        and change.plan.lifts(first.plan, second.plan)
+    }
+  }
 }
 
 pub proof fn merge_keeps_answer(
@@ -130,11 +155,7 @@ pub proof fn merge_keeps_answer(
     prove every offer in latest { not offer.has_settled(proposal) }
     prove keeps_witnessed(replicas, calendar, latest, proposal, record.entries[proposal])
     prove every rival: Proposal {
-      if is_settled_yes(latest, rival)
-          and proposal.clashes_with(rival, calendar)
-          and every offer in latest {
-            not offer.knows(proposal, :abort) and not offer.knows(rival, :abort)
-          } {
+      if is_settled_yes(latest, rival) and is_live_clash(calendar, latest, proposal, rival) {
         is_live_rival(calendar, offers, view, proposal, rival)
       }
     }
@@ -180,10 +201,31 @@ pub proof fn held_clash_was_live(
     is_latest(offers, view),
     first.clashes_with(second, calendar)
   require record.entries.get(first) == a, record.entries.get(second) == b, a.is_held(), b.is_held()
+  require not knows_lifted(offers, view, first, second)
   claim is_live_rival(calendar, offers, view, first, second)
     and is_live_rival(calendar, offers, view, second, first)
 
   latest = in_latest_view(offers)
   latest_is(offers, view)
+  prove is_live_clash(calendar, latest, first, second)
   prove is_settled_yes(latest, first) and is_settled_yes(latest, second)
+}
+
+pub proof fn merge_keeps_outcomes(
+  replicas: GroupSize,
+  calendar: Calendar,
+  offers: [Offer],
+  record: Record,
+  view: Int,
+) {
+  require is_merge(replicas, calendar, offers, record), is_latest(offers, view)
+  claim every offer in offers {
+    every proposal: Proposal {
+      if offer.entry_in(view, proposal)?.ending.outcome() is not none {
+        record.entries.get(proposal)?.ending.outcome() is not none
+      }
+    }
+  }
+
+  latest_is(offers, view)
 }

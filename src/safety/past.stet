@@ -2,10 +2,11 @@
 // history.stet, this is only for proofs.
 import ../booking { Answer, Outcome, Proposal }
 import ./history {
-  History, Number, final_lasts, finals_agree, clash_is_aborted, reply_lasts, offers_last,
+  History, Number, final_lasts, finals_agree, clash_is_resolved, reply_lasts, offers_last,
   safe_outcomes_last,
 }
 import ../message { Action, Address, Event, Message }
+import ../objection { Objection, objection_in }
 import ../quorum { GroupSize }
 
 pub spec data Past { replicas: GroupSize, calendars: SpecMap<Int, History> }
@@ -91,6 +92,7 @@ pub spec fn Past.allows_message(self, from: Address, to: Address, message: Messa
   match (to, message) {
     (_, :reply(view, proposal, entry, _)) => from is :replica(calendar, replica)
       and @of(calendar).could_reply(replica, view, proposal, entry)
+      and (objection_in(from, message) is not some(objection) or @bears_out(objection))
     (:client(_), _) => true
     (:replica(calendar, _), :request(view, proposal, step)) => match step {
       :propose | :merge => true
@@ -105,6 +107,21 @@ pub spec fn Past.allows_message(self, from: Address, to: Address, message: Messa
         or (index == view % @replicas and @of(calendar).was_handed_in(view, offered.value)))
     (:replica(calendar, _), :start(view, record)) => @of(calendar).began_with(view, record.value)
   }
+}
+
+pub spec fn Past.bears_out(self, objection: Objection) -> Bool {
+  every proposal: Proposal {
+    if objection.has_booked(proposal) {
+      @of(objection.calendar).has_committed(objection.view, proposal)
+    }
+  }
+}
+
+pub proof fn objections_last(past: Past, now: Past, objection: Objection) {
+  require now.extends(past), past.bears_out(objection)
+  claim now.bears_out(objection)
+
+  safe_outcomes_last(past.of(objection.calendar), now.of(objection.calendar))
 }
 
 pub spec fn Past.allows_event(self, node: Address, event: Event) -> Bool {
@@ -164,6 +181,7 @@ pub proof fn action_stays_allowed(past: Past, now: Past, node: Address, action: 
   match action {
     :send(_, :reply(view, proposal, entry, _)) => if node is :replica(calendar, replica) {
       reply_lasts(past.of(calendar), now.of(calendar), replica, view, proposal, entry)
+      safe_outcomes_last(past.of(calendar), now.of(calendar))
     }
     :send(:replica(calendar, _), _) => safe_outcomes_last(past.of(calendar), now.of(calendar))
     :report(:answered(proposal, calendar, view, answer, _)) =>
@@ -211,26 +229,24 @@ pub proof fn has_one_outcome(past: Past, proposal: Proposal) {
   }
 }
 
-pub proof fn commits_never_clash(past: Past, calendar: Number, first: Proposal, second: Proposal) {
+pub proof fn clash_was_lifted(past: Past, calendar: Number, first: Proposal, second: Proposal) {
   require past.is_lawful(),
     past.may_tell(calendar, first, :commit),
     past.may_tell(calendar, second, :commit)
-  claim not first.clashes_with(second, calendar)
+  require first.clashes_with(second, calendar)
+  claim past.of(calendar).has_heard_lifted(first, second)
 
   has_one_outcome(past, first)
   has_one_outcome(past, second)
   prove every view: Number {
     every other_view: Number {
-      not (first.clashes_with(second, calendar)
-        and past.of(calendar).is_final(view, first, :yes)
-        and past.of(calendar).is_final(other_view, second, :yes))
+      if past.of(calendar).is_final(view, first, :yes)
+          and past.of(calendar).is_final(other_view, second, :yes) {
+        past.of(calendar).has_heard_lifted(first, second)
+      }
     }
   } by {
-    if first.clashes_with(second, calendar)
-        and past.of(calendar).is_final(view, first, :yes)
-        and past.of(calendar).is_final(other_view, second, :yes) {
-      clash_is_aborted(past.of(calendar), first, view, second, other_view)
-    }
+    clash_is_resolved(past.of(calendar), first, view, second, other_view)
   }
 }
 

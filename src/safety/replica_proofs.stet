@@ -7,8 +7,8 @@ import ../coordinator {
 }
 import ./history {
   History, Number, extends_itself, extends_twice, joining_is_lawful, learning_is_lawful,
-  merging_is_lawful, offers_last, own_entry_is_real, safe_outcomes_last, serving_is_lawful,
-  starting_is_lawful,
+  merging_is_lawful, offers_last, own_commits_are_real, own_entry_is_real, safe_outcomes_last,
+  serving_is_lawful, starting_is_lawful,
 }
 import ./past { Past, action_stays_allowed, has_one_outcome, stays_lawful }
 
@@ -23,6 +23,7 @@ spec fn Replica.backups_fit(self, past: Past) -> Bool {
 
 spec fn Replica.fits_history(self, history: History) -> Bool {
   @replicas == history.replicas
+    and @calendar == history.calendar
     and 0 <= @index < @replicas
     and history.view_of(@index) == @view
     and @has_last_record(history)
@@ -41,6 +42,7 @@ spec fn Replica.has_last_record(self, history: History) -> Bool {
   match @memory {
     some(memory) => history.began_with(memory.view, memory.start.value)
       and history.had(@index, memory.view, memory.record)
+      and memory.record.calendar == @calendar
       and every view: Number {
         if history.records.has((@index, view)) { view <= memory.view }
       }
@@ -375,6 +377,7 @@ proof fn own_action_is_allowed(
 
   if action is :send(_, :reply(view, proposal, entry, _)) and after.memory is some(memory) {
     own_entry_is_real(now.of(after.calendar), after.index, view, memory.record, proposal, entry)
+    own_commits_are_real(now.of(after.calendar), after.index, view, memory.record)
   }
 }
 
