@@ -5,8 +5,8 @@ part safety/client_proofs
 import random
 import ./booking { Plan, Proposal }
 import ./coordinator { Coordinator, Heard, changes_only }
-import ./message { Action, Address, Message, Outbox, Timer, adds_only }
-import ./objection { Objection, catch_up, objection_in, passes_on, reason_to_refuse }
+import ./message { Action, Address, Message, Outbox, Reason, Timer, adds_only }
+import ./objection { Objection, catch_up, objection_in, passes_on, reason_to_refuse, shows }
 import ./quorum { GroupSize }
 
 // Long enough for an abort to be noted and applied, so that an attempt doesn't meet the last one.
@@ -165,17 +165,30 @@ spec fn Client.made_coordinator(
   next.follows(coordinator, heard)
     and changes_only(before.under_way, @under_way, next)
     and adds_only(was, out, action => {
-      next.may_do(action) or may_end_attempt(coordinator, next, action) or passes_on(known, action)
+      next.may_do(action)
+        or may_end_attempt(@replicas, coordinator, next, known, action)
+        or passes_on(known, action)
     })
 }
 
-// A client acts on an abort once, as it learns of it. It refuses only after a final no.
-pub spec fn may_end_attempt(before: Coordinator, after: Coordinator, action: Action) -> Bool {
+// A client acts on an abort once, as it learns of it. It refuses just when it has a final no and
+// the objections show a reason.
+pub spec fn may_end_attempt(
+  replicas: GroupSize,
+  before: Coordinator,
+  after: Coordinator,
+  known: [Objection],
+  action: Action,
+) -> Bool {
   before.outcome is none and after.outcome == :abort and match action {
-    :report(:refused(proposal, _) | :doubted(proposal)) =>
-      proposal == after.proposal and after.was_told_no()
-    :wake(_, :retry(next)) =>
-      next.plan == after.proposal.plan and next.attempt == after.proposal.attempt + 1
+    :report(:refused(proposal, reason)) => proposal == after.proposal
+      and after.was_told_no()
+      and shows(replicas, proposal, known, reason)
+    :report(:doubted(proposal)) => proposal == after.proposal
+    :wake(_, :retry(next)) => next.plan == after.proposal.plan
+      and next.attempt == after.proposal.attempt + 1
+      and not (after.was_told_no()
+        and any reason: Reason { shows(replicas, after.proposal, known, reason) })
     else => false
   }
 }

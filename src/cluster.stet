@@ -19,8 +19,9 @@ pub type Cluster {
   down: Set<Address> = Set(),
   pub readonly diary: ProofOnly<Diary> = proof_only(Diary.new()),
 }
-  // The rules in rules.stet follow from this.
+  // The rules in rules.stet follow from these.
   claim is_explained(@replicas, @calendars, @clients, @diary)
+  claim refusals_are_grounded(@replicas, @clients, @diary)
 
 pub fn Cluster.new(replicas: GroupSize, calendars: Size, clients: Size, seed: u64) -> Cluster {
   claim result.diary.is_genuine
@@ -55,6 +56,7 @@ pub fn Cluster.step(edit self, node: Address, input: Input) -> Outbox {
   }
 
   proof turn_is_explained(old self, @calendars, @clients, node, input, out)
+  proof turn_is_grounded(old self, @calendars, @clients, node, input, out)
   @diary = proof_only(@diary.given(node, input).with_deeds(node, out))
   out
 }
@@ -74,6 +76,7 @@ pub fn Cluster.restart(edit self, node: Address) -> Outbox {
   }
 
   proof turn_is_explained(old self, @calendars, @clients, node, none, out)
+  proof turn_is_grounded(old self, @calendars, @clients, node, none, out)
   @diary = proof_only(@diary.with_deeds(node, out))
   out
 }

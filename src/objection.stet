@@ -1,6 +1,8 @@
 // What a client makes of a no. A replica may have missed a change, or the booking that's to be
 // changed, so even a no from every replica can be out of date. Each no comes with its evidence, and
 // the client refuses a plan only if that shows a reason.
+part objection_claims
+
 import ./booking { Booking, Calendar, Plan, Proposal }
 import ./message { Action, Address, Message, Outbox, Reason, adds_only }
 import ./quorum { GroupSize, majority }
@@ -21,6 +23,11 @@ pub fn Objection.has_booked(self, proposal: Proposal) -> Bool {
 
 // Why the proposal's plan can be refused, if it can.
 pub fn reason_to_refuse(replicas: GroupSize, proposal: Proposal, heard: [Objection]) -> Reason? {
+  claim if result is some(reason) { shows(replicas, proposal, heard, reason) }
+  claim if result is none {
+    every reason: Reason { not shows(replicas, proposal, heard, reason) }
+  }
+
   if proposal.plan.ends is some(booking)
       and (has_ended(proposal, booking, heard) or never_began(replicas, booking, heard)) {
     return :not_standing
@@ -35,6 +42,8 @@ pub fn reason_to_refuse(replicas: GroupSize, proposal: Proposal, heard: [Objecti
 
 // An end is for good, so one replica's word is enough.
 fn has_ended(proposal: Proposal, booking: Booking, heard: [Objection]) -> Bool {
+  claim result == shows_end(proposal, booking, heard)
+
   heard.any(objection => {
     objection.evidence.value.any((change, entry) => {
       entry.is_booked() and change.plan.ends == booking and change != proposal
@@ -55,6 +64,8 @@ fn is_time_taken(
   objection: Objection,
   heard: [Objection],
 ) -> Bool {
+  claim result == any rival: Proposal { shows_rival(replicas, proposal, heard, objection, rival) }
+
   ended = ended_in(objection.evidence.value)
   objection.evidence.value.any((rival, entry) => {
     entry.is_booked()
@@ -75,6 +86,8 @@ fn is_unheard_of(
   heard: [Objection],
   is_such: fn(Plan) -> Bool,
 ) -> Bool {
+  claim result == majority_lacks(replicas, calendar, heard, is_such)
+
   unaware = List.filled_by(replicas, replica => {
     heard.any(objection => {
       (objection.calendar, objection.replica) == (calendar, replica)
@@ -118,12 +131,4 @@ fn pass_on(source: Objection, news: Proposal, heard: [Objection], edit out: Outb
       )
     }
   }
-}
-
-// Whether the action has a calendar apply a commit in a view in which one of its replicas has.
-pub spec fn passes_on(heard: [Objection], action: Action) -> Bool {
-  action is :send(:replica(calendar, _), :request(view, news, :apply(:commit)))
-    and any source in heard {
-      (source.calendar, source.view) == (calendar, view) and source.has_booked(news)
-    }
 }

@@ -2,13 +2,18 @@
 // only `Diary.may_give`, and speak only of what nodes have reported, sent or have in their records.
 //
 // The proof is in safety/. history.stet has laws for one calendar's records, past.stet joins the
-// calendars, and each kind of node has a file that shows its steps keep those laws.
+// calendars, and each kind of node has a file that shows its steps keep those laws. refusals.stet
+// has what it takes to show that a refusal wasn't out of date.
 import ./booking { Answer, Booking, Calendar, Outcome, Proposal }
 import ./cluster { Cluster }
 import ./safety/history {
-  Number, final_has_majority, final_is_inherited, own_entry_is_real, ruling_is_explained,
+  Number, final_has_majority, final_is_inherited, final_is_kept, own_entry_is_real,
+  ruling_is_explained,
 }
 import ./safety/past { Past, clash_was_lifted, has_one_final, has_one_outcome }
+import ./message { Reason }
+import ./objection { Objection, majority_lacks, shows, shows_end, shows_rival }
+import ./safety/refusals { Grounds, has_grounds, lacked_is_not_earlier, were_sent }
 import ./quorum { majority }
 import ./record { Record }
 import ./replica { Replica }
@@ -156,9 +161,34 @@ pub proof fn a_final_answer_stays(
   }
 }
 
-pub proof fn only_taken_time_is_refused(cluster: Cluster, proposal: Proposal) {
-  require cluster.diary.is_genuine, was_refused(cluster, proposal)
-  claim is_taken(cluster, proposal)
+// This holds from the moment of the refusal, so what it says has committed did so before then.
+pub proof fn a_refusal_has_its_reason(cluster: Cluster, proposal: Proposal, reason: Reason) {
+  require cluster.diary.is_genuine, was_refused(cluster, proposal, reason)
+  claim match reason {
+    :time_taken => was_taken(cluster, proposal)
+    :not_standing => was_not_standing(cluster, proposal)
+  }
+
+  prove has_grounds(cluster.diary, cluster.replicas, proposal, reason)
+  prove every past: Past {
+    every grounds: Grounds {
+      if cluster.has_past(past)
+          and were_sent(cluster.diary, proposal, grounds.heard)
+          and shows(cluster.replicas, proposal, grounds.heard, reason) {
+        if reason is :time_taken {
+          was_taken(cluster, proposal)
+        } else {
+          was_not_standing(cluster, proposal)
+        }
+      }
+    }
+  } by {
+    if reason is :time_taken {
+      rival_stood(cluster, past, proposal, grounds.heard)
+    } else {
+      booking_did_not_stand(cluster, past, proposal, grounds.heard)
+    }
+  }
 }
 
 // A booking stands from its commit until a change to it commits.
@@ -210,9 +240,9 @@ pub spec fn was_merged(cluster: Cluster, nanny: Calendar, view: Int, record: Rec
   }
 }
 
-pub spec fn was_refused(cluster: Cluster, proposal: Proposal) -> Bool {
+pub spec fn was_refused(cluster: Cluster, proposal: Proposal, reason: Reason) -> Bool {
   any deed in cluster.diary.deeds {
-    deed.action is :report(:refused(refused, _)) and refused == proposal
+    deed.action is :report(:refused(refused, given)) and refused == proposal and given == reason
   }
 }
 
@@ -232,11 +262,109 @@ pub spec fn remembers(replica: Replica, proposal: Proposal, answer: Answer) -> B
   replica.memory is not some(memory) or memory.record.entries.get(proposal)?.answer == answer
 }
 
-pub spec fn is_taken(cluster: Cluster, proposal: Proposal) -> Bool {
-  any rival: Proposal {
+// Whether another booking has had the proposal's time, and stood at some moment since the first
+// reply to the proposal.
+pub spec fn was_taken(cluster: Cluster, proposal: Proposal) -> Bool {
+  proposal.plan.makes is some(wanted) and any rival: Proposal {
     has_ended(cluster, rival, :commit)
-      and any nanny in proposal.plan.calendars { rival.clashes_with(proposal, nanny) }
+      and rival != proposal
+      and rival.plan.makes is some(booking)
+      and proposal.plan.ends != booking
+      and booking.span.overlaps(wanted.span)
+      and (any nanny in wanted.calendars { booking.calendars.has(nanny) })
+      and every change: Proposal {
+        not (change.plan.ends == booking and cluster.diary.committed_before(change, proposal))
+      }
   }
+}
+
+// Whether another change has ended the proposal's booking, or that had yet to commit at the first
+// reply to the proposal.
+pub spec fn was_not_standing(cluster: Cluster, proposal: Proposal) -> Bool {
+  booking = proposal.plan.ends else return false
+  (any change: Proposal {
+    has_ended(cluster, change, :commit) and change.plan.ends == booking and change != proposal
+  })
+    or every attempt: Proposal {
+      not (attempt.plan.makes == booking and cluster.diary.committed_before(attempt, proposal))
+    }
+}
+
+proof fn rival_stood(cluster: Cluster, past: Past, asked: Proposal, heard: [Objection]) {
+  require cluster.has_past(past), were_sent(cluster.diary, asked, heard)
+  require shows(cluster.replicas, asked, heard, :time_taken)
+  claim was_taken(cluster, asked)
+
+  prove every objection in heard {
+    every rival: Proposal {
+      if shows_rival(cluster.replicas, asked, heard, objection, rival) { was_taken(cluster, asked) }
+    }
+  } by {
+    evidence_is_real(cluster, past, asked, objection)
+    if rival.plan.makes is some(booking) {
+      prove every change: Proposal {
+        if change.plan.ends == booking { not cluster.diary.committed_before(change, asked) }
+      } by {
+        lacked_is_not_earlier(
+          cluster.diary,
+          past,
+          objection.calendar,
+          change,
+          asked,
+          heard,
+          plan => plan.ends == booking,
+        )
+      }
+    }
+  }
+}
+
+proof fn booking_did_not_stand(cluster: Cluster, past: Past, asked: Proposal, heard: [Objection]) {
+  require cluster.has_past(past), were_sent(cluster.diary, asked, heard)
+  require shows(cluster.replicas, asked, heard, :not_standing)
+  claim was_not_standing(cluster, asked)
+
+  if asked.plan.ends is some(booking) {
+    if shows_end(asked, booking, heard) {
+      prove every objection in heard {
+        every change: Proposal {
+          if objection.has_booked(change) { has_ended(cluster, change, :commit) }
+        }
+      } by {
+        evidence_is_real(cluster, past, asked, objection)
+      }
+    } else {
+      prove every calendar in booking.calendars {
+        every attempt: Proposal {
+          if majority_lacks(cluster.replicas, calendar, heard, plan => plan.makes == booking)
+              and attempt.plan.makes == booking {
+            not cluster.diary.committed_before(attempt, asked)
+          }
+        }
+      } by {
+        lacked_is_not_earlier(
+          cluster.diary,
+          past,
+          calendar,
+          attempt,
+          asked,
+          heard,
+          plan => plan.makes == booking,
+        )
+      }
+    }
+  }
+}
+
+proof fn evidence_is_real(cluster: Cluster, past: Past, asked: Proposal, objection: Objection) {
+  require cluster.has_past(past), cluster.diary.has_objection(asked, objection)
+  claim every proposal: Proposal {
+    if objection.has_booked(proposal) { has_ended(cluster, proposal, :commit) }
+  }
+
+  prove past.bears_out(objection)
+
+  commits_were_told(cluster, past, objection.calendar)
 }
 
 proof fn commits_clash_only_if_lifted(
@@ -318,11 +446,7 @@ proof fn final_is_remembered(
     } by {
       if replica.memory is some(memory) {
         prove history.had(index, memory.view, memory.record) and view <= memory.view
-        if view < memory.view {
-          final_is_inherited(history, view, proposal, answer, memory.view)
-        }
-
-        prove history.entry(index, memory.view, proposal)?.answer == answer
+        final_is_kept(history, index, view, proposal, answer, memory.view)
       }
     }
 

@@ -5,8 +5,10 @@ import ../coordinator {
   client_step_fits, coordinator_action_is_allowed, coordinator_still_fits, is_real,
   names_each_calendar_once, new_coordinator_fits,
 }
+import ./diary { Diary }
 import ./history { Number }
 import ./past { Past, objections_last }
+import ./refusals { Grounds, grounds_are_found, has_grounds, were_sent }
 
 // Which client started each proposal.
 pub type Owners = SpecMap<Proposal, Int>
@@ -162,5 +164,39 @@ pub proof fn client_still_fits(
     coordinator.fits(now) and coordinator.knows_picks(now)
   } by {
     coordinator_still_fits(coordinator, past, now)
+  }
+}
+
+pub spec fn Client.has_sent_objections(self, diary: Diary) -> Bool {
+  every proposal, heard in @objections { were_sent(diary, proposal, heard) }
+}
+
+pub spec fn is_grounded(diary: Diary, replicas: GroupSize, action: Action) -> Bool {
+  action is not :report(:refused(proposal, reason))
+    or has_grounds(diary, replicas, proposal, reason)
+}
+
+pub proof fn carrying_on_is_grounded(
+  before: Client,
+  after: Client,
+  proposal: Proposal,
+  heard: Heard?,
+  objection: Objection?,
+  out: Outbox,
+  diary: Diary,
+) {
+  require before.has_sent_objections(diary),
+    after.carries_on(before, proposal, heard, objection, [], out)
+  require objection is not some(new) or diary.has_objection(proposal, new)
+  claim after.has_sent_objections(diary)
+  claim every action in out { is_grounded(diary, after.replicas, action) }
+
+  known = before.objections_with(proposal, objection)
+  prove were_sent(diary, proposal, known)
+  prove every action in out { is_grounded(diary, after.replicas, action) } by {
+    if action is :report(:refused(asked, reason)) {
+      prove asked == proposal and shows(after.replicas, proposal, known, reason)
+      grounds_are_found(diary, after.replicas, proposal, reason, Grounds { heard: known })
+    }
   }
 }

@@ -2,13 +2,20 @@
 part of cluster
 
 import ../booking { Outcome, Proposal }
-import ../client { Owners, carrying_on_fits, client_still_fits, proposing_fits }
+import ../client {
+  Owners, carrying_on_fits, carrying_on_is_grounded, client_still_fits, is_grounded, proposing_fits,
+}
 import ../coordinator { Heard, is_real }
 import ../objection { Objection, objection_in }
-import ../replica { replica_step_fits, replica_still_fits }
+import ../replica {
+  evidence_is_frank, replica_only_testifies, replica_step_fits, replica_still_fits,
+}
 import ./diary { started_by }
 import ./history { History, Number, beginning_is_lawful }
 import ./past { Past, action_stays_allowed, past_extends_itself }
+import ./refusals {
+  commits_are_heard, commits_stay_heard, grounds_last, is_frank, nothing_is_unheard_at_first,
+}
 
 type Calendars = List<List<Replica>>
 
@@ -36,6 +43,7 @@ spec fn explains(
     and deeds_fit(diary, past)
     and picks_have_owners(diary.owners, past)
     and outcomes_were_told(diary, past)
+    and commits_are_heard(diary, past)
 }
 
 pub spec fn Cluster.has_past(self, past: Past) -> Bool {
@@ -85,6 +93,7 @@ proof fn beginning_is_explained(replicas: GroupSize, calendars: Calendars, clien
     beginning_is_lawful(replicas, calendar)
   }
 
+  nothing_is_unheard_at_first(past)
   prove replicas_fit(calendars, past)
 }
 
@@ -112,16 +121,16 @@ proof fn deeds_still_fit(
   }
 }
 
-// One node has had an input, or else a restart, and met its claims.
-proof fn turn_is_explained(
+// Whether one node has had an input, or else a restart, and met its claims.
+spec fn has_had_turn(
   was: Cluster,
   calendars: Calendars,
   clients: List<Client>,
   node: Address,
   input: Input?,
   out: Outbox,
-) {
-  require match node {
+) -> Bool {
+  match node {
     :client(index) => identical(calendars, was.calendars)
       and 0 <= index < was.clients.size
       and clients.size == was.clients.size
@@ -135,7 +144,17 @@ proof fn turn_is_explained(
         out,
       )
   }
+}
 
+proof fn turn_is_explained(
+  was: Cluster,
+  calendars: Calendars,
+  clients: List<Client>,
+  node: Address,
+  input: Input?,
+  out: Outbox,
+) {
+  require has_had_turn(was, calendars, clients, node, input, out)
   claim is_explained(was.replicas, calendars, clients, after_turn(was.diary, node, input, out))
 
   match node {
@@ -220,6 +239,12 @@ proof fn replica_turn_is_explained(
     }
 
     deeds_still_fit(diary, next, node, out, past, now)
+    replica_only_testifies(before, after, delivery, out)
+    prove every action in out { is_frank(now, node, action) } by {
+      evidence_is_frank(after, action, now)
+    }
+
+    commits_stay_heard(diary, next, node, out, past, now)
     prove picks_have_owners(next.owners, now)
 
     prove outcomes_were_told(next, now)
@@ -348,6 +373,7 @@ proof fn same_past_explains(
   claim is_explained(replicas, calendars, clients.with_item_at(index, after), next)
 
   deeds_still_fit(diary, next, :client(index), out, past, past)
+  commits_stay_heard(diary, next, :client(index), out, past, past)
   prove clients_fit(clients.with_item_at(index, after), past, next.owners)
 }
 
@@ -409,8 +435,88 @@ proof fn carrying_on_is_explained(
       }
 
       deeds_still_fit(diary, next, :client(index), out, past, now)
+      commits_stay_heard(diary, next, :client(index), out, past, now)
       prove picks_have_owners(next.owners, now)
       prove outcomes_were_told(next, now)
     }
+  }
+}
+
+// Each refusal rests on objections that were really sent. This needs no past.
+spec fn refusals_are_grounded(replicas: GroupSize, clients: List<Client>, diary: Diary) -> Bool {
+  opaque
+  not diary.is_genuine
+    or ((every client in clients {
+      client.replicas == replicas and client.has_sent_objections(diary)
+    }) and every deed in diary.deeds { is_grounded(diary, replicas, deed.action) })
+}
+
+proof fn turn_is_grounded(
+  was: Cluster,
+  calendars: Calendars,
+  clients: List<Client>,
+  node: Address,
+  input: Input?,
+  out: Outbox,
+) {
+  spec next = after_turn(was.diary, node, input, out)
+
+  require has_had_turn(was, calendars, clients, node, input, out)
+
+  claim refusals_are_grounded(was.replicas, clients, next)
+
+  if next.is_genuine {
+    match node {
+      :client(index) =>
+        client_turn_is_grounded(was.clients[index], clients[index], was.diary, index, input, out)
+      :replica(calendar, index) => replica_only_testifies(
+        was.calendars[calendar][index],
+        calendars[calendar][index],
+        delivery_of(input),
+        out,
+      )
+    }
+
+    prove every client in clients {
+      client.replicas == was.replicas and client.has_sent_objections(was.diary)
+    }
+
+    prove every action in out { is_grounded(was.diary, was.replicas, action) }
+    grounds_last(was.diary, next, node, out, was.replicas)
+    prove every client in clients { client.has_sent_objections(next) }
+    prove every deed in next.deeds { is_grounded(next, was.replicas, deed.action) }
+  }
+}
+
+proof fn client_turn_is_grounded(
+  before: Client,
+  after: Client,
+  diary: Diary,
+  index: Size,
+  input: Input?,
+  out: Outbox,
+) {
+  require before.has_sent_objections(diary), client_has_stepped(before, after, input, out)
+  require input is not some(given) or diary.may_give(:client(index), given)
+  claim after.has_sent_objections(diary)
+  claim every action in out { is_grounded(diary, after.replicas, action) }
+
+  match input {
+    some(:receive(from, message)) => if (from, message)
+        is (:replica(calendar, replica), :reply(view, proposal, entry, _)) {
+      heard = Heard { calendar, replica, view, entry }
+      carrying_on_is_grounded(
+        before,
+        after,
+        proposal,
+        heard,
+        objection_in(from, message),
+        out,
+        diary,
+      )
+    }
+    some(:wake(:replies_overdue(proposal))) =>
+      carrying_on_is_grounded(before, after, proposal, none, none, out, diary)
+    else => {}
   }
 }

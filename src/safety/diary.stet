@@ -5,6 +5,7 @@ import ../client { Owners }
 import ../cluster { Input }
 import ../coordinator { names_each_calendar_once }
 import ../message { Action, Address, Outbox }
+import ../objection { Objection, objection_in }
 
 pub data Deed { node: Address, action: Action }
 
@@ -58,12 +59,33 @@ pub spec fn Diary.with_deeds(self, node: Address, out: Outbox) -> Diary {
 
 // Whether any node has reported the outcome, or has told a replica of it.
 pub spec fn Diary.has_outcome(self, proposal: Proposal, outcome: Outcome) -> Bool {
+  any deed in @deeds { deed.tells(proposal, outcome) }
+}
+
+pub spec fn Deed.tells(self, proposal: Proposal, outcome: Outcome) -> Bool {
+  match @action {
+    :report(:decided(ended, decided)) => (ended, decided) == (proposal, outcome)
+    :send(:replica(_, _), message) => message.tells(proposal, outcome)
+    else => false
+  }
+}
+
+pub spec fn Deed.answers(self, proposal: Proposal) -> Bool {
+  @action is :send(_, :reply(_, asked, _, _)) and asked == proposal
+}
+
+// Whether one proposal had committed before any replica first replied about another.
+pub spec fn Diary.committed_before(self, commit: Proposal, asked: Proposal) -> Bool {
+  any i in 0..@deeds.size {
+    @deeds[i].tells(commit, :commit) and every j in 0..i { not @deeds[j].answers(asked) }
+  }
+}
+
+pub spec fn Diary.has_objection(self, asked: Proposal, objection: Objection) -> Bool {
   any deed in @deeds {
-    match deed.action {
-      :report(:decided(ended, decided)) => (ended, decided) == (proposal, outcome)
-      :send(:replica(_, _), message) => message.tells(proposal, outcome)
-      else => false
-    }
+    deed.answers(asked)
+      and deed.action is :send(_, message)
+      and identical(objection_in(deed.node, message), some(objection))
   }
 }
 

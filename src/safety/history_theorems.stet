@@ -300,6 +300,23 @@ pub proof fn final_is_inherited(
   }
 }
 
+// A replica that helped to make an answer final has it in each record from then on.
+pub proof fn final_is_kept(
+  history: History,
+  replica: Number,
+  view: Number,
+  proposal: Proposal,
+  answer: Answer,
+  later: Number,
+) {
+  require history.is_lawful(), history.is_final(view, proposal, answer)
+  require history.entry(replica, view, proposal)?.answer == answer
+  require later >= view, history.records.has((replica, later))
+  claim history.entry(replica, later, proposal)?.answer == answer
+
+  if view < later { final_is_inherited(history, view, proposal, answer, later) }
+}
+
 pub proof fn finals_agree(
   history: History,
   proposal: Proposal,

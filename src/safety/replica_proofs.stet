@@ -6,11 +6,12 @@ import ../coordinator {
   new_coordinator_fits,
 }
 import ./history {
-  History, Number, extends_itself, extends_twice, joining_is_lawful, learning_is_lawful,
-  merging_is_lawful, offers_last, own_commits_are_real, own_entry_is_real, safe_outcomes_last,
-  serving_is_lawful, starting_is_lawful,
+  History, Number, extends_itself, extends_twice, final_is_kept, joining_is_lawful,
+  learning_is_lawful, merging_is_lawful, offers_last, own_commits_are_real, own_entry_is_real,
+  safe_outcomes_last, serving_is_lawful, starting_is_lawful,
 }
 import ./past { Past, action_stays_allowed, has_one_outcome, stays_lawful }
+import ./refusals { is_frank, vouches }
 
 // Whether the past agrees with all that the replica holds.
 pub spec fn Replica.fits(self, past: Past) -> Bool {
@@ -453,5 +454,47 @@ pub spec fn Replica.is_left_alone(self, past: Past, now: Past) -> Bool {
   history.view_of(@index) == was.view_of(@index) and every view: Number {
     identical(history.records.get((@index, view)), was.records.get((@index, view)))
       and (history.starts.has(view) == was.starts.has(view) or not @leads(view))
+  }
+}
+
+// Neither a replica nor its backups refuse a plan, and its evidence is from the record that it has.
+pub proof fn replica_only_testifies(
+  before: Replica,
+  after: Replica,
+  delivery: (Address, Message)?,
+  out: Outbox,
+) {
+  require after.has_stepped(before, delivery, out)
+  claim every action in out {
+    action is not :report(:refused(_, _)) and after.has_evidence(action)
+  }
+}
+
+pub spec fn Replica.has_evidence(self, action: Action) -> Bool {
+  action is not :send(_, :reply(_, asked, _, some(evidence)))
+    or (@memory is some(memory) and memory.record.has_evidence(asked.plan, evidence.value))
+}
+
+pub proof fn evidence_is_frank(replica: Replica, action: Action, past: Past) {
+  require past.is_lawful(), replica.fits(past), replica.has_evidence(action)
+  claim is_frank(past, replica.address(), action)
+
+  history = past.of(replica.calendar)
+  if replica.memory is some(memory) {
+    prove every commit: Proposal {
+      every view: Number {
+        if past.has_outcome(commit, :commit)
+            and history.is_final(view, commit, :yes)
+            and history.entry(replica.index, view, commit)?.answer == :yes {
+          memory.record.entries.get(commit) is some(entry) and entry.is_held()
+        }
+      }
+    } by {
+      final_is_kept(history, replica.index, view, commit, :yes, memory.view)
+      has_one_outcome(past, commit)
+      if memory.record.entries.get(commit) is some(entry) {
+        own_entry_is_real(history, replica.index, memory.view, memory.record, commit, entry)
+      }
+    }
   }
 }
