@@ -85,9 +85,6 @@ pub proof fn a_change_commits_only_while_its_booking_stands(
     } by {
       ruling_is_explained(past.of(nanny), view, change)
     }
-
-    prove past.of(nanny).has_basis(change)
-    commits_were_told(cluster, past, nanny)
   }
 }
 
@@ -169,7 +166,6 @@ pub proof fn a_refusal_has_its_reason(cluster: Cluster, proposal: Proposal, reas
     :not_standing => was_not_standing(cluster, proposal)
   }
 
-  prove has_grounds(cluster.diary, cluster.replicas, proposal, reason)
   prove every past: Past {
     every grounds: Grounds {
       if cluster.has_past(past)
@@ -361,10 +357,6 @@ proof fn evidence_is_real(cluster: Cluster, past: Past, asked: Proposal, objecti
   claim every proposal: Proposal {
     if objection.has_booked(proposal) { has_ended(cluster, proposal, :commit) }
   }
-
-  prove past.bears_out(objection)
-
-  commits_were_told(cluster, past, objection.calendar)
 }
 
 proof fn commits_clash_only_if_lifted(
@@ -386,20 +378,12 @@ proof fn commits_clash_only_if_lifted(
     ending_is_real(cluster, past, first, :commit)
     ending_is_real(cluster, past, second, :commit)  // Each has a final yes from the nanny.
     clash_was_lifted(past, nanny, first, second)
-    commits_were_told(cluster, past, nanny)
   }
 }
 
 spec fn was_lifted(cluster: Cluster, first: Proposal, second: Proposal) -> Bool {
   any change: Proposal {
     has_ended(cluster, change, :commit) and change.plan.lifts(first.plan, second.plan)
-  }
-}
-
-proof fn commits_were_told(cluster: Cluster, past: Past, nanny: Number) {
-  require cluster.has_past(past)
-  claim every proposal: Proposal {
-    if past.of(nanny).outcomes.get(proposal) == :commit { has_ended(cluster, proposal, :commit) }
   }
 }
 

@@ -8,7 +8,7 @@ import ../coordinator {
 import ./diary { Diary }
 import ./history { Number }
 import ./past { Past, objections_last }
-import ./refusals { Grounds, grounds_are_found, has_grounds, were_sent }
+import ./refusals { has_grounds, were_sent }
 
 // Which client started each proposal.
 pub type Owners = SpecMap<Proposal, Int>
@@ -190,13 +190,4 @@ pub proof fn carrying_on_is_grounded(
   require objection is not some(new) or diary.has_objection(proposal, new)
   claim after.has_sent_objections(diary)
   claim every action in out { is_grounded(diary, after.replicas, action) }
-
-  known = before.objections_with(proposal, objection)
-  prove were_sent(diary, proposal, known)
-  prove every action in out { is_grounded(diary, after.replicas, action) } by {
-    if action is :report(:refused(asked, reason)) {
-      prove asked == proposal and shows(after.replicas, proposal, known, reason)
-      grounds_are_found(diary, after.replicas, proposal, reason, Grounds { heard: known })
-    }
-  }
 }

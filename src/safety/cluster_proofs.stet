@@ -246,8 +246,6 @@ proof fn replica_turn_is_explained(
 
     commits_stay_heard(diary, next, node, out, past, now)
     prove picks_have_owners(next.owners, now)
-
-    prove outcomes_were_told(next, now)
   }
 }
 
@@ -372,7 +370,6 @@ proof fn same_past_explains(
     every action in out { past.allows(:client(index), action) }
   claim is_explained(replicas, calendars, clients.with_item_at(index, after), next)
 
-  deeds_still_fit(diary, next, :client(index), out, past, past)
   commits_stay_heard(diary, next, :client(index), out, past, past)
   prove clients_fit(clients.with_item_at(index, after), past, next.owners)
 }
@@ -481,10 +478,7 @@ proof fn turn_is_grounded(
       client.replicas == was.replicas and client.has_sent_objections(was.diary)
     }
 
-    prove every action in out { is_grounded(was.diary, was.replicas, action) }
     grounds_last(was.diary, next, node, out, was.replicas)
-    prove every client in clients { client.has_sent_objections(next) }
-    prove every deed in next.deeds { is_grounded(next, was.replicas, deed.action) }
   }
 }
 
@@ -515,8 +509,6 @@ proof fn client_turn_is_grounded(
         diary,
       )
     }
-    some(:wake(:replies_overdue(proposal))) =>
-      carrying_on_is_grounded(before, after, proposal, none, none, out, diary)
     else => {}
   }
 }

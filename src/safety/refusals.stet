@@ -25,17 +25,6 @@ pub spec fn has_grounds(
   }
 }
 
-pub proof fn grounds_are_found(
-  diary: Diary,
-  replicas: GroupSize,
-  asked: Proposal,
-  reason: Reason,
-  grounds: Grounds,
-) {
-  require were_sent(diary, asked, grounds.heard), shows(replicas, asked, grounds.heard, reason)
-  claim has_grounds(diary, replicas, asked, reason)
-}
-
 pub proof fn grounds_last(
   diary: Diary,
   next: Diary,
@@ -161,6 +150,8 @@ pub proof fn commits_stay_heard(
   } by {
     history = now.of(calendar)
     prove now.has_outcome(commit, :commit)
+
+    // The new replies are frank, so no replica that vouches for the commit has just left it out.
     prove every replica: Number {
       if vouches(history, replica, commit)
           and has_left_out(next, calendar, replica, commit, asked) {
@@ -179,7 +170,6 @@ pub proof fn commits_stay_heard(
     } else {
       // The commit is new, so nobody had replied about the proposal.
       prove every deed in diary.deeds { not deed.answers(asked) }
-      prove every replica: Number { not has_left_out(diary, calendar, replica, commit, asked) }
       majority_vouches(now, calendar, commit)
       count_grows(
         past.replicas,
@@ -230,8 +220,6 @@ proof fn majority_vouches(past: Past, calendar: Number, proposal: Proposal) {
     }
   } by {
     final_has_majority(history, view, proposal, :yes)
-    prove history.count(replica => vouches(history, replica, proposal))
-      >= history.count(replica => history.entry(replica, view, proposal)?.answer == :yes)
   }
 }
 
