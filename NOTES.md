@@ -37,8 +37,9 @@ A *change* is a cancel or a move. A booking *stands* from its commit until a cha
   final no of its own, it tries again, so a path can show a final no and then another attempt.
 - A booking has one span of time for all of its calendars. It may begin as another ends. Times have
   no zone.
-- A client tries again for as long as it's told try later, with a random wait that doubles up to
-  about 4,000 round trips. So rivals aren't served in the order that they came.
+- A client tries again for as long as it's told try later, or a no that may be out of date, with a
+  random wait that doubles up to about 4,000 round trips. So rivals aren't served in the order that
+  they came.
 - A node that's getting no answer asks less and less often, with no limit. So recovery takes longer
   after a longer outage: with the default delays, tries are half a minute apart after a day.
 - A change that meets an attempt at its booking waits for that attempt to end. One that comes before
@@ -46,6 +47,7 @@ A *change* is a cancel or a move. A booking *stands* from its commit until a cha
 - Time that a change would free is neither given out nor refused while that change is undecided.
 - A calendar lists a booking until one of its records has applied a change to it. So a run that's
   stopped early can list both a move, as only held, and the booking that it replaces.
+- If both reasons to refuse a move are known, its path says that its booking doesn't stand.
 - Losses are named in the report's order of bookings, and a booking's calendars in the order that it
   names them. A commit that its client never heard of counts. A hold for any attempt at a booking
   lists it, so it isn't lost. If that rule is also `BROKEN`, its line says only that.

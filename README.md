@@ -29,11 +29,25 @@ A booking is `committed`, `refused`, `abandoned` (its client crashed and it didn
 `not taken` (its client was down) or `undecided` (the run stopped first). The exit code is 1 if the
 audit says `BROKEN` or `LOST` or a searched run never went quiet, and 2 for bad input.
 
-A crashed replica loses its record, so bookings don't survive a power cut. A committed booking is
+A *change* cancels a booking, or moves it: it ends the booking and makes a new one, in one
+transaction over the calendars of both. A booking *stands* from its commit until a change to it
+commits. Changes have the same five outcomes and paths of their own, and count in the totals, as
+they do in those of `search`.
+
+    park (ana; 2027-01-11T09:00 to 2027-01-11T12:00): committed, then moved to zoo
+    zoo (ana, cleo; 2027-01-11T10:00 to 2027-01-11T13:00; in place of park): committed, then canceled
+    cancel zoo: committed
+
+A crashed replica loses its record, so bookings don't survive a power cut. A standing booking is
 *lost from* a calendar that ends the run with no majority of its records and doesn't list it, even
 as only held. The audit names each loss, as it does for scenarios/power_cut.txt:
 
     LOST    A booking commits in every calendar or in none, and only once: twins from ana
+
+Such a calendar can also lose a change, and still list a booking that has ended, as in
+scenarios/lost_cancel.txt:
+
+    LOST    A booking is canceled or moved in every calendar or in none, and only once: twins in ana
 
 ## Scenarios
 
@@ -63,15 +77,19 @@ as only held. The audit names each loss, as it does for scenarios/power_cut.txt:
 
 Records are never trimmed, so a run's time grows with the square of each calendar's attempts, or
 faster. About 10,000 bookings on three calendars is practical, or 1,000 that want the same time at
-once, though `--bookings` allows a million. With three replicas each:
+once, though `--bookings` and `--changes` allow a million. A change counts as a booking does. With
+three replicas each:
 
 | Bookings | Calendars | Time | Memory |
 |-|-|-|-|
-| 10,000 generated | 3 | 2 s | 35 MB |
-| 30,000 generated | 3 | 35 s | 100 MB |
-| 100,000 generated | 100 | 20 s | 300 MB |
-| 1,000 rivals at once | 3 | 1 s | 20 MB |
-| 5,000 rivals at once | 3 | 25 s | 130 MB |
+| 10,000 generated | 3 | 2 s | 30 MB |
+| 30,000 generated | 3 | 25 s | 85 MB |
+| 100,000 generated | 100 | 20 s | 280 MB |
+| 1,000 rivals at once | 3 | 1 s | 15 MB |
+| 5,000 rivals at once | 3 | 20 s | 70 MB |
+| 5,000 generated, and 5,000 changes | 3 | 3 s | 30 MB |
+| 50,000 generated, and 50,000 changes | 100 | 27 s | 310 MB |
+| One, moved 3,000 times within the same hours | 2 | 3 s | 10 MB |
 
 ## The protocol
 
@@ -79,7 +97,8 @@ Each calendar has its own replicas. The numbers in brackets are for three of the
 
 1. **Vote.** A client proposes a booking to every replica of each calendar. Each answers by itself:
    no if the time is booked, try later if it's held for another proposal, and otherwise yes, which
-   holds it.
+   holds it. A change is proposed in the same way, and also needs its booking to be booked there,
+   with no other change to it held or applied.
 2. **Settle.** A fast quorum of matching votes [3, 4] is the calendar's final answer. Otherwise the
    client picks an answer from a majority's votes [2, 3], which is final once a majority confirms it.
 3. **End.** The proposal commits if every calendar's final answer is yes, and aborts if any isn't.
@@ -90,6 +109,10 @@ Each calendar has its own replicas. The numbers in brackets are for three of the
    quorum. All others become try later.
 5. **Take over.** A replica that sees no end to a proposal finishes it. It has the answers settled
    by a merge, and never judges votes, so it can't contradict a client that's only slow.
+6. **Refuse.** A replica may have missed a change, so even a final no can be out of date. Each no
+   comes with the entries that it rests on. A client refuses only if they show a booking in the way
+   that a majority knows of no change to, or that the booking to be changed has ended or is unknown
+   to a majority. Otherwise it tells the replicas of the commits that they missed, and tries again.
 
 The nodes' rules are in src/replica.stet and src/client.stet and what they import, and use no clock
 or network. src/simulator.stet supplies those, and src/audit.stet watches every run.
@@ -99,23 +122,29 @@ src/rules.stet states the agency's rules, and src/safety/ has their proof, none 
 
 **Proved, for all of the nodes together** (src/rules.stet), at every point of every run, with any
 number of calendars and clients and up to 255 replicas each:
-- No nanny has two committed bookings that overlap, and no booking commits twice.
+- No nanny has two standing bookings that overlap. No booking commits twice, even after it has ended.
+- A change commits only once its booking has, and at most one change to a booking commits.
 - An attempt that has committed anywhere has aborted nowhere. In each of its calendars, a majority
-  of the replicas have its yes, or have lost their record in a crash and are yet to get another.
+  of the replicas have its yes, or have lost their record in a crash and are yet to get another. A
+  move is one such attempt, over the calendars of both bookings.
 - A calendar never gives an attempt two different final answers, and every merge for a later view
   keeps a final answer.
-- A booking is refused only if a committed attempt overlaps it for one of its nannies.
+- A refusal's reason was true at some moment between the first reply to its attempt and the refusal.
+  Either a standing booking had the time for one of its nannies, other than the one being moved, or
+  the booking to be changed didn't stand.
 
 These hold however messages are lost, repeated, delayed or reordered, whenever timeouts go off, and
 however many nodes crash. They're about the nodes' real code, and not a model of it. They assume
-that a message arrives only as it was sent, that a booking names each calendar once, and that no
+that a message arrives only as it was sent, that an attempt names each calendar once, and that no
 attempt is started twice, as it would be if a booking were taken twice or a retry timer went off
-twice. They say nothing of a step that panics. Nor do they keep a booking in a calendar that has
-lost half of its records or more, which may forget it while the other calendars still have it.
+twice. They say nothing of a step that panics. Nor do they keep a booking or a change in a calendar
+that has lost half of its records or more, which may forget it while the other calendars have it.
 
 **Proved, for one node's step:**
-- A replica votes yes exactly when no overlapping proposal is held or booked in its record, and no
-  exactly when one is booked. It takes a settle or an apply from another view as only a proposal.
+- A replica votes no exactly when a clashing proposal is booked in its record, or it has neither
+  booked nor held the booking to be changed. It votes yes exactly when no clashing proposal is held
+  or booked, and the booking to be changed is booked. Time that an applied change has freed doesn't
+  clash. It takes a settle or an apply from another view as only a proposal.
 - A coordinator takes an answer as final only with a fast quorum of votes or a majority of
   confirmations, counted within one view. Its outcome comes from its calendars' final answers or
   from a replica's record, and it never takes one back. It has a calendar apply the outcome only
@@ -124,25 +153,28 @@ lost half of its records or more, which may forget it while the other calendars 
   replicas. A merge never makes up a proposal, a yes, a no or an outcome.
 
 **Proved, of the commands:**
-- The audit's losses are exactly the commits that it was told of, in each calendar that has no
-  majority of its records and no record that books or holds time for them.
+- Of the commits that it was told of, the audit's losses are exactly the standing bookings that a
+  calendar with no majority of its records doesn't list, and the ended ones that it does. A calendar
+  lists a booking if a record books or holds time for it, and none has applied a change to it.
 - `search` exits with 1 exactly when it has listed a run as having gone wrong.
 
 **Only tested:**
 - That anything gets done. Nodes that never answered would meet the rules above. So it's tests that
-  show a free time is booked, every booking ends once faults stop, and every replica that has heard
-  of an attempt applies its outcome. They use random orders of messages, timers and crashes, changes
-  of view that overlap, outages of up to a year, hand-written rare schedules, and a plain calendar.
+  show a free or freed time is booked, every booking and change ends once faults stop, and every
+  replica that has heard of an attempt applies its outcome. They use random orders of messages,
+  timers and crashes, changes of view that overlap, outages of up to a year, hand-written rare
+  schedules, and a plain calendar.
+- That in a quiet run, a calendar with a majority of its records lists just its standing bookings.
 - That the simulator meets the proofs' assumptions, and loses, repeats and delays messages and
   cancels timers as a scenario asks.
-- That a client makes no further attempt at a booking that it has committed or refused.
+- That a client makes no further attempt at a booking or a change that it has committed or refused.
 - That the audit is told of every commit, counts a calendar's records rightly and prints each loss.
-  Random runs with any number of crashes compare its line and the exit code with the printed report.
+  Random runs with any number of crashes compare its lines and the exit code with the printed report.
 - That a time is taken exactly as written or refused, which is compared with exact arithmetic.
 - The rest of the audit, of reading and generating scenarios and of the reports, and the other
   commands' exit codes.
 
-**Checked as it runs:** the audit checks the first four rules in NOTES.md on every run of the
-program, without relying on the proofs. A committed booking that's missing from a calendar is
-`BROKEN` if the calendar has a majority of its records, and `LOST` if it hasn't. The report marks
-such a calendar, as in `ana (only 1 of 3 records left)`.
+**Checked as it runs:** the audit checks rules 1 to 4, 9 and 10 in NOTES.md on every run of the
+program, without relying on the proofs. A commit that's missing from a calendar is `BROKEN` if the
+calendar has a majority of its records. If it hasn't, what it lists wrongly is `LOST`. The report
+marks such a calendar, as in `ana (only 1 of 3 records left)`.
