@@ -35,7 +35,7 @@ commits. Changes have the same five outcomes and paths of their own, and count i
 they do in those of `search`.
 
     park (ana; 2027-01-11T09:00 to 2027-01-11T12:00): committed, then moved to zoo
-    zoo (ana, cleo; 2027-01-11T10:00 to 2027-01-11T13:00; in place of park): committed, then canceled
+    zoo (cleo; 2027-01-11T10:00 to 2027-01-11T13:00; in place of park): committed, then canceled
     cancel zoo: committed
 
 A crashed replica loses its record, so bookings don't survive a power cut. A standing booking is
@@ -122,7 +122,8 @@ src/rules.stet states the agency's rules, and src/safety/ has their proof, none 
 
 **Proved, for all of the nodes together** (src/rules.stet), at every point of every run, with any
 number of calendars and clients and up to 255 replicas each:
-- No nanny has two standing bookings that overlap. No booking commits twice, even after it has ended.
+- No nanny has two standing bookings that overlap. No booking commits twice, even once it has
+  ended.
 - A change commits only once its booking has, and at most one change to a booking commits.
 - An attempt that has committed anywhere has aborted nowhere. In each of its calendars, a majority
   of the replicas have its yes, or have lost their record in a crash and are yet to get another. A
