@@ -5,14 +5,15 @@ None.
 
 ## What must always hold
 A *change* is a cancel or a move. A booking *stands* from its commit until a change to it commits.
+A *request* is a booking or a change. If it has a limit, its *time is up* from its `at` plus that limit.
 1. No nanny has two standing bookings that overlap.
 2. A booking commits in every calendar involved or in none, and never twice.
 3. Merging records after a failure never reverses an answer that a client was told was final.
 4. A booking is refused only if a standing one had its time, at some moment between its `at` and the
    refusal. So is a move, unless its booking didn't stand at some such moment, which is the only
    reason to refuse a cancel. A move's own booking is never in its way.
-5. Once the faults stop, every booking or change that a running client has taken is committed or
-   refused, and nothing stays held for a client that crashed, as long as each calendar still has a
+5. Once the faults stop, every request that a running client has taken is committed, refused or
+   given up, and nothing stays held for a client that crashed, as long as each calendar still has a
    majority of its records. A network on which nearly every message is late for ever is a fault that
    hasn't stopped.
 6. The audit never says `ok` to "every calendar or none" while a standing booking is missing from
@@ -25,6 +26,10 @@ A *change* is a cancel or a move. A booking *stands* from its commit until a cha
 11. A booking that has ended never stands again, whatever is merged, repeated or late.
 12. In a quiet run, a calendar with a majority of its records lists just its standing bookings.
 13. Clients learn nothing of a booking's fate except by messages.
+14. No attempt at a request begins once its time is up.
+15. A request is given up only once its time is up, and one that's given up never commits.
+16. If every request ends before its time is up, the run prints exactly what it would with no limits,
+    including the time at which all is quiet.
 
 ## Other rules
 - A crashed replica loses its record, and only its view number survives. A calendar that loses half
@@ -37,9 +42,13 @@ A *change* is a cancel or a move. A booking *stands* from its commit until a cha
   final no of its own, it tries again, so a path can show a final no and then another attempt.
 - A booking has one span of time for all of its calendars. It may begin as another ends. Times have
   no zone.
-- A client tries again for as long as it's told try later, or a no that may be out of date, with a
-  random wait that doubles up to about 4,000 round trips. So rivals aren't served in the order that
-  they came.
+- Until a request's time is up, its client tries again whenever it's told try later, or a no that may
+  be out of date, with a random wait that doubles up to about 4,000 round trips. So rivals aren't
+  served in the order that they came.
+- An attempt that's under way when time is up runs to its end, since replicas may commit it without
+  the client. If it aborts, the request is given up, even if there was a reason to refuse it.
+- A request's time is up after any incident at the same millisecond, and before any reply or retry
+  of its own. So a client that crashes just then hasn't given up.
 - A node that's getting no answer asks less and less often, with no limit. So recovery takes longer
   after a longer outage: with the default delays, tries are half a minute apart after a day.
 - A change that meets an attempt at its booking waits for that attempt to end. One that comes before
@@ -54,9 +63,10 @@ A *change* is a cancel or a move. A booking *stands* from its commit until a cha
 - A restarted client takes new bookings and changes, but has forgotten its earlier ones.
 - A message that's on its way still arrives if its sender crashes or its link is cut. One that
   reaches a node that's down is lost.
-- A run is quiet once no message, incident or timer is left. A crash cancels its node's timers, but
-  any other counts even if it will find nothing to do, as one does for 14 round trips after a
-  booking with three replicas. A `stop` before then says that there's work left.
+- A run is quiet once no message, incident or timer is left. A crash cancels its node's timers, and a
+  request's end cancels its limit and its wait to try again. Any other timer counts even if it will
+  find nothing to do, as one does for 14 round trips after a booking with three replicas. A `stop`
+  before then says that there's work left.
 - A round trip, the unit of every timeout, is twice the longest `delay` and a millisecond.
 - Incidents at the same time happen in the order written, before any message due then. One that
   can't happen, such as restarting a node that's up, is reported as skipped.
