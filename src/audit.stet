@@ -37,7 +37,7 @@ data History {
 pub type Audit {
   calendars: List<History>,
   outcomes: Map<Proposal, Outcome> = Map(),
-  finished: Set<Int> = Set(),  // The plans that were committed or refused.
+  finished: Set<Int> = Set(),  // The plans that were committed, refused or given up.
 
   // The audit tells the time by the count of commits, since nothing else starts or ends a booking.
   commits: Int = 0,
@@ -62,6 +62,10 @@ pub fn Audit.observe(edit self, node: Address, event: Event) {
     :decided(proposal, outcome) => @check_outcome(proposal, outcome)
     :refused(proposal, reason) => {
       @confirm(:fair_refusal, proposal, @is_fair(proposal.plan, reason))
+      @confirm_whole(proposal, @finished.add(proposal.plan.number))
+    }
+    :gave_up(proposal) => {
+      @confirm_whole(proposal, @outcomes.get(proposal) == :abort)
       @confirm_whole(proposal, @finished.add(proposal.plan.number))
     }
     :merged(view, _, record) => {

@@ -65,6 +65,14 @@ test "a refusal of free time is noticed" {
   expect audit_of([:refused(morning(), :time_taken)]).broken() == [:fair_refusal]
 }
 
+test "giving up needs nothing in the way, but is noticed if the booking can still commit" {
+  given_up: List<Event> = [:decided(morning(), :abort), :gave_up(morning())]
+  expect audit_of(given_up).broken() == []
+  expect audit_of([:gave_up(morning())]).broken() == [:all_or_none]
+  expect audit_of(given_up + commits(Proposal { ..morning(), attempt: 2 })).broken()
+    == [:all_or_none]
+}
+
 test "a booking that's both committed and refused is noticed" {
   again = Proposal { ..morning(), attempt: 2 }
   expect audit_of(commits(morning()) + [:refused(again, :time_taken)]).broken() == [:all_or_none]

@@ -1,5 +1,6 @@
 // The rules that a client follows: it coordinates each of its plans, and tries again after a
-// try later, or a no that may be out of date. It keeps nothing on disk.
+// try later, or a no that may be out of date, until the plan's time is up. It keeps nothing on
+// disk.
 part safety/client_proofs
 
 import random
@@ -20,6 +21,8 @@ pub type Client {
   jitter: random.Rng,
   under_way: Map<Proposal, Coordinator> = Map(),
   objections: Map<Proposal, List<Objection>> = Map(),  // To the proposals that are under way.
+  waiting: Map<Int, Proposal> = Map(),  // The last attempt at each plan that's between attempts.
+  out_of_time: Set<Int> = Set(),  // The plans whose time is up.
 }
   claim every method { @replicas == old @replicas }
   claim every proposal, coordinator in @under_way { coordinator.proposal == proposal }
@@ -31,6 +34,8 @@ pub fn Client.new(replicas: GroupSize, jitter: random.Rng) -> Client { Client { 
 pub fn Client.restart(edit self) {
   @under_way.clear()
   @objections.clear()
+  @waiting.clear()
+  @out_of_time.clear()
 }
 
 pub fn Client.submit(edit self, plan: Plan, edit out: Outbox) {
@@ -60,7 +65,9 @@ pub fn Client.receive(edit self, from: Address, message: Message, edit out: Outb
   was_open = coordinator.outcome is none
   coordinator.receive(calendar, replica, view, entry, edit out)
   if was_open and coordinator.outcome == :abort {
-    if coordinator.was_told_no()
+    if @out_of_time.has(proposal.plan.number) {
+      out.push(:report(:gave_up(proposal)))
+    } else if coordinator.was_told_no()
         and @objections.get(proposal) is some(heard)
         and reason_to_refuse(@replicas, proposal, heard) is some(reason) {
       out.push(:report(:refused(proposal, reason)))
@@ -70,6 +77,7 @@ pub fn Client.receive(edit self, from: Address, message: Message, edit out: Outb
       // A random wait keeps bookings that blocked each other from doing so again.
       wait = shortest_backoff + @jitter.below(2 << min(proposal.attempt, max_backoff_doublings))
       out.push(:wake(wait, :retry(Proposal { ..proposal, attempt: proposal.attempt + 1 })))
+      @waiting[proposal.plan.number] = proposal
     }
   }
 
@@ -90,7 +98,15 @@ pub fn Client.wake(edit self, timer: Timer, edit out: Outbox) {
     :replies_overdue(proposal) => if edit @under_way.get(proposal) is some(coordinator) {
       coordinator.wake(edit out)
     }
-    :retry(proposal) => @propose(proposal, edit out)
+    :retry(proposal) => if not @out_of_time.has(proposal.plan.number) {
+      @waiting.swap_remove(proposal.plan.number)
+      @propose(proposal, edit out)
+    }
+    :time_up(plan) => {
+      // An attempt that's under way has to end first, as replicas may commit it without the client.
+      @out_of_time.add(plan)
+      if @waiting.swap_remove(plan) is some(aborted) { out.push(:report(:gave_up(aborted))) }
+    }
     :merge_overdue(_, _) | :outcome_overdue(_) => panic("only a replica sets this timer")
   }
 }

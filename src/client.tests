@@ -124,3 +124,42 @@ test "the wait before another attempt doubles, up to about 4,000 round trips" {
   expect waits.size == 100 and waits.all(wait => 2 <= wait <= longest)
   expect waits.any(wait => wait > longest * 3 / 4)
 }
+
+fn Client.woken(edit self, timer: Timer) -> Outbox {
+  var out = Outbox()
+  @wake(timer, edit out)
+  out
+}
+
+fn second_attempt() -> Proposal { Proposal { ..shared_care(), attempt: 2 } }
+
+test "between attempts, a client gives up as soon as time is up, and makes no more" {
+  var client = waiting_client(3)
+  _ = client.hear(1, [0, 1, 2], vote(:later))
+  expect client.woken(:time_up(lunch().plan.number)) == []
+  expect client.woken(:time_up(0)) == [:report(:gave_up(shared_care()))]
+  expect client.woken(:retry(second_attempt())) == []
+}
+
+test "during an attempt, it gives up once that aborts, even with a reason to refuse" {
+  var client = waiting_client(3)
+  expect client.woken(:time_up(0)) == []
+  out = client.hear(1, [0, 1, 2], vote(each(Answer.no, :later)), commits: [lunch()])
+  expect events(out)[1..] == [:decided(shared_care(), :abort), :gave_up(shared_care())]
+  expect asks(out, 0, :note(:abort)) and not out.any(action => action is :wake(_, :retry(_)))
+}
+
+test "an earlier attempt's abort is no reason to give up during a later one" {
+  var client = waiting_client(3)
+  _ = client.hear(1, [0, 1, 2], vote(:later))
+  expect events(client.woken(:retry(second_attempt()))) == [:proposed(second_attempt())]
+  expect client.woken(:time_up(0)) == []
+  expect events(client.hear(1, [0, 1, 2], Entry { answer: :later, ending: :noted(:abort) })) == []
+}
+
+test "an attempt that's under way when time is up can still commit" {
+  var client = waiting_client(3)
+  _ = client.hear(0, [0, 1, 2], vote(:yes))
+  expect client.woken(:time_up(0)) == []
+  expect events(client.hear(1, [0, 1, 2], vote(:yes))).last() == :decided(shared_care(), :commit)
+}

@@ -14,6 +14,7 @@ type World {
   timers: List<(Int, Pending)> = [],  // Each with the round in which it's due.
   round: Int = 0,
   events: List<Event> = [],
+  out_of_time: Set<Int> = Set(),
 }
 
 fn World.new(replicas: GroupSize) -> World {
@@ -26,6 +27,8 @@ fn World.perform(edit self, node: Address, out: Outbox) {
       :send(to, message) => @messages.push(Pending { node: to, input: :receive(node, message) })
       :wake(wait, timer) => @timers.push((@round + wait, Pending { node, input: :wake(timer) }))
       :report(event) => {
+        if event is :proposed(attempt) { expect not @out_of_time.has(attempt.plan.number) }
+        if event is :gave_up(attempt) { expect @out_of_time.has(attempt.plan.number) }
         @audit.observe(node, event)
         @events.push(event)
       }
@@ -35,6 +38,7 @@ fn World.perform(edit self, node: Address, out: Outbox) {
 
 fn World.give(edit self, take next: Pending) {
   if not @cluster.is_up(next.node) { return }
+  if next.input is :wake(:time_up(plan)) { @out_of_time.add(plan) }
   out = @cluster.step(next.node, next.input)
   @perform(next.node, out)
 }
@@ -79,9 +83,7 @@ fn World.finish(edit self) {
 }
 
 fn World.has_ended(self, number: Int) -> Bool {
-  @events.any(event => {
-    event is :decided(ended, :commit) | :refused(ended, _) and ended.plan.number == number
-  })
+  @events.any(event => event.ends_plan() and event.proposal()?.plan.number == number)
 }
 
 fn any_node(edit rng: random.Rng, replicas: GroupSize) -> Address {
@@ -110,7 +112,12 @@ fn any_plan(edit rng: random.Rng, fresh: Proposal, edit targets: List<Proposal>)
   next
 }
 
-fn run_disorderly(replicas: GroupSize, seed: u64, has_changes: Bool = false) {
+fn run_disorderly(
+  replicas: GroupSize,
+  seed: u64,
+  has_changes: Bool = false,
+  has_limits: Bool = false,
+) {
   var world = World(replicas), rng = random.new(seed)
   var owed: List<List<Int>> = [[], []]  // What each client has taken since it last crashed.
   var taken = 0, targets = List<Proposal>()
@@ -133,6 +140,10 @@ fn run_disorderly(replicas: GroupSize, seed: u64, has_changes: Bool = false) {
       if world.cluster.is_up(:client(client)) { owed[client].push(taken) }
       fresh = any_proposal(edit rng, taken)
       world.book(client, if has_changes { any_plan(edit rng, fresh, edit targets) } else { fresh })
+      if has_limits and world.cluster.is_up(:client(client)) {
+        world.perform(:client(client), [:wake(rng.below(20), :time_up(taken))])
+      }
+
       taken += 1
     }
 
@@ -180,6 +191,13 @@ test "the rules hold in any order of events, and every booking ends once faults 
 test "so they do with cancels and moves" (seed: u64) {
   set_time_limit(120s)
   for replicas in 1..=5 { run_disorderly(replicas, seed, has_changes: true) }
+}
+
+test "so they do when time can be up at any point" (seed: u64) {
+  set_time_limit(120s)
+  for replicas in 1..=5 {
+    run_disorderly(replicas, seed, has_changes: true, has_limits: true)
+  }
 }
 
 // Has a replica move on to a later view, as it does when it gives up on each leader before that.

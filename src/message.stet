@@ -26,6 +26,7 @@ pub type Timer =
   | replies_overdue(Proposal)
   | outcome_overdue(Proposal)
   | retry(Proposal)
+  | time_up(plan: Int)  // The driver sets this one, for a plan that has a limit.
 
 // How a calendar's answer became final, with the votes that led to it.
 pub type Route = fast(votes: List<Answer?>) | second_round(votes: List<Answer?>) | already_settled
@@ -42,16 +43,20 @@ pub type Event =
   | decided(Proposal, Outcome)
   | doubted(Proposal)          // It aborted on a no that may be out of date.
   | refused(Proposal, Reason)  // It aborted, and there will be no further attempt.
+  | gave_up(Proposal)          // Likewise, because the plan's time is up.
   | merged(view: Int, heard: List<Int>, Frozen<Record>)
 
 pub fn Event.proposal(self) -> read Proposal? {
   match self {
     :proposed(proposal) | :took_over(proposal) | :doubted(proposal) => proposal
-    :refused(proposal, _) => proposal
+    :refused(proposal, _) | :gave_up(proposal) => proposal
     :answered(proposal, _, _, _, _) | :decided(proposal, _) => proposal
     :merged(_, _, _) => none
   }
 }
+
+// Whether it tells how a plan ended, and not just one attempt.
+pub fn Event.ends_plan(self) -> Bool { self is :decided(_, :commit) | :refused(_, _) | :gave_up(_) }
 
 pub type Action =
   | send(to: Address, Message)

@@ -113,7 +113,7 @@ pub fn Replica.wake(edit self, timer: Timer, edit out: Outbox) {
     :replies_overdue(proposal) => if edit @backups.get(proposal) is some(backup) {
       backup.wake(edit out)
     }
-    :retry(_) => panic("only a client sets this timer")
+    :retry(_) | :time_up(_) => panic("only a client has this timer")
   }
 }
 

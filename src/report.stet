@@ -12,6 +12,7 @@ import ./wording { timed_line }
 pub table Status | text: Str {
   committed      | "committed"
   refused        | "refused"
+  given_up       | "given up"
   abandoned      | "abandoned"
   not_taken      | "not taken"
   undecided      | "undecided"
@@ -99,10 +100,11 @@ fn Report.add_event(edit self, scenario: Scenario, at: Int, node: Address, event
       if story.plan.ends is some(ended) { @changes[ended.number] = story.plan }
     }
     :refused(_, _) => story.ending = :refused
+    :gave_up(_) => story.ending = :given_up
     :took_over(_) | :answered(_, _, _, _, _) | :doubted(_) | :merged(_, _, _) => {}
   }
 
-  if node is :client(client) and event is :decided(_, :commit) | :refused(_, _) {
+  if node is :client(client) and event.ends_plan() {
     @awaited[client].swap_remove(proposal.plan.number)
   }
 }
@@ -112,7 +114,7 @@ fn Story.is_news(edit self, event: Event) -> Bool {
     :took_over(proposal) => @told.add(:took_over(proposal.attempt))
     :answered(proposal, calendar, _, _, _) => @told.add(:answered(proposal.attempt, calendar))
     :decided(proposal, _) => @told.add(:decided(proposal.attempt))
-    :proposed(_) | :doubted(_) | :refused(_, _) | :merged(_, _, _) => true
+    :proposed(_) | :doubted(_) | :refused(_, _) | :gave_up(_) | :merged(_, _, _) => true
   }
 }
 

@@ -47,6 +47,7 @@ pub fn of_event(scenario: Scenario, node: Address, event: Event) -> Text {
     :decided(proposal, outcome) => "{who} {outcome.name}s attempt {proposal.attempt}"
     :doubted(_) => "{who} finds that the no may be out of date, and will try again"
     :refused(proposal, reason) => "{who} refuses {of_refusal(scenario, proposal.plan, reason)}"
+    :gave_up(_) => "{who} gives up"
     :merged(view, heard, record) => {
       :replica(calendar, _) = node else panic("only replicas merge")
       sources = heard.map(index => scenario.name_of(:replica(calendar, index))).join(", ")

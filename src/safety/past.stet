@@ -129,6 +129,7 @@ pub spec fn Past.allows_event(self, node: Address, event: Event) -> Bool {
     :proposed(_) | :took_over(_) | :doubted(_) => true
     :answered(proposal, calendar, view, answer, _) => @of(calendar).is_final(view, proposal, answer)
     :decided(proposal, outcome) => @has_outcome(proposal, outcome)
+    :gave_up(proposal) => @has_outcome(proposal, :abort)
     :refused(proposal, _) => any calendar in proposal.plan.calendars {
       @has_final(calendar, proposal, :no)
     }
