@@ -82,9 +82,7 @@ fn World.finish(edit self) {
   expect @audit.violations == []
 }
 
-fn World.has_ended(self, number: Int) -> Bool {
-  @events.any(event => event.ends_plan() and event.proposal()?.plan.number == number)
-}
+fn World.has_ended(self, number: Int) -> Bool { @events.any(event => event.ended_plan() == number) }
 
 fn any_node(edit rng: random.Rng, replicas: GroupSize) -> Address {
   if rng.below(5) == 0 {

@@ -40,7 +40,7 @@ test "so does one with changes, which adds them and alters nothing else" (
 test "some changes race their booking, and some race each other" {
   shape = Shape { replicas: 3, calendars: 3, clients: 3, bookings: 100, changes: 100 }
   plans = parse(scenario_text(shape, 1)).script.filter_map(((at, incident)) => {
-    if incident is :submit(_, plan) { (at, plan) } else { none }
+    if incident is :submit(_, plan, _) { (at, plan) } else { none }
   })
 
   var with_booking = 0, with_change = 0

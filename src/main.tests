@@ -237,6 +237,51 @@ test "a path and a trace tell of changes, and why each was refused" with scenari
   })
 }
 
+test "the samples with limits give the summaries that are beside them" with scenarios {
+  name = each(
+    "limits_met",
+    "giving_up",
+    "changes_given_up",
+    "nothing_left_held",
+    "giving_up_at_once",
+    "limits_and_crashes",
+  )
+  with_tool(() => {
+    expect run_command("summary -", input: sample("{name}.txt"))
+      == CommandResult { stdout: sample("{name}.summary") }
+  })
+}
+
+test "a path and a trace say when a client gives up" with scenarios {
+  input = sample("giving_up_at_once.txt")
+  with_tool(() => {
+    expect run_command("run -", input: input).stdout.contains("\n  13000ms  app gives up\n\n")
+    expect run_command("trace -", input: input).stdout.lines().any(line => {
+      line.starts_with("  13000ms  park#") and line.ends_with(": app gives up")
+    })
+  })
+}
+
+test "a limit that's zero or isn't a time is refused, and quoted" with scenarios {
+  (words, wanted) = each(
+    ("0ms 0 -0s", "a limit that's more than zero"),
+    ("1.5ms -1s 5 soon 1y1ms", "whole milliseconds up to a year, such as 20ms or 1.5s"),
+  )
+
+  care = "from 2027-01-11T09:00 to 2027-01-11T10:00 with ana"
+  (before, after): (Str, Str) =
+    each(("book park", care), ("cancel twins", ""), ("move twins as zoo", care))
+  with_tool(() => {
+    for word in words.words() {
+      line = "at 1s {before} by desk within {word} {after}"
+      expect run_command("summary -", input: "{one_booking}\n{line}") == CommandResult {
+        exit_code: 2,
+        stderr: "nannies: -:6: expected {wanted}, but found `{word}`\n",
+      }
+    }
+  })
+}
+
 // A generated scenario with crashes that spare nothing, which may stop with work under way.
 fn reckless_scenario(replicas: GroupSize, changes: Changes, seed: u64) -> Text {
   var rng = random.new(seed)

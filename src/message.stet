@@ -55,8 +55,13 @@ pub fn Event.proposal(self) -> read Proposal? {
   }
 }
 
-// Whether it tells how a plan ended, and not just one attempt.
-pub fn Event.ends_plan(self) -> Bool { self is :decided(_, :commit) | :refused(_, _) | :gave_up(_) }
+// The plan's number, if the event is the end of a plan and not just of one attempt.
+pub fn Event.ended_plan(self) -> Int? {
+  match self {
+    :decided(proposal, :commit) | :refused(proposal, _) | :gave_up(proposal) => proposal.plan.number
+    else => none
+  }
+}
 
 pub type Action =
   | send(to: Address, Message)

@@ -41,7 +41,7 @@ pub type Report {
 
 fn Report.new(scenario: Scenario) -> Report {
   stories = scenario.script.filter_map(((_, incident)) => {
-    if incident is :submit(_, plan) { Story { plan } } else { none }
+    if incident is :submit(_, plan, _) { Story { plan } } else { none }
   })
 
   Report { stories, awaited: List.filled(scenario.clients.count(), Set<Int>()) }
@@ -50,8 +50,8 @@ fn Report.new(scenario: Scenario) -> Report {
 fn Report.add(edit self, scenario: Scenario, at: Int, happening: Happening) {
   match happening {
     :delivered(_, _, _) | :dropped(_, _, _) => {}
-    :incident(:submit(client, plan)) => _ = @awaited[client].add(plan.number)
-    :skipped(:submit(client, plan)) => {
+    :incident(:submit(client, plan, _)) => _ = @awaited[client].add(plan.number)
+    :skipped(:submit(client, plan, _)) => {
       edit story = @stories[plan.number]
       story.ending = :not_taken
       story.lines += timed_line(at, "{scenario.clients.name(client)} is down")
@@ -104,8 +104,8 @@ fn Report.add_event(edit self, scenario: Scenario, at: Int, node: Address, event
     :took_over(_) | :answered(_, _, _, _, _) | :doubted(_) | :merged(_, _, _) => {}
   }
 
-  if node is :client(client) and event.ends_plan() {
-    @awaited[client].swap_remove(proposal.plan.number)
+  if node is :client(client) and event.ended_plan() is some(plan) {
+    @awaited[client].swap_remove(plan)
   }
 }
 

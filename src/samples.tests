@@ -34,6 +34,6 @@ pub fn broken_scenario() -> Scenario {
     at 0s book twins by desk from 2027-01-11T09:00 to 2027-01-11T12:00 with ana
     """)
 
-  broken.script.push((1000, :submit(0, proposal(0, 9, 12).plan)))
+  broken.script.push((1000, :submit(0, proposal(0, 9, 12).plan, none)))
   broken
 }

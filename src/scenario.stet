@@ -16,9 +16,12 @@ pub data Network {
   late: Percent = 0,
 } where min_delay <= max_delay
 
+// How long a client may keep starting attempts at a plan.
+pub type Limit = Millis where it > 0
+
 pub type Incident =
   // Inline, a plan would slow the simulator's queue by a fifth.
-  | submit(client: Int, Frozen<Plan>)
+  | submit(client: Int, Frozen<Plan>, limit: Limit?)
   | crash(Address, only_if_spare: Bool)
   | restart(Address)
   | cut(Address, Address)
@@ -98,22 +101,23 @@ fn Scenario.add_line(edit self, words: [Str]) {
 }
 
 fn Scenario.parse_incident(edit self, words: [Str]) -> Incident {
-  match words {
+  (rest, limit) = split_limit(words)
+  match rest {
     ["book", name, "by", client, "from", start, "to", end, "with", _, ..] => {
-      (taker, booking) = @declare(name, client, parse_span(start, end), words[9..])
-      :submit(taker, Frozen.of(Plan.book(@next_plan(), booking)))
+      (taker, booking) = @declare(name, client, parse_span(start, end), rest[9..])
+      :submit(taker, Frozen.of(Plan.book(@next_plan(), booking)), limit)
     }
     ["book", ..] =>
       fail expected("book NAME by CLIENT from START to END with CALENDAR...", words.join(" "))
     ["cancel", name, "by", client] => {
       ended = @find_booking(name)
-      :submit(@clients.find("client", client), Frozen.of(Plan.cancel(@next_plan(), ended)))
+      :submit(@clients.find("client", client), Frozen.of(Plan.cancel(@next_plan(), ended)), limit)
     }
     ["cancel", ..] => fail expected("cancel NAME by CLIENT", words.join(" "))
     ["move", name, "as", new_name, "by", client, "from", start, "to", end, "with", _, ..] => {
       replaced = @find_booking(name)
-      (taker, booking) = @declare(new_name, client, parse_span(start, end), words[11..])
-      :submit(taker, Frozen.of(Plan.move(@next_plan(), replaced, booking)))
+      (taker, booking) = @declare(new_name, client, parse_span(start, end), rest[11..])
+      :submit(taker, Frozen.of(Plan.move(@next_plan(), replaced, booking)), limit)
     }
     ["move", ..] => fail expected(
       "move NAME as NEW_NAME by CLIENT from START to END with CALENDAR...",
@@ -133,6 +137,19 @@ fn Scenario.parse_incident(edit self, words: [Str]) -> Incident {
       words.join(" "),
     )
   }
+}
+
+// Takes out `within TIME`, if it comes just after the client. Anywhere else, `within` is a name.
+fn split_limit(words: [Str]) -> (List<Str>, Limit?) {
+  at = match words {
+    ["book" | "cancel", _, "by", _, "within", _, ..] => 4
+    ["move", _, "as", _, "by", _, "within", _, ..] => 6
+    else => return (words, none)
+  }
+
+  word = words[at + 1]
+  limit = Limit.of(parse_time(word)) else fail expected("a limit that's more than zero", word)
+  (words[..at] + words[at + 2..], limit)
 }
 
 // Adds a booking, and gives it with the client that takes it.

@@ -19,6 +19,9 @@ const every_line = """
   at 4s heal ana/1 desk
   at 5s cancel twins by desk
   at 0s move twins as zoo by desk from 1970-01-01T09:00 to 1970-01-01T12:00 with ana
+  at 6s book swim by desk within 1ms from 1970-01-01T09:00 to 1970-01-01T12:00 with ana
+  at 7s cancel twins by desk within 1.5s
+  at 8s move twins as art by desk within 1y from 1970-01-01T09:00 to 1970-01-01T12:00 with ana
   """
 
 test "reads every kind of line" {
@@ -28,14 +31,17 @@ test "reads every kind of line" {
   expect scenario.network == Network { min_delay: 2, max_delay: 4, lost: 1, repeated: 2, late: 3 }
   expect scenario.name_of(:replica(1, 4)) == "ben/5"
   expect scenario.script == [
-    (5, :submit(0, Frozen.of(Plan.book(0, twins)))),
+    (5, :submit(0, Frozen.of(Plan.book(0, twins)), none)),
     (0, :crash(:replica(1, 4), true)),
     (1500, :crash(:client(0), false)),
     (2000, :restart(:client(0))),
     (3000, :cut(:client(0), :replica(0, 0))),
     (4000, :heal(:replica(0, 0), :client(0))),
-    (5000, :submit(0, Frozen.of(Plan.cancel(1, twins)))),
-    (0, :submit(0, Frozen.of(Plan.move(2, twins, booked(1, 9, 12))))),
+    (5000, :submit(0, Frozen.of(Plan.cancel(1, twins)), none)),
+    (0, :submit(0, Frozen.of(Plan.move(2, twins, booked(1, 9, 12))), none)),
+    (6000, :submit(0, Frozen.of(Plan.book(3, booked(2, 9, 12))), 1)),
+    (7000, :submit(0, Frozen.of(Plan.cancel(4, twins)), 1500)),
+    (8000, :submit(0, Frozen.of(Plan.move(5, twins, booked(3, 9, 12))), 31_536_000_000)),
   ]
 }
 
@@ -62,6 +68,23 @@ test problem_with {
 test "a time has to be whole milliseconds, and in range" {
   word = each("-1ms", "1500us", "8761h", "5", "99999999999999999999h")
   expect problem_with("stop {word}").starts_with("3: expected whole milliseconds")
+}
+
+test "a limit comes just after the client, and anything may still be named within" {
+  care = "from 2027-01-11T09:00 to 2027-01-11T12:00 with within"
+  named = "calendars within\nclients within\nat 0s book within by within {care}\nat 1s"
+  for good in ["cancel within by within", "cancel within by within within 1s"] {
+    expect problem_with("{named} {good}") == "none"
+  }
+
+  for bad in [
+    "cancel within by desk within",
+    "cancel within by desk within 1s within 1s",
+    "cancel within within 1s by desk",
+    "move within as x within 1s by desk {care}",
+  ] {
+    expect problem_with("{named} {bad}").ends_with(", but found `{bad}`")
+  }
 }
 
 fn problem_with_booking(end: Str, calendars: Str) -> Text {

@@ -46,6 +46,7 @@ type Simulator {
   scheduled: Int = 0,
   crashes: Map<Address, Int> = Map(),  // A timer only goes off in the life that set it.
   cuts: Set<(Address, Address)> = Set(),
+  ended: Set<Int> = Set(),  // The plans whose clients know how they ended.
 }
 
 // Calls `watch` with each thing that happens, and its time in milliseconds.
@@ -104,12 +105,11 @@ fn Simulator.schedule(edit self, delay: Int, take job: Job) {
   @scheduled += 1
 }
 
-// Takes the next job, if it's due by the stop. Timers that a crash canceled are thrown away, even
-// those after the stop, so that they don't count as work left.
+// Takes the next job, if it's due by the stop. Canceled timers are thrown away, even those after
+// the stop, so that they don't count as work left.
 fn Simulator.next_due(edit self, stop: Int) -> Due? {
   while @queue.peek() is some(next) {
-    is_canceled = next.job is :alarm(node, life, _) and life != @life_of(node)
-    if not is_canceled {
+    if not @is_canceled(next.job) {
       return if next.at <= stop { @queue.pop(is_sooner) } else { none }
     }
 
@@ -117,6 +117,16 @@ fn Simulator.next_due(edit self, stop: Int) -> Due? {
   }
 
   none
+}
+
+// A crash cancels a node's timers, and a plan's end cancels its limit and any wait to try again.
+fn Simulator.is_canceled(self, job: Job) -> Bool {
+  :alarm(node, life, timer) = job else return false
+  life != @life_of(node) or match timer {
+    :time_up(plan) => @ended.has(plan)
+    :retry(proposal) => @ended.has(proposal.plan.number)
+    :merge_overdue(_, _) | :replies_overdue(_) | :outcome_overdue(_) => false
+  }
 }
 
 fn Simulator.do_job(edit self, take job: Job, watch: fn(Happening)) {
@@ -139,7 +149,7 @@ fn Simulator.do_job(edit self, take job: Job, watch: fn(Happening)) {
 
 fn Simulator.is_possible(self, incident: Incident) -> Bool {
   match incident {
-    :submit(client, _) => @cluster.is_up(:client(client))
+    :submit(client, _, _) => @cluster.is_up(:client(client))
     :crash(node, only_if_spare) =>
       @cluster.is_up(node) and (not only_if_spare or @cluster.can_spare(node))
     :restart(node) => not @cluster.is_up(node)
@@ -150,7 +160,16 @@ fn Simulator.is_possible(self, incident: Incident) -> Bool {
 
 fn Simulator.stage(edit self, incident: Incident, watch: fn(Happening)) {
   match incident {
-    :submit(client, plan) => @give(:client(client), :submit(plan), watch)
+    :submit(client, plan, limit) => {
+      node = Address.client(client)
+
+      // This is set first, so it goes off before a retry that's due at the same time.
+      if limit is some(delay) {
+        @schedule(delay, :alarm(node, @life_of(node), :time_up(plan.number)))
+      }
+
+      @give(node, :submit(plan), watch)
+    }
     :crash(node, _) => {
       @cluster.crash(node)
       @crashes.increment(node)
@@ -175,6 +194,7 @@ fn Simulator.perform(edit self, node: Address, take out: Outbox, watch: fn(Happe
       :send(to, message) => @transmit(node, to, message, watch)
       :wake(wait, timer) => @schedule(wait * @round_trip(), :alarm(node, @life_of(node), timer))
       :report(event) => {
+        if node is :client(_) and event.ended_plan() is some(plan) { @ended.add(plan) }
         @audit.observe(node, event)
         watch(:event(node, event))
       }

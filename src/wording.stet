@@ -24,7 +24,7 @@ pub fn of_happening(scenario: Scenario, happening: Happening) -> Text {
 
 fn of_incident(scenario: Scenario, incident: Incident) -> Text {
   match incident {
-    :submit(client, plan) => {
+    :submit(client, plan, _) => {
       taken = "{scenario.clients.name(client)} takes {of_plan(scenario, plan)}"
       (some(replaced), some(_)) = (plan.ends, plan.makes) else return taken
       "{taken}, in place of {scenario.bookings.name(replaced.number)}"
