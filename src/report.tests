@@ -1,6 +1,9 @@
+import random
 import ./audit { Rule, Violation }
 import ./booking { Proposal }
-import ./scenario { parse }
+import ./generate { Shape, scenario_text }
+import ./millis { Millis }
+import ./scenario { Limit, parse }
 
 const setting = """
   delay 5ms 5ms
@@ -156,5 +159,131 @@ test "so do changes, and the calendars end up as it does" (errands: Errands, see
     listed = Listing(run.cluster, calendar).bookings()
     expect Set.of(listed.map(booking => "{scenario.bookings.name(booking.number)}"))
       == Set.of(standing.filter((_, slots) => slots.any(slot => slot.0 == nanny)).keys())
+  }
+}
+
+// Twins has its try later at 20ms, from a rival that commits, and is due to try again at 64ms.
+fn limited_twins(limit: Str, lines: Str = "") -> Text {
+  text_of("{setting.replace("by desk", "by desk within {limit}")}\n{rival}\n{lines}")
+}
+
+// Its outcome, and its client's last line.
+fn last_step(limit: Str, lines: Str) -> Text {
+  path = limited_twins(limit, lines).cut_text("\n\n").0.lines()
+  step = path.last_where(line => line.contains("ms  desk ")) else panic("desk has a line")
+  "{path[0].cut_text("): ").1 else ""}: {step.trim()}"
+}
+
+test last_step {
+  "1ms", ""                                         => "given up: 20ms  desk gives up"
+  "11ms", ""                                        => "given up: 21ms  desk gives up"
+  "54ms", ""                                        => "given up: 64ms  desk gives up"
+  "55ms", ""                                        => "given up: 74ms  desk gives up"
+  "64ms", ""                                        => "given up: 74ms  desk gives up"
+  "65ms", ""                                        => "refused: 74ms  desk refuses the booking, as its time is taken"
+  "20ms", "at 30ms crash desk"                      => "abandoned: 30ms  desk crashes"
+  "20ms", "at 31ms crash desk"                      => "given up: 30ms  desk gives up"
+  "20ms", "at 25ms crash desk\nat 26ms restart desk" => "abandoned: 25ms  desk crashes"
+  "20ms", "at 0ms crash desk\nat 11ms restart desk" => "not taken: 10ms  desk is down"
+}
+
+test "a booking isn't given up while replicas may commit it, however long its client is cut off" {
+  cut_off = "at 11ms cut desk ana/1\nat 1m heal desk ana/1"
+  limited = setting.replace("by desk", "by desk within {each("1ms", "1s")}")
+  (stop, status) = each(("", "committed"), ("stop 20ms", "undecided"))
+  text = text_of("replicas 1\n{limited}\n{cut_off}\n{stop}")
+  expect text.lines()[0].ends_with("): {status}")
+  expect text == text_of("replicas 1\n{setting}\n{cut_off}\n{stop}")
+}
+
+fn busy_scenario(seed: u64) -> Scenario {
+  shape = Shape { replicas: 1 + Int(seed % 5), calendars: 2, clients: 2, bookings: 8, changes: 6 }
+  parse(scenario_text(shape, seed))
+}
+
+// `limit_of` is given each plan's number and the time of its line.
+fn with_limits(take scenario: Scenario, limit_of: fn(Int, Int) -> Int) -> Scenario {
+  for edit line in scenario.script {
+    if line is (at, :submit(client, plan, _)) {
+      line = (at, :submit(client, plan, Limit(limit_of(plan.number, at))))
+    }
+  }
+
+  scenario
+}
+
+// All that `run` and `trace` would print.
+fn printed(scenario: Scenario) -> Text {
+  (report, run) = follow(scenario)
+  var text = report.text(scenario, run)
+  _ = simulator.play(scenario, (at, happening) => {
+    text += timed_line(at, wording.of_happening(scenario, happening))
+  })
+
+  text
+}
+
+test "limits that are all met change nothing, whether they're tight or far past the stop" (
+  seed: u64,
+) {
+  set_time_limit(120s)
+  var plain = busy_scenario(seed), takers = Map<Int, Int>(), ended_at = Map<Int, Int>()
+  run = simulator.play(plain, (at, happening) => match happening {
+    :incident(:submit(client, plan, _)) => takers[plan.number] = client
+    :skipped(:submit(_, plan, _)) => ended_at[plan.number] = at
+    :incident(:crash(:client(client), _)) => for number, taker in takers {
+      if taker == client { _ = ended_at.get_or_insert(number, at) }
+    }
+    :event(_, event) => if event.ended_plan() is some(number) {
+      _ = ended_at.get_or_insert(number, at)
+    }
+    else => {}
+  })
+
+  if each(true, false) { plain.stop = Millis(run.ended_at) }
+  slack = each(1, 24h.ms())
+  limited = with_limits(plain, (number, at) => ended_at[number] - at + slack)
+  expect printed(limited) == printed(plain)
+}
+
+test "with any limits, no attempt begins late, and a client gives up as soon as it can" (
+  seed: u64,
+) {
+  set_time_limit(120s)
+  var rng = random.new(seed), time_up = Map<Int, Int>()
+  scenario = with_limits(busy_scenario(seed), (number, at) => {
+    limit = rng.between(1, 2 << rng.below(10))
+    time_up[number] = at + limit
+    limit
+  })
+
+  // For each plan that's between attempts, its client and when that has to give it up.
+  var owed = Map<Int, (Address, Int)>(), given_up = Set<Int>()
+  _ = simulator.play(scenario, (at, happening) => {
+    expect owed.all((_, (_, due)) => at <= due)
+    if happening is :incident(:crash(node, _)) { owed.retain((_, (client, _)) => client != node) }
+    :event(node, event) = happening else return
+    number = event.proposal()?.plan.number else return
+    match event {
+      :proposed(_) | :refused(_, _) => {
+        expect at < time_up[number]
+        owed.swap_remove(number)
+      }
+      :decided(_, :abort) if node is :client(_) => owed[number] = (node, max(at, time_up[number]))
+      :gave_up(_) => {
+        expect owed.swap_remove(number) == (node, at)
+        given_up.add(number)
+      }
+      else => {}
+    }
+  })
+
+  (report, run) = follow(scenario)
+  expect owed.is_empty() and run.is_quiet and run.violations == []
+  for number, status in report.statuses(run) {
+    expect status != :undecided and (status == :given_up) == given_up.has(number)
+    if status is :given_up and report.stories[number].plan.makes is some(made) {
+      expect made.calendars.all(calendar => not Listing(run.cluster, calendar).has(made))
+    }
   }
 }
