@@ -26,6 +26,10 @@ pub type Client {
 }
   claim every method { @replicas == old @replicas }
   claim every proposal, coordinator in @under_way { coordinator.proposal == proposal }
+  claim every plan, aborted in @waiting { aborted.plan.number == plan }
+
+  // It never sits out a wait once time is up.
+  claim every plan, _ in @waiting { not @out_of_time.has(plan) }
 
 pub fn Client.new(replicas: GroupSize, jitter: random.Rng) -> Client { Client { replicas, jitter } }
 
@@ -40,6 +44,7 @@ pub fn Client.restart(edit self) {
 
 pub fn Client.submit(edit self, plan: Plan, edit out: Outbox) {
   claim @proposes(old self, Proposal.first(plan), old out, out)
+  claim @out_of_time == old @out_of_time
 
   @propose(Proposal.first(plan), edit out)
 }
@@ -54,6 +59,9 @@ pub fn Client.receive(edit self, from: Address, message: Message, edit out: Outb
       old out,
       out,
     )
+
+  claim @out_of_time == old @out_of_time
+  claim adds_only(old out, out, action => @is_timely(action))
 
   (:replica(calendar, replica), :reply(view, proposal, entry, _)) =
     (from, message) else panic("a client only gets replicas' replies")
@@ -90,9 +98,20 @@ pub fn Client.receive(edit self, from: Address, message: Message, edit out: Outb
 pub fn Client.wake(edit self, timer: Timer, edit out: Outbox) {
   claim match timer {
     :replies_overdue(proposal) => @carries_on(old self, proposal, none, none, old out, out)
-    :retry(proposal) => @proposes(old self, proposal, old out, out)
+    :retry(proposal) => if @out_of_time.has(proposal.plan.number) {
+      identical(self, old self) and identical(out, old out)
+    } else {
+      @proposes(old self, proposal, old out, out)
+    }
+    :time_up(plan) => @runs_out_of_time(old self, plan, old out, out)
     else => false
   }
+
+  claim every plan: Int {
+    @out_of_time.has(plan) == ((old @out_of_time).has(plan) or timer == :time_up(plan))
+  }
+
+  claim adds_only(old out, out, action => @is_timely(action))
 
   match timer {
     :replies_overdue(proposal) => if edit @under_way.get(proposal) is some(coordinator) {
@@ -116,8 +135,39 @@ fn Client.propose(edit self, proposal: Proposal, edit out: Outbox) {
   @under_way[proposal] = Coordinator.start(:client, @replicas, proposal, edit out)
 }
 
+// Once a plan's time is up, it's neither tried again nor refused. Until then, it isn't given up.
+spec fn Client.is_timely(self, action: Action) -> Bool {
+  match action {
+    :report(:proposed(proposal) | :refused(proposal, _)) | :wake(_, :retry(proposal)) =>
+      not @out_of_time.has(proposal.plan.number)
+    :report(:gave_up(proposal)) => @out_of_time.has(proposal.plan.number)
+    else => true
+  }
+}
+
 pub spec fn Client.is_new(self, replicas: GroupSize) -> Bool {
-  @replicas == replicas and @under_way.is_empty() and @objections.is_empty()
+  @replicas == replicas and @under_way.is_empty() and @objections.is_empty() and @waiting.is_empty()
+}
+
+// Whether a step gave the plan up if it was between attempts, and did nothing else.
+pub spec fn Client.runs_out_of_time(
+  self,
+  before: Client,
+  plan: Int,
+  was: Outbox,
+  out: Outbox,
+) -> Bool {
+  identical(@under_way, before.under_way)
+    and identical(@objections, before.objections)
+    and @adds_no_wait(before, except: none)
+    and match before.waiting.get(plan) {
+      some(aborted) => identical(out, was + [:report(:gave_up(aborted))])
+      none => identical(out, was)
+    }
+}
+
+spec fn Client.adds_no_wait(self, before: Client, except: Proposal?) -> Bool {
+  every plan, aborted in @waiting { before.waiting.get(plan) == aborted or aborted == except }
 }
 
 // Whether a step started a coordinator for the proposal, and did nothing else.
@@ -132,6 +182,7 @@ pub spec fn Client.proposes(
     and next.is_new(:client, @replicas, proposal)
     and changes_only(before.under_way, @under_way, next)
     and identical(@objections, before.objections)
+    and @adds_no_wait(before, except: none)
     and adds_only(was, out, action => next.may_do(action) or action is :report(:proposed(_)))
 }
 
@@ -180,6 +231,7 @@ spec fn Client.made_coordinator(
 ) -> Bool {
   next.follows(coordinator, heard)
     and changes_only(before.under_way, @under_way, next)
+    and @adds_no_wait(before, except: if next.outcome == :abort { next.proposal } else { none })
     and adds_only(was, out, action => {
       next.may_do(action)
         or may_end_attempt(@replicas, coordinator, next, known, action)
@@ -187,8 +239,8 @@ spec fn Client.made_coordinator(
     })
 }
 
-// A client acts on an abort once, as it learns of it. It refuses just when it has a final no and
-// the objections show a reason.
+// A client acts on an abort once, as it learns of it. Unless it gives up, it refuses just when it
+// has a final no and the objections show a reason.
 pub spec fn may_end_attempt(
   replicas: GroupSize,
   before: Coordinator,
@@ -200,7 +252,7 @@ pub spec fn may_end_attempt(
     :report(:refused(proposal, reason)) => proposal == after.proposal
       and after.was_told_no()
       and shows(replicas, proposal, known, reason)
-    :report(:doubted(proposal)) => proposal == after.proposal
+    :report(:doubted(proposal) | :gave_up(proposal)) => proposal == after.proposal
     :wake(_, :retry(next)) => next.plan == after.proposal.plan
       and next.attempt == after.proposal.attempt + 1
       and not (after.was_told_no()

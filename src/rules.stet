@@ -187,6 +187,19 @@ pub proof fn a_refusal_has_its_reason(cluster: Cluster, proposal: Proposal, reas
   }
 }
 
+// This holds at every later point too, so no replica ever commits it behind the client's back.
+pub proof fn an_attempt_that_is_given_up_never_commits(cluster: Cluster, proposal: Proposal) {
+  require cluster.diary.is_genuine, was_given_up(cluster, proposal)
+  claim not has_ended(cluster, proposal, :commit)
+
+  prove every past: Past {
+    if cluster.has_past(past) { not has_ended(cluster, proposal, :commit) }
+  } by {
+    if has_ended(cluster, proposal, :commit) { ending_is_real(cluster, past, proposal, :commit) }
+    has_one_outcome(past, proposal)
+  }
+}
+
 // A booking stands from its commit until a change to it commits.
 pub spec fn stands(cluster: Cluster, booking: Booking) -> Bool {
   was_made(cluster, booking) and not any change: Proposal {
@@ -240,6 +253,10 @@ pub spec fn was_refused(cluster: Cluster, proposal: Proposal, reason: Reason) ->
   any deed in cluster.diary.deeds {
     deed.action is :report(:refused(refused, given)) and refused == proposal and given == reason
   }
+}
+
+pub spec fn was_given_up(cluster: Cluster, proposal: Proposal) -> Bool {
+  any deed in cluster.diary.deeds { deed.action is :report(:gave_up(last)) and last == proposal }
 }
 
 // Whether a majority of the calendar's replicas have the answer, or else have no record at all. So

@@ -7,7 +7,7 @@ import ../coordinator {
 }
 import ./diary { Diary }
 import ./history { Number }
-import ./past { Past, objections_last }
+import ./past { Past, finals_last, objections_last }
 import ./refusals { has_grounds, were_sent }
 
 // Which client started each proposal.
@@ -16,6 +16,7 @@ pub type Owners = SpecMap<Proposal, Int>
 pub spec fn Client.fits(self, past: Past, owners: Owners, index: Number) -> Bool {
   @replicas == past.replicas
     and @has_real_objections(past)
+    and (every _, aborted in @waiting { past.has_outcome(aborted, :abort) })
     and every proposal, coordinator in @under_way {
       owners.get(proposal) == index
         and coordinator.role is :client
@@ -59,6 +60,21 @@ pub proof fn proposing_fits(
   require after.proposes(before, proposal, [], out)
   require names_each_calendar_once(proposal), not past.has_picks(proposal)
   claim after.fits(past, owners.with_entry(proposal, index), index)
+  claim every action in out { past.allows(:client(index), action) }
+}
+
+pub proof fn running_out_of_time_fits(
+  before: Client,
+  after: Client,
+  plan: Int,
+  out: Outbox,
+  past: Past,
+  owners: Owners,
+  index: Number,
+) {
+  require before.fits(past, owners, index), after.replicas == before.replicas
+  require after.runs_out_of_time(before, plan, [], out)
+  claim after.fits(past, owners, index)
   claim every action in out { past.allows(:client(index), action) }
 }
 
@@ -124,6 +140,7 @@ pub proof fn carrying_on_fits(
         coordinator_still_fits(kept, past, now)
       }
 
+      finals_last(past, now)
       objections_stay_real(known, past, now)
       prove every _, kept in after.objections { are_real(kept, now) } by {
         objections_stay_real(kept, past, now)
@@ -156,6 +173,7 @@ pub proof fn client_still_fits(
 
   claim client.fits(now, owners, index)
 
+  finals_last(past, now)
   prove every _, heard in client.objections { are_real(heard, now) } by {
     objections_stay_real(heard, past, now)
   }

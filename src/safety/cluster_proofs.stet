@@ -4,6 +4,7 @@ part of cluster
 import ../booking { Outcome, Proposal }
 import ../client {
   Owners, carrying_on_fits, carrying_on_is_grounded, client_still_fits, is_grounded, proposing_fits,
+  running_out_of_time_fits,
 }
 import ../coordinator { Heard, is_real }
 import ../objection { Objection, objection_in }
@@ -287,7 +288,10 @@ spec fn client_has_stepped(before: Client, after: Client, input: Input?, out: Ou
       )
     some(:wake(:replies_overdue(proposal))) =>
       after.carries_on(before, proposal, none, none, [], out)
-    some(given) => started_by(given) is some(proposal) and after.proposes(before, proposal, [], out)
+    some(:wake(:time_up(plan))) => after.runs_out_of_time(before, plan, [], out)
+    some(given) => started_by(given) is some(proposal)
+      and (after.proposes(before, proposal, [], out)
+        or (identical(after, before) and out.is_empty()))
     none => after.is_new(before.replicas) and out.is_empty()
   }
 }
@@ -339,8 +343,15 @@ proof fn client_turn_is_explained(
       some(:wake(:replies_overdue(proposal))) => carrying_on_is_explained(
         replicas, calendars, clients, after, diary, next, index, proposal, none, none, out, past,
       )
+      some(:wake(:time_up(plan))) => {
+        running_out_of_time_fits(before, after, plan, out, past, diary.owners, index)
+        same_past_explains(replicas, calendars, clients, after, diary, next, index, out, past)
+      }
       some(given) => if started_by(given) is some(proposal) {
-        proposing_fits(before, after, proposal, out, past, diary.owners, index)
+        if after.proposes(before, proposal, [], out) {
+          proposing_fits(before, after, proposal, out, past, diary.owners, index)
+        }
+
         same_past_explains(replicas, calendars, clients, after, diary, next, index, out, past)
       }
       none => same_past_explains(replicas, calendars, clients, after, diary, next, index, out, past)
