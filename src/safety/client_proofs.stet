@@ -63,21 +63,6 @@ pub proof fn proposing_fits(
   claim every action in out { past.allows(:client(index), action) }
 }
 
-pub proof fn running_out_of_time_fits(
-  before: Client,
-  after: Client,
-  plan: Int,
-  out: Outbox,
-  past: Past,
-  owners: Owners,
-  index: Number,
-) {
-  require before.fits(past, owners, index), after.replicas == before.replicas
-  require after.runs_out_of_time(before, plan, [], out)
-  claim after.fits(past, owners, index)
-  claim every action in out { past.allows(:client(index), action) }
-}
-
 // Whether `now` is the past with what this client has just picked, and bears out all that it did.
 pub spec fn Client.has_moved(
   self,

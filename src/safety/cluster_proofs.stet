@@ -4,7 +4,6 @@ part of cluster
 import ../booking { Outcome, Proposal }
 import ../client {
   Owners, carrying_on_fits, carrying_on_is_grounded, client_still_fits, is_grounded, proposing_fits,
-  running_out_of_time_fits,
 }
 import ../coordinator { Heard, is_real }
 import ../objection { Objection, objection_in }
@@ -343,10 +342,8 @@ proof fn client_turn_is_explained(
       some(:wake(:replies_overdue(proposal))) => carrying_on_is_explained(
         replicas, calendars, clients, after, diary, next, index, proposal, none, none, out, past,
       )
-      some(:wake(:time_up(plan))) => {
-        running_out_of_time_fits(before, after, plan, out, past, diary.owners, index)
+      some(:wake(:time_up(_))) | none =>
         same_past_explains(replicas, calendars, clients, after, diary, next, index, out, past)
-      }
       some(given) => if started_by(given) is some(proposal) {
         if after.proposes(before, proposal, [], out) {
           proposing_fits(before, after, proposal, out, past, diary.owners, index)
@@ -354,7 +351,6 @@ proof fn client_turn_is_explained(
 
         same_past_explains(replicas, calendars, clients, after, diary, next, index, out, past)
       }
-      none => same_past_explains(replicas, calendars, clients, after, diary, next, index, out, past)
     }
   }
 }

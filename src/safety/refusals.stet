@@ -160,7 +160,6 @@ pub proof fn commits_stay_heard(
     }
 
     if diary.committed_before(commit, asked) {
-      prove is_heard(diary, past, calendar, commit, asked)
       vouching_lasts(past.of(calendar), history, commit)
       count_grows(
         past.replicas,
