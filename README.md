@@ -25,13 +25,14 @@ One of the paths from the first of those:
          64ms  app aborts attempt 2
          64ms  app refuses the booking, as its time is taken
 
-A booking is `committed`, `refused`, `abandoned` (its client crashed and it didn't commit),
-`not taken` (its client was down) or `undecided` (the run stopped first). The exit code is 1 if the
-audit says `BROKEN` or `LOST` or a searched run never went quiet, and 2 for bad input.
+A booking is `committed`, `refused`, `given up` (it ran out of time), `abandoned` (its client
+crashed and it didn't commit), `not taken` (its client was down) or `undecided` (the run stopped
+first). The exit code is 1 if the audit says `BROKEN` or `LOST` or a searched run never went quiet,
+and 2 for bad input.
 
 A *change* cancels a booking, or moves it: it ends the booking and makes a new one, in one
 transaction over the calendars of both. A booking *stands* from its commit until a change to it
-commits. Changes have the same five outcomes and paths of their own, and count in the totals, as
+commits. Changes have the same six outcomes and paths of their own, and count in the totals, as
 they do in those of `search`.
 
     park (ana; 2027-01-11T09:00 to 2027-01-11T12:00): committed, then moved to zoo
@@ -72,6 +73,20 @@ scenarios/lost_cancel.txt:
     at 60ms heal desk ben/1
     at 1s move twins as zoo by desk from 2027-01-11T10:00 to 2027-01-11T13:00 with ana
     at 2s cancel zoo by desk       # any client may change a booking from an earlier line
+    at 3s book park by desk within 500ms from 2027-01-11T10:00 to 2027-01-11T11:00 with ana
+    at 4s cancel park by desk within 2s
+
+## Limits
+
+A `book`, `cancel` or `move` line may have `within TIME` just after its client, as the last two
+above do. The time counts from the line's `at`, and can't be zero. scenarios/giving_up.txt has some.
+- No attempt begins once the time is up. A client that's waiting to try again gives up right then.
+- If an attempt is under way, the client gives up as soon as it learns that the attempt has aborted.
+  Until then, replicas might commit it. **So an answer can come after the limit, and can be
+  `committed`.** If the attempt is stuck on a broken link, the request stays open for as long.
+- What's `given up` never commits. A booking that it would have canceled or moved is left as it was.
+- Giving up isn't a refusal or a fault: the time may be free, and the exit code doesn't change.
+- If every request ends before its time is up, the run prints just what it would with no limits.
 
 ## How large a run can be
 
@@ -102,8 +117,8 @@ Each calendar has its own replicas. The numbers in brackets are for three of the
 2. **Settle.** A fast quorum of matching votes [3, 4] is the calendar's final answer. Otherwise the
    client picks an answer from a majority's votes [2, 3], which is final once a majority confirms it.
 3. **End.** The proposal commits if every calendar's final answer is yes, and aborts if any isn't.
-   After a try later, the client makes a new attempt. Replicas first note the outcome, and apply it
-   only when a majority has noted it, so no merge can miss why a time came free.
+   After a try later, the client makes a new attempt, unless its time is up. Replicas first note the
+   outcome, and apply it only when a majority has noted it, so no merge can miss why a time came free.
 4. **Merge.** A crashed replica loses its record. When it restarts, a leader merges a majority's
    records and starts a new view. It keeps settled answers, and votes that could have been a fast
    quorum. All others become try later.
@@ -133,6 +148,7 @@ number of calendars and clients and up to 255 replicas each:
 - A refusal's reason was true at some moment between the first reply to its attempt and the refusal.
   Either a standing booking had the time for one of its nannies, other than the one being moved, or
   the booking to be changed didn't stand.
+- The attempt after which a client gives up never commits, anywhere.
 
 These hold however messages are lost, repeated, delayed or reordered, whenever timeouts go off, and
 however many nodes crash. They're about the nodes' real code, and not a model of it. They assume
@@ -150,6 +166,9 @@ that has lost half of its records or more, which may forget it while the other c
   confirmations, counted within one view. Its outcome comes from its calendars' final answers or
   from a replica's record, and it never takes one back. It has a calendar apply the outcome only
   once a majority there has noted it.
+- Once a client has been told that a request's time is up, no reply or timer makes it try that
+  request again or refuse it, unless it restarts, which cancels its timers. It gives up none before
+  it's told. If it's waiting to try again when it's told, it gives up in that step.
 - A leader merges only records that were handed in for its view, from a majority of different
   replicas. A merge never makes up a proposal, a yes, a no or an outcome.
 
@@ -169,6 +188,9 @@ that has lost half of its records or more, which may forget it while the other c
 - That the simulator meets the proofs' assumptions, and loses, repeats and delays messages and
   cancels timers as a scenario asks.
 - That a client makes no further attempt at a booking or a change that it has committed or refused.
+- That a client is told at the very millisecond when time is up, and gives up as soon as an attempt
+  that was under way aborts. That every earlier attempt at what it gives up has aborted too.
+- That limits which are all met change nothing that's printed.
 - That the audit is told of every commit, counts a calendar's records rightly and prints each loss.
   Random runs with any number of crashes compare its lines and the exit code with the printed report.
 - That a time is taken exactly as written or refused, which is compared with exact arithmetic.
@@ -176,6 +198,7 @@ that has lost half of its records or more, which may forget it while the other c
   commands' exit codes.
 
 **Checked as it runs:** the audit checks rules 1 to 4, 9 and 10 in NOTES.md on every run of the
-program, without relying on the proofs. A commit that's missing from a calendar is `BROKEN` if the
-calendar has a majority of its records. If it hasn't, what it lists wrongly is `LOST`. The report
-marks such a calendar, as in `ana (only 1 of 3 records left)`.
+program, without relying on the proofs. It also checks that nothing is both given up and committed,
+on its second line for a booking and its fifth for a change. A commit that's missing from a calendar
+is `BROKEN` if the calendar has a majority of its records. If it hasn't, what it lists wrongly is
+`LOST`. The report marks such a calendar, as in `ana (only 1 of 3 records left)`.
