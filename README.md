@@ -140,9 +140,9 @@ number of calendars and clients and up to 255 replicas each:
 - No nanny has two standing bookings that overlap. No booking commits twice, even once it has
   ended.
 - A change commits only once its booking has, and at most one change to a booking commits.
-- An attempt that has committed anywhere has aborted nowhere. In each of its calendars, a majority
-  of the replicas have its yes, or have lost their record in a crash and are yet to get another. A
-  move is one such attempt, over the calendars of both bookings.
+- An attempt that has committed anywhere has aborted nowhere. In each of its calendars, if a
+  majority of the replicas have records, one of those has its yes. A move is one such attempt, over
+  the calendars of both bookings.
 - A calendar never gives an attempt two different final answers, and every merge for a later view
   keeps a final answer.
 - A refusal's reason was true at some moment between the first reply to its attempt and the refusal.
@@ -154,29 +154,32 @@ These hold however messages are lost, repeated, delayed or reordered, whenever t
 however many nodes crash. They're about the nodes' real code, and not a model of it. They assume
 that a message arrives only as it was sent, that an attempt names each calendar once, and that no
 attempt is started twice, as it would be if a booking were taken twice or a retry timer went off
-twice. They say nothing of a step that panics. Nor do they keep a booking or a change in a calendar
-that has lost half of its records or more, which may forget it while the other calendars have it.
+twice. They say nothing of a step that panics. And a calendar that has lost half of its records or
+more may still forget a booking or a change that the other calendars have.
 
-**Proved, for one node's step:**
-- A replica votes no exactly when a clashing proposal is booked in its record, or it has neither
-  booked nor held the booking to be changed. It votes yes exactly when no clashing proposal is held
-  or booked, and the booking to be changed is booked. Time that an applied change has freed doesn't
-  clash. It takes a settle or an apply from another view as only a proposal.
-- A coordinator takes an answer as final only with a fast quorum of votes or a majority of
-  confirmations, counted within one view. Its outcome comes from its calendars' final answers or
-  from a replica's record, and it never takes one back. It has a calendar apply the outcome only
-  once a majority there has noted it.
-- Once a client has been told that a request's time is up, no reply or timer makes it try that
-  request again or refuse it, unless it restarts, which cancels its timers. It gives up none before
-  it's told. If it's waiting to try again when it's told, it gives up in that step.
+**Proved, for one node's step.** Two proposals *clash* if they want the same time, or make or change
+the same booking. A move's own booking isn't in its way, and nor is one that the replica has ended.
+- A replica votes no exactly when it has booked a clashing proposal, or has neither booked nor held
+  the booking to be changed. It votes yes exactly when it has no clashing proposal, held or booked,
+  and has booked any booking that's to be changed.
+- Between merges, a replica settles an answer or applies an outcome only if asked in its own view.
+- A client, or a replica that takes over, takes an answer as final only with a fast quorum of votes
+  or a majority of confirmations, all from one view. It gets an attempt's outcome from the final
+  answers or from a replica's record, and never takes it back. It has a calendar apply the outcome
+  only once a majority there has noted it.
+- A timer tells a client when a request's time is up. Until then, it doesn't give the request up.
+  From then until any restart, it neither tries it again nor refuses it. That it does give up is
+  only tested.
 - A leader merges only records that were handed in for its view, from a majority of different
   replicas. A merge never makes up a proposal, a yes, a no or an outcome.
 
 **Proved, of the commands:**
-- Of the commits that it was told of, the audit's losses are exactly the standing bookings that a
-  calendar with no majority of its records doesn't list, and the ended ones that it does. A calendar
-  lists a booking if a record books or holds time for it, and none has applied a change to it.
-- `search` exits with 1 exactly when it has listed a run as having gone wrong.
+- Among the commits that it has recorded, the audit finds every loss and no others. A loss is where
+  a calendar with no majority of its records lacks a standing booking, or lists one that has ended.
+  It lists a booking if a record books or holds time for it, and none has applied a change to it.
+  Recording the commits, counting a calendar's records and printing the losses are only tested.
+- `search` exits with 1 exactly when it has marked a run as wrong. Spotting such runs and printing
+  them are only tested.
 
 **Only tested:**
 - That anything gets done. Nodes that never answered would meet the rules above. So it's tests that
@@ -188,17 +191,18 @@ that has lost half of its records or more, which may forget it while the other c
 - That the simulator meets the proofs' assumptions, and loses, repeats and delays messages and
   cancels timers as a scenario asks.
 - That a client makes no further attempt at a booking or a change that it has committed or refused.
-- That a client is told at the very millisecond when time is up, and gives up as soon as an attempt
-  that was under way aborts. That every earlier attempt at what it gives up has aborted too.
+- That a limit's timer goes off at the very millisecond. That the client then gives up: at once if
+  it's waiting to try again, or else when it learns that its attempt has aborted. That every earlier
+  attempt at what it gives up has aborted too.
 - That limits which are all met change nothing that's printed.
-- That the audit is told of every commit, counts a calendar's records rightly and prints each loss.
-  Random runs with any number of crashes compare its lines and the exit code with the printed report.
+- That the audit's lines and the exit code agree with the printed report, in random runs with any
+  number of crashes.
 - That a time is taken exactly as written or refused, which is compared with exact arithmetic.
 - The rest of the audit, of reading and generating scenarios and of the reports, and the other
   commands' exit codes.
 
-**Checked as it runs:** the audit checks rules 1 to 4, 9 and 10 in NOTES.md on every run of the
-program, without relying on the proofs. It also checks that nothing is both given up and committed,
-on its second line for a booking and its fifth for a change. A commit that's missing from a calendar
-is `BROKEN` if the calendar has a majority of its records. If it hasn't, what it lists wrongly is
-`LOST`. The report marks such a calendar, as in `ana (only 1 of 3 records left)`.
+**Checked as it runs:** the audit checks the five rules that it prints (1 to 4, 9 and 10 in NOTES.md)
+on every run, without relying on the proofs. It also checks that nothing is both given up and
+committed, on its second line for a booking and its fifth for a change. A commit that's missing from
+a calendar is `BROKEN` if the calendar has a majority of its records. If it hasn't, what it lists
+wrongly is `LOST`, and the report marks the calendar, as in `ana (only 1 of 3 records left)`.
