@@ -395,3 +395,44 @@ test "a whole time is accepted however it's written" with scenarios {
     expect run_command("run -", input: input) == CommandResult { stdout: expected }
   })
 }
+
+test "a word with a # inside it is refused, and quoted" with scenarios {
+  (line, word) = each(
+    ("at 0s book twins by desk from 2027-01-11T09:00 to 2027-01-11T12:00 with ana#2 ben", "ana#2"),
+    ("calendars nanny#1 nanny#2", "nanny#1"),
+    ("seed 7# lucky", "7#"),
+  )
+
+  with_tool(() => {
+    expect run_command("summary -", input: "calendars ana ben\nclients desk\n{line}\n")
+      == CommandResult {
+        exit_code: 2,
+        stderr: "nannies: -:3: expected a word with no # in it, but found `{word}`\n",
+      }
+  })
+}
+
+test "a carriage return ends a line, and its comment" with scenarios {
+  care = "by desk from 2027-01-11T09:00 to 2027-01-11T12:00 with"
+  input = "# Monday, family#7\rcalendars ana ben\t#both\r\nclients desk\r"
+    + "at 0s book twins {care} ana #2 ben\rat 1s book park {care} ben\r"
+
+  expected = """
+    twins (ana; 2027-01-11T09:00 to 2027-01-11T12:00): committed
+    park (ben; 2027-01-11T09:00 to 2027-01-11T12:00): committed
+
+    Calendars
+      ana
+        2027-01-11T09:00 to 2027-01-11T12:00  twins
+      ben
+        2027-01-11T09:00 to 2027-01-11T12:00  park
+
+    All quiet: 2 committed
+
+    {clean_audit}
+    """
+
+  with_tool(() => {
+    expect run_command("summary -", input: input) == CommandResult { stdout: expected }
+  })
+}
