@@ -194,3 +194,55 @@ test ms_in {
   "30000y"                                => none
   "-30000y"                               => none
 }
+
+table Gap | text: Str {
+  space   | " "
+  tab     | "\t"
+  several | " \t "
+}
+
+table Ending | text: Str {
+  lf         | "\n"
+  cr         | "\r"
+  cr_lf      | "\r\n"
+}
+
+type Hash = absent | first | twice | inside | last
+data Line { words: List<(Hash, Gap)>, ending: Ending }
+
+// Each line declares calendars, so a word that's dropped is a calendar that's missing.
+test "each word is read or refused, unless a # has begun a word on its line" (lines: List<Line>) {
+  var text = "", names = List<Text>(), refused: (Int, Text)? = none
+  for index, line in lines {
+    var is_comment = false
+    for at, (hash, gap) in line.words {
+      name = "nanny{index}_{at}"
+      word = match hash {
+        :absent => name
+        :first => "#{name}"
+        :twice => "#{name}#2"
+        :inside => "{name}#2"
+        :last => "{name}#"
+      }
+
+      if hash is :first | :twice { is_comment = true }
+      if at == 0 and not is_comment { text += "calendars " }
+      text += "{word}{gap.text}"
+      if not is_comment {
+        names.push(word)
+        if hash is not :absent and refused is none { refused = (index + 1, word) }
+      }
+    }
+
+    // Otherwise, the last line's carriage return and this one's line feed would be one ending.
+    if text.ends_with("\r") and line.ending is :lf { text += " " }
+    text += line.ending.text
+  }
+
+  scenario = parse(text) catch e {
+    expect refused is some((number, word)) and e.number == number and e.problem.contains("`{word}`")
+    return
+  }
+
+  expect refused is none and scenario.calendars.numbers.keys() == names
+}
