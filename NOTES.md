@@ -30,6 +30,7 @@ A *request* is a booking or a change. If it has a limit, its *time is up* from i
 15. A request is given up only once its time is up, and one that's given up never commits.
 16. If every request ends before its time is up, the run prints exactly what it would with no limits,
     including the time at which all is quiet.
+17. Only a `#` that begins a word starts a comment, which ends with its line.
 
 ## Other rules
 - A crashed replica loses its record, and only its view number survives. A calendar that loses half

@@ -76,6 +76,9 @@ scenarios/lost_cancel.txt:
     at 3s book park by desk within 500ms from 2027-01-11T10:00 to 2027-01-11T11:00 with ana
     at 4s cancel park by desk within 2s
 
+A `#` that begins a word starts a comment. Outside a comment, a word with a `#` anywhere else is
+refused. A line ends with a line feed, a carriage return, or a carriage return and a line feed.
+
 ## Limits
 
 A `book`, `cancel` or `move` line may have `within TIME` just after its client, as the last two

@@ -58,13 +58,25 @@ data Problem { text: Text }
 
 pub fn parse(text: Str) -> Scenario {
   var scenario = Scenario {}
-  for index, line in text.lines() {
-    words = line.cut('#').0.words().list()
-    if words.is_empty() { continue }
-    scenario.add_line(words) catch e { fail BadLine { number: index + 1, problem: e.text } }
+  for index, line in text.replace("\r\n", "\n").replace("\r", "\n").lines() {
+    scenario.add_line(words_in(line)) catch e {
+      fail BadLine { number: index + 1, problem: e.text }
+    }
   }
 
   scenario
+}
+
+// A line's words, up to any comment. Only a # that begins a word starts one.
+fn words_in(line: Str) -> List<Str> {
+  var words = List<Str>()
+  for word in line.words() {
+    if word.starts_with("#") { break }
+    if word.has('#') { fail expected("a word with no # in it", word) }
+    words.push(word)
+  }
+
+  words
 }
 
 fn Scenario.add_line(edit self, words: [Str]) {
@@ -76,6 +88,7 @@ fn Scenario.add_line(edit self, words: [Str]) {
   }
 
   match words {
+    [] => {}
     ["calendars", _, ..] => for name in words[1..] { _ = @calendars.add(name) }
     ["clients", _, ..] => for name in words[1..] { _ = @clients.add(name) }
     ["replicas", count] => {
