@@ -436,3 +436,11 @@ test "a carriage return ends a line, and its comment" with scenarios {
     expect run_command("summary -", input: input) == CommandResult { stdout: expected }
   })
 }
+
+test "a change waits for an attempt at its booking that has a final yes" with scenarios {
+  name = each("cancel_waits", "changes_wait")
+  with_tool(() => {
+    expect run_command("summary -", input: sample("{name}.txt"))
+      == CommandResult { stdout: sample("{name}.summary") }
+  })
+}
