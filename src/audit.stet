@@ -45,6 +45,10 @@ pub type Audit {
   made_at: Map<Int, Int> = Map(),   // By the booking's number.
   ended_at: Map<Int, Int> = Map(),  // Likewise.
 
+  // The latest attempt that has had a final yes, by the number of the booking that it makes.
+  promised: Map<Int, Proposal> = Map(),
+  awaited: Map<Int, Proposal?> = Map(),  // What that was as a change was taken, by its number.
+
   pub readonly violations: List<Violation> = [],
 }
 
@@ -54,10 +58,20 @@ pub fn Audit.new(calendars: Size) -> Audit {
 
 pub fn Audit.observe(edit self, node: Address, event: Event) {
   match event {
-    :proposed(proposal) => _ = @taken_at.get_or_insert(proposal.plan.number, @commits)
+    :proposed(proposal) => {
+      plan = proposal.plan.value
+      _ = @taken_at.get_or_insert(plan.number, @commits)
+      if plan.ends is some(booking) {
+        _ = @awaited.get_or_insert(plan.number, @promised.get(booking.number))
+      }
+    }
     :took_over(_) | :doubted(_) => {}
     :answered(proposal, calendar, view, answer, _) => {
       @check_final(proposal, calendar, Final { view, answer })
+      if answer is :yes and proposal.plan.makes is some(booking) {
+        edit latest = @promised.get_or_insert(booking.number, proposal)
+        if latest.attempt < proposal.attempt { latest = proposal }
+      }
     }
     :decided(proposal, outcome) => @check_outcome(proposal, outcome)
     :refused(proposal, reason) => {
@@ -215,8 +229,16 @@ fn Audit.is_fair(self, plan: Plan, reason: Reason) -> Bool {
   since = @taken_at.get(plan.number) else @commits
   match reason {
     :time_taken => plan.calendars.any(calendar => @was_taken(calendar, plan, since))
-    :not_standing => plan.ends is some(booking) and not @has_stood(booking, since)
+    :not_standing => plan.ends is some(booking)
+      and not @has_stood(booking, since)
+      and (@has_ended(booking) or not @has_to_wait(plan))
   }
+}
+
+// Whether an attempt at the change's booking had a final yes before it was taken, and hasn't
+// aborted.
+fn Audit.has_to_wait(self, change: Plan) -> Bool {
+  @awaited.get(change.number) is some(some(attempt)) and @outcomes.get(attempt) != :abort
 }
 
 // Whether a standing booking has had the time that the plan wants, other than one that it replaces.

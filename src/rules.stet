@@ -187,6 +187,20 @@ pub proof fn a_refusal_has_its_reason(cluster: Cluster, proposal: Proposal, reas
   }
 }
 
+// This holds from the moment of the refusal, so the attempt had ended by then, or the booking had.
+pub proof fn a_change_waits_for_an_attempt_with_a_final_yes(
+  cluster: Cluster,
+  change: Proposal,
+  booking: Booking,
+  attempt: Proposal,
+  nanny: Number,
+) {
+  require cluster.diary.is_genuine, was_refused(cluster, change, :not_standing)
+  require change.plan.ends == booking, attempt.plan.makes == booking, booking.calendars.has(nanny)
+  require cluster.diary.promised_before(nanny, attempt, change)
+  claim has_ended(cluster, attempt, :abort) or was_ended_by_another(cluster, booking, change)
+}
+
 // This holds at every later point too, so no replica ever commits it behind the client's back.
 pub proof fn an_attempt_that_is_given_up_never_commits(cluster: Cluster, proposal: Proposal) {
   require cluster.diary.is_genuine, was_given_up(cluster, proposal)
@@ -295,12 +309,15 @@ pub spec fn was_taken(cluster: Cluster, proposal: Proposal) -> Bool {
 // reply to the proposal.
 pub spec fn was_not_standing(cluster: Cluster, proposal: Proposal) -> Bool {
   booking = proposal.plan.ends else return false
-  (any change: Proposal {
+  was_ended_by_another(cluster, booking, proposal) or every attempt: Proposal {
+    not (attempt.plan.makes == booking and cluster.diary.committed_before(attempt, proposal))
+  }
+}
+
+pub spec fn was_ended_by_another(cluster: Cluster, booking: Booking, proposal: Proposal) -> Bool {
+  any change: Proposal {
     has_ended(cluster, change, :commit) and change.plan.ends == booking and change != proposal
-  })
-    or every attempt: Proposal {
-      not (attempt.plan.makes == booking and cluster.diary.committed_before(attempt, proposal))
-    }
+  }
 }
 
 proof fn rival_stood(cluster: Cluster, past: Past, asked: Proposal, heard: [Objection]) {

@@ -351,3 +351,59 @@ test "the rest of a wait isn't work left, once its plan is given up" {
   simulator.perform(:client(0), [:report(:gave_up(waiting))], _ => {})
   expect simulator.next_due(1000) is none and simulator.queue.is_empty()
 }
+
+// Cuts some pairs of clients or calendars apart, and a few other links, until the end if there is
+// one. Meanwhile, there's a booking, and then rivals and changes to it.
+fn stuck_requests(replicas: Int, seed: u64, end: Int?) -> Text {
+  var rng = random.new(seed), sites: List<List<Text>> = [["desk"], ["app"]]
+  var text = "seed {seed}\nreplicas {replicas}\ncalendars ana ben\nclients desk app\n"
+  for name in ["ana", "ben"] {
+    sites.push(List.filled_by(replicas, index => "{name}/{index + 1}"))
+  }
+
+  for index, site in sites {
+    for other in sites[..index] {
+      is_apart = rng.below(2) == 0
+      for a in site {
+        for b in other.filter(_ => is_apart or rng.below(10) == 0) {
+          text += "at 0ms cut {a} {b}\n"
+          if end is some(at) { text += "at {at}ms heal {a} {b}\n" }
+        }
+      }
+    }
+  }
+
+  care = "from 2027-01-11T09:00 to 2027-01-11T12:00 with"
+  text += "at 0ms book twins by desk {care} ana ben\n"
+  for number in 0..rng.between(1, 3) {
+    client = if rng.below(4) == 0 { "desk" } else { "app" }
+    nannies = ["ana", "ben", "ana ben"][rng.below(3)]
+    text += "at {rng.below(300)}ms " + match rng.below(3) {
+      0 => "cancel twins by {client}\n"
+      1 => "move twins as care{number} by {client} {care} {nannies}\n"
+      else => "book care{number} by {client} {care} {nannies}\n"
+    }
+  }
+
+  text
+}
+
+// When each plan's client learned how it ended, in a run that has to keep the rules and go quiet.
+fn answer_times(scenario: Scenario) -> List<Int> {
+  var times = Map<Int, Int>()
+  run = play(scenario, (at, happening) => {
+    if happening is :event(:client(_), event) and event.ended_plan() is some(plan) {
+      times[plan] = at
+    }
+  })
+
+  expect run.violations == [] and run.is_quiet and times.size == scenario.plans
+  times.values()
+}
+
+test "whichever links are cut, a change waits for its booking's attempt, and then ends" (
+  replicas: FewReplicas,
+  seed: u64,
+) {
+  _ = answer_times(parse(stuck_requests(replicas, seed, 2000)))
+}

@@ -1,6 +1,6 @@
 // What the nodes have been given and have done, for claims about a whole run. It's never worked
 // out.
-import ../booking { Outcome, Plan, Proposal }
+import ../booking { Calendar, Outcome, Plan, Proposal }
 import ../client { Owners }
 import ../cluster { Input }
 import ../coordinator { names_each_calendar_once }
@@ -79,6 +79,23 @@ pub spec fn Diary.committed_before(self, commit: Proposal, asked: Proposal) -> B
   any i in 0..@deeds.size {
     @deeds[i].tells(commit, :commit) and every j in 0..i { not @deeds[j].answers(asked) }
   }
+}
+
+// Whether a node had the calendar's final yes to one proposal before any replica first replied
+// about another.
+pub spec fn Diary.promised_before(
+  self,
+  calendar: Calendar,
+  promised: Proposal,
+  asked: Proposal,
+) -> Bool {
+  any i in 0..@deeds.size {
+    @deeds[i].has_yes(calendar, promised) and every j in 0..i { not @deeds[j].answers(asked) }
+  }
+}
+
+pub spec fn Deed.has_yes(self, calendar: Calendar, proposal: Proposal) -> Bool {
+  @action is :report(:answered(asked, from, _, :yes, _)) and (asked, from) == (proposal, calendar)
 }
 
 pub spec fn Diary.has_objection(self, asked: Proposal, objection: Objection) -> Bool {
