@@ -438,7 +438,7 @@ test "a carriage return ends a line, and its comment" with scenarios {
 }
 
 test "a change waits for an attempt at its booking that has a final yes" with scenarios {
-  name = each("cancel_waits", "changes_wait")
+  name = each("cancel_waits", "changes_wait", "cancel_waits_for_move")
   with_tool(() => {
     expect run_command("summary -", input: sample("{name}.txt"))
       == CommandResult { stdout: sample("{name}.summary") }

@@ -353,7 +353,7 @@ test "the rest of a wait isn't work left, once its plan is given up" {
 }
 
 // Cuts some pairs of clients or calendars apart, and a few other links, until the end if there is
-// one. Meanwhile, there's a booking, and then rivals and changes to it.
+// one. Meanwhile, twins is booked or comes of a move, and then has rivals and changes.
 fn stuck_requests(replicas: Int, seed: u64, end: Int?) -> Text {
   var rng = random.new(seed), sites: List<List<Text>> = [["desk"], ["app"]]
   var text = "seed {seed}\nreplicas {replicas}\ncalendars ana ben\nclients desk app\n"
@@ -366,7 +366,7 @@ fn stuck_requests(replicas: Int, seed: u64, end: Int?) -> Text {
       is_apart = rng.below(2) == 0
       for a in site {
         for b in other.filter(_ => is_apart or rng.below(10) == 0) {
-          text += "at 0ms cut {a} {b}\n"
+          text += "at 100ms cut {a} {b}\n"
           if end is some(at) { text += "at {at}ms heal {a} {b}\n" }
         }
       }
@@ -374,11 +374,16 @@ fn stuck_requests(replicas: Int, seed: u64, end: Int?) -> Text {
   }
 
   care = "from 2027-01-11T09:00 to 2027-01-11T12:00 with"
-  text += "at 0ms book twins by desk {care} ana ben\n"
+  text += if rng.below(2) == 0 {
+    "at 100ms book twins by desk {care} ana ben\n"
+  } else {
+    "at 0ms book tea by desk {care} ana\nat 100ms move tea as twins by desk {care} ben\n"
+  }
+
   for number in 0..rng.between(1, 3) {
     client = if rng.below(4) == 0 { "desk" } else { "app" }
     nannies = ["ana", "ben", "ana ben"][rng.below(3)]
-    text += "at {rng.below(300)}ms " + match rng.below(3) {
+    text += "at {rng.between(100, 400)}ms " + match rng.below(3) {
       0 => "cancel twins by {client}\n"
       1 => "move twins as care{number} by {client} {care} {nannies}\n"
       else => "book care{number} by {client} {care} {nannies}\n"
