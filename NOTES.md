@@ -31,6 +31,9 @@ A *request* is a booking or a change. If it has a limit, its *time is up* from i
 16. If every request ends before its time is up, the run prints exactly what it would with no limits,
     including the time at which all is quiet.
 17. Only a `#` that begins a word starts a comment, which ends with its line.
+18. If an attempt at a booking had a final yes before a change's `at`, then until that attempt ends,
+    the change isn't refused on the ground that the booking doesn't stand. A move is an attempt at
+    the booking that it makes, and the yes may be from a calendar that it leaves.
 
 ## Other rules
 - A crashed replica loses its record, and only its view number survives. A calendar that loses half
@@ -52,8 +55,11 @@ A *request* is a booking or a change. If it has a limit, its *time is up* from i
   of its own. So a client that crashes just then hasn't given up.
 - A node that's getting no answer asks less and less often, with no limit. So recovery takes longer
   after a longer outage: with the default delays, tries are half a minute apart after a day.
-- A change that meets an attempt at its booking waits for that attempt to end. One that comes before
-  the booking, or between two attempts at it, may be refused even if the booking commits later.
+- A change that comes before any final yes to its booking, or between two attempts at it, may be
+  refused even if the booking commits later.
+- To refuse a change to a booking that never began, its client has to hear from a majority in each
+  calendar that the booking would have involved. Until it can, it keeps trying, or gives up at its
+  limit. So a calendar that has stopped can leave such a change `undecided`.
 - Time that a change would free is neither given out nor refused while that change is undecided.
 - A calendar lists a booking until one of its records has applied a change to it. So a run that's
   stopped early can list both a move, as only held, and the booking that it replaces.

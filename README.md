@@ -129,8 +129,10 @@ Each calendar has its own replicas. The numbers in brackets are for three of the
    by a merge, and never judges votes, so it can't contradict a client that's only slow.
 6. **Refuse.** A replica may have missed a change, so even a final no can be out of date. Each no
    comes with the entries that it rests on. A client refuses only if they show a booking in the way
-   that a majority knows of no change to, or that the booking to be changed has ended or is unknown
-   to a majority. Otherwise it tells the replicas of the commits that they missed, and tries again.
+   that a majority knows of no change to, or that the booking to be changed has ended, or that it's
+   unknown to a majority in every calendar that an attempt at it involves. If one calendar says so,
+   the client asks the rest while it waits. With no reason to refuse, it tells the replicas of the
+   commits that they missed, and tries again.
 
 The nodes' rules are in src/replica.stet and src/client.stet and what they import, and use no clock
 or network. src/simulator.stet supplies those, and src/audit.stet watches every run.
@@ -204,8 +206,8 @@ the same booking. A move's own booking isn't in its way, and nor is one that the
 - The rest of the audit, of reading and generating scenarios and of the reports, and the other
   commands' exit codes.
 
-**Checked as it runs:** the audit checks the five rules that it prints (1 to 4, 9 and 10 in NOTES.md)
-on every run, without relying on the proofs. It also checks that nothing is both given up and
+**Checked as it runs:** the audit checks the five rules that it prints (1 to 4, 9, 10 and 18 in
+NOTES.md) on every run, without relying on the proofs. It also checks that nothing is both given up and
 committed, on its second line for a booking and its fifth for a change. A commit that's missing from
 a calendar is `BROKEN` if the calendar has a majority of its records. If it hasn't, what it lists
 wrongly is `LOST`, and the report marks the calendar, as in `ana (only 1 of 3 records left)`.

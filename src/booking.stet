@@ -15,7 +15,17 @@ pub fn Span.overlaps(self, other: Span) -> Bool {
 
 spec fn Span.includes(self, moment: Moment) -> Bool { @start <= moment < @end }
 
-pub data Booking { number: Int, span: Span, calendars: List<Calendar> }
+pub data Booking {
+  number: Int,
+  span: Span,
+  calendars: List<Calendar>,
+  vacates: List<Calendar> = [],  // If a move makes it, the calendars of the old booking alone.
+}
+
+// Whether the calendar has a say in attempts to make it.
+pub spec fn Booking.involves(self, calendar: Calendar) -> Bool {
+  @calendars.has(calendar) or @vacates.has(calendar)
+}
 
 // What a client is asked to do: make a booking, cancel one, or move one, which ends it and makes
 // another. Plans are numbered from 0, apart from bookings.
@@ -29,6 +39,9 @@ pub type Plan {
   claim @ends is not some(ended) or every calendar in ended.calendars { @calendars.has(calendar) }
   claim @makes is not some(made) or every calendar in made.calendars { @calendars.has(calendar) }
 
+  // So a change to the booking that it makes knows where to look for it.
+  claim @makes is not some(made) or every calendar in @calendars { made.involves(calendar) }
+
 pub fn Plan.book(number: Int, booking: Booking) -> Plan {
   Plan { number, ends: none, makes: booking, calendars: booking.calendars }
 }
@@ -38,8 +51,8 @@ pub fn Plan.cancel(number: Int, booking: Booking) -> Plan {
 }
 
 pub fn Plan.move(number: Int, from: Booking, to: Booking) -> Plan {
-  left = from.calendars.filter(calendar => not to.calendars.has(calendar))
-  Plan { number, ends: from, makes: to, calendars: to.calendars + left }
+  vacates = from.calendars.filter(calendar => not to.calendars.has(calendar))
+  Plan { number, ends: from, makes: Booking { ..to, vacates }, calendars: to.calendars + vacates }
 }
 
 // The booking that it makes, unless that's only in other calendars.

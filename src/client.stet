@@ -5,9 +5,12 @@ part safety/client_proofs
 
 import random
 import ./booking { Plan, Proposal }
-import ./coordinator { Coordinator, Heard, changes_only }
+import ./coordinator { Coordinator, Heard, changes_only, heard_in }
 import ./message { Action, Address, Message, Outbox, Reason, Timer, adds_only }
-import ./objection { Objection, catch_up, objection_in, passes_on, reason_to_refuse, shows }
+import ./objection {
+  Objection, ask_the_rest, catch_up, may_never_have_begun, objection_in, only_asks, passes_on,
+  reason_to_refuse, shows,
+}
 import ./quorum { GroupSize }
 
 // Long enough for an abort to be noted and applied, so that an attempt doesn't meet the last one.
@@ -23,6 +26,10 @@ pub type Client {
   objections: Map<Proposal, List<Objection>> = Map(),  // To the proposals that are under way.
   waiting: Map<Int, Proposal> = Map(),  // The last attempt at each plan that's between attempts.
   out_of_time: Set<Int> = Set(),  // The plans whose time is up.
+
+  // The changes whose last attempt found that one calendar hasn't heard of their booking. If the
+  // others say the same before the next attempt, the change is refused.
+  unsure: Set<Int> = Set(),
 }
   claim every method { @replicas == old @replicas }
   claim every proposal, coordinator in @under_way { coordinator.proposal == proposal }
@@ -40,6 +47,7 @@ pub fn Client.restart(edit self) {
   @objections.clear()
   @waiting.clear()
   @out_of_time.clear()
+  @unsure.clear()
 }
 
 pub fn Client.submit(edit self, plan: Plan, edit out: Outbox) {
@@ -50,11 +58,11 @@ pub fn Client.submit(edit self, plan: Plan, edit out: Outbox) {
 }
 
 pub fn Client.receive(edit self, from: Address, message: Message, edit out: Outbox) {
-  claim (from, message) is (:replica(calendar, replica), :reply(view, proposal, entry, _))
+  claim message.answers() is some(proposal)
     and @carries_on(
       old self,
       proposal,
-      Heard { calendar, replica, view, entry },
+      heard_in(from, message),
       objection_in(from, message),
       old out,
       out,
@@ -63,24 +71,36 @@ pub fn Client.receive(edit self, from: Address, message: Message, edit out: Outb
   claim @out_of_time == old @out_of_time
   claim adds_only(old out, out, action => @is_timely(action))
 
-  (:replica(calendar, replica), :reply(view, proposal, entry, _)) =
-    (from, message) else panic("a client only gets replicas' replies")
+  proposal = message.answers() else panic("a client only gets answers")
+  is_unsure = @is_unsure_of(proposal)
   edit coordinator = @under_way.get(proposal) else return
   if objection_in(from, message) is some(objection) {
     @objections.get_or_insert(proposal, []).push(objection)
   }
 
   was_open = coordinator.outcome is none
-  coordinator.receive(calendar, replica, view, entry, edit out)
-  if was_open and coordinator.outcome == :abort {
+  if (from, message) is (:replica(calendar, replica), :reply(view, _, entry, _)) {
+    coordinator.receive(calendar, replica, view, entry, edit out)
+  }
+
+  if coordinator.outcome == :abort and (was_open or is_unsure) {
     if @out_of_time.has(proposal.plan.number) {
       out.push(:report(:gave_up(proposal)))
     } else if coordinator.was_told_no()
         and @objections.get(proposal) is some(heard)
         and reason_to_refuse(@replicas, proposal, heard) is some(reason) {
       out.push(:report(:refused(proposal, reason)))
-    } else {
-      if coordinator.was_told_no() { out.push(:report(:doubted(proposal))) }
+      @waiting.swap_remove(proposal.plan.number)
+    } else if was_open {
+      if coordinator.was_told_no() {
+        if proposal.plan.ends is some(booking)
+            and @objections.get(proposal) is some(heard)
+            and may_never_have_begun(@replicas, booking, heard) {
+          @unsure.add(proposal.plan.number)
+        } else {
+          out.push(:report(:doubted(proposal)))
+        }
+      }
 
       // A random wait keeps bookings that blocked each other from doing so again.
       wait = shortest_backoff + @jitter.below(2 << min(proposal.attempt, max_backoff_doublings))
@@ -89,19 +109,16 @@ pub fn Client.receive(edit self, from: Address, message: Message, edit out: Outb
     }
   }
 
-  if coordinator.is_done() {
-    @under_way.swap_remove(proposal)
-    if @objections.swap_remove(proposal) is some(heard) { catch_up(proposal.plan, heard, edit out) }
-  }
+  if coordinator.is_done() and not @is_unsure_of(proposal) { @forget(proposal, edit out) }
 }
 
 pub fn Client.wake(edit self, timer: Timer, edit out: Outbox) {
   claim match timer {
     :replies_overdue(proposal) => @carries_on(old self, proposal, none, none, old out, out)
-    :retry(proposal) => if @out_of_time.has(proposal.plan.number) {
-      identical(self, old self) and identical(out, old out)
-    } else {
+    :retry(proposal) => if (old @waiting).has(proposal.plan.number) {
       @proposes(old self, proposal, old out, out)
+    } else {
+      identical(self, old self) and identical(out, old out)
     }
     :time_up(plan) => @runs_out_of_time(old self, plan, old out, out)
     else => false
@@ -114,11 +131,20 @@ pub fn Client.wake(edit self, timer: Timer, edit out: Outbox) {
   claim adds_only(old out, out, action => @is_timely(action))
 
   match timer {
-    :replies_overdue(proposal) => if edit @under_way.get(proposal) is some(coordinator) {
-      coordinator.wake(edit out)
+    :replies_overdue(proposal) => {
+      is_unsure = @is_unsure_of(proposal)
+      edit coordinator = @under_way.get(proposal) else return
+      if coordinator.is_done() and not is_unsure {
+        @forget(proposal, edit out)
+      } else {
+        coordinator.wake(edit out)
+        if is_unsure {
+          ask_the_rest(@replicas, proposal, @objections[proposal], edit out)
+        }
+      }
     }
-    :retry(proposal) => if not @out_of_time.has(proposal.plan.number) {
-      @waiting.swap_remove(proposal.plan.number)
+    :retry(proposal) => if @waiting.swap_remove(proposal.plan.number) is some(aborted) {
+      if @unsure.swap_remove(proposal.plan.number) { out.push(:report(:doubted(aborted))) }
       @propose(proposal, edit out)
     }
     :time_up(plan) => {
@@ -133,6 +159,16 @@ pub fn Client.wake(edit self, timer: Timer, edit out: Outbox) {
 fn Client.propose(edit self, proposal: Proposal, edit out: Outbox) {
   out.push(:report(:proposed(proposal)))
   @under_way[proposal] = Coordinator.start(:client, @replicas, proposal, edit out)
+}
+
+// Drops an attempt that has ended everywhere, and that it's no longer weighing.
+fn Client.forget(edit self, proposal: Proposal, edit out: Outbox) {
+  @under_way.swap_remove(proposal)
+  if @objections.swap_remove(proposal) is some(heard) { catch_up(proposal.plan, heard, edit out) }
+}
+
+fn Client.is_unsure_of(self, attempt: Proposal) -> Bool {
+  @unsure.has(attempt.plan.number) and @waiting.get(attempt.plan.number) == attempt
 }
 
 // Once a plan's time is up, it's neither tried again nor refused. Until then, it isn't given up.
@@ -183,7 +219,9 @@ pub spec fn Client.proposes(
     and changes_only(before.under_way, @under_way, next)
     and identical(@objections, before.objections)
     and @adds_no_wait(before, except: none)
-    and adds_only(was, out, action => next.may_do(action) or action is :report(:proposed(_)))
+    and adds_only(was, out, action => {
+      next.may_do(action) or action is :report(:doubted(_) | :proposed(_))
+    })
 }
 
 // Whether a step gave a reply or a timeout to the proposal's coordinator, if it has one.
@@ -235,6 +273,8 @@ spec fn Client.made_coordinator(
     and adds_only(was, out, action => {
       next.may_do(action)
         or may_end_attempt(@replicas, coordinator, next, known, action)
+        or (before.is_unsure_of(next.proposal)
+          and (only_asks(action) or may_refuse(@replicas, next, known, action)))
         or passes_on(known, action)
     })
 }
@@ -249,14 +289,23 @@ pub spec fn may_end_attempt(
   action: Action,
 ) -> Bool {
   before.outcome is none and after.outcome == :abort and match action {
-    :report(:refused(proposal, reason)) => proposal == after.proposal
-      and after.was_told_no()
-      and shows(replicas, proposal, known, reason)
     :report(:doubted(proposal) | :gave_up(proposal)) => proposal == after.proposal
     :wake(_, :retry(next)) => next.plan == after.proposal.plan
       and next.attempt == after.proposal.attempt + 1
       and not (after.was_told_no()
         and any reason: Reason { shows(replicas, after.proposal, known, reason) })
-    else => false
+    else => may_refuse(replicas, after, known, action)
   }
+}
+
+spec fn may_refuse(
+  replicas: GroupSize,
+  coordinator: Coordinator,
+  known: [Objection],
+  action: Action,
+) -> Bool {
+  action is :report(:refused(proposal, reason))
+    and proposal == coordinator.proposal
+    and coordinator.was_told_no()
+    and shows(replicas, proposal, known, reason)
 }

@@ -116,7 +116,7 @@ test "the wait before another attempt doubles, up to about 4,000 round trips" {
   tried = Proposal { ..shared_care(), attempt }
   var client = Client(1, random.new(1)), out = Outbox()
   for _ in 0..100 {
-    client.wake(:retry(tried), edit out)
+    client.propose(tried, edit out)
     client.receive(:replica(0, 0), :reply(0, tried, vote(:later), none), edit out)
   }
 
@@ -162,4 +162,35 @@ test "an attempt that's under way when time is up can still commit" {
   _ = client.hear(0, [0, 1, 2], vote(:yes))
   expect client.woken(:time_up(0)) == []
   expect events(client.hear(1, [0, 1, 2], vote(:yes))).last() == :decided(shared_care(), :commit)
+}
+
+fn canceled() -> Proposal { cancel_of(1, shared_care()) }
+
+// What the client does when a calendar's only replica has never heard of the booking to cancel.
+fn Client.hear_unknown(edit self, calendar: Int) -> Outbox {
+  var out = Outbox()
+  @receive(:replica(calendar, 0), :reply(0, canceled(), vote(:no), Frozen.of(Entries())), edit out)
+  out
+}
+
+test "a cancel is refused once every calendar says that it has no such booking, or else retried" {
+  var client = Client(1, random.new(1)), out = Outbox()
+  client.submit(canceled().plan, edit out)
+  expect events(client.hear_unknown(0)).last() == :decided(canceled(), :abort)
+  out = client.woken(:replies_overdue(canceled()))
+  expect out.filter(action => action is :send(_, :ask_evidence(_)))
+    == [:send(:replica(1, 0), :ask_evidence(canceled()))]
+
+  retry = Proposal { ..canceled(), attempt: 2 }
+  match each("unknown", "retry", "time up") {
+    "unknown" => {
+      expect events(client.hear_unknown(1)) == [:refused(canceled(), :not_standing)]
+      expect client.woken(:retry(retry)) == []
+    }
+    "retry" =>
+      expect events(client.woken(:retry(retry))) == [:doubted(canceled()), :proposed(retry)]
+    else => expect events(client.woken(:time_up(1))) == [:gave_up(canceled())]
+  }
+
+  expect events(client.hear_unknown(1)) == []
 }

@@ -3,7 +3,7 @@
 part coordinator_claims, safety/coordinator_proofs
 
 import ./booking { Answer, Calendar, Outcome, Proposal, outcome_of }
-import ./message { Action, Outbox, Route, Step, adds_only }
+import ./message { Action, Address, Message, Outbox, Route, Step, adds_only }
 import ./quorum { GroupSize, fast_quorum, majority }
 import ./record { Entry }
 import ./tally { Tally }

@@ -3,6 +3,11 @@ part of coordinator
 
 pub data Heard { calendar: Calendar, replica: Int, view: Int, entry: Entry }
 
+pub spec fn heard_in(from: Address, message: Message) -> Heard? {
+  (:replica(calendar, replica), :reply(view, _, entry, _)) = (from, message) else return none
+  Heard { calendar, replica, view, entry }
+}
+
 // Whether one step, with a reply or else a timeout, may lead from `before` to this.
 pub spec fn Coordinator.follows(self, before: Coordinator, heard: Heard?) -> Bool {
   @role == before.role

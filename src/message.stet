@@ -10,12 +10,22 @@ pub type Address = client(Int) | replica(Calendar, Int)
 // What a coordinator asks of a replica. Each one is also a proposal, for a replica that missed it.
 pub type Step = propose | settle(Answer) | note(Outcome) | apply(Outcome) | merge
 
-// Each message begins with the latest view of the calendar that its sender knows.
+// A view is the latest of the calendar that the sender knows, or for evidence, that of its record.
 pub type Message =
   | request(view: Int, Proposal, Step)
   | reply(view: Int, Proposal, Entry, evidence: Frozen<Entries>?)  // A no comes with evidence.
   | join(view: Int, Frozen<Offer>?)  // Only the view's leader is sent the record.
   | start(view: Int, Frozen<Record>)  // The merged record that the view starts from.
+  | ask_evidence(Proposal)  // This isn't a proposal, so it can go to any calendar.
+  | evidence(view: Int, Proposal, Frozen<Entries>)
+
+// The proposal, if the message is a replica's answer about one.
+pub fn Message.answers(self) -> read Proposal? {
+  match self {
+    :reply(_, proposal, _, _) | :evidence(_, proposal, _) => proposal
+    :request(_, _, _) | :join(_, _) | :start(_, _) | :ask_evidence(_) => none
+  }
+}
 
 pub spec fn Message.tells(self, proposal: Proposal, outcome: Outcome) -> Bool {
   self is :request(_, asked, :note(told) | :apply(told)) and (asked, told) == (proposal, outcome)

@@ -8,13 +8,17 @@ import ./message { Action, Address, Message, Outbox, Reason, adds_only }
 import ./quorum { GroupSize, majority }
 import ./record { Entries, ended_in }
 
-// What a replica knew as it said no.
+// What a replica knew as it said no, or when it was asked after a no.
 pub data Objection { calendar: Calendar, replica: Int, view: Int, evidence: Frozen<Entries> }
 
 pub fn objection_in(from: Address, message: Message) -> Objection? {
-  (:replica(calendar, replica), :reply(view, _, _, some(evidence))) =
-    (from, message) else return none
-  Objection { calendar, replica, view, evidence }
+  :replica(calendar, replica) = from else return none
+  match message {
+    :reply(view, _, _, some(evidence)) | :evidence(view, _, evidence) => {
+      Objection { calendar, replica, view, evidence }
+    }
+    else => none
+  }
 }
 
 pub fn Objection.has_booked(self, proposal: Proposal) -> Bool {
@@ -51,10 +55,37 @@ fn has_ended(proposal: Proposal, booking: Booking, heard: [Objection]) -> Bool {
   })
 }
 
+// One calendar's word isn't enough, as an attempt that's yet to reach it may have another's yes.
 fn never_began(replicas: GroupSize, booking: Booking, heard: [Objection]) -> Bool {
+  claim result == shows_no_start(replicas, booking, heard)
+
+  may_never_have_begun(replicas, booking, heard)
+    and (booking.calendars + booking.vacates).all(calendar => {
+      is_unheard_of(replicas, calendar, heard, plan => plan.makes == booking)
+    })
+}
+
+// Whether one of the booking's calendars hasn't heard of it, so that it's worth hearing the rest.
+pub fn may_never_have_begun(replicas: GroupSize, booking: Booking, heard: [Objection]) -> Bool {
   booking.calendars.any(calendar => {
     is_unheard_of(replicas, calendar, heard, plan => plan.makes == booking)
   })
+}
+
+// Asks for evidence from each replica that could hold the change's booking, and has yet to give
+// any.
+pub fn ask_the_rest(replicas: GroupSize, change: Proposal, heard: [Objection], edit out: Outbox) {
+  claim adds_only(old out, out, action => only_asks(action))
+
+  booking = change.plan.ends else panic("only a change needs a booking to stand")
+  answered = Set.of(heard.map(objection => (objection.calendar, objection.replica)))
+  for calendar in booking.calendars + booking.vacates {
+    for replica in 0..replicas {
+      if not answered.has((calendar, replica)) {
+        out.push(:send(:replica(calendar, replica), :ask_evidence(change)))
+      }
+    }
+  }
 }
 
 // Whether the objection names a booking that's in the way, and that no change had ended.

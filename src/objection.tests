@@ -61,3 +61,24 @@ test "a replica is told once of a change that it missed, or of the booking that'
   expect told_after(lunch(), [behind, no_from(1, [])]) == []
   expect told_after(lunch(), [behind, no_from(1, [morning()], [canceled()])]) == []
 }
+
+test "a booking that never began is unknown in all of its calendars, and not just in one" {
+  shared = proposal(0, 9, 12, [0, 1])
+  first = [no_from(0, []), no_from(1, [])]
+  second = [no_from(0, []), no_from(1, []), no_from(2, [], [shared])].map(objection => {
+    Objection { ..objection, calendar: 1 }
+  })
+
+  expect reason_to_refuse(3, cancel_of(1, shared), first) is none
+  expect reason_to_refuse(3, cancel_of(1, shared), first + second[1..]) is none
+  expect reason_to_refuse(3, cancel_of(1, shared), first + second) == :not_standing
+}
+
+test "if a move was to make it, it's also unknown in the calendars that the move would leave" {
+  moved = move_of(proposal(0, 9, 12, [1]), booked(1, 9, 12))
+  left = Objection { ..no_from(0, []), calendar: 1 }
+  holding = Objection { ..no_from(0, [], [moved]), calendar: 1 }
+  expect reason_to_refuse(1, cancel_of(2, moved), [no_from(0, [])]) is none
+  expect reason_to_refuse(1, cancel_of(2, moved), [no_from(0, []), holding]) is none
+  expect reason_to_refuse(1, cancel_of(2, moved), [no_from(0, []), left]) == :not_standing
+}

@@ -12,9 +12,14 @@ pub spec fn shows(
       any rival: Proposal { shows_rival(replicas, asked, heard, objection, rival) }
     }
     :not_standing => asked.plan.ends is some(booking)
-      and (shows_end(asked, booking, heard) or any calendar in booking.calendars {
-        majority_lacks(replicas, calendar, heard, plan => plan.makes == booking)
-      })
+      and (shows_end(asked, booking, heard) or shows_no_start(replicas, booking, heard))
+  }
+}
+
+// Whether a majority holds no attempt at the booking, in each calendar that could.
+pub spec fn shows_no_start(replicas: GroupSize, booking: Booking, heard: [Objection]) -> Bool {
+  not booking.calendars.is_empty() and every calendar in booking.calendars + booking.vacates {
+    majority_lacks(replicas, calendar, heard, plan => plan.makes == booking)
   }
 }
 
@@ -64,3 +69,5 @@ pub spec fn passes_on(heard: [Objection], action: Action) -> Bool {
       (source.calendar, source.view) == (calendar, view) and source.has_booked(news)
     }
 }
+
+pub spec fn only_asks(action: Action) -> Bool { action is :send(:replica(_, _), :ask_evidence(_)) }

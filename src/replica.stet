@@ -87,6 +87,11 @@ pub fn Replica.receive(edit self, from: Address, message: Message, edit out: Out
     :start(view, record) => if view > @view or (view == @view and not @is_serving()) {
       @start(view, record, edit out)
     }
+    :ask_evidence(proposal) => if @memory is some(memory) {
+      evidence = Frozen.of(memory.record.evidence(proposal.plan.value))
+      out.push(:send(from, :evidence(memory.view, proposal, evidence)))
+    }
+    :evidence(_, _, _) => panic("only a client asks for this")
   }
 }
 

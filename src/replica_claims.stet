@@ -19,7 +19,8 @@ pub spec fn Replica.keeps_record_rules(self, before: Replica, message: Message) 
     } else {
       identical(@memory, before.memory)
     }
-    :reply(_, _, _, _) | :join(_, none) => identical(@memory, before.memory)
+    :reply(_, _, _, _) | :join(_, none) | :ask_evidence(_) | :evidence(_, _, _) =>
+      identical(@memory, before.memory)
     :join(view, some(offer)) => identical(@memory, before.memory)
       or (@memory is some(memory)
         and @has_started(before, view, memory.record)
@@ -99,6 +100,9 @@ pub spec fn Replica.may_do(self, before: Replica, asker: Address?, action: Actio
       and memory.record.entries.get(proposal) == entry
       and (evidence is not some(shown)
         or memory.record.has_evidence(proposal.plan.value, shown.value))
+    :send(_, :evidence(view, proposal, shown)) => @memory is some(memory)
+      and memory.view == view
+      and memory.record.has_evidence(proposal.plan.value, shown.value)
 
     // A record goes only to the view's leader, once the replica has stopped changing it.
     :send(:replica(calendar, peer), :join(view, offer)) => calendar == @calendar

@@ -287,3 +287,22 @@ test "with any limits, no attempt begins late, and a client gives up as soon as 
     }
   }
 }
+
+test "a change to a booking that never began is refused, however many calendars have to say so" {
+  nannies = List.filled_by(40, number => "nanny{number}").join(" ")
+  (replicas, lost) = each((1, 0), (1, 30), (3, 0), (3, 50))
+  care = "by desk from 2027-01-11T09:00 to 2027-01-11T12:00 with"
+  (report, run) = follow(parse("""
+    replicas {replicas}
+    lost {lost}%
+    calendars {nannies}
+    clients desk app
+    at 0s crash desk
+    at 0s book twins {care} {nannies}
+    at 0s move twins as zoo {care} nanny0
+    at 1s cancel {each("twins", "zoo")} by app
+    """))
+
+  expect report.statuses(run) == [:not_taken, :not_taken, :refused] and run.is_quiet
+  if lost == 0 { expect report.stories[2].attempts == 1 }
+}

@@ -118,7 +118,7 @@ fn Scenario.parse_incident(edit self, words: [Str]) -> Incident {
   match rest {
     ["book", name, "by", client, "from", start, "to", end, "with", _, ..] => {
       (taker, booking) = @declare(name, client, parse_span(start, end), rest[9..])
-      :submit(taker, Frozen.of(Plan.book(@next_plan(), booking)), limit)
+      :submit(taker, @record(Plan.book(@next_plan(), booking)), limit)
     }
     ["book", ..] =>
       fail expected("book NAME by CLIENT from START to END with CALENDAR...", words.join(" "))
@@ -130,7 +130,7 @@ fn Scenario.parse_incident(edit self, words: [Str]) -> Incident {
     ["move", name, "as", new_name, "by", client, "from", start, "to", end, "with", _, ..] => {
       replaced = @find_booking(name)
       (taker, booking) = @declare(new_name, client, parse_span(start, end), rest[11..])
-      :submit(taker, Frozen.of(Plan.move(@next_plan(), replaced, booking)), limit)
+      :submit(taker, @record(Plan.move(@next_plan(), replaced, booking)), limit)
     }
     ["move", ..] => fail expected(
       "move NAME as NEW_NAME by CLIENT from START to END with CALENDAR...",
@@ -165,7 +165,7 @@ fn split_limit(words: [Str]) -> (List<Str>, Limit?) {
   (words[..at] + words[at + 2..], limit)
 }
 
-// Adds a booking, and gives it with the client that takes it.
+// Names a booking, and gives it with the client that takes it.
 fn Scenario.declare(
   edit self,
   name: Str,
@@ -176,9 +176,13 @@ fn Scenario.declare(
   calendars = nannies.map(nanny => @calendars.find("calendar", nanny))
   if Set.of(calendars).size < calendars.size { fail Problem { text: "a calendar is named twice" } }
   taker = @clients.find("client", client)
-  booking = Booking { number: @bookings.add(name), span, calendars }
-  @declared.push(booking)
-  (taker, booking)
+  (taker, Booking { number: @bookings.add(name), span, calendars })
+}
+
+// Keeps the booking as the plan makes it, for later lines to change.
+fn Scenario.record(edit self, take plan: Plan) -> Frozen<Plan> {
+  if plan.makes is some(made) { @declared.push(made) }
+  Frozen.of(plan)
 }
 
 fn Scenario.find_booking(self, name: Str) -> Booking { @declared[@bookings.find("booking", name)] }

@@ -176,7 +176,7 @@ test "a crash cancels a client's timers, even if it restarts before they're due"
 test "a timer goes off only in the life that set it" {
   restarts = each(0..3)
   later_restarts = each(0..3)
-  var simulator = simulator_with(""), woke = false
+  var simulator = simulator_with("lost 100%"), woke = false
   for life in 0..=restarts + later_restarts {
     if life > 0 {
       for incident in [Incident.crash(:client(0), false), :restart(:client(0))] {
@@ -185,7 +185,7 @@ test "a timer goes off only in the life that set it" {
     }
 
     if life == restarts {
-      simulator.perform(:client(0), [:wake(1, :retry(proposal(0, 9, 12)))], _ => {})
+      simulator.stage(:submit(0, proposal(0, 9, 12).plan, none), _ => {})
     }
   }
 

@@ -95,6 +95,11 @@ fn of_message(scenario: Scenario, from: Address, to: Address, message: Message) 
     :join(view, none) => "join view {view}"
     :join(view, some(offer)) => "join view {view}, with a record from view {offer.view}"
     :start(view, _) => "start view {view}"
+    :ask_evidence(proposal) => "{of_proposal(scenario, proposal)}: ask what bears on it"
+    :evidence(view, proposal, entries) => {
+      count = entries.value.size.with_noun("proposal bears", "proposals bear")
+      "view {view}, {of_proposal(scenario, proposal)}: {count} on it"
+    }
   }
 
   "{scenario.name_of(from)} -> {scenario.name_of(to)}, {content}"

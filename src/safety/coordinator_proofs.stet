@@ -1,7 +1,6 @@
 // A coordinator that hears only real replies concludes only what the past bears out.
 part of coordinator
 
-import ../message { Address }
 import ./history {
   History, Number, extends_itself, has_outcome, picking_is_lawful, reply_is_explained, reply_lasts,
 }

@@ -93,7 +93,9 @@ pub spec fn Past.allows_message(self, from: Address, to: Address, message: Messa
     (_, :reply(view, proposal, entry, _)) => from is :replica(calendar, replica)
       and @of(calendar).could_reply(replica, view, proposal, entry)
       and (objection_in(from, message) is not some(objection) or @bears_out(objection))
-    (:client(_), _) => true
+    (_, :evidence(_, _, _)) =>
+      objection_in(from, message) is not some(objection) or @bears_out(objection)
+    (:client(_), _) | (_, :ask_evidence(_)) => true
     (:replica(calendar, _), :request(view, proposal, step)) => match step {
       :propose | :merge => true
       :settle(answer) => @of(calendar).ruling(view, proposal) == answer

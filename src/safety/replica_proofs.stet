@@ -250,7 +250,7 @@ proof fn message_fits(
         )
       }
       :start(_, record) => { extends_itself(history) }
-      :reply(_, _, _, _) => {}
+      :reply(_, _, _, _) | :ask_evidence(_) | :evidence(_, _, _) => {}
     }
   }
 }
