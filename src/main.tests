@@ -444,3 +444,11 @@ test "a change waits for an attempt at its booking that has a final yes" with sc
       == CommandResult { stdout: sample("{name}.summary") }
   })
 }
+
+test "once its time is up, a client learns the outcome from a replica in reach" with scenarios {
+  name = each("abort_heard", "commit_heard")
+  with_tool(() => {
+    expect run_command("summary -", input: sample("{name}.txt"))
+      == CommandResult { stdout: sample("{name}.summary") }
+  })
+}
