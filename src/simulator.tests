@@ -1,5 +1,6 @@
-import ./booking { Outcome }
+import ./booking { Outcome, Proposal }
 import ./generate
+import ./millis { Millis }
 import ./samples { broken_scenario, proposal }
 import ./scenario { parse }
 
@@ -411,4 +412,59 @@ test "whichever links are cut, a change waits for its booking's attempt, and the
   seed: u64,
 ) {
   _ = answer_times(parse(stuck_requests(replicas, seed, 2000)))
+}
+
+// For each attempt, the replicas that have its outcome at a time, in their records or as backups.
+fn who_knows(take scenario: Scenario, at: Millis) -> List<(Proposal, Address)> {
+  var known = List<(Proposal, Address)>()
+  scenario.stop = at
+  run = play(scenario, (_, happening) => match happening {
+    :event(node, :decided(ended, _)) if node is :replica(_, _) => known.push((ended, node))
+    :incident(:crash(node, _)) => known.retain(((_, other)) => other != node)
+    else => {}
+  })
+
+  for calendar in 0..2 {
+    for index in 0..scenario.replicas {
+      record = run.cluster.record_of(calendar, index) else continue
+      for ended, entry in record.entries {
+        if entry.ending is not :open { known.push((ended, :replica(calendar, index))) }
+      }
+    }
+  }
+
+  known
+}
+
+// Links stay cut, and ana may get stuck in a merge. If a replica has an outcome as time is up, the
+// client has to learn it in a round trip. If it gets one later, the client has until its next try.
+test "past its limit, a client doesn't wait for an outcome that a replica in reach has" (
+  replicas: FewReplicas,
+  seed: u64,
+) {
+  set_time_limit(120s)
+  (limit, stop): (Int, Millis) = each((1, 12_000), (10_000, 10_400 + 21))
+  var rng = random.new(seed), text = stuck_requests(replicas, seed, none)
+  for client in ["desk", "app"] {
+    text = text.replace(" by {client}", " by {client} within {limit}ms")
+  }
+
+  if rng.below(2) == 0 {
+    at = rng.between(100, 600)
+    for number in replicas / 2 + 1..=replicas {
+      text += "at {at}ms crash ana/{number}\nat {at}ms restart ana/{number}\n"
+    }
+  }
+
+  scenario = parse("{text}stop {stop}ms")
+  var open = Map<Proposal, Address>()
+  _ = play(scenario, (_, happening) => match happening {
+    :event(client, :proposed(started)) => open[started] = client
+    :event(:client(_), :decided(ended, _)) => _ = open.swap_remove(ended)
+    else => {}
+  })
+
+  for (ended, node) in who_knows(scenario, 10_000) {
+    if open.get(ended) is some(client) { expect scenario.script.has((100, :cut(node, client))) }
+  }
 }
