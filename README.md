@@ -87,6 +87,9 @@ above do. The time counts from the line's `at`, and can't be zero. scenarios/giv
 - If an attempt is under way, the client gives up as soon as it learns that the attempt has aborted.
   Until then, replicas might commit it. **So an answer can come after the limit, and can be
   `committed`.** If the attempt is stuck on a broken link, the request stays open for as long.
+- Once the time is up, the client asks every replica of the request's calendars for the attempt's
+  outcome, at once and at each timeout. So it learns of an abort or a commit from any that knows of
+  it and that it can reach, even one that's in a merge.
 - What's `given up` never commits. A booking that it would have canceled or moved is left as it was.
 - Giving up isn't a refusal or a fault: the time may be free, and the exit code doesn't change.
 - If every request ends before its time is up, the run prints just what it would with no limits.

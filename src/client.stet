@@ -6,9 +6,9 @@ part safety/client_proofs
 import random
 import ./booking { Plan, Proposal }
 import ./coordinator { Coordinator, Heard, changes_only, heard_in }
-import ./message { Action, Address, Message, Outbox, Reason, Timer, adds_only }
+import ./message { Action, Address, Message, Outbox, Reason, Timer, adds_only, only_asks }
 import ./objection {
-  Objection, ask_the_rest, catch_up, may_never_have_begun, objection_in, only_asks, passes_on,
+  Objection, ask_the_rest, catch_up, may_never_have_begun, objection_in, passes_on,
   reason_to_refuse, shows,
 }
 import ./quorum { GroupSize }
@@ -79,8 +79,12 @@ pub fn Client.receive(edit self, from: Address, message: Message, edit out: Outb
   }
 
   was_open = coordinator.outcome is none
-  if (from, message) is (:replica(calendar, replica), :reply(view, _, entry, _)) {
-    coordinator.receive(calendar, replica, view, entry, edit out)
+  match (from, message) {
+    (:replica(calendar, replica), :reply(view, _, entry, _)) => {
+      coordinator.receive(calendar, replica, view, entry, edit out)
+    }
+    (_, :outcome(_, outcome)) => coordinator.learn(outcome, edit out)
+    else => {}
   }
 
   if coordinator.outcome == :abort and (was_open or is_unsure) {
@@ -138,6 +142,7 @@ pub fn Client.wake(edit self, timer: Timer, edit out: Outbox) {
         @forget(proposal, edit out)
       } else {
         coordinator.wake(edit out)
+        if @out_of_time.has(proposal.plan.number) { coordinator.ask_outcome(edit out) }
         if is_unsure {
           ask_the_rest(@replicas, proposal, @objections[proposal], edit out)
         }
@@ -150,7 +155,13 @@ pub fn Client.wake(edit self, timer: Timer, edit out: Outbox) {
     :time_up(plan) => {
       // An attempt that's under way has to end first, as replicas may commit it without the client.
       @out_of_time.add(plan)
-      if @waiting.swap_remove(plan) is some(aborted) { out.push(:report(:gave_up(aborted))) }
+      if @waiting.swap_remove(plan) is some(aborted) {
+        out.push(:report(:gave_up(aborted)))
+      } else {
+        for proposal, coordinator in @under_way {
+          if proposal.plan.number == plan { coordinator.ask_outcome(edit out) }
+        }
+      }
     }
     :merge_overdue(_, _) | :outcome_overdue(_) => panic("only a replica sets this timer")
   }
@@ -185,7 +196,7 @@ pub spec fn Client.is_new(self, replicas: GroupSize) -> Bool {
   @replicas == replicas and @under_way.is_empty() and @objections.is_empty() and @waiting.is_empty()
 }
 
-// Whether a step gave the plan up if it was between attempts, and did nothing else.
+// Whether a step gave the plan up if it was between attempts, and otherwise only asked questions.
 pub spec fn Client.runs_out_of_time(
   self,
   before: Client,
@@ -198,7 +209,7 @@ pub spec fn Client.runs_out_of_time(
     and @adds_no_wait(before, except: none)
     and match before.waiting.get(plan) {
       some(aborted) => identical(out, was + [:report(:gave_up(aborted))])
-      none => identical(out, was)
+      none => adds_only(was, out, action => only_asks(action))
     }
 }
 
@@ -273,8 +284,8 @@ spec fn Client.made_coordinator(
     and adds_only(was, out, action => {
       next.may_do(action)
         or may_end_attempt(@replicas, coordinator, next, known, action)
-        or (before.is_unsure_of(next.proposal)
-          and (only_asks(action) or may_refuse(@replicas, next, known, action)))
+        or (before.is_unsure_of(next.proposal) and may_refuse(@replicas, next, known, action))
+        or only_asks(action)
         or passes_on(known, action)
     })
 }

@@ -1,4 +1,4 @@
-import ./booking { Answer }
+import ./booking { Answer, Outcome }
 import ./message { Event, Step }
 import ./record { Entries, Entry }
 import ./samples { cancel_of, proposal }
@@ -141,9 +141,14 @@ test "between attempts, a client gives up as soon as time is up, and makes no mo
   expect client.woken(:retry(second_attempt())) == []
 }
 
+// A question to each of the six replicas about the attempt.
+fn questions(attempt: Proposal) -> Outbox {
+  List.filled_by(6, at => :send(:replica(at / 3, at % 3), :ask_outcome(attempt)))
+}
+
 test "during an attempt, it gives up once that aborts, even with a reason to refuse" {
   var client = waiting_client(3)
-  expect client.woken(:time_up(0)) == []
+  expect client.woken(:time_up(0)) == questions(shared_care())
   out = client.hear(1, [0, 1, 2], vote(each(Answer.no, :later)), commits: [lunch()])
   expect events(out)[1..] == [:decided(shared_care(), :abort), :gave_up(shared_care())]
   expect asks(out, 0, :note(:abort)) and not out.any(action => action is :wake(_, :retry(_)))
@@ -153,15 +158,32 @@ test "an earlier attempt's abort is no reason to give up during a later one" {
   var client = waiting_client(3)
   _ = client.hear(1, [0, 1, 2], vote(:later))
   expect events(client.woken(:retry(second_attempt()))) == [:proposed(second_attempt())]
-  expect client.woken(:time_up(0)) == []
+  expect client.woken(:time_up(0)) == questions(second_attempt())
   expect events(client.hear(1, [0, 1, 2], Entry { answer: :later, ending: :noted(:abort) })) == []
 }
 
 test "an attempt that's under way when time is up can still commit" {
   var client = waiting_client(3)
   _ = client.hear(0, [0, 1, 2], vote(:yes))
-  expect client.woken(:time_up(0)) == []
+  expect client.woken(:time_up(0)) == questions(shared_care())
   expect events(client.hear(1, [0, 1, 2], vote(:yes))).last() == :decided(shared_care(), :commit)
+}
+
+test "only once time is up, it asks for the outcome at each timeout, until it has that" {
+  var client = waiting_client(3), out = Outbox()
+  overdue = Timer.replies_overdue(shared_care())
+  expect not client.woken(overdue).any(action => action is :send(_, :ask_outcome(_)))
+  _ = client.woken(:time_up(0))
+  expect client.woken(overdue).last_items(6) == questions(shared_care())
+
+  outcome = each(Outcome.all)
+  for _ in 0..2 {
+    client.receive(:replica(0, 0), :outcome(shared_care(), outcome), edit out)
+  }
+
+  expect events(out)[0] == :decided(shared_care(), outcome)
+  expect events(out)[1..] == if outcome is :abort { [:gave_up(shared_care())] } else { [] }
+  expect not client.woken(overdue).any(action => action is :send(_, :ask_outcome(_)))
 }
 
 fn canceled() -> Proposal { cancel_of(1, shared_care()) }

@@ -3,7 +3,7 @@
 part coordinator_claims, safety/coordinator_proofs
 
 import ./booking { Answer, Calendar, Outcome, Proposal, outcome_of }
-import ./message { Action, Address, Message, Outbox, Route, Step, adds_only }
+import ./message { Action, Address, Message, Outbox, Route, Step, adds_only, only_asks }
 import ./quorum { GroupSize, fast_quorum, majority }
 import ./record { Entry }
 import ./tally { Tally }
@@ -75,7 +75,7 @@ pub fn Coordinator.receive(
   entry: Entry,
   edit out: Outbox,
 ) {
-  claim @follows(old self, Heard { calendar, replica, view, entry })
+  claim @follows(old self, Heard.reply(calendar, replica, view, entry))
   claim adds_only(old out, out, action => @may_do(action))
 
   edit progress = @calendars.first_where(other => other.calendar == calendar)
@@ -97,12 +97,38 @@ pub fn Coordinator.receive(
   // The replica may have the outcome from another coordinator.
   if (outcome_of(@calendars.map(other => other.final)) else entry.ending.outcome())
       is some(outcome) {
-    @outcome = outcome
-    out.push(:report(:decided(@proposal, outcome)))
-    for edit other in @calendars {
-      other.send(@proposal, :note(outcome), edit out)
-      other.is_fresh = true
+    @decide(outcome, edit out)
+  }
+}
+
+// Asks every replica for the outcome, as a calendar that has answered may know it from a backup.
+pub fn Coordinator.ask_outcome(self, edit out: Outbox) {
+  claim adds_only(old out, out, action => only_asks(action))
+
+  if @outcome is not none { return }
+  for progress in @calendars {
+    for replica in 0..progress.tally.replicas {
+      out.push(:send(:replica(progress.calendar, replica), :ask_outcome(@proposal)))
     }
+  }
+}
+
+// Takes a replica's answer to that.
+pub fn Coordinator.learn(edit self, outcome: Outcome, edit out: Outbox) {
+  claim @follows(old self, Heard.outcome(outcome))
+  claim adds_only(old out, out, action => @may_do(action))
+
+  if @outcome is none { @decide(outcome, edit out) }
+}
+
+fn Coordinator.decide(edit self, outcome: Outcome, edit out: Outbox) {
+  proved require @outcome is none
+
+  @outcome = outcome
+  out.push(:report(:decided(@proposal, outcome)))
+  for edit progress in @calendars {
+    progress.send(@proposal, :note(outcome), edit out)
+    progress.is_fresh = true
   }
 }
 

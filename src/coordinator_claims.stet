@@ -1,11 +1,22 @@
 // What a coordinator's claims say: what it may conclude from replies, and what it may then send.
 part of coordinator
 
-pub data Heard { calendar: Calendar, replica: Int, view: Int, entry: Entry }
+pub type Heard = reply(Calendar, replica: Int, view: Int, Entry) | outcome(Outcome)
 
 pub spec fn heard_in(from: Address, message: Message) -> Heard? {
-  (:replica(calendar, replica), :reply(view, _, entry, _)) = (from, message) else return none
-  Heard { calendar, replica, view, entry }
+  match (from, message) {
+    (:replica(calendar, replica), :reply(view, _, entry, _)) =>
+      :reply(calendar, replica, view, entry)
+    (_, :outcome(_, outcome)) => :outcome(outcome)
+    else => none
+  }
+}
+
+spec fn Heard.told_outcome(self) -> Outcome? {
+  match self {
+    :reply(_, _, _, entry) => entry.ending.outcome()
+    :outcome(outcome) => outcome
+  }
 }
 
 // Whether one step, with a reply or else a timeout, may lead from `before` to this.
@@ -22,7 +33,7 @@ pub spec fn Coordinator.follows(self, before: Coordinator, heard: Heard?) -> Boo
 
 // An outcome comes from the calendars' final answers, or from a replica that has it already.
 pub spec fn Coordinator.may_decide(self, outcome: Outcome, heard: Heard?) -> Bool {
-  heard?.entry.ending.outcome() == outcome or match outcome {
+  heard?.told_outcome() == outcome or match outcome {
     :commit => every progress in @calendars { progress.final == :yes }
     :abort => any progress in @calendars { progress.final is some(:no | :later) }
   }
@@ -36,9 +47,8 @@ spec fn Progress.counts_only(self, before: Progress, heard: Heard?) -> Bool {
     and every replica, reply in @tally.replies {
       reply is not some(entry)
         or (@tally.view == before.tally.view and reply == before.tally.replies[replica])
-        or (heard is some(new)
-          and (new.calendar, new.replica, new.view, new.entry)
-            == (@calendar, replica, @tally.view, entry))
+        or (heard is some(:reply(calendar, sender, view, new))
+          and (calendar, sender, view, new) == (@calendar, replica, @tally.view, entry))
     }
 }
 

@@ -18,12 +18,14 @@ pub type Message =
   | start(view: Int, Frozen<Record>)  // The merged record that the view starts from.
   | ask_evidence(Proposal)  // This isn't a proposal, so it can go to any calendar.
   | evidence(view: Int, Proposal, Frozen<Entries>)
+  | ask_outcome(Proposal)  // Only a replica that knows the outcome answers this.
+  | outcome(Proposal, Outcome)
 
 // The proposal, if the message is a replica's answer about one.
 pub fn Message.answers(self) -> read Proposal? {
   match self {
-    :reply(_, proposal, _, _) | :evidence(_, proposal, _) => proposal
-    :request(_, _, _) | :join(_, _) | :start(_, _) | :ask_evidence(_) => none
+    :reply(_, proposal, _, _) | :evidence(_, proposal, _) | :outcome(proposal, _) => proposal
+    :request(_, _, _) | :join(_, _) | :start(_, _) | :ask_evidence(_) | :ask_outcome(_) => none
   }
 }
 
@@ -85,4 +87,9 @@ pub spec fn adds_only(before: Outbox, after: Outbox, passes: fn(Action) -> Bool)
   before.size <= after.size and every i, action in after {
     if i < before.size { identical(action, before[i]) } else { passes(action) }
   }
+}
+
+// Whether the action is a question, which changes nothing at the replica that gets it.
+pub spec fn only_asks(action: Action) -> Bool {
+  action is :send(:replica(_, _), :ask_evidence(_) | :ask_outcome(_))
 }

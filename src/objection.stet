@@ -4,7 +4,7 @@
 part objection_claims
 
 import ./booking { Booking, Calendar, Plan, Proposal }
-import ./message { Action, Address, Message, Outbox, Reason, adds_only }
+import ./message { Action, Address, Message, Outbox, Reason, adds_only, only_asks }
 import ./quorum { GroupSize, majority }
 import ./record { Entries, ended_in }
 

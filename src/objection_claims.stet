@@ -69,5 +69,3 @@ pub spec fn passes_on(heard: [Objection], action: Action) -> Bool {
       (source.calendar, source.view) == (calendar, view) and source.has_booked(news)
     }
 }
-
-pub spec fn only_asks(action: Action) -> Bool { action is :send(:replica(_, _), :ask_evidence(_)) }

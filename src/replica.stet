@@ -2,7 +2,7 @@
 // other replicas only to merge records, which starts a new view.
 part replica_claims, safety/replica_proofs
 
-import ./booking { Calendar, Proposal }
+import ./booking { Calendar, Outcome, Proposal }
 import ./coordinator { Coordinator, Heard, changes_only }
 import ./merge { Offer, are_from_different_replicas, is_merge, merge }
 import ./message { Action, Address, Message, Outbox, Step, Timer, adds_only }
@@ -91,7 +91,10 @@ pub fn Replica.receive(edit self, from: Address, message: Message, edit out: Out
       evidence = Frozen.of(memory.record.evidence(proposal.plan.value))
       out.push(:send(from, :evidence(memory.view, proposal, evidence)))
     }
-    :evidence(_, _, _) => panic("only a client asks for this")
+    :ask_outcome(proposal) => if @outcome_of(proposal) is some(outcome) {
+      out.push(:send(from, :outcome(proposal, outcome)))
+    }
+    :evidence(_, _, _) | :outcome(_, _) => panic("only a client asks for this")
   }
 }
 
@@ -217,6 +220,12 @@ fn Replica.start(edit self, view: Int, record: Frozen<Record>, edit out: Outbox)
   for proposal, entry in record.entries {
     if entry.ending is :open { @watch(proposal, edit out) }
   }
+}
+
+// An outcome never changes, so it can be told even during a merge. A backup may then have one that
+// the record lacks.
+fn Replica.outcome_of(self, proposal: Proposal) -> Outcome? {
+  @memory?.record.entries.get(proposal)?.ending.outcome() else @backups.get(proposal)?.outcome
 }
 
 fn Replica.is_unfinished(self, proposal: Proposal) -> Bool {

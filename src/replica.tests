@@ -171,3 +171,24 @@ test "calls to merge slow down once every leader has had a turn, until the repli
   replica.receive(:replica(0, 1), :start(100, Frozen.of(Record(0))), edit out)
   expect replica.wait_after(101, 0) == 1
 }
+
+fn Replica.answer_on_outcome(edit self) -> Outbox {
+  var out = Outbox()
+  @receive(:client(0), :ask_outcome(morning()), edit out)
+  out
+}
+
+test "a replica tells an outcome that it has, even in a merge and even if only its backup has it" {
+  var replica = copy three_that_voted()[0], out = Outbox()
+  is_noted = each(true, false)
+  expect replica.answer_on_outcome() == []
+  if is_noted { _ = replica.ask(0, :note(:abort)) }
+  replica.receive(:replica(0, 1), :join(1, none), edit out)
+  if not is_noted {
+    replica.wake(:outcome_overdue(morning()), edit out)
+    aborted = Entry { answer: :later, ending: :noted(:abort) }
+    replica.receive(:replica(0, 2), :reply(0, morning(), aborted, none), edit out)
+  }
+
+  expect replica.answer_on_outcome() == [:send(:client(0), :outcome(morning(), :abort))]
+}

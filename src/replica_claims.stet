@@ -19,14 +19,13 @@ pub spec fn Replica.keeps_record_rules(self, before: Replica, message: Message) 
     } else {
       identical(@memory, before.memory)
     }
-    :reply(_, _, _, _) | :join(_, none) | :ask_evidence(_) | :evidence(_, _, _) =>
-      identical(@memory, before.memory)
     :join(view, some(offer)) => identical(@memory, before.memory)
       or (@memory is some(memory)
         and @has_started(before, view, memory.record)
         and is_merge(@replicas, @calendar, @offers_kept(before) + [offer.value], memory.record))
     :start(view, record) =>
       identical(@memory, before.memory) or @has_started(before, view, record.value)
+    else => identical(@memory, before.memory)
   }
 }
 
@@ -103,6 +102,9 @@ pub spec fn Replica.may_do(self, before: Replica, asker: Address?, action: Actio
     :send(_, :evidence(view, proposal, shown)) => @memory is some(memory)
       and memory.view == view
       and memory.record.has_evidence(proposal.plan.value, shown.value)
+    :send(_, :outcome(proposal, outcome)) => before.backups.get(proposal)?.outcome == outcome
+      or (@memory is some(memory)
+        and memory.record.entries.get(proposal)?.ending.outcome() == outcome)
 
     // A record goes only to the view's leader, once the replica has stopped changing it.
     :send(:replica(calendar, peer), :join(view, offer)) => calendar == @calendar
@@ -140,7 +142,7 @@ pub spec fn Replica.acts_on(
 ) -> Bool {
   if (from, message) is (:replica(calendar, replica), :reply(view, proposal, entry, _))
       and before.backups.has(proposal) {
-    @acts_as_backup(before, Heard { calendar, replica, view, entry }, proposal, was, out)
+    @acts_as_backup(before, Heard.reply(calendar, replica, view, entry), proposal, was, out)
   } else {
     @acts_alone(before, if message is :join(_, _) { from } else { none }, was, out)
   }

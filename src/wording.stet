@@ -100,6 +100,9 @@ fn of_message(scenario: Scenario, from: Address, to: Address, message: Message) 
       count = entries.value.size.with_noun("proposal bears", "proposals bear")
       "view {view}, {of_proposal(scenario, proposal)}: {count} on it"
     }
+    :ask_outcome(proposal) => "{of_proposal(scenario, proposal)}: ask for its outcome"
+    :outcome(proposal, outcome) =>
+      "{of_proposal(scenario, proposal)}: its outcome is {outcome.name}"
   }
 
   "{scenario.name_of(from)} -> {scenario.name_of(to)}, {content}"

@@ -280,7 +280,7 @@ spec fn client_has_stepped(before: Client, after: Client, input: Input?, out: Ou
       and after.carries_on(
         before,
         proposal,
-        Heard { calendar, replica, view, entry },
+        Heard.reply(calendar, replica, view, entry),
         objection_in(from, message),
         [],
         out,
@@ -333,7 +333,7 @@ proof fn client_turn_is_explained(
           next,
           index,
           proposal,
-          Heard { calendar, replica, view, entry },
+          Heard.reply(calendar, replica, view, entry),
           objection_in(from, message),
           out,
           past,
@@ -505,7 +505,7 @@ proof fn client_turn_is_grounded(
   match input {
     some(:receive(from, message)) => if (from, message)
         is (:replica(calendar, replica), :reply(view, proposal, entry, _)) {
-      heard = Heard { calendar, replica, view, entry }
+      heard = Heard.reply(calendar, replica, view, entry)
       carrying_on_is_grounded(
         before,
         after,

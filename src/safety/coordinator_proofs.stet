@@ -25,8 +25,12 @@ spec fn Progress.has_real_replies(self, history: History, proposal: Proposal) ->
 }
 
 pub spec fn is_real(heard: Heard?, past: Past, proposal: Proposal) -> Bool {
-  heard is not some(reply)
-    or past.of(reply.calendar).could_reply(reply.replica, reply.view, proposal, reply.entry)
+  match heard {
+    some(:reply(calendar, replica, view, entry)) =>
+      past.of(calendar).could_reply(replica, view, proposal, entry)
+    some(:outcome(outcome)) => past.has_outcome(proposal, outcome)
+    none => true
+  }
 }
 
 pub proof fn coordinator_still_fits(coordinator: Coordinator, past: Past, now: Past) {
@@ -105,14 +109,8 @@ proof fn step_fits(before: Coordinator, after: Coordinator, heard: Heard?, past:
     }
   }
 
-  if heard is some(reply) {
-    reply_is_explained(
-      past.of(reply.calendar),
-      reply.replica,
-      reply.view,
-      after.proposal,
-      reply.entry,
-    )
+  if heard is some(:reply(calendar, replica, view, entry)) {
+    reply_is_explained(past.of(calendar), replica, view, after.proposal, entry)
   }
 }
 
@@ -335,15 +333,9 @@ pub proof fn client_step_fits(before: Coordinator, after: Coordinator, heard: He
 
   stays_lawful(past, now)
   coordinator_still_fits(before, past, now)
-  if heard is some(reply) {
-    reply_lasts(
-      past.of(reply.calendar),
-      now.of(reply.calendar),
-      reply.replica,
-      reply.view,
-      proposal,
-      reply.entry,
-    )
+  finals_last(past, now)
+  if heard is some(:reply(calendar, replica, view, entry)) {
+    reply_lasts(past.of(calendar), now.of(calendar), replica, view, proposal, entry)
   }
 
   step_fits(before, after, heard, now)

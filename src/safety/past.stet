@@ -95,7 +95,8 @@ pub spec fn Past.allows_message(self, from: Address, to: Address, message: Messa
       and (objection_in(from, message) is not some(objection) or @bears_out(objection))
     (_, :evidence(_, _, _)) =>
       objection_in(from, message) is not some(objection) or @bears_out(objection)
-    (:client(_), _) | (_, :ask_evidence(_)) => true
+    (_, :outcome(proposal, outcome)) => @has_outcome(proposal, outcome)
+    (:client(_), _) | (_, :ask_evidence(_) | :ask_outcome(_)) => true
     (:replica(calendar, _), :request(view, proposal, step)) => match step {
       :propose | :merge => true
       :settle(answer) => @of(calendar).ruling(view, proposal) == answer

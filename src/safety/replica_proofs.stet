@@ -250,7 +250,7 @@ proof fn message_fits(
         )
       }
       :start(_, record) => { extends_itself(history) }
-      :reply(_, _, _, _) | :ask_evidence(_) | :evidence(_, _, _) => {}
+      else => {}
     }
   }
 }
@@ -321,7 +321,14 @@ pub proof fn replica_step_fits(
       action_stays_allowed(past, now, from, :send(node, delivered))
       if (from, delivered) is (:replica(calendar, replica), :reply(view, proposal, entry, _))
           and before.backups.has(proposal) {
-        backing_up_fits(before, after, Heard { calendar, replica, view, entry }, proposal, out, now)
+        backing_up_fits(
+          before,
+          after,
+          Heard.reply(calendar, replica, view, entry),
+          proposal,
+          out,
+          now,
+        )
       } else {
         acting_alone_fits(
           before,
