@@ -236,13 +236,17 @@ test "no attempt is started twice, and none before the last has aborted" (seed: 
 
 // How many messages, timers and incidents a run has needed by a time.
 fn Simulator.jobs_until(take self, scenario: Scenario, stop: Int) -> Int {
+  @work_until(scenario, stop, _ => {})
+  @scheduled
+}
+
+fn Simulator.work_until(edit self, scenario: Scenario, stop: Int, watch: fn(Due)) {
   for (at, incident) in scenario.script { @schedule(at, :scripted(incident)) }
   while @next_due(stop) is some(due) {
     @now = due.at
+    watch(due)
     @do_job(due.job, _ => {})
   }
-
-  @scheduled
 }
 
 test "an hour of waiting on a calendar that has stopped takes few jobs" {
@@ -467,4 +471,33 @@ test "past its limit, a client doesn't wait for an outcome that a replica in rea
   for (ended, node) in who_knows(scenario, 10_000) {
     if open.get(ended) is some(client) { expect scenario.script.has((100, :cut(node, client))) }
   }
+}
+
+// Then a stuck run's work depends on how often its length has doubled. Calls to merge aren't
+// counted, as a replica makes as few however many requests are stuck.
+test "as a long outage doubles in length, no request has a node try more than 120 times" {
+  set_time_limit(120s)
+  stopped = each("", "at 100ms crash ben/1")
+  scenario = parse("{stuck_requests(each(1, 2), u64(each(0..8)), none)}{stopped}")
+  var simulator = Simulator(scenario), tries = Map<(Address, Timer), Int>()
+  simulator.work_until(scenario, 12h.ms(), due => {
+    :alarm(node, _, timer) = due.job else return
+    if due.at < 6h.ms() { return }
+    match timer {
+      :retry(next) => tries.increment((node, :retry(Proposal.first(next.plan))))
+      :replies_overdue(stuck) | :outcome_overdue(stuck) if stuck.attempt == 1 => {
+        tries.increment((node, timer))
+      }
+      else => {}
+    }
+  })
+
+  expect tries.all((_, count) => count <= 120)
+}
+
+test "after a long outage, every request is answered within a twentieth of its length" {
+  set_time_limit(120s)
+  end = 12h.ms()
+  text = stuck_requests(each(1, 3), u64(each(0..10)), end)
+  expect answer_times(parse("{text}lost {each(0, 20)}%")).all(at => at <= end + end / 20)
 }
