@@ -29,7 +29,8 @@ A *request* is a booking or a change. If it has a limit, its *time is up* from i
 14. No attempt at a request begins once its time is up.
 15. A request is given up only once its time is up, and one that's given up never commits.
 16. If every request ends before its time is up, the run prints exactly what it would with no limits,
-    including the time at which all is quiet.
+    including the time at which all is quiet. Here a request ends when its client learns how, or
+    crashes. A client that hasn't heard of a commit by then asks.
 17. Only a `#` that begins a word starts a comment, which ends with its line.
 18. If an attempt at a booking had a final yes before a change's `at`, then until that attempt ends,
     the change isn't refused on the ground that the booking doesn't stand. A move is an attempt at

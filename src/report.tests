@@ -234,7 +234,7 @@ test "limits that are all met change nothing, whether they're tight or far past 
     :incident(:crash(:client(client), _)) => for number, taker in takers {
       if taker == client { _ = ended_at.get_or_insert(number, at) }
     }
-    :event(_, event) => if event.ended_plan() is some(number) {
+    :event(:client(_), event) => if event.ended_plan() is some(number) {
       _ = ended_at.get_or_insert(number, at)
     }
     else => {}
