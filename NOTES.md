@@ -48,14 +48,19 @@ A *request* is a booking or a change. If it has a limit, its *time is up* from i
 - A booking has one span of time for all of its calendars. It may begin as another ends. Times have
   no zone.
 - Until a request's time is up, its client tries again whenever it's told try later, or a no that may
-  be out of date, with a random wait that doubles up to about 4,000 round trips. So rivals aren't
-  served in the order that they came.
+  be out of date, with a random wait that doubles up to about 4,000 round trips, and grows again in a
+  long outage. So rivals aren't served in the order that they came.
 - An attempt that's under way when time is up runs to its end, since replicas may commit it without
   the client. If it aborts, the request is given up, even if there was a reason to refuse it.
 - A request's time is up after any incident at the same millisecond, and before any reply or retry
   of its own. So a client that crashes just then hasn't given up.
 - A node that's getting no answer asks less and less often, with no limit. So recovery takes longer
-  after a longer outage: with the default delays, tries are half a minute apart after a day.
+  after a longer outage. Once a request has been stuck for 15 minutes, its tries and attempts are up
+  to a 120th of that time apart: 12 minutes after a day, and three days after a year. They're closer
+  on a network that loses messages.
+- So an outage of more than ten minutes may delay an answer by a further twentieth of its length,
+  which the default `stop` leaves time for. That's room for six waits in a row. Where messages are
+  lost at random there's room for more, but no number is certain to be enough.
 - A change that comes before any final yes to its booking, or between two attempts at it, may be
   refused even if the booking commits later.
 - To refuse a change to a booking that never began, its client has to hear from a majority in each

@@ -11,20 +11,23 @@ import ./objection {
   Objection, ask_the_rest, catch_up, may_never_have_begun, objection_in, passes_on,
   reason_to_refuse, shows,
 }
+import ./pace { Pace }
 import ./quorum { GroupSize }
 
 // Long enough for an abort to be noted and applied, so that an attempt doesn't meet the last one.
 const shortest_backoff = 2
 
-// The wait stops growing at about 4,000 round trips, which spreads out a few thousand rivals.
+// The wait stops doubling at about 4,000 round trips, which spreads out a few thousand rivals.
 const max_backoff_doublings = 11
 
 pub type Client {
   pub readonly replicas: GroupSize,
   jitter: random.Rng,
+  pace: Pace,
   under_way: Map<Proposal, Coordinator> = Map(),
   objections: Map<Proposal, List<Objection>> = Map(),  // To the proposals that are under way.
   waiting: Map<Int, Proposal> = Map(),  // The last attempt at each plan that's between attempts.
+  waited: Map<Int, Int> = Map(),  // The round trips between each plan's attempts so far.
   out_of_time: Set<Int> = Set(),  // The plans whose time is up.
 
   // The changes whose last attempt found that one calendar hasn't heard of their booking. If the
@@ -38,7 +41,9 @@ pub type Client {
   // It never sits out a wait once time is up.
   claim every plan, _ in @waiting { not @out_of_time.has(plan) }
 
-pub fn Client.new(replicas: GroupSize, jitter: random.Rng) -> Client { Client { replicas, jitter } }
+pub fn Client.new(replicas: GroupSize, jitter: random.Rng, pace: Pace = Pace {}) -> Client {
+  Client { replicas, jitter, pace }
+}
 
 // Starts again after a crash. It doesn't resume a proposal, since it can't know which answers it
 // had put to a second round.
@@ -46,6 +51,7 @@ pub fn Client.restart(edit self) {
   @under_way.clear()
   @objections.clear()
   @waiting.clear()
+  @waited.clear()
   @out_of_time.clear()
   @unsure.clear()
 }
@@ -107,7 +113,10 @@ pub fn Client.receive(edit self, from: Address, message: Message, edit out: Outb
       }
 
       // A random wait keeps bookings that blocked each other from doing so again.
-      wait = shortest_backoff + @jitter.below(2 << min(proposal.attempt, max_backoff_doublings))
+      spread = 2 << min(proposal.attempt, max_backoff_doublings)
+      edit waited = @waited.get_or_insert(proposal.plan.number, 0)
+      wait = shortest_backoff + @jitter.below(spread) + @pace.extra(spread, waited)
+      waited += wait
       out.push(:wake(wait, :retry(Proposal { ..proposal, attempt: proposal.attempt + 1 })))
       @waiting[proposal.plan.number] = proposal
     }
@@ -141,7 +150,7 @@ pub fn Client.wake(edit self, timer: Timer, edit out: Outbox) {
       if coordinator.is_done() and not is_unsure {
         @forget(proposal, edit out)
       } else {
-        coordinator.wake(edit out)
+        coordinator.wake(@pace, edit out)
         if @out_of_time.has(proposal.plan.number) { coordinator.ask_outcome(edit out) }
         if is_unsure {
           ask_the_rest(@replicas, proposal, @objections[proposal], edit out)

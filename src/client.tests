@@ -216,3 +216,20 @@ test "a cancel is refused once every calendar says that it has no such booking, 
 
   expect events(client.hear_unknown(1)) == []
 }
+
+// How long it waits after a timeout of its first attempt.
+fn Client.next_wait(edit self) -> Int {
+  some(:wake(wait, _)) =
+    @woken(:replies_overdue(shared_care())).last() else panic("it sets a timer")
+  wait
+}
+
+test "after a long silence, only a reply that's news brings back the usual wait" {
+  var client = waiting_client(3)
+  _ = client.hear(0, [0], vote(:yes))
+  for _ in 0..3999 { _ = client.next_wait() }
+  _ = client.hear(0, [0], vote(:yes))
+  expect client.next_wait() > 1_000_000
+  _ = client.hear(0, [1], vote(:yes))
+  expect client.next_wait() == 1001
+}

@@ -6,6 +6,7 @@ import ./booking { Calendar, Plan }
 import ./client { Client }
 import ./safety/diary { Diary }
 import ./message { Address, Message, Outbox, Timer }
+import ./pace { Pace }
 import ./quorum { GroupSize, majority }
 import ./record { Record }
 import ./replica { Replica }
@@ -23,14 +24,20 @@ pub type Cluster {
   claim is_explained(@replicas, @calendars, @clients, @diary)
   claim refusals_are_grounded(@replicas, @clients, @diary)
 
-pub fn Cluster.new(replicas: GroupSize, calendars: Size, clients: Size, seed: u64) -> Cluster {
+pub fn Cluster.new(
+  replicas: GroupSize,
+  calendars: Size,
+  clients: Size,
+  seed: u64,
+  pace: Pace = Pace {},
+) -> Cluster {
   claim result.diary.is_genuine
 
   groups = List.filled_by(calendars, calendar => {
-    List.filled_by(replicas, index => Replica(replicas, calendar, index))
+    List.filled_by(replicas, index => Replica(replicas, calendar, index, pace))
   })
 
-  agents = List.filled_by(clients, index => Client(replicas, random.stream(seed, index)))
+  agents = List.filled_by(clients, index => Client(replicas, random.stream(seed, index), pace))
   proof beginning_is_explained(replicas, groups, agents)
   Cluster { replicas, calendars: groups, clients: agents }
 }

@@ -4,6 +4,7 @@ part coordinator_claims, safety/coordinator_proofs
 
 import ./booking { Answer, Calendar, Outcome, Proposal, outcome_of }
 import ./message { Action, Address, Message, Outbox, Route, Step, adds_only, only_asks }
+import ./pace { Pace }
 import ./quorum { GroupSize, fast_quorum, majority }
 import ./record { Entry }
 import ./tally { Tally }
@@ -33,6 +34,8 @@ pub type Coordinator {
   pub readonly proposal: Proposal,
   calendars: List<Progress>,
   timeouts: Int = 0,
+  pub readonly wait: Int = 1,  // How many round trips it now leaves between timeouts.
+  silence: Int = 0,            // How many it has waited since it last heard anything new.
   pub readonly outcome: Outcome? = none,
 }
   // An outcome is never taken back.
@@ -61,9 +64,6 @@ pub fn Coordinator.start(
 
 pub fn Coordinator.is_done(self) -> Bool { @calendars.all(progress => progress.is_applied) }
 
-// How many round trips it now leaves between timeouts.
-pub fn Coordinator.wait(self) -> Int { 1 + @timeouts / timeouts_per_slowdown }
-
 // Whether a calendar's final answer is no. The client has to check that it isn't out of date.
 pub fn Coordinator.was_told_no(self) -> Bool { @calendars.any(progress => progress.final == :no) }
 
@@ -81,7 +81,9 @@ pub fn Coordinator.receive(
   edit progress = @calendars.first_where(other => other.calendar == calendar)
     else panic("only the plan's calendars were asked")
   if view > progress.tally.view { progress.settling = none }
+  known = (progress.tally.view, progress.tally.replies[replica])
   progress.tally.add(replica, view, entry)
+  if known != (progress.tally.view, progress.tally.replies[replica]) { @silence = 0 }
 
   if @outcome is some(outcome) {
     if not progress.is_applied and progress.tally.is_outcome_safe() {
@@ -125,6 +127,7 @@ fn Coordinator.decide(edit self, outcome: Outcome, edit out: Outbox) {
   proved require @outcome is none
 
   @outcome = outcome
+  @silence = 0
   out.push(:report(:decided(@proposal, outcome)))
   for edit progress in @calendars {
     progress.send(@proposal, :note(outcome), edit out)
@@ -133,7 +136,7 @@ fn Coordinator.decide(edit self, outcome: Outcome, edit out: Outbox) {
 }
 
 // Time is up. Stops waiting for a fast quorum, and repeats what may have been lost.
-pub fn Coordinator.wake(edit self, edit out: Outbox) {
+pub fn Coordinator.wake(edit self, pace: Pace, edit out: Outbox) {
   claim @follows(old self, none)
   claim adds_only(old out, out, action => @may_do(action))
 
@@ -148,7 +151,10 @@ pub fn Coordinator.wake(edit self, edit out: Outbox) {
   }
 
   @timeouts += 1
-  out.push(:wake(@wait(), :replies_overdue(@proposal)))
+  usual = 1 + @timeouts / timeouts_per_slowdown
+  @wait = usual + pace.extra(usual, @silence)
+  @silence += @wait
+  out.push(:wake(@wait, :replies_overdue(@proposal)))
 }
 
 // Acts on a new reply, if it's the one that was needed.

@@ -6,6 +6,7 @@ import ./booking { Calendar, Outcome, Proposal }
 import ./coordinator { Coordinator, Heard, changes_only }
 import ./merge { Offer, are_from_different_replicas, is_merge, merge }
 import ./message { Action, Address, Message, Outbox, Step, Timer, adds_only }
+import ./pace { Pace }
 import ./quorum { GroupSize, majority }
 import ./record { Entry, Record }
 
@@ -28,6 +29,7 @@ pub type Replica {
   replicas: GroupSize,
   calendar: Calendar,
   index: Int,
+  pace: Pace,
   pub readonly view: Int,          // This alone is on disk.
   pub readonly memory: Memory?,    // After a crash, there's none until a merge supplies it.
   offers: List<Offer> = [],        // The records that the leader of a new view has so far.
@@ -47,9 +49,14 @@ pub type Replica {
   // No replica counts twice toward a merge.
   claim are_from_different_replicas(@offers)
 
-pub fn Replica.new(replicas: GroupSize, calendar: Calendar, index: Int) -> Replica {
+pub fn Replica.new(
+  replicas: GroupSize,
+  calendar: Calendar,
+  index: Int,
+  pace: Pace = Pace {},
+) -> Replica {
   memory = Memory { view: 0, start: Frozen.of(Record(calendar)), record: Record(calendar) }
-  Replica { replicas, calendar, index, view: 0, memory }
+  Replica { replicas, calendar, index, pace, view: 0, memory }
 }
 
 // Starts again after a crash. Having forgotten its votes, it mustn't vote again in the same view.
@@ -57,7 +64,7 @@ pub fn Replica.restart(edit self, edit out: Outbox) {
   claim @view > old @view and @memory is none and @offers.is_empty()
   claim @backups.is_empty() and adds_only(old out, out, action => @may_do(old self, none, action))
 
-  self = Replica { ..Replica(@replicas, @calendar, @index), view: @view, memory: none }
+  self = Replica { ..Replica(@replicas, @calendar, @index, @pace), view: @view, memory: none }
   @join(@view + 1, edit out)
 }
 
@@ -119,7 +126,7 @@ pub fn Replica.wake(edit self, timer: Timer, edit out: Outbox) {
       @watch(proposal, edit out)
     }
     :replies_overdue(proposal) => if edit @backups.get(proposal) is some(backup) {
-      backup.wake(edit out)
+      backup.wake(@pace, edit out)
     }
     :retry(_) | :time_up(_) => panic("only a client has this timer")
   }
@@ -241,7 +248,7 @@ fn Replica.watch(edit self, proposal: Proposal, edit out: Outbox) {
   patience = client_patience + @index * backup_patience
 
   // Once it has taken over, it looks no more often than its backup asks.
-  wait = max(patience, @backups.get(proposal)?.wait() else 0)
+  wait = max(patience, @backups.get(proposal)?.wait else 0)
   out.push(:wake(wait, :outcome_overdue(proposal)))
 }
 

@@ -16,6 +16,9 @@ pub data Network {
   late: Percent = 0,
 } where min_delay <= max_delay
 
+// Just longer than a request and its reply can take, unless one is late.
+pub fn Network.round_trip(self) -> Int { 2 * @max_delay + 1 }
+
 // How long a client may keep starting attempts at a plan.
 pub type Limit = Millis where it > 0
 

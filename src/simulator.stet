@@ -3,6 +3,7 @@ import random
 import ./audit { Audit, Loss, Violation }
 import ./cluster { Cluster, Input }
 import ./message { Address, Event, Message, Outbox, Timer }
+import ./pace { Pace }
 import ./scenario { Incident, Network, Scenario }
 
 // A late message takes up to this many round trips more, so it can turn up after a merge.
@@ -56,10 +57,11 @@ pub fn play(scenario: Scenario, watch: fn(Int, Happening)) -> Run {
 
 fn Simulator.new(scenario: Scenario) -> Simulator {
   calendars = scenario.calendars.count()
+  pace = Pace(scenario.network.round_trip(), scenario.network.lost)
   Simulator {
     network: scenario.network,
     rng: random.new(scenario.seed),
-    cluster: Cluster(scenario.replicas, calendars, scenario.clients.count(), scenario.seed),
+    cluster: Cluster(scenario.replicas, calendars, scenario.clients.count(), scenario.seed, pace),
     audit: Audit(calendars),
   }
 }
@@ -90,13 +92,10 @@ fn Simulator.play(take self, scenario: Scenario, watch: fn(Int, Happening)) -> R
 }
 
 // Nodes that are stuck try less and less often, so a longer script needs longer to recover from.
-// Their waits grow as the square root of the outage, so a tenth of it leaves room for many tries.
+// Their longest waits are a 120th of the outage, so a tenth of it leaves room for a dozen in a row.
 fn Simulator.default_stop(self, last_incident: Int) -> Int {
-  last_incident + max(default_patience * @round_trip(), last_incident / 10)
+  last_incident + max(default_patience * @network.round_trip(), last_incident / 10)
 }
-
-// Just longer than a request and its reply can take, unless one is late.
-fn Simulator.round_trip(self) -> Int { 2 * @network.max_delay + 1 }
 
 fn Simulator.life_of(self, node: Address) -> Int { @crashes.get(node) else 0 }
 
@@ -192,7 +191,8 @@ fn Simulator.perform(edit self, node: Address, take out: Outbox, watch: fn(Happe
   for action in take out {
     match take action {
       :send(to, message) => @transmit(node, to, message, watch)
-      :wake(wait, timer) => @schedule(wait * @round_trip(), :alarm(node, @life_of(node), timer))
+      :wake(wait, timer) =>
+        @schedule(wait * @network.round_trip(), :alarm(node, @life_of(node), timer))
       :report(event) => {
         if node is :client(_) and event.ended_plan() is some(plan) { @ended.add(plan) }
         @audit.observe(node, event)
@@ -222,7 +222,7 @@ fn Simulator.transmit(
 fn Simulator.draw_delay(edit self) -> Int {
   delay = @rng.between(@network.min_delay, @network.max_delay)
   if @rng.below(100) < @network.late {
-    delay + @rng.between(1, max_lateness * @round_trip())
+    delay + @rng.between(1, max_lateness * @network.round_trip())
   } else {
     delay
   }

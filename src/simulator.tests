@@ -501,3 +501,21 @@ test "after a long outage, every request is answered within a twentieth of its l
   text = stuck_requests(each(1, 3), u64(each(0..10)), end)
   expect answer_times(parse("{text}lost {each(0, 20)}%")).all(at => at <= end + end / 20)
 }
+
+fn happenings(take simulator: Simulator, scenario: Scenario) -> List<(Int, Happening)> {
+  var seen = List<(Int, Happening)>()
+  _ = simulator.play(scenario, (at, happening) => {
+    if happening is :event(_, _) { seen.push((at, happening)) }
+  })
+
+  seen
+}
+
+// Nodes that take a round trip to be a millisecond don't think that an outage is long for hours.
+test "an outage of ten minutes is recovered from as if there were no slowing down for long ones" {
+  set_time_limit(120s)
+  scenario = parse(stuck_requests(each(1, 3), u64(each(0..10)), 10m.ms() + 100))
+  var unhurried = Simulator(scenario)
+  unhurried.cluster = Cluster(scenario.replicas, 2, 2, scenario.seed, Pace { round_trip_ms: 1 })
+  expect happenings(Simulator(scenario), scenario) == happenings(unhurried, scenario)
+}
