@@ -85,44 +85,55 @@ pub fn Client.receive(edit self, from: Address, message: Message, edit out: Outb
   }
 
   was_open = coordinator.outcome is none
-  match (from, message) {
-    (:replica(calendar, replica), :reply(view, _, entry, _)) => {
-      coordinator.receive(calendar, replica, view, entry, edit out)
-    }
-    (_, :outcome(_, outcome)) => coordinator.learn(outcome, edit out)
-    else => {}
-  }
-
+  coordinator.hear(from, message, edit out)
+  is_done = coordinator.is_done()
   if coordinator.outcome == :abort and (was_open or is_unsure) {
+    was_told_no = coordinator.was_told_no()
     if @out_of_time.has(proposal.plan.number) {
       out.push(:report(:gave_up(proposal)))
-    } else if coordinator.was_told_no()
+    } else if was_told_no
         and @objections.get(proposal) is some(heard)
         and reason_to_refuse(@replicas, proposal, heard) is some(reason) {
       out.push(:report(:refused(proposal, reason)))
       @waiting.swap_remove(proposal.plan.number)
     } else if was_open {
-      if coordinator.was_told_no() {
-        if proposal.plan.ends is some(booking)
-            and @objections.get(proposal) is some(heard)
-            and may_never_have_begun(@replicas, booking, heard) {
-          @unsure.add(proposal.plan.number)
-        } else {
-          out.push(:report(:doubted(proposal)))
-        }
-      }
-
-      // A random wait keeps bookings that blocked each other from doing so again.
-      spread = 2 << min(proposal.attempt, max_backoff_doublings)
-      edit waited = @waited.get_or_insert(proposal.plan.number, 0)
-      wait = shortest_backoff + @jitter.below(spread) + @pace.extra(spread, waited)
-      waited += wait
+      if was_told_no { @doubt(proposal, edit out) }
+      wait = @backoff(proposal)
       out.push(:wake(wait, :retry(Proposal { ..proposal, attempt: proposal.attempt + 1 })))
       @waiting[proposal.plan.number] = proposal
     }
   }
 
-  if coordinator.is_done() and not @is_unsure_of(proposal) { @forget(proposal, edit out) }
+  if is_done and not @is_unsure_of(proposal) { @forget(proposal, edit out) }
+}
+
+// A no that other calendars may yet bear out isn't reported as out of date until the next attempt.
+fn Client.doubt(edit self, aborted: Proposal, edit out: Outbox) {
+  claim identical(self, Client { ..old self, unsure: @unsure })
+  claim adds_only(
+    old out,
+    out,
+    action => action is :report(:doubted(doubted)) and doubted == aborted,
+  )
+
+  if aborted.plan.ends is some(booking)
+      and @objections.get(aborted) is some(heard)
+      and may_never_have_begun(@replicas, booking, heard) {
+    @unsure.add(aborted.plan.number)
+  } else {
+    out.push(:report(:doubted(aborted)))
+  }
+}
+
+// A random wait keeps bookings that blocked each other from doing so again.
+fn Client.backoff(edit self, aborted: Proposal) -> Int {
+  claim identical(self, Client { ..old self, jitter: @jitter, waited: @waited })
+
+  spread = 2 << min(aborted.attempt, max_backoff_doublings)
+  edit waited = @waited.get_or_insert(aborted.plan.number, 0)
+  wait = shortest_backoff + @jitter.below(spread) + @pace.extra(spread, waited)
+  waited += wait
+  wait
 }
 
 pub fn Client.wake(edit self, timer: Timer, edit out: Outbox) {

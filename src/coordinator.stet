@@ -115,12 +115,18 @@ pub fn Coordinator.ask_outcome(self, edit out: Outbox) {
   }
 }
 
-// Takes a replica's answer to that.
-pub fn Coordinator.learn(edit self, outcome: Outcome, edit out: Outbox) {
-  claim @follows(old self, Heard.outcome(outcome))
+// Takes any answer that a client gets. Evidence is for the client itself to weigh.
+pub fn Coordinator.hear(edit self, from: Address, message: Message, edit out: Outbox) {
+  claim @follows(old self, heard_in(from, message))
   claim adds_only(old out, out, action => @may_do(action))
 
-  if @outcome is none { @decide(outcome, edit out) }
+  match (from, message) {
+    (:replica(calendar, replica), :reply(view, _, entry, _)) => {
+      @receive(calendar, replica, view, entry, edit out)
+    }
+    (_, :outcome(_, outcome)) => if @outcome is none { @decide(outcome, edit out) }
+    else => {}
+  }
 }
 
 fn Coordinator.decide(edit self, outcome: Outcome, edit out: Outbox) {

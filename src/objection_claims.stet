@@ -18,9 +18,12 @@ pub spec fn shows(
 
 // Whether a majority holds no attempt at the booking, in each calendar that could.
 pub spec fn shows_no_start(replicas: GroupSize, booking: Booking, heard: [Objection]) -> Bool {
-  not booking.calendars.is_empty() and every calendar in booking.calendars + booking.vacates {
+  (any calendar in booking.calendars {
     majority_lacks(replicas, calendar, heard, plan => plan.makes == booking)
-  }
+  })
+    and every calendar in booking.calendars + booking.vacates {
+      majority_lacks(replicas, calendar, heard, plan => plan.makes == booking)
+    }
 }
 
 pub spec fn shows_end(asked: Proposal, booking: Booking, heard: [Objection]) -> Bool {

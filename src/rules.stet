@@ -196,9 +196,33 @@ pub proof fn a_change_waits_for_an_attempt_with_a_final_yes(
   nanny: Number,
 ) {
   require cluster.diary.is_genuine, was_refused(cluster, change, :not_standing)
-  require change.plan.ends == booking, attempt.plan.makes == booking, booking.calendars.has(nanny)
-  require cluster.diary.promised_before(nanny, attempt, change)
+  require change.plan.ends == booking, attempt.plan.makes == booking
+  require attempt.plan.calendars.has(nanny), cluster.diary.promised_before(nanny, attempt, change)
   claim has_ended(cluster, attempt, :abort) or was_ended_by_another(cluster, booking, change)
+
+  prove every past: Past {
+    every grounds: Grounds {
+      if cluster.has_past(past)
+          and were_sent(cluster.diary, change, grounds.heard)
+          and shows(cluster.replicas, change, grounds.heard, :not_standing) {
+        has_ended(cluster, attempt, :abort) or was_ended_by_another(cluster, booking, change)
+      }
+    }
+  } by {
+    if shows_end(change, booking, grounds.heard) {
+      end_is_real(cluster, past, change, booking, grounds.heard)
+    } else {
+      lacked_is_not_earlier(
+        cluster.diary,
+        past,
+        nanny,
+        attempt,
+        change,
+        grounds.heard,
+        plan => plan.makes == booking,
+      )
+    }
+  }
 }
 
 // This holds at every later point too, so no replica ever commits it behind the client's back.
@@ -356,13 +380,7 @@ proof fn booking_did_not_stand(cluster: Cluster, past: Past, asked: Proposal, he
 
   if asked.plan.ends is some(booking) {
     if shows_end(asked, booking, heard) {
-      prove every objection in heard {
-        every change: Proposal {
-          if objection.has_booked(change) { has_ended(cluster, change, :commit) }
-        }
-      } by {
-        evidence_is_real(cluster, past, asked, objection)
-      }
+      end_is_real(cluster, past, asked, booking, heard)
     } else {
       prove every calendar in booking.calendars {
         every attempt: Proposal {
@@ -383,6 +401,27 @@ proof fn booking_did_not_stand(cluster: Cluster, past: Past, asked: Proposal, he
         )
       }
     }
+  }
+}
+
+proof fn end_is_real(
+  cluster: Cluster,
+  past: Past,
+  asked: Proposal,
+  booking: Booking,
+  heard: [Objection],
+) {
+  require cluster.has_past(past),
+    were_sent(cluster.diary, asked, heard),
+    shows_end(asked, booking, heard)
+  claim was_ended_by_another(cluster, booking, asked)
+
+  prove every objection in heard {
+    every change: Proposal {
+      if objection.has_booked(change) { has_ended(cluster, change, :commit) }
+    }
+  } by {
+    evidence_is_real(cluster, past, asked, objection)
   }
 }
 

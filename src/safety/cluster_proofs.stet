@@ -5,7 +5,7 @@ import ../booking { Outcome, Proposal }
 import ../client {
   Owners, carrying_on_fits, carrying_on_is_grounded, client_still_fits, is_grounded, proposing_fits,
 }
-import ../coordinator { Heard, is_real }
+import ../coordinator { Heard, heard_in, is_real }
 import ../objection { Objection, objection_in }
 import ../replica {
   evidence_is_frank, replica_only_testifies, replica_step_fits, replica_still_fits,
@@ -14,7 +14,7 @@ import ./diary { started_by }
 import ./history { History, Number, beginning_is_lawful }
 import ./past { Past, action_stays_allowed, past_extends_itself }
 import ./refusals {
-  commits_are_heard, commits_stay_heard, grounds_last, is_frank, nothing_is_unheard_at_first,
+  promises_are_heard, promises_stay_heard, grounds_last, is_frank, nothing_is_unheard_at_first,
 }
 
 type Calendars = List<List<Replica>>
@@ -43,7 +43,7 @@ spec fn explains(
     and deeds_fit(diary, past)
     and picks_have_owners(diary.owners, past)
     and outcomes_were_told(diary, past)
-    and commits_are_heard(diary, past)
+    and promises_are_heard(diary, past)
 }
 
 pub spec fn Cluster.has_past(self, past: Past) -> Bool {
@@ -244,7 +244,7 @@ proof fn replica_turn_is_explained(
       evidence_is_frank(after, action, now)
     }
 
-    commits_stay_heard(diary, next, node, out, past, now)
+    promises_stay_heard(diary, next, node, out, past, now)
     prove picks_have_owners(next.owners, now)
   }
 }
@@ -275,12 +275,11 @@ proof fn others_still_fit(
 
 spec fn client_has_stepped(before: Client, after: Client, input: Input?, out: Outbox) -> Bool {
   after.replicas == before.replicas and match input {
-    some(:receive(from, message)) => (from, message)
-        is (:replica(calendar, replica), :reply(view, proposal, entry, _))
+    some(:receive(from, message)) => message.answers() is some(proposal)
       and after.carries_on(
         before,
         proposal,
-        Heard.reply(calendar, replica, view, entry),
+        heard_in(from, message),
         objection_in(from, message),
         [],
         out,
@@ -321,8 +320,7 @@ proof fn client_turn_is_explained(
     }
   } by {
     match input {
-      some(:receive(from, message)) => if (from, message)
-          is (:replica(calendar, replica), :reply(view, proposal, entry, _)) {
+      some(:receive(from, message)) => if message.answers() is some(proposal) {
         prove past.allows_message(from, node, message)
         carrying_on_is_explained(
           replicas,
@@ -333,7 +331,7 @@ proof fn client_turn_is_explained(
           next,
           index,
           proposal,
-          Heard.reply(calendar, replica, view, entry),
+          heard_in(from, message),
           objection_in(from, message),
           out,
           past,
@@ -377,7 +375,7 @@ proof fn same_past_explains(
     every action in out { past.allows(:client(index), action) }
   claim is_explained(replicas, calendars, clients.with_item_at(index, after), next)
 
-  commits_stay_heard(diary, next, :client(index), out, past, past)
+  promises_stay_heard(diary, next, :client(index), out, past, past)
   prove clients_fit(clients.with_item_at(index, after), past, next.owners)
 }
 
@@ -439,7 +437,7 @@ proof fn carrying_on_is_explained(
       }
 
       deeds_still_fit(diary, next, :client(index), out, past, now)
-      commits_stay_heard(diary, next, :client(index), out, past, now)
+      promises_stay_heard(diary, next, :client(index), out, past, now)
       prove picks_have_owners(next.owners, now)
       prove outcomes_were_told(next, now)
     }
@@ -503,9 +501,8 @@ proof fn client_turn_is_grounded(
   claim every action in out { is_grounded(diary, after.replicas, action) }
 
   match input {
-    some(:receive(from, message)) => if (from, message)
-        is (:replica(calendar, replica), :reply(view, proposal, entry, _)) {
-      heard = Heard.reply(calendar, replica, view, entry)
+    some(:receive(from, message)) => if message.answers() is some(proposal) {
+      heard = heard_in(from, message)
       carrying_on_is_grounded(
         before,
         after,

@@ -71,7 +71,7 @@ pub spec fn Deed.tells(self, proposal: Proposal, outcome: Outcome) -> Bool {
 }
 
 pub spec fn Deed.answers(self, proposal: Proposal) -> Bool {
-  @action is :send(_, :reply(_, asked, _, _)) and asked == proposal
+  @action is :send(_, :reply(_, asked, _, _) | :evidence(_, asked, _)) and asked == proposal
 }
 
 // Whether one proposal had committed before any replica first replied about another.

@@ -109,6 +109,14 @@ proof fn merge_hears(
     >= history.count(passes) + majority(history.replicas) - history.replicas
 
   count_offers(offers, history.replicas, replica => not passes(replica))
+  prove offers.count(offer => not passes(offer.replica))
+    <= offers.count(offer => 0 <= offer.replica < history.replicas and not passes(offer.replica))
+  prove offers.count(offer => passes(offer.replica))
+      + offers.count(offer => not passes(offer.replica))
+    == offers.size
+  prove history.count(passes)
+      + range_list(0, history.replicas).count(replica => not passes(replica))
+    == history.replicas
 }
 
 // The latest view that any of the records is from.

@@ -187,6 +187,9 @@ pub proof fn action_stays_allowed(past: Past, now: Past, node: Address, action: 
       reply_lasts(past.of(calendar), now.of(calendar), replica, view, proposal, entry)
       safe_outcomes_last(past.of(calendar), now.of(calendar))
     }
+    :send(_, :evidence(_, _, _)) => if node is :replica(calendar, _) {
+      safe_outcomes_last(past.of(calendar), now.of(calendar))
+    }
     :send(:replica(calendar, _), _) => safe_outcomes_last(past.of(calendar), now.of(calendar))
     :report(:answered(proposal, calendar, view, answer, _)) =>
       final_lasts(past.of(calendar), now.of(calendar), view, proposal, answer)

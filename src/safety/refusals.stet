@@ -1,11 +1,11 @@
 // Why a refusal is fair. A client refuses only on objections that replicas really sent, and any
-// majority of those tells of each commit that came before them all.
+// majority of those tells of each final yes that came before them all, unless it has aborted.
 import ../booking { Plan, Proposal }
 import ./diary { Diary }
 import ./history { History, Number, final_has_majority, final_lasts }
 import ../message { Action, Address, Outbox, Reason }
 import ../objection { Objection, majority_lacks, shows }
-import ./past { Past }
+import ./past { Past, has_one_outcome }
 import ../quorum { GroupSize, majority }
 
 pub spec data Grounds { heard: List<Objection> }
@@ -54,47 +54,57 @@ pub spec fn vouches(history: History, replica: Number, proposal: Proposal) -> Bo
   }
 }
 
-// Whether any evidence in the action has every commit that matters and that its sender vouches for.
-// This is true of a new reply, but needn't stay true.
+// Whether any evidence in the action has every proposal that matters and that its sender vouches
+// for, unless that has aborted. This is true of new evidence, but needn't stay true.
 pub spec fn is_frank(past: Past, node: Address, action: Action) -> Bool {
-  (node, action) is not (:replica(calendar, replica), :send(_, :reply(_, asked, _, some(evidence))))
-    or every commit: Proposal {
-      if past.has_outcome(commit, :commit)
-          and asked.plan.depends_on(commit.plan, calendar)
-          and vouches(past.of(calendar), replica, commit) {
-        evidence.value.has(commit)
+  (node, action)
+      is not (
+        :replica(calendar, replica),
+        :send(_, :reply(_, asked, _, some(evidence)) | :evidence(_, asked, evidence)),
+      )
+    or every promised: Proposal {
+      if not has_let_go(past, calendar, promised)
+          and asked.plan.depends_on(promised.plan, calendar)
+          and vouches(past.of(calendar), replica, promised) {
+        evidence.value.has(promised)
       }
     }
 }
 
-// A majority has never left an earlier commit out of its evidence, and never will.
-pub spec fn commits_are_heard(diary: Diary, past: Past) -> Bool {
+// Whether any of the calendar's replicas has heard that the proposal aborted.
+pub spec fn has_let_go(past: Past, calendar: Number, proposal: Proposal) -> Bool {
+  past.of(calendar).outcomes.get(proposal) == :abort
+}
+
+// A majority has never left an earlier yes out of its evidence, and won't unless it aborts.
+pub spec fn promises_are_heard(diary: Diary, past: Past) -> Bool {
   opaque
   every calendar: Number {
-    every commit: Proposal {
+    every promised: Proposal {
       every asked: Proposal {
-        if bears_on(diary, calendar, commit, asked) {
-          is_heard(diary, past, calendar, commit, asked)
+        if bears_on(diary, calendar, promised, asked) and not has_let_go(past, calendar, promised) {
+          is_heard(diary, past, calendar, promised, asked)
         }
       }
     }
   }
 }
 
-spec fn bears_on(diary: Diary, calendar: Number, commit: Proposal, asked: Proposal) -> Bool {
-  diary.committed_before(commit, asked)
-    and commit.plan.calendars.has(calendar)
-    and asked.plan.depends_on(commit.plan, calendar)
+// Whether the proposal matters to the one that's asked, and had the calendar's final yes before it.
+spec fn bears_on(diary: Diary, calendar: Number, promised: Proposal, asked: Proposal) -> Bool {
+  (diary.committed_before(promised, asked) or diary.promised_before(calendar, promised, asked))
+    and promised.plan.calendars.has(calendar)
+    and asked.plan.depends_on(promised.plan, calendar)
 }
 
 spec fn is_heard(
   diary: Diary,
   past: Past,
   calendar: Number,
-  commit: Proposal,
+  promised: Proposal,
   asked: Proposal,
 ) -> Bool {
-  past.of(calendar).count(replica => is_witness(diary, past, calendar, replica, commit, asked))
+  past.of(calendar).count(replica => is_witness(diary, past, calendar, replica, promised, asked))
     >= majority(past.replicas)
 }
 
@@ -103,31 +113,32 @@ spec fn is_witness(
   past: Past,
   calendar: Number,
   replica: Number,
-  commit: Proposal,
+  promised: Proposal,
   asked: Proposal,
 ) -> Bool {
-  vouches(past.of(calendar), replica, commit)
-    and not has_left_out(diary, calendar, replica, commit, asked)
+  vouches(past.of(calendar), replica, promised)
+    and not has_left_out(diary, calendar, replica, promised, asked)
 }
 
 spec fn has_left_out(
   diary: Diary,
   calendar: Number,
   replica: Number,
-  commit: Proposal,
+  promised: Proposal,
   asked: Proposal,
 ) -> Bool {
   any deed in diary.deeds {
     deed.node == :replica(calendar, replica)
-      and deed.action is :send(_, :reply(_, about, _, some(evidence)))
+      and deed.action
+        is :send(_, :reply(_, about, _, some(evidence)) | :evidence(_, about, evidence))
       and about == asked
-      and not evidence.value.has(commit)
+      and not evidence.value.has(promised)
   }
 }
 
-pub proof fn nothing_is_unheard_at_first(past: Past) { claim commits_are_heard(Diary.new(), past) }
+pub proof fn nothing_is_unheard_at_first(past: Past) { claim promises_are_heard(Diary.new(), past) }
 
-pub proof fn commits_stay_heard(
+pub proof fn promises_stay_heard(
   diary: Diary,
   next: Diary,
   node: Address,
@@ -135,45 +146,48 @@ pub proof fn commits_stay_heard(
   past: Past,
   now: Past,
 ) {
-  require past.is_lawful(), now.is_lawful(), now.extends(past), commits_are_heard(diary, past)
+  require past.is_lawful(), now.is_lawful(), now.extends(past), promises_are_heard(diary, past)
   require identical(next.deeds, diary.with_deeds(node, out).deeds)
   require every deed in next.deeds { now.allows(deed.node, deed.action) }
   require every action in out { is_frank(now, node, action) }
-  claim commits_are_heard(next, now)
+  claim promises_are_heard(next, now)
 
   prove every calendar: Number {
-    every commit: Proposal {
+    every promised: Proposal {
       every asked: Proposal {
-        if bears_on(next, calendar, commit, asked) { is_heard(next, now, calendar, commit, asked) }
+        if bears_on(next, calendar, promised, asked) and not has_let_go(now, calendar, promised) {
+          is_heard(next, now, calendar, promised, asked)
+        }
       }
     }
   } by {
     history = now.of(calendar)
-    prove now.has_outcome(commit, :commit)
+    prove now.has_final(calendar, promised, :yes)
+    prove not has_let_go(past, calendar, promised)
 
-    // The new replies are frank, so no replica that vouches for the commit has just left it out.
+    // The new evidence is frank, so no replica that vouches for the proposal has just left it out.
     prove every replica: Number {
-      if vouches(history, replica, commit)
-          and has_left_out(next, calendar, replica, commit, asked) {
-        has_left_out(diary, calendar, replica, commit, asked)
+      if vouches(history, replica, promised)
+          and has_left_out(next, calendar, replica, promised, asked) {
+        has_left_out(diary, calendar, replica, promised, asked)
       }
     }
 
-    if diary.committed_before(commit, asked) {
-      vouching_lasts(past.of(calendar), history, commit)
+    if bears_on(diary, calendar, promised, asked) {
+      vouching_lasts(past.of(calendar), history, promised)
       count_grows(
         past.replicas,
-        replica => is_witness(diary, past, calendar, replica, commit, asked),
-        replica => is_witness(next, now, calendar, replica, commit, asked),
+        replica => is_witness(diary, past, calendar, replica, promised, asked),
+        replica => is_witness(next, now, calendar, replica, promised, asked),
       )
     } else {
-      // The commit is new, so nobody had replied about the proposal.
+      // The yes is new, so nobody had replied about the one that's asked.
       prove every deed in diary.deeds { not deed.answers(asked) }
-      majority_vouches(now, calendar, commit)
+      majority_vouches(now, calendar, promised)
       count_grows(
         past.replicas,
-        replica => vouches(history, replica, commit),
-        replica => is_witness(next, now, calendar, replica, commit, asked),
+        replica => vouches(history, replica, promised),
+        replica => is_witness(next, now, calendar, replica, promised, asked),
       )
     }
   }
@@ -222,30 +236,34 @@ proof fn majority_vouches(past: Past, calendar: Number, proposal: Proposal) {
   }
 }
 
-// A plan that a majority's evidence lacks hadn't committed before they were asked.
+// A proposal that a majority's evidence lacks had no final yes before they were asked, or else has
+// aborted.
 pub proof fn lacked_is_not_earlier(
   diary: Diary,
   past: Past,
   calendar: Number,
-  commit: Proposal,
+  promised: Proposal,
   asked: Proposal,
   heard: [Objection],
   is_such: fn(Plan) -> Bool,
 ) {
-  require past.is_lawful(), commits_are_heard(diary, past), were_sent(diary, asked, heard)
-  require majority_lacks(past.replicas, calendar, heard, is_such), is_such(commit.plan)
-  require commit.plan.calendars.has(calendar), asked.plan.depends_on(commit.plan, calendar)
-  claim not diary.committed_before(commit, asked)
+  require past.is_lawful(), promises_are_heard(diary, past), were_sent(diary, asked, heard)
+  require every deed in diary.deeds { past.allows(deed.node, deed.action) }
+  require majority_lacks(past.replicas, calendar, heard, is_such), is_such(promised.plan)
+  require promised.plan.calendars.has(calendar), asked.plan.depends_on(promised.plan, calendar)
+  claim not diary.committed_before(promised, asked)
+  claim not diary.promised_before(calendar, promised, asked) or has_let_go(past, calendar, promised)
 
-  if diary.committed_before(commit, asked) {
-    prove is_heard(diary, past, calendar, commit, asked)
+  has_one_outcome(past, promised)
+  if bears_on(diary, calendar, promised, asked) and not has_let_go(past, calendar, promised) {
+    prove is_heard(diary, past, calendar, promised, asked)
     prove range_list(0, past.replicas)
-        .count(replica => has_left_out(diary, calendar, replica, commit, asked))
+        .count(replica => has_left_out(diary, calendar, replica, promised, asked))
       >= majority(past.replicas)
     counts_overlap(
       range_list(0, past.replicas),
-      replica => is_witness(diary, past, calendar, replica, commit, asked),
-      replica => has_left_out(diary, calendar, replica, commit, asked),
+      replica => is_witness(diary, past, calendar, replica, promised, asked),
+      replica => has_left_out(diary, calendar, replica, promised, asked),
     )
   }
 }

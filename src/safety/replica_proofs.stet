@@ -11,7 +11,7 @@ import ./history {
   safe_outcomes_last, serving_is_lawful, starting_is_lawful,
 }
 import ./past { Past, action_stays_allowed, has_one_outcome, stays_lawful }
-import ./refusals { is_frank, vouches }
+import ./refusals { has_let_go, is_frank, vouches }
 
 // Whether the past agrees with all that the replica holds.
 pub spec fn Replica.fits(self, past: Past) -> Bool {
@@ -383,9 +383,14 @@ proof fn own_action_is_allowed(
   require asker is not some(peer) or (peer is :replica(calendar, _) and calendar == after.calendar)
   claim now.allows(after.address(), action)
 
-  if action is :send(_, :reply(view, proposal, entry, _)) and after.memory is some(memory) {
-    own_entry_is_real(now.of(after.calendar), after.index, view, memory.record, proposal, entry)
-    own_commits_are_real(now.of(after.calendar), after.index, view, memory.record)
+  if action is :send(_, message)
+      and message.answers() is some(proposal)
+      and after.memory is some(memory) {
+    history = now.of(after.calendar)
+    own_commits_are_real(history, after.index, memory.view, memory.record)
+    if memory.record.entries.get(proposal) is some(entry) {
+      own_entry_is_real(history, after.index, memory.view, memory.record, proposal, entry)
+    }
   }
 }
 
@@ -478,7 +483,7 @@ pub proof fn replica_only_testifies(
 }
 
 pub spec fn Replica.has_evidence(self, action: Action) -> Bool {
-  action is not :send(_, :reply(_, asked, _, some(evidence)))
+  action is not :send(_, :reply(_, asked, _, some(evidence)) | :evidence(_, asked, evidence))
     or (@memory is some(memory) and memory.record.has_evidence(asked.plan, evidence.value))
 }
 
@@ -488,19 +493,18 @@ pub proof fn evidence_is_frank(replica: Replica, action: Action, past: Past) {
 
   history = past.of(replica.calendar)
   if replica.memory is some(memory) {
-    prove every commit: Proposal {
+    prove every promised: Proposal {
       every view: Number {
-        if past.has_outcome(commit, :commit)
-            and history.is_final(view, commit, :yes)
-            and history.entry(replica.index, view, commit)?.answer == :yes {
-          memory.record.entries.get(commit) is some(entry) and entry.is_held()
+        if not has_let_go(past, replica.calendar, promised)
+            and history.is_final(view, promised, :yes)
+            and history.entry(replica.index, view, promised)?.answer == :yes {
+          memory.record.entries.get(promised) is some(entry) and entry.is_held()
         }
       }
     } by {
-      final_is_kept(history, replica.index, view, commit, :yes, memory.view)
-      has_one_outcome(past, commit)
-      if memory.record.entries.get(commit) is some(entry) {
-        own_entry_is_real(history, replica.index, memory.view, memory.record, commit, entry)
+      final_is_kept(history, replica.index, view, promised, :yes, memory.view)
+      if memory.record.entries.get(promised) is some(entry) {
+        own_entry_is_real(history, replica.index, memory.view, memory.record, promised, entry)
       }
     }
   }
