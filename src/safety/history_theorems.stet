@@ -85,9 +85,6 @@ proof fn count_offers(offers: [Offer], below: Size, passes: fn(Number) -> Bool) 
     prove offers.count(offer => 0 <= offer.replica < below and passes(offer.replica))
       <= offers.count(offer => 0 <= offer.replica < below - 1 and passes(offer.replica))
         + offers.count(offer => offer.replica == below - 1 and passes(below - 1))
-    prove offers.count(offer => offer.replica == below - 1 and passes(below - 1))
-      <= Int(passes(below - 1))
-    prove range_list(0, below) == range_list(0, below - 1) + [below - 1]
   }
 }
 
@@ -111,12 +108,6 @@ proof fn merge_hears(
   count_offers(offers, history.replicas, replica => not passes(replica))
   prove offers.count(offer => not passes(offer.replica))
     <= offers.count(offer => 0 <= offer.replica < history.replicas and not passes(offer.replica))
-  prove offers.count(offer => passes(offer.replica))
-      + offers.count(offer => not passes(offer.replica))
-    == offers.size
-  prove history.count(passes)
-      + range_list(0, history.replicas).count(replica => not passes(replica))
-    == history.replicas
 }
 
 // The latest view that any of the records is from.

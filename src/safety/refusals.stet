@@ -162,7 +162,7 @@ pub proof fn promises_stay_heard(
     }
   } by {
     history = now.of(calendar)
-    prove now.has_final(calendar, promised, :yes)
+    prove now.has_final(calendar, promised, :yes)  // Either it committed, or a node was told.
     prove not has_let_go(past, calendar, promised)
 
     // The new evidence is frank, so no replica that vouches for the proposal has just left it out.
