@@ -19,12 +19,17 @@ pub data Booking {
   number: Int,
   span: Span,
   calendars: List<Calendar>,
-  vacates: List<Calendar> = [],  // If a move makes it, the calendars of the old booking alone.
+
+  // The calendars that a move to it leaves, if any. Every lookup of a proposal hashes this and
+  // every vote reads past it, so a plain list would slow a large run by a fifth.
+  vacates: Frozen<List<Calendar>>? = none,
 }
 
-// Whether the calendar has a say in attempts to make it.
+// The calendars that have a say in attempts to make it.
+pub fn Booking.involved(self) -> List<Calendar> { @calendars + (@vacates?.value else []) }
+
 pub spec fn Booking.involves(self, calendar: Calendar) -> Bool {
-  @calendars.has(calendar) or @vacates.has(calendar)
+  @calendars.has(calendar) or (@vacates is some(left) and left.value.has(calendar))
 }
 
 // What a client is asked to do: make a booking, cancel one, or move one, which ends it and makes
@@ -51,8 +56,9 @@ pub fn Plan.cancel(number: Int, booking: Booking) -> Plan {
 }
 
 pub fn Plan.move(number: Int, from: Booking, to: Booking) -> Plan {
-  vacates = from.calendars.filter(calendar => not to.calendars.has(calendar))
-  Plan { number, ends: from, makes: Booking { ..to, vacates }, calendars: to.calendars + vacates }
+  left = from.calendars.filter(calendar => not to.calendars.has(calendar))
+  made = Booking { ..to, vacates: if left.is_empty() { none } else { Frozen.of(left) } }
+  Plan { number, ends: from, makes: made, calendars: to.calendars + left }
 }
 
 // The booking that it makes, unless that's only in other calendars.
@@ -96,7 +102,7 @@ pub spec fn Plan.lifts(self, first: Plan, second: Plan) -> Bool {
 // Whether the two may both have a yes, given the bookings that are known to have ended.
 pub fn is_lifted(first: Plan, second: Plan, ended: Set<Booking>) -> Bool {
   not first.excludes(second)
-    and ((first.makes is some(a) and ended.has(a)) or (second.makes is some(b) and ended.has(b)))
+    and ((second.makes is some(b) and ended.has(b)) or (first.makes is some(a) and ended.has(a)))
 }
 
 // Whether the other's fate can matter to the calendar's answer to this plan. It does if it makes

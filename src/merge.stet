@@ -170,13 +170,14 @@ fn merged_entry(
   claim keeps_witnessed(replicas, calendar, offers, proposal, result)
   claim is_grounded(replicas, offers, proposal, result)
 
+  // Looking a proposal up is most of a merge's work, so each record is asked just once.
+  known = offers.filter_map(offer => offer.record.entries.get(proposal))
   Entry {
-    answer: settled_answer(offers, proposal)
-      else answer_from_votes(replicas, calendar, offers, proposal),
+    answer: settled_answer(known) else answer_from_votes(replicas, calendar, offers, proposal),
     is_settled: true,
-    ending: if is_known(offers, proposal, :abort) {
+    ending: if known.any(entry => entry.ending.outcome() == :abort) {
       :applied(:abort)
-    } else if is_known(offers, proposal, :commit) {
+    } else if known.any(entry => entry.ending.outcome() == :commit) {
       :applied(:commit)
     } else {
       :open
@@ -184,10 +185,8 @@ fn merged_entry(
   }
 }
 
-fn settled_answer(offers: [Offer], proposal: Proposal) -> Answer? {
-  Answer.all.first_where(answer => {
-    offers.any(offer => offer.has_settled(proposal) and offer.gave(proposal, answer))
-  })
+fn settled_answer(known: [Entry]) -> Answer? {
+  Answer.all.first_where(answer => known.any(entry => entry.is_settled and entry.answer == answer))
 }
 
 // Votes that can't have been final become try later, which promises nothing.

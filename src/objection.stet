@@ -59,10 +59,9 @@ fn has_ended(proposal: Proposal, booking: Booking, heard: [Objection]) -> Bool {
 fn never_began(replicas: GroupSize, booking: Booking, heard: [Objection]) -> Bool {
   claim result == shows_no_start(replicas, booking, heard)
 
-  may_never_have_begun(replicas, booking, heard)
-    and (booking.calendars + booking.vacates).all(calendar => {
-      is_unheard_of(replicas, calendar, heard, plan => plan.makes == booking)
-    })
+  may_never_have_begun(replicas, booking, heard) and booking.involved().all(calendar => {
+    is_unheard_of(replicas, calendar, heard, plan => plan.makes == booking)
+  })
 }
 
 // Whether one of the booking's calendars hasn't heard of it, so that it's worth hearing the rest.
@@ -79,7 +78,7 @@ pub fn ask_the_rest(replicas: GroupSize, change: Proposal, heard: [Objection], e
 
   booking = change.plan.ends else panic("only a change needs a booking to stand")
   answered = Set.of(heard.map(objection => (objection.calendar, objection.replica)))
-  for calendar in booking.calendars + booking.vacates {
+  for calendar in booking.involved() {
     for replica in 0..replicas {
       if not answered.has((calendar, replica)) {
         out.push(:send(:replica(calendar, replica), :ask_evidence(change)))

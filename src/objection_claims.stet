@@ -21,7 +21,7 @@ pub spec fn shows_no_start(replicas: GroupSize, booking: Booking, heard: [Object
   (any calendar in booking.calendars {
     majority_lacks(replicas, calendar, heard, plan => plan.makes == booking)
   })
-    and every calendar in booking.calendars + booking.vacates {
+    and every calendar in booking.calendars + (booking.vacates?.value else []) {
       majority_lacks(replicas, calendar, heard, plan => plan.makes == booking)
     }
 }
