@@ -230,6 +230,14 @@ test "a path and a trace tell of changes, and why each was refused" with scenari
     ("trace", "cancels", "app takes cancel twins"),
     ("trace", "cancels", "app -> ben/1, view 0, cancel twins#1: propose"),
     ("trace", "moves", "app takes brunch, in place of twins"),
+    ("trace", "cancel_waits_for_move", "app -> ana/1, cancel zoo#1: ask what bears on it"),
+    (
+      "trace",
+      "cancel_waits_for_move",
+      "ana/1 -> app, view 0, cancel zoo#1: 1 proposal bears on it",
+    ),
+    ("trace", "abort_heard", "app -> ana/1, park#1: ask for its outcome"),
+    ("trace", "abort_heard", "ana/1 -> app, park#1: its outcome is abort"),
   )
 
   with_tool(() => {
@@ -450,5 +458,12 @@ test "once its time is up, a client learns the outcome from a replica in reach" 
   with_tool(() => {
     expect run_command("summary -", input: sample("{name}.txt"))
       == CommandResult { stdout: sample("{name}.summary") }
+  })
+}
+
+test "a rival is refused after waiting out a long outage" with scenarios {
+  with_tool(() => {
+    expect run_command("summary -", input: sample("long_outage.txt"))
+      == CommandResult { stdout: sample("long_outage.summary") }
   })
 }
