@@ -39,9 +39,15 @@ A *request* is a booking or a change. If it has a limit, its *time is up* from i
 ## Other rules
 - A crashed replica loses its record, and only its view number survives. A calendar that loses half
   of its records or more stops, and doesn't guess, since that could reverse a final answer. A booking
-  that's shared with it may then hold the other nannies' time for good.
+  that's shared with it may then hold the other nannies' time for good. One that they already share
+  can't be canceled or moved, and such a change can stay `undecided` even if it has a limit.
 - Replicas finish the attempt of a client that crashed, so the booking may commit though its client
-  never hears so. Nobody starts another attempt.
+  never hears so. Nobody starts another attempt. A heading only says that the client never heard if
+  it crashed. If it's just cut off for good, the heading is a plain `committed`.
+- If no replica heard of a crashed client's attempt, it's `abandoned` only in a run that goes quiet.
+  So a fault in an unrelated calendar can leave it `undecided`.
+- The first final answer that isn't yes aborts an attempt. So while one of its nannies is held, a
+  booking may keep trying though another's time is plainly taken.
 - Records aren't trimmed. README.md says what size of run is practical.
 - A client needn't learn why a replica aborted its attempt. If it hears of the abort before it has a
   final no of its own, it tries again, so a path can show a final no and then another attempt.
@@ -51,7 +57,8 @@ A *request* is a booking or a change. If it has a limit, its *time is up* from i
   be out of date, with a random wait that doubles up to about 4,000 round trips, and grows again in a
   long outage. So rivals aren't served in the order that they came.
 - An attempt that's under way when time is up runs to its end, since replicas may commit it without
-  the client. If it aborts, the request is given up, even if there was a reason to refuse it.
+  the client. That's so even if no replica has heard of it yet, so it can commit long after its
+  limit. If it aborts, the request is given up, even if there was a reason to refuse it.
 - A request's time is up after any incident at the same millisecond, and before any reply or retry
   of its own. So a client that crashes just then hasn't given up.
 - A node that's getting no answer asks less and less often, with no limit. So recovery takes longer
@@ -61,12 +68,13 @@ A *request* is a booking or a change. If it has a limit, its *time is up* from i
 - So an outage of more than ten minutes may delay an answer by a further twentieth of its length,
   which the default `stop` leaves time for. That's room for six waits in a row. Where messages are
   lost at random there's room for more, but no number is certain to be enough.
-- A change that comes before any final yes to its booking, or between two attempts at it, may be
-  refused even if the booking commits later.
+- A change that comes before any final yes to its booking, as when it overtakes it, or between two
+  attempts at it, may be refused even if the booking commits later.
 - To refuse a change to a booking that never began, its client has to hear from a majority in each
   calendar that the booking would have involved. Until it can, it keeps trying, or gives up at its
   limit. So a calendar that has stopped can leave such a change `undecided`.
-- Time that a change would free is neither given out nor refused while that change is undecided.
+- Time that a change would free isn't given out while that change is undecided. A calendar that
+  hasn't heard of the change may refuse that time, since the booking still stands.
 - A calendar lists a booking until one of its records has applied a change to it. So a run that's
   stopped early can list both a move, as only held, and the booking that it replaces.
 - If both reasons to refuse a move are known, its path says that its booking doesn't stand.
@@ -80,6 +88,7 @@ A *request* is a booking or a change. If it has a limit, its *time is up* from i
   request's end cancels its limit and its wait to try again. Any other timer counts even if it will
   find nothing to do, as one does for 14 round trips after a booking with three replicas. A `stop`
   before then says that there's work left.
+- The default `stop` can come before a request's limit or its last retry, which leaves it `undecided`.
 - A round trip, the unit of every timeout, is twice the longest `delay` and a millisecond.
 - Incidents at the same time happen in the order written, before any message due then. One that
   can't happen, such as restarting a node that's up, is reported as skipped.
