@@ -54,8 +54,8 @@ A *request* is a booking or a change. If it has a limit, its *time is up* from i
 - A booking has one span of time for all of its calendars. It may begin as another ends. Times have
   no zone.
 - Until a request's time is up, its client tries again whenever it's told try later, or a no that may
-  be out of date, with a random wait that doubles up to about 4,000 round trips, and grows again in a
-  long outage. So rivals aren't served in the order that they came.
+  be out of date, with a random wait that doubles up to about 4,000 round trips, and grows again in
+  a long outage. So rivals aren't served in the order that they came.
 - An attempt that's under way when time is up runs to its end, since replicas may commit it without
   the client. That's so even if no replica has heard of it yet, so it can commit long after its
   limit. If it aborts, the request is given up, even if there was a reason to refuse it.
@@ -65,9 +65,9 @@ A *request* is a booking or a change. If it has a limit, its *time is up* from i
   after a longer outage. Once a request has been stuck for 15 minutes, its tries and attempts are up
   to a 120th of that time apart: 12 minutes after a day, and three days after a year. They're closer
   on a network that loses messages.
-- So an outage of more than ten minutes may delay an answer by a further twentieth of its length,
-  which the default `stop` leaves time for. That's room for six waits in a row. Where messages are
-  lost at random there's room for more, but no number is certain to be enough.
+- So an outage of more than ten minutes may delay an answer by up to a further twentieth of its
+  length, which the default `stop` leaves time for. That's room for six waits in a row. Where
+  messages are lost at random there's room for more, but no number is certain to be enough.
 - A change that comes before any final yes to its booking, as when it overtakes it, or between two
   attempts at it, may be refused even if the booking commits later.
 - To refuse a change to a booking that never began, its client has to hear from a majority in each
@@ -88,7 +88,8 @@ A *request* is a booking or a change. If it has a limit, its *time is up* from i
   request's end cancels its limit and its wait to try again. Any other timer counts even if it will
   find nothing to do, as one does for 14 round trips after a booking with three replicas. A `stop`
   before then says that there's work left.
-- The default `stop` can come before a request's limit or its last retry, which leaves it `undecided`.
+- The default `stop` can come before a request's limit or its last retry, which leaves it
+  `undecided`.
 - A round trip, the unit of every timeout, is twice the longest `delay` and a millisecond.
 - Incidents at the same time happen in the order written, before any message due then. One that
   can't happen, such as restarting a node that's up, is reported as skipped.

@@ -33,7 +33,7 @@ and 2 for bad input.
 A *change* cancels a booking, or moves it: it ends the booking and makes a new one, in one
 transaction over the calendars of both. A booking *stands* from its commit until a change to it
 commits. Changes have the same six outcomes and paths of their own, and count in the totals, as
-they do in those of `search`.
+they do in those of `search`. A change waits for an attempt at its booking that has had a final yes.
 
     park (ana; 2027-01-11T09:00 to 2027-01-11T12:00): committed, then moved to zoo
     zoo (cleo; 2027-01-11T10:00 to 2027-01-11T13:00; in place of park): committed, then canceled
@@ -111,6 +111,13 @@ three replicas each:
 | 5,000 generated, and 5,000 changes | 3 | 3 s | 30 MB |
 | 50,000 generated, and 50,000 changes | 100 | 27 s | 310 MB |
 | One, moved 3,000 times within the same hours | 2 | 3 s | 10 MB |
+| One a day for a year, with a calendar that has stopped | 2 | 4 s | 15 MB |
+| 20 rivals, behind one that's stuck for a year | 2 | 0.5 s | 15 MB |
+| One that keeps trying for a year, with a calendar that has stopped | 2 | 5 s | 15 MB |
+
+Nodes that are stuck wait longer as an outage goes on, so with the default delays, each tries fewer
+than 2,000 times in a year for each attempt. The last row is slower because each of its attempts is
+stuck too. A network that loses messages takes more tries.
 
 ## The protocol
 
@@ -156,6 +163,9 @@ number of calendars and clients and up to 255 replicas each:
 - A refusal's reason was true at some moment between the first reply to its attempt and the refusal.
   Either a standing booking had the time for one of its nannies, other than the one being moved, or
   the booking to be changed didn't stand.
+- If an attempt at a booking had a final yes from any of its calendars before a change was first
+  answered, the change isn't refused as not standing until that attempt has aborted, or another
+  change has ended the booking. A move counts as an attempt at its new booking.
 - The attempt after which a client gives up never commits, anywhere.
 
 These hold however messages are lost, repeated, delayed or reordered, whenever timeouts go off, and
@@ -173,8 +183,8 @@ the same booking. A move's own booking isn't in its way, and nor is one that the
 - Between merges, a replica settles an answer or applies an outcome only if asked in its own view.
 - A client, or a replica that takes over, takes an answer as final only with a fast quorum of votes
   or a majority of confirmations, all from one view. It gets an attempt's outcome from the final
-  answers or from a replica's record, and never takes it back. It has a calendar apply the outcome
-  only once a majority there has noted it.
+  answers or from a replica that has it, and never takes it back. It has a calendar apply the
+  outcome only once a majority there has noted it.
 - A timer tells a client when a request's time is up. Until then, it doesn't give the request up.
   From then until any restart, it neither tries it again nor refuses it. That it does give up is
   only tested.
@@ -202,15 +212,21 @@ the same booking. A move's own booking isn't in its way, and nor is one that the
 - That a limit's timer goes off at the very millisecond. That the client then gives up: at once if
   it's waiting to try again, or else when it learns that its attempt has aborted. That every earlier
   attempt at what it gives up has aborted too.
+- That once its time is up, a client learns an outcome from any replica in reach that has it.
+- That a change to a booking that never began is refused in the end, and that one which waits
+  commits.
+- That an outage of ten minutes is recovered from with the usual waits, that a longer one delays
+  answers by no more than a twentieth of its length, and that a year of one takes seconds.
 - That limits which are all met change nothing that's printed.
 - That the audit's lines and the exit code agree with the printed report, in random runs with any
   number of crashes.
 - That a time is taken exactly as written or refused, which is compared with exact arithmetic.
+- That only a `#` that begins a word starts a comment, and that no other word is dropped.
 - The rest of the audit, of reading and generating scenarios and of the reports, and the other
   commands' exit codes.
 
 **Checked as it runs:** the audit checks the five rules that it prints (1 to 4, 9, 10 and 18 in
-NOTES.md) on every run, without relying on the proofs. It also checks that nothing is both given up and
-committed, on its second line for a booking and its fifth for a change. A commit that's missing from
-a calendar is `BROKEN` if the calendar has a majority of its records. If it hasn't, what it lists
-wrongly is `LOST`, and the report marks the calendar, as in `ana (only 1 of 3 records left)`.
+NOTES.md) on every run, without relying on the proofs. It also checks that nothing is both given up
+and committed, on its second line for a booking and its fifth for a change. A commit that's missing
+from a calendar is `BROKEN` if the calendar has a majority of its records. If it hasn't, what it
+lists wrongly is `LOST`, and the report marks the calendar, as in `ana (only 1 of 3 records left)`.
