@@ -76,11 +76,13 @@ pub fn merge(replicas: GroupSize, calendar: Calendar, offers: [Offer]) -> Record
 
   current = in_latest_view(offers)
   var entries = Map<Proposal, Entry>()
-  for offer in current {
+  for at, offer in current {
     invariant every known, entry in entries { is_merged(replicas, calendar, current, known, entry) }
 
+    // The first record's proposals are all new, and are nearly all that there are.
+    if at == 0 { entries.reserve(offer.record.entries.size) }
     for proposal, _ in offer.record.entries {
-      if not entries.has(proposal) {
+      if at == 0 or not entries.has(proposal) {
         entries[proposal] = merged_entry(replicas, calendar, current, proposal)
       }
     }
