@@ -225,7 +225,7 @@ the same booking. A move's own booking isn't in its way, and nor is one that the
 - The rest of the audit, of reading and generating scenarios and of the reports, and the other
   commands' exit codes.
 
-**Checked as it runs:** the audit checks the five rules that it prints (1 to 4, 9, 10 and 18 in
+**Checked as it runs:** the audit checks the five rules that it prints (1 to 5 in
 NOTES.md) on every run, without relying on the proofs. It also checks that nothing is both given up
 and committed, on its second line for a booking and its fifth for a change. A commit that's missing
 from a calendar is `BROKEN` if the calendar has a majority of its records. If it hasn't, what it
