@@ -46,7 +46,7 @@ as only held. The audit names each loss, as it does for scenarios/power_cut.txt:
     LOST    A booking commits in every calendar or in none, and only once: twins from ana
 
 Such a calendar can also lose a change, and still list a booking that has ended, as in
-scenarios/lost_cancel.txt:
+test/fixtures/lost_cancel.txt:
 
     LOST    A booking is canceled or moved in every calendar or in none, and only once: twins in ana
 

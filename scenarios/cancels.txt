@@ -1,3 +1,4 @@
+# A cancel frees its booking's time. A booking that doesn't stand can't be canceled.
 calendars ana ben
 clients desk app
 at 0ms book twins by desk from 2027-01-11T09:00 to 2027-01-11T12:00 with ana ben

@@ -1,3 +1,4 @@
+# Two clients crash, and the replicas finish their bookings.
 calendars ana ben
 clients desk app
 delay 5ms 5ms

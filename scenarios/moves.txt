@@ -1,3 +1,4 @@
+# A move may overlap the booking that it replaces, and frees the time that it leaves.
 calendars ana ben cleo
 clients desk app
 at 0ms book twins by desk from 2027-01-11T09:00 to 2027-01-11T12:00 with ana ben

@@ -88,18 +88,35 @@ test "input that can't be used exits with 2" with scenarios {
   })
 }
 
-const race: [u8] = embed "../scenarios/race.txt"
-const race_report: [u8] = embed "../scenarios/race.out"
-const crashes: [u8] = embed "../scenarios/crashes.txt"
-const crashes_report: [u8] = embed "../scenarios/crashes.out"
+// scenarios/ has the samples for a newcomer. test/fixtures/ has the other scenarios, and what the
+// commands print for both: `nannies run race.txt` prints race.run, and so on.
+const sample_files = embed "../scenarios/"
+const fixture_files = embed "../test/fixtures/"
 
-test "the sample scenarios give the reports that are beside them" with scenarios {
+fn file_names() -> List<Text> { (sample_files[..] + fixture_files).map(file => "{file.0}") }
+
+fn file_text(name: Str) -> Text {
+  (_, bytes) = sample_files.first_where(file => file.0 == name)
+    else fixture_files.first_where(file => file.0 == name)
+    else panic("there's no such sample or fixture")
+  bytes.utf8_lossy()
+}
+
+test "a scenario prints what its fixture has, and exits with 1 just if that has a loss"
+    with scenarios {
+  fixture = each(file_names().filter(name => not name.ends_with(".txt")))
+  (name, some(command)) = fixture.cut('.') else panic("a fixture's name ends with its command")
+  expected = file_text(fixture)
   with_tool(() => {
-    write_file("race", race)
-    write_file("crashes", crashes)
-    expect run_command("run race") == CommandResult { stdout: race_report.utf8_lossy() }
-    expect run_command("run crashes") == CommandResult { stdout: crashes_report.utf8_lossy() }
+    write_file("scenario", file_text("{name}.txt"))
+    expect run_command("{command} scenario")
+      == CommandResult { exit_code: u8(expected.contains("\n  LOST ")), stdout: expected }
   })
+}
+
+test "every scenario has a fixture of what it prints" {
+  name = each(file_names().filter_map(file => file.strip_suffix(".txt").map(stem => "{stem}")))
+  expect ["run", "summary", "trace"].any(command => file_names().has("{name}.{command}"))
 }
 
 test "a generated scenario can be run, and gives the same report each time" with scenarios {
@@ -128,8 +145,7 @@ test "a search says how many runs went wrong" with scenarios {
 
 test "a trace shows lost messages, merges and takeovers" with scenarios {
   with_tool(() => {
-    write_file("crashes", crashes)
-    trace = run_command("trace crashes").stdout
+    trace = run_command("trace -", input: file_text("crashes.txt")).stdout
     for line in [
       "10ms  lost: desk -> ana/1, view 0, twins#1: settle on yes",
       "25ms  ana/3 -> ana/2, join view 1",
@@ -150,22 +166,8 @@ test "a run or a trace that breaks a rule says so, and exits with 1" {
   })
 }
 
-const sample_files = embed "../scenarios/"
-
-fn sample(name: Str) -> Text {
-  (_, bytes) = sample_files.first_where(file => file.0 == name) else panic("no such sample")
-  bytes.utf8_lossy()
-}
-
-test "a run that lost a committed booking names each loss, and exits with 1" with scenarios {
-  name = each("power_cut", "one_record_behind", "three_losses")
-  with_tool(() => {
-    expect run_command("run -", input: sample("{name}.txt"))
-      == CommandResult { exit_code: 1, stdout: sample("{name}.out") }
-  })
-}
-
-test "so does a trace" with scenarios {
+test "a trace of a run that lost a committed booking names the loss, and exits with 1"
+    with scenarios {
   audit = """
     Audit
       ok      No nanny has two committed bookings that overlap
@@ -181,22 +183,6 @@ test "so does a trace" with scenarios {
       exit_code: 1,
       stdout: "{one_booking_trace()}   1000ms  ana/1 crashes\n\n{audit}",
     }
-  })
-}
-
-test "a calendar that's short of records but lists its bookings has lost nothing" with scenarios {
-  with_tool(() => {
-    expect run_command("run -", input: sample("one_record_left.txt"))
-      == CommandResult { stdout: sample("one_record_left.out") }
-  })
-}
-
-test "the samples with changes give the summaries that are beside them" with scenarios {
-  name =
-    each("cancels", "moves", "failed_changes", "missed_cancels", "move_and_merge", "lost_cancel")
-  with_tool(() => {
-    expect run_command("summary -", input: sample("{name}.txt"))
-      == CommandResult { exit_code: u8(name == "lost_cancel"), stdout: sample("{name}.summary") }
   })
 }
 
@@ -241,27 +227,13 @@ test "a path and a trace tell of changes, and why each was refused" with scenari
   )
 
   with_tool(() => {
-    expect run_command("{command} -", input: sample("{name}.txt")).stdout.contains("ms  {line}\n")
-  })
-}
-
-test "the samples with limits give the summaries that are beside them" with scenarios {
-  name = each(
-    "limits_met",
-    "giving_up",
-    "changes_given_up",
-    "nothing_left_held",
-    "giving_up_at_once",
-    "limits_and_crashes",
-  )
-  with_tool(() => {
-    expect run_command("summary -", input: sample("{name}.txt"))
-      == CommandResult { stdout: sample("{name}.summary") }
+    expect run_command("{command} -", input: file_text("{name}.txt")).stdout
+      .contains("ms  {line}\n")
   })
 }
 
 test "a path and a trace say when a client gives up" with scenarios {
-  input = sample("giving_up_at_once.txt")
+  input = file_text("giving_up_at_once.txt")
   with_tool(() => {
     expect run_command("run -", input: input).stdout.contains("\n  13000ms  app gives up\n\n")
     expect run_command("trace -", input: input).stdout.lines().any(line => {
@@ -442,28 +414,5 @@ test "a carriage return ends a line, and its comment" with scenarios {
 
   with_tool(() => {
     expect run_command("summary -", input: input) == CommandResult { stdout: expected }
-  })
-}
-
-test "a change waits for an attempt at its booking that has a final yes" with scenarios {
-  name = each("cancel_waits", "changes_wait", "cancel_waits_for_move")
-  with_tool(() => {
-    expect run_command("summary -", input: sample("{name}.txt"))
-      == CommandResult { stdout: sample("{name}.summary") }
-  })
-}
-
-test "once its time is up, a client learns the outcome from a replica in reach" with scenarios {
-  name = each("abort_heard", "commit_heard")
-  with_tool(() => {
-    expect run_command("summary -", input: sample("{name}.txt"))
-      == CommandResult { stdout: sample("{name}.summary") }
-  })
-}
-
-test "a rival is refused after waiting out a long outage" with scenarios {
-  with_tool(() => {
-    expect run_command("summary -", input: sample("long_outage.txt"))
-      == CommandResult { stdout: sample("long_outage.summary") }
   })
 }
