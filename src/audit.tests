@@ -196,24 +196,26 @@ test "a booking that has ended can't be lost, but its end can" {
     == [Loss { booking: booked(0, 9, 12, [0, 1]), calendar: 0, has_ended: true }]
 }
 
-// What the audit makes of a cancel that's refused, given the events before it was taken and after.
-fn is_fair_to_refuse(before: List<Event>, after: List<Event>) -> Bool {
-  retry = Proposal { ..canceled(), attempt: 2 }
+// What the audit makes of a change that's refused, given the events before it was taken and after.
+fn is_fair_to_refuse(change: Proposal, before: List<Event>, after: List<Event>) -> Bool {
+  retry = Proposal { ..change, attempt: 2 }
   refusal: List<Event> = [:proposed(retry), :refused(retry, :not_standing)]
-  audit_of(before + [:proposed(canceled())] + after + refusal).broken() == []
+  audit_of(before + [:proposed(change)] + after + refusal).broken() == []
 }
 
 test "a change isn't refused while an attempt that had an earlier final yes can still commit" {
+  change = each(canceled(), move_of(morning(), booked(1, 10, 13, [1])))
   yes = said(:yes, morning(), 0)
   aborted: Event = :decided(morning(), :abort)
-  expect not is_fair_to_refuse([yes], [])
-  expect not is_fair_to_refuse([yes], commits(morning()))
+  expect not is_fair_to_refuse(change, [yes], [])
+  expect not is_fair_to_refuse(change, [yes], commits(morning()))
   expect not is_fair_to_refuse(
+    change,
     [aborted, said(:yes, Proposal { ..morning(), attempt: 2 }, 0), yes],
     [],
   )
 
-  expect is_fair_to_refuse([], [yes])
-  expect is_fair_to_refuse([yes], [aborted])
-  expect is_fair_to_refuse([yes], commits(morning()) + commits(cancel_of(2, morning())))
+  expect is_fair_to_refuse(change, [], [yes])
+  expect is_fair_to_refuse(change, [yes], [aborted])
+  expect is_fair_to_refuse(change, [yes], commits(morning()) + commits(cancel_of(2, morning())))
 }

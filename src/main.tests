@@ -132,6 +132,48 @@ test "a generated scenario can be run, and gives the same report each time" with
   })
 }
 
+test "a seed always generates the same scenario" with scenarios {
+  expected = """
+    seed 3
+    replicas 3
+    delay 1ms 12ms
+    lost 4%
+    repeated 0%
+    late 2%
+    calendars ana ben
+    clients desk app phone
+
+    at 21ms book care1 by phone from 2027-01-11T18:00 to 2027-01-11T19:00 with ana ben
+    at 31ms move care1 as moved3 by phone from 2027-01-11T14:00 to 2027-01-11T15:00 with ana ben
+    at 57ms book care2 by phone from 2027-01-11T08:00 to 2027-01-11T12:00 with ben ana
+    at 75ms book care3 by phone from 2027-01-11T18:00 to 2027-01-11T21:00 with ana ben
+    at 86ms cut desk ben/3
+    at 161ms cancel care2 by desk
+    at 297ms cancel care2 by app
+    at 348ms heal desk ben/3
+
+    """
+
+  with_tool(() => {
+    expect run_command("generate --seed 3 --bookings 3 --changes 3 --calendars 2")
+      == CommandResult { stdout: expected }
+  })
+}
+
+test "a search counts what its runs went through" with scenarios {
+  expected = """
+    bookings: 210 committed, 97 refused
+    answers:  312 by fast quorum, 207 by second round
+    recovery: 53 crashes, 42 merges, 101 takeovers
+    0 of 20 runs went wrong
+
+    """
+
+  with_tool(() => {
+    expect run_command("search 20 --seed 3 --changes 6") == CommandResult { stdout: expected }
+  })
+}
+
 test "a search says how many runs went wrong" with scenarios {
   with_tool(() => {
     result = run_command("search 2 --bookings 4")
@@ -258,6 +300,19 @@ test "a limit that's zero or isn't a time is refused, and quoted" with scenarios
         exit_code: 2,
         stderr: "nannies: -:6: expected {wanted}, but found `{word}`\n",
       }
+    }
+  })
+}
+
+test "a limit that comes before its client is refused, with the file and the line" with scenarios {
+  care = "by desk from 2027-01-11T09:00 to 2027-01-11T12:00 with ana"
+  move = "move twins as zoo within 1s {care}"
+  form = "move NAME as NEW_NAME by CLIENT from START to END with CALENDAR..."
+  with_tool(() => {
+    write_file("monday.txt", "calendars ana\nclients desk\nat 0s book twins {care}\nat 1s {move}\n")
+    expect run_command("summary monday.txt") == CommandResult {
+      exit_code: 2,
+      stderr: "nannies: monday.txt:4: expected {form}, but found `{move}`\n",
     }
   })
 }

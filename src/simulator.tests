@@ -350,10 +350,11 @@ test "once every node is down and no message is on its way, a run is quiet" (see
 
 test "the rest of a wait isn't work left, once its plan is given up" {
   var simulator = simulator_with("")
-  waiting = proposal(0, 9, 12)
-  simulator.perform(:client(0), [:wake(4000, :retry(waiting))], _ => {})
+  aborted = Proposal { ..proposal(0, 9, 12), attempt: each(1, 2, 12) }
+  next = Proposal { ..aborted, attempt: aborted.attempt + 1 }
+  simulator.perform(:client(0), [:wake(4000, :retry(next))], _ => {})
   expect simulator.next_due(1000) is none and not simulator.queue.is_empty()
-  simulator.perform(:client(0), [:report(:gave_up(waiting))], _ => {})
+  simulator.perform(:client(0), [:report(:gave_up(aborted))], _ => {})
   expect simulator.next_due(1000) is none and simulator.queue.is_empty()
 }
 
