@@ -1,8 +1,8 @@
 // Each test makes up a run that breaks a rule, to show that the audit would notice.
 import ./message { Step }
-import ./samples { booked, cancel_of, move_of, proposal }
-
-fn morning() -> Proposal { proposal(0, 9, 12, [0, 1]) }
+import ./samples {
+  booked, cancel_of, morning, move_of, other_lunch, proposal, shared_cancel, shared_morning,
+}
 
 fn said(answer: Answer, to: Proposal, calendar: Calendar) -> Event {
   :answered(to, calendar, 0, answer, :already_settled)
@@ -23,22 +23,23 @@ fn audit_of(events: [Event]) -> Audit {
 fn Audit.broken(self) -> List<Rule> { @violations.map(violation => violation.rule) }
 
 test "overlapping commits are noticed, in a calendar that they share" {
-  expect audit_of(commits(morning()) + commits(proposal(1, 11, 14, [1]))).broken() == [:no_overlap]
-  expect audit_of(commits(morning()) + commits(proposal(1, 12, 14, [1]))).broken() == []
+  expect audit_of(commits(shared_morning()) + commits(other_lunch())).broken() == [:no_overlap]
+  expect audit_of(commits(shared_morning()) + commits(proposal(1, 12, 14, [1]))).broken() == []
   expect audit_of(commits(proposal(0, 9, 12, [0])) + commits(proposal(1, 9, 12, [1]))).broken()
     == []
 }
 
 test "a commit that lacks a yes, is also aborted or is made twice is noticed" {
-  expect audit_of([said(:yes, morning(), 0), :decided(morning(), :commit)]).broken()
+  expect audit_of([said(:yes, shared_morning(), 0), :decided(shared_morning(), :commit)]).broken()
     == [:all_or_none]
-  expect audit_of(commits(morning()) + [:decided(morning(), :abort)]).broken() == [:all_or_none]
-  again = Proposal { ..morning(), attempt: 2 }
-  expect audit_of(commits(morning()) + commits(again)).broken().has(:all_or_none)
+  expect audit_of(commits(shared_morning()) + [:decided(shared_morning(), :abort)]).broken()
+    == [:all_or_none]
+  again = Proposal { ..shared_morning(), attempt: 2 }
+  expect audit_of(commits(shared_morning()) + commits(again)).broken().has(:all_or_none)
 }
 
 test "a commit that a calendar doesn't have is noticed" {
-  var audit = audit_of(commits(morning()))
+  var audit = audit_of(commits(shared_morning()))
   audit.inspect(Cluster(3, 2, 1, 0), false)
   expect audit.broken() == [:all_or_none]
   expect audit.losses(Cluster(3, 2, 1, 0)) == []
@@ -46,7 +47,7 @@ test "a commit that a calendar doesn't have is noticed" {
 
 test "a hold that's left when all is quiet is noticed" {
   var audit = Audit(2), cluster = Cluster(3, 2, 1, 0)
-  _ = cluster.step(:replica(0, 0), :receive(:client(0), :request(0, morning(), :propose)))
+  _ = cluster.step(:replica(0, 0), :receive(:client(0), :request(0, shared_morning(), :propose)))
   audit.inspect(cluster, false)
   expect audit.broken() == []
   audit.inspect(cluster, true)
@@ -54,40 +55,41 @@ test "a hold that's left when all is quiet is noticed" {
 }
 
 test "a final answer that changes, or that a merge loses, is noticed" {
-  yes = said(:yes, morning(), 0)
+  yes = said(:yes, shared_morning(), 0)
   empty_merge: Event = :merged(1, [0, 1], Frozen.of(Record(0)))
-  expect audit_of([yes, said(:later, morning(), 0)]).broken() == [:final_stays]
+  expect audit_of([yes, said(:later, shared_morning(), 0)]).broken() == [:final_stays]
   expect audit_of([yes, empty_merge]).broken() == [:final_stays]
   expect audit_of([empty_merge, yes]).broken() == [:final_stays]
 }
 
 test "a refusal of free time is noticed" {
-  expect audit_of([:refused(morning(), :time_taken)]).broken() == [:fair_refusal]
+  expect audit_of([:refused(shared_morning(), :time_taken)]).broken() == [:fair_refusal]
 }
 
 test "giving up needs nothing in the way, but is noticed if the booking can still commit" {
-  given_up: List<Event> = [:decided(morning(), :abort), :gave_up(morning())]
+  given_up: List<Event> = [:decided(shared_morning(), :abort), :gave_up(shared_morning())]
   expect audit_of(given_up).broken() == []
-  expect audit_of([:gave_up(morning())]).broken() == [:all_or_none]
-  expect audit_of(given_up + commits(Proposal { ..morning(), attempt: 2 })).broken()
+  expect audit_of([:gave_up(shared_morning())]).broken() == [:all_or_none]
+  expect audit_of(given_up + commits(Proposal { ..shared_morning(), attempt: 2 })).broken()
     == [:all_or_none]
 }
 
 test "a booking that's both committed and refused is noticed" {
-  again = Proposal { ..morning(), attempt: 2 }
-  expect audit_of(commits(morning()) + [:refused(again, :time_taken)]).broken() == [:all_or_none]
+  again = Proposal { ..shared_morning(), attempt: 2 }
+  expect audit_of(commits(shared_morning()) + [:refused(again, :time_taken)]).broken()
+    == [:all_or_none]
 }
 
 fn merge_with(view: Int, answer: Answer) -> Event {
   var record = Record(0)
-  record.vote(morning())
-  record.settle(morning(), answer)
+  record.vote(shared_morning())
+  record.settle(shared_morning(), answer)
   :merged(view, [0, 1], Frozen.of(record))
 }
 
 test "a merge that changes a final answer is noticed, if it's for a later view" {
-  yes_in_0 = said(:yes, morning(), 0)
-  yes_in_2: Event = :answered(morning(), 0, 2, :yes, :already_settled)
+  yes_in_0 = said(:yes, shared_morning(), 0)
+  yes_in_2: Event = :answered(shared_morning(), 0, 2, :yes, :already_settled)
   expect audit_of([yes_in_0, merge_with(1, :yes)]).broken() == []
   expect audit_of([yes_in_0, merge_with(1, :later)]).broken() == [:final_stays]
   expect audit_of([yes_in_2, merge_with(1, :later)]).broken() == []
@@ -97,7 +99,7 @@ test "a merge that changes a final answer is noticed, if it's for a later view" 
 
 // What the audit makes of a lone replica that took these steps for a booking that committed.
 fn broken_by(steps: List<Step>, is_quiet: Bool) -> List<Rule> {
-  committed = proposal(0, 9, 12)
+  committed = morning()
   var audit = audit_of(commits(committed)), cluster = Cluster(1, 2, 1, 0)
   for step in steps {
     _ = cluster.step(:replica(0, 0), :receive(:client(0), :request(0, committed, step)))
@@ -119,7 +121,7 @@ test broken_by {
 // Whether a booking whose second attempt committed is lost, when just one replica of two is left,
 // and it took these steps for one of the attempts.
 fn is_lost_after(attempt: Int, steps: List<Step>) -> Bool {
-  committed = Proposal { ..proposal(0, 9, 12), attempt: 2 }
+  committed = Proposal { ..morning(), attempt: 2 }
   var cluster = Cluster(2, 2, 1, 0)
   cluster.crash(:replica(0, 1))
   for step in steps {
@@ -140,23 +142,25 @@ test is_lost_after {
   1, [:apply(:abort)]                   => true
 }
 
-fn canceled() -> Proposal { cancel_of(1, morning()) }
-fn lunch() -> Proposal { proposal(2, 11, 14, [1]) }
-
 test "only standing bookings can overlap" {
-  expect audit_of(commits(morning()) + commits(canceled()) + commits(lunch())).broken() == []
-  moved = commits(morning()) + commits(move_of(morning(), booked(1, 10, 13, [1])))
+  expect audit_of(commits(shared_morning()) + commits(shared_cancel()) + commits(other_lunch()))
+      .broken()
+    == []
+  moved = commits(shared_morning()) + commits(move_of(shared_morning(), booked(3, 10, 13, [1])))
   expect audit_of(moved).broken() == []
-  expect audit_of(moved + commits(lunch())).broken() == [:no_overlap]
+  expect audit_of(moved + commits(other_lunch())).broken() == [:no_overlap]
 }
 
 test "a change that commits when its booking doesn't stand, or lacks a yes, is noticed" {
   expect audit_of(
     each(
-      commits(canceled()),
-      commits(morning()) + commits(canceled()) + commits(move_of(morning(), booked(2, 9, 12))),
-      commits(morning()) + [said(:yes, canceled(), 0), :decided(canceled(), :commit)],
-      commits(morning()) + commits(canceled()) + [:decided(canceled(), :abort)],
+      commits(shared_cancel()),
+      commits(shared_morning())
+        + commits(shared_cancel())
+        + commits(move_of(shared_morning(), booked(3, 9, 12))),
+      commits(shared_morning())
+        + [said(:yes, shared_cancel(), 0), :decided(shared_cancel(), :commit)],
+      commits(shared_morning()) + commits(shared_cancel()) + [:decided(shared_cancel(), :abort)],
     )
   ).broken() == [:one_change]
 }
@@ -169,14 +173,14 @@ fn is_fair_after(before: [Proposal], after: [Proposal], refused: Proposal, reaso
 }
 
 test "a refusal needs a reason that was true at some moment since the plan was taken" {
-  expect is_fair_after([morning()], [canceled()], lunch(), :time_taken)
-  expect not is_fair_after([morning(), canceled()], [], lunch(), :time_taken)
+  expect is_fair_after([shared_morning()], [shared_cancel()], other_lunch(), :time_taken)
+  expect not is_fair_after([shared_morning(), shared_cancel()], [], other_lunch(), :time_taken)
 
-  moved = move_of(morning(), booked(3, 10, 13, [1]))
-  expect is_fair_after([], [morning()], moved, :not_standing)
-  expect is_fair_after([morning()], [canceled()], moved, :not_standing)
-  expect not is_fair_after([morning()], [], moved, each(Reason.all))
-  expect is_fair_after([morning(), proposal(2, 12, 14, [1])], [], moved, :time_taken)
+  moved = move_of(shared_morning(), booked(3, 10, 13, [1]))
+  expect is_fair_after([], [shared_morning()], moved, :not_standing)
+  expect is_fair_after([shared_morning()], [shared_cancel()], moved, :not_standing)
+  expect not is_fair_after([shared_morning()], [], moved, each(Reason.all))
+  expect is_fair_after([shared_morning(), proposal(2, 12, 14, [1])], [], moved, :time_taken)
 }
 
 // The losses after a cancel, when one replica of two is left and it has applied these commits.
@@ -187,12 +191,12 @@ fn losses_with(applied: [Proposal]) -> List<Loss> {
     _ = cluster.step(:replica(0, 0), :receive(:client(0), :request(0, known, :apply(:commit))))
   }
 
-  audit_of(commits(morning()) + commits(canceled())).losses(cluster)
+  audit_of(commits(shared_morning()) + commits(shared_cancel())).losses(cluster)
 }
 
 test "a booking that has ended can't be lost, but its end can" {
-  expect losses_with([]) == [] and losses_with([morning(), canceled()]) == []
-  expect losses_with([morning()])
+  expect losses_with([]) == [] and losses_with([shared_morning(), shared_cancel()]) == []
+  expect losses_with([shared_morning()])
     == [Loss { booking: booked(0, 9, 12, [0, 1]), calendar: 0, has_ended: true }]
 }
 
@@ -204,18 +208,22 @@ fn is_fair_to_refuse(change: Proposal, before: List<Event>, after: List<Event>) 
 }
 
 test "a change isn't refused while an attempt that had an earlier final yes can still commit" {
-  change = each(canceled(), move_of(morning(), booked(1, 10, 13, [1])))
-  yes = said(:yes, morning(), 0)
-  aborted: Event = :decided(morning(), :abort)
+  change = each(shared_cancel(), move_of(shared_morning(), booked(3, 10, 13, [1])))
+  yes = said(:yes, shared_morning(), 0)
+  aborted: Event = :decided(shared_morning(), :abort)
   expect not is_fair_to_refuse(change, [yes], [])
-  expect not is_fair_to_refuse(change, [yes], commits(morning()))
+  expect not is_fair_to_refuse(change, [yes], commits(shared_morning()))
   expect not is_fair_to_refuse(
     change,
-    [aborted, said(:yes, Proposal { ..morning(), attempt: 2 }, 0), yes],
+    [aborted, said(:yes, Proposal { ..shared_morning(), attempt: 2 }, 0), yes],
     [],
   )
 
   expect is_fair_to_refuse(change, [], [yes])
   expect is_fair_to_refuse(change, [yes], [aborted])
-  expect is_fair_to_refuse(change, [yes], commits(morning()) + commits(cancel_of(2, morning())))
+  expect is_fair_to_refuse(
+    change,
+    [yes],
+    commits(shared_morning()) + commits(cancel_of(4, shared_morning())),
+  )
 }

@@ -1,4 +1,4 @@
-import ./samples { booked, cancel_of, hours, move_of, proposal }
+import ./samples { booked, cancel_of, hours, morning, move_of, proposal }
 
 test "spans that only touch don't overlap" {
   expect not hours(9, 12).overlaps(hours(12, 15))
@@ -17,12 +17,11 @@ test "a move involves each calendar of either booking, once" {
 }
 
 test "a move clashes with other changes to its booking, but not with the booking" {
-  morning = proposal(0, 9, 12)
-  moved = move_of(morning, booked(1, 10, 13))
-  expect not moved.clashes_with(morning, 0) and not morning.clashes_with(moved, 0)
-  expect moved.clashes_with(cancel_of(2, morning), 0)
-  expect moved.clashes_with(move_of(morning, booked(2, 15, 16)), 0)
-  expect cancel_of(2, morning).clashes_with(cancel_of(3, morning), 0)
+  moved = move_of(morning(), booked(1, 10, 13))
+  expect not moved.clashes_with(morning(), 0) and not morning().clashes_with(moved, 0)
+  expect moved.clashes_with(cancel_of(2, morning()), 0)
+  expect moved.clashes_with(move_of(morning(), booked(2, 15, 16)), 0)
+  expect cancel_of(2, morning()).clashes_with(cancel_of(3, morning()), 0)
 }
 
 test "a move wants time only in its new calendars" {

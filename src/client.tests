@@ -1,15 +1,11 @@
 import ./booking { Answer, Outcome }
 import ./message { Event, Step }
 import ./record { Entries, Entry }
-import ./samples { cancel_of, proposal }
-
-fn shared_care() -> Proposal { proposal(0, 9, 12, [0, 1]) }
-
-fn lunch() -> Proposal { proposal(1, 11, 14, [1]) }
+import ./samples { cancel_of, other_lunch, shared_cancel, shared_morning }
 
 fn waiting_client(replicas: GroupSize) -> Client {
   var client = Client(replicas, random.new(1)), out = Outbox()
-  client.submit(shared_care().plan, edit out)
+  client.submit(shared_morning().plan, edit out)
   client
 }
 
@@ -27,7 +23,7 @@ fn Client.hear(
     Map.of(commits, other => (other, Entry { answer: :yes, ending: :applied(:commit) }))
   evidence = if commits.is_empty() { none } else { Frozen.of(known) }
   for replica in replicas {
-    @receive(:replica(calendar, replica), :reply(view, shared_care(), entry, evidence), edit out)
+    @receive(:replica(calendar, replica), :reply(view, shared_morning(), entry, evidence), edit out)
   }
 
   out
@@ -49,9 +45,9 @@ fn settled(answer: Answer) -> Entry { Entry { answer, is_settled: true } }
 test "a booking commits when the last calendar says yes, and is applied once a majority knows" {
   var client = waiting_client(3)
   expect events(client.hear(0, [0, 1, 2], vote(:yes)))
-    == [:answered(shared_care(), 0, 0, :yes, :fast([:yes, :yes, :yes]))]
+    == [:answered(shared_morning(), 0, 0, :yes, :fast([:yes, :yes, :yes]))]
   out = client.hear(1, [0, 1, 2], vote(:yes))
-  expect events(out).has(:decided(shared_care(), :commit))
+  expect events(out).has(:decided(shared_morning(), :commit))
   expect asks(out, 0, :note(:commit)) and asks(out, 1, :note(:commit))
 
   noted = Entry { answer: :yes, ending: :noted(:commit) }
@@ -65,14 +61,14 @@ test "mixed votes are final only after a second round" {
   out = client.hear(0, [1], vote(:later))
   expect events(out).is_empty() and asks(out, 0, :settle(:yes))
   expect events(client.hear(0, [0, 1], settled(:yes)))
-    == [:answered(shared_care(), 0, 0, :yes, :second_round([:yes, :later, :yes]))]
+    == [:answered(shared_morning(), 0, 0, :yes, :second_round([:yes, :later, :yes]))]
 }
 
 test "late votes don't overrule a second round that has begun" {
   var client = waiting_client(5), out = Outbox()
   _ = client.hear(0, [0, 1], vote(:yes))
   _ = client.hear(0, [2], vote(:later))
-  client.wake(:replies_overdue(shared_care()), edit out)
+  client.wake(:replies_overdue(shared_morning()), edit out)
   expect asks(out, 0, :settle(:later))
   expect client.hear(0, [3, 4], vote(:yes)).is_empty()
 }
@@ -81,27 +77,29 @@ test "a merge's answer replaces a second round that it interrupted" {
   var client = waiting_client(3)
   _ = client.hear(0, [0, 1], vote(:yes))
   _ = client.hear(0, [2], vote(:later))
-  expect events(client.hear(0, [1, 2], settled(:later), view: 1))
-    == [:answered(shared_care(), 0, 1, :later, :already_settled), :decided(shared_care(), :abort)]
+  expect events(client.hear(0, [1, 2], settled(:later), view: 1)) == [
+    :answered(shared_morning(), 0, 1, :later, :already_settled),
+    :decided(shared_morning(), :abort),
+  ]
 }
 
 test "try later leads to another attempt, and no doesn't" {
   var client = waiting_client(3)
   answer = each(Answer.no, :later)
-  out = client.hear(1, [0, 1, 2], vote(answer), commits: [lunch()])
+  out = client.hear(1, [0, 1, 2], vote(answer), commits: [other_lunch()])
   expect asks(out, 0, :note(:abort))
-  expect events(out).has(:refused(shared_care(), :time_taken)) == (answer is :no)
+  expect events(out).has(:refused(shared_morning(), :time_taken)) == (answer is :no)
   expect out.any(action => action is :wake(_, :retry(next)) and next.attempt == 2)
     == (answer is :later)
 }
 
 test "a no that's out of date leads to another attempt, and its replica is told what it missed" {
   var client = waiting_client(3)
-  canceled = cancel_of(2, lunch())
-  _ = client.hear(1, [0], vote(:no), commits: [lunch()])
+  canceled = cancel_of(2, other_lunch())
+  _ = client.hear(1, [0], vote(:no), commits: [other_lunch()])
   _ = client.hear(1, [1, 2], vote(:yes))
-  out = client.hear(1, [1, 2], settled(:no), commits: [lunch(), canceled])
-  expect events(out).last() == :doubted(shared_care())
+  out = client.hear(1, [1, 2], settled(:no), commits: [other_lunch(), canceled])
+  expect events(out).last() == :doubted(shared_morning())
   expect out.any(action => action is :wake(_, :retry(_)))
 
   noted = Entry { ..settled(:no), ending: :noted(:abort) }
@@ -113,7 +111,7 @@ test "a no that's out of date leads to another attempt, and its replica is told 
 
 test "the wait before another attempt doubles, up to about 4,000 round trips" {
   (attempt, longest) = each((1, 5), (2, 9), (11, 4097), (100, 4097))
-  tried = Proposal { ..shared_care(), attempt }
+  tried = Proposal { ..shared_morning(), attempt }
   var client = Client(1, random.new(1)), out = Outbox()
   for _ in 0..100 {
     client.propose(tried, edit out)
@@ -131,13 +129,13 @@ fn Client.woken(edit self, timer: Timer) -> Outbox {
   out
 }
 
-fn second_attempt() -> Proposal { Proposal { ..shared_care(), attempt: 2 } }
+fn second_attempt() -> Proposal { Proposal { ..shared_morning(), attempt: 2 } }
 
 test "between attempts, a client gives up as soon as time is up, and makes no more" {
   var client = waiting_client(3)
   _ = client.hear(1, [0, 1, 2], vote(:later))
-  expect client.woken(:time_up(lunch().plan.number)) == []
-  expect client.woken(:time_up(0)) == [:report(:gave_up(shared_care()))]
+  expect client.woken(:time_up(other_lunch().plan.number)) == []
+  expect client.woken(:time_up(0)) == [:report(:gave_up(shared_morning()))]
   expect client.woken(:retry(second_attempt())) == []
 }
 
@@ -148,9 +146,9 @@ fn questions(attempt: Proposal) -> Outbox {
 
 test "during an attempt, it gives up once that aborts, even with a reason to refuse" {
   var client = waiting_client(3)
-  expect client.woken(:time_up(0)) == questions(shared_care())
-  out = client.hear(1, [0, 1, 2], vote(each(Answer.no, :later)), commits: [lunch()])
-  expect events(out)[1..] == [:decided(shared_care(), :abort), :gave_up(shared_care())]
+  expect client.woken(:time_up(0)) == questions(shared_morning())
+  out = client.hear(1, [0, 1, 2], vote(each(Answer.no, :later)), commits: [other_lunch()])
+  expect events(out)[1..] == [:decided(shared_morning(), :abort), :gave_up(shared_morning())]
   expect asks(out, 0, :note(:abort)) and not out.any(action => action is :wake(_, :retry(_)))
 }
 
@@ -165,53 +163,55 @@ test "an earlier attempt's abort is no reason to give up during a later one" {
 test "an attempt that's under way when time is up can still commit" {
   var client = waiting_client(3)
   _ = client.hear(0, [0, 1, 2], vote(:yes))
-  expect client.woken(:time_up(0)) == questions(shared_care())
-  expect events(client.hear(1, [0, 1, 2], vote(:yes))).last() == :decided(shared_care(), :commit)
+  expect client.woken(:time_up(0)) == questions(shared_morning())
+  expect events(client.hear(1, [0, 1, 2], vote(:yes))).last() == :decided(shared_morning(), :commit)
 }
 
 test "only once time is up, it asks for the outcome at each timeout, until it has that" {
   var client = waiting_client(3), out = Outbox()
-  overdue = Timer.replies_overdue(shared_care())
+  overdue = Timer.replies_overdue(shared_morning())
   expect not client.woken(overdue).any(action => action is :send(_, :ask_outcome(_)))
   _ = client.woken(:time_up(0))
-  expect client.woken(overdue).last_items(6) == questions(shared_care())
+  expect client.woken(overdue).last_items(6) == questions(shared_morning())
 
   outcome = each(Outcome.all)
   for _ in 0..2 {
-    client.receive(:replica(0, 0), :outcome(shared_care(), outcome), edit out)
+    client.receive(:replica(0, 0), :outcome(shared_morning(), outcome), edit out)
   }
 
-  expect events(out)[0] == :decided(shared_care(), outcome)
-  expect events(out)[1..] == if outcome is :abort { [:gave_up(shared_care())] } else { [] }
+  expect events(out)[0] == :decided(shared_morning(), outcome)
+  expect events(out)[1..] == if outcome is :abort { [:gave_up(shared_morning())] } else { [] }
   expect not client.woken(overdue).any(action => action is :send(_, :ask_outcome(_)))
 }
-
-fn canceled() -> Proposal { cancel_of(1, shared_care()) }
 
 // What the client does when a calendar's only replica has never heard of the booking to cancel.
 fn Client.hear_unknown(edit self, calendar: Int) -> Outbox {
   var out = Outbox()
-  @receive(:replica(calendar, 0), :reply(0, canceled(), vote(:no), Frozen.of(Entries())), edit out)
+  @receive(
+    :replica(calendar, 0),
+    :reply(0, shared_cancel(), vote(:no), Frozen.of(Entries())),
+    edit out,
+  )
   out
 }
 
 test "a cancel is refused once every calendar says that it has no such booking, or else retried" {
   var client = Client(1, random.new(1)), out = Outbox()
-  client.submit(canceled().plan, edit out)
-  expect events(client.hear_unknown(0)).last() == :decided(canceled(), :abort)
-  out = client.woken(:replies_overdue(canceled()))
+  client.submit(shared_cancel().plan, edit out)
+  expect events(client.hear_unknown(0)).last() == :decided(shared_cancel(), :abort)
+  out = client.woken(:replies_overdue(shared_cancel()))
   expect out.filter(action => action is :send(_, :ask_evidence(_)))
-    == [:send(:replica(1, 0), :ask_evidence(canceled()))]
+    == [:send(:replica(1, 0), :ask_evidence(shared_cancel()))]
 
-  retry = Proposal { ..canceled(), attempt: 2 }
+  retry = Proposal { ..shared_cancel(), attempt: 2 }
   match each("unknown", "retry", "time up") {
     "unknown" => {
-      expect events(client.hear_unknown(1)) == [:refused(canceled(), :not_standing)]
+      expect events(client.hear_unknown(1)) == [:refused(shared_cancel(), :not_standing)]
       expect client.woken(:retry(retry)) == []
     }
     "retry" =>
-      expect events(client.woken(:retry(retry))) == [:doubted(canceled()), :proposed(retry)]
-    else => expect events(client.woken(:time_up(1))) == [:gave_up(canceled())]
+      expect events(client.woken(:retry(retry))) == [:doubted(shared_cancel()), :proposed(retry)]
+    else => expect events(client.woken(:time_up(2))) == [:gave_up(shared_cancel())]
   }
 
   expect events(client.hear_unknown(1)) == []
@@ -220,7 +220,7 @@ test "a cancel is refused once every calendar says that it has no such booking, 
 // How long it waits after a timeout of its first attempt.
 fn Client.next_wait(edit self) -> Int {
   some(:wake(wait, _)) =
-    @woken(:replies_overdue(shared_care())).last() else panic("it sets a timer")
+    @woken(:replies_overdue(shared_morning())).last() else panic("it sets a timer")
   wait
 }
 

@@ -3,7 +3,9 @@
 import ./audit { Audit }
 import ./booking { Answer, Outcome, Proposal }
 import ./message { Event, Step }
-import ./samples { booked, cancel_of, move_of, proposal }
+import ./samples {
+  booked, cancel_of, lunch, morning, morning_cancel, move_of, proposal, shared_morning,
+}
 
 data Pending { node: Address, input: Input }
 
@@ -257,8 +259,6 @@ test "so they do when cancels and moves are caught up in those" (seed: u64) {
 
 // The schedules below are too rare to leave to chance. Most have five replicas of one calendar,
 // with client 0 booking the morning and client 1 booking lunch.
-fn morning() -> Proposal { proposal(0, 9, 12, [0, 1]) }
-fn lunch() -> Proposal { proposal(1, 11, 14) }
 
 // Delivers a client's requests for one step to some of a calendar's replicas, and their replies.
 fn World.exchange(edit self, client: Int, step: Step, among: [Int], calendar: Calendar = 0) {
@@ -303,9 +303,9 @@ fn split_votes() -> World {
   var world = World(5)
   world.book(1, proposal(2, 9, 12, [1]))
   world.exchange(1, :propose, [0, 1, 2, 3], calendar: 1)
-  world.book(0, morning())
+  world.book(0, shared_morning())
   world.exchange(0, :propose, [0, 1, 2])
-  world.time_out(0, morning())
+  world.time_out(0, shared_morning())
   world.exchange(0, :settle(:yes), [1])
   world.book(1, lunch())
   world.exchange(1, :propose, [3, 4])
@@ -315,7 +315,7 @@ fn split_votes() -> World {
 test "an abort that a merge could miss doesn't free the time for a fast quorum" {
   var world = split_votes()
   world.exchange(0, :propose, [0, 1, 2, 3], calendar: 1)
-  expect world.events.has(:decided(morning(), :abort))
+  expect world.events.has(:decided(shared_morning(), :abort))
   world.exchange(0, :note(:abort), [0, 2])
   world.exchange(0, :apply(:abort), [0, 2])
   world.exchange(1, :propose, [0, 2])
@@ -349,7 +349,7 @@ test "an abort in a new view doesn't free the time in an old one" {
 
 test "a slow client and a replica that takes over agree, though they saw different votes" {
   var world = World(5)
-  world.book(0, morning())
+  world.book(0, shared_morning())
   world.exchange(0, :propose, [4])
   world.book(1, lunch())
   world.exchange(1, :propose, [0, 1, 4])
@@ -392,11 +392,11 @@ test "a record that was handed in for an earlier view isn't merged, as it lacks 
 // of them knows that yet.
 fn just_canceled() -> World {
   var world = World(5)
-  world.book(0, proposal(0, 9, 12))
+  world.book(0, morning())
   world.deliver((_, _, _) => true)
-  world.book(0, cancel_of(2, proposal(0, 9, 12)))
+  world.book(0, morning_cancel())
   world.exchange(0, :propose, [0, 1, 2, 3])
-  expect world.events.has(:decided(cancel_of(2, proposal(0, 9, 12)), :commit))
+  expect world.events.has(:decided(morning_cancel(), :commit))
   world
 }
 
@@ -424,7 +424,7 @@ test "a fast answer for freed time survives a merge with a record that missed th
 
 test "a crashed client's move that one calendar turned down leaves its booking free to change" {
   var world = World(3)
-  first = proposal(0, 9, 12)
+  first = morning()
   for wanted in [first, proposal(1, 14, 16, [1])] { world.book(0, wanted) }
   world.finish()
   moved = move_of(first, booked(2, 13, 15, [0, 1]))

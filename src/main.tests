@@ -1,7 +1,7 @@
 // These tests run the real main on a simulated machine.
 import random
 import server/scenarios { CommandResult, run_command, write_file }
-import ./samples { broken_scenario }
+import ./samples { FewReplicas, broken_scenario }
 
 const one_booking = """
   replicas 1
@@ -359,8 +359,6 @@ fn losses_in(printed: Str) -> (List<Text>, List<Text>) {
 
   (missing, lingering)
 }
-
-type FewReplicas = Int where 1 <= it <= 5
 
 test "the audit and the exit code say just what the calendars lack, whatever crashed" (
   replicas: FewReplicas,

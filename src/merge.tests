@@ -1,7 +1,4 @@
-import ./samples { cancel_of, proposal }
-
-fn morning() -> Proposal { proposal(0, 9, 12) }
-fn lunch() -> Proposal { proposal(1, 11, 14) }
+import ./samples { lunch, morning, morning_cancel }
 
 // The record of a replica that got these proposals in this order.
 fn voted_on(proposals: [Proposal]) -> Record {
@@ -57,7 +54,7 @@ test "votes give way to a settled rival, unless it has aborted" {
 }
 
 test "votes give way to a settled booking, unless a record knows that it was canceled" {
-  canceled = cancel_of(2, morning())
+  canceled = morning_cancel()
   outcome = each(Outcome.all)
   var votes = voted_on([lunch(), canceled])
   votes.note(canceled, outcome)

@@ -1,9 +1,5 @@
 import ./record { Entry }
-import ./samples { booked, cancel_of, move_of, proposal }
-
-fn morning() -> Proposal { proposal(0, 9, 12) }
-fn lunch() -> Proposal { proposal(1, 11, 14) }
-fn canceled() -> Proposal { cancel_of(2, morning()) }
+import ./samples { booked, cancel_of, lunch, morning, morning_cancel, move_of, proposal }
 
 // A no from a replica of the first calendar, which has applied some commits and holds others.
 fn no_from(replica: Int, commits: [Proposal], holds: [Proposal] = []) -> Objection {
@@ -25,22 +21,23 @@ test "time is taken if one replica has it booked and a majority knows of no chan
 }
 
 test "a change that's applied, or only held, puts a no in doubt" {
-  second = each(no_from(1, [morning(), canceled()]), no_from(1, [morning()], [canceled()]))
+  second =
+    each(no_from(1, [morning(), morning_cancel()]), no_from(1, [morning()], [morning_cancel()]))
   expect reason_to_refuse(3, lunch(), [no_from(0, [morning()]), second]) is none
 }
 
 test "a canceled booking doesn't hide one that stands" {
-  commits = [morning(), canceled(), proposal(3, 13, 15)]
+  commits = [morning(), morning_cancel(), proposal(3, 13, 15)]
   expect reason_to_refuse(3, lunch(), [no_from(0, [morning()]), no_from(1, commits)]) == :time_taken
 }
 
 test "a change is refused if its booking has ended, or a majority has never heard of it" {
   change = each(cancel_of(3, morning()), move_of(morning(), booked(3, 10, 13)))
-  expect reason_to_refuse(3, change, [no_from(0, [canceled()])]) == :not_standing
+  expect reason_to_refuse(3, change, [no_from(0, [morning_cancel()])]) == :not_standing
   expect reason_to_refuse(3, change, [no_from(0, []), no_from(1, [])]) == :not_standing
   expect reason_to_refuse(3, change, [no_from(0, []), no_from(1, [], [morning()])]) is none
   expect reason_to_refuse(3, change, [no_from(0, [morning()]), no_from(1, [morning()])]) is none
-  expect reason_to_refuse(1, change, [no_from(0, [morning()], [canceled()])]) is none
+  expect reason_to_refuse(1, change, [no_from(0, [morning()], [morning_cancel()])]) is none
 }
 
 fn told_after(asked: Proposal, heard: [Objection]) -> List<(Int, Proposal)> {
@@ -55,11 +52,11 @@ fn told_after(asked: Proposal, heard: [Objection]) -> List<(Int, Proposal)> {
 
 test "a replica is told once of a change that it missed, or of the booking that's to be changed" {
   behind = no_from(0, [morning()])
-  ahead = no_from(1, [morning(), canceled()])
-  expect told_after(lunch(), [behind, ahead, behind, ahead]) == [(0, canceled())]
-  expect told_after(canceled(), [behind, no_from(1, [])]) == [(1, morning())]
+  ahead = no_from(1, [morning(), morning_cancel()])
+  expect told_after(lunch(), [behind, ahead, behind, ahead]) == [(0, morning_cancel())]
+  expect told_after(morning_cancel(), [behind, no_from(1, [])]) == [(1, morning())]
   expect told_after(lunch(), [behind, no_from(1, [])]) == []
-  expect told_after(lunch(), [behind, no_from(1, [morning()], [canceled()])]) == []
+  expect told_after(lunch(), [behind, no_from(1, [morning()], [morning_cancel()])]) == []
 }
 
 test "a booking that never began is unknown in all of its calendars, and not just in one" {

@@ -1,41 +1,36 @@
-import ./samples { booked, cancel_of, move_of, proposal }
+import ./samples { booked, cancel_of, lunch, morning, move_of, proposal }
 
 test "a held time gets try later, until its holder's outcome is applied" {
-  morning = proposal(0, 9, 12)
-  lunch = proposal(1, 11, 14)
   outcome = each(Outcome.all)
   var record = Record(0)
-  record.vote(morning)
-  expect record.entries[morning] == Entry { answer: :yes }
-  expect record.check(lunch) == :later
+  record.vote(morning())
+  expect record.entries[morning()] == Entry { answer: :yes }
+  expect record.check(lunch()) == :later
   expect record.check(proposal(2, 12, 14)) == :yes
 
-  record.note(morning, outcome)
-  expect record.check(lunch) == :later
+  record.note(morning(), outcome)
+  expect record.check(lunch()) == :later
 
-  record.apply(morning, outcome)
-  expect record.check(lunch) == if outcome is :commit { :no } else { :yes }
+  record.apply(morning(), outcome)
+  expect record.check(lunch()) == if outcome is :commit { :no } else { :yes }
 }
 
 test "a repeated proposal gets the same vote, even if the time has come free" {
-  morning = proposal(0, 9, 12)
-  lunch = proposal(1, 11, 14)
   var record = Record(0)
-  record.vote(morning)
-  record.vote(lunch)
-  record.apply(morning, :abort)
-  record.vote(lunch)
-  expect record.entries[lunch].answer == :later
+  record.vote(morning())
+  record.vote(lunch())
+  record.apply(morning(), :abort)
+  record.vote(lunch())
+  expect record.entries[lunch()].answer == :later
 }
 
 test "the calendar's answer replaces a vote, and then stays" {
-  morning = proposal(0, 9, 12)
   var record = Record(0)
-  record.vote(morning)
-  record.settle(morning, :later)
-  record.settle(morning, :yes)
-  expect record.entries[morning] == Entry { answer: :later, is_settled: true }
-  expect record.check(proposal(1, 11, 14)) == :yes
+  record.vote(morning())
+  record.settle(morning(), :later)
+  record.settle(morning(), :yes)
+  expect record.entries[morning()] == Entry { answer: :later, is_settled: true }
+  expect record.check(lunch()) == :yes
 }
 
 // The record of a replica that has voted on these proposals and applied their commits.
@@ -50,15 +45,14 @@ fn with_commits(proposals: [Proposal]) -> Record {
 }
 
 test "a change gets a yes only while its booking stands" {
-  morning = proposal(0, 9, 12)
-  change = each(cancel_of(1, morning), move_of(morning, booked(1, 10, 13)))
-  rival = cancel_of(2, morning)
+  change = each(cancel_of(1, morning()), move_of(morning(), booked(1, 10, 13)))
+  rival = cancel_of(2, morning())
   outcome = each(Outcome.all)
   var record = Record(0)
   expect record.check(change) == :no
-  record.vote(morning)
+  record.vote(morning())
   expect record.check(change) == :later
-  record.apply(morning, :commit)
+  record.apply(morning(), :commit)
   expect record.check(change) == :yes
 
   record.vote(rival)
@@ -68,11 +62,10 @@ test "a change gets a yes only while its booking stands" {
 }
 
 test "the old time stays the family's until the change is applied" {
-  morning = proposal(0, 9, 12)
   early = proposal(2, 8, 10)
-  change = each(cancel_of(1, morning), move_of(morning, booked(1, 10, 13)))
+  change = each(cancel_of(1, morning()), move_of(morning(), booked(1, 10, 13)))
   outcome = each(Outcome.all)
-  var record = with_commits([morning])
+  var record = with_commits([morning()])
   record.vote(change)
   record.note(change, outcome)
   expect record.check(early) == :no
@@ -88,9 +81,8 @@ test "a move needs its new time, but a calendar that it only joins needn't know 
 }
 
 test "a booking that has ended takes no time and gets no second commit, in any order of news" {
-  morning = proposal(0, 9, 12)
-  canceled = cancel_of(1, morning)
-  record = with_commits(each([morning, canceled], [canceled, morning]))
+  canceled = cancel_of(1, morning())
+  record = with_commits(each([morning(), canceled], [canceled, morning()]))
   expect record.check(proposal(2, 9, 12)) == :yes
-  expect record.check(Proposal { ..morning, attempt: 2 }) == :no
+  expect record.check(Proposal { ..morning(), attempt: 2 }) == :no
 }

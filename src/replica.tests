@@ -1,7 +1,5 @@
 import ./record { Entry }
-import ./samples { cancel_of, proposal }
-
-fn morning() -> Proposal { proposal(0, 9, 12) }
+import ./samples { cancel_of, morning, proposal }
 
 // The entry that a replica replies with, if it does.
 fn Replica.ask(edit self, view: Int, step: Step) -> Entry? {

@@ -2,6 +2,8 @@
 import ./booking { Booking, Calendar, Plan, Proposal, Span }
 import ./scenario { Scenario }
 
+pub type FewReplicas = Int where 1 <= it <= 5
+
 pub fn hours(start: Int, end: Int) -> Span {
   Span { start: Moment.epoch() + 1h * start, end: Moment.epoch() + 1h * end }
 }
@@ -14,6 +16,18 @@ pub fn booked(number: Int, start: Int, end: Int, calendars: List<Calendar> = [0]
 pub fn proposal(number: Int, start: Int, end: Int, calendars: List<Calendar> = [0]) -> Proposal {
   Proposal.first(Plan.book(number, booked(number, start, end, calendars)))
 }
+
+// Two bookings that overlap, in the first calendar.
+pub fn morning() -> Proposal { proposal(0, 9, 12) }
+pub fn lunch() -> Proposal { proposal(1, 11, 14) }
+
+// The same times, with the morning in both calendars and lunch in just the second.
+pub fn shared_morning() -> Proposal { proposal(0, 9, 12, [0, 1]) }
+pub fn other_lunch() -> Proposal { proposal(1, 11, 14, [1]) }
+
+// A cancel of each of the mornings.
+pub fn morning_cancel() -> Proposal { cancel_of(2, morning()) }
+pub fn shared_cancel() -> Proposal { cancel_of(2, shared_morning()) }
 
 fn made_by(proposal: Proposal) -> Booking { proposal.plan.makes else panic("it's a cancel") }
 

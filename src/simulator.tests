@@ -1,7 +1,7 @@
 import ./booking { Outcome, Proposal }
 import ./generate
 import ./millis { Millis }
-import ./samples { broken_scenario, proposal }
+import ./samples { FewReplicas, broken_scenario, proposal }
 import ./scenario { parse }
 
 // One booking of two nannies, on a network where every message takes 5 ms.
@@ -283,8 +283,6 @@ fn outage(replicas: Int, seed: u64, end: Int? = none) -> Text {
 
   "replicas {replicas}\n{setting}\n{lines}"
 }
-
-type FewReplicas = Int where 1 <= it <= 5
 
 // Whatever is stuck, its waits have to keep growing. Steady waits would take 100 times the jobs.
 test "a run that's stuck for 100 times as long takes at most 20 times the jobs" (
