@@ -144,7 +144,7 @@ fn questions(attempt: Proposal) -> Outbox {
   List.filled_by(6, at => :send(:replica(at / 3, at % 3), :ask_outcome(attempt)))
 }
 
-test "during an attempt, it gives up once that aborts, even with a reason to refuse" {
+test "a client that's out of time gives up once its attempt aborts, even with a reason to refuse" {
   var client = waiting_client(3)
   expect client.woken(:time_up(0)) == questions(shared_morning())
   out = client.hear(1, [0, 1, 2], vote(each(Answer.no, :later)), commits: [other_lunch()])
@@ -167,7 +167,7 @@ test "an attempt that's under way when time is up can still commit" {
   expect events(client.hear(1, [0, 1, 2], vote(:yes))).last() == :decided(shared_morning(), :commit)
 }
 
-test "only once time is up, it asks for the outcome at each timeout, until it has that" {
+test "only once time is up, a client asks for the outcome at each timeout, until it has that" {
   var client = waiting_client(3), out = Outbox()
   overdue = Timer.replies_overdue(shared_morning())
   expect not client.woken(overdue).any(action => action is :send(_, :ask_outcome(_)))

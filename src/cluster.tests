@@ -188,12 +188,12 @@ test "the rules hold in any order of events, and every booking ends once faults 
   for replicas in 1..=5 { run_disorderly(replicas, seed) }
 }
 
-test "so they do with cancels and moves" (seed: u64) {
+test "the rules hold in any order of events, with cancels and moves" (seed: u64) {
   set_time_limit(120s)
   for replicas in 1..=5 { run_disorderly(replicas, seed, has_changes: true) }
 }
 
-test "so they do when time can be up at any point" (seed: u64) {
+test "the rules hold in any order of events, when time can be up at any point" (seed: u64) {
   set_time_limit(120s)
   for replicas in 1..=5 {
     run_disorderly(replicas, seed, has_changes: true, has_limits: true)
@@ -252,7 +252,7 @@ test "the rules hold when changes of view overlap" (seed: u64) {
   for replicas in 2..=5 { run_restless(replicas, seed) }
 }
 
-test "so they do when cancels and moves are caught up in those" (seed: u64) {
+test "the rules hold when changes of view overlap, with cancels and moves" (seed: u64) {
   set_time_limit(120s)
   for replicas in 2..=5 { run_restless(replicas, seed, has_changes: true) }
 }

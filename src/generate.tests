@@ -19,7 +19,7 @@ test "a generated scenario goes quiet with every rule kept and no booking undeci
   expect paths.statuses(run).size == bookings and not paths.statuses(run).has(:undecided)
 }
 
-test "so does one with changes, which adds them and alters nothing else" (
+test "generated changes alter no other line, and their run goes quiet with every rule kept" (
   replicas: Few,
   calendars: Few,
   bookings: Bookings,

@@ -71,7 +71,7 @@ test "a booking that never began is unknown in all of its calendars, and not jus
   expect reason_to_refuse(3, cancel_of(1, shared), first + second) == :not_standing
 }
 
-test "if a move was to make it, it's also unknown in the calendars that the move would leave" {
+test "a move that never began is also unknown in the calendars that it would leave" {
   moved = move_of(proposal(0, 9, 12, [1]), booked(1, 9, 12))
   left = Objection { ..no_from(0, []), calendar: 1 }
   holding = Objection { ..no_from(0, [], [moved]), calendar: 1 }

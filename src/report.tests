@@ -116,7 +116,10 @@ type Errand = book(Wish) | cancel(target: u8) | move(target: u8, Wish)
 type Errands = List<Errand> where it.size <= 12
 
 // Each errand's client is cut off from a replica of each calendar, so replicas keep missing things.
-test "so do changes, and the calendars end up as it does" (errands: Errands, seed: u64) {
+test "changes made one at a time get the answers and listings that a paper calendar would" (
+  errands: Errands,
+  seed: u64,
+) {
   var source = "seed {seed}\nlost 10%\nrepeated 10%\ncalendars ana ben\nclients desk\n"
   var names = List<Text>(), standing = Map<Text, List<(Str, Int)>>(), expected = List<Status>()
   for number, errand in errands {

@@ -34,7 +34,7 @@ test "with no faults, a booking commits in one round trip" {
     == Summary { is_quiet: true, decision: (20, :client(0), :commit), merges: 0, skipped: 0 }
 }
 
-test "with a replica out of reach, it takes a timeout and a second round" {
+test "with a replica out of reach, a booking takes a timeout and a second round" {
   expect summary_with(each("at 0ms crash ana/2", "at 0ms cut ana/2 desk"))
     == Summary { is_quiet: true, decision: (31, :client(0), :commit), merges: 0, skipped: 0 }
   expect summary_with("at 0ms cut ana/2 desk\nat 1ms heal desk ana/2").decision?.0 == 20
@@ -122,12 +122,12 @@ test "the share of messages that's lost is the one that was asked for" {
   expect is_share(messages_sent - simulator_with("lost {percent}%").delays().size, percent)
 }
 
-test "so is the share that's repeated" {
+test "the share of messages that's repeated is the one that was asked for" {
   percent = each(0, 25, 100)
   expect is_share(simulator_with("repeated {percent}%").delays().size - messages_sent, percent)
 }
 
-test "so is the share that's late, by up to 20 round trips" {
+test "the share of messages that was asked for is late, by up to 20 round trips" {
   percent = each(0, 25, 100)
   late = simulator_with("late {percent}%").delays().filter(delay => delay != 5)
   expect is_share(late.size, percent)
@@ -320,7 +320,7 @@ test "after any outage, the booking commits before the default stop" (
 }
 
 // These take up to a few seconds each, so there are only a few seeds.
-test "so it does after the longest that a scenario allows" {
+test "after an outage of a day or a year, the booking commits before the default stop" {
   set_time_limit(120s)
   expect_commit_after(each(24h, 24h * 365), each(1..=5), u64(each(0..3)))
 }
