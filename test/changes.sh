@@ -1,6 +1,7 @@
 #!/bin/sh
 # Runs large scenarios with changes, and checks the rules from the summary's text, without the audit.
 set -eu
+. "$(dirname "$0")/calendars.sh"
 
 "$PROGRAM" generate --bookings 10000 --changes 10000 --calendars 100 --clients 20 > scenario
 "$PROGRAM" summary scenario > summary
@@ -12,21 +13,7 @@ sed -n 's/^cancel \(.*\): committed.*/\1/p; s/.*in place of \(.*\)): committed.*
   | sort | diff ended -
 [ "$(wc -l < ended)" -gt 2000 ]
 
-# The calendars list just the standing bookings, and those don't overlap.
-awk '/\): committed/ && !/, then / {
-  gsub(/[(),;]/, "")
-  for (i = 2; $(i + 1) != "to"; i++) print $i, $1
-}' summary | sort > standing
-
-awk '/^Calendars/ { listing = 1; next }
-  listing && NF == 0 { exit }
-  listing && NF == 1 { nanny = $1; free_from = "" }
-  listing && NF > 1 {
-    if (NF != 4 || $1 < free_from) { print "overlap or hold:", nanny, $0 > "/dev/stderr"; exit 1 }
-    free_from = $3
-    print nanny, $4
-  }' summary > listed
-sort listed | diff standing -
+check_calendars summary
 
 care="from 2027-01-11T09:00 to 2027-01-11T12:00 with ana ben"
 
