@@ -67,18 +67,8 @@ fn Simulator.new(scenario: Scenario) -> Simulator {
 }
 
 fn Simulator.play(take self, scenario: Scenario, watch: fn(Int, Happening)) -> Run {
-  var last_incident = 0
-  for (at, incident) in scenario.script {
-    @schedule(at, :scripted(incident))
-    last_incident = max(last_incident, at)
-  }
-
-  stop = scenario.stop else @default_stop(last_incident)
-  while @next_due(stop) is some(due) {
-    @now = due.at
-    @do_job(take due.job, happening => watch(due.at, happening))
-  }
-
+  stop = scenario.stop else @default_stop(scenario.script.map(line => line.0).max() else 0)
+  @work_until(scenario, stop, _ => {}, watch)
   is_quiet = @queue.is_empty()
   @audit.inspect(@cluster, is_quiet)
   losses = @audit.losses(@cluster)
@@ -88,6 +78,22 @@ fn Simulator.play(take self, scenario: Scenario, watch: fn(Int, Happening)) -> R
     is_quiet,
     violations: @audit.violations,
     losses,
+  }
+}
+
+// Calls `watch_job` before each job, since a timer that goes off isn't a happening.
+fn Simulator.work_until(
+  edit self,
+  scenario: Scenario,
+  stop: Int,
+  watch_job: fn(Due),
+  watch: fn(Int, Happening),
+) {
+  for (at, incident) in scenario.script { @schedule(at, :scripted(incident)) }
+  while @next_due(stop) is some(due) {
+    @now = due.at
+    watch_job(due)
+    @do_job(take due.job, happening => watch(due.at, happening))
   }
 }
 

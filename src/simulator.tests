@@ -1,6 +1,7 @@
 import ./booking { Outcome, Proposal }
 import ./generate
 import ./millis { Millis }
+import ./outages { Cuts, Outage }
 import ./samples { FewReplicas, broken_scenario, proposal }
 import ./scenario { parse }
 
@@ -236,17 +237,8 @@ test "no attempt is started twice, and none before the last has aborted" (seed: 
 
 // How many messages, timers and incidents a run has needed by a time.
 fn Simulator.jobs_until(take self, scenario: Scenario, stop: Int) -> Int {
-  @work_until(scenario, stop, _ => {})
+  @work_until(scenario, stop, _ => {}, (_, _) => {})
   @scheduled
-}
-
-fn Simulator.work_until(edit self, scenario: Scenario, stop: Int, watch: fn(Due)) {
-  for (at, incident) in scenario.script { @schedule(at, :scripted(incident)) }
-  while @next_due(stop) is some(due) {
-    @now = due.at
-    watch(due)
-    @do_job(due.job, _ => {})
-  }
 }
 
 test "an hour of waiting on a calendar that has stopped takes few jobs" {
@@ -255,42 +247,14 @@ test "an hour of waiting on a calendar that has stopped takes few jobs" {
   expect Simulator(scenario).jobs_until(scenario, 1h.ms()) < 100_000
 }
 
-// Cuts a random part of the nodes off from the rest, and crashes some replicas, a few of which
-// restart. The booking is under way as this happens. If the outage has an end, its crashes spare a
-// majority, and every fault is mended then.
-fn outage(replicas: Int, seed: u64, end: Int? = none) -> Text {
-  var rng = random.new(seed), nodes: List<Text> = ["desk"], lines = ""
-  for name in ["ana", "ben"] {
-    for number in 1..=replicas { nodes.push("{name}/{number}") }
-  }
-
-  apart = nodes.filter(_ => rng.below(3) == 0)
-  for node in nodes {
-    start = rng.below(30)
-    if apart.has(node) {
-      for other in nodes.filter(it => not apart.has(it)) {
-        lines += "at {start}ms cut {node} {other}\n"
-        if end is some(at) { lines += "at {at}ms heal {node} {other}\n" }
-      }
-    }
-
-    if node != "desk" and rng.below(3) == 0 {
-      lines += "at {start}ms crash {node}{if end is none { "" } else { " if spare" }}\n"
-      if rng.below(2) == 0 { lines += "at 30ms restart {node}\n" }
-      if end is some(at) { lines += "at {at}ms restart {node}\n" }
-    }
-  }
-
-  "replicas {replicas}\n{setting}\n{lines}"
-}
-
 // Whatever is stuck, its waits have to keep growing. Steady waits would take 100 times the jobs.
 test "a run that's stuck for 100 times as long takes at most 20 times the jobs" (
   replicas: FewReplicas,
   seed: u64,
 ) {
   set_time_limit(120s)
-  scenario = parse(outage(replicas, seed))
+  outage = Outage { replicas, seed, cuts: each(Cuts.all), has_crashes: true }
+  scenario = parse("delay 5ms 5ms\n{outage.text()}")
   expect Simulator(scenario).jobs_until(scenario, 1000s.ms())
     <= 20 * Simulator(scenario).jobs_until(scenario, 10s.ms())
 }
@@ -302,9 +266,10 @@ test "a booking commits when an outage of 90 days ends" {
   expect summary.is_quiet and summary.decision is some((_, :client(0), :commit))
 }
 
-fn expect_commit_after(length: Duration, replicas: Int, seed: u64) {
+fn expect_commit_after(end: Duration, replicas: Int, seed: u64) {
   var has_committed = false
-  run = play(parse(outage(replicas, seed, length.ms())), (_, happening) => {
+  outage = Outage { replicas, seed, cuts: :by_node, end: end.ms(), has_crashes: true }
+  run = play(parse("delay 5ms 5ms\n{outage.text()}"), (_, happening) => {
     if happening is :event(:client(0), :decided(_, :commit)) { has_committed = true }
   })
 
@@ -316,7 +281,7 @@ test "after any outage, the booking commits before the default stop" (
   seed: u64,
 ) {
   set_time_limit(120s)
-  expect_commit_after(each(100ms, 1m, 1h), replicas, seed)
+  expect_commit_after(each(190ms, 1m, 1h), replicas, seed)
 }
 
 // These take up to a few seconds each, so there are only a few seeds.
@@ -356,47 +321,6 @@ test "the rest of a wait isn't work left, once its plan is given up" {
   expect simulator.next_due(1000) is none and simulator.queue.is_empty()
 }
 
-// Cuts some pairs of clients or calendars apart, and a few other links, until the end if there is
-// one. Meanwhile, twins is booked or comes of a move, and then has rivals and changes.
-fn stuck_requests(replicas: Int, seed: u64, end: Int?) -> Text {
-  var rng = random.new(seed), sites: List<List<Text>> = [["desk"], ["app"]]
-  var text = "seed {seed}\nreplicas {replicas}\ncalendars ana ben\nclients desk app\n"
-  for name in ["ana", "ben"] {
-    sites.push(List.filled_by(replicas, index => "{name}/{index + 1}"))
-  }
-
-  for index, site in sites {
-    for other in sites[..index] {
-      is_apart = rng.below(2) == 0
-      for a in site {
-        for b in other.filter(_ => is_apart or rng.below(10) == 0) {
-          text += "at 100ms cut {a} {b}\n"
-          if end is some(at) { text += "at {at}ms heal {a} {b}\n" }
-        }
-      }
-    }
-  }
-
-  care = "from 2027-01-11T09:00 to 2027-01-11T12:00 with"
-  text += if rng.below(2) == 0 {
-    "at 100ms book twins by desk {care} ana ben\n"
-  } else {
-    "at 0ms book tea by desk {care} ana\nat 100ms move tea as twins by desk {care} ben\n"
-  }
-
-  for number in 0..rng.between(1, 3) {
-    client = if rng.below(4) == 0 { "desk" } else { "app" }
-    nannies = ["ana", "ben", "ana ben"][rng.below(3)]
-    text += "at {rng.between(100, 400)}ms " + match rng.below(3) {
-      0 => "cancel twins by {client}\n"
-      1 => "move twins as care{number} by {client} {care} {nannies}\n"
-      else => "book care{number} by {client} {care} {nannies}\n"
-    }
-  }
-
-  text
-}
-
 // When each plan's client learned how it ended, in a run that has to keep the rules and go quiet.
 fn answer_times(scenario: Scenario) -> List<Int> {
   var times = Map<Int, Int>()
@@ -414,7 +338,8 @@ test "whichever links are cut, a change waits for its booking's attempt, and the
   replicas: FewReplicas,
   seed: u64,
 ) {
-  _ = answer_times(parse(stuck_requests(replicas, seed, 2000)))
+  outage = Outage { replicas, seed, cuts: each(Cuts.all), end: 2000, has_rivals: true }
+  _ = answer_times(parse(outage.text()))
 }
 
 // For each attempt, the replicas that have its outcome at a time, in their records or as backups.
@@ -447,7 +372,8 @@ test "past its limit, a client doesn't wait for an outcome that a replica in rea
 ) {
   set_time_limit(120s)
   (limit, stop): (Int, Millis) = each((1, 12_000), (10_000, 10_400 + 21))
-  var rng = random.new(seed), text = stuck_requests(replicas, seed, none)
+  outage = Outage { replicas, seed, cuts: each(Cuts.all), has_rivals: true }
+  var rng = random.new(seed), text = outage.text()
   for client in ["desk", "app"] {
     text = text.replace(" by {client}", " by {client} within {limit}ms")
   }
@@ -468,7 +394,10 @@ test "past its limit, a client doesn't wait for an outcome that a replica in rea
   })
 
   for (ended, node) in who_knows(scenario, 10_000) {
-    if open.get(ended) is some(client) { expect scenario.script.has((100, :cut(node, client))) }
+    client = open.get(ended) else continue
+    expect scenario.script.any(((_, fault)) => {
+      fault == :cut(node, client) or fault == :cut(client, node)
+    })
   }
 }
 
@@ -477,27 +406,40 @@ test "past its limit, a client doesn't wait for an outcome that a replica in rea
 test "as a long outage doubles in length, no request has a node try more than 120 times" {
   set_time_limit(120s)
   stopped = each("", "at 100ms crash ben/1")
-  scenario = parse("{stuck_requests(each(1, 2), u64(each(0..8)), none)}{stopped}")
+  seed = u64(each(0..8))
+  outage = Outage { replicas: each(1, 2), seed, cuts: :by_site, has_rivals: true }
+  scenario = parse(outage.text() + stopped)
   var simulator = Simulator(scenario), tries = Map<(Address, Timer), Int>()
-  simulator.work_until(scenario, 12h.ms(), due => {
-    :alarm(node, _, timer) = due.job else return
-    if due.at < 6h.ms() { return }
-    match timer {
-      :retry(next) => tries.increment((node, :retry(Proposal.first(next.plan))))
-      :replies_overdue(stuck) | :outcome_overdue(stuck) if stuck.attempt == 1 => {
-        tries.increment((node, timer))
+  simulator.work_until(
+    scenario,
+    12h.ms(),
+    due => {
+      :alarm(node, _, timer) = due.job else return
+      if due.at < 6h.ms() { return }
+      match timer {
+        :retry(next) => tries.increment((node, :retry(Proposal.first(next.plan))))
+        :replies_overdue(stuck) | :outcome_overdue(stuck) if stuck.attempt == 1 => {
+          tries.increment((node, timer))
+        }
+        else => {}
       }
-      else => {}
-    }
-  })
+    },
+    (_, _) => {},
+  )
 
   expect tries.all((_, count) => count <= 120)
+}
+
+// Long outages are slow to play, so a test that calls this tries only twenty.
+fn rivals_stuck_until(end: Int) -> Text {
+  seed = u64(each(0..10))
+  Outage { replicas: each(1, 3), seed, cuts: :by_site, end, has_rivals: true }.text()
 }
 
 test "after a long outage, every request is answered within a twentieth of its length" {
   set_time_limit(120s)
   end = 12h.ms()
-  text = stuck_requests(each(1, 3), u64(each(0..10)), end)
+  text = rivals_stuck_until(end)
   expect answer_times(parse("{text}lost {each(0, 20)}%")).all(at => at <= end + end / 20)
 }
 
@@ -513,7 +455,7 @@ fn happenings(take simulator: Simulator, scenario: Scenario) -> List<(Int, Happe
 // Nodes that take a round trip to be a millisecond don't think that an outage is long for hours.
 test "an outage of ten minutes is recovered from as if there were no slowing down for long ones" {
   set_time_limit(120s)
-  scenario = parse(stuck_requests(each(1, 3), u64(each(0..10)), 10m.ms() + 100))
+  scenario = parse(rivals_stuck_until(10m.ms() + 100))
   var unhurried = Simulator(scenario)
   unhurried.cluster = Cluster(scenario.replicas, 2, 2, scenario.seed, Pace { round_trip_ms: 1 })
   expect happenings(Simulator(scenario), scenario) == happenings(unhurried, scenario)
