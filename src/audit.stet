@@ -27,7 +27,7 @@ data Final { view: Int, answer: Answer }
 data Merged { view: Int, record: Frozen<Record> }
 
 // What has been said of one calendar.
-data History {
+data CalendarFacts {
   finals: Map<Proposal, Final> = Map(),
   committed: List<Proposal> = [],
   bookings: List<Booking> = [],  // Those that have ever stood in it.
@@ -35,7 +35,7 @@ data History {
 }
 
 pub type Audit {
-  calendars: List<History>,
+  calendars: List<CalendarFacts>,
   outcomes: Map<Proposal, Outcome> = Map(),
   finished: Set<Int> = Set(),  // The plans that were committed, refused or given up.
 
@@ -53,7 +53,7 @@ pub type Audit {
 }
 
 pub fn Audit.new(calendars: Size) -> Audit {
-  Audit { calendars: List.filled(calendars, History {}) }
+  Audit { calendars: List.filled(calendars, CalendarFacts {}) }
 }
 
 pub fn Audit.observe(edit self, node: Address, event: Event) {
@@ -127,16 +127,16 @@ pub fn Audit.losses(self, cluster: Cluster) -> List<Loss> {
   claim every calendar in 0..@calendars.size { @lists_losses(cluster, calendar, result) }
 
   var losses = List<Loss>()
-  for calendar, history in @calendars {
+  for calendar, facts in @calendars {
     invariant every loss in losses { @is_lost(cluster, loss) }
     invariant every done in 0..calendar { @lists_losses(cluster, done, losses) }
 
     if has_majority(cluster, calendar) { continue }
     listing = Listing(cluster, calendar)
-    for at, booking in history.bookings {
+    for at, booking in facts.bookings {
       invariant every loss in losses { @is_lost(cluster, loss) }
       invariant every done in 0..calendar { @lists_losses(cluster, done, losses) }
-      invariant every done in history.bookings[..at] {
+      invariant every done in facts.bookings[..at] {
         listing.has(done) != @has_ended(done)
           or losses.has(Loss { booking: done, calendar, has_ended: @has_ended(done) })
       }
@@ -150,8 +150,8 @@ pub fn Audit.losses(self, cluster: Cluster) -> List<Loss> {
 }
 
 spec fn Audit.is_lost(self, cluster: Cluster, loss: Loss) -> Bool {
-  @calendars.get(loss.calendar) is some(history)
-    and history.bookings.has(loss.booking)
+  @calendars.get(loss.calendar) is some(facts)
+    and facts.bookings.has(loss.booking)
     and not has_majority(cluster, loss.calendar)
     and loss.has_ended == @has_ended(loss.booking)
     and loss.has_ended == is_listed(cluster, loss.calendar, loss.booking)
@@ -173,23 +173,23 @@ fn has_majority(cluster: Cluster, calendar: Calendar) -> Bool {
 }
 
 fn Audit.check_final(edit self, proposal: Proposal, calendar: Calendar, final: Final) {
-  edit history = @calendars[calendar]
-  edit first = history.finals.get_or_insert(proposal, final)
+  edit facts = @calendars[calendar]
+  edit first = facts.finals.get_or_insert(proposal, final)
   first.view = min(first.view, final.view)
 
   // Late replies can make an answer final after the merge that had to keep it.
   is_kept = first.answer == final.answer
-    and (history.latest_merge is not some(merged) or merged.keeps(proposal, final))
+    and (facts.latest_merge is not some(merged) or merged.keeps(proposal, final))
   @confirm(:final_stays, proposal, is_kept)
 }
 
 fn Audit.check_merge(edit self, calendar: Calendar, merged: Merged) {
-  edit history = @calendars[calendar]
-  if history.latest_merge is not some(latest) or latest.view < merged.view {
-    history.latest_merge = merged
+  edit facts = @calendars[calendar]
+  if facts.latest_merge is not some(latest) or latest.view < merged.view {
+    facts.latest_merge = merged
   }
 
-  reversed = history.finals.filter((proposal, final) => not merged.keeps(proposal, final))
+  reversed = facts.finals.filter((proposal, final) => not merged.keeps(proposal, final))
   for proposal, _ in reversed { @confirm(:final_stays, proposal, false) }
 }
 
@@ -210,9 +210,9 @@ fn Audit.check_outcome(edit self, proposal: Proposal, outcome: Outcome) {
   for calendar in plan.calendars {
     @confirm_whole(proposal, @calendars[calendar].finals.get(proposal)?.answer == :yes)
     @confirm(:no_overlap, proposal, not @was_taken(calendar, plan, @commits))
-    edit history = @calendars[calendar]
-    history.committed.push(proposal)
-    if plan.makes_in(calendar) is some(made) { history.bookings.push(made) }
+    edit facts = @calendars[calendar]
+    facts.committed.push(proposal)
+    if plan.makes_in(calendar) is some(made) { facts.bookings.push(made) }
   }
 
   if plan.ends is some(ended) {

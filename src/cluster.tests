@@ -84,7 +84,9 @@ fn World.finish(edit self) {
   expect @audit.violations == []
 }
 
-fn World.has_ended(self, number: Int) -> Bool { @events.any(event => event.ended_plan() == number) }
+fn World.is_finished(self, number: Int) -> Bool {
+  @events.any(event => event.ended_plan() == number)
+}
 
 fn any_node(edit rng: random.Rng, replicas: GroupSize) -> Address {
   if rng.below(5) == 0 {
@@ -180,7 +182,7 @@ fn run_disorderly(
   }
 
   world.finish()
-  expect owed.all(numbers => numbers.all(number => world.has_ended(number)))
+  expect owed.all(numbers => numbers.all(number => world.is_finished(number)))
 }
 
 test "the rules hold in any order of events, and every booking ends once faults stop" (seed: u64) {
@@ -244,7 +246,7 @@ fn run_restless(replicas: GroupSize, seed: u64, has_changes: Bool = false) {
   }
 
   world.finish()
-  for number in 0..12 { expect world.has_ended(number) }
+  for number in 0..12 { expect world.is_finished(number) }
 }
 
 test "the rules hold when changes of view overlap" (seed: u64) {

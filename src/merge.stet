@@ -42,7 +42,9 @@ pub fn merge(replicas: GroupSize, calendar: Calendar, offers: [Offer]) -> Record
   }
 
   // A yes or a no is never made up. It was settled, or could have had a fast quorum.
-  claim every proposal, entry in result.entries { is_grounded(replicas, latest, proposal, entry) }
+  claim every proposal, entry in result.entries {
+    comes_from_offers(replicas, latest, proposal, entry)
+  }
 
   // Outcomes are kept, and none is made up.
   claim every proposal, entry in result.entries {
@@ -140,7 +142,7 @@ spec fn keeps_witnessed(
   }
 }
 
-spec fn is_grounded(
+spec fn comes_from_offers(
   replicas: GroupSize,
   offers: [Offer],
   proposal: Proposal,
@@ -170,7 +172,7 @@ fn merged_entry(
 ) -> Entry {
   require offers.size <= majority(replicas)
   claim keeps_witnessed(replicas, calendar, offers, proposal, result)
-  claim is_grounded(replicas, offers, proposal, result)
+  claim comes_from_offers(replicas, offers, proposal, result)
 
   // Looking a proposal up is most of a merge's work, so each record is asked just once.
   known = offers.filter_map(offer => offer.record.entries.get(proposal))

@@ -98,7 +98,7 @@ pub fn Replica.receive(edit self, from: Address, message: Message, edit out: Out
       evidence = Frozen.of(memory.record.evidence(proposal.plan.value))
       out.push(:send(from, :evidence(memory.view, proposal, evidence)))
     }
-    :ask_outcome(proposal) => if @outcome_of(proposal) is some(outcome) {
+    :ask_outcome(proposal) => if @known_outcome(proposal) is some(outcome) {
       out.push(:send(from, :outcome(proposal, outcome)))
     }
     :evidence(_, _, _) | :outcome(_, _) => panic("only a client asks for this")
@@ -231,7 +231,7 @@ fn Replica.start(edit self, view: Int, record: Frozen<Record>, edit out: Outbox)
 
 // An outcome never changes, so it can be told even during a merge. A backup may then have one that
 // the record lacks.
-fn Replica.outcome_of(self, proposal: Proposal) -> Outcome? {
+fn Replica.known_outcome(self, proposal: Proposal) -> Outcome? {
   @memory?.record.entries.get(proposal)?.ending.outcome() else @backups.get(proposal)?.outcome
 }
 

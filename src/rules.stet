@@ -30,8 +30,8 @@ pub proof fn no_nanny_is_double_booked(
 
   prove every a: Proposal {
     every b: Proposal {
-      if has_ended(cluster, a, :commit)
-          and has_ended(cluster, b, :commit)
+      if was_decided(cluster, a, :commit)
+          and was_decided(cluster, b, :commit)
           and a.plan.makes == first
           and b.plan.makes == second {
         first == second or not first.span.overlaps(second.span)
@@ -51,7 +51,7 @@ pub proof fn no_booking_commits_twice(
   second: Proposal,
 ) {
   require cluster.diary.is_genuine, booking.calendars.has(nanny)
-  require has_ended(cluster, first, :commit), has_ended(cluster, second, :commit)
+  require was_decided(cluster, first, :commit), was_decided(cluster, second, :commit)
   require first.plan.makes == booking, second.plan.makes == booking
   claim first == second
 
@@ -67,11 +67,11 @@ pub proof fn a_change_commits_only_while_its_booking_stands(
   rival: Proposal,
 ) {
   require cluster.diary.is_genuine, booking.calendars.has(nanny)
-  require has_ended(cluster, change, :commit), change.plan.ends == booking
+  require was_decided(cluster, change, :commit), change.plan.ends == booking
   claim was_made(cluster, booking)
-  claim if has_ended(cluster, rival, :commit) and rival.plan.ends == booking { rival == change }
+  claim if was_decided(cluster, rival, :commit) and rival.plan.ends == booking { rival == change }
 
-  if has_ended(cluster, rival, :commit) and rival.plan.ends == booking {
+  if was_decided(cluster, rival, :commit) and rival.plan.ends == booking {
     commits_clash_only_if_lifted(cluster, nanny, change, rival)
   }
 
@@ -89,20 +89,20 @@ pub proof fn a_change_commits_only_while_its_booking_stands(
 }
 
 pub proof fn no_commit_is_also_an_abort(cluster: Cluster, proposal: Proposal) {
-  require cluster.diary.is_genuine, has_ended(cluster, proposal, :commit)
-  claim not has_ended(cluster, proposal, :abort)
+  require cluster.diary.is_genuine, was_decided(cluster, proposal, :commit)
+  claim not was_decided(cluster, proposal, :abort)
 
   prove every past: Past {
-    if cluster.has_past(past) { not has_ended(cluster, proposal, :abort) }
+    if cluster.has_past(past) { not was_decided(cluster, proposal, :abort) }
   } by {
     ending_is_real(cluster, past, proposal, :commit)
-    if has_ended(cluster, proposal, :abort) { ending_is_real(cluster, past, proposal, :abort) }
+    if was_decided(cluster, proposal, :abort) { ending_is_real(cluster, past, proposal, :abort) }
     has_one_outcome(past, proposal)
   }
 }
 
 pub proof fn every_calendar_keeps_a_commit(cluster: Cluster, nanny: Size, proposal: Proposal) {
-  require cluster.diary.is_genuine, has_ended(cluster, proposal, :commit)
+  require cluster.diary.is_genuine, was_decided(cluster, proposal, :commit)
   require proposal.plan.calendars.has(nanny), nanny < cluster.calendars.size
   claim is_remembered(cluster, nanny, proposal, :yes)
 
@@ -198,14 +198,14 @@ pub proof fn a_change_waits_for_an_attempt_with_a_final_yes(
   require cluster.diary.is_genuine, was_refused(cluster, change, :not_standing)
   require change.plan.ends == booking, attempt.plan.makes == booking
   require attempt.plan.calendars.has(nanny), cluster.diary.promised_before(nanny, attempt, change)
-  claim has_ended(cluster, attempt, :abort) or was_ended_by_another(cluster, booking, change)
+  claim was_decided(cluster, attempt, :abort) or was_ended_by_another(cluster, booking, change)
 
   prove every past: Past {
     every grounds: Grounds {
       if cluster.has_past(past)
           and were_sent(cluster.diary, change, grounds.heard)
           and shows(cluster.replicas, change, grounds.heard, :not_standing) {
-        has_ended(cluster, attempt, :abort) or was_ended_by_another(cluster, booking, change)
+        was_decided(cluster, attempt, :abort) or was_ended_by_another(cluster, booking, change)
       }
     }
   } by {
@@ -228,12 +228,12 @@ pub proof fn a_change_waits_for_an_attempt_with_a_final_yes(
 // This holds at every later point too, so no replica ever commits it behind the client's back.
 pub proof fn an_attempt_that_is_given_up_never_commits(cluster: Cluster, proposal: Proposal) {
   require cluster.diary.is_genuine, was_given_up(cluster, proposal)
-  claim not has_ended(cluster, proposal, :commit)
+  claim not was_decided(cluster, proposal, :commit)
 
   prove every past: Past {
-    if cluster.has_past(past) { not has_ended(cluster, proposal, :commit) }
+    if cluster.has_past(past) { not was_decided(cluster, proposal, :commit) }
   } by {
-    if has_ended(cluster, proposal, :commit) { ending_is_real(cluster, past, proposal, :commit) }
+    if was_decided(cluster, proposal, :commit) { ending_is_real(cluster, past, proposal, :commit) }
     has_one_outcome(past, proposal)
   }
 }
@@ -241,18 +241,18 @@ pub proof fn an_attempt_that_is_given_up_never_commits(cluster: Cluster, proposa
 // A booking stands from its commit until a change to it commits.
 pub spec fn stands(cluster: Cluster, booking: Booking) -> Bool {
   was_made(cluster, booking) and not any change: Proposal {
-    has_ended(cluster, change, :commit) and change.plan.ends == booking
+    was_decided(cluster, change, :commit) and change.plan.ends == booking
   }
 }
 
 pub spec fn was_made(cluster: Cluster, booking: Booking) -> Bool {
   any proposal: Proposal {
-    has_ended(cluster, proposal, :commit) and proposal.plan.makes == booking
+    was_decided(cluster, proposal, :commit) and proposal.plan.makes == booking
   }
 }
 
-// Whether any node has ever reported or sent the outcome, or any replica has it now.
-pub spec fn has_ended(cluster: Cluster, proposal: Proposal, outcome: Outcome) -> Bool {
+// Whether any node has ever reported or sent the attempt's outcome, or any replica has it now.
+pub spec fn was_decided(cluster: Cluster, proposal: Proposal, outcome: Outcome) -> Bool {
   cluster.diary.has_outcome(proposal, outcome) or any group in cluster.calendars {
     any replica in group {
       replica.memory is some(memory)
@@ -317,7 +317,7 @@ pub spec fn remembers(replica: Replica, proposal: Proposal, answer: Answer) -> B
 // reply to the proposal.
 pub spec fn was_taken(cluster: Cluster, proposal: Proposal) -> Bool {
   proposal.plan.makes is some(wanted) and any rival: Proposal {
-    has_ended(cluster, rival, :commit)
+    was_decided(cluster, rival, :commit)
       and rival != proposal
       and rival.plan.makes is some(booking)
       and proposal.plan.ends != booking
@@ -340,7 +340,7 @@ pub spec fn was_not_standing(cluster: Cluster, proposal: Proposal) -> Bool {
 
 pub spec fn was_ended_by_another(cluster: Cluster, booking: Booking, proposal: Proposal) -> Bool {
   any change: Proposal {
-    has_ended(cluster, change, :commit) and change.plan.ends == booking and change != proposal
+    was_decided(cluster, change, :commit) and change.plan.ends == booking and change != proposal
   }
 }
 
@@ -418,7 +418,7 @@ proof fn end_is_real(
 
   prove every objection in heard {
     every change: Proposal {
-      if objection.has_booked(change) { has_ended(cluster, change, :commit) }
+      if objection.has_booked(change) { was_decided(cluster, change, :commit) }
     }
   } by {
     evidence_is_real(cluster, past, asked, objection)
@@ -428,7 +428,7 @@ proof fn end_is_real(
 proof fn evidence_is_real(cluster: Cluster, past: Past, asked: Proposal, objection: Objection) {
   require cluster.has_past(past), cluster.diary.has_objection(asked, objection)
   claim every proposal: Proposal {
-    if objection.has_booked(proposal) { has_ended(cluster, proposal, :commit) }
+    if objection.has_booked(proposal) { was_decided(cluster, proposal, :commit) }
   }
 }
 
@@ -439,7 +439,7 @@ proof fn commits_clash_only_if_lifted(
   second: Proposal,
 ) {
   require cluster.diary.is_genuine
-  require has_ended(cluster, first, :commit), has_ended(cluster, second, :commit)
+  require was_decided(cluster, first, :commit), was_decided(cluster, second, :commit)
   require first.plan.calendars.has(nanny), second.plan.calendars.has(nanny)
   claim not first.clashes_with(second, nanny) or was_lifted(cluster, first, second)
 
@@ -456,12 +456,12 @@ proof fn commits_clash_only_if_lifted(
 
 spec fn was_lifted(cluster: Cluster, first: Proposal, second: Proposal) -> Bool {
   any change: Proposal {
-    has_ended(cluster, change, :commit) and change.plan.lifts(first.plan, second.plan)
+    was_decided(cluster, change, :commit) and change.plan.lifts(first.plan, second.plan)
   }
 }
 
 proof fn ending_is_real(cluster: Cluster, past: Past, proposal: Proposal, outcome: Outcome) {
-  require cluster.has_past(past), has_ended(cluster, proposal, outcome)
+  require cluster.has_past(past), was_decided(cluster, proposal, outcome)
   claim past.has_outcome(proposal, outcome)
 
   prove every calendar, group in cluster.calendars {
