@@ -34,21 +34,28 @@ data CalendarFacts {
   latest_merge: Merged? = none,
 }
 
+// The audit tells the time by the count of commits, since nothing else starts or ends a booking.
+data BookingFacts {
+  promised: Proposal? = none,  // The latest attempt at it that has had a final yes.
+  made_at: Int? = none,
+  ended_at: Int? = none,
+}
+
+// How things stood as a plan was taken.
+data PlanFacts {
+  taken_at: Int,
+  awaited: Proposal?,  // For a change, its booking's `promised` attempt.
+}
+
 pub type Audit {
+  // Each of these three is by the number of the thing that it's about.
   calendars: List<CalendarFacts>,
+  bookings: Map<Int, BookingFacts> = Map(),
+  plans: Map<Int, PlanFacts> = Map(),
+
   outcomes: Map<Proposal, Outcome> = Map(),
   finished: Set<Int> = Set(),  // The plans that were committed, refused or given up.
-
-  // The audit tells the time by the count of commits, since nothing else starts or ends a booking.
   commits: Int = 0,
-  taken_at: Map<Int, Int> = Map(),  // By the plan's number.
-  made_at: Map<Int, Int> = Map(),   // By the booking's number.
-  ended_at: Map<Int, Int> = Map(),  // Likewise.
-
-  // The latest attempt that has had a final yes, by the number of the booking that it makes.
-  promised: Map<Int, Proposal> = Map(),
-  awaited: Map<Int, Proposal?> = Map(),  // What that was as a change was taken, by its number.
-
   pub readonly violations: List<Violation> = [],
 }
 
@@ -58,19 +65,17 @@ pub fn Audit.new(calendars: Size) -> Audit {
 
 pub fn Audit.observe(edit self, node: Address, event: Event) {
   match event {
-    :proposed(proposal) => {
-      plan = proposal.plan.value
-      _ = @taken_at.get_or_insert(plan.number, @commits)
-      if plan.ends is some(booking) {
-        _ = @awaited.get_or_insert(plan.number, @promised.get(booking.number))
-      }
+    :proposed(proposal) => if not @plans.has(proposal.plan.number) {
+      @plans[proposal.plan.number] = @facts_if_taken_now(proposal.plan)
     }
     :took_over(_) | :doubted(_) => {}
     :answered(proposal, calendar, view, answer, _) => {
       @check_final(proposal, calendar, Final { view, answer })
       if answer is :yes and proposal.plan.makes is some(booking) {
-        edit latest = @promised.get_or_insert(booking.number, proposal)
-        if latest.attempt < proposal.attempt { latest = proposal }
+        edit facts = @facts_of(booking)
+        if facts.promised is not some(latest) or latest.attempt < proposal.attempt {
+          facts.promised = proposal
+        }
       }
     }
     :decided(proposal, outcome) => @check_outcome(proposal, outcome)
@@ -217,28 +222,33 @@ fn Audit.check_outcome(edit self, proposal: Proposal, outcome: Outcome) {
 
   if plan.ends is some(ended) {
     @confirm(:one_change, proposal, @has_stood(ended, @commits))
-    @ended_at[ended.number] = @commits
+    @facts_of(ended).ended_at = @commits
   }
 
-  if plan.makes is some(made) { @made_at[made.number] = @commits }
+  if plan.makes is some(made) { @facts_of(made).made_at = @commits }
   @commits += 1
 }
 
 // Whether the reason has been true at any moment since the plan was taken.
 fn Audit.is_fair(self, plan: Plan, reason: Reason) -> Bool {
-  since = @taken_at.get(plan.number) else @commits
+  facts = @plans.get(plan.number) else @facts_if_taken_now(plan)
   match reason {
-    :time_taken => plan.calendars.any(calendar => @was_taken(calendar, plan, since))
+    :time_taken => plan.calendars.any(calendar => @was_taken(calendar, plan, facts.taken_at))
     :not_standing => plan.ends is some(booking)
-      and not @has_stood(booking, since)
-      and (@has_ended(booking) or not @has_to_wait(plan))
+      and not @has_stood(booking, facts.taken_at)
+      and (@has_ended(booking) or not @has_to_wait(facts))
   }
+}
+
+fn Audit.facts_if_taken_now(self, plan: Plan) -> PlanFacts {
+  awaited = if plan.ends is some(booking) { @bookings.get(booking.number)?.promised } else { none }
+  PlanFacts { taken_at: @commits, awaited }
 }
 
 // Whether an attempt at the change's booking had a final yes before it was taken, and hasn't
 // aborted.
-fn Audit.has_to_wait(self, change: Plan) -> Bool {
-  @awaited.get(change.number) is some(some(attempt)) and @outcomes.get(attempt) != :abort
+fn Audit.has_to_wait(self, change: PlanFacts) -> Bool {
+  change.awaited is some(attempt) and @outcomes.get(attempt) != :abort
 }
 
 // Whether a standing booking has had the time that the plan wants, other than one that it replaces.
@@ -247,16 +257,24 @@ fn Audit.was_taken(self, calendar: Calendar, plan: Plan, since: Int) -> Bool {
   @calendars[calendar].bookings.any(other => {
     not (other.span.end <= wanted.span.start or wanted.span.end <= other.span.start)
       and plan.ends != other
-      and (@ended_at.get(other.number) is not some(end) or end >= since)
+      and (@bookings.get(other.number)?.ended_at is not some(end) or end >= since)
   })
 }
 
 // Whether the booking has stood all the while.
 fn Audit.has_stood(self, booking: Booking, since: Int) -> Bool {
-  @made_at.get(booking.number) is some(start) and start < since and not @has_ended(booking)
+  @bookings.get(booking.number)?.made_at is some(start)
+    and start < since
+    and not @has_ended(booking)
 }
 
-fn Audit.has_ended(self, booking: Booking) -> Bool { @ended_at.has(booking.number) }
+fn Audit.has_ended(self, booking: Booking) -> Bool {
+  @bookings.get(booking.number)?.ended_at is not none
+}
+
+fn Audit.facts_of(edit self, booking: Booking) -> edit BookingFacts {
+  @bookings.get_or_insert(booking.number, BookingFacts {})
+}
 
 // Confirms something that it takes for a plan to commit everywhere or nowhere, and only once.
 fn Audit.confirm_whole(edit self, proposal: Proposal, holds: Bool) {
