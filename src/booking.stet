@@ -23,7 +23,7 @@ pub data Booking {
   // The calendars that a move to it leaves, if any. Every lookup of a proposal hashes this and
   // every vote reads past it, so a plain list would slow a large run by a fifth.
   vacates: Frozen<List<Calendar>>? = none,
-}
+} where calendars.size > 0
 
 // The calendars that have a say in attempts to make it.
 pub fn Booking.involved(self) -> List<Calendar> { @calendars + (@vacates?.value else []) }

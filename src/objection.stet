@@ -59,7 +59,7 @@ fn has_ended(proposal: Proposal, booking: Booking, heard: [Objection]) -> Bool {
 fn never_began(replicas: GroupSize, booking: Booking, heard: [Objection]) -> Bool {
   claim result == shows_no_start(replicas, booking, heard)
 
-  may_never_have_begun(replicas, booking, heard) and booking.involved().all(calendar => {
+  booking.involved().all(calendar => {
     is_unheard_of(replicas, calendar, heard, plan => plan.makes == booking)
   })
 }

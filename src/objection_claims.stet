@@ -18,12 +18,9 @@ pub spec fn shows(
 
 // Whether a majority holds no attempt at the booking, in each calendar that could.
 pub spec fn shows_no_start(replicas: GroupSize, booking: Booking, heard: [Objection]) -> Bool {
-  (any calendar in booking.calendars {
+  every calendar in booking.calendars + (booking.vacates?.value else []) {
     majority_lacks(replicas, calendar, heard, plan => plan.makes == booking)
-  })
-    and every calendar in booking.calendars + (booking.vacates?.value else []) {
-      majority_lacks(replicas, calendar, heard, plan => plan.makes == booking)
-    }
+  }
 }
 
 pub spec fn shows_end(asked: Proposal, booking: Booking, heard: [Objection]) -> Bool {
