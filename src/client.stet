@@ -5,7 +5,7 @@ part safety/client_proofs
 
 import random
 import ./booking { Plan, Proposal }
-import ./coordinator { Coordinator, Heard, changes_only, heard_in }
+import ./coordinator { Coordinator, Delivery, changes_only }
 import ./message { Action, Address, Message, Outbox, Reason, Timer, adds_only, only_asks }
 import ./objection {
   Objection, ask_the_rest, catch_up, may_never_have_begun, objection_in, passes_on,
@@ -65,14 +65,7 @@ pub fn Client.submit(edit self, plan: Plan, edit out: Outbox) {
 
 pub fn Client.receive(edit self, from: Address, message: Message, edit out: Outbox) {
   claim message.answers() is some(proposal)
-    and @carries_on(
-      old self,
-      proposal,
-      heard_in(from, message),
-      objection_in(from, message),
-      old out,
-      out,
-    )
+    and @carries_on(old self, proposal, (from, message), objection_in(from, message), old out, out)
 
   claim @out_of_time == old @out_of_time
   claim adds_only(old out, out, action => @is_timely(action))
@@ -85,7 +78,7 @@ pub fn Client.receive(edit self, from: Address, message: Message, edit out: Outb
   }
 
   was_open = coordinator.outcome is none
-  coordinator.hear(from, message, edit out)
+  coordinator.receive(from, message, edit out)
   is_done = coordinator.is_done()
   if coordinator.outcome == :abort and (was_open or is_unsure) {
     was_told_no = coordinator.was_told_no()
@@ -260,7 +253,7 @@ pub spec fn Client.carries_on(
   self,
   before: Client,
   proposal: Proposal,
-  heard: Heard?,
+  heard: Delivery?,
   objection: Objection?,
   was: Outbox,
   out: Outbox,
@@ -292,7 +285,7 @@ spec fn Client.made_coordinator(
   self,
   before: Client,
   coordinator: Coordinator,
-  heard: Heard?,
+  heard: Delivery?,
   known: [Objection],
   was: Outbox,
   out: Outbox,

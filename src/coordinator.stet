@@ -67,40 +67,32 @@ pub fn Coordinator.is_done(self) -> Bool { @calendars.all(progress => progress.i
 // Whether a calendar's final answer is no. The client has to check that it isn't out of date.
 pub fn Coordinator.was_told_no(self) -> Bool { @calendars.any(progress => progress.final == :no) }
 
-pub fn Coordinator.receive(
-  edit self,
-  calendar: Calendar,
-  replica: Int,
-  view: Int,
-  entry: Entry,
-  edit out: Outbox,
-) {
-  claim @follows(old self, Heard.reply(calendar, replica, view, entry))
+// Takes any of a replica's answers. Evidence is for the client itself to weigh.
+pub fn Coordinator.receive(edit self, from: Address, message: Message, edit out: Outbox) {
+  claim @follows(old self, (from, message))
   claim adds_only(old out, out, action => @may_do(action))
 
-  edit progress = @calendars.first_where(other => other.calendar == calendar)
-    else panic("only the plan's calendars were asked")
-  if view > progress.tally.view { progress.settling = none }
-  known = (progress.tally.view, progress.tally.replies[replica])
-  progress.tally.add(replica, view, entry)
-  if known != (progress.tally.view, progress.tally.replies[replica]) { @silence = 0 }
+  outcome: Outcome? = match message {
+    :reply(view, _, entry, _) => {
+      :replica(calendar, replica) = from else panic("only replicas reply")
+      edit progress = @calendars.first_where(other => other.calendar == calendar)
+        else panic("only the plan's calendars were asked")
+      if progress.count(replica, view, entry) { @silence = 0 }
+      if @outcome is some(decided) {
+        progress.apply_if_safe(@proposal, decided, edit out)
+        return
+      }
 
-  if @outcome is some(outcome) {
-    if not progress.is_applied and progress.tally.is_outcome_safe() {
-      progress.is_applied = true
-      progress.send(@proposal, :apply(outcome), edit out)
+      progress.advance(@role, @proposal, edit out)
+
+      // The replica may have the outcome from another coordinator.
+      outcome_of(@calendars.map(other => other.final)) else entry.ending.outcome()
     }
-
-    return
+    :outcome(_, told) => told
+    else => none
   }
 
-  progress.advance(@role, @proposal, edit out)
-
-  // The replica may have the outcome from another coordinator.
-  if (outcome_of(@calendars.map(other => other.final)) else entry.ending.outcome())
-      is some(outcome) {
-    @decide(outcome, edit out)
-  }
+  if @outcome is none and outcome is some(known) { @decide(known, edit out) }
 }
 
 // Asks every replica for the outcome, as a calendar that has answered may know it from a backup.
@@ -112,20 +104,6 @@ pub fn Coordinator.ask_outcome(self, edit out: Outbox) {
     for replica in 0..progress.tally.replicas {
       out.push(:send(:replica(progress.calendar, replica), :ask_outcome(@proposal)))
     }
-  }
-}
-
-// Takes any answer that a client gets. Evidence is for the client itself to weigh.
-pub fn Coordinator.hear(edit self, from: Address, message: Message, edit out: Outbox) {
-  claim @follows(old self, heard_in(from, message))
-  claim adds_only(old out, out, action => @may_do(action))
-
-  match (from, message) {
-    (:replica(calendar, replica), :reply(view, _, entry, _)) => {
-      @receive(calendar, replica, view, entry, edit out)
-    }
-    (_, :outcome(_, outcome)) => if @outcome is none { @decide(outcome, edit out) }
-    else => {}
   }
 }
 
@@ -161,6 +139,20 @@ pub fn Coordinator.wake(edit self, pace: Pace, edit out: Outbox) {
   @wait = usual + pace.extra(usual, @silence)
   @silence += @wait
   out.push(:wake(@wait, :replies_overdue(@proposal)))
+}
+
+// Adds a reply to the tally, and returns whether it was news.
+fn Progress.count(edit self, replica: Int, view: Int, entry: Entry) -> Bool {
+  if view > @tally.view { @settling = none }
+  known = (@tally.view, @tally.replies[replica])
+  @tally.add(replica, view, entry)
+  known != (@tally.view, @tally.replies[replica])
+}
+
+fn Progress.apply_if_safe(edit self, proposal: Proposal, outcome: Outcome, edit out: Outbox) {
+  if @is_applied or not @tally.is_outcome_safe() { return }
+  @is_applied = true
+  @send(proposal, :apply(outcome), edit out)
 }
 
 // Acts on a new reply, if it's the one that was needed.

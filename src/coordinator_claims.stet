@@ -1,26 +1,19 @@
 // What a coordinator's claims say: what it may conclude from replies, and what it may then send.
 part of coordinator
 
-pub type Heard = reply(Calendar, replica: Int, view: Int, Entry) | outcome(Outcome)
+// A message and its sender.
+pub type Delivery = (Address, Message)
 
-pub spec fn heard_in(from: Address, message: Message) -> Heard? {
-  match (from, message) {
-    (:replica(calendar, replica), :reply(view, _, entry, _)) =>
-      :reply(calendar, replica, view, entry)
-    (_, :outcome(_, outcome)) => :outcome(outcome)
+spec fn outcome_told(heard: Delivery?) -> Outcome? {
+  match heard {
+    some((:replica(_, _), :reply(_, _, entry, _))) => entry.ending.outcome()
+    some((_, :outcome(_, outcome))) => outcome
     else => none
   }
 }
 
-spec fn Heard.told_outcome(self) -> Outcome? {
-  match self {
-    :reply(_, _, _, entry) => entry.ending.outcome()
-    :outcome(outcome) => outcome
-  }
-}
-
 // Whether one step, with a reply or else a timeout, may lead from `before` to this.
-pub spec fn Coordinator.follows(self, before: Coordinator, heard: Heard?) -> Bool {
+pub spec fn Coordinator.follows(self, before: Coordinator, heard: Delivery?) -> Bool {
   @role == before.role
     and @proposal == before.proposal
     and @calendars.size == before.calendars.size
@@ -32,22 +25,22 @@ pub spec fn Coordinator.follows(self, before: Coordinator, heard: Heard?) -> Boo
 }
 
 // An outcome comes from the calendars' final answers, or from a replica that has it already.
-pub spec fn Coordinator.may_decide(self, outcome: Outcome, heard: Heard?) -> Bool {
-  heard?.told_outcome() == outcome or match outcome {
+pub spec fn Coordinator.may_decide(self, outcome: Outcome, heard: Delivery?) -> Bool {
+  outcome_told(heard) == outcome or match outcome {
     :commit => every progress in @calendars { progress.final == :yes }
     :abort => any progress in @calendars { progress.final is some(:no | :later) }
   }
 }
 
 // A tally has only what its own calendar's replicas said, and all from one view.
-spec fn Progress.counts_only(self, before: Progress, heard: Heard?) -> Bool {
+spec fn Progress.counts_only(self, before: Progress, heard: Delivery?) -> Bool {
   @calendar == before.calendar
     and @tally.replicas == before.tally.replicas
     and @tally.view >= before.tally.view
     and every replica, reply in @tally.replies {
       reply is not some(entry)
         or (@tally.view == before.tally.view and reply == before.tally.replies[replica])
-        or (heard is some(:reply(calendar, sender, view, new))
+        or (heard is some((:replica(calendar, sender), :reply(view, _, new, _)))
           and (calendar, sender, view, new) == (@calendar, replica, @tally.view, entry))
     }
 }

@@ -3,7 +3,7 @@
 part replica_claims, safety/replica_proofs
 
 import ./booking { Calendar, Outcome, Proposal }
-import ./coordinator { Coordinator, Heard, changes_only }
+import ./coordinator { Coordinator, Delivery, changes_only }
 import ./merge { Offer, are_from_different_replicas, is_merge, merge }
 import ./message { Action, Address, Message, Outbox, Step, Timer, adds_only }
 import ./pace { Pace }
@@ -82,7 +82,10 @@ pub fn Replica.receive(edit self, from: Address, message: Message, edit out: Out
       @watch(proposal, edit out)
       if step is :merge and view == @view and @is_serving() { @join(view + 1, edit out) }
     }
-    :reply(view, proposal, entry, _) => @hear_as_backup(from, view, proposal, entry, edit out)
+    :reply(_, proposal, _, _) => if edit @backups.get(proposal) is some(backup) {
+      backup.receive(from, message, edit out)
+      if backup.is_done() { @backups.swap_remove(proposal) }
+    }
     :join(view, offer) => {
       if view > @view { @join(view, edit out) }
       if @memory is some(memory) and memory.view == @view {
@@ -250,18 +253,4 @@ fn Replica.watch(edit self, proposal: Proposal, edit out: Outbox) {
   // Once it has taken over, it looks no more often than its backup asks.
   wait = max(patience, @backups.get(proposal)?.wait else 0)
   out.push(:wake(wait, :outcome_overdue(proposal)))
-}
-
-fn Replica.hear_as_backup(
-  edit self,
-  from: Address,
-  view: Int,
-  proposal: Proposal,
-  entry: Entry,
-  edit out: Outbox,
-) {
-  :replica(calendar, replica) = from else panic("only replicas reply")
-  edit backup = @backups.get(proposal) else return
-  backup.receive(calendar, replica, view, entry, edit out)
-  if backup.is_done() { @backups.swap_remove(proposal) }
 }

@@ -140,9 +140,8 @@ pub spec fn Replica.acts_on(
   was: Outbox,
   out: Outbox,
 ) -> Bool {
-  if (from, message) is (:replica(calendar, replica), :reply(view, proposal, entry, _))
-      and before.backups.has(proposal) {
-    @acts_as_backup(before, Heard.reply(calendar, replica, view, entry), proposal, was, out)
+  if message is :reply(_, proposal, _, _) and before.backups.has(proposal) {
+    @acts_as_backup(before, (from, message), proposal, was, out)
   } else {
     @acts_alone(before, if message is :join(_, _) { from } else { none }, was, out)
   }
@@ -166,7 +165,7 @@ pub spec fn Replica.acts_alone(
 pub spec fn Replica.acts_as_backup(
   self,
   before: Replica,
-  heard: Heard?,
+  heard: Delivery?,
   proposal: Proposal,
   was: Outbox,
   out: Outbox,
@@ -177,7 +176,7 @@ pub spec fn Replica.acts_as_backup(
 spec fn Replica.made_backup(
   self,
   before: Replica,
-  heard: Heard?,
+  heard: Delivery?,
   proposal: Proposal,
   was: Outbox,
   out: Outbox,

@@ -84,7 +84,7 @@ pub proof fn carrying_on_fits(
   before: Client,
   after: Client,
   proposal: Proposal,
-  heard: Heard?,
+  heard: Delivery?,
   objection: Objection?,
   out: Outbox,
   past: Past,
@@ -183,7 +183,7 @@ pub proof fn carrying_on_is_grounded(
   before: Client,
   after: Client,
   proposal: Proposal,
-  heard: Heard?,
+  heard: Delivery?,
   objection: Objection?,
   out: Outbox,
   diary: Diary,

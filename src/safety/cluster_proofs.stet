@@ -5,7 +5,7 @@ import ../booking { Outcome, Proposal }
 import ../client {
   Owners, carrying_on_fits, carrying_on_is_grounded, client_still_fits, is_grounded, proposing_fits,
 }
-import ../coordinator { Heard, heard_in, is_real }
+import ../coordinator { Delivery, is_real }
 import ../objection { Objection, objection_in }
 import ../replica {
   evidence_is_frank, replica_only_testifies, replica_step_fits, replica_still_fits,
@@ -178,7 +178,7 @@ spec fn after_turn(diary: Diary, node: Address, input: Input?, out: Outbox) -> D
   (if input is some(given) { diary.given(node, given) } else { diary }).with_deeds(node, out)
 }
 
-spec fn delivery_of(input: Input?) -> (Address, Message)? {
+spec fn delivery_of(input: Input?) -> Delivery? {
   if input is some(:receive(from, message)) { (from, message) } else { none }
 }
 
@@ -276,14 +276,7 @@ proof fn others_still_fit(
 spec fn client_has_stepped(before: Client, after: Client, input: Input?, out: Outbox) -> Bool {
   after.replicas == before.replicas and match input {
     some(:receive(from, message)) => message.answers() is some(proposal)
-      and after.carries_on(
-        before,
-        proposal,
-        heard_in(from, message),
-        objection_in(from, message),
-        [],
-        out,
-      )
+      and after.carries_on(before, proposal, (from, message), objection_in(from, message), [], out)
     some(:wake(:replies_overdue(proposal))) =>
       after.carries_on(before, proposal, none, none, [], out)
     some(:wake(:time_up(plan))) => after.runs_out_of_time(before, plan, [], out)
@@ -331,7 +324,7 @@ proof fn client_turn_is_explained(
           next,
           index,
           proposal,
-          heard_in(from, message),
+          (from, message),
           objection_in(from, message),
           out,
           past,
@@ -388,7 +381,7 @@ proof fn carrying_on_is_explained(
   next: Diary,
   index: Size,
   proposal: Proposal,
-  heard: Heard?,
+  heard: Delivery?,
   objection: Objection?,
   out: Outbox,
   past: Past,
@@ -502,7 +495,7 @@ proof fn client_turn_is_grounded(
 
   match input {
     some(:receive(from, message)) => if message.answers() is some(proposal) {
-      heard = heard_in(from, message)
+      heard = (from, message)
       carrying_on_is_grounded(
         before,
         after,

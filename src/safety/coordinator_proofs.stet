@@ -24,12 +24,12 @@ spec fn Progress.has_real_replies(self, history: History, proposal: Proposal) ->
   }
 }
 
-pub spec fn is_real(heard: Heard?, past: Past, proposal: Proposal) -> Bool {
+pub spec fn is_real(heard: Delivery?, past: Past, proposal: Proposal) -> Bool {
   match heard {
-    some(:reply(calendar, replica, view, entry)) =>
+    some((:replica(calendar, replica), :reply(view, _, entry, _))) =>
       past.of(calendar).could_reply(replica, view, proposal, entry)
-    some(:outcome(outcome)) => past.has_outcome(proposal, outcome)
-    none => true
+    some((_, :outcome(_, outcome))) => past.has_outcome(proposal, outcome)
+    else => true
   }
 }
 
@@ -98,7 +98,7 @@ spec fn Coordinator.backs_rulings(self, past: Past) -> Bool {
   }
 }
 
-proof fn step_fits(before: Coordinator, after: Coordinator, heard: Heard?, past: Past) {
+proof fn step_fits(before: Coordinator, after: Coordinator, heard: Delivery?, past: Past) {
   require past.is_lawful(), before.fits(past), is_real(heard, past, before.proposal)
   require after.follows(before, heard), after.backs_rulings(past)
   claim after.fits(past)
@@ -109,7 +109,7 @@ proof fn step_fits(before: Coordinator, after: Coordinator, heard: Heard?, past:
     }
   }
 
-  if heard is some(:reply(calendar, replica, view, entry)) {
+  if heard is some((:replica(calendar, replica), :reply(view, _, entry, _))) {
     reply_is_explained(past.of(calendar), replica, view, after.proposal, entry)
   }
 }
@@ -127,7 +127,12 @@ proof fn confirmed_is_ruling(
 }
 
 // A backup never picks an answer, so its steps leave the past as it was.
-pub proof fn backup_step_fits(before: Coordinator, after: Coordinator, heard: Heard?, past: Past) {
+pub proof fn backup_step_fits(
+  before: Coordinator,
+  after: Coordinator,
+  heard: Delivery?,
+  past: Past,
+) {
   require past.is_lawful(), before.fits(past), is_real(heard, past, before.proposal)
   require after.follows(before, heard), before.role is :backup
   claim after.fits(past)
@@ -295,7 +300,12 @@ proof fn picks_are_apart(coordinator: Coordinator, past: Past, count: Int) {
   if count > 0 { picks_are_apart(coordinator, past, count - 1) }
 }
 
-pub proof fn client_step_fits(before: Coordinator, after: Coordinator, heard: Heard?, past: Past) {
+pub proof fn client_step_fits(
+  before: Coordinator,
+  after: Coordinator,
+  heard: Delivery?,
+  past: Past,
+) {
   spec proposal = before.proposal
   spec now = after.add_picks(past, proposal.plan.calendars.size)
 
@@ -334,7 +344,7 @@ pub proof fn client_step_fits(before: Coordinator, after: Coordinator, heard: He
   stays_lawful(past, now)
   coordinator_still_fits(before, past, now)
   finals_last(past, now)
-  if heard is some(:reply(calendar, replica, view, entry)) {
+  if heard is some((:replica(calendar, replica), :reply(view, _, entry, _))) {
     reply_lasts(past.of(calendar), now.of(calendar), replica, view, proposal, entry)
   }
 

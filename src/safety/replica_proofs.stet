@@ -260,12 +260,7 @@ pub spec fn Replica.past_after(self, before: Replica, message: Message?, past: P
 }
 
 // Whether the replica's step, with a message or else a timeout or a restart, met its claims.
-pub spec fn Replica.has_stepped(
-  self,
-  before: Replica,
-  delivery: (Address, Message)?,
-  out: Outbox,
-) -> Bool {
+pub spec fn Replica.has_stepped(self, before: Replica, delivery: Delivery?, out: Outbox) -> Bool {
   @is_later(before) and match delivery {
     some((from, message)) => @keeps_record_rules(before, message)
       and @keeps_offer_rules(before, message)
@@ -286,7 +281,7 @@ spec fn Replica.keeps_to_itself(self, before: Replica, asker: Address?, out: Out
 pub proof fn replica_step_fits(
   before: Replica,
   after: Replica,
-  delivery: (Address, Message)?,
+  delivery: Delivery?,
   out: Outbox,
   past: Past,
 ) {
@@ -319,16 +314,8 @@ pub proof fn replica_step_fits(
   match delivery {
     some((from, delivered)) => {
       action_stays_allowed(past, now, from, :send(node, delivered))
-      if (from, delivered) is (:replica(calendar, replica), :reply(view, proposal, entry, _))
-          and before.backups.has(proposal) {
-        backing_up_fits(
-          before,
-          after,
-          Heard.reply(calendar, replica, view, entry),
-          proposal,
-          out,
-          now,
-        )
+      if delivered is :reply(_, proposal, _, _) and before.backups.has(proposal) {
+        backing_up_fits(before, after, delivery, proposal, out, now)
       } else {
         acting_alone_fits(
           before,
@@ -413,7 +400,7 @@ proof fn acting_alone_fits(
 proof fn backing_up_fits(
   before: Replica,
   after: Replica,
-  heard: Heard?,
+  heard: Delivery?,
   proposal: Proposal,
   out: Outbox,
   now: Past,
@@ -473,7 +460,7 @@ pub spec fn Replica.is_left_alone(self, past: Past, now: Past) -> Bool {
 pub proof fn replica_only_testifies(
   before: Replica,
   after: Replica,
-  delivery: (Address, Message)?,
+  delivery: Delivery?,
   out: Outbox,
 ) {
   require after.has_stepped(before, delivery, out)
