@@ -1,7 +1,8 @@
 // Each test makes up a run that breaks a rule, to show that the audit would notice.
 import ./message { Step }
 import ./samples {
-  booked, cancel_of, morning, move_of, other_lunch, proposal, shared_cancel, shared_morning,
+  booked, cancel_of, cluster_of, morning, move_of, other_lunch, proposal, shared_cancel,
+  shared_morning,
 }
 
 fn said(answer: Answer, to: Proposal, calendar: Calendar) -> Event {
@@ -40,13 +41,13 @@ test "a commit that lacks a yes, is also aborted or is made twice is noticed" {
 
 test "a commit that a calendar doesn't have is noticed" {
   var audit = audit_of(commits(shared_morning()))
-  audit.inspect(Cluster(3, 2, 1, 0), false)
+  audit.inspect(cluster_of(3), false)
   expect audit.broken() == [:all_or_none]
-  expect audit.losses(Cluster(3, 2, 1, 0)) == []
+  expect audit.losses(cluster_of(3)) == []
 }
 
 test "a hold that's left when all is quiet is noticed" {
-  var audit = Audit(2), cluster = Cluster(3, 2, 1, 0)
+  var audit = Audit(2), cluster = cluster_of(3)
   _ = cluster.step(:replica(0, 0), :receive(:client(0), :request(0, shared_morning(), :propose)))
   audit.inspect(cluster, false)
   expect audit.broken() == []
@@ -100,7 +101,7 @@ test "a merge that changes a final answer is noticed, if it's for a later view" 
 // What the audit makes of a lone replica that took these steps for a booking that committed.
 fn broken_by(steps: List<Step>, is_quiet: Bool) -> List<Rule> {
   committed = morning()
-  var audit = audit_of(commits(committed)), cluster = Cluster(1, 2, 1, 0)
+  var audit = audit_of(commits(committed)), cluster = cluster_of(1)
   for step in steps {
     _ = cluster.step(:replica(0, 0), :receive(:client(0), :request(0, committed, step)))
   }
@@ -122,7 +123,7 @@ test broken_by {
 // and it took these steps for one of the attempts.
 fn is_lost_after(attempt: Int, steps: List<Step>) -> Bool {
   committed = Proposal { ..morning(), attempt: 2 }
-  var cluster = Cluster(2, 2, 1, 0)
+  var cluster = cluster_of(2)
   cluster.crash(:replica(0, 1))
   for step in steps {
     asked = Proposal { ..committed, attempt }
@@ -185,7 +186,7 @@ test "a refusal needs a reason that was true at some moment since the plan was t
 
 // The losses after a cancel, when one replica of two is left and it has applied these commits.
 fn losses_with(applied: [Proposal]) -> List<Loss> {
-  var cluster = Cluster(2, 2, 1, 0)
+  var cluster = cluster_of(2)
   cluster.crash(:replica(0, 1))
   for known in applied {
     _ = cluster.step(:replica(0, 0), :receive(:client(0), :request(0, known, :apply(:commit))))

@@ -11,14 +11,8 @@ import ./objection {
   Objection, ask_the_rest, catch_up, may_never_have_begun, objection_in, passes_on,
   reason_to_refuse, shows,
 }
-import ./pace { Pace }
+import ./pace { Pace, Stall }
 import ./quorum { GroupSize }
-
-// Long enough for an abort to be noted and applied, so that an attempt doesn't meet the last one.
-const shortest_backoff = 2
-
-// The wait stops doubling at about 4,000 round trips, which spreads out a few thousand rivals.
-const max_backoff_doublings = 11
 
 pub type Client {
   pub readonly replicas: GroupSize,
@@ -27,7 +21,7 @@ pub type Client {
   under_way: Map<Proposal, Coordinator> = Map(),
   objections: Map<Proposal, List<Objection>> = Map(),  // To the proposals that are under way.
   waiting: Map<Int, Proposal> = Map(),  // The last attempt at each plan that's between attempts.
-  waited: Map<Int, Int> = Map(),  // The round trips between each plan's attempts so far.
+  waited: Map<Int, Stall> = Map(),
   out_of_time: Set<Int> = Set(),  // The plans whose time is up.
 
   // The changes whose last attempt found that one calendar hasn't heard of their booking. If the
@@ -41,7 +35,7 @@ pub type Client {
   // It never sits out a wait once time is up.
   claim every plan, _ in @waiting { not @out_of_time.has(plan) }
 
-pub fn Client.new(replicas: GroupSize, jitter: random.Rng, pace: Pace = Pace {}) -> Client {
+pub fn Client.new(replicas: GroupSize, jitter: random.Rng, pace: Pace) -> Client {
   Client { replicas, jitter, pace }
 }
 
@@ -91,7 +85,8 @@ pub fn Client.receive(edit self, from: Address, message: Message, edit out: Outb
       @waiting.swap_remove(proposal.plan.number)
     } else if was_open {
       if was_told_no { @doubt(proposal, edit out) }
-      wait = @backoff(proposal)
+      edit stall = @waited.get_or_insert(proposal.plan.number, Stall())
+      wait = stall.wait_to_retry(@pace, proposal.attempt, edit @jitter)
       out.push(:wake(wait, :retry(Proposal { ..proposal, attempt: proposal.attempt + 1 })))
       @waiting[proposal.plan.number] = proposal
     }
@@ -116,17 +111,6 @@ fn Client.doubt(edit self, aborted: Proposal, edit out: Outbox) {
   } else {
     out.push(:report(:doubted(aborted)))
   }
-}
-
-// A random wait keeps bookings that blocked each other from doing so again.
-fn Client.backoff(edit self, aborted: Proposal) -> Int {
-  claim identical(self, Client { ..old self, jitter: @jitter, waited: @waited })
-
-  spread = 2 << min(aborted.attempt, max_backoff_doublings)
-  edit waited = @waited.get_or_insert(aborted.plan.number, 0)
-  wait = shortest_backoff + @jitter.below(spread) + @pace.extra(spread, waited)
-  waited += wait
-  wait
 }
 
 pub fn Client.wake(edit self, timer: Timer, edit out: Outbox) {

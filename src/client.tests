@@ -1,10 +1,12 @@
 import ./booking { Answer, Outcome }
 import ./message { Event, Step }
 import ./record { Entries, Entry }
-import ./samples { cancel_of, other_lunch, shared_cancel, shared_morning }
+import ./samples { cancel_of, other_lunch, quickest_pace, shared_cancel, shared_morning }
+
+fn idle_client(replicas: GroupSize) -> Client { Client(replicas, random.new(1), quickest_pace()) }
 
 fn waiting_client(replicas: GroupSize) -> Client {
-  var client = Client(replicas, random.new(1)), out = Outbox()
+  var client = idle_client(replicas), out = Outbox()
   client.submit(shared_morning().plan, edit out)
   client
 }
@@ -112,7 +114,7 @@ test "a no that's out of date leads to another attempt, and its replica is told 
 test "the wait before another attempt doubles, up to about 4,000 round trips" {
   (attempt, longest) = each((1, 5), (2, 9), (11, 4097), (100, 4097))
   tried = Proposal { ..shared_morning(), attempt }
-  var client = Client(1, random.new(1)), out = Outbox()
+  var client = idle_client(1), out = Outbox()
   for _ in 0..100 {
     client.propose(tried, edit out)
     client.receive(:replica(0, 0), :reply(0, tried, vote(:later), none), edit out)
@@ -196,7 +198,7 @@ fn Client.hear_unknown(edit self, calendar: Int) -> Outbox {
 }
 
 test "a cancel is refused once every calendar says that it has no such booking, or else retried" {
-  var client = Client(1, random.new(1)), out = Outbox()
+  var client = idle_client(1), out = Outbox()
   client.submit(shared_cancel().plan, edit out)
   expect events(client.hear_unknown(0)).last() == :decided(shared_cancel(), :abort)
   out = client.woken(:replies_overdue(shared_cancel()))

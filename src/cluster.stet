@@ -29,7 +29,7 @@ pub fn Cluster.new(
   calendars: Size,
   clients: Size,
   seed: u64,
-  pace: Pace = Pace {},
+  pace: Pace,
 ) -> Cluster {
   claim result.diary.is_genuine
 

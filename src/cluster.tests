@@ -4,7 +4,7 @@ import ./audit { Audit }
 import ./booking { Answer, Outcome, Proposal }
 import ./message { Event, Step }
 import ./samples {
-  booked, cancel_of, lunch, morning, morning_cancel, move_of, proposal, shared_morning,
+  booked, cancel_of, cluster_of, lunch, morning, morning_cancel, move_of, proposal, shared_morning,
 }
 
 data Pending { node: Address, input: Input }
@@ -20,7 +20,7 @@ type World {
 }
 
 fn World.new(replicas: GroupSize) -> World {
-  World { cluster: Cluster(replicas, 2, 2, 0), audit: Audit(2) }
+  World { cluster: cluster_of(replicas), audit: Audit(2) }
 }
 
 fn World.perform(edit self, node: Address, out: Outbox) {

@@ -4,7 +4,7 @@ part coordinator_claims, safety/coordinator_proofs
 
 import ./booking { Answer, Calendar, Outcome, Proposal, outcome_of }
 import ./message { Action, Address, Message, Outbox, Route, Step, adds_only, only_asks }
-import ./pace { Pace }
+import ./pace { Pace, Stall, first_wait_for_replies }
 import ./quorum { GroupSize, fast_quorum, majority }
 import ./record { Entry }
 import ./tally { Tally }
@@ -13,10 +13,6 @@ import ./tally { Tally }
 // may only be slow, and could read the same votes differently, so a backup never judges votes. It
 // accepts what's settled, and asks for a merge to settle the rest. Any number can then run at once.
 pub type Role = client | backup
-
-// After this many timeouts, a coordinator waits a round trip longer between them. Otherwise a
-// calendar that has stopped would be flooded by all who are waiting for it.
-const timeouts_per_slowdown = 4
 
 // How far one calendar has got.
 type Progress {
@@ -34,8 +30,8 @@ pub type Coordinator {
   pub readonly proposal: Proposal,
   calendars: List<Progress>,
   timeouts: Int = 0,
-  pub readonly wait: Int = 1,  // How many round trips it now leaves between timeouts.
-  silence: Int = 0,            // How many it has waited since it last heard anything new.
+  pub readonly wait: Int = first_wait_for_replies,  // What it now leaves between timeouts.
+  stall: Stall = Stall(),                           // Since it last heard anything new.
   pub readonly outcome: Outcome? = none,
 }
   // An outcome is never taken back.
@@ -58,7 +54,7 @@ pub fn Coordinator.start(
 
   calendars = proposal.plan.calendars.map(calendar => Progress { calendar, tally: Tally(replicas) })
   for progress in calendars { progress.send(proposal, :propose, edit out) }
-  out.push(:wake(1, :replies_overdue(proposal)))
+  out.push(:wake(first_wait_for_replies, :replies_overdue(proposal)))
   Coordinator { role, proposal, calendars }
 }
 
@@ -77,7 +73,7 @@ pub fn Coordinator.receive(edit self, from: Address, message: Message, edit out:
       :replica(calendar, replica) = from else panic("only replicas reply")
       edit progress = @calendars.first_where(other => other.calendar == calendar)
         else panic("only the plan's calendars were asked")
-      if progress.count(replica, view, entry) { @silence = 0 }
+      if progress.count(replica, view, entry) { @stall = Stall() }
       if @outcome is some(decided) {
         progress.apply_if_safe(@proposal, decided, edit out)
         return
@@ -111,7 +107,7 @@ fn Coordinator.decide(edit self, outcome: Outcome, edit out: Outbox) {
   proved require @outcome is none
 
   @outcome = outcome
-  @silence = 0
+  @stall = Stall()
   out.push(:report(:decided(@proposal, outcome)))
   for edit progress in @calendars {
     progress.send(@proposal, :note(outcome), edit out)
@@ -135,9 +131,7 @@ pub fn Coordinator.wake(edit self, pace: Pace, edit out: Outbox) {
   }
 
   @timeouts += 1
-  usual = 1 + @timeouts / timeouts_per_slowdown
-  @wait = usual + pace.extra(usual, @silence)
-  @silence += @wait
+  @wait = @stall.wait_for_replies(pace, @timeouts)
   out.push(:wake(@wait, :replies_overdue(@proposal)))
 }
 

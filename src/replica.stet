@@ -6,17 +6,9 @@ import ./booking { Calendar, Outcome, Proposal }
 import ./coordinator { Coordinator, Delivery, changes_only }
 import ./merge { Offer, are_from_different_replicas, is_merge, merge }
 import ./message { Action, Address, Message, Outbox, Step, Timer, adds_only }
-import ./pace { Pace }
+import ./pace { Pace, leader_patience, wait_for_merge, wait_for_outcome }
 import ./quorum { GroupSize, majority }
 import ./record { Entry, Record }
-
-// How many timeouts a view's leader gets before the next replica has a turn.
-const leader_patience = 4
-
-// How many round trips the first replica waits for an outcome before it takes over from the client,
-// and how many more each other replica waits. Safety doesn't depend on any of these times.
-const client_patience = 6
-const backup_patience = 4
 
 // What a crash wipes out.
 pub data Memory {
@@ -49,12 +41,7 @@ pub type Replica {
   // No replica counts twice toward a merge.
   claim are_from_different_replicas(@offers)
 
-pub fn Replica.new(
-  replicas: GroupSize,
-  calendar: Calendar,
-  index: Int,
-  pace: Pace = Pace {},
-) -> Replica {
+pub fn Replica.new(replicas: GroupSize, calendar: Calendar, index: Int, pace: Pace) -> Replica {
   memory = Memory { view: 0, start: Frozen.of(Record(calendar)), record: Record(calendar) }
   Replica { replicas, calendar, index, pace, view: 0, memory }
 }
@@ -197,8 +184,7 @@ fn Replica.announce(self, waits: Int, edit out: Outbox) {
     out.push(:send(:replica(@calendar, peer), :join(@view, enclosed)))
   }
 
-  // Each time that every leader has had a turn in vain, it waits a round trip longer between calls.
-  wait = 1 + @merge_timeouts / (leader_patience * @replicas)
+  wait = wait_for_merge(@replicas, @merge_timeouts)
   out.push(:wake(wait, :merge_overdue(@view, waits + 1)))
 }
 
@@ -248,9 +234,6 @@ fn Replica.is_unfinished(self, proposal: Proposal) -> Bool {
 fn Replica.watch(edit self, proposal: Proposal, edit out: Outbox) {
   if @watched.has(proposal) or not @is_unfinished(proposal) { return }
   @watched.add(proposal)
-  patience = client_patience + @index * backup_patience
-
-  // Once it has taken over, it looks no more often than its backup asks.
-  wait = max(patience, @backups.get(proposal)?.wait else 0)
+  wait = wait_for_outcome(@index, @backups.get(proposal)?.wait)
   out.push(:wake(wait, :outcome_overdue(proposal)))
 }

@@ -1,5 +1,9 @@
 import ./record { Entry }
-import ./samples { cancel_of, morning, proposal }
+import ./samples { cancel_of, morning, proposal, quickest_pace }
+
+fn new_replica(replicas: GroupSize, index: Int) -> Replica {
+  Replica(replicas, 0, index, quickest_pace())
+}
 
 // The entry that a replica replies with, if it does.
 fn Replica.ask(edit self, view: Int, step: Step) -> Entry? {
@@ -22,7 +26,7 @@ fn exchange(edit group: List<Replica>, among: [Int], sender: Int, sent: Outbox) 
 }
 
 fn three_that_voted() -> List<Replica> {
-  var group = List.filled_by(3, index => Replica(3, 0, index))
+  var group = List.filled_by(3, index => new_replica(3, index))
   for edit replica in group { expect replica.ask(0, :propose) == Entry { answer: :yes } }
   group
 }
@@ -48,7 +52,7 @@ test "a replica that lost its record doesn't count toward a merge" {
 }
 
 test "a silent leader is passed over, and catches up later" {
-  var group = List.filled_by(5, index => Replica(5, 0, index)), out = Outbox()
+  var group = List.filled_by(5, index => new_replica(5, index)), out = Outbox()
   group[0].restart(edit out)
   group[0].wake(:merge_overdue(1, leader_patience), edit out)
   exchange(edit group, [0, 2, 3, 4], 0, out)
@@ -62,7 +66,7 @@ test "a silent leader is passed over, and catches up later" {
 }
 
 test "an answer or an outcome from an earlier view has no effect" {
-  var replica = Replica(3, 0, 0), out = Outbox()
+  var replica = new_replica(3, 0), out = Outbox()
   replica.receive(:replica(0, 1), :start(1, Frozen.of(Record(0))), edit out)
   _ = replica.ask(0, :apply(:abort))
   expect replica.ask(0, :settle(:later)) == Entry { answer: :yes }
@@ -70,7 +74,7 @@ test "an answer or an outcome from an earlier view has no effect" {
 }
 
 test "a repeated start doesn't wipe out the view's votes" {
-  var replica = Replica(3, 0, 0), out = Outbox()
+  var replica = new_replica(3, 0), out = Outbox()
   start: Message = :start(1, Frozen.of(Record(0)))
   replica.receive(:replica(0, 1), start, edit out)
   _ = replica.ask(1, :settle(:later))
@@ -118,7 +122,7 @@ test "a replica leaves a finished proposal alone" {
 }
 
 test "a no comes with what the replica knows of the time, which may have changed since its vote" {
-  var replica = Replica(3, 0, 0), out = Outbox()
+  var replica = new_replica(3, 0), out = Outbox()
   canceled = cancel_of(1, morning())
   for committed in [morning(), proposal(2, 15, 16)] {
     replica.receive(:client(0), :request(0, committed, :apply(:commit)), edit out)
@@ -134,7 +138,7 @@ test "a no comes with what the replica knows of the time, which may have changed
 }
 
 test "a record that arrives twice counts once toward a merge" {
-  var leader = Replica(3, 0, 1), out = Outbox()
+  var leader = new_replica(3, 1), out = Outbox()
   offer = Frozen.of(Offer { replica: 0, view: 0, record: Record(0) })
   for _ in 0..2 { leader.receive(:replica(0, 0), :join(1, offer), edit out) }
   expect not leader.is_serving()
@@ -164,7 +168,7 @@ fn Replica.wait_after(edit self, view: Int, timeouts: Int) -> Int {
 
 test "calls to merge slow down once every leader has had a turn, until the replica serves again" {
   (timeouts, wait) = each((0, 1), (11, 1), (12, 2), (120, 11))
-  var replica = Replica(3, 0, 0), out = Outbox()
+  var replica = new_replica(3, 0), out = Outbox()
   expect replica.wait_after(1, timeouts) == wait
   replica.receive(:replica(0, 1), :start(100, Frozen.of(Record(0))), edit out)
   expect replica.wait_after(101, 0) == 1

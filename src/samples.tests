@@ -1,5 +1,8 @@
 // Sample values that several modules' tests share.
 import ./booking { Booking, Calendar, Plan, Proposal, Span }
+import ./cluster { Cluster }
+import ./pace { Pace }
+import ./quorum { GroupSize }
 import ./scenario { Scenario }
 
 pub type FewReplicas = Int where 1 <= it <= 5
@@ -38,6 +41,12 @@ pub fn cancel_of(number: Int, target: Proposal) -> Proposal {
 pub fn move_of(target: Proposal, to: Booking) -> Proposal {
   Proposal.first(Plan.move(to.number, made_by(target), to))
 }
+
+// For the quickest network there is, which loses nothing and has a round trip of a millisecond.
+pub fn quickest_pace() -> Pace { Pace(1, 0) }
+
+// Two calendars and two clients.
+pub fn cluster_of(replicas: GroupSize) -> Cluster { Cluster(replicas, 2, 2, 0, quickest_pace()) }
 
 // No scenario that can be read breaks a rule. This one does, by giving two bookings one number, so
 // that the audit sees a booking commit twice.

@@ -3,15 +3,11 @@ import random
 import ./audit { Audit, Loss, Violation }
 import ./cluster { Cluster, Input }
 import ./message { Address, Event, Message, Outbox, Timer }
-import ./pace { Pace }
+import ./pace { Pace, recovery_ms }
 import ./scenario { Incident, Network, Scenario }
 
 // A late message takes up to this many round trips more, so it can turn up after a merge.
 const max_lateness = 20
-
-// With no `stop` line, a run that's still busy gets at least this many round trips after its last
-// incident.
-const default_patience = 10_000
 
 pub type Happening =
   | incident(Incident)
@@ -67,7 +63,7 @@ fn Simulator.new(scenario: Scenario) -> Simulator {
 }
 
 fn Simulator.play(take self, scenario: Scenario, watch: fn(Int, Happening)) -> Run {
-  stop = scenario.stop else @default_stop(scenario.script.map(line => line.0).max() else 0)
+  stop = scenario.stop else default_stop(scenario)
   @work_until(scenario, stop, _ => {}, watch)
   is_quiet = @queue.is_empty()
   @audit.inspect(@cluster, is_quiet)
@@ -97,10 +93,10 @@ fn Simulator.work_until(
   }
 }
 
-// Nodes that are stuck try less and less often, so a longer script needs longer to recover from.
-// Their longest waits are a 120th of the outage, so a tenth of it leaves room for a dozen in a row.
-fn Simulator.default_stop(self, last_incident: Int) -> Int {
-  last_incident + max(default_patience * @network.round_trip(), last_incident / 10)
+// When a run that's still busy is stopped, if its scenario has no `stop` line.
+fn default_stop(scenario: Scenario) -> Int {
+  last_incident = scenario.script.map(((at, _)) => Int(at)).max() else 0
+  last_incident + recovery_ms(scenario.network.round_trip(), last_incident)
 }
 
 fn Simulator.life_of(self, node: Address) -> Int { @crashes.get(node) else 0 }

@@ -2,7 +2,7 @@ import ./booking { Outcome, Proposal }
 import ./generate
 import ./millis { Millis }
 import ./outages { Cuts, Outage }
-import ./samples { FewReplicas, broken_scenario, proposal }
+import ./samples { FewReplicas, broken_scenario, proposal, quickest_pace }
 import ./scenario { parse }
 
 // One booking of two nannies, on a network where every message takes 5 ms.
@@ -457,6 +457,6 @@ test "an outage of ten minutes is recovered from as if there were no slowing dow
   set_time_limit(120s)
   scenario = parse(rivals_stuck_until(10m.ms() + 100))
   var unhurried = Simulator(scenario)
-  unhurried.cluster = Cluster(scenario.replicas, 2, 2, scenario.seed, Pace { round_trip_ms: 1 })
+  unhurried.cluster = Cluster(scenario.replicas, 2, 2, scenario.seed, quickest_pace())
   expect happenings(Simulator(scenario), scenario) == happenings(unhurried, scenario)
 }
