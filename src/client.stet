@@ -14,26 +14,38 @@ import ./objection {
 import ./pace { Pace, Stall }
 import ./quorum { GroupSize }
 
+// How far a request has got with its latest attempt.
+type Stage =
+  | trying       // The attempt is under way.
+  | out_of_time  // Likewise, but time is up. Replicas may still commit it, so it has to end first.
+  | unsure       // It aborted on a no, which more evidence may yet turn into a refusal.
+  | waiting      // It aborted, and the client is only waiting to try again.
+
+// A plan that the client has taken, until it's committed, refused or given up.
+type Request { latest: Proposal, stage: Stage = :trying, stall: Stall = Stall() }
+
+fn Request.is_between_attempts(self) -> Bool { @stage is :unsure | :waiting }
+
+// Stops looking for a reason to refuse. This is the only way that a no is reported as out of date.
+fn Request.doubt_any_no(edit self, edit out: Outbox) {
+  if @stage is not :unsure { return }
+  @stage = :waiting
+  out.push(:report(:doubted(@latest)))
+}
+
 pub type Client {
   pub readonly replicas: GroupSize,
   jitter: random.Rng,
   pace: Pace,
-  under_way: Map<Proposal, Coordinator> = Map(),
-  objections: Map<Proposal, List<Objection>> = Map(),  // To the proposals that are under way.
-  waiting: Map<Int, Proposal> = Map(),  // The last attempt at each plan that's between attempts.
-  waited: Map<Int, Stall> = Map(),
-  out_of_time: Set<Int> = Set(),  // The plans whose time is up.
+  requests: Map<Int, Request> = Map(),  // By the plan's number.
 
-  // The changes whose last attempt found that one calendar hasn't heard of their booking. If the
-  // others say the same before the next attempt, the change is refused.
-  unsure: Set<Int> = Set(),
+  // An attempt stays here until every calendar has its outcome, even once its request has moved on.
+  under_way: Map<Proposal, Coordinator> = Map(),
+  objections: Map<Proposal, List<Objection>> = Map(),  // To the attempts that are under way.
 }
   claim every method { @replicas == old @replicas }
   claim every proposal, coordinator in @under_way { coordinator.proposal == proposal }
-  claim every plan, aborted in @waiting { aborted.plan.number == plan }
-
-  // It never sits out a wait once time is up.
-  claim every plan, _ in @waiting { not @out_of_time.has(plan) }
+  claim every plan, request in @requests { request.latest.plan.number == plan }
 
 pub fn Client.new(replicas: GroupSize, jitter: random.Rng, pace: Pace) -> Client {
   Client { replicas, jitter, pace }
@@ -42,81 +54,92 @@ pub fn Client.new(replicas: GroupSize, jitter: random.Rng, pace: Pace) -> Client
 // Starts again after a crash. It doesn't resume a proposal, since it can't know which answers it
 // had put to a second round.
 pub fn Client.restart(edit self) {
+  @requests.clear()
   @under_way.clear()
   @objections.clear()
-  @waiting.clear()
-  @waited.clear()
-  @out_of_time.clear()
-  @unsure.clear()
 }
 
 pub fn Client.submit(edit self, plan: Plan, edit out: Outbox) {
   claim @proposes(old self, Proposal.first(plan), old out, out)
-  claim @out_of_time == old @out_of_time
+  claim every other: Int {
+    @time_of(other)
+      == if other == plan.number { TimeLeft.some_left } else { (old self).time_of(other) }
+  }
 
-  @propose(Proposal.first(plan), edit out)
+  first = Proposal.first(plan)
+  @requests[plan.number] = Request { latest: first }
+  @propose(first, edit out)
 }
 
 pub fn Client.receive(edit self, from: Address, message: Message, edit out: Outbox) {
   claim message.answers() is some(proposal)
     and @carries_on(old self, proposal, (from, message), objection_in(from, message), old out, out)
 
-  claim @out_of_time == old @out_of_time
-  claim adds_only(old out, out, action => @is_timely(action))
+  claim @keeps_time(old self, none, old out, out)
 
   proposal = message.answers() else panic("a client only gets answers")
-  is_unsure = @is_unsure_of(proposal)
   edit coordinator = @under_way.get(proposal) else return
   if objection_in(from, message) is some(objection) {
     @objections.get_or_insert(proposal, []).push(objection)
   }
 
-  was_open = coordinator.outcome is none
+  before = coordinator.outcome
   coordinator.receive(from, message, edit out)
   is_done = coordinator.is_done()
-  if coordinator.outcome == :abort and (was_open or is_unsure) {
-    was_told_no = coordinator.was_told_no()
-    if @out_of_time.has(proposal.plan.number) {
-      out.push(:report(:gave_up(proposal)))
-    } else if was_told_no
-        and @objections.get(proposal) is some(heard)
-        and reason_to_refuse(@replicas, proposal, heard) is some(reason) {
-      out.push(:report(:refused(proposal, reason)))
-      @waiting.swap_remove(proposal.plan.number)
-    } else if was_open {
-      if was_told_no { @doubt(proposal, edit out) }
-      edit stall = @waited.get_or_insert(proposal.plan.number, Stall())
-      wait = stall.wait_to_retry(@pace, proposal.attempt, edit @jitter)
-      out.push(:wake(wait, :retry(Proposal { ..proposal, attempt: proposal.attempt + 1 })))
-      @waiting[proposal.plan.number] = proposal
-    }
+  match (before, coordinator.outcome) {
+    (none, some(:commit)) => _ = @requests.swap_remove(proposal.plan.number)
+    (none, some(:abort)) => @act_on_abort(proposal, edit out)
+    (some(:abort), _) if @is_unsure_of(proposal) => _ = @refuse_if_shown(proposal, edit out)
+    else => {}
   }
 
   if is_done and not @is_unsure_of(proposal) { @forget(proposal, edit out) }
 }
 
-// A no that other calendars may yet bear out isn't reported as out of date until the next attempt.
-fn Client.doubt(edit self, aborted: Proposal, edit out: Outbox) {
-  claim identical(self, Client { ..old self, unsure: @unsure })
-  claim adds_only(
-    old out,
-    out,
-    action => action is :report(:doubted(doubted)) and doubted == aborted,
-  )
+// Gives the request up, refuses it, or else waits to try again.
+fn Client.act_on_abort(edit self, aborted: Proposal, edit out: Outbox) {
+  if @is_out_of_time(aborted.plan.number) { return @give_up(aborted, edit out) }
+  if not @refuse_if_shown(aborted, edit out) { @back_off(aborted, edit out) }
+}
 
-  if aborted.plan.ends is some(booking)
-      and @objections.get(aborted) is some(heard)
-      and may_never_have_begun(@replicas, booking, heard) {
-    @unsure.add(aborted.plan.number)
-  } else {
-    out.push(:report(:doubted(aborted)))
-  }
+fn Client.give_up(edit self, aborted: Proposal, edit out: Outbox) {
+  @requests.swap_remove(aborted.plan.number)
+  out.push(:report(:gave_up(aborted)))
+}
+
+// Refuses the request if it has had a final no, and the objections show a reason.
+fn Client.refuse_if_shown(edit self, aborted: Proposal, edit out: Outbox) -> Bool {
+  if not @under_way[aborted].was_told_no() { return false }
+  heard = @objections.get(aborted) else return false
+  reason = reason_to_refuse(@replicas, aborted, heard) else return false
+  @requests.swap_remove(aborted.plan.number)
+  out.push(:report(:refused(aborted, reason)))
+  true
+}
+
+fn Client.back_off(edit self, aborted: Proposal, edit out: Outbox) {
+  is_worth_asking = @may_lack_its_booking(aborted)
+  edit request = @requests.get(aborted.plan.number) else panic("an open attempt has a request")
+  request.latest = aborted
+  request.stage = if @under_way[aborted].was_told_no() { :unsure } else { :waiting }
+  if not is_worth_asking { request.doubt_any_no(edit out) }
+
+  wait = request.stall.wait_to_retry(@pace, aborted.attempt, edit @jitter)
+  out.push(:wake(wait, :retry(Proposal { ..aborted, attempt: aborted.attempt + 1 })))
+}
+
+// Whether the attempt is at a change, and one calendar hasn't heard of its booking. If the others
+// say the same before the next attempt, the change is refused.
+fn Client.may_lack_its_booking(self, attempt: Proposal) -> Bool {
+  attempt.plan.ends is some(booking)
+    and @objections.get(attempt) is some(heard)
+    and may_never_have_begun(@replicas, booking, heard)
 }
 
 pub fn Client.wake(edit self, timer: Timer, edit out: Outbox) {
   claim match timer {
     :replies_overdue(proposal) => @carries_on(old self, proposal, none, none, old out, out)
-    :retry(proposal) => if (old @waiting).has(proposal.plan.number) {
+    :retry(proposal) => if (old self).waits_after(proposal.plan.number) is not none {
       @proposes(old self, proposal, old out, out)
     } else {
       identical(self, old self) and identical(out, old out)
@@ -125,43 +148,42 @@ pub fn Client.wake(edit self, timer: Timer, edit out: Outbox) {
     else => false
   }
 
-  claim every plan: Int {
-    @out_of_time.has(plan) == ((old @out_of_time).has(plan) or timer == :time_up(plan))
-  }
-
-  claim adds_only(old out, out, action => @is_timely(action))
+  claim @keeps_time(old self, timer, old out, out)
 
   match timer {
-    :replies_overdue(proposal) => {
-      is_unsure = @is_unsure_of(proposal)
-      edit coordinator = @under_way.get(proposal) else return
-      if coordinator.is_done() and not is_unsure {
-        @forget(proposal, edit out)
-      } else {
-        coordinator.wake(@pace, edit out)
-        if @out_of_time.has(proposal.plan.number) { coordinator.ask_outcome(edit out) }
-        if is_unsure {
-          ask_the_rest(@replicas, proposal, @objections[proposal], edit out)
-        }
-      }
-    }
-    :retry(proposal) => if @waiting.swap_remove(proposal.plan.number) is some(aborted) {
-      if @unsure.swap_remove(proposal.plan.number) { out.push(:report(:doubted(aborted))) }
-      @propose(proposal, edit out)
-    }
-    :time_up(plan) => {
-      // An attempt that's under way has to end first, as replicas may commit it without the client.
-      @out_of_time.add(plan)
-      if @waiting.swap_remove(plan) is some(aborted) {
-        out.push(:report(:gave_up(aborted)))
-      } else {
-        for proposal, coordinator in @under_way {
-          if proposal.plan.number == plan { coordinator.ask_outcome(edit out) }
-        }
-      }
-    }
+    :replies_overdue(proposal) => @ask_again(proposal, edit out)
+    :retry(next) => @retry(next, edit out)
+    :time_up(plan) => @run_out_of_time(plan, edit out)
     :merge_overdue(_, _) | :outcome_overdue(_) => panic("only a replica sets this timer")
   }
+}
+
+fn Client.ask_again(edit self, proposal: Proposal, edit out: Outbox) {
+  is_unsure = @is_unsure_of(proposal)
+  is_out_of_time = @is_out_of_time(proposal.plan.number)
+  edit coordinator = @under_way.get(proposal) else return
+  if coordinator.is_done() and not is_unsure { return @forget(proposal, edit out) }
+
+  coordinator.wake(@pace, edit out)
+  if is_out_of_time { coordinator.ask_outcome(edit out) }
+  if is_unsure {
+    ask_the_rest(@replicas, proposal, @objections[proposal], edit out)
+  }
+}
+
+fn Client.retry(edit self, next: Proposal, edit out: Outbox) {
+  edit request = @requests.get(next.plan.number) else return
+  if not request.is_between_attempts() { return }
+  request.doubt_any_no(edit out)
+  request = Request { ..request, latest: next, stage: :trying }
+  @propose(next, edit out)
+}
+
+fn Client.run_out_of_time(edit self, plan: Int, edit out: Outbox) {
+  edit request = @requests.get(plan) else return
+  if request.is_between_attempts() { return @give_up(request.latest, edit out) }
+  request.stage = :out_of_time
+  @under_way[request.latest].ask_outcome(edit out)
 }
 
 fn Client.propose(edit self, proposal: Proposal, edit out: Outbox) {
@@ -176,5 +198,9 @@ fn Client.forget(edit self, proposal: Proposal, edit out: Outbox) {
 }
 
 fn Client.is_unsure_of(self, attempt: Proposal) -> Bool {
-  @unsure.has(attempt.plan.number) and @waiting.get(attempt.plan.number) == attempt
+  @requests.get(attempt.plan.number) is some(request)
+    and request.stage is :unsure
+    and request.latest == attempt
 }
+
+fn Client.is_out_of_time(self, plan: Int) -> Bool { @requests.get(plan)?.stage == :out_of_time }

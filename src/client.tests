@@ -114,9 +114,10 @@ test "a no that's out of date leads to another attempt, and its replica is told 
 test "the wait before another attempt doubles, up to about 4,000 round trips" {
   (attempt, longest) = each((1, 5), (2, 9), (11, 4097), (100, 4097))
   tried = Proposal { ..shared_morning(), attempt }
-  var client = idle_client(1), out = Outbox()
+  var client = waiting_client(1), out = Outbox()
+  _ = client.hear(0, [0], vote(:later))
   for _ in 0..100 {
-    client.propose(tried, edit out)
+    client.wake(:retry(tried), edit out)
     client.receive(:replica(0, 0), :reply(0, tried, vote(:later), none), edit out)
   }
 
@@ -234,4 +235,23 @@ test "after a long silence, only a reply that's news brings back the usual wait"
   expect client.next_wait() > 1_000_000
   _ = client.hear(0, [1], vote(:yes))
   expect client.next_wait() == 1001
+}
+
+test "a client keeps nothing of a request that has ended, and ignores its timers" {
+  var client = idle_client(1), out = Outbox()
+  plan = shared_cancel().plan
+  client.submit(plan, edit out)
+  match each("committed", "refused", "given up") {
+    "committed" => client.receive(:replica(0, 0), :outcome(shared_cancel(), :commit), edit out)
+    "refused" => for calendar in 0..2 { out += client.hear_unknown(calendar) }
+    else => {
+      out += client.hear_unknown(0)
+      out += client.woken(:time_up(plan.number))
+    }
+  }
+
+  expect events(out).last()?.ended_plan() == plan.number
+  expect client.woken(:retry(Proposal { ..shared_cancel(), attempt: 2 })) == []
+  expect client.woken(:time_up(plan.number)) == []
+  expect client.requests.is_empty()
 }

@@ -1,18 +1,46 @@
 // What a client's claims say: what it may make of an attempt's end, and when.
 part of client
 
-// Once a plan's time is up, it's neither tried again nor refused. Until then, it isn't given up.
-spec fn Client.is_timely(self, action: Action) -> Bool {
+type TimeLeft = some_left | up
+
+// This is none for a plan that the client hasn't taken, or is finished with.
+spec fn Client.time_of(self, plan: Int) -> TimeLeft? {
+  request = try @requests.get(plan)
+  if request.stage is :out_of_time { :up } else { :some_left }
+}
+
+// Only a plan's own timer says that its time is up, and nothing takes that back. From then on, the
+// plan is neither tried again nor refused. Until then, it isn't given up.
+spec fn Client.keeps_time(self, before: Client, timer: Timer?, was: Outbox, out: Outbox) -> Bool {
+  (every plan: Int {
+    @time_of(plan) is none or @time_of(plan) == before.time_after(timer, plan)
+  }) and adds_only(was, out, action => before.is_timely(timer, action))
+}
+
+spec fn Client.time_after(self, timer: Timer?, plan: Int) -> TimeLeft? {
+  if timer == :time_up(plan) and @time_of(plan) is not none { :up } else { @time_of(plan) }
+}
+
+spec fn Client.is_timely(self, timer: Timer?, action: Action) -> Bool {
   match action {
     :report(:proposed(proposal) | :refused(proposal, _)) | :wake(_, :retry(proposal)) =>
-      not @out_of_time.has(proposal.plan.number)
-    :report(:gave_up(proposal)) => @out_of_time.has(proposal.plan.number)
+      @time_after(timer, proposal.plan.number) == :some_left
+    :report(:gave_up(proposal)) => @time_after(timer, proposal.plan.number) == :up
     else => true
   }
 }
 
+// The plan's last attempt, if it's between attempts.
+spec fn Client.waits_after(self, plan: Int) -> Proposal? {
+  request = try @requests.get(plan)
+  if request.stage is :unsure | :waiting { request.latest } else { none }
+}
+
 pub spec fn Client.is_new(self, replicas: GroupSize) -> Bool {
-  @replicas == replicas and @under_way.is_empty() and @objections.is_empty() and @waiting.is_empty()
+  @replicas == replicas
+    and @requests.is_empty()
+    and @under_way.is_empty()
+    and @objections.is_empty()
 }
 
 // Whether a step gave the plan up if it was between attempts, and otherwise only asked questions.
@@ -26,14 +54,18 @@ pub spec fn Client.runs_out_of_time(
   identical(@under_way, before.under_way)
     and identical(@objections, before.objections)
     and @adds_no_wait(before, except: none)
-    and match before.waiting.get(plan) {
+    and match before.waits_after(plan) {
       some(aborted) => identical(out, was + [:report(:gave_up(aborted))])
       none => adds_only(was, out, action => only_asks(action))
     }
 }
 
 spec fn Client.adds_no_wait(self, before: Client, except: Proposal?) -> Bool {
-  every plan, aborted in @waiting { before.waiting.get(plan) == aborted or aborted == except }
+  every plan: Int {
+    @waits_after(plan) is not some(aborted)
+      or before.waits_after(plan) == aborted
+      or aborted == except
+  }
 }
 
 // Whether a step started a coordinator for the proposal, and left the others alone. It may also

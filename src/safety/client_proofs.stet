@@ -16,7 +16,9 @@ pub type Owners = SpecMap<Proposal, Int>
 pub spec fn Client.fits(self, past: Past, owners: Owners, index: Number) -> Bool {
   @replicas == past.replicas
     and @has_real_objections(past)
-    and (every _, aborted in @waiting { past.has_outcome(aborted, :abort) })
+    and (every plan: Int {
+      @waits_after(plan) is not some(aborted) or past.has_outcome(aborted, :abort)
+    })
     and every proposal, coordinator in @under_way {
       owners.get(proposal) == index
         and coordinator.role is :client
