@@ -30,22 +30,21 @@ pub type Incident =
   | cut(Address, Address)
   | heal(Address, Address)
 
-// A name's position in its Names is the number that the nodes know it by.
-pub type Names { numbers: Map<Text, Int> = Map() }
+// What each name stands for. A name's position is the number that the nodes know it by.
+pub type Names<T: Copy> { meanings: Map<Text, T> = Map() }
 
-pub fn Names.count(self) -> Size { @numbers.size }
-pub fn Names.name(self, number: Int) -> Str { @numbers.key_at(number) }
+pub fn Names.count(self) -> Size { @meanings.size }
+pub fn Names.name(self, number: Int) -> Str { @meanings.key_at(number) }
 
 pub data Scenario {
   replicas: GroupSize = 3,
   seed: u64 = 1,
   network: Network = Network {},
   stop: Millis? = none,
-  calendars: Names = Names {},
-  clients: Names = Names {},
-  bookings: Names = Names {},
-  declared: List<Booking> = [],  // What each of those names stands for.
-  plans: Int = 0,                // How many lines book, cancel or move.
+  calendars: Names<Calendar> = Names {},
+  clients: Names<Int> = Names {},
+  bookings: Names<Booking> = Names {},
+  plans: Int = 0,  // How many lines book, cancel or move.
   script: List<(Millis, Incident)> = [],
 }
 
@@ -92,8 +91,8 @@ fn Scenario.add_line(edit self, words: [Str]) {
 
   match words {
     [] => {}
-    ["calendars", _, ..] => for name in words[1..] { _ = @calendars.add(name) }
-    ["clients", _, ..] => for name in words[1..] { _ = @clients.add(name) }
+    ["calendars", _, ..] => for name in words[1..] { @calendars.add(name, @calendars.count()) }
+    ["clients", _, ..] => for name in words[1..] { @clients.add(name, @clients.count()) }
     ["replicas", count] => {
       if @script.size > 0 {
         fail Problem { text: "replicas has to come before the first `at` line" }
@@ -117,28 +116,8 @@ fn Scenario.add_line(edit self, words: [Str]) {
 }
 
 fn Scenario.parse_incident(edit self, words: [Str]) -> Incident {
-  (rest, limit) = split_limit(words)
-  match rest {
-    ["book", name, "by", client, "from", start, "to", end, "with", _, ..] => {
-      (taker, booking) = @declare(name, client, parse_span(start, end), rest[9..])
-      :submit(taker, @record(Plan.book(@next_plan(), booking)), limit)
-    }
-    ["book", ..] =>
-      fail expected("book NAME by CLIENT from START to END with CALENDAR...", words.join(" "))
-    ["cancel", name, "by", client] => {
-      ended = @find_booking(name)
-      :submit(@clients.find("client", client), Frozen.of(Plan.cancel(@next_plan(), ended)), limit)
-    }
-    ["cancel", ..] => fail expected("cancel NAME by CLIENT", words.join(" "))
-    ["move", name, "as", new_name, "by", client, "from", start, "to", end, "with", _, ..] => {
-      replaced = @find_booking(name)
-      (taker, booking) = @declare(new_name, client, parse_span(start, end), rest[11..])
-      :submit(taker, @record(Plan.move(@next_plan(), replaced, booking)), limit)
-    }
-    ["move", ..] => fail expected(
-      "move NAME as NEW_NAME by CLIENT from START to END with CALENDAR...",
-      words.join(" "),
-    )
+  match words {
+    [first, ..] if Verb.from_name(first) is some(verb) => @parse_request(verb, words)
     ["crash", node] => :crash(@parse_node(node), false)
     ["crash", node, "if", "spare"] => :crash(@parse_node(node), true)
     ["restart", node] => :restart(@parse_node(node))
@@ -155,44 +134,75 @@ fn Scenario.parse_incident(edit self, words: [Str]) -> Incident {
   }
 }
 
-// Takes out `within TIME`, if it comes just after the client. Anywhere else, `within` is a name.
-fn split_limit(words: [Str]) -> (List<Str>, Limit?) {
-  at = match words {
-    ["book" | "cancel", _, "by", _, "within", _, ..] => 4
-    ["move", _, "as", _, "by", _, "within", _, ..] => 6
-    else => return (words, none)
+table Verb | form: Str {
+  book     | "book NAME by CLIENT from START to END with CALENDAR..."
+  cancel   | "cancel NAME by CLIENT"
+  move     | "move NAME as NEW_NAME by CLIENT from START to END with CALENDAR..."
+}
+
+// The parts of a line that books, cancels or moves, before any name is looked up.
+data RequestLine { client: Str, limit: Limit?, ends: Str?, makes: Care? }
+data Care { name: Str, start: Str, end: Str, nannies: [Str] }
+
+// This is none if the line doesn't have its verb's form. A limit comes just after the client, and
+// anywhere else, `within` is a name.
+fn split_request(verb: Verb, line: [Str]) -> RequestLine? {
+  var words = Words { rest: line }
+  subject = try words.after(verb.name)
+  name = if verb is :move { try words.after("as") } else { subject }
+  client = try words.after("by")
+  limit = words.after("within").map(word => parse_limit(word))
+  if verb is :cancel {
+    if not words.rest.is_empty() { return none }
+    return RequestLine { client, limit, ends: subject, makes: none }
   }
 
-  word = words[at + 1]
-  limit = Limit.of(parse_time(word)) else fail expected("a limit that's more than zero", word)
-  (words[..at] + words[at + 2..], limit)
+  start = try words.after("from")
+  end = try words.after("to")
+  nannies = try words.all_after("with")
+  ends: Str? = if verb is :move { subject } else { none }
+  RequestLine { client, limit, ends, makes: Care { name, start, end, nannies } }
 }
 
-// Names a booking, and gives it with the client that takes it.
-fn Scenario.declare(
-  edit self,
-  name: Str,
-  client: Str,
-  span: Span,
-  nannies: [Str],
-) -> (Int, Booking) {
-  calendars = nannies.map(nanny => @calendars.find("calendar", nanny))
-  if Set.of(calendars).size < calendars.size { fail Problem { text: "a calendar is named twice" } }
-  taker = @clients.find("client", client)
-  (taker, Booking { number: @bookings.add(name), span, calendars })
+// The words of a line that have yet to be read.
+data Words { rest: [Str] }
+
+// Reads the keyword and the word that follows it, if they come next.
+fn Words.after(edit self, keyword: Str) -> Str? {
+  [first, second, ..] = @rest else return none
+  if first != keyword { return none }
+  @rest = @rest[2..]
+  second
 }
 
-// Keeps the booking as the plan makes it, for later lines to change.
-fn Scenario.record(edit self, take plan: Plan) -> Frozen<Plan> {
-  if plan.makes is some(made) { @declared.push(made) }
-  Frozen.of(plan)
+// The words that follow the keyword, if it comes next and isn't the last.
+fn Words.all_after(self, keyword: Str) -> [Str]? {
+  if @rest is [first, _, ..] and first == keyword { @rest[1..] } else { none }
 }
 
-fn Scenario.find_booking(self, name: Str) -> Booking { @declared[@bookings.find("booking", name)] }
+fn Scenario.parse_request(edit self, verb: Verb, words: [Str]) -> Incident {
+  line = split_request(verb, words) else fail expected(verb.form, words.join(" "))
+  ends = line.ends.map(name => @bookings.find("booking", name))
+  makes = line.makes.map(care => @parse_booking(care))
+  client = @clients.find("client", line.client)
+  plan = match (ends, makes) {
+    (none, some(made)) => Plan.book(@plans, made)
+    (some(ended), none) => Plan.cancel(@plans, ended)
+    (some(ended), some(made)) => Plan.move(@plans, ended, made)
+    (none, none) => panic("a request makes a booking or ends one")
+  }
 
-fn Scenario.next_plan(edit self) -> Int {
+  // Later lines get the booking as the plan makes it, with any calendars that a move leaves.
+  if line.makes is some(care) and plan.makes is some(made) { @bookings.add(care.name, made) }
   @plans += 1
-  @plans - 1
+  :submit(client, Frozen.of(plan), line.limit)
+}
+
+fn Scenario.parse_booking(self, care: Care) -> Booking {
+  span = parse_span(care.start, care.end)
+  calendars = care.nannies.map(nanny => @calendars.find("calendar", nanny))
+  if Set.of(calendars).size < calendars.size { fail Problem { text: "a calendar is named twice" } }
+  Booking { number: @bookings.count(), span, calendars }
 }
 
 fn Scenario.parse_node(self, word: Str) -> Address {
@@ -202,24 +212,26 @@ fn Scenario.parse_node(self, word: Str) -> Address {
   fail expected("a replica from {name}/1 to {name}/{@replicas}", word)
 }
 
-fn Names.add(edit self, name: Str) -> Int {
+fn Names.add(edit self, name: Str, take meaning: T) {
   if name.chars.any(c => c == '/' or c.is_unsafe_to_print()) {
     fail expected("a name with no slash or control character", name)
   }
 
-  if @numbers.has(name) { fail Problem { text: "the name {name} is already in use" } }
-  number = @numbers.size
-  @numbers[name] = number
-  number
+  if @meanings.has(name) { fail Problem { text: "the name {name} is already in use" } }
+  @meanings[name] = meaning
 }
 
-fn Names.find(self, kind: Str, name: Str) -> Int {
-  @numbers.get(name) else fail Problem { text: "no {kind} named {name} has been declared" }
+fn Names.find(self, kind: Str, name: Str) -> T {
+  @meanings.get(name) else fail Problem { text: "no {kind} named {name} has been declared" }
 }
 
 fn parse_time(word: Str) -> Millis {
   millis.parse(word)
     else fail expected("whole milliseconds up to a year, such as 20ms or 1.5s", word)
+}
+
+fn parse_limit(word: Str) -> Limit {
+  Limit.of(parse_time(word)) else fail expected("a limit that's more than zero", word)
 }
 
 fn parse_group_size(word: Str) -> GroupSize {

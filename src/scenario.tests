@@ -87,6 +87,19 @@ test "a limit comes just after the client, and anything may still be named withi
   }
 }
 
+test "of a request's several problems, the one that's named comes first in a fixed order" {
+  (line, problem) = each(
+    ("move x as a/b by y within 0s from 9 to 8", "expected a limit that's more than zero"),
+    ("move x as a/b by y within 1s from 9 to 8", "expected move NAME as NEW_NAME"),
+    ("move x as a/b by y from 9 to 8 with z", "no booking named x"),
+    ("book a/b by y from 9 to 8 with z", "expected a time such as"),
+    ("book a/b by y from 2027-01-11T09:00 to 2027-01-11T12:00 with z", "no calendar named z"),
+    ("book a/b by y from 2027-01-11T09:00 to 2027-01-11T12:00 with ana", "no client named y"),
+  )
+
+  expect problem_with("at 0s {line}").starts_with("3: {problem}")
+}
+
 fn problem_with_booking(end: Str, calendars: Str) -> Text {
   problem_with("at 0ms book x by desk from 2027-01-11T09:00 to {end} with {calendars}")
     .first_bytes(40)
@@ -244,5 +257,5 @@ test "each word is read or refused, unless a # has begun a word on its line" (li
     return
   }
 
-  expect refused is none and scenario.calendars.numbers.keys() == names
+  expect refused is none and scenario.calendars.meanings.keys() == names
 }
