@@ -85,6 +85,7 @@ pub fn Client.receive(edit self, from: Address, message: Message, edit out: Outb
 
   before = coordinator.outcome
   coordinator.receive(from, message, edit out)
+  spec next = coordinator
   is_done = coordinator.is_done()
   match (before, coordinator.outcome) {
     (none, some(:commit)) => _ = @requests.swap_remove(proposal.plan.number)
@@ -94,11 +95,23 @@ pub fn Client.receive(edit self, from: Address, message: Message, edit out: Outb
   }
 
   if is_done and not @is_unsure_of(proposal) { @forget(proposal, edit out) }
+
+  spec known = (old self).objections_with(proposal, objection_in(from, message))
+  spec first = (old @under_way)[proposal]
+  prove @made_coordinator(old self, first, (from, message), known, old out, out, next)
 }
 
 // Gives the request up, refuses it, or else waits to try again.
 fn Client.act_on_abort(edit self, aborted: Proposal, edit out: Outbox) {
-  if @is_out_of_time(aborted.plan.number) { return @give_up(aborted, edit out) }
+  require @under_way.has(aborted)
+  claim @only_edits_requests(old self, may_wait_after: aborted)
+  claim @keeps_time(old self, none, old out, out)
+  claim adds_only(old out, out, action => {
+    may_follow_abort(@replicas, @under_way[aborted], @objections_with(aborted, none), action)
+  })
+
+  request = @requests.get(aborted.plan.number) else panic("an open attempt has a request")
+  if request.stage is :out_of_time { return @give_up(aborted, edit out) }
   if not @refuse_if_shown(aborted, edit out) { @back_off(aborted, edit out) }
 }
 
@@ -119,7 +132,7 @@ fn Client.refuse_if_shown(edit self, aborted: Proposal, edit out: Outbox) -> Boo
 
 fn Client.back_off(edit self, aborted: Proposal, edit out: Outbox) {
   is_worth_asking = @may_lack_its_booking(aborted)
-  edit request = @requests.get(aborted.plan.number) else panic("an open attempt has a request")
+  edit request = @requests[aborted.plan.number]
   request.latest = aborted
   request.stage = if @under_way[aborted].was_told_no() { :unsure } else { :waiting }
   if not is_worth_asking { request.doubt_any_no(edit out) }
@@ -160,7 +173,7 @@ pub fn Client.wake(edit self, timer: Timer, edit out: Outbox) {
 
 fn Client.ask_again(edit self, proposal: Proposal, edit out: Outbox) {
   is_unsure = @is_unsure_of(proposal)
-  is_out_of_time = @is_out_of_time(proposal.plan.number)
+  is_out_of_time = @requests.get(proposal.plan.number)?.stage == :out_of_time
   edit coordinator = @under_way.get(proposal) else return
   if coordinator.is_done() and not is_unsure { return @forget(proposal, edit out) }
 
@@ -202,5 +215,3 @@ fn Client.is_unsure_of(self, attempt: Proposal) -> Bool {
     and request.stage is :unsure
     and request.latest == attempt
 }
-
-fn Client.is_out_of_time(self, plan: Int) -> Bool { @requests.get(plan)?.stage == :out_of_time }

@@ -51,13 +51,10 @@ pub spec fn Client.runs_out_of_time(
   was: Outbox,
   out: Outbox,
 ) -> Bool {
-  identical(@under_way, before.under_way)
-    and identical(@objections, before.objections)
-    and @adds_no_wait(before, except: none)
-    and match before.waits_after(plan) {
-      some(aborted) => identical(out, was + [:report(:gave_up(aborted))])
-      none => adds_only(was, out, action => only_asks(action))
-    }
+  @only_edits_requests(before, may_wait_after: none) and match before.waits_after(plan) {
+    some(aborted) => identical(out, was + [:report(:gave_up(aborted))])
+    none => adds_only(was, out, action => only_asks(action))
+  }
 }
 
 spec fn Client.adds_no_wait(self, before: Client, except: Proposal?) -> Bool {
@@ -66,6 +63,12 @@ spec fn Client.adds_no_wait(self, before: Client, except: Proposal?) -> Bool {
       or before.waits_after(plan) == aborted
       or aborted == except
   }
+}
+
+spec fn Client.only_edits_requests(self, before: Client, may_wait_after: Proposal?) -> Bool {
+  identical(@under_way, before.under_way)
+    and identical(@objections, before.objections)
+    and @adds_no_wait(before, except: may_wait_after)
 }
 
 // Whether a step started a coordinator for the proposal, and left the others alone. It may also
@@ -152,7 +155,18 @@ pub spec fn may_end_attempt(
   known: [Objection],
   action: Action,
 ) -> Bool {
-  before.outcome is none and after.outcome == :abort and match action {
+  before.outcome is none
+    and after.outcome == :abort
+    and may_follow_abort(replicas, after, known, action)
+}
+
+spec fn may_follow_abort(
+  replicas: GroupSize,
+  after: Coordinator,
+  known: [Objection],
+  action: Action,
+) -> Bool {
+  match action {
     :report(:doubted(proposal) | :gave_up(proposal)) => proposal == after.proposal
     :wake(_, :retry(next)) => next.plan == after.proposal.plan
       and next.attempt == after.proposal.attempt + 1
