@@ -90,11 +90,11 @@ pub fn Client.receive(edit self, from: Address, message: Message, edit out: Outb
   match (before, coordinator.outcome) {
     (none, some(:commit)) => _ = @requests.swap_remove(proposal.plan.number)
     (none, some(:abort)) => @act_on_abort(proposal, edit out)
-    (some(:abort), _) if @is_unsure_of(proposal) => _ = @refuse_if_shown(proposal, edit out)
+    (some(:abort), _) if @stage_of(proposal) == :unsure => _ = @refuse_if_shown(proposal, edit out)
     else => {}
   }
 
-  if is_done and not @is_unsure_of(proposal) { @forget(proposal, edit out) }
+  if is_done and @stage_of(proposal) != :unsure { @forget(proposal, edit out) }
 
   spec known = (old self).objections_with(proposal, objection_in(from, message))
   spec first = (old @under_way)[proposal]
@@ -172,14 +172,13 @@ pub fn Client.wake(edit self, timer: Timer, edit out: Outbox) {
 }
 
 fn Client.ask_again(edit self, proposal: Proposal, edit out: Outbox) {
-  is_unsure = @is_unsure_of(proposal)
-  is_out_of_time = @requests.get(proposal.plan.number)?.stage == :out_of_time
+  stage = @stage_of(proposal)
   edit coordinator = @under_way.get(proposal) else return
-  if coordinator.is_done() and not is_unsure { return @forget(proposal, edit out) }
+  if coordinator.is_done() and stage != :unsure { return @forget(proposal, edit out) }
 
   coordinator.wake(@pace, edit out)
-  if is_out_of_time { coordinator.ask_outcome(edit out) }
-  if is_unsure {
+  if stage == :out_of_time { coordinator.ask_outcome(edit out) }
+  if stage == :unsure {
     ask_the_rest(@replicas, proposal, @objections[proposal], edit out)
   }
 }
@@ -210,8 +209,8 @@ fn Client.forget(edit self, proposal: Proposal, edit out: Outbox) {
   if @objections.swap_remove(proposal) is some(heard) { catch_up(proposal.plan, heard, edit out) }
 }
 
-fn Client.is_unsure_of(self, attempt: Proposal) -> Bool {
-  @requests.get(attempt.plan.number) is some(request)
-    and request.stage is :unsure
-    and request.latest == attempt
+// The stage of the attempt's request, unless that has ended or gone on to another attempt.
+fn Client.stage_of(self, attempt: Proposal) -> Stage? {
+  request = try @requests.get(attempt.plan.number)
+  if request.latest == attempt { request.stage } else { none }
 }

@@ -139,7 +139,8 @@ spec fn Client.made_coordinator(
     and adds_only(was, out, action => {
       next.may_do(action)
         or may_end_attempt(@replicas, coordinator, next, known, action)
-        or (before.is_unsure_of(next.proposal) and may_refuse(@replicas, next, known, action))
+        or (before.stage_of(next.proposal) == :unsure
+          and may_refuse(@replicas, next, known, action))
         or only_asks(action)
         or passes_on(known, action)
     })

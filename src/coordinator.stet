@@ -81,8 +81,9 @@ pub fn Coordinator.receive(edit self, from: Address, message: Message, edit out:
 
       progress.advance(@role, @proposal, edit out)
 
-      // The replica may have the outcome from another coordinator.
-      outcome_of(@calendars.map(other => other.final)) else entry.ending.outcome()
+      // Only a final answer can end the attempt, unless another coordinator has already.
+      own = if progress.final is none { none } else { outcome_of(@finals()) }
+      own else entry.ending.outcome()
     }
     :outcome(_, told) => told
     else => none
@@ -102,6 +103,8 @@ pub fn Coordinator.ask_outcome(self, edit out: Outbox) {
     }
   }
 }
+
+fn Coordinator.finals(self) -> List<Answer?> { @calendars.map(progress => progress.final) }
 
 fn Coordinator.decide(edit self, outcome: Outcome, edit out: Outbox) {
   proved require @outcome is none
