@@ -119,6 +119,14 @@ test "every scenario has a fixture of what it prints" {
   expect ["run", "summary", "trace"].any(command => file_names().has("{name}.{command}"))
 }
 
+const readme: [u8] = embed "../README.md"
+
+test "README.md shows its samples and their output as they are" {
+  name = each("first.txt", "first.run", "every_line.txt")
+  shown = file_text(name).lines().map(line => if line.is_empty() { "" } else { "    {line}" })
+  expect readme.contains("\n\n{shown.join("\n")}\n\n")
+}
+
 test "a generated scenario can be run, and gives the same report each time" with scenarios {
   with_tool(() => {
     generated = run_command("generate --seed 5 --replicas 5").stdout
