@@ -61,7 +61,8 @@ A run is *quiet* when nothing is left to happen. The *audit* watches every run f
 ## More words
 
 - A *change* cancels a booking, or moves it. A move ends the booking and makes a new one, in one
-  attempt over the calendars of both. A booking *stands* from its commit until a change to it commits.
+  attempt over the calendars of both. A booking *stands* from its commit until a change to it
+  commits.
 - A *request* is a booking or a change. A client may make several attempts at it, one at a time.
 - A *node* is a client or a replica. A *round trip* is the time that a node allows for a reply.
 - A replica's *record* has all that it knows of each attempt. It's lost if the replica crashes.

@@ -28,6 +28,10 @@ fn Request.is_between_attempts(self) -> Bool { @stage is :unsure | :waiting }
 
 // Stops looking for a reason to refuse. This is the only way that a no is reported as out of date.
 fn Request.doubt_any_no(edit self, edit out: Outbox) {
+  claim adds_only(old out, out, action => {
+    action is :report(:doubted(doubted)) and doubted == @latest
+  })
+
   if @stage is not :unsure { return }
   @stage = :waiting
   out.push(:report(:doubted(@latest)))
@@ -96,6 +100,7 @@ pub fn Client.receive(edit self, from: Address, message: Message, edit out: Outb
 
   if is_done and @stage_of(proposal) != :unsure { @forget(proposal, edit out) }
 
+  // For the proof, as the coordinator may have just been forgotten.
   spec known = (old self).objections_with(proposal, objection_in(from, message))
   spec first = (old @under_way)[proposal]
   prove @made_coordinator(old self, first, (from, message), known, old out, out, next)

@@ -1,7 +1,7 @@
 // What a client's claims say: what it may make of an attempt's end, and when.
 part of client
 
-type TimeLeft = some_left | up
+spec type TimeLeft = some_left | up
 
 // This is none for a plan that the client hasn't taken, or is finished with.
 spec fn Client.time_of(self, plan: Int) -> TimeLeft? {
